@@ -1,0 +1,38 @@
+# Notes
+
+## Open questions
+The brief doesn't settle these. Each has the answer that the app gives today.
+
+1. **Can the buyer change their terms after a holder has matched?** No. Otherwise one more dollar would defeat any match. A match that *arrives* after a change is refused.
+2. **What if a match falls through?** The trustees call off the round and give a reason, which the holders and the buyer are shown. Choosing an offer again starts from the first holder, since a match never counts as a pass.
+3. **Must the trustees agree to a change in the chosen offer before the turns restart?** No, they restart at once. Nothing is sold until a trustee finalizes it, and they can call off a round whose new terms they don't want.
+4. **What if the closing date would come before the turns are over?** The offer can't be made or chosen, since the last holder would be asked to match a date that had passed.
+5. **May the trustees change who was promised first refusal?** Only between rounds. The change goes in the record, and anyone who is taken off is told.
+6. **Does one trustee act for all?** Yes. The app records who acted, and doesn't hold a vote.
+
+## Who may see and do what
+Anyone can join, by a code that's mailed to them, and then see the listings. Each person has one part in each property.
+
+| Part | Who | Sees | Does |
+|-|-|-|-|
+| Trustee | An account with the role trustee or admin | Every offer, every holder and their address, and the whole record | Lists and edits properties, chooses or declines offers, calls off a round, and finalizes a sale |
+| Holder | Whoever has an email address that the trustees named | The holders' names, the chosen terms and the turns. Not who the buyer is, or any other offer | Matches or passes, in their own turn |
+| Outsider | Anyone else | Their own offer. If it's chosen, how far the turns have got, without the holders' names | Makes, changes or withdraws their own offer |
+
+A trustee who is a holder of a property, or has an open offer on it, is only a holder or an outsider there. Admins also give out roles.
+
+## Rules that must always hold
+A *round* is one run of turns on one set of terms.
+
+1. An outside offer is never finalized until every holder has passed or run out of time, on the very price and closing date that are being accepted.
+2. Holders take their turns one at a time, in the order that was promised.
+3. Nobody can match or pass for a holder, and an answer can't be changed.
+4. Nobody runs out of time before they've had all their days, and nobody answers after that.
+5. Changing the chosen offer's price or closing date restarts the turns from the first holder.
+6. A match or a pass that was made against old terms is refused.
+7. Once a holder has matched, that round can only end in a sale to them, or be called off by the trustees.
+8. The holders, their order and their days can't change during a round.
+9. A property is sold only once, and nothing about it changes afterward.
+10. Only a buyer sets the terms of their offer, and no other buyer can see them.
+11. Only trustees list a property, choose an offer or finalize a sale.
+12. The record is only ever added to.
