@@ -1,0 +1,49 @@
+// What the trustees say about a property. A form shows the message that follows each `where`.
+import email { Email }
+import ./price { Price }
+
+pub type Name = Text
+  where not it.is_blank() and it.char_count() <= 100, "Enter a name of up to 100 characters."
+
+pub type Address = Text
+  where not it.is_blank() and it.char_count() <= 200, "Enter an address of up to 200 characters."
+
+pub type Paragraph = Text where it.char_count() <= 2_000, "Keep this to 2,000 characters."
+
+pub table Kind | label: Str {
+  building     | "Building"
+  plot         | "Plot of land"
+}
+
+// Everyone who is signed in can read these.
+pub data Details {
+  name: Name,
+  kind: Kind = :building,
+  address: Address,
+  description: Paragraph = "",
+  asking_price: Price? = none,
+}
+
+pub table Tie | label: Str {
+  tenant      | "Tenant"
+  neighbor    | "Neighbor"
+}
+
+// Someone who was promised first refusal. They go by their address, so the trustees can name them
+// before they have an account. `id` only tells a form's rows apart.
+pub data Holder { key id: Int, name: Name, email: Email, tie: Tie = :tenant }
+
+pub type Days = Int where 1 <= it <= 365, "Choose from 1 to 365 days."
+
+pub const max_holders = 50
+
+// The holders in the order that they were promised, and how long each has to answer.
+pub data Line { holders: List<Holder> = [], days: Days = 14 }
+  where @holders.size <= max_holders, "Name up to 50 holders."
+
+// Returns the place of the holder who has this address, counting from 0.
+pub fn Line.place_of(self, email: Email) -> Int? {
+  @holders.find_where(holder => holder.email == email)
+}
+
+pub data Listing { details: Details, line: Line }
