@@ -42,7 +42,7 @@ pub data Line { holders: List<Holder> = [], days: Days = 14 }
   where @holders.size <= max_holders, "Name up to 50 holders."
 
 // Returns the place of the holder who has this address, counting from 0.
-pub fn Line.place_of(self, email: Email) -> Int? {
+pub fn Line.place_of(self, email: Email) -> Size? {
   @holders.find_where(holder => holder.email == email)
 }
 

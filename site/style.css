@@ -12,3 +12,25 @@
 .sign-in-again > .row { order: -1 }
 .sign-in-again::backdrop { background: var(--background) }
 fieldset[name=code] { display: contents }
+
+.written { white-space: pre-line; overflow-wrap: anywhere }
+
+/* A holder's number in the line. */
+.place {
+  display: grid; place-items: center; flex: none; width: 2rem; height: 2rem;
+  border: 1.5px solid var(--border); border-radius: 50%; background: var(--card);
+  color: var(--muted-foreground); font-weight: 600;
+}
+
+.listing { max-width: 54rem }
+.listing input[type=number] { max-width: 8rem }
+.field-grid { display: grid; grid-template-columns: 2fr 1fr; gap: 1rem }
+.holder-fields { display: grid; grid-template-columns: auto 1fr 1.3fr 8rem auto; gap: .5rem; align-items: start; flex: 1 }
+
+/* A property's screen has a wide column and a narrow one. */
+.sheet { display: grid; grid-template-columns: minmax(0, 1fr) 22rem; gap: 1.5rem; align-items: start }
+.sheet > .stack { gap: 1.5rem }
+
+@media (max-width: 60rem) {
+  .sheet, .field-grid { grid-template-columns: minmax(0, 1fr) }
+}

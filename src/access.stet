@@ -1,17 +1,65 @@
 // Who may see and do what. Queries and mutations get their rows from these functions, and don't
 // test the user themselves.
-import server/backend { User }
+import calls
+import server/backend { Staff, User }
 import ./roles { Role }
 import ./state { Property, State }
 
-// The one part that someone has in a property.
-pub type Part = trustee | holder | outsider
+// The one part that someone has in a property. A holder's place counts from 0.
+pub type Part = trustee | holder(place: Size) | outsider
+
+// One person, looking at one property. Only `viewer` makes one, so a query can't ask as someone
+// else.
+pub check Viewer {
+  pub readonly user_id: Text,
+  pub readonly property_id: Text,
+  pub readonly property: Property,
+  pub readonly part: Part,
+}
+
+pub fn viewer(db: State, user: User, property_id: Str) -> Viewer {
+  property = db.properties.get(property_id) else fail calls.not_found("There's no such property.")
+  Viewer { user_id: user.id, property_id, part: part_in(db, user, property), property }
+}
 
 // A trustee with a stake in a property isn't a trustee of that one.
-pub fn part_in(db: State, user: User, property: Property) -> Part {
-  if db.people.get(user.id) is some(person) and property.line.place_of(person.email) is not none {
-    return :holder
+fn part_in(db: State, user: User, property: Property) -> Part {
+  if db.people.get(user.id) is some(person)
+      and property.line.place_of(person.email) is some(place) {
+    return :holder(place)
   }
 
   if user.role >= Role.trustee.rank() { :trustee } else { :outsider }
+}
+
+// Begins each of the trustees' changes to a property.
+pub fn as_trustee(db: State, staff: Staff, property_id: Str) -> Viewer {
+  trustee = viewer(db, User.of_staff(staff), property_id)
+  if trustee.part is not :trustee {
+    fail calls.forbidden("You have a stake in this property, so another trustee has to do that.")
+  }
+
+  if trustee.property.status is :sold { fail calls.invalid("This property has been sold.") }
+  trustee
+}
+
+// ## Holders
+
+// As much of a holder as the viewer may know. Only trustees are given `contact`.
+pub data KnownHolder { name: Text, tie: Text = "", contact: Contact? = none }
+pub data Contact { email: Text, has_joined: Bool }
+
+pub fn holders(db: State, viewer: Viewer) -> List<KnownHolder> {
+  var known = List<KnownHolder>()
+  for place, holder in viewer.property.line.holders {
+    named = KnownHolder { name: holder.name, tie: holder.tie.label }
+    contact = Contact { email: "{holder.email}", has_joined: db.has_joined(holder.email) }
+    known.push(match viewer.part {
+      :trustee => KnownHolder { ..named, contact }
+      :holder(_) => named
+      :outsider => KnownHolder { name: "Holder {place + 1}" }
+    })
+  }
+
+  known
 }

@@ -1,41 +1,38 @@
-// Listing properties. The page calls these as Server.properties.list and so on.
-import calls
+// Listing and editing properties. The page calls these as Server.properties.add and so on.
+import calls { Edit }
 import server/backend { Staff, Tx, User }
-import ../share/listing { Details, Listing }
+import ../share/listing { Line, Listing }
 import ./access
-import ./access { Part }
-import ./state { Property, State, Status }
-
-pub data Card { key id: Text, details: Details, status: Status, holder_count: Int, part: Part }
-
-// Gives the newest first.
-export query list(user: User, db: State) -> List<Card> {
-  db.properties.all().reversed().map(row => {
-    property = row.value()
-    Card {
-      id: row.key(),
-      details: property.details,
-      status: property.status,
-      holder_count: property.line.holders.size,
-      part: access.part_in(db, user, property),
-    }
-  })
-}
+import ./state { Property, State }
 
 // Returns the new property's id.
 export mutation add(staff: Staff, edit db: State, edit tx: Tx, listing: Listing) -> Text {
-  check_holders(db, User.of_staff(staff), listing)
+  check_holders(db, User.of_staff(staff), listing.line)
   id = tx.new_id()
   db.properties.insert(id, Property { details: listing.details, line: listing.line })
   id
 }
 
-fn check_holders(db: State, author: User, listing: Listing) {
-  for place, holder in listing.line.holders {
-    if listing.line.place_of(holder.email) != place {
-      fail calls.invalid(
-        "{holder.email} is named twice. Each holder needs an address of their own."
-      )
+export query to_edit(staff: Staff, db: State, id: Text) -> Listing {
+  listing_of(access.as_trustee(db, staff, id).property)
+}
+
+export mutation update(staff: Staff, edit db: State, id: Text, change: Edit<Listing>) -> Listing {
+  saved = access.as_trustee(db, staff, id).property
+  edited = change.over(listing_of(saved))
+  check_holders(db, User.of_staff(staff), edited.line)
+  db.properties.put(id, Property { ..saved, details: edited.details, line: edited.line })
+  edited
+}
+
+fn listing_of(property: Property) -> Listing {
+  Listing { details: property.details, line: property.line }
+}
+
+fn check_holders(db: State, author: User, line: Line) {
+  for place, holder in line.holders {
+    if line.place_of(holder.email) != place {
+      fail calls.invalid("{holder.email} is named twice. Each holder needs their own address.")
     }
 
     if db.people.get(author.id)?.email == holder.email {

@@ -1,6 +1,7 @@
 import test_tabs { css, open_tab }
 import server/scenarios { anonymous }
 import ./account { join_by_form, joined, signed_in }
+import ./book
 import ./cast { line_of, list_manse, manse }
 import ./main { play }
 import ./people { invited }
@@ -12,8 +13,8 @@ test "only a trustee can list a property, and only those who are signed in see i
     listing = Server.properties.add(manse(line_of([])))
     expect joined("olga").send(listing) fails e and e.kind is :forbidden
     _ = invited("tom", :trustee).0.send(listing)
-    expect signed_in("olga").send(Server.properties.list()).size == 1
-    expect anonymous().send(Server.properties.list()) fails e and e.kind is :signed_out
+    expect signed_in("olga").send(Server.book.cards()).size == 1
+    expect anonymous().send(Server.book.cards()) fails e and e.kind is :signed_out
   })
 }
 
@@ -40,5 +41,66 @@ test "a holder who joins after being named is known by their address" with test_
 test "the book says so when nothing is listed" with test_tabs {
   play(() => {
     expect joined("olga").open_tab("/").is_visible("Nothing is listed yet.")
+  })
+}
+
+test "a trustee lists a plot, and then changes the order of its holders" with test_tabs {
+  play(() => {
+    _ = joined("bo")
+    tab = signed_in("admin").open_tab("/")
+    tab.click("List a property")
+    tab.type("Name", "Glebe Field")
+    tab.type("Kind", "plot")
+    tab.type("Address", "Mill Road")
+    tab.type("Asking price (optional)", "95,000")
+    tab.type("Days that each has to answer", "10")
+    for i, name in ["Ann", "Bo", "Cy"] {
+      tab.click("Add a holder")
+      tab.type("Name of holder {i + 1}", name)
+      tab.type("Email of holder {i + 1}", "{name}@example.com")
+    }
+
+    tab.type("Holder 2 is a", "neighbor")
+    tab.click("List this property")
+    expect tab.is_visible("Plot of land · Mill Road") and tab.is_visible("Asking $95,000")
+    expect tab.has_text(css("main"), "Each holder in turn has 10 days")
+    expect tab.texts(css(".turns strong")) == ["Ann", "Bo", "Cy"]
+
+    tab.click("Edit")
+    tab.click("Remove holder 3")
+    tab.press_in("Move holder 2", "space")
+    tab.press("arrowup")
+    tab.press("space")
+    tab.click("Save")
+    expect tab.texts(css(".turns strong")) == ["Bo", "Ann"]
+    expect tab.texts(css(".turns small"))
+      == ["Neighbor · bo@example.com", "Tenant · ann@example.com", "Hasn't made an account yet"]
+  })
+}
+
+test "holders see each other's names, and outsiders only how many there are" with test_tabs {
+  play(() => {
+    address: Href = "/properties/{list_manse(signed_in("admin"), ["Ann", "Bo"])}"
+    (bo, olga) = (joined("bo").open_tab(address), joined("olga").open_tab(address))
+    expect bo.texts(css(".turns strong")) == ["Ann", "Bo (you)"]
+      and not bo.screen().contains("ann@")
+    expect olga.texts(css(".turns strong")) == ["Holder 1", "Holder 2"]
+    expect not bo.is_visible("Edit") and not olga.is_visible("Edit")
+  })
+}
+
+test "an edit doesn't undo another trustee's, and a trustee who is a holder can't edit" {
+  play(() => {
+    (admin, (tom, _)) = (signed_in("admin"), invited("tom", :trustee))
+    id = list_manse(admin, ["ann"])
+    seen = tom.send(Server.properties.to_edit(id))
+    _ = admin.send(Server.properties.update(id, Edit.of(seen, manse(line_of(["ann", "bo"])))))
+    expect tom.send(Server.properties.update(id, Edit.of(seen, manse(line_of([]))))) fails e
+      and e.code == "changed_elsewhere"
+
+    toms_own = list_manse(admin, ["ann", "tom"])
+    jumping = Edit.of(manse(line_of(["ann", "tom"])), manse(line_of([])))
+    expect tom.send(Server.properties.update(toms_own, jumping)) fails e
+      and e.message.starts_with("You have a stake in this property")
   })
 }

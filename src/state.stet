@@ -10,16 +10,27 @@ import ./roles { Role }
 // `email` is the address that they sign in with, which they've shown is theirs.
 pub data Person { name: Name, email: Email }
 
+pub data PersonIndexes { email: store.Index<Text> }
+
+pub PersonIndexes is store.Indexes<Text, Person> {
+  fn add_keys(edit self, _id: Text, person: Person) { @email.add("{person.email}") }
+}
+
 pub type Status = for_sale | off_market | sold
 
 pub data Property { details: Details, line: Line, status: Status = :for_sale }
 
 pub type State {
-  pub people: store.Table<Text, Person> = store.Table(),        // by account id
+  // by account id
+  pub people: store.Table<Text, Person, store.InMemory, PersonIndexes> = store.Table(),
   pub properties: store.Table<Text, Property> = store.Table(),  // by id
 }
 
 pub State is store.Tables
+
+pub fn State.has_joined(self, email: Email) -> Bool {
+  @people.count_by(it => it.email, "{email}") > 0
+}
 
 pub const database = saved_state.Database<State>.new()
 

@@ -5,7 +5,9 @@ import site
 import ./layout { Layout }
 import ./account_screen
 import ./home_screen
+import ./listing_screens
 import ./people_screen
+import ./property_screen
 import ./reset_screens
 import ./sign_in { SignInForm }
 

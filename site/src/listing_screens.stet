@@ -1,0 +1,81 @@
+// The screens where a trustee lists a property, or edits one.
+import editing { Draft }
+import router
+import ../../share/listing { Details, Kind, Listing }
+import ../../src/properties
+import ./layout { Field, Shell }
+import ./line_fields { LineFields }
+
+view NewListingScreen() at "/new" in Shell {
+  var draft = Draft<Listing>.blank()
+
+  <title>"List a property"</title>
+  <main class="flow listing">
+    <h1>"List a property"</h1>
+    <form
+      edits={edit @draft}
+      key="new"
+      on.submit={
+        id = await Server.properties.add(form)
+        router.push("/properties/{id}")
+      }
+    >
+      <DetailsFields details={edit @draft.details}/>
+      <LineFields line={edit @draft.line}/>
+      <footer>
+        <button class="primary">"List this property"</button>
+        <button type="button" on.click={router.push("/")}>"Cancel"</button>
+      </footer>
+    </form>
+  </main>
+}
+
+view EditListingScreen(id: Text) at "/properties/{id}/edit" in Shell {
+  live saved = await Server.properties.to_edit(id)
+  var draft = Draft.of(@saved)
+
+  <title>"Edit {@saved.details.name}"</title>
+  <main class="flow listing">
+    <h1>"Edit {@saved.details.name}"</h1>
+    <form
+      edits={edit @draft}
+      key={id}
+      on.submit={
+        await Server.properties.update(id, form)
+        router.push("/properties/{id}")
+      }
+    >
+      <DetailsFields details={edit @draft.details}/>
+      <LineFields line={edit @draft.line}/>
+      <footer>
+        <button class="primary">"Save"</button>
+        <button type="button" on.click={router.push("/properties/{id}")}>"Cancel"</button>
+      </footer>
+    </form>
+  </main>
+}
+
+view DetailsFields(edit details: Draft<Details>) {
+  <section class="card stack">
+    <hgroup>
+      <h2>"The property"</h2>
+      <p>"Anyone who signs in can read this part."</p>
+    </hgroup>
+    <div class="field-grid">
+      <Field label="Name" value={edit @details.name} required autocomplete="off"/>
+      <label>
+        "Kind"
+        <select value={edit @details.kind}>
+          for kind in Kind.all key kind { <option value={kind.name}>{kind.label}</option> }
+        </select>
+      </label>
+      <Field label="Address" value={edit @details.address} required autocomplete="off"/>
+      <Field
+        label="Asking price (optional)"
+        value={edit @details.asking_price}
+        inputmode="numeric"
+      />
+    </div>
+    <label>"Description" <textarea rows="3" value={edit @details.description}></textarea></label>
+  </section>
+}
