@@ -2,8 +2,9 @@
 // test the user themselves.
 import calls
 import server/backend { Staff, User }
+import server/private_rows { Private }
 import ./roles { Role }
-import ./state { Property, State }
+import ./state { Offer, Property, State }
 
 // The one part that someone has in a property. A holder's place counts from 0.
 pub type Part = trustee | holder(place: Size) | outsider
@@ -19,17 +20,29 @@ pub check Viewer {
 
 pub fn viewer(db: State, user: User, property_id: Str) -> Viewer {
   property = db.properties.get(property_id) else fail calls.not_found("There's no such property.")
-  Viewer { user_id: user.id, property_id, part: part_in(db, user, property), property }
+  Viewer { user_id: user.id, property_id, part: part_in(db, user, property_id, property), property }
 }
 
 // A trustee with a stake in a property isn't a trustee of that one.
-fn part_in(db: State, user: User, property: Property) -> Part {
+fn part_in(db: State, user: User, property_id: Str, property: Property) -> Part {
   if db.people.get(user.id) is some(person)
       and property.line.place_of(person.email) is some(place) {
     return :holder(place)
   }
 
-  if user.role >= Role.trustee.rank() { :trustee } else { :outsider }
+  is_buying = db.offers.get((property_id, user.id)) is some(row) and own(user, row)?.status == :open
+  if is_trustee(user) and not is_buying { :trustee } else { :outsider }
+}
+
+pub fn is_trustee(user: User) -> Bool { user.role >= Role.trustee.rank() }
+
+// Returns none if the row is someone else's.
+pub fn own<T>(user: User, stored: Private<T>) -> read T? {
+  from stored
+
+  claim if result is not none { stored.owner == user.id }
+
+  stored.read(private_rows.read_as(user.id))
 }
 
 // Begins each of the trustees' changes to a property.
@@ -41,6 +54,36 @@ pub fn as_trustee(db: State, staff: Staff, property_id: Str) -> Viewer {
 
   if trustee.property.status is :sold { fail calls.invalid("This property has been sold.") }
   trustee
+}
+
+pub fn as_new_buyer(db: State, user: User, property_id: Str) -> Viewer {
+  buyer = viewer(db, user, property_id)
+  match buyer.part {
+    :outsider => buyer
+    :trustee => fail calls.forbidden("A trustee can't make an offer on the church's property.")
+    :holder(_) =>
+      fail calls.forbidden("You hold first refusal here, so you'll be asked to match an offer.")
+  }
+}
+
+// ## Offers
+
+// Returns none if there's no such offer, or the viewer may not see it.
+pub fn offer(db: State, viewer: Viewer, buyer_id: Str) -> Offer? {
+  claim if result is not none {
+    viewer.part is :trustee
+      or db.offers.row((viewer.property_id, buyer_id))?.owner == viewer.user_id
+  }
+
+  stored = try db.offers.get((viewer.property_id, buyer_id))
+  reader_id = if viewer.part is :trustee { buyer_id } else { viewer.user_id[..] }
+  stored.read(private_rows.read_as(reader_id))
+}
+
+// The ids of the buyers whose offers the viewer may see.
+pub fn buyers(db: State, viewer: Viewer) -> List<Text> {
+  everyone = db.offers.all().under(viewer.property_id).keys().map(key => copy key.1)
+  everyone.filter(id => viewer.part is :trustee or id == viewer.user_id)
 }
 
 // ## Holders

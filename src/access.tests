@@ -1,10 +1,12 @@
 import server/access_test { Customer }
 import server/scenarios { anonymous }
 import server/two_worlds
+import ../share/terms { Proposal }
 import ./account { joined, signed_in }
-import ./cast { address_of, list_manse }
+import ./cast { address_of, list_manse, make_offer, terms_of }
 import ./main { play }
 import ./people { invited }
+import ./offers
 
 // This fails if a user can see or change what's another's, or use what's only for staff. It finds
 // each export by itself. What's meant for everyone is listed as shared.
@@ -13,7 +15,8 @@ test "each route keeps users apart" with scenarios {
   access_test.run(play, set_up_users, [
     :shared("/_calls/account/join"),
     :shared("/_calls/reset/*"),
-    :shared("/_calls/book/*"),
+    :shared("/_calls/book/*"),  // The tests below cover what these keep from each person.
+    :shared_input("POST /_calls/offers/*", "property_id"),  // Anyone may offer on any property.
   ])
 }
 
@@ -32,6 +35,18 @@ test "only trustees can tell what a member's email address is" with scenarios {
   })
 }
 
+test "neither a rival nor a holder can tell that a buyer has made an offer" with scenarios {
+  set_time_limit(5m)
+  two_worlds.run(play, worlds => {
+    (olga, pat, ann) = (joined("olga"), joined("pat"), joined("ann"))
+    id = list_manse(signed_in("admin"), ["ann"])
+    make_offer(pat, id, terms_of(350_000))
+    _ = worlds.secretly(owner: olga, outsiders: [pat, ann, anonymous()], () => {
+      olga.post_call(Server.offers.make(id, Proposal { terms: terms_of(380_000) }))
+    })
+  })
+}
+
 // List what a lower role may use after `except`, so that a route that's added later is refused too.
 const only_for_admins = """
   /_calls/people/* except /_calls/people/list /_calls/people/invite /_calls/people/withdraw
@@ -45,11 +60,12 @@ fn set_up_users(name: Str) -> Customer {
   expect signed_out.post("/_calls/sign_out", "").status() == 204
   ((clerk, _), (leaver, leaver_id)) =
     (invited("clerk-{name}", :trustee), invited("left-{name}", :trustee))
-  _ = list_manse(admin, [])
+  make_offer(user, list_manse(admin, []), terms_of(380_000))
+  _ = list_manse(admin, [])  // This one is left for the test to make an offer on.
   Customer {
     people: [user],
     staff: [copy admin, copy clerk],  // They may see every user's data.
-    staff_only: ["/_calls/people/*", "/_calls/properties/*"],
+    staff_only: ["/_calls/people/*", "/_calls/properties/*", "/_calls/offers/decline"],
     refused: [(signed_out, "/_calls/account/my_name"), (clerk, only_for_admins)],
     leavers: [(leaver, admin.new_call(Server.people.set_disabled(leaver_id, true)))],
   }

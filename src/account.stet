@@ -4,6 +4,7 @@ import email { Email }
 import server/backend { Password, Session, User }
 import ../share/joining { anyone_may_join }
 import ../share/listing { Name }
+import ./access
 import ./account_mail
 import ./roles { Role }
 import ./state { database, Person, State }
@@ -12,7 +13,7 @@ pub fn name_of(db: State, user_id: Str) -> Text { db.people.get(user_id)?.name e
 
 export query my_name(user: User, db: State) -> Text { name_of(db, user.id) }
 
-export query is_trustee(user: User) -> Bool { user.role >= Role.trustee.rank() }
+export query is_trustee(user: User) -> Bool { access.is_trustee(user) }
 export query is_admin(user: User) -> Bool { user.role >= Role.admin.rank() }
 
 // The page calls this twice: the first call mails a code, and the second brings it. Without that, a

@@ -1,26 +1,48 @@
 // What the screens show of the properties. Each is one query, so all of its parts are from the same
 // moment.
-import server/backend { User }
+import time
+import server/backend { Now, ServerZone, User }
 import ../share/listing { Days, Details }
+import ../share/terms { Proposal }
 import ./access
 import ./access { KnownHolder, Part, Viewer }
+import ./closing
+import ./offers { OfferRef }
 import ./state { State, Status }
 
 pub data Card { key id: Text, details: Details, status: Status, holder_count: Int, part: Part }
 
-pub data PropertyPage { card: Card, days: Days, holders: List<KnownHolder> }
+pub data ListedOffer {
+  ref: OfferRef,
+  buyer: Text,
+  buyer_email: Text,
+  proposal: Proposal,
+  dated: Moment,
+}
+
+// `offers` has them all for a trustee, with the highest open one first, and otherwise only the
+// viewer's own.
+pub data PropertyPage {
+  card: Card,
+  days: Days,
+  holders: List<KnownHolder>,
+  offers: List<ListedOffer>,
+  earliest_closing: time.Date,
+}
 
 // Gives the newest first.
 export query cards(user: User, db: State) -> List<Card> {
   db.properties.all().reversed().keys().map(id => card_for(access.viewer(db, user, id)))
 }
 
-export query page(user: User, db: State, id: Text) -> PropertyPage {
+export query page(user: User, db: State, now: Now, zone: ServerZone, id: Text) -> PropertyPage {
   viewer = access.viewer(db, user, id)
   PropertyPage {
     card: card_for(viewer),
     days: viewer.property.line.days,
     holders: access.holders(db, viewer),
+    offers: offers_for(db, viewer),
+    earliest_closing: closing.earliest(viewer.property.line, now, zone),
   }
 }
 
@@ -32,4 +54,21 @@ fn card_for(viewer: Viewer) -> Card {
     holder_count: viewer.property.line.holders.size,
     part: viewer.part,
   }
+}
+
+fn offers_for(db: State, viewer: Viewer) -> List<ListedOffer> {
+  var listed = access.buyers(db, viewer).filter_map(buyer_id => {
+    offer = try access.offer(db, viewer, buyer_id)
+    buyer = db.people.get(buyer_id) else panic("a buyer has joined")
+    ListedOffer {
+      ref: OfferRef(viewer.property_id, buyer_id, offer),
+      buyer: buyer.name,
+      buyer_email: "{buyer.email}",
+      proposal: offer.proposal,
+      dated: offer.dated,
+    }
+  })
+
+  listed.sort_by(it => (it.ref.status != :open, -it.ref.terms.price.dollars, it.dated.ms()))
+  listed
 }

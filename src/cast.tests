@@ -1,10 +1,13 @@
 // The people and the property that the scenes share. A scene starts on Monday, March 1, 2027.
+import calls { Edit, Seen }
 import email { Email }
 import time
 import server/scenarios { TestClient }
-import ../share/listing { Days, Details, Holder, Line, Listing, Name }
+import ../share/listing { Days, Details, Holder, Line, Listing, Name, Paragraph }
 import ../share/price { Price }
-import ../share/terms { Terms }
+import ../share/terms { Proposal, Terms }
+import ./book { PropertyPage }
+import ./offers { OfferRef }
 import ./properties
 
 pub fn dollars(amount: Int) -> Price { Price.read("{amount}") else panic("that's a price") }
@@ -36,4 +39,19 @@ pub fn list_manse(trustee: TestClient, holders: [Name]) -> Text {
 
 pub fn terms_of(price: Int, closing: Str = "2027-06-30") -> Terms {
   Terms { price: dollars(price), closing: time.Date.read(closing) else panic("that's a date") }
+}
+
+pub fn page_of(client: TestClient, id: Str) -> PropertyPage { client.send(Server.book.page(id)) }
+
+pub fn make_offer(buyer: TestClient, id: Str, terms: Terms) {
+  buyer.send(Server.offers.make(id, Proposal { terms }))
+}
+
+pub fn revise_offer(buyer: TestClient, id: Str, terms: Terms, message: Paragraph = "") {
+  change = Edit.of(page_of(buyer, id).offers[0].proposal, Proposal { terms, message })
+  _ = buyer.send(Server.offers.revise(id, change))
+}
+
+pub fn best_offer(client: TestClient, id: Str) -> Seen<OfferRef> {
+  Seen.of(page_of(client, id).offers[0].ref)
 }

@@ -1,10 +1,14 @@
 // What the server saves, and the rules that it follows. Rows are held in memory, and each change is
 // synced to a log on disk before the reply is sent.
+part rules
+
 import email { Email }
 import server/members
+import server/private_rows { Private }
 import server/saved_state
 import server/store
 import ../share/listing { Details, Line, Name }
+import ../share/terms { Proposal }
 import ./roles { Role }
 
 // `email` is the address that they sign in with, which they've shown is theirs.
@@ -20,10 +24,18 @@ pub type Status = for_sale | off_market | sold
 
 pub data Property { details: Details, line: Line, status: Status = :for_sale }
 
+pub type OfferStatus = open | withdrawn | declined
+
+// `dated` is when its terms were last set.
+pub data Offer { proposal: Proposal, status: OfferStatus, dated: Moment }
+
 pub type State {
   // by account id
   pub people: store.Table<Text, Person, store.InMemory, PersonIndexes> = store.Table(),
   pub properties: store.Table<Text, Property> = store.Table(),  // by id
+
+  // By property and buyer. Its owner is the buyer.
+  pub offers: store.Table<(Text, Text), Private<Offer>> = store.Table(),
 }
 
 pub State is store.Tables
@@ -52,7 +64,7 @@ pub State is saved_state.Stored {
   // This runs after every change, whichever mutation, job or sign-up made it. If a rule is broken,
   // nothing is saved.
   fn rules(before: State, after: State, edit tx: saved_state.Tx) {
-    State { people, properties } = after
+    State { people, properties, offers: _ } = after
     is_trustee = tx.role >= Role.trustee.rank()
 
     only_own_name = people.all_changes(before.people, (id, _, _) => id == tx.user_id or is_trustee)
@@ -69,5 +81,11 @@ pub State is saved_state.Stored {
     kept_only_trustees_list =
       tx.keeps_rule("only a trustee lists, edits or sells a property", only_trustees_list)
     proved require kept_only_trustees_list
+
+    kept_own_offers = tx.keeps_rule(
+      "only its buyer makes or changes an offer, and only a trustee declines one",
+      offers_are_their_buyers(before, after, tx.user_id, is_trustee),
+    )
+    proved require kept_own_offers
   }
 }

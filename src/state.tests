@@ -1,6 +1,6 @@
 // These tests break each rule in `State.rules` on purpose. The mutations never do, so nothing else
 // would notice if a rule were weakened or removed.
-import ./cast { address_of, line_of, manse }
+import ./cast { address_of, line_of, manse, terms_of }
 
 // Tom is a trustee, and Ann and then Bo hold first refusal on the manse.
 fn listed() -> State {
@@ -44,4 +44,28 @@ test "only a trustee lists, edits or sells a property" {
 
 fn set_status(edit state: State, status: Status) {
   _ = state.properties.update("manse", property => { property.status = status })
+}
+
+fn put_offer(edit state: State, price: Int, status: OfferStatus = :open, owner: Str = "olga") {
+  offer = Offer { proposal: Proposal { terms: terms_of(price) }, status, dated: Moment.epoch() }
+  state.offers.put(("manse", "olga"), Private(owner, offer))
+}
+
+// Olga has offered $380,000.
+fn offered() -> State {
+  var state = listed()
+  put_offer(edit state, 380_000)
+  state
+}
+
+test "only its buyer makes or changes an offer, and only a trustee declines one" {
+  expect broken_by(offered(), "olga", state => put_offer(edit state, 1)) is none
+  expect broken_by(offered(), "tom", state => put_offer(edit state, 380_000, :declined)) is none
+
+  rule = "only its buyer makes or changes an offer, and only a trustee declines one"
+  expect broken_by(listed(), each("tom", "ann"), state => put_offer(edit state, 1)) == rule
+  expect broken_by(offered(), "tom", state => put_offer(edit state, 1, :declined)) == rule
+  expect broken_by(offered(), "ann", state => put_offer(edit state, 380_000, :declined)) == rule
+  expect broken_by(offered(), "olga", state => put_offer(edit state, 1, owner: "ann")) == rule
+  expect broken_by(offered(), "tom", state => state.offers.remove(("manse", "olga"))) == rule
 }

@@ -1,0 +1,22 @@
+// Which closing dates leave room for the turns.
+import calls
+import time
+import zone { Zone }
+import ../share/listing { Line }
+import ../share/terms { Terms }
+
+// The day after the last turn would end, if the first began now and nobody answered.
+pub fn earliest(line: Line, now: Moment, local: Zone) -> time.Date {
+  turns_end = now + 24h * line.days * line.holders.size
+  local.to_local(turns_end).date.plus_days(1) else panic("the turns take at most 50 years")
+}
+
+// Without this, an early date would leave the last holders with terms that nobody could meet.
+pub fn check_room(terms: Terms, line: Line, now: Moment, local: Zone) {
+  first_day = earliest(line, now, local)
+  if terms.closing >= first_day { return }
+  reason = if line.holders.is_empty() { "" } else { ", so that every holder can have a full turn" }
+  fail calls.invalid("The closing date has to be {spelled(first_day)} or later{reason}.")
+}
+
+pub fn spelled(day: time.Date) -> Text { zone.format("%B %-d, %Y", day.start_of_day()) }

@@ -1,0 +1,102 @@
+// What buyers do with their offers, and how the trustees decline one. A buyer has one offer on a
+// property at a time.
+import calls { Edit, Seen }
+import server/backend { ServerZone, Staff, Tx, User }
+import server/private_rows { Private }
+import ../share/terms { Proposal, Terms }
+import ./access
+import ./access { Viewer }
+import ./closing
+import ./state { Offer, OfferStatus, State }
+
+// An offer as someone saw it when they made a decision about it.
+pub data OfferRef { property_id: Text, buyer_id: Text, terms: Terms, status: OfferStatus }
+
+pub fn OfferRef.new(property_id: Str, buyer_id: Str, offer: Offer) -> OfferRef {
+  OfferRef { property_id, buyer_id, terms: offer.proposal.terms, status: offer.status }
+}
+
+export mutation make(
+  user: User,
+  edit db: State,
+  edit tx: Tx,
+  zone: ServerZone,
+  property_id: Text,
+  proposal: Proposal,
+) {
+  buyer = access.as_new_buyer(db, user, property_id)
+  if access.offer(db, buyer, buyer.user_id)?.status == :open {
+    fail calls.invalid("You already have an offer on this property. You can change that one.")
+  }
+
+  check_for_sale(buyer)
+  closing.check_room(proposal.terms, buyer.property.line, tx.now, zone)
+  save(edit db, buyer, buyer.user_id, Offer { proposal, status: :open, dated: tx.now })
+}
+
+export mutation revise(
+  user: User,
+  edit db: State,
+  edit tx: Tx,
+  zone: ServerZone,
+  property_id: Text,
+  change: Edit<Proposal>,
+) -> Proposal {
+  buyer = access.viewer(db, user, property_id)
+  var offer = open_offer(db, buyer, buyer.user_id)
+  check_for_sale(buyer)
+  proposal = change.over(offer.proposal)
+  if proposal.terms != offer.proposal.terms {
+    closing.check_room(proposal.terms, buyer.property.line, tx.now, zone)
+    offer.dated = tx.now
+  }
+
+  offer.proposal = proposal
+  save(edit db, buyer, buyer.user_id, offer)
+  proposal
+}
+
+export mutation withdraw(user: User, edit db: State, property_id: Text) {
+  buyer = access.viewer(db, user, property_id)
+  offer = open_offer(db, buyer, buyer.user_id)
+  if buyer.property.status is :sold { fail calls.invalid("This property has been sold.") }
+  save(edit db, buyer, buyer.user_id, Offer { ..offer, status: :withdrawn })
+}
+
+export mutation decline(staff: Staff, edit db: State, seen: Seen<OfferRef>) {
+  trustee = access.as_trustee(db, staff, seen.value.property_id)
+  offer = as_seen(db, trustee, seen)
+  save(edit db, trustee, seen.value.buyer_id, Offer { ..offer, status: :declined })
+}
+
+// Returns the offer that a trustee is deciding on, if it's still open and just as they saw it.
+pub fn as_seen(db: State, trustee: Viewer, seen: Seen<OfferRef>) -> Offer {
+  offer = open_offer(db, trustee, seen.value.buyer_id)
+  seen.check_unchanged(
+    OfferRef(trustee.property_id, seen.value.buyer_id, offer),
+    "The buyer has changed this offer since you saw it. Look at the new terms first.",
+  )
+
+  offer
+}
+
+fn open_offer(db: State, viewer: Viewer, buyer_id: Str) -> Offer {
+  offer = access.offer(db, viewer, buyer_id) else fail calls.not_found("There's no such offer.")
+  match offer.status {
+    :open => offer
+    :withdrawn => fail calls.invalid("This offer has been withdrawn.")
+    :declined => fail calls.invalid("The trustees have declined this offer.")
+  }
+}
+
+pub fn check_for_sale(viewer: Viewer) {
+  match viewer.property.status {
+    :for_sale => {}
+    :off_market => fail calls.invalid("This property has been taken off the market.")
+    :sold => fail calls.invalid("This property has been sold.")
+  }
+}
+
+fn save(edit db: State, viewer: Viewer, buyer_id: Str, take offer: Offer) {
+  db.offers.put((viewer.property_id, buyer_id), Private(buyer_id, offer))
+}

@@ -1,0 +1,67 @@
+import server/scenarios
+import ./account { joined, signed_in }
+import ./cast { best_offer, list_manse, make_offer, page_of, revise_offer, terms_of }
+import ./main { play }
+import ./people { invited }
+
+with scenarios
+
+test "a buyer has one open offer, and can make another after withdrawing it" {
+  play(() => {
+    (olga, id) = (joined("olga"), list_manse(signed_in("admin"), ["ann"]))
+    make_offer(olga, id, terms_of(380_000))
+    expect make_offer(olga, id, terms_of(1)) fails e and e.message.starts_with("You already have")
+    olga.send(Server.offers.withdraw(id))
+    expect revise_offer(olga, id, terms_of(1)) fails e
+      and e.message == "This offer has been withdrawn."
+    make_offer(olga, id, terms_of(390_000))
+    expect page_of(olga, id).offers.map(it => it.ref.terms) == [terms_of(390_000)]
+  })
+}
+
+test "neither a holder nor a trustee can make an outside offer" {
+  play(() => {
+    admin = signed_in("admin")
+    id = list_manse(admin, ["ann"])
+    for insider in [joined("ann"), admin] {
+      expect make_offer(insider, id, terms_of(1)) fails e and e.kind is :forbidden
+    }
+  })
+}
+
+test "an offer can't close in the past, or before every holder has had a turn" {
+  play(() => {
+    (olga, id) = (joined("olga"), list_manse(signed_in("admin"), ["ann", "bo"]))
+    too_soon = terms_of(380_000, each("2026-12-25", "2027-03-15"))
+    expect make_offer(olga, id, too_soon) fails e and e.message.contains("March 16, 2027 or later")
+    make_offer(olga, id, terms_of(380_000, "2027-03-16"))
+    expect revise_offer(olga, id, too_soon) fails e and e.kind is :invalid
+  })
+}
+
+test "a trustee can't decline an offer that has been raised since they saw it" {
+  play(() => {
+    (admin, olga) = (signed_in("admin"), joined("olga"))
+    id = list_manse(admin, [])
+    make_offer(olga, id, terms_of(300_000))
+    seen = best_offer(admin, id)
+    revise_offer(olga, id, terms_of(400_000))
+    expect admin.send(Server.offers.decline(seen)) fails e and e.message.contains("has changed")
+    expect olga.send(Server.offers.decline(best_offer(olga, id))) fails e and e.kind is :forbidden
+    admin.send(Server.offers.decline(best_offer(admin, id)))
+    expect revise_offer(olga, id, terms_of(1)) fails e and e.message.contains("declined")
+  })
+}
+
+test "a buyer who becomes a trustee can't see or decline a rival's offer" {
+  play(() => {
+    (admin, (olga, olga_id)) = (signed_in("admin"), invited("olga"))
+    id = list_manse(admin, [])
+    make_offer(olga, id, terms_of(300_000))
+    make_offer(joined("pat"), id, terms_of(400_000))
+    admin.send(Server.people.set_role(olga_id, :trustee))
+    expect page_of(olga, id).offers.map(it => copy it.buyer) == ["olga"]
+    expect olga.send(Server.offers.decline(best_offer(admin, id))) fails e
+      and e.message.starts_with("You have a stake")
+  })
+}
