@@ -15,6 +15,13 @@ fieldset[name=code] { display: contents }
 
 .written { white-space: pre-line; overflow-wrap: anywhere }
 
+/* A name, with what's known of that person under it. */
+.who { display: grid; gap: .1rem; min-width: 0; overflow-wrap: anywhere }
+
+.terms { display: flex; flex-wrap: wrap; gap: .75rem 3rem; margin: 0 }
+.terms dt { color: var(--muted-foreground); font-size: .875rem }
+.terms dd { margin: 0; font: 600 1.6rem/1.3 var(--font-heading) }
+
 /* A holder's number in the line. */
 .place {
   display: grid; place-items: center; flex: none; width: 2rem; height: 2rem;
@@ -25,6 +32,7 @@ fieldset[name=code] { display: contents }
 .listing { max-width: 54rem }
 .listing input[type=number] { max-width: 8rem }
 .field-grid { display: grid; grid-template-columns: 2fr 1fr; gap: 1rem }
+.field-pair { display: grid; grid-template-columns: repeat(auto-fit, minmax(12rem, 1fr)); gap: 1rem }
 .holder-fields { display: grid; grid-template-columns: auto 1fr 1.3fr 8rem auto; gap: .5rem; align-items: start; flex: 1 }
 
 /* A property's screen has a wide column and a narrow one. */

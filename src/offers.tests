@@ -1,4 +1,5 @@
-import server/scenarios
+import test_tabs { css }
+import server/scenarios { wait }
 import ./account { joined, signed_in }
 import ./cast { best_offer, list_manse, make_offer, page_of, revise_offer, terms_of }
 import ./main { play }
@@ -63,5 +64,50 @@ test "a buyer who becomes a trustee can't see or decline a rival's offer" {
     expect page_of(olga, id).offers.map(it => copy it.buyer) == ["olga"]
     expect olga.send(Server.offers.decline(best_offer(admin, id))) fails e
       and e.message.starts_with("You have a stake")
+  })
+}
+
+// ## Through the page
+
+test "a buyer makes an offer, corrects it and withdraws it" with test_tabs {
+  play(() => {
+    tab = joined("olga").open_tab("/properties/{list_manse(signed_in("admin"), ["ann", "bo"])}")
+    expect tab.has_text(css(".closing-hint"), "today is March 16, 2027.")
+    tab.type("Price in dollars", "380,00")
+    tab.type("Closing date", "2027-03-10")
+    tab.click("Send offer")
+    expect tab.has_text(css("form"), "whole dollars")
+    tab.type("Price in dollars", "380,000")
+    tab.click("Send offer")
+    expect tab.has_text(css("form"), "has to be March 16, 2027 or later")
+    tab.type("Closing date", "2027-06-30")
+    tab.click("Send offer")
+    expect tab.texts(css(".own-offer dd")) == ["$380,000", "June 30, 2027"]
+
+    tab.click("Change offer")
+    tab.type("Price in dollars", "385000")
+    tab.click("Save offer")
+    expect tab.texts(css(".own-offer dd")) == ["$385,000", "June 30, 2027"]
+    tab.click("Withdraw offer")
+    tab.click("Withdraw")
+    expect tab.is_visible("Your offer of $385,000 was withdrawn. You can make another.")
+  })
+}
+
+test "the trustees' table has the highest open offer first" with test_tabs {
+  play(() => {
+    admin = signed_in("admin")
+    id = list_manse(admin, ["ann"])
+    tab = admin.open_tab("/properties/{id}")
+    expect tab.is_visible("No offers have come in yet.")
+    make_offer(joined("olga"), id, terms_of(95_000, "2027-05-01"))
+    make_offer(joined("pat"), id, terms_of(410_000))
+    make_offer(joined("quin"), id, terms_of(380_000))
+    wait(5s)
+    tab.click("Decline pat's offer")
+    tab.click(css("dialog button", text: "Decline"))
+    expect tab.texts(css(".offers td strong"))
+      == ["quin", "$380,000", "olga", "$95,000", "pat", "$410,000"]
+    expect tab.is_visible("May 1, 2027") and tab.texts(css(".offers .badge")) == ["Declined"]
   })
 }

@@ -1,7 +1,9 @@
 // One property: where its sale stands, and whatever this person can do about it.
 import icons { Icon }
 import ../../src/book { Card }
+import ./buyer_panel { BuyerPanel }
 import ./layout { Shell }
+import ./offers_table { OffersTable }
 import ./turn_list { TurnList }
 
 view PropertyScreen(id: Text) at "/properties/{id}" in Shell {
@@ -11,7 +13,11 @@ view PropertyScreen(id: Text) at "/properties/{id}" in Shell {
   <main class="flow">
     <Heading card={@page.card}/>
     <div class="sheet">
-      <div class="stack"><TurnList page={@page}/></div>
+      <div class="stack">
+        if @page.card.part is :outsider { <BuyerPanel page={@page}/> }
+        <TurnList page={@page}/>
+        if @page.card.part is :trustee { <OffersTable page={@page}/> }
+      </div>
       <div class="stack"><About card={@page.card}/></div>
     </div>
   </main>

@@ -1,0 +1,120 @@
+// An outsider's own offer: making it, changing it and withdrawing it.
+import editing { Draft }
+import locale
+import widgets/dialog
+import widgets/toasts
+import ../../share/terms { Proposal }
+import ../../src/book { ListedOffer, PropertyPage }
+import ../../src/offers
+import ./layout { Field }
+import ./parts { TermsFigures }
+
+pub view BuyerPanel(page: PropertyPage) {
+  live mine = page.offers.first()
+
+  if @mine is some(offer) and offer.ref.status is :open {
+    <OwnOffer page={page} offer={offer}/>
+  } else if page.card.status is :for_sale {
+    <section class="card stack">
+      <h2>"Make an offer"</h2>
+      if @mine is some(earlier) {
+        <p class="alert">
+          "Your offer of {earlier.ref.terms.price} was {earlier.ref.status.name}. You can make another."
+        </p>
+      }
+      <NewOfferForm page={page}/>
+    </section>
+  }
+}
+
+view NewOfferForm(page: PropertyPage) {
+  var draft = Draft<Proposal>.blank()
+
+  <form
+    edits={edit @draft}
+    key={page.card.id}
+    on.submit={
+      await Server.offers.make(page.card.id, form)
+      toasts.show("Your offer is with the trustees.", kind: :success)
+    }
+  >
+    <ProposalFields page={page} proposal={edit @draft}/>
+    <footer><button class="primary">"Send offer"</button></footer>
+  </form>
+}
+
+view OwnOffer(page: PropertyPage, offer: ListedOffer) {
+  var is_editing = false
+
+  <section class="card stack own-offer">
+    <h2>"Your offer"</h2>
+    if @is_editing {
+      <OfferEditor page={page} offer={offer} on.close={@is_editing = false}/>
+    } else {
+      <TermsFigures terms={offer.ref.terms}/>
+      if not offer.proposal.message.is_blank() {
+        <p class="written muted">{offer.proposal.message}</p>
+      }
+      <div class="row">
+        if page.card.status is :for_sale {
+          <button on.click={@is_editing = true}>"Change offer"</button>
+        }
+        if page.card.status is not :sold {
+          <button class="ghost" on.click={await withdraw(page.card.id)}>"Withdraw offer"</button>
+        }
+      </div>
+    }
+  </section>
+}
+
+fn withdraw(property_id: Text) {
+  detail = "The trustees will no longer be able to accept it."
+  if await dialog.confirm(
+    "Withdraw your offer?",
+    detail,
+    accept: "Withdraw",
+    is_destructive: true,
+  ) {
+    await Server.offers.withdraw(property_id)
+  }
+}
+
+view OfferEditor(page: PropertyPage, offer: ListedOffer, on.close) {
+  var draft = Draft.of(offer.proposal)
+
+  <form
+    edits={edit @draft}
+    key={page.card.id}
+    on.submit={
+      await Server.offers.revise(page.card.id, form)
+      on.close()
+    }
+  >
+    <ProposalFields page={page} proposal={edit @draft}/>
+    <footer>
+      <button class="primary">"Save offer"</button>
+      <button type="button" on.click={on.close()}>"Cancel"</button>
+    </footer>
+  </form>
+}
+
+view ProposalFields(page: PropertyPage, edit proposal: Draft<Proposal>) {
+  <div class="field-pair">
+    <Field
+      label="Price in dollars"
+      value={edit @proposal.terms.price}
+      inputmode="numeric"
+      required
+    />
+    <Field label="Closing date" type="date" value={edit @proposal.terms.closing} required/>
+  </div>
+  <p class="muted closing-hint">
+    "The earliest closing date today is {locale.date(page.earliest_closing, :long)}. "
+    if not page.holders.is_empty() { "That leaves time for every holder's turn. " }
+    "Allow some weeks more for the trustees to decide."
+  </p>
+  <label>
+    "Message to the trustees (optional)"
+    <textarea rows="2" value={edit @proposal.message}></textarea>
+  </label>
+}

@@ -1,0 +1,84 @@
+// The trustees' table of every offer on a property.
+import calls
+import fields
+import locale
+import time
+import extra/data_table
+import widgets/dialog
+import ../../src/book { ListedOffer, PropertyPage }
+import ../../src/offers
+import ./parts { in_words }
+
+// The columns sort by these fields.
+data Row { id: Text, buyer: Text, price: Int, closing: time.Date }
+
+Row is fields.Fields
+
+pub view OffersTable(page: PropertyPage) {
+  live rows = page.offers.map(offer => Row {
+    id: offer.ref.buyer_id,
+    buyer: offer.buyer,
+    price: offer.ref.terms.price.dollars,
+    closing: offer.ref.terms.closing,
+  })
+
+  live columns = [
+    data_table.column("buyer", "Buyer", cell_class: "wrap"),
+    data_table.column("price", "Price"),
+    data_table.column("closing", "Closing"),
+    data_table.column("decision", "Decision", has_data: false),
+  ]
+  live table = data_table.table(@rows, row => copy row.id, @columns, is_paged: false)
+
+  <section class="stack offers">
+    <h2>"Outside offers"</h2>
+    <data_table.Table table={@table} label="Outside offers" empty="No offers have come in yet.">
+      view cell(row, field) {
+        offer = page.offers.first_where(it => it.ref.buyer_id == row.id) else return
+        match field {
+          "buyer" => <Buyer offer={offer}/>
+          "price" => <strong>"{offer.ref.terms.price}"</strong>
+          "closing" => "{locale.date(offer.ref.terms.closing)}"
+          else => <Decision page={page} offer={offer}/>
+        }
+      }
+    </data_table.Table>
+  </section>
+}
+
+view Buyer(offer: ListedOffer) {
+  <div class="who">
+    <strong>{offer.buyer}</strong>
+    <small>"{offer.buyer_email} · {locale.moment_date(offer.dated)}"</small>
+    if not offer.proposal.message.is_blank() { <q class="written">{offer.proposal.message}</q> }
+  </div>
+}
+
+view Decision(page: PropertyPage, offer: ListedOffer) {
+  live decision = calls.deciding_on(offer.ref)
+
+  fn decline() {
+    detail =
+      "They offered {in_words(offer.ref.terms)}. They'll be told, and can make another offer."
+    question = "Decline {offer.buyer}'s offer?"
+    if await dialog.confirm(question, detail, accept: "Decline", is_destructive: true) {
+      await Server.offers.decline(@decision.seen)
+    }
+  }
+
+  match offer.ref.status {
+    :withdrawn => <span class="badge">"Withdrawn"</span>
+    :declined => <span class="badge">"Declined"</span>
+    :open => {
+      <div class="row">
+        <button
+          class="small ghost"
+          aria-label="Decline {offer.buyer}'s offer"
+          on.click={await decline()}
+        >
+          "Decline"
+        </button>
+      </div>
+    }
+  }
+}
