@@ -3,8 +3,10 @@
 import calls
 import server/backend { Staff, User }
 import server/private_rows { Private }
+import ../share/listing { Line }
 import ./roles { Role }
 import ./state { Offer, Property, State }
+import ./turns { Round }
 
 // The one part that someone has in a property. A holder's place counts from 0.
 pub type Part = trustee | holder(place: Size) | outsider
@@ -25,11 +27,7 @@ pub fn viewer(db: State, user: User, property_id: Str) -> Viewer {
 
 // A trustee with a stake in a property isn't a trustee of that one.
 fn part_in(db: State, user: User, property_id: Str, property: Property) -> Part {
-  if db.people.get(user.id) is some(person)
-      and property.line.place_of(person.email) is some(place) {
-    return :holder(place)
-  }
-
+  if find_place(db, user, property.line) is some(place) { return :holder(place) }
   is_buying = db.offers.get((property_id, user.id)) is some(row) and own(user, row)?.status == :open
   if is_trustee(user) and not is_buying { :trustee } else { :outsider }
 }
@@ -86,7 +84,29 @@ pub fn buyers(db: State, viewer: Viewer) -> List<Text> {
   everyone.filter(id => viewer.part is :trustee or id == viewer.user_id)
 }
 
+// ## Rounds
+
+// Returns the property's round to the trustees, its holders and the buyer whose offer it's about.
+pub fn round(db: State, viewer: Viewer) -> Round? {
+  claim if result is some(found) {
+    viewer.part is not :outsider or found.buyer_id == viewer.user_id
+  }
+
+  stored = try db.rounds.get(viewer.property_id)
+  found = try stored.read(private_rows.read_as(viewer.property_id))
+  if viewer.part is :outsider and found.buyer_id != viewer.user_id { none } else { copy found }
+}
+
 // ## Holders
+
+// Returns the user's place in this line, or fails if they aren't in it.
+pub fn place_in(db: State, user: User, line: Line) -> Size {
+  find_place(db, user, line) else fail calls.forbidden("Only a holder can match or pass.")
+}
+
+fn find_place(db: State, user: User, line: Line) -> Size? {
+  line.place_of((try db.people.get(user.id)).email)
+}
 
 // As much of a holder as the viewer may know. Only trustees are given `contact`.
 pub data KnownHolder { name: Text, tie: Text = "", contact: Contact? = none }

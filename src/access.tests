@@ -1,12 +1,14 @@
 import server/access_test { Customer }
-import server/scenarios { anonymous }
+import server/scenarios { TestClient, anonymous }
 import server/two_worlds
+import ../share/listing { Name }
 import ../share/terms { Proposal }
 import ./account { joined, signed_in }
-import ./cast { address_of, list_manse, make_offer, terms_of }
+import ./cast { address_of, best_offer, list_manse, make_offer, terms_of }
 import ./main { play }
 import ./people { invited }
 import ./offers
+import ./rounds
 
 // This fails if a user can see or change what's another's, or use what's only for staff. It finds
 // each export by itself. What's meant for everyone is listed as shared.
@@ -62,11 +64,21 @@ fn set_up_users(name: Str) -> Customer {
     (invited("clerk-{name}", :trustee), invited("left-{name}", :trustee))
   make_offer(user, list_manse(admin, []), terms_of(380_000))
   _ = list_manse(admin, [])  // This one is left for the test to make an offer on.
+  set_up_turn(admin, name)
   Customer {
     people: [user],
     staff: [copy admin, copy clerk],  // They may see every user's data.
-    staff_only: ["/_calls/people/*", "/_calls/properties/*", "/_calls/offers/decline"],
+    staff_only: [
+      "/_calls/people/*", "/_calls/properties/*", "/_calls/offers/decline", "/_calls/rounds/choose",
+    ],
     refused: [(signed_out, "/_calls/account/my_name"), (clerk, only_for_admins)],
     leavers: [(leaver, admin.new_call(Server.people.set_disabled(leaver_id, true)))],
   }
+}
+
+// Makes it the user's turn to answer on one property.
+fn set_up_turn(admin: TestClient, name: Str) {
+  id = list_manse(admin, [Name.of(name) else never])
+  make_offer(joined("buyer-{name}"), id, terms_of(250_000))
+  admin.send(Server.rounds.choose(best_offer(admin, id)))
 }

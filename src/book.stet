@@ -9,6 +9,7 @@ import ./access { KnownHolder, Part, Viewer }
 import ./closing
 import ./offers { OfferRef }
 import ./state { State, Status }
+import ./turns { Answer, Question, Round, Stage }
 
 pub data Card { key id: Text, details: Details, status: Status, holder_count: Int, part: Part }
 
@@ -18,6 +19,16 @@ pub data ListedOffer {
   buyer_email: Text,
   proposal: Proposal,
   dated: Moment,
+  is_chosen: Bool,
+}
+
+// This leaves out who the buyer is, which holders aren't told.
+pub data Progress {
+  question: Question,
+  stage: Stage,
+  began: Moment,
+  answers: List<Answer>,
+  latest_end: Moment?,
 }
 
 // `offers` has them all for a trustee, with the highest open one first, and otherwise only the
@@ -27,6 +38,7 @@ pub data PropertyPage {
   days: Days,
   holders: List<KnownHolder>,
   offers: List<ListedOffer>,
+  progress: Progress?,
   earliest_closing: time.Date,
 }
 
@@ -42,6 +54,7 @@ export query page(user: User, db: State, now: Now, zone: ServerZone, id: Text) -
     days: viewer.property.line.days,
     holders: access.holders(db, viewer),
     offers: offers_for(db, viewer),
+    progress: access.round(db, viewer).map(progress_of),
     earliest_closing: closing.earliest(viewer.property.line, now, zone),
   }
 }
@@ -56,7 +69,18 @@ fn card_for(viewer: Viewer) -> Card {
   }
 }
 
+fn progress_of(round: Round) -> Progress {
+  Progress {
+    question: round.question,
+    stage: round.stage(),
+    began: round.began,
+    answers: round.answers,
+    latest_end: round.latest_end(),
+  }
+}
+
 fn offers_for(db: State, viewer: Viewer) -> List<ListedOffer> {
+  chosen_id = access.round(db, viewer)?.buyer_id
   var listed = access.buyers(db, viewer).filter_map(buyer_id => {
     offer = try access.offer(db, viewer, buyer_id)
     buyer = db.people.get(buyer_id) else panic("a buyer has joined")
@@ -66,6 +90,7 @@ fn offers_for(db: State, viewer: Viewer) -> List<ListedOffer> {
       buyer_email: "{buyer.email}",
       proposal: offer.proposal,
       dated: offer.dated,
+      is_chosen: chosen_id == buyer_id,
     }
   })
 

@@ -6,9 +6,12 @@ import server/scenarios { TestClient }
 import ../share/listing { Days, Details, Holder, Line, Listing, Name, Paragraph }
 import ../share/price { Price }
 import ../share/terms { Proposal, Terms }
+import ./account { joined, signed_in }
 import ./book { PropertyPage }
 import ./offers { OfferRef }
 import ./properties
+import ./rounds { QuestionRef }
+import ./turns { Choice }
 
 pub fn dollars(amount: Int) -> Price { Price.read("{amount}") else panic("that's a price") }
 
@@ -54,4 +57,48 @@ pub fn revise_offer(buyer: TestClient, id: Str, terms: Terms, message: Paragraph
 
 pub fn best_offer(client: TestClient, id: Str) -> Seen<OfferRef> {
   Seen.of(page_of(client, id).offers[0].ref)
+}
+
+// Ann and then Bo hold first refusal on the manse, and Olga is the outside buyer.
+pub data Cast { id: Text, trustee: TestClient, ann: TestClient, bo: TestClient, olga: TestClient }
+
+// Olga has offered $380,000, to close on June 30.
+pub fn with_offer() -> Cast {
+  (trustee, olga) = (signed_in("admin"), joined("Olga"))
+  id = list_manse(trustee, ["Ann", "Bo"])
+  make_offer(olga, id, terms_of(380_000))
+  Cast { id, trustee, ann: joined("Ann"), bo: joined("Bo"), olga }
+}
+
+// The trustee has just chosen that offer, so Ann has until March 8.
+pub fn with_round() -> Cast {
+  cast = with_offer()
+  cast.choose()
+  cast
+}
+
+pub fn Cast.choose(self) {
+  @trustee.send(Server.rounds.choose(best_offer(@trustee, @id)))
+}
+
+pub fn Cast.progress(self) -> book.Progress {
+  page_of(@trustee, @id).progress else panic("an offer has been chosen")
+}
+
+// Whose turn it is and the day that it ends, or else how the round came out.
+pub fn Cast.standing(self) -> Text {
+  progress = page_of(@trustee, @id).progress else return "no round"
+  match progress.stage {
+    :waiting(turn) => "{["Ann", "Bo"][turn.place]} until {time.date(turn.deadline)}"
+    :matched(place) => "{["Ann", "Bo"][place]} matched"
+    :cleared => "cleared"
+  }
+}
+
+pub fn Cast.question(self) -> Seen<QuestionRef> {
+  Seen.of(QuestionRef { property_id: @id, question: @progress().question })
+}
+
+pub fn Cast.answer(self, holder: TestClient, choice: Choice) {
+  holder.send(Server.rounds.answer(@question(), choice))
 }

@@ -13,12 +13,19 @@ import server/http
 import server/private_rows
 import server/saved_state
 import ./access
+import ./deadlines
 import ./people
 import ./routes
 import ./state { database }
 
 // Only these can look inside a private row. This doesn't cover a copy of what they return.
-claim never uses private_rows.read_as except [access.own, access.offer, state.State.rules]
+claim never uses private_rows.read_as except [
+  access.own,
+  access.offer,
+  access.round,
+  deadlines.lapse,
+  state.State.rules,
+]
 
 fn main() {
   system.private_file_modes()  // so that this machine's other users can't read what it saves

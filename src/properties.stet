@@ -21,6 +21,10 @@ export mutation update(staff: Staff, edit db: State, id: Text, change: Edit<List
   saved = access.as_trustee(db, staff, id).property
   edited = change.over(listing_of(saved))
   check_holders(db, User.of_staff(staff), edited.line)
+  if edited.line != saved.line and db.rounds.has(id) {
+    fail calls.invalid("The holders and their days can't change while an offer is chosen.")
+  }
+
   db.properties.put(id, Property { ..saved, details: edited.details, line: edited.line })
   edited
 }

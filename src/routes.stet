@@ -4,10 +4,12 @@ import server/http
 import ./account
 import ./account_mail
 import ./book
+import ./deadlines
 import ./offers
 import ./people
 import ./properties
 import ./reset
+import ./rounds
 import ./state { database }
 
 // To keep one user from filling the server, add `calls_per_tenant` (`stet doc OVERLOAD`).
@@ -25,9 +27,11 @@ pub fn add(edit router: backend.Router) {
   people.add_routes(edit router)
   properties.add_routes(edit router)
   reset.add_routes(edit router)
+  rounds.add_routes(edit router)
   backend.add_sign_out(edit router, database)
   router.background(() => account_mail.send_codes(database))
   router.background(() => account_mail.send_links(database))
+  router.background(() => deadlines.watch())
 }
 
 // Says who sent each request.

@@ -18,3 +18,52 @@ fn offers_are_their_buyers(before: State, after: State, user_id: Str, is_trustee
     is_trustee and opened(old_row)?.proposal == offer.proposal
   })
 }
+
+// ## Rounds
+// These say what's fair without asking turns.stet, so that one slip can't change both.
+
+fn has_match(round: Round) -> Bool { round.answers.any(answer => answer.outcome is :matched) }
+
+fn rounds_begin_fairly(before: State, after: State, now: Moment, is_trustee: Bool) -> Bool {
+  after.rounds.all_changes(before.rounds, (id, _, new_row) => {
+    round = opened(new_row) else return true
+    if not round.answers.is_empty() { return true }
+    offer = opened(after.offers.get((id, round.buyer_id))) else return false
+    is_trustee
+      and round.began == now
+      and after.properties.get(id)?.line == round.line
+      and offer.status is :open
+      and offer.proposal.terms == round.question.terms
+  })
+}
+
+fn turns_end_fairly(before: State, after: State, now: Moment, user_id: Str) -> Bool {
+  after.rounds.all_changes(before.rounds, (_, old_row, new_row) => {
+    round = opened(new_row) else return true
+    if round.answers.is_empty() { return true }
+    opened(old_row) is some(earlier)
+      and is_next_turn(earlier, round, now, before.people.get(user_id))
+  })
+}
+
+// Whether `round` is `earlier` with one more answer, which `person` had the right to add.
+fn is_next_turn(earlier: Round, round: Round, now: Moment, person: Person?) -> Bool {
+  holder = earlier.line.holders.get(earlier.answers.size) else return false
+  answer = round.answers.last() else return false
+  var expected = copy earlier
+  expected.answers.push(Answer { outcome: answer.outcome, at: now })
+  if has_match(earlier) or round != expected { return false }
+
+  deadline = (earlier.answers.last()?.at else earlier.began) + 24h * earlier.line.days
+  if answer.outcome is :lapsed {
+    now >= deadline
+  } else {
+    now < deadline and person?.email == holder.email
+  }
+}
+
+fn lines_hold_still(before: State, after: State) -> Bool {
+  after.properties.all_changes(before.properties, (id, old_property, new_property) => {
+    old_property is none or not before.rounds.has(id) or old_property?.line == new_property?.line
+  })
+}

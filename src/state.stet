@@ -8,8 +8,9 @@ import server/private_rows { Private }
 import server/saved_state
 import server/store
 import ../share/listing { Details, Line, Name }
-import ../share/terms { Proposal }
+import ../share/terms { Proposal, Terms }
 import ./roles { Role }
+import ./turns { Answer, Question, Round }
 
 // `email` is the address that they sign in with, which they've shown is theirs.
 pub data Person { name: Name, email: Email }
@@ -29,6 +30,14 @@ pub type OfferStatus = open | withdrawn | declined
 // `dated` is when its terms were last set.
 pub data Offer { proposal: Proposal, status: OfferStatus, dated: Moment }
 
+pub data RoundIndexes { deadline: store.Due }
+
+pub RoundIndexes is store.Indexes<Text, Private<Round>> {
+  fn add_keys(edit self, _id: Text, row: Private<Round>) {
+    if row.read_for_index(@deadline).turn() is some(turn) { @deadline.add(turn.deadline) }
+  }
+}
+
 pub type State {
   // by account id
   pub people: store.Table<Text, Person, store.InMemory, PersonIndexes> = store.Table(),
@@ -36,12 +45,32 @@ pub type State {
 
   // By property and buyer. Its owner is the buyer.
   pub offers: store.Table<(Text, Text), Private<Offer>> = store.Table(),
+
+  // The round that a property is in, or that it was sold by. Its key and owner are the property.
+  pub rounds: store.Table<Text, Private<Round>, store.InMemory, RoundIndexes> = store.Table(),
 }
 
 pub State is store.Tables
 
 pub fn State.has_joined(self, email: Email) -> Bool {
   @people.count_by(it => it.email, "{email}") > 0
+}
+
+pub fn State.put_round(edit self, property_id: Str, take round: Round) {
+  @rounds.put(property_id, Private(property_id, round))
+}
+
+// Gives the first holder their turn, in place of any round that the property was in.
+pub fn State.begin_round(
+  edit self,
+  edit tx: saved_state.Tx,
+  property_id: Str,
+  buyer_id: Str,
+  terms: Terms,
+  line: Line,
+) {
+  question = Question { round_id: tx.new_id(), terms }
+  @put_round(property_id, Round { question, buyer_id, line, began: tx.now })
 }
 
 pub const database = saved_state.Database<State>.new()
@@ -64,7 +93,7 @@ pub State is saved_state.Stored {
   // This runs after every change, whichever mutation, job or sign-up made it. If a rule is broken,
   // nothing is saved.
   fn rules(before: State, after: State, edit tx: saved_state.Tx) {
-    State { people, properties, offers: _ } = after
+    State { people, properties, offers: _, rounds: _ } = after
     is_trustee = tx.role >= Role.trustee.rank()
 
     only_own_name = people.all_changes(before.people, (id, _, _) => id == tx.user_id or is_trustee)
@@ -87,5 +116,23 @@ pub State is saved_state.Stored {
       offers_are_their_buyers(before, after, tx.user_id, is_trustee),
     )
     proved require kept_own_offers
+
+    kept_fair_starts = tx.keeps_rule(
+      "a round begins now, with the promised holders and an open offer's terms",
+      rounds_begin_fairly(before, after, tx.now, is_trustee),
+    )
+    proved require kept_fair_starts
+
+    kept_fair_turns = tx.keeps_rule(
+      "a turn ends only by its holder's answer in time, or when all their days are up",
+      turns_end_fairly(before, after, tx.now, tx.user_id),
+    )
+    proved require kept_fair_turns
+
+    kept_lines = tx.keeps_rule(
+      "the holders and their days don't change during a round",
+      lines_hold_still(before, after),
+    )
+    proved require kept_lines
   }
 }

@@ -1,6 +1,8 @@
 // These tests break each rule in `State.rules` on purpose. The mutations never do, so nothing else
 // would notice if a rule were weakened or removed.
+import server/change_time { ChangeTime }
 import ./cast { address_of, line_of, manse, terms_of }
+import ./turns { Outcome }
 
 // Tom is a trustee, and Ann and then Bo hold first refusal on the manse.
 fn listed() -> State {
@@ -14,10 +16,12 @@ fn listed() -> State {
   state
 }
 
+fn on_day(number: Int) -> ChangeTime { Moment.epoch() + 24h * number }
+
 // Returns the name of the rule that `user_id` would break by this edit, if there is one.
-fn broken_by(before: State, user_id: Str, make_edit: fn(edit State)) -> Text? {
+fn broken_by(before: State, user_id: Str, day: Int = 0, make_edit: fn(edit State)) -> Text? {
   role: Role = if user_id == "tom" { :trustee } else { :member }
-  var after = copy before, tx = saved_state.fake_tx(user_id, Moment.epoch(), role.rank())
+  var after = copy before, tx = saved_state.fake_tx(user_id, on_day(day), role.rank())
   make_edit(edit after)
   saved_state.run_rules(before, after, edit tx)
   tx.broken_rule.map(error => "{error.text()}")
@@ -68,4 +72,63 @@ test "only its buyer makes or changes an offer, and only a trustee declines one"
   expect broken_by(offered(), "ann", state => put_offer(edit state, 380_000, :declined)) == rule
   expect broken_by(offered(), "olga", state => put_offer(edit state, 1, owner: "ann")) == rule
   expect broken_by(offered(), "tom", state => state.offers.remove(("manse", "olga"))) == rule
+}
+
+// A round that began on day 0, and has had one of these answers on each day since.
+fn round_with(outcomes: [Outcome], price: Int = 380_000) -> Round {
+  question = Question { round_id: "first", terms: terms_of(price) }
+  answers = List.filled_by(outcomes.size, i => Answer { outcome: outcomes[i], at: on_day(i + 1) })
+  Round { question, buyer_id: "olga", line: line_of(["ann", "bo"]), began: on_day(0), answers }
+}
+
+fn chosen(outcomes: [Outcome]) -> State {
+  var state = offered()
+  state.put_round("manse", round_with(outcomes))
+  state
+}
+
+fn broken_by_round(before: State, user_id: Str, day: Int, round: Round) -> Text? {
+  broken_by(before, user_id, day, state => state.put_round("manse", round))
+}
+
+test "a round begins now, with the promised holders and an open offer's terms" {
+  expect broken_by_round(offered(), "tom", 0, round_with([])) is none
+
+  rule = "a round begins now, with the promised holders and an open offer's terms"
+  expect broken_by_round(offered(), "olga", 0, round_with([])) == rule
+  expect broken_by_round(offered(), "tom", 6, round_with([])) == rule
+  expect broken_by_round(offered(), "tom", 0, round_with([], price: 500_000)) == rule
+  expect broken_by_round(listed(), "tom", 0, round_with([])) == rule
+  other_line = each(line_of(["bo", "ann"]), line_of(["ann"]), line_of(["ann", "bo"], days: 1))
+  expect broken_by_round(offered(), "tom", 0, Round { ..round_with([]), line: other_line }) == rule
+}
+
+test "a turn ends only by its holder's answer in time, or when all their days are up" {
+  rule = "a turn ends only by its holder's answer in time, or when all their days are up"
+  passed = round_with([:passed])
+  expect broken_by_round(chosen([]), "ann", 1, passed) is none
+  expect broken_by_round(chosen([]), each("bo", "tom", ""), 1, passed) == rule
+  expect broken_by_round(offered(), "ann", 1, passed) == rule
+  expect broken_by_round(chosen([]), "ann", 1, round_with([:passed], price: 1)) == rule
+  expect broken_by_round(chosen([:passed]), "ann", 1, round_with([:matched])) == rule
+  expect broken_by_round(chosen([:matched]), "bo", 2, round_with([:matched, :passed])) == rule
+
+  for (day, outcome, is_fair) in [
+    (6, Outcome.lapsed, false),
+    (7, Outcome.lapsed, true),
+    (7, Outcome.matched, false),
+  ] {
+    round = Round { ..round_with([]), answers: [Answer { outcome, at: on_day(day) }] }
+    expect (broken_by_round(chosen([]), "ann", day, round) is none) == is_fair
+  }
+}
+
+test "the holders and their days don't change during a round" {
+  expect broken_by(offered(), "tom", state => drop_bo(edit state)) is none
+  expect broken_by(chosen([]), "tom", state => drop_bo(edit state))
+    == "the holders and their days don't change during a round"
+}
+
+fn drop_bo(edit state: State) {
+  _ = state.properties.update("manse", property => { property.line = line_of(["ann"]) })
 }

@@ -1,0 +1,59 @@
+// The trustees choose an offer, and its holders answer in turn. turns.stet works out whose turn it
+// is.
+import calls { Seen }
+import server/backend { ServerZone, Staff, Tx, User }
+import ./access
+import ./closing
+import ./offers
+import ./offers { OfferRef }
+import ./state { State }
+import ./turns { Choice, Question, Refusal }
+
+// What a holder was looking at when they answered.
+pub data QuestionRef { property_id: Text, question: Question }
+
+export mutation choose(
+  staff: Staff,
+  edit db: State,
+  edit tx: Tx,
+  zone: ServerZone,
+  seen: Seen<OfferRef>,
+) {
+  trustee = access.as_trustee(db, staff, seen.value.property_id)
+  offers.check_for_sale(trustee)
+  if db.rounds.has(trustee.property_id) {
+    fail calls.invalid("An offer has already been chosen. Call off that round first.")
+  }
+
+  terms = offers.as_seen(db, trustee, seen).proposal.terms
+  closing.check_room(terms, trustee.property.line, tx.now, zone)
+  db.begin_round(edit tx, trustee.property_id, seen.value.buyer_id, terms, trustee.property.line)
+}
+
+export mutation answer(
+  user: User,
+  edit db: State,
+  edit tx: Tx,
+  seen: Seen<QuestionRef>,
+  choice: Choice,
+) {
+  holder = access.viewer(db, user, seen.value.property_id)
+  var round = access.round(db, holder)
+    else fail calls.forbidden("There's no offer for you to answer. It may have been withdrawn.")
+
+  place = access.place_in(db, user, round.line)
+  if holder.property.status is :sold { fail calls.invalid("This property has been sold.") }
+  round.answer(place, seen.value.question, choice, tx.now) catch refusal {
+    fail calls.invalid(explanation(refusal))
+  }
+
+  db.put_round(holder.property_id, round)
+}
+
+table explanation(refusal: Refusal) -> Str {
+  :old_terms          => "The terms changed and the turns restarted, so your answer wasn't recorded."
+  :not_yet            => "It isn't your turn yet."
+  :already_answered   => "You've already answered, and an answer can't be changed."
+  :out_of_time        => "Your time to answer has run out."
+  :matched_by_another => "An earlier holder has matched this offer."
+}

@@ -1,0 +1,100 @@
+import calls { Edit }
+import server/scenarios { anonymous, kill, start, wait }
+import ./account { joined }
+import ./cast {
+  line_of, make_offer, manse, page_of, revise_offer, terms_of, with_offer, with_round,
+}
+import ./main { play }
+import ./properties
+
+with scenarios
+
+test "the holders answer in order, each for themselves and only once" {
+  play(() => {
+    sale = with_round()
+    expect sale.standing() == "Ann until 2027-03-08"
+    expect sale.answer(sale.bo, :match_offer) fails e and e.message == "It isn't your turn yet."
+    for stranger in [copy sale.trustee, copy sale.olga, joined("mal")] {
+      expect sale.answer(stranger, :pass) fails e and e.kind is :forbidden
+    }
+
+    expect sale.answer(anonymous(), :pass) fails e and e.kind is :signed_out
+    wait(48h)
+    sale.answer(sale.ann, :pass)
+    expect sale.standing() == "Bo until 2027-03-10"
+    expect sale.answer(sale.ann, :match_offer) fails e and e.message.contains("already answered")
+    sale.answer(sale.bo, :pass)
+    expect sale.standing() == "cleared"
+  })
+}
+
+test "a match ends the turns" {
+  play(() => {
+    sale = with_round()
+    sale.answer(sale.ann, :match_offer)
+    expect sale.answer(sale.bo, :match_offer) fails e and e.message.contains("earlier holder")
+    wait(24h * 15)
+    expect sale.standing() == "Ann matched"
+  })
+}
+
+test "a holder who says nothing runs out of time, and the next one's days begin" {
+  play(() => {
+    sale = with_round()
+    wait(24h * 7 - 1m)
+    expect sale.standing() == "Ann until 2027-03-08"
+    wait(2m)
+    expect sale.standing() == "Bo until 2027-03-15"
+    expect sale.answer(sale.ann, :match_offer) fails e and e.message.contains("has run out")
+    wait(24h * 7)
+    expect sale.standing() == "cleared"
+  })
+}
+
+test "a holder whose turn comes while the server is down still gets all their days" {
+  play(() => {
+    sale = with_round()
+    kill()
+    wait(24h * 20)
+    start([])
+    wait(5s)
+    expect sale.standing() == "Bo until 2027-03-28"
+  })
+}
+
+test "only a trustee chooses an offer, one at a time, and as they saw it" {
+  play(() => {
+    sale = with_offer()
+    choosing = Server.rounds.choose(cast.best_offer(sale.trustee, sale.id))
+    expect sale.olga.send(choosing) fails e and e.kind is :forbidden
+    revise_offer(sale.olga, sale.id, terms_of(80_000))
+    expect sale.trustee.send(choosing) fails e and e.message.contains("has changed this offer")
+    sale.choose()
+    make_offer(joined("pat"), sale.id, terms_of(500_000))
+    expect sale.choose() fails e and e.message.contains("already been chosen")
+  })
+}
+
+test "an offer that has waited too long to leave room for the turns can't be chosen" {
+  play(() => {
+    sale = with_offer()
+    revise_offer(sale.olga, sale.id, terms_of(380_000, "2027-03-16"))
+    wait(24h)
+    expect sale.choose() fails e and e.message.contains("March 17, 2027 or later")
+  })
+}
+
+test "during a round the description can change, but not the holders or their days" {
+  play(() => {
+    sale = with_round()
+    saved = manse(line_of(["Ann", "Bo"]))
+    edited = manse(each(line_of(["Bo", "Ann"]), line_of(["Ann"]), line_of(["Ann", "Bo"], days: 1)))
+    expect sale.trustee.send(Server.properties.update(sale.id, Edit.of(saved, edited))) fails e
+      and e.message.contains("can't change while an offer is chosen")
+
+    var described = copy saved
+    described.details.description = "It has a new roof."
+    _ = sale.trustee.send(Server.properties.update(sale.id, Edit.of(saved, described)))
+    expect page_of(sale.ann, sale.id).card.details.description == "It has a new roof."
+  })
+}
