@@ -93,7 +93,7 @@ pub fn round(db: State, viewer: Viewer) -> Round? {
   }
 
   stored = try db.rounds.get(viewer.property_id)
-  found = try stored.read(private_rows.read_as(viewer.property_id))
+  found = try stored.read(private_rows.read_as(stored.owner))
   if viewer.part is :outsider and found.buyer_id != viewer.user_id { none } else { copy found }
 }
 

@@ -8,6 +8,7 @@ import ./access
 import ./access { Viewer }
 import ./closing
 import ./state { Offer, OfferStatus, State }
+import ./turns { Round }
 
 // An offer as someone saw it when they made a decision about it.
 pub data OfferRef { property_id: Text, buyer_id: Text, terms: Terms, status: OfferStatus }
@@ -30,6 +31,7 @@ export mutation make(
   }
 
   check_for_sale(buyer)
+  if round_on(db, buyer, buyer.user_id) is not none { fail already_matched() }
   closing.check_room(proposal.terms, buyer.property.line, tx.now, zone)
   save(edit db, buyer, buyer.user_id, Offer { proposal, status: :open, dated: tx.now })
 }
@@ -43,29 +45,43 @@ export mutation revise(
   change: Edit<Proposal>,
 ) -> Proposal {
   buyer = access.viewer(db, user, property_id)
-  var offer = open_offer(db, buyer, buyer.user_id)
+  offer = open_offer(db, buyer, buyer.user_id)
   check_for_sale(buyer)
   proposal = change.over(offer.proposal)
-  if proposal.terms != offer.proposal.terms {
-    closing.check_room(proposal.terms, buyer.property.line, tx.now, zone)
-    offer.dated = tx.now
+  if proposal.terms == offer.proposal.terms {
+    save(edit db, buyer, buyer.user_id, Offer { ..offer, proposal })
+    return proposal
   }
 
-  offer.proposal = proposal
-  save(edit db, buyer, buyer.user_id, offer)
+  round = round_on(db, buyer, buyer.user_id)
+  if round?.stage() is some(:matched(_)) { fail already_matched() }
+  closing.check_room(proposal.terms, buyer.property.line, tx.now, zone)
+  save(edit db, buyer, buyer.user_id, Offer { proposal, status: :open, dated: tx.now })
+  if round is not none {
+    db.begin_round(edit tx, buyer.property_id, buyer.user_id, proposal.terms, buyer.property.line)
+  }
+
   proposal
 }
 
+// A match outlasts the offer that it matched.
 export mutation withdraw(user: User, edit db: State, property_id: Text) {
   buyer = access.viewer(db, user, property_id)
   offer = open_offer(db, buyer, buyer.user_id)
   if buyer.property.status is :sold { fail calls.invalid("This property has been sold.") }
   save(edit db, buyer, buyer.user_id, Offer { ..offer, status: :withdrawn })
+  if round_on(db, buyer, buyer.user_id) is some(round) and round.stage() is not :matched(_) {
+    db.rounds.remove(property_id)
+  }
 }
 
 export mutation decline(staff: Staff, edit db: State, seen: Seen<OfferRef>) {
   trustee = access.as_trustee(db, staff, seen.value.property_id)
   offer = as_seen(db, trustee, seen)
+  if round_on(db, trustee, seen.value.buyer_id) is not none {
+    fail calls.invalid("This offer has been chosen. Call off its round first.")
+  }
+
   save(edit db, trustee, seen.value.buyer_id, Offer { ..offer, status: :declined })
 }
 
@@ -87,6 +103,16 @@ fn open_offer(db: State, viewer: Viewer, buyer_id: Str) -> Offer {
     :withdrawn => fail calls.invalid("This offer has been withdrawn.")
     :declined => fail calls.invalid("The trustees have declined this offer.")
   }
+}
+
+// Returns the property's round, if it's about this buyer's offer.
+fn round_on(db: State, viewer: Viewer, buyer_id: Str) -> Round? {
+  round = try access.round(db, viewer)
+  if round.buyer_id == buyer_id { round } else { none }
+}
+
+fn already_matched() -> calls.CallError {
+  calls.invalid("A holder has matched your offer, so its terms can't change.")
 }
 
 pub fn check_for_sale(viewer: Viewer) {

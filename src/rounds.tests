@@ -1,5 +1,7 @@
 import calls { Edit }
+import tasks
 import server/scenarios { anonymous, kill, start, wait }
+import ../share/terms { Proposal }
 import ./account { joined }
 import ./cast {
   line_of, make_offer, manse, page_of, revise_offer, terms_of, with_offer, with_round,
@@ -96,5 +98,101 @@ test "during a round the description can change, but not the holders or their da
     described.details.description = "It has a new roof."
     _ = sale.trustee.send(Server.properties.update(sale.id, Edit.of(saved, described)))
     expect page_of(sale.ann, sale.id).card.details.description == "It has a new roof."
+  })
+}
+
+// ## When the terms change
+
+test "a new price or closing date restarts the turns, even after everyone has passed" {
+  play(() => {
+    sale = with_round()
+    sale.answer(sale.ann, :pass)
+    if each(false, true) { sale.answer(sale.bo, :pass) }
+    wait(72h)
+    terms = each(terms_of(379_999), terms_of(380_001), terms_of(380_000, "2027-07-01"))
+    revise_offer(sale.olga, sale.id, terms)
+    expect sale.standing() == "Ann until 2027-03-11" and sale.progress().question.terms == terms
+  })
+}
+
+test "a new message, or a change to another buyer's offer, restarts nothing" {
+  play(() => {
+    (sale, pat) = (with_round(), joined("pat"))
+    sale.answer(sale.ann, :pass)
+    revise_offer(sale.olga, sale.id, terms_of(380_000), "We'd keep the garden.")
+    make_offer(pat, sale.id, terms_of(300_000))
+    revise_offer(pat, sale.id, terms_of(310_000))
+    pat.send(Server.offers.withdraw(sale.id))
+    expect sale.standing() == "Bo until 2027-03-08"
+  })
+}
+
+test "an answer to old terms is refused, even if they've been changed back" {
+  play(() => {
+    sale = with_round()
+    stale = Server.rounds.answer(sale.question(), each(:match_offer, :pass))
+    revise_offer(sale.olga, sale.id, terms_of(450_000))
+    expect sale.ann.send(stale) fails e and e.message.starts_with("The terms changed")
+    revise_offer(sale.olga, sale.id, terms_of(380_000))
+    expect sale.ann.send(stale) fails e and e.message.starts_with("The terms changed")
+    expect sale.standing() == "Ann until 2027-03-08"
+  })
+}
+
+test "a buyer can't shake off a match by changing, withdrawing or remaking their offer" {
+  play(() => {
+    sale = with_round()
+    sale.answer(sale.ann, :match_offer)
+    expect revise_offer(sale.olga, sale.id, terms_of(380_001)) fails e
+      and e.message.starts_with("A holder has matched")
+    sale.olga.send(Server.offers.withdraw(sale.id))
+    expect make_offer(sale.olga, sale.id, terms_of(380_001)) fails e
+      and e.message.starts_with("A holder has matched")
+    expect sale.standing() == "Ann matched"
+  })
+}
+
+test "withdrawing the chosen offer ends its round, which declining it can't" {
+  play(() => {
+    sale = with_round()
+    matching = Server.rounds.answer(sale.question(), :match_offer)
+    expect sale.trustee.send(Server.offers.decline(cast.best_offer(sale.trustee, sale.id))) fails e
+      and e.message.contains("Call off its round first")
+    sale.olga.send(Server.offers.withdraw(sale.id))
+    expect sale.standing() == "no round"
+    expect sale.ann.send(matching) fails e and e.message.contains("may have been withdrawn")
+  })
+}
+
+test "when a match and a new price race, just one of them is taken" {
+  play(() => {
+    simulate(only: [], () => {
+      sale = with_round()
+      matching = Server.rounds.answer(sale.question(), :match_offer)
+      change = Edit.of(Proposal { terms: terms_of(380_000) }, Proposal { terms: terms_of(450_000) })
+      replies = tasks.map_index(2, i => {
+        if i == 0 {
+          sale.ann.post_call(matching)
+        } else {
+          sale.olga.post_call(Server.offers.revise(sale.id, change))
+        }
+      })
+
+      is_matched = replies[0].status() == 200
+      expect is_matched != (replies[1].status() == 200)
+      expect sale.standing() == if is_matched { "Ann matched" } else { "Ann until 2027-03-08" }
+      expect sale.progress().question.terms == terms_of(if is_matched { 380_000 } else { 450_000 })
+    })
+  })
+}
+
+test "a pass is saved once, even if the server crashes or its disk fails" {
+  play(() => {
+    sale = with_round()
+    passing = Server.rounds.answer(sale.question(), :pass)
+    same_call = sale.ann.with_header("idempotency-key", "pass")
+    _ = simulate(() => same_call.post_call(passing))
+    same_call.send(passing)
+    expect sale.standing() == "Bo until 2027-03-08"
   })
 }

@@ -24,16 +24,44 @@ fn offers_are_their_buyers(before: State, after: State, user_id: Str, is_trustee
 
 fn has_match(round: Round) -> Bool { round.answers.any(answer => answer.outcome is :matched) }
 
-fn rounds_begin_fairly(before: State, after: State, now: Moment, is_trustee: Bool) -> Bool {
+fn offered_terms(state: State, property_id: Str, buyer_id: Str) -> Terms? {
+  opened(state.offers.get((property_id, buyer_id)))?.proposal.terms
+}
+
+fn rounds_begin_fairly(before: State, after: State, now: Moment) -> Bool {
   after.rounds.all_changes(before.rounds, (id, _, new_row) => {
     round = opened(new_row) else return true
     if not round.answers.is_empty() { return true }
     offer = opened(after.offers.get((id, round.buyer_id))) else return false
-    is_trustee
-      and round.began == now
+    round.began == now
       and after.properties.get(id)?.line == round.line
       and offer.status is :open
       and offer.proposal.terms == round.question.terms
+  })
+}
+
+// Apart from a trustee, only a round's buyer can restart or end it, and not once it's matched.
+fn rounds_are_the_trustees(before: State, after: State, user_id: Str, is_trustee: Bool) -> Bool {
+  after.rounds.all_changes(before.rounds, (id, old_row, new_row) => {
+    (old_round, new_round) = (opened(old_row), opened(new_row))
+    if new_round is some(round) and not round.answers.is_empty() { return true }
+    earlier = old_round else return is_trustee
+    may_buyer = earlier.buyer_id == user_id and not has_match(earlier)
+    restarted = new_round else return is_trustee or may_buyer
+    may_buyer
+      and restarted.buyer_id == user_id
+      and offered_terms(before, id, user_id) != offered_terms(after, id, user_id)
+  })
+}
+
+fn new_terms_restart_the_turns(before: State, after: State) -> Bool {
+  after.offers.all_changes(before.offers, (key, old_row, new_row) => {
+    terms = opened(new_row)?.proposal.terms
+    if opened(old_row)?.proposal.terms == terms { return true }
+    if opened(before.rounds.get(key.0))?.buyer_id != key.1 { return true }
+    opened(after.rounds.get(key.0)) is some(round)
+      and round.answers.is_empty()
+      and round.question.terms == terms
   })
 }
 

@@ -119,9 +119,21 @@ pub State is saved_state.Stored {
 
     kept_fair_starts = tx.keeps_rule(
       "a round begins now, with the promised holders and an open offer's terms",
-      rounds_begin_fairly(before, after, tx.now, is_trustee),
+      rounds_begin_fairly(before, after, tx.now),
     )
     proved require kept_fair_starts
+
+    kept_choosers = tx.keeps_rule(
+      "only a trustee chooses an offer, and its buyer can't undo a match",
+      rounds_are_the_trustees(before, after, tx.user_id, is_trustee),
+    )
+    proved require kept_choosers
+
+    kept_restarts = tx.keeps_rule(
+      "a new price or closing date restarts the turns",
+      new_terms_restart_the_turns(before, after),
+    )
+    proved require kept_restarts
 
     kept_fair_turns = tx.keeps_rule(
       "a turn ends only by its holder's answer in time, or when all their days are up",

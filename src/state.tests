@@ -95,7 +95,6 @@ test "a round begins now, with the promised holders and an open offer's terms" {
   expect broken_by_round(offered(), "tom", 0, round_with([])) is none
 
   rule = "a round begins now, with the promised holders and an open offer's terms"
-  expect broken_by_round(offered(), "olga", 0, round_with([])) == rule
   expect broken_by_round(offered(), "tom", 6, round_with([])) == rule
   expect broken_by_round(offered(), "tom", 0, round_with([], price: 500_000)) == rule
   expect broken_by_round(listed(), "tom", 0, round_with([])) == rule
@@ -131,4 +130,33 @@ test "the holders and their days don't change during a round" {
 
 fn drop_bo(edit state: State) {
   _ = state.properties.update("manse", property => { property.line = line_of(["ann"]) })
+}
+
+// Changes Olga's price, and restarts the turns on day 0.
+fn reprice(edit state: State) {
+  put_offer(edit state, 390_000)
+  state.put_round("manse", round_with([], price: 390_000))
+}
+
+test "only a trustee chooses an offer, and its buyer can't undo a match" {
+  expect broken_by(chosen([:passed]), "olga", state => reprice(edit state)) is none
+  expect broken_by(chosen([:passed]), "olga", state => state.rounds.remove("manse")) is none
+  expect broken_by(chosen([:matched]), "tom", state => state.rounds.remove("manse")) is none
+
+  rule = "only a trustee chooses an offer, and its buyer can't undo a match"
+  expect broken_by_round(offered(), each("olga", "ann"), 0, round_with([])) == rule
+  expect broken_by_round(chosen([:passed]), each("olga", "ann"), 0, round_with([])) == rule
+  expect broken_by(chosen([:matched]), "olga", state => reprice(edit state)) == rule
+  expect broken_by(chosen([:matched]), "olga", state => state.rounds.remove("manse")) == rule
+  expect broken_by(chosen([]), "bo", state => state.rounds.remove("manse")) == rule
+}
+
+test "a new price or closing date restarts the turns" {
+  terms = each(terms_of(379_999), terms_of(380_000, "2027-07-01"))
+  offer = Offer { proposal: Proposal { terms }, status: :open, dated: on_day(0) }
+  broken = broken_by(chosen([:passed, :passed]), "olga", state => {
+    state.offers.put(("manse", "olga"), Private("olga", offer))
+  })
+
+  expect broken == "a new price or closing date restarts the turns"
 }
