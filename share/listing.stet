@@ -10,6 +10,9 @@ pub type Address = Text
 
 pub type Paragraph = Text where it.char_count() <= 2_000, "Keep this to 2,000 characters."
 
+pub type Reason = Text
+  where not it.is_blank() and it.char_count() <= 500, "Give a reason, in up to 500 characters."
+
 pub table Kind | label: Str {
   building     | "Building"
   plot         | "Plot of land"

@@ -50,7 +50,7 @@ pub fn as_trustee(db: State, staff: Staff, property_id: Str) -> Viewer {
     fail calls.forbidden("You have a stake in this property, so another trustee has to do that.")
   }
 
-  if trustee.property.status is :sold { fail calls.invalid("This property has been sold.") }
+  if trustee.property.status is :sold(_) { fail calls.invalid("This property has been sold.") }
   trustee
 }
 

@@ -8,10 +8,13 @@ import ./access
 import ./access { KnownHolder, Part, Viewer }
 import ./closing
 import ./offers { OfferRef }
-import ./state { State, Status }
+import ./state { State }
 import ./turns { Answer, Question, Round, Stage }
 
-pub data Card { key id: Text, details: Details, status: Status, holder_count: Int, part: Part }
+// What anyone may know of how far a sale has got.
+pub type Phase = for_sale | under_offer | off_market | sold
+
+pub data Card { key id: Text, details: Details, phase: Phase, holder_count: Int, part: Part }
 
 pub data ListedOffer {
   ref: OfferRef,
@@ -44,13 +47,13 @@ pub data PropertyPage {
 
 // Gives the newest first.
 export query cards(user: User, db: State) -> List<Card> {
-  db.properties.all().reversed().keys().map(id => card_for(access.viewer(db, user, id)))
+  db.properties.all().reversed().keys().map(id => card_for(db, access.viewer(db, user, id)))
 }
 
 export query page(user: User, db: State, now: Now, zone: ServerZone, id: Text) -> PropertyPage {
   viewer = access.viewer(db, user, id)
   PropertyPage {
-    card: card_for(viewer),
+    card: card_for(db, viewer),
     days: viewer.property.line.days,
     holders: access.holders(db, viewer),
     offers: offers_for(db, viewer),
@@ -59,11 +62,15 @@ export query page(user: User, db: State, now: Now, zone: ServerZone, id: Text) -
   }
 }
 
-fn card_for(viewer: Viewer) -> Card {
+fn card_for(db: State, viewer: Viewer) -> Card {
   Card {
     id: viewer.property_id,
     details: viewer.property.details,
-    status: viewer.property.status,
+    phase: match viewer.property.status {
+      :for_sale => if db.rounds.has(viewer.property_id) { :under_offer } else { :for_sale }
+      :off_market => :off_market
+      :sold(_) => :sold
+    },
     holder_count: viewer.property.line.holders.size,
     part: viewer.part,
   }

@@ -3,7 +3,7 @@ import calls { Edit, Seen }
 import email { Email }
 import time
 import server/scenarios { TestClient }
-import ../share/listing { Days, Details, Holder, Line, Listing, Name, Paragraph }
+import ../share/listing { Days, Details, Holder, Line, Listing, Name, Paragraph, Reason }
 import ../share/price { Price }
 import ../share/terms { Proposal, Terms }
 import ./account { joined, signed_in }
@@ -11,6 +11,7 @@ import ./book { PropertyPage }
 import ./offers { OfferRef }
 import ./properties
 import ./rounds { QuestionRef }
+import ./sales { RoundRef }
 import ./turns { Choice }
 
 pub fn dollars(amount: Int) -> Price { Price.read("{amount}") else panic("that's a price") }
@@ -101,4 +102,15 @@ pub fn Cast.question(self) -> Seen<QuestionRef> {
 
 pub fn Cast.answer(self, holder: TestClient, choice: Choice) {
   holder.send(Server.rounds.answer(@question(), choice))
+}
+
+pub fn Cast.round(self) -> Seen<RoundRef> {
+  progress = @progress()
+  Seen.of(RoundRef { property_id: @id, question: progress.question, stage: progress.stage })
+}
+
+pub fn Cast.finalize(self) { @trustee.send(Server.sales.finalize(@round())) }
+
+pub fn Cast.call_off(self, reason: Reason = "The loan fell through.") {
+  @trustee.send(Server.sales.call_off(@round(), reason))
 }

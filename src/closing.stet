@@ -19,4 +19,12 @@ pub fn check_room(terms: Terms, line: Line, now: Moment, local: Zone) {
   fail calls.invalid("The closing date has to be {spelled(first_day)} or later{reason}.")
 }
 
+// Closing on a later day would be a change of terms, which the holders haven't been offered.
+pub fn check_not_past(terms: Terms, now: Moment, local: Zone) {
+  if terms.closing >= local.to_local(now).date { return }
+  fail calls.invalid(
+    "The closing date has passed. The buyer has to set a new one, which restarts the turns."
+  )
+}
+
 pub fn spelled(day: time.Date) -> Text { zone.format("%B %-d, %Y", day.start_of_day()) }

@@ -10,6 +10,7 @@ pub fn watch() {
 }
 
 pub fn lapse(edit db: State, edit tx: Tx, property_id: Str) {
+  if db.properties.get(property_id)?.status is some(:sold(_)) { panic("a sale ends the turns") }
   stored = db.rounds.get(property_id) else panic("a round that's due is there")
   var round = copy (stored.read(private_rows.read_as(stored.owner)) else never)
   if round.lapse(tx.now) { db.put_round(property_id, round) }

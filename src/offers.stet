@@ -68,7 +68,7 @@ export mutation revise(
 export mutation withdraw(user: User, edit db: State, property_id: Text) {
   buyer = access.viewer(db, user, property_id)
   offer = open_offer(db, buyer, buyer.user_id)
-  if buyer.property.status is :sold { fail calls.invalid("This property has been sold.") }
+  if buyer.property.status is :sold(_) { fail calls.invalid("This property has been sold.") }
   save(edit db, buyer, buyer.user_id, Offer { ..offer, status: :withdrawn })
   if round_on(db, buyer, buyer.user_id) is some(round) and round.stage() is not :matched(_) {
     db.rounds.remove(property_id)
@@ -119,7 +119,7 @@ pub fn check_for_sale(viewer: Viewer) {
   match viewer.property.status {
     :for_sale => {}
     :off_market => fail calls.invalid("This property has been taken off the market.")
-    :sold => fail calls.invalid("This property has been sold.")
+    :sold(_) => fail calls.invalid("This property has been sold.")
   }
 }
 

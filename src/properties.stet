@@ -29,6 +29,19 @@ export mutation update(staff: Staff, edit db: State, id: Text, change: Edit<List
   edited
 }
 
+// Its offers are kept meanwhile, but none can be made, changed or chosen.
+export mutation set_on_market(staff: Staff, edit db: State, id: Text, is_on_market: Bool) {
+  saved = access.as_trustee(db, staff, id).property
+  if db.rounds.has(id) {
+    fail calls.invalid("An offer has been chosen. Call off its round first.")
+  }
+
+  db.properties.put(id, Property {
+    ..saved,
+    status: if is_on_market { :for_sale } else { :off_market },
+  })
+}
+
 fn listing_of(property: Property) -> Listing {
   Listing { details: property.details, line: property.line }
 }

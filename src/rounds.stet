@@ -42,7 +42,7 @@ export mutation answer(
     else fail calls.forbidden("There's no offer for you to answer. It may have been withdrawn.")
 
   place = access.place_in(db, user, round.line)
-  if holder.property.status is :sold { fail calls.invalid("This property has been sold.") }
+  if holder.property.status is :sold(_) { fail calls.invalid("This property has been sold.") }
   round.answer(place, seen.value.question, choice, tx.now) catch refusal {
     fail calls.invalid(explanation(refusal))
   }

@@ -10,6 +10,7 @@ import ./people
 import ./properties
 import ./reset
 import ./rounds
+import ./sales
 import ./state { database }
 
 // To keep one user from filling the server, add `calls_per_tenant` (`stet doc OVERLOAD`).
@@ -28,6 +29,7 @@ pub fn add(edit router: backend.Router) {
   properties.add_routes(edit router)
   reset.add_routes(edit router)
   rounds.add_routes(edit router)
+  sales.add_routes(edit router)
   backend.add_sign_out(edit router, database)
   router.background(() => account_mail.send_codes(database))
   router.background(() => account_mail.send_links(database))

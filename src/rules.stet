@@ -95,3 +95,27 @@ fn lines_hold_still(before: State, after: State) -> Bool {
     old_property is none or not before.rounds.has(id) or old_property?.line == new_property?.line
   })
 }
+
+// ## Sales
+
+fn sales_keep_the_promise(before: State, after: State) -> Bool {
+  after.properties.all_changes(before.properties, (id, _, new_property) => {
+    some(:sold(purchaser)) = new_property?.status else return true
+    round = opened(before.rounds.get(id)) else return false
+    if opened(after.rounds.get(id)) != round { return false }
+    match purchaser {
+      :outsider => round.answers.size >= round.line.holders.size and not has_match(round)
+      :holder(place) => round.answers.get(place)?.outcome == :matched
+    }
+  })
+}
+
+fn is_sold(state: State, property_id: Str) -> Bool {
+  state.properties.get(property_id)?.status is some(:sold(_))
+}
+
+fn sales_are_final(before: State, after: State) -> Bool {
+  after.properties.all_changes(before.properties, (id, _, _) => not is_sold(before, id))
+    and after.offers.all_changes(before.offers, (key, _, _) => not is_sold(before, key.0))
+    and after.rounds.all_changes(before.rounds, (id, _, _) => not is_sold(before, id))
+}

@@ -21,7 +21,8 @@ pub PersonIndexes is store.Indexes<Text, Person> {
   fn add_keys(edit self, _id: Text, person: Person) { @email.add("{person.email}") }
 }
 
-pub type Status = for_sale | off_market | sold
+pub type Purchaser = outsider | holder(place: Size)
+pub type Status = for_sale | off_market | sold(Purchaser)
 
 pub data Property { details: Details, line: Line, status: Status = :for_sale }
 
@@ -146,5 +147,14 @@ pub State is saved_state.Stored {
       lines_hold_still(before, after),
     )
     proved require kept_lines
+
+    kept_promise = tx.keeps_rule(
+      "an outsider buys only after every holder has passed or run out of time",
+      sales_keep_the_promise(before, after),
+    )
+    proved require kept_promise
+
+    kept_final = tx.keeps_rule("nothing changes after a sale", sales_are_final(before, after))
+    proved require kept_final
   }
 }

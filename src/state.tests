@@ -160,3 +160,26 @@ test "a new price or closing date restarts the turns" {
 
   expect broken == "a new price or closing date restarts the turns"
 }
+
+fn broken_by_sale(before: State, purchaser: Purchaser) -> Text? {
+  broken_by(before, "tom", state => set_status(edit state, :sold(purchaser)))
+}
+
+test "an outsider buys only after every holder has passed or run out of time" {
+  expect broken_by_sale(chosen([:passed, :lapsed]), :outsider) is none
+  expect broken_by_sale(chosen([:passed, :matched]), :holder(1)) is none
+
+  rule = "an outsider buys only after every holder has passed or run out of time"
+  for early in [offered(), chosen([]), chosen([:passed]), chosen([:passed, :matched])] {
+    expect broken_by_sale(early, each(:outsider, :holder(0))) == rule
+  }
+}
+
+test "nothing changes after a sale" {
+  var sold = chosen([:passed, :passed])
+  set_status(edit sold, :sold(:outsider))
+  rule = "nothing changes after a sale"
+  expect broken_by(sold, "tom", state => set_status(edit state, :for_sale)) == rule
+  expect broken_by(sold, "tom", state => state.rounds.remove("manse")) == rule
+  expect broken_by(sold, "olga", state => put_offer(edit state, 380_000, :withdrawn)) == rule
+}

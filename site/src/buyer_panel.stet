@@ -14,7 +14,7 @@ pub view BuyerPanel(page: PropertyPage) {
 
   if @mine is some(offer) and offer.ref.status is :open {
     <OwnOffer page={page} offer={offer}/>
-  } else if page.card.status is :for_sale {
+  } else if page.card.phase is :for_sale | :under_offer {
     <section class="card stack">
       <h2>"Make an offer"</h2>
       if @mine is some(earlier) {
@@ -56,10 +56,10 @@ view OwnOffer(page: PropertyPage, offer: ListedOffer) {
         <p class="written muted">{offer.proposal.message}</p>
       }
       <div class="row">
-        if page.card.status is :for_sale {
+        if page.card.phase is :for_sale | :under_offer {
           <button on.click={@is_editing = true}>"Change offer"</button>
         }
-        if page.card.status is not :sold {
+        if page.card.phase is not :sold {
           <button class="ghost" on.click={await withdraw(page.card.id)}>"Withdraw offer"</button>
         }
       </div>

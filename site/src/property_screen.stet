@@ -29,7 +29,7 @@ view Heading(card: Card) {
       <h1>{card.details.name}</h1>
       <p>"{card.details.kind.label} · {card.details.address}"</p>
     </hgroup>
-    if card.part is :trustee and card.status is not :sold {
+    if card.part is :trustee and card.phase is not :sold {
       <a class="button" href="/properties/{card.id}/edit"><Icon name={icons.pencil}/>"Edit"</a>
     }
   </header>

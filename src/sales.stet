@@ -1,0 +1,59 @@
+// How the trustees end a round: by finalizing the sale, or by calling it off.
+import calls { Seen }
+import server/backend { ServerZone, Staff, Tx }
+import ../share/listing { Reason }
+import ./access
+import ./access { Viewer }
+import ./closing
+import ./state { Property, Purchaser, State }
+import ./turns { Question, Round, Stage }
+
+// What a trustee was looking at when they decided.
+pub data RoundRef { property_id: Text, question: Question, stage: Stage }
+
+// Sells to the holder who matched, or to the outsider once every holder has had their turn.
+export mutation finalize(
+  staff: Staff,
+  edit db: State,
+  edit tx: Tx,
+  zone: ServerZone,
+  seen: Seen<RoundRef>,
+) {
+  trustee = access.as_trustee(db, staff, seen.value.property_id)
+  round = as_seen(db, trustee, seen)
+  purchaser = purchaser_of(round)
+
+  // A holder doesn't lose their match because the trustees were slow.
+  if purchaser is :outsider { closing.check_not_past(round.question.terms, tx.now, zone) }
+  db.properties.put(trustee.property_id, Property { ..trustee.property, status: :sold(purchaser) })
+}
+
+fn purchaser_of(round: Round) -> Purchaser {
+  // The rules would all hold if every sale were refused, so this says that none is needlessly.
+  claim fails == (round.stage() is :waiting(_))
+
+  match round.stage() {
+    :cleared => :outsider
+    :matched(place) => :holder(place)
+    :waiting(_) => fail calls.invalid(
+      "This can't be finalized until every holder has passed or run out of time."
+    )
+  }
+}
+
+// The offer stays open. If it's chosen again, the turns begin afresh.
+export mutation call_off(staff: Staff, edit db: State, seen: Seen<RoundRef>, _reason: Reason) {
+  trustee = access.as_trustee(db, staff, seen.value.property_id)
+  _ = as_seen(db, trustee, seen)
+  db.rounds.remove(trustee.property_id)
+}
+
+fn as_seen(db: State, trustee: Viewer, seen: Seen<RoundRef>) -> Round {
+  round = access.round(db, trustee) else fail calls.invalid("No offer is chosen at the moment.")
+  seen.check_unchanged(
+    RoundRef { property_id: trustee.property_id, question: round.question, stage: round.stage() },
+    "The terms or the turns have changed since you looked. See where they stand now.",
+  )
+
+  round
+}

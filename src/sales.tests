@@ -1,0 +1,117 @@
+import calls { Edit, Seen }
+import tasks
+import server/scenarios { kill, start, wait }
+import ../share/terms { Proposal }
+import ./account { joined }
+import ./cast { Cast, make_offer, page_of, revise_offer, terms_of, with_offer, with_round }
+import ./main { play }
+import ./offers
+import ./properties
+
+with scenarios
+
+fn all_passed() -> Cast {
+  sale = with_round()
+  sale.answer(sale.ann, :pass)
+  sale.answer(sale.bo, :pass)
+  sale
+}
+
+test "an outside offer is finalized only once every holder has passed or run out of time" {
+  play(() => {
+    sale = with_round()
+    expect sale.finalize() fails e and e.message.contains("until every holder has passed")
+    sale.answer(sale.ann, :pass)
+    wait(24h * 7 - 1m)
+    expect sale.finalize() fails e and e.message.contains("until every holder has passed")
+    pretended = Seen.of(RoundRef { ..sale.round().value, stage: :cleared })
+    expect sale.trustee.send(Server.sales.finalize(pretended)) fails e and e.kind is :invalid
+
+    wait(2m)
+    expect sale.olga.send(Server.sales.finalize(sale.round())) fails e and e.kind is :forbidden
+    sale.finalize()
+    kill()
+    start([])
+    expect page_of(sale.olga, sale.id).card.phase is :sold
+  })
+}
+
+test "passes on the old terms don't let the new ones be finalized" {
+  play(() => {
+    sale = all_passed()
+    stale = Server.sales.finalize(sale.round())
+    revise_offer(sale.olga, sale.id, terms_of(300_000))
+    expect sale.trustee.send(stale) fails e and e.message.contains("have changed since you looked")
+    expect sale.finalize() fails e and e.message.contains("until every holder has passed")
+  })
+}
+
+test "when finalizing races a lower price, the lower price is never sold" {
+  play(() => {
+    simulate(only: [], () => {
+      sale = all_passed()
+      finalizing = Server.sales.finalize(sale.round())
+      change = Edit.of(Proposal { terms: terms_of(380_000) }, Proposal { terms: terms_of(1) })
+      lowering = Server.offers.revise(sale.id, change)
+      _ = tasks.map_index(2, i => {
+        if i == 0 { sale.trustee.post_call(finalizing) } else { sale.olga.post_call(lowering) }
+      })
+
+      page = page_of(sale.olga, sale.id)
+      expect (page.card.phase is :sold) == (page.offers[0].ref.terms == terms_of(380_000))
+    })
+  })
+}
+
+test "after the closing date an outside offer can't be finalized, but a match can" {
+  play(() => {
+    sale = with_round()
+    revise_offer(sale.olga, sale.id, terms_of(380_000, "2027-03-16"))
+    is_matched = each(false, true)
+    if is_matched { sale.answer(sale.ann, :match_offer) }
+    wait(24h * 16)
+    expect is_matched != (sale.finalize() fails e and e.message.contains("closing date has passed"))
+  })
+}
+
+test "nothing can be done to a property once it's sold" {
+  play(() => {
+    sale = all_passed()
+    sale.finalize()
+    sold = "This property has been sold."
+    expect sale.finalize() fails e and e.message == sold
+    expect sale.call_off() fails e and e.message == sold
+    expect sale.answer(sale.bo, :match_offer) fails e and e.message == sold
+    expect revise_offer(sale.olga, sale.id, terms_of(1)) fails e and e.message == sold
+    expect sale.olga.send(Server.offers.withdraw(sale.id)) fails e and e.message == sold
+    expect make_offer(joined("pat"), sale.id, terms_of(900_000)) fails e and e.message == sold
+    expect sale.trustee.send(Server.properties.set_on_market(sale.id, true)) fails e
+      and e.message == sold
+  })
+}
+
+test "calling off a match doesn't let the outsider skip that holder" {
+  play(() => {
+    sale = with_round()
+    before_match = Server.sales.call_off(sale.round(), "We've thought again.")
+    sale.answer(sale.ann, :match_offer)
+    expect sale.trustee.send(before_match) fails e and e.message.contains("have changed")
+    sale.call_off()
+    expect sale.standing() == "no round"
+    sale.choose()
+    expect sale.standing() == "Ann until 2027-03-08"
+  })
+}
+
+test "off the market, no offer is made or chosen, and a round keeps a property on it" {
+  play(() => {
+    sale = with_offer()
+    sale.trustee.send(Server.properties.set_on_market(sale.id, false))
+    expect sale.choose() fails e and e.message.contains("off the market")
+    expect make_offer(joined("pat"), sale.id, terms_of(1)) fails e and e.kind is :invalid
+    sale.trustee.send(Server.properties.set_on_market(sale.id, true))
+    sale.choose()
+    expect sale.trustee.send(Server.properties.set_on_market(sale.id, false)) fails e
+      and e.message.contains("Call off its round first")
+  })
+}
