@@ -42,3 +42,27 @@ fieldset[name=code] { display: contents }
 @media (max-width: 60rem) {
   .sheet, .field-grid { grid-template-columns: minmax(0, 1fr) }
 }
+
+.standing { border-inline-start: 4px solid var(--border) }
+.standing h2 { font-size: 1.5rem }
+.standing.is-mine { border-color: var(--primary); background: color-mix(in oklab, var(--primary) 5%, var(--card)) }
+
+/* The holders are stops along one line. */
+.turns { list-style: none; margin: 0; padding: 0 }
+.turns > li { position: relative; display: grid; grid-template-columns: 2rem minmax(0, 1fr) auto; gap: .25rem 1rem; padding-block-end: 1.5rem }
+.turns > li:last-child { padding-block-end: 0 }
+.turns > li:not(:last-child)::before {
+  content: ""; position: absolute; inset-block: 2rem 0; inset-inline-start: calc(1rem - 1px);
+  border-inline-start: 2px dotted var(--border);
+}
+.turns > li.is-done:not(.is-winner)::before { border-inline-start: 2px solid var(--muted-foreground) }
+.turns .who { align-content: start; padding-block-start: .2rem }
+.turns .is-done .place { background: var(--muted); border-color: var(--muted-foreground) }
+.turns [aria-current] .place { background: var(--primary); border-color: var(--primary); color: var(--primary-foreground) }
+.turns .is-winner .place { background: var(--success); border-color: var(--success); color: var(--card) }
+.outcome { display: grid; gap: .25rem; justify-items: end; align-content: start; padding-block-start: .2rem }
+.outcome progress { width: 11rem }
+
+@media (max-width: 40rem) {
+  .turns .outcome { grid-column: 2 / -1; justify-items: start }
+}

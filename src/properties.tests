@@ -73,7 +73,7 @@ test "a trustee lists a plot, and then changes the order of its holders" with te
     tab.press("space")
     tab.click("Save")
     expect tab.texts(css(".turns strong")) == ["Bo", "Ann"]
-    expect tab.texts(css(".turns small"))
+    expect tab.texts(css(".turns .who small"))
       == ["Neighbor · bo@example.com", "Tenant · ann@example.com", "Hasn't made an account yet"]
   })
 }

@@ -42,9 +42,9 @@ fn purchaser_of(round: Round) -> Purchaser {
 }
 
 // The offer stays open. If it's chosen again, the turns begin afresh.
-export mutation call_off(staff: Staff, edit db: State, seen: Seen<RoundRef>, _reason: Reason) {
+export mutation call_off(staff: Staff, edit db: State, seen: Seen<RoundRef>, reason: Reason) {
   trustee = access.as_trustee(db, staff, seen.value.property_id)
-  _ = as_seen(db, trustee, seen)
+  _ = (as_seen(db, trustee, seen), reason)
   db.rounds.remove(trustee.property_id)
 }
 

@@ -14,7 +14,7 @@ pub view BuyerPanel(page: PropertyPage) {
 
   if @mine is some(offer) and offer.ref.status is :open {
     <OwnOffer page={page} offer={offer}/>
-  } else if page.card.phase is :for_sale | :under_offer {
+  } else if takes_terms(page) {
     <section class="card stack">
       <h2>"Make an offer"</h2>
       if @mine is some(earlier) {
@@ -25,6 +25,11 @@ pub view BuyerPanel(page: PropertyPage) {
       <NewOfferForm page={page}/>
     </section>
   }
+}
+
+// Whether this buyer can set new terms.
+fn takes_terms(page: PropertyPage) -> Bool {
+  page.card.phase is :for_sale | :under_offer and page.progress?.stage is not some(:matched(_))
 }
 
 view NewOfferForm(page: PropertyPage) {
@@ -52,11 +57,20 @@ view OwnOffer(page: PropertyPage, offer: ListedOffer) {
       <OfferEditor page={page} offer={offer} on.close={@is_editing = false}/>
     } else {
       <TermsFigures terms={offer.ref.terms}/>
+      if page.card.phase is :for_sale {
+        if offer.ref.terms.closing < page.earliest_closing {
+          <p class="alert warning">
+            "This closing date is now too near for the trustees to choose your offer. Set a later one."
+          </p>
+        } else {
+          <p class="muted">"The trustees have it, and we'll email you when they decide."</p>
+        }
+      }
       if not offer.proposal.message.is_blank() {
         <p class="written muted">{offer.proposal.message}</p>
       }
       <div class="row">
-        if page.card.phase is :for_sale | :under_offer {
+        if takes_terms(page) {
           <button on.click={@is_editing = true}>"Change offer"</button>
         }
         if page.card.phase is not :sold {
@@ -90,6 +104,11 @@ view OfferEditor(page: PropertyPage, offer: ListedOffer, on.close) {
       on.close()
     }
   >
+    if offer.is_chosen {
+      <p class="alert warning">
+        "A new price or closing date restarts the turns from the first holder."
+      </p>
+    }
     <ProposalFields page={page} proposal={edit @draft}/>
     <footer>
       <button class="primary">"Save offer"</button>

@@ -7,6 +7,7 @@ import extra/data_table
 import widgets/dialog
 import ../../src/book { ListedOffer, PropertyPage }
 import ../../src/offers
+import ../../src/rounds
 import ./parts { in_words }
 
 // The columns sort by these fields.
@@ -57,6 +58,18 @@ view Buyer(offer: ListedOffer) {
 view Decision(page: PropertyPage, offer: ListedOffer) {
   live decision = calls.deciding_on(offer.ref)
 
+  fn choose() {
+    next = match page.holders.first() {
+      some(first) => "{first.name}'s {page.days.with_noun("day", "days")} to match will begin now."
+      none => "Nobody holds first refusal, so you can then finalize it."
+    }
+
+    detail = "They offered {in_words(offer.ref.terms)}. {next}"
+    if await dialog.confirm("Choose {offer.buyer}'s offer?", detail, accept: "Yes, choose it") {
+      await Server.rounds.choose(@decision.seen)
+    }
+  }
+
   fn decline() {
     detail =
       "They offered {in_words(offer.ref.terms)}. They'll be told, and can make another offer."
@@ -69,8 +82,17 @@ view Decision(page: PropertyPage, offer: ListedOffer) {
   match offer.ref.status {
     :withdrawn => <span class="badge">"Withdrawn"</span>
     :declined => <span class="badge">"Declined"</span>
+    :open if offer.is_chosen => <span class="badge primary">"Chosen"</span>
+    :open if page.card.phase is :sold => <span class="badge">"Not taken"</span>
     :open => {
       <div class="row">
+        if offer.ref.terms.closing < page.earliest_closing {
+          <span class="badge warning">"Closes too soon for the turns"</span>
+        } else if page.card.phase is :for_sale {
+          <button class="small" aria-label="Choose {offer.buyer}'s offer" on.click={await choose()}>
+            "Choose"
+          </button>
+        }
         <button
           class="small ghost"
           aria-label="Decline {offer.buyer}'s offer"

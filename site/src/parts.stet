@@ -13,3 +13,17 @@ pub view TermsFigures(terms: Terms) {
 pub fn in_words(terms: Terms) -> Text {
   "{terms.price}, closing {locale.date(terms.closing, :long)}"
 }
+
+pub fn ordinal(number: Int) -> Text {
+  ending = match number % 10 {
+    _ if 11 <= number % 100 <= 13 => "th"
+    1 => "st"
+    2 => "nd"
+    3 => "rd"
+    else => "th"
+  }
+
+  "{number}{ending}"
+}
+
+expect [1, 2, 3, 4, 12, 21].map(ordinal) == ["1st", "2nd", "3rd", "4th", "12th", "21st"]

@@ -4,6 +4,7 @@ import ../../src/book { Card }
 import ./buyer_panel { BuyerPanel }
 import ./layout { Shell }
 import ./offers_table { OffersTable }
+import ./standing { Standing }
 import ./turn_list { TurnList }
 
 view PropertyScreen(id: Text) at "/properties/{id}" in Shell {
@@ -14,6 +15,7 @@ view PropertyScreen(id: Text) at "/properties/{id}" in Shell {
     <Heading card={@page.card}/>
     <div class="sheet">
       <div class="stack">
+        <Standing page={@page}/>
         if @page.card.part is :outsider { <BuyerPanel page={@page}/> }
         <TurnList page={@page}/>
         if @page.card.part is :trustee { <OffersTable page={@page}/> }

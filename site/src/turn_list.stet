@@ -1,6 +1,10 @@
-// The holders of a property, in their order.
+// The holders of a property in their order, with how each one's turn has gone.
+import icons { Icon }
+import locale
 import ../../src/access { KnownHolder }
-import ../../src/book { PropertyPage }
+import ../../src/book { Progress, PropertyPage }
+import ../../src/turns { Answer }
+import ./clock
 
 pub view TurnList(page: PropertyPage) {
   <section class="card stack">
@@ -16,19 +20,43 @@ pub view TurnList(page: PropertyPage) {
     </hgroup>
     <ol class="turns">
       for place, holder in page.holders key place {
-        <li>
-          <span class="place">{place + 1}</span>
-          <HolderName holder={holder} is_me={page.card.part == :holder(place)}/>
-        </li>
+        <HolderRow page={page} place={place} holder={holder}/>
       }
+      if page.progress is some(progress) { <OutsiderRow page={page} progress={progress}/> }
     </ol>
   </section>
+}
+
+view HolderRow(page: PropertyPage, place: Size, holder: KnownHolder) {
+  live answer = page.progress?.answers.get(place)
+  live is_current = page.progress?.stage is some(:waiting(turn)) and turn.place == place
+
+  <li
+    aria-current={if @is_current { "step" }}
+    class.is-done={@answer is not none}
+    class.is-winner={@answer?.outcome == :matched}
+  >
+    <span class="place">{place + 1}</span>
+    <HolderName holder={holder} is_me={page.card.part == :holder(place)}/>
+    if @answer is some(given) {
+      <Answered answer={given}/>
+    } else if page.progress?.stage is some(:waiting(turn)) {
+      if @is_current {
+        <Countdown deadline={turn.deadline} days={page.days}/>
+      } else {
+        <div class="outcome muted">"Waiting"</div>
+      }
+    } else if page.progress is not none {
+      <div class="outcome muted">"Not reached"</div>
+    }
+  </li>
 }
 
 view HolderName(holder: KnownHolder, is_me: Bool) {
   <div class="who">
     <strong>
-      {holder.name} if is_me { " (you)" }
+      {holder.name}
+      if is_me { " (you)" }
     </strong>
     if holder.contact is some(contact) {
       <small>"{holder.tie} · {contact.email}"</small>
@@ -37,4 +65,49 @@ view HolderName(holder: KnownHolder, is_me: Bool) {
       <small>{holder.tie}</small>
     }
   </div>
+}
+
+view Answered(answer: Answer) {
+  <div class="outcome">
+    match answer.outcome {
+      :matched => <span class="badge success">"Matched"</span>
+      :passed => <span class="badge">"Passed"</span>
+      :lapsed => <span class="badge">"Ran out of time"</span>
+    }
+    <small>{locale.date_time(answer.at)}</small>
+  </div>
+}
+
+view Countdown(deadline: Moment, days: Int) {
+  live hours_left = ((deadline - clock.now) / 1h).clamp(0, days * 24)
+
+  <div class="outcome">
+    <span class="badge primary">{clock.time_left(deadline, clock.now)}</span>
+    <progress aria-label="Time left" max={days * 24} value={@hours_left}></progress>
+    <small>"Until {locale.date_time(deadline)}"</small>
+  </div>
+}
+
+view OutsiderRow(page: PropertyPage, progress: Progress) {
+  <li class.is-winner={progress.stage is :cleared}>
+    <span class="place"><Icon name={icons.flag}/></span>
+    <div class="who">
+      <strong>
+        "The outside buyer"
+        if page.card.part is :outsider { " (you)" }
+      </strong>
+    </div>
+    <div class="outcome">
+      if progress.latest_end is some(latest) {
+        <span class="muted">"May proceed if nobody matches"</span>
+        <small>"By {locale.date_time(latest)} at the latest"</small>
+      } else if progress.stage is not :cleared {
+        <span class="muted">"Matched by a holder"</span>
+      } else {
+        <span class="badge success">
+          if page.card.phase is :sold { "Bought it" } else { "May proceed" }
+        </span>
+      }
+    </div>
+  </li>
 }

@@ -1,0 +1,121 @@
+// What each person sees as a sale goes on, and what happens when their screen is behind.
+import test_tabs { BrowserTab, css }
+import server/scenarios { TestClient, wait }
+import ./account { joined }
+import ./cast { Cast, revise_offer, terms_of, with_offer, with_round }
+import ./main { play }
+
+with scenarios, test_tabs
+
+fn Cast.open_for(self, person: TestClient) -> BrowserTab { person.open_tab("/properties/{@id}") }
+
+fn headline(tab: BrowserTab) -> Text { tab.texts(css(".standing h2")).join("") }
+
+test "a sale goes from a chosen offer, through a pass and a match, to its end" {
+  play(() => {
+    sale = with_offer()
+    (office, ann, bo) =
+      (sale.open_for(sale.trustee), sale.open_for(sale.ann), sale.open_for(sale.bo))
+    expect headline(bo) == "You're 2nd in line"
+    office.click("Choose Olga's offer")
+    office.click("Yes, choose it")
+    wait(5s)
+    expect headline(office) == "Waiting for Ann" and not office.screen().contains("Finalize")
+    expect headline(bo) == "Waiting for Ann" and not bo.is_visible("Pass")
+    expect ann.texts(css(".standing dd")) == ["$380,000", "June 30, 2027"]
+
+    ann.click("Pass")
+    ann.click("Yes, pass")
+    wait(5s)
+    expect headline(bo) == "It's your turn" and not bo.screen().contains("Olga")
+    bo.click("Match $380,000")
+    bo.click("Yes, match it")
+    wait(5s)
+    olga = sale.open_for(sale.olga)
+    expect headline(bo) == "You matched the offer"
+    expect headline(olga) == "Holder 2 matched the offer" and not olga.is_visible("Change offer")
+
+    office.click("Finalize sale to Bo")
+    office.click("Yes, finalize")
+    wait(5s)
+    expect [office, ann, bo, olga].map(headline)
+      == ["Sold to Bo", "Sold to Bo", "Sold to you", "Sold to Holder 2"]
+    expect headline(sale.open_for(joined("pat"))) == "This property has been sold"
+  })
+}
+
+test "the turns show each deadline, and when the outsider may proceed" {
+  play(() => {
+    sale = with_round()
+    wait(50h + 30m)
+    sale.answer(sale.ann, :pass)
+    wait(29h + 30m)
+    tab = sale.open_for(sale.olga)
+    expect tab.texts(css(".turns .outcome small")).map(plain) == [
+      "Mar 3, 2027, 11:30 AM",
+      "Until Mar 10, 2027, 11:30 AM",
+      "By Mar 10, 2027, 11:30 AM at the latest",
+    ]
+    expect tab.texts(css(".turns .badge")) == ["Passed", "5 days, 18 hr left"]
+    expect tab.attribute(css("progress"), "max") == "168"
+    expect tab.texts(css(".turns [aria-current] strong")) == ["Holder 2"]
+    tab.close()
+
+    wait(24h * 6)
+    later = sale.open_for(sale.olga)
+    expect later.texts(css(".turns .badge")) == ["Passed", "Ran out of time", "May proceed"]
+    expect sale.open_for(sale.trustee).is_visible("Finalize sale to Olga")
+  })
+}
+
+// Browsers differ in the space that they put before AM.
+fn plain(text: Text) -> Text { text.replace("\u{202f}", " ") }
+
+test "a match that's overtaken by a new price is refused, and the holder is told why" {
+  play(() => {
+    sale = with_round()
+    tab = sale.open_for(sale.ann)
+    tab.click("Match $380,000")
+    tab.set_network(:late_request(3s))
+    tab.click("Yes, match it")
+    revise_offer(sale.olga, sale.id, terms_of(450_000))
+    wait(15s)
+    expect tab.screen().contains("The terms changed and the turns restarted")
+    expect tab.is_visible("Match $450,000") and sale.standing() == "Ann until 2027-03-08"
+  })
+}
+
+test "a holder who is confirming one price doesn't match another" {
+  play(() => {
+    sale = with_round()
+    tab = sale.open_for(sale.ann)
+    tab.click("Match $380,000")
+    revise_offer(sale.olga, sale.id, terms_of(450_000))
+    wait(5s)
+    tab.click("Yes, match it")
+    expect tab.screen().contains("changed") and sale.standing() == "Ann until 2027-03-08"
+  })
+}
+
+test "a pass is taken once, and without a complaint, whatever the network does" {
+  play(() => {
+    sale = with_round()
+    tab = sale.open_for(sale.ann)
+    tab.click("Pass")
+    tab.set_network(each(:lost_request(1), :lost_reply(1), :repeat(5s)))
+    tab.click("Yes, pass")
+    wait(45s)
+    expect headline(tab) == "Waiting for Bo" and not tab.screen().contains("already answered")
+  })
+}
+
+test "a trustee calls off a round, and can then choose again" {
+  play(() => {
+    sale = with_round()
+    tab = sale.open_for(sale.trustee)
+    tab.click("Call off this round")
+    tab.type("Reason", "The survey found a boundary error.")
+    tab.click("Call it off")
+    expect headline(tab) == "No offer has been chosen yet" and tab.is_visible("Choose Olga's offer")
+  })
+}
