@@ -66,3 +66,7 @@ fieldset[name=code] { display: contents }
 @media (max-width: 40rem) {
   .turns .outcome { grid-column: 2 / -1; justify-items: start }
 }
+
+.record ol { list-style: none; margin: 0; padding: 0 }
+.record li { padding-block: .65rem; border-block-start: 1px solid var(--border); font-size: .925rem; overflow-wrap: anywhere }
+.record li p { margin: 0 }

@@ -4,6 +4,7 @@ import calls
 import server/backend { Staff, User }
 import server/private_rows { Private }
 import ../share/listing { Line }
+import ./events { Entry, Event, NamedHolder }
 import ./roles { Role }
 import ./state { Offer, Property, State }
 import ./turns { Round }
@@ -120,9 +121,39 @@ pub fn holders(db: State, viewer: Viewer) -> List<KnownHolder> {
     known.push(match viewer.part {
       :trustee => KnownHolder { ..named, contact }
       :holder(_) => named
-      :outsider => KnownHolder { name: "Holder {place + 1}" }
+      :outsider => KnownHolder { name: unnamed(place) }
     })
   }
 
   known
+}
+
+pub fn holder_name(viewer: Viewer, holder: NamedHolder) -> Text {
+  if viewer.part is :outsider { unnamed(holder.place) } else { holder.name }
+}
+
+fn unnamed(place: Size) -> Text { "Holder {place + 1}" }
+
+// ## The record
+
+// Returns the entries that the viewer may see, newest first.
+pub fn entries(db: State, viewer: Viewer) -> List<Entry> {
+  claim every entry in result { may_see(viewer, entry.event) }
+
+  reader = private_rows.read_as(viewer.property_id)
+  stored = db.entries.all().under(viewer.property_id).reversed().values()
+  stored.filter_map(row => copy row.read(reader)).filter(entry => may_see(viewer, entry.event))
+}
+
+fn may_see(viewer: Viewer, event: Event) -> Bool {
+  match event {
+    :listing(_) => viewer.part is not :outsider
+    :offer(buyer_id, _) => viewer.part is :trustee or buyer_id == viewer.user_id
+    :round(buyer_id, _) => viewer.part is not :outsider or buyer_id == viewer.user_id
+  }
+}
+
+pub fn buyer_name(db: State, viewer: Viewer, buyer_id: Str) -> Text {
+  may_know = viewer.part is :trustee or buyer_id == viewer.user_id
+  if may_know and db.people.get(buyer_id) is some(buyer) { buyer.name } else { "an outside buyer" }
 }

@@ -9,6 +9,8 @@ import ./main { play }
 import ./people { invited }
 import ./offers
 import ./rounds
+import ./properties
+import ./book
 
 // This fails if a user can see or change what's another's, or use what's only for staff. It finds
 // each export by itself. What's meant for everyone is listed as shared.
@@ -46,6 +48,52 @@ test "neither a rival nor a holder can tell that a buyer has made an offer" with
     _ = worlds.secretly(owner: olga, outsiders: [pat, ann, anonymous()], () => {
       olga.post_call(Server.offers.make(id, Proposal { terms: terms_of(380_000) }))
     })
+  })
+}
+
+test "a rival can't tell a chosen offer's terms, or the holder's answer" with scenarios {
+  set_time_limit(5m)
+  two_worlds.run(play, worlds => {
+    (sale, pat) = (cast.with_round(), joined("pat"))
+    make_offer(pat, sale.id, terms_of(350_000))
+    _ = worlds.secretly(owner: sale.ann, outsiders: [pat, anonymous()], () => {
+      cast.revise_offer(sale.olga, sale.id, terms_of(390_000))
+      sale.ann.post_call(Server.rounds.answer(sale.question(), :match_offer))
+    })
+  })
+}
+
+test "a holder can't tell whose offer was chosen" with scenarios {
+  set_time_limit(5m)
+  two_worlds.run(play, worlds => {
+    (sale, pat) = (cast.with_offer(), joined("pat"))
+    make_offer(pat, sale.id, terms_of(380_000))
+    (olgas, pats) = (best_offer(sale.olga, sale.id), best_offer(pat, sale.id))
+    _ = worlds.secretly_either(
+      owner: sale.trustee,
+      outsiders: [sale.ann, sale.bo],
+      () => sale.trustee.post_call(Server.rounds.choose(olgas)),
+      () => sale.trustee.post_call(Server.rounds.choose(pats)),
+    )
+  })
+}
+
+test "the chosen buyer can't tell who the holders are" with scenarios {
+  set_time_limit(5m)
+  two_worlds.run(play, worlds => {
+    (admin, olga) = (signed_in("admin"), joined("olga"))
+    _ = worlds.secretly_either(
+      owner: admin,
+      outsiders: [olga],
+      () => admin.post_call(Server.properties.add(cast.manse(cast.line_of(["ann"], days: 1)))),
+      () => admin.post_call(Server.properties.add(cast.manse(cast.line_of(["amy"], days: 1)))),
+    )
+
+    id = copy olga.send(Server.book.cards())[0].id
+    make_offer(olga, id, terms_of(380_000))
+    admin.send(Server.rounds.choose(best_offer(admin, id)))
+    scenarios.wait(25h)
+    expect cast.page_of(olga, id).record[0].text == "Holder 1 ran out of time."
   })
 }
 

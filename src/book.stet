@@ -7,6 +7,7 @@ import ../share/terms { Proposal }
 import ./access
 import ./access { KnownHolder, Part, Viewer }
 import ./closing
+import ./history
 import ./offers { OfferRef }
 import ./state { State }
 import ./turns { Answer, Question, Round, Stage }
@@ -42,6 +43,7 @@ pub data PropertyPage {
   holders: List<KnownHolder>,
   offers: List<ListedOffer>,
   progress: Progress?,
+  record: List<history.Sentence>,
   earliest_closing: time.Date,
 }
 
@@ -58,6 +60,7 @@ export query page(user: User, db: State, now: Now, zone: ServerZone, id: Text) -
     holders: access.holders(db, viewer),
     offers: offers_for(db, viewer),
     progress: access.round(db, viewer).map(progress_of),
+    record: history.sentences(db, viewer),
     earliest_closing: closing.earliest(viewer.property.line, now, zone),
   }
 }

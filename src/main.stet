@@ -23,6 +23,7 @@ claim never uses private_rows.read_as except [
   access.own,
   access.offer,
   access.round,
+  access.entries,
   deadlines.lapse,
   state.State.rules,
 ]

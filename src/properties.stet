@@ -3,13 +3,14 @@ import calls { Edit }
 import server/backend { Staff, Tx, User }
 import ../share/listing { Line, Listing }
 import ./access
-import ./state { Property, State }
+import ./state { Property, State, Status }
 
 // Returns the new property's id.
 export mutation add(staff: Staff, edit db: State, edit tx: Tx, listing: Listing) -> Text {
   check_holders(db, User.of_staff(staff), listing.line)
   id = tx.new_id()
   db.properties.insert(id, Property { details: listing.details, line: listing.line })
+  db.record(edit tx, id, :listing(:listed(listing.line)))
   id
 }
 
@@ -17,12 +18,22 @@ export query to_edit(staff: Staff, db: State, id: Text) -> Listing {
   listing_of(access.as_trustee(db, staff, id).property)
 }
 
-export mutation update(staff: Staff, edit db: State, id: Text, change: Edit<Listing>) -> Listing {
+export mutation update(
+  staff: Staff,
+  edit db: State,
+  edit tx: Tx,
+  id: Text,
+  change: Edit<Listing>,
+) -> Listing {
   saved = access.as_trustee(db, staff, id).property
   edited = change.over(listing_of(saved))
   check_holders(db, User.of_staff(staff), edited.line)
-  if edited.line != saved.line and db.rounds.has(id) {
-    fail calls.invalid("The holders and their days can't change while an offer is chosen.")
+  if edited.line != saved.line {
+    if db.rounds.has(id) {
+      fail calls.invalid("The holders and their days can't change while an offer is chosen.")
+    }
+
+    db.record(edit tx, id, :listing(:line_changed(edited.line)))
   }
 
   db.properties.put(id, Property { ..saved, details: edited.details, line: edited.line })
@@ -30,16 +41,22 @@ export mutation update(staff: Staff, edit db: State, id: Text, change: Edit<List
 }
 
 // Its offers are kept meanwhile, but none can be made, changed or chosen.
-export mutation set_on_market(staff: Staff, edit db: State, id: Text, is_on_market: Bool) {
+export mutation set_on_market(
+  staff: Staff,
+  edit db: State,
+  edit tx: Tx,
+  id: Text,
+  is_on_market: Bool,
+) {
   saved = access.as_trustee(db, staff, id).property
   if db.rounds.has(id) {
     fail calls.invalid("An offer has been chosen. Call off its round first.")
   }
 
-  db.properties.put(id, Property {
-    ..saved,
-    status: if is_on_market { :for_sale } else { :off_market },
-  })
+  status: Status = if is_on_market { :for_sale } else { :off_market }
+  if status == saved.status { return }
+  db.properties.put(id, Property { ..saved, status })
+  db.record(edit tx, id, :listing(if is_on_market { :put_on_market } else { :taken_off_market }))
 }
 
 fn listing_of(property: Property) -> Listing {

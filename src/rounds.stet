@@ -4,10 +4,11 @@ import calls { Seen }
 import server/backend { ServerZone, Staff, Tx, User }
 import ./access
 import ./closing
+import ./events { NamedHolder, RoundEvent }
 import ./offers
 import ./offers { OfferRef }
 import ./state { State }
-import ./turns { Choice, Question, Refusal }
+import ./turns { Choice, Question, Refusal, Round }
 
 // What a holder was looking at when they answered.
 pub data QuestionRef { property_id: Text, question: Question }
@@ -28,6 +29,7 @@ export mutation choose(
   terms = offers.as_seen(db, trustee, seen).proposal.terms
   closing.check_room(terms, trustee.property.line, tx.now, zone)
   db.begin_round(edit tx, trustee.property_id, seen.value.buyer_id, terms, trustee.property.line)
+  db.record(edit tx, trustee.property_id, :round(seen.value.buyer_id, :began(terms)))
 }
 
 export mutation answer(
@@ -47,7 +49,15 @@ export mutation answer(
     fail calls.invalid(explanation(refusal))
   }
 
-  db.put_round(holder.property_id, round)
+  save_answer(edit db, edit tx, holder.property_id, round)
+}
+
+// Saves a round that has just had a turn end.
+pub fn save_answer(edit db: State, edit tx: Tx, property_id: Str, round: Round) {
+  place = round.answers.size - 1
+  event = RoundEvent.answered(NamedHolder(round.line, place), round.answers[place].outcome)
+  db.put_round(property_id, round)
+  db.record(edit tx, property_id, :round(round.buyer_id, event))
 }
 
 table explanation(refusal: Refusal) -> Str {

@@ -5,6 +5,7 @@ import ../share/listing { Reason }
 import ./access
 import ./access { Viewer }
 import ./closing
+import ./events { NamedHolder }
 import ./state { Property, Purchaser, State }
 import ./turns { Question, Round, Stage }
 
@@ -26,6 +27,12 @@ export mutation finalize(
   // A holder doesn't lose their match because the trustees were slow.
   if purchaser is :outsider { closing.check_not_past(round.question.terms, tx.now, zone) }
   db.properties.put(trustee.property_id, Property { ..trustee.property, status: :sold(purchaser) })
+  holder = if purchaser is :holder(place) { some(NamedHolder(round.line, place)) } else { none }
+  db.record(
+    edit tx,
+    trustee.property_id,
+    :round(round.buyer_id, :sold(round.question.terms, holder)),
+  )
 }
 
 fn purchaser_of(round: Round) -> Purchaser {
@@ -42,10 +49,17 @@ fn purchaser_of(round: Round) -> Purchaser {
 }
 
 // The offer stays open. If it's chosen again, the turns begin afresh.
-export mutation call_off(staff: Staff, edit db: State, seen: Seen<RoundRef>, reason: Reason) {
+export mutation call_off(
+  staff: Staff,
+  edit db: State,
+  edit tx: Tx,
+  seen: Seen<RoundRef>,
+  reason: Reason,
+) {
   trustee = access.as_trustee(db, staff, seen.value.property_id)
-  _ = (as_seen(db, trustee, seen), reason)
+  round = as_seen(db, trustee, seen)
   db.rounds.remove(trustee.property_id)
+  db.record(edit tx, trustee.property_id, :round(round.buyer_id, :called_off(reason)))
 }
 
 fn as_seen(db: State, trustee: Viewer, seen: Seen<RoundRef>) -> Round {

@@ -9,6 +9,7 @@ import server/saved_state
 import server/store
 import ../share/listing { Details, Line, Name }
 import ../share/terms { Proposal, Terms }
+import ./events { Entry, Event }
 import ./roles { Role }
 import ./turns { Answer, Question, Round }
 
@@ -49,12 +50,20 @@ pub type State {
 
   // The round that a property is in, or that it was sold by. Its key and owner are the property.
   pub rounds: store.Table<Text, Private<Round>, store.InMemory, RoundIndexes> = store.Table(),
+
+  // By property and then in order. Its owner is the property.
+  pub entries: store.Table<(Text, Text), Private<Entry>> = store.Table(),
 }
 
 pub State is store.Tables
 
 pub fn State.has_joined(self, email: Email) -> Bool {
   @people.count_by(it => it.email, "{email}") > 0
+}
+
+pub fn State.record(edit self, edit tx: saved_state.Tx, property_id: Str, take event: Event) {
+  entry = Entry { at: tx.now, actor_id: tx.user_id, event }
+  @entries.insert((property_id, tx.new_id()), Private(property_id, entry))
 }
 
 pub fn State.put_round(edit self, property_id: Str, take round: Round) {
@@ -94,7 +103,7 @@ pub State is saved_state.Stored {
   // This runs after every change, whichever mutation, job or sign-up made it. If a rule is broken,
   // nothing is saved.
   fn rules(before: State, after: State, edit tx: saved_state.Tx) {
-    State { people, properties, offers: _, rounds: _ } = after
+    State { people, properties, offers: _, rounds, entries } = after
     is_trustee = tx.role >= Role.trustee.rank()
 
     only_own_name = people.all_changes(before.people, (id, _, _) => id == tx.user_id or is_trustee)
@@ -156,5 +165,15 @@ pub State is saved_state.Stored {
 
     kept_final = tx.keeps_rule("nothing changes after a sale", sales_are_final(before, after))
     proved require kept_final
+
+    is_only_added_to = entries.all_old_rows(before.entries, _ => false)
+    kept_record = tx.keeps_rule("the record is only ever added to", is_only_added_to)
+    proved require kept_record
+
+    is_recorded = rounds.all_changes(before.rounds, (id, _, _) => {
+      entries.count_under(id) > before.entries.count_under(id)
+    })
+
+    tx.guard_rule("each step of a round goes in the record", is_recorded)
   }
 }

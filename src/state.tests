@@ -23,6 +23,7 @@ fn broken_by(before: State, user_id: Str, day: Int = 0, make_edit: fn(edit State
   role: Role = if user_id == "tom" { :trustee } else { :member }
   var after = copy before, tx = saved_state.fake_tx(user_id, on_day(day), role.rank())
   make_edit(edit after)
+  after.record(edit tx, "manse", :listing(:put_on_market))  // Any entry satisfies the last rule.
   saved_state.run_rules(before, after, edit tx)
   tx.broken_rule.map(error => "{error.text()}")
 }
@@ -182,4 +183,17 @@ test "nothing changes after a sale" {
   expect broken_by(sold, "tom", state => set_status(edit state, :for_sale)) == rule
   expect broken_by(sold, "tom", state => state.rounds.remove("manse")) == rule
   expect broken_by(sold, "olga", state => put_offer(edit state, 380_000, :withdrawn)) == rule
+}
+
+test "the record is only ever added to, and has each step of a round" {
+  var state = chosen([]), tx = saved_state.fake_tx("tom", on_day(0), Role.trustee.rank())
+  entry = Entry { at: on_day(0), actor_id: "tom", event: :listing(:taken_off_market) }
+  state.entries.insert(("manse", "1"), Private("manse", entry))
+  expect broken_by(state, "tom", after => after.entries.remove(("manse", "1")))
+    == "the record is only ever added to"
+
+  var called_off = copy state
+  called_off.rounds.remove("manse")
+  saved_state.run_rules(state, called_off, edit tx)
+  expect tx.broken_rule?.text() == "each step of a round goes in the record"
 }

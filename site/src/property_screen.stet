@@ -4,6 +4,7 @@ import ../../src/book { Card }
 import ./buyer_panel { BuyerPanel }
 import ./layout { Shell }
 import ./offers_table { OffersTable }
+import ./record { Record }
 import ./standing { Standing }
 import ./turn_list { TurnList }
 
@@ -20,7 +21,7 @@ view PropertyScreen(id: Text) at "/properties/{id}" in Shell {
         <TurnList page={@page}/>
         if @page.card.part is :trustee { <OffersTable page={@page}/> }
       </div>
-      <div class="stack"><About card={@page.card}/></div>
+      <div class="stack"><About card={@page.card}/><Record sentences={@page.record}/></div>
     </div>
   </main>
 }

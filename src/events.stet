@@ -1,0 +1,32 @@
+// What can happen to a property. Each is saved as an entry in its record.
+import ../share/listing { Line, Reason }
+import ../share/terms { Terms }
+import ./turns { Outcome }
+
+pub type ListingEvent = listed(Line) | line_changed(Line) | taken_off_market | put_on_market
+
+pub type OfferEvent = made(Terms) | revised(Terms) | withdrawn | declined
+
+// An entry keeps a holder's name as it was, since the line may change later.
+pub data NamedHolder { place: Size, name: Text }
+
+pub type RoundEvent =
+  | began(Terms)
+  | restarted(Terms)
+  | answered(holder: NamedHolder, outcome: Outcome)
+  | offer_withdrawn
+  | called_off(Reason)
+  | sold(terms: Terms, holder: NamedHolder?)  // With no holder, it was sold to the outsider.
+
+// Which of these it is decides who may see it.
+pub type Event =
+  | listing(ListingEvent)
+  | offer(buyer_id: Text, event: OfferEvent)
+  | round(buyer_id: Text, event: RoundEvent)
+
+// `actor_id` is "" for a turn that ran out.
+pub data Entry { at: Moment, actor_id: Text, event: Event }
+
+pub fn NamedHolder.new(line: Line, place: Size) -> NamedHolder {
+  NamedHolder { place, name: line.holders[place].name }
+}

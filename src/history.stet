@@ -1,0 +1,73 @@
+// A property's record, put into words for one reader.
+import ../share/listing { Line }
+import ../share/terms { Terms }
+import ./access
+import ./access { Viewer }
+import ./account
+import ./closing
+import ./events { Entry, ListingEvent, OfferEvent, RoundEvent }
+import ./state { State }
+
+pub data Sentence { at: Moment, text: Text }
+
+// Gives the newest first.
+pub fn sentences(db: State, viewer: Viewer) -> List<Sentence> {
+  access.entries(db, viewer).map(entry => Sentence { at: entry.at, text: told(db, viewer, entry) })
+}
+
+fn told(db: State, viewer: Viewer, entry: Entry) -> Text {
+  trustee = if viewer.part is :trustee {
+    account.name_of(db, entry.actor_id)
+  } else {
+    "The trustees"
+  }
+
+  match entry.event {
+    :listing(event) => of_listing(event, trustee)
+    :offer(buyer_id, event) => of_offer(event, trustee, access.buyer_name(db, viewer, buyer_id))
+    :round(buyer_id, event) =>
+      of_round(event, viewer, trustee, access.buyer_name(db, viewer, buyer_id))
+  }
+}
+
+fn of_listing(event: ListingEvent, trustee: Str) -> Text {
+  match event {
+    :listed(line) => "{trustee} listed the property. {line_in_words(line)}"
+    :line_changed(line) => "{trustee} changed the promise. {line_in_words(line)}"
+    :taken_off_market => "{trustee} took the property off the market."
+    :put_on_market => "{trustee} put the property back on the market."
+  }
+}
+
+fn of_offer(event: OfferEvent, trustee: Str, buyer: Str) -> Text {
+  match event {
+    :made(terms) => "{buyer} offered {in_words(terms)}."
+    :revised(terms) => "{buyer} changed their offer to {in_words(terms)}."
+    :withdrawn => "{buyer} withdrew their offer."
+    :declined => "{trustee} declined the offer from {buyer}."
+  }
+}
+
+fn of_round(event: RoundEvent, viewer: Viewer, trustee: Str, buyer: Str) -> Text {
+  match event {
+    :began(terms) => "{trustee} chose the offer from {buyer}: {in_words(terms)}."
+    :restarted(terms) => "The terms changed to {in_words(terms)}, so the turns restarted."
+    :answered(holder, :matched) => "{access.holder_name(viewer, holder)} matched the offer."
+    :answered(holder, :passed) => "{access.holder_name(viewer, holder)} passed."
+    :answered(holder, :lapsed) => "{access.holder_name(viewer, holder)} ran out of time."
+    :offer_withdrawn => "The chosen offer was withdrawn, which ended its round."
+    :called_off(reason) => "{trustee} called off the round: “{reason}”"
+    :sold(terms, holder) => {
+      purchaser = holder.map(it => access.holder_name(viewer, it)) else buyer
+      "{trustee} finalized the sale to {purchaser} for {in_words(terms)}."
+    }
+  }
+}
+
+fn line_in_words(line: Line) -> Text {
+  if line.holders.is_empty() { return "Nobody has first refusal." }
+  names = line.holders.map(holder => Text(holder.name)).join(", then ")
+  "First refusal goes to {names}, with {line.days.with_noun("day", "days")} each."
+}
+
+pub fn in_words(terms: Terms) -> Text { "{terms.price}, closing {closing.spelled(terms.closing)}" }

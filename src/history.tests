@@ -1,0 +1,58 @@
+import test_tabs { css }
+import server/scenarios { TestClient, wait }
+import ./account { joined }
+import ./cast { Cast, make_offer, revise_offer, terms_of, with_round }
+import ./main { play }
+import ./offers
+
+with scenarios, test_tabs
+
+// Returns the record as their page shows it, but oldest first.
+fn Cast.read_by(self, person: TestClient) -> List<Text> {
+  person.open_tab("/properties/{@id}").texts(css(".record li p")).reversed()
+}
+
+test "each person reads their own part of the record" {
+  play(() => {
+    (sale, pat) = (with_round(), joined("Pat"))
+    make_offer(pat, sale.id, terms_of(350_000))
+    sale.answer(sale.ann, :pass)
+    revise_offer(sale.olga, sale.id, terms_of(370_000))
+    wait(24h * 7 + 1m)
+    sale.answer(sale.bo, :match_offer)
+    sale.finalize()
+
+    expect sale.read_by(sale.trustee) == [
+      "Admin listed the property. First refusal goes to Ann, then Bo, with 7 days each.",
+      "Olga offered $380,000, closing June 30, 2027.",
+      "Admin chose the offer from Olga: $380,000, closing June 30, 2027.",
+      "Pat offered $350,000, closing June 30, 2027.",
+      "Ann passed.",
+      "Olga changed their offer to $370,000, closing June 30, 2027.",
+      "The terms changed to $370,000, closing June 30, 2027, so the turns restarted.",
+      "Ann ran out of time.",
+      "Bo matched the offer.",
+      "Admin finalized the sale to Bo for $370,000, closing June 30, 2027.",
+    ]
+
+    for_holder = sale.read_by(sale.ann)
+    expect for_holder.size == 7 and for_holder[2] == "Ann passed."
+    expect for_holder[1].starts_with("The trustees chose the offer from an outside buyer: $380,000")
+    for_buyer = sale.read_by(sale.olga)
+    expect for_buyer.size == 8 and for_buyer[2] == "Holder 1 passed."
+    expect for_buyer[7].starts_with("The trustees finalized the sale to Holder 2 for $370,000")
+    expect sale.read_by(pat) == ["Pat offered $350,000, closing June 30, 2027."]
+  })
+}
+
+test "a holder can read why a round ended" {
+  play(() => {
+    sale = with_round()
+    sale.call_off("The survey was wrong.")
+    sale.choose()
+    sale.olga.send(Server.offers.withdraw(sale.id))
+    record = sale.read_by(sale.bo)
+    expect record[2] == "The trustees called off the round: “The survey was wrong.”"
+    expect record[4] == "The chosen offer was withdrawn, which ended its round."
+  })
+}
