@@ -19,7 +19,7 @@ Anyone can join, by a code that's mailed to them, and then see the listings. Eac
 | Holder | Whoever has an email address that the trustees named | The holders' names, the chosen terms and the turns. Not who the buyer is, or any other offer | Matches or passes, in their own turn |
 | Outsider | Anyone else | Their own offer. If it's chosen, how far the turns have got, without the holders' names | Makes, changes or withdraws their own offer |
 
-A trustee who is a holder of a property, or has an open offer on it, is only a holder or an outsider there. Admins also give out roles.
+A trustee who is a holder of a property, or has ever made an offer on it, is only a holder or an outsider there. Admins also give out roles.
 
 ## Rules that must always hold
 A *round* is one run of turns on one set of terms.

@@ -1,8 +1,8 @@
 // Who may see and do what. Queries and mutations get their rows from these functions, and don't
 // test the user themselves.
 import calls
-import server/backend { Staff, User }
-import server/private_rows { Private }
+import server/backend { Staff, Tx, User }
+import server/private_rows
 import ../share/listing { Line }
 import ./events { Entry, Event, NamedHolder }
 import ./roles { Role }
@@ -23,25 +23,30 @@ pub check Viewer {
 
 pub fn viewer(db: State, user: User, property_id: Str) -> Viewer {
   property = db.properties.get(property_id) else fail calls.not_found("There's no such property.")
-  Viewer { user_id: user.id, property_id, part: part_in(db, user, property_id, property), property }
+  Viewer {
+    user_id: user.id,
+    property_id,
+    part: part_in(db, user.id, user.role, property_id, property.line),
+    property,
+  }
 }
 
-// A trustee with a stake in a property isn't a trustee of that one.
-fn part_in(db: State, user: User, property_id: Str, property: Property) -> Part {
-  if find_place(db, user, property.line) is some(place) { return :holder(place) }
-  is_buying = db.offers.get((property_id, user.id)) is some(row) and own(user, row)?.status == :open
-  if is_trustee(user) and not is_buying { :trustee } else { :outsider }
+// A trustee with a stake in a property isn't a trustee of that one. That lasts after their offer is
+// withdrawn, so they can't step out to read their rivals' offers.
+fn part_in(db: State, user_id: Str, rank: Int, property_id: Str, line: Line) -> Part {
+  if find_place(db, user_id, line) is some(place) { return :holder(place) }
+  has_offered = db.offers.has((property_id, user_id))
+  if rank >= Role.trustee.rank() and not has_offered { :trustee } else { :outsider }
 }
 
 pub fn is_trustee(user: User) -> Bool { user.role >= Role.trustee.rank() }
 
-// Returns none if the row is someone else's.
-pub fn own<T>(user: User, stored: Private<T>) -> read T? {
-  from stored
-
-  claim if result is not none { stored.owner == user.id }
-
-  stored.read(private_rows.read_as(user.id))
+// The addresses of those who decide about this property.
+pub fn trustee_addresses(db: State, tx: Tx, property_id: Str) -> List<Text> {
+  line = db.properties.get(property_id)?.line else return []
+  tx.members.list().items
+    .filter(it => not it.disabled and part_in(db, it.id, it.role, property_id, line) is :trustee)
+    .map(it => copy it.name)
 }
 
 // Begins each of the trustees' changes to a property.
@@ -102,11 +107,11 @@ pub fn round(db: State, viewer: Viewer) -> Round? {
 
 // Returns the user's place in this line, or fails if they aren't in it.
 pub fn place_in(db: State, user: User, line: Line) -> Size {
-  find_place(db, user, line) else fail calls.forbidden("Only a holder can match or pass.")
+  find_place(db, user.id, line) else fail calls.forbidden("Only a holder can match or pass.")
 }
 
-fn find_place(db: State, user: User, line: Line) -> Size? {
-  line.place_of((try db.people.get(user.id)).email)
+fn find_place(db: State, user_id: Str, line: Line) -> Size? {
+  line.place_of((try db.people.get(user_id)).email)
 }
 
 // As much of a holder as the viewer may know. Only trustees are given `contact`.

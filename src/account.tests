@@ -1,7 +1,8 @@
 // Scenes get their users from `joined`, `signed_in` and `join_by_form`, and from people.tests.
 import test_tabs { BrowserTab, open_tab }
 import server/scenarios {
-  Checkpoint, Reply, TestClient, anonymous, as_user, becomes_true, checkpoint, last_as_reply,
+  Checkpoint, OutgoingCall, Reply, TestClient, anonymous, as_user, becomes_true, checkpoint,
+  last_as_reply,
 }
 import ./cast { address_of }
 import ./main { play }
@@ -20,12 +21,12 @@ fn post_join(name: Str, code: Text?) -> Reply {
   anonymous().post_call(Server.account.join(name, address_of(name), "a-password", code))
 }
 
-// Returns the code in the newest mail to them, which starts with that or with a link that ends in
-// it.
+// Returns the code in the newest mail about their account, which starts with that or with a link
+// that ends in it.
 pub fn mailed_code(name: Str, since: Checkpoint) -> Text {
   to_them: Text = "MAIL {name.lower_ascii()}@example.com"
-  expect becomes_true(20s, () => not since.outgoing_calls(to_them).is_empty())
-  line = copy last_as_reply(since.outgoing_calls(to_them)).body.lines()[0]
+  expect becomes_true(20s, () => since.outgoing_calls(to_them).any(is_about_account))
+  line = copy last_as_reply(since.outgoing_calls(to_them).filter(is_about_account)).body.lines()[0]
   Text(line.cut('#').1 else line)
 }
 
@@ -34,6 +35,8 @@ pub fn signed_in(name: Str) -> TestClient {
   signing_in = Server.account.sign_in("{name}@example.com", "a-password")
   as_user(name).with_login(anonymous().post_call(signing_in))
 }
+
+fn is_about_account(mail: OutgoingCall) -> Bool { not mail.contains("/properties/") }
 
 pub fn join_by_form(tab: BrowserTab, name: Str) {
   if not anyone_may_join {

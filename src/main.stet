@@ -20,11 +20,11 @@ import ./state { database }
 
 // Only these can look inside a private row. This doesn't cover a copy of what they return.
 claim never uses private_rows.read_as except [
-  access.own,
   access.offer,
   access.round,
   access.entries,
   deadlines.lapse,
+  deadlines.remind,
   state.State.rules,
 ]
 

@@ -7,6 +7,8 @@ import ../share/terms { Proposal, Terms }
 import ./access
 import ./access { Viewer }
 import ./closing
+import ./notices
+import ./rounds
 import ./state { Offer, OfferStatus, State }
 import ./turns { Round }
 
@@ -34,7 +36,7 @@ export mutation make(
   if round_on(db, buyer, buyer.user_id) is not none { fail already_matched() }
   closing.check_room(proposal.terms, buyer.property.line, tx.now, zone)
   save(edit db, buyer, buyer.user_id, Offer { proposal, status: :open, dated: tx.now })
-  db.record(edit tx, property_id, :offer(user.id, :made(proposal.terms)))
+  notices.publish(edit db, edit tx, property_id, :offer(user.id, :made(proposal.terms)))
 }
 
 export mutation revise(
@@ -58,10 +60,10 @@ export mutation revise(
   if round?.stage() is some(:matched(_)) { fail already_matched() }
   closing.check_room(proposal.terms, buyer.property.line, tx.now, zone)
   save(edit db, buyer, buyer.user_id, Offer { proposal, status: :open, dated: tx.now })
-  db.record(edit tx, property_id, :offer(user.id, :revised(proposal.terms)))
+  notices.publish(edit db, edit tx, property_id, :offer(user.id, :revised(proposal.terms)))
   if round is not none {
-    db.begin_round(edit tx, buyer.property_id, buyer.user_id, proposal.terms, buyer.property.line)
-    db.record(edit tx, property_id, :round(user.id, :restarted(proposal.terms)))
+    rounds.begin(edit db, edit tx, buyer, buyer.user_id, proposal.terms)
+    notices.publish(edit db, edit tx, property_id, :round(user.id, :restarted(proposal.terms)))
   }
 
   proposal
@@ -73,10 +75,10 @@ export mutation withdraw(user: User, edit db: State, edit tx: Tx, property_id: T
   offer = open_offer(db, buyer, buyer.user_id)
   if buyer.property.status is :sold(_) { fail calls.invalid("This property has been sold.") }
   save(edit db, buyer, buyer.user_id, Offer { ..offer, status: :withdrawn })
-  db.record(edit tx, property_id, :offer(user.id, :withdrawn))
+  notices.publish(edit db, edit tx, property_id, :offer(user.id, :withdrawn))
   if round_on(db, buyer, buyer.user_id) is some(round) and round.stage() is not :matched(_) {
     db.rounds.remove(property_id)
-    db.record(edit tx, property_id, :round(user.id, :offer_withdrawn))
+    notices.publish(edit db, edit tx, property_id, :round(user.id, :offer_withdrawn))
   }
 }
 
@@ -88,7 +90,7 @@ export mutation decline(staff: Staff, edit db: State, edit tx: Tx, seen: Seen<Of
   }
 
   save(edit db, trustee, seen.value.buyer_id, Offer { ..offer, status: :declined })
-  db.record(edit tx, trustee.property_id, :offer(seen.value.buyer_id, :declined))
+  notices.publish(edit db, edit tx, trustee.property_id, :offer(seen.value.buyer_id, :declined))
 }
 
 // Returns the offer that a trustee is deciding on, if it's still open and just as they saw it.

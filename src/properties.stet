@@ -3,6 +3,7 @@ import calls { Edit }
 import server/backend { Staff, Tx, User }
 import ../share/listing { Line, Listing }
 import ./access
+import ./notices
 import ./state { Property, State, Status }
 
 // Returns the new property's id.
@@ -11,6 +12,7 @@ export mutation add(staff: Staff, edit db: State, edit tx: Tx, listing: Listing)
   id = tx.new_id()
   db.properties.insert(id, Property { details: listing.details, line: listing.line })
   db.record(edit tx, id, :listing(:listed(listing.line)))
+  notices.line_changed(db, edit tx, id, Line {}, listing.line)
   id
 }
 
@@ -34,6 +36,7 @@ export mutation update(
     }
 
     db.record(edit tx, id, :listing(:line_changed(edited.line)))
+    notices.line_changed(db, edit tx, id, saved.line, edited.line)
   }
 
   db.properties.put(id, Property { ..saved, details: edited.details, line: edited.line })

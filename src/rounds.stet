@@ -2,9 +2,12 @@
 // is.
 import calls { Seen }
 import server/backend { ServerZone, Staff, Tx, User }
+import ../share/terms { Terms }
 import ./access
+import ./access { Viewer }
 import ./closing
 import ./events { NamedHolder, RoundEvent }
+import ./notices
 import ./offers
 import ./offers { OfferRef }
 import ./state { State }
@@ -28,8 +31,16 @@ export mutation choose(
 
   terms = offers.as_seen(db, trustee, seen).proposal.terms
   closing.check_room(terms, trustee.property.line, tx.now, zone)
-  db.begin_round(edit tx, trustee.property_id, seen.value.buyer_id, terms, trustee.property.line)
-  db.record(edit tx, trustee.property_id, :round(seen.value.buyer_id, :began(terms)))
+  begin(edit db, edit tx, trustee, seen.value.buyer_id, terms)
+  notices.publish(edit db, edit tx, trustee.property_id, :round(seen.value.buyer_id, :began(terms)))
+}
+
+// Gives the first holder their turn, in place of any round that the property was in.
+pub fn begin(edit db: State, edit tx: Tx, viewer: Viewer, buyer_id: Str, terms: Terms) {
+  question = Question { round_id: tx.new_id(), terms }
+  round = Round { question, buyer_id, line: viewer.property.line, began: tx.now }
+  db.put_round(viewer.property_id, round)
+  notices.prompt(edit db, edit tx, viewer.property_id, round)
 }
 
 export mutation answer(
@@ -57,7 +68,8 @@ pub fn save_answer(edit db: State, edit tx: Tx, property_id: Str, round: Round) 
   place = round.answers.size - 1
   event = RoundEvent.answered(NamedHolder(round.line, place), round.answers[place].outcome)
   db.put_round(property_id, round)
-  db.record(edit tx, property_id, :round(round.buyer_id, event))
+  notices.publish(edit db, edit tx, property_id, :round(round.buyer_id, event))
+  notices.prompt(edit db, edit tx, property_id, round)
 }
 
 table explanation(refusal: Refusal) -> Str {

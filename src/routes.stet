@@ -5,6 +5,7 @@ import ./account
 import ./account_mail
 import ./book
 import ./deadlines
+import ./letters
 import ./offers
 import ./people
 import ./properties
@@ -33,7 +34,9 @@ pub fn add(edit router: backend.Router) {
   backend.add_sign_out(edit router, database)
   router.background(() => account_mail.send_codes(database))
   router.background(() => account_mail.send_links(database))
-  router.background(() => deadlines.watch())
+  router.background(() => deadlines.watch_turns())
+  router.background(() => deadlines.watch_reminders())
+  router.background(() => letters.deliver())
 }
 
 // Says who sent each request.

@@ -6,6 +6,7 @@ import ./access
 import ./access { Viewer }
 import ./closing
 import ./events { NamedHolder }
+import ./notices
 import ./state { Property, Purchaser, State }
 import ./turns { Question, Round, Stage }
 
@@ -28,7 +29,8 @@ export mutation finalize(
   if purchaser is :outsider { closing.check_not_past(round.question.terms, tx.now, zone) }
   db.properties.put(trustee.property_id, Property { ..trustee.property, status: :sold(purchaser) })
   holder = if purchaser is :holder(place) { some(NamedHolder(round.line, place)) } else { none }
-  db.record(
+  notices.publish(
+    edit db,
     edit tx,
     trustee.property_id,
     :round(round.buyer_id, :sold(round.question.terms, holder)),
@@ -59,7 +61,12 @@ export mutation call_off(
   trustee = access.as_trustee(db, staff, seen.value.property_id)
   round = as_seen(db, trustee, seen)
   db.rounds.remove(trustee.property_id)
-  db.record(edit tx, trustee.property_id, :round(round.buyer_id, :called_off(reason)))
+  notices.publish(
+    edit db,
+    edit tx,
+    trustee.property_id,
+    :round(round.buyer_id, :called_off(reason)),
+  )
 }
 
 fn as_seen(db: State, trustee: Viewer, seen: Seen<RoundRef>) -> Round {

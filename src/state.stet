@@ -11,7 +11,7 @@ import ../share/listing { Details, Line, Name }
 import ../share/terms { Proposal, Terms }
 import ./events { Entry, Event }
 import ./roles { Role }
-import ./turns { Answer, Question, Round }
+import ./turns { Answer, Round }
 
 // `email` is the address that they sign in with, which they've shown is theirs.
 pub data Person { name: Name, email: Email }
@@ -40,6 +40,12 @@ pub RoundIndexes is store.Indexes<Text, Private<Round>> {
   }
 }
 
+pub data ReminderIndexes { due: store.Due }
+
+pub ReminderIndexes is store.Indexes<Text, Moment> {
+  fn add_keys(edit self, _id: Text, at: Moment) { @due.add(at) }
+}
+
 pub type State {
   // by account id
   pub people: store.Table<Text, Person, store.InMemory, PersonIndexes> = store.Table(),
@@ -53,6 +59,9 @@ pub type State {
 
   // By property and then in order. Its owner is the property.
   pub entries: store.Table<(Text, Text), Private<Entry>> = store.Table(),
+
+  // When to remind the holder whose turn it is, by property.
+  pub reminders: store.Table<Text, Moment, store.InMemory, ReminderIndexes> = store.Table(),
 }
 
 pub State is store.Tables
@@ -68,19 +77,6 @@ pub fn State.record(edit self, edit tx: saved_state.Tx, property_id: Str, take e
 
 pub fn State.put_round(edit self, property_id: Str, take round: Round) {
   @rounds.put(property_id, Private(property_id, round))
-}
-
-// Gives the first holder their turn, in place of any round that the property was in.
-pub fn State.begin_round(
-  edit self,
-  edit tx: saved_state.Tx,
-  property_id: Str,
-  buyer_id: Str,
-  terms: Terms,
-  line: Line,
-) {
-  question = Question { round_id: tx.new_id(), terms }
-  @put_round(property_id, Round { question, buyer_id, line, began: tx.now })
 }
 
 pub const database = saved_state.Database<State>.new()
@@ -103,7 +99,7 @@ pub State is saved_state.Stored {
   // This runs after every change, whichever mutation, job or sign-up made it. If a rule is broken,
   // nothing is saved.
   fn rules(before: State, after: State, edit tx: saved_state.Tx) {
-    State { people, properties, offers: _, rounds, entries } = after
+    State { people, properties, offers: _, rounds, entries, reminders: _ } = after
     is_trustee = tx.role >= Role.trustee.rank()
 
     only_own_name = people.all_changes(before.people, (id, _, _) => id == tx.user_id or is_trustee)

@@ -2,7 +2,7 @@
 // would notice if a rule were weakened or removed.
 import server/change_time { ChangeTime }
 import ./cast { address_of, line_of, manse, terms_of }
-import ./turns { Outcome }
+import ./turns { Outcome, Question }
 
 // Tom is a trustee, and Ann and then Bo hold first refusal on the manse.
 fn listed() -> State {

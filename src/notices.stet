@@ -1,0 +1,151 @@
+// Who is told what, by mail, as a sale goes on.
+import server/backend { Tx }
+import server/jobs { Queue }
+import ../share/listing { Line }
+import ./access
+import ./events { Event }
+import ./letters { Letter, Outbox }
+import ./state { State }
+import ./turns { Round }
+
+data Notice { to: List<Text>, subject: Text, body: Text, deadline: Moment? = none }
+
+// Puts an event in the property's record, and tells those whom it concerns.
+pub fn publish(edit db: State, edit tx: Tx, property_id: Str, event: Event) {
+  db.record(edit tx, property_id, event)
+  post(db, edit tx, property_id, of_event(db, tx, property_id, event))
+}
+
+// Tells whoever has to act next in a round, and sets the reminder for their turn.
+pub fn prompt(edit db: State, edit tx: Tx, property_id: Str, round: Round) {
+  if round.turn() is some(turn) {
+    db.reminders.put(property_id, turn.deadline - min(48h, 12h * round.line.days))
+  }
+
+  post(db, edit tx, property_id, of_stage(db, tx, property_id, round))
+}
+
+pub fn remind(db: State, edit tx: Tx, property_id: Str, round: Round) {
+  turn = round.turn() else return
+  reminder = Notice {
+    to: [holder_address(round.line, turn.place)],
+    subject: "Your turn ends soon",
+    body: "You haven't matched or passed yet. If you do neither, your turn will run out.",
+    deadline: turn.deadline,
+  }
+
+  post(db, edit tx, property_id, [reminder])
+}
+
+pub fn line_changed(db: State, edit tx: Tx, property_id: Str, earlier: Line, line: Line) {
+  named = Notice {
+    to: addresses_only_in(line, earlier),
+    subject: "You have first refusal",
+    body: "The trustees have recorded their promise to you. Before they accept an outside offer, you'll get a turn to match it.",
+  }
+
+  removed = Notice {
+    to: addresses_only_in(earlier, line),
+    subject: "You no longer have first refusal",
+    body: "The trustees have taken you off the list of holders. If that's a mistake, please tell them.",
+  }
+
+  post(db, edit tx, property_id, [named, removed])
+}
+
+fn of_stage(db: State, tx: Tx, property_id: Str, round: Round) -> List<Notice> {
+  deciders = access.trustee_addresses(db, tx, property_id) + address_of(db, round.buyer_id)
+  match round.stage() {
+    :waiting(turn) => [
+      Notice {
+        to: [holder_address(round.line, turn.place)],
+        subject: "It's your turn",
+        body: "The trustees have an outside offer, and you can buy on the same terms. Please read them, and match or pass.",
+        deadline: turn.deadline,
+      },
+    ]
+    :matched(place) => tell(
+      deciders + [holder_address(round.line, place)],
+      "A holder has matched the offer",
+      "Its terms are now fixed, and the trustees can finalize the sale to that holder.",
+    )
+    :cleared => tell(
+      deciders,
+      "The outside offer may proceed",
+      "No holder has matched it, so the trustees can finalize it.",
+    )
+  }
+}
+
+fn of_event(db: State, tx: Tx, property_id: Str, event: Event) -> List<Notice> {
+  line = db.properties.get(property_id)?.line else panic("an event is about a property")
+  holders = addresses_only_in(line, Line {})
+  trustees = access.trustee_addresses(db, tx, property_id)
+  match event {
+    :offer(_, :made(_)) => tell(trustees, "An offer has come in", "It's waiting for your decision.")
+    :offer(_, :revised(_)) =>
+      tell(trustees, "An offer has changed", "It has a new price or closing date.")
+    :offer(_, :withdrawn) =>
+      tell(trustees, "An offer was withdrawn", "Its buyer has taken it back.")
+    :offer(buyer, :declined) =>
+      tell(address_of(db, buyer), "Your offer was declined", "You're welcome to make another.")
+    :round(buyer, :began(_)) => tell(
+      address_of(db, buyer),
+      "Your offer was chosen",
+      "Anyone who holds first refusal now gets a turn to match it.",
+    )
+    :round(_, :restarted(_)) => tell(
+      holders,
+      "The terms have changed",
+      "Earlier answers no longer count, and the turns have restarted from the first holder.",
+    )
+    :round(_, :answered(holder, :lapsed)) => tell(
+      [holder_address(line, holder.place)],
+      "Your turn has run out",
+      "You'll be asked again if the terms change.",
+    )
+    :round(_, :offer_withdrawn) =>
+      tell(holders, "The offer was withdrawn", "There's nothing to answer for now.")
+    :round(buyer, :called_off(_)) => tell(
+      holders + address_of(db, buyer),
+      "The round was called off",
+      "The trustees' reason is in the record.",
+    )
+    :round(_, :sold(_, _)) => tell(
+      holders + buyer_addresses(db, property_id),
+      "The sale is final",
+      "The trustees have sold the property.",
+    )
+    :round(_, :answered(_, _)) | :listing(_) => []
+  }
+}
+
+fn tell(take to: List<Text>, subject: Str, body: Str) -> List<Notice> {
+  [Notice { to, subject, body }]
+}
+
+fn holder_address(line: Line, place: Size) -> Text { "{line.holders[place].email}" }
+
+fn addresses_only_in(line: Line, other: Line) -> List<Text> {
+  line.holders.filter(it => other.place_of(it.email) is none).map(it => "{it.email}")
+}
+
+fn address_of(db: State, user_id: Str) -> List<Text> {
+  if db.people.get(user_id) is some(person) { ["{person.email}"] } else { [] }
+}
+
+fn buyer_addresses(db: State, property_id: Str) -> List<Text> {
+  db.offers.all().under(property_id).keys().flat_map(key => address_of(db, key.1))
+}
+
+fn post(db: State, edit tx: Tx, property_id: Str, notices: [Notice]) {
+  name = db.properties.get(property_id)?.details.name else panic("a notice is about a property")
+  for notice in notices {
+    // A subject can't have a line break, and a name might.
+    subject = "{name.replace("\r", " ").replace("\n", " ")}: {notice.subject}"
+    for to in Set.of(notice.to) {
+      letter = Letter { to, subject, body: notice.body, property_id, deadline: notice.deadline }
+      Outbox {}.add(edit tx, to, letter)
+    }
+  }
+}

@@ -1,0 +1,100 @@
+import calls { Edit }
+import server/scenarios { Checkpoint, checkpoint, kill, start, wait }
+import ./account { signed_in }
+import ./cast {
+  line_of, list_manse, make_offer, manse, revise_offer, terms_of, with_offer, with_round,
+}
+import ./main { play }
+import ./people { invited }
+import ./properties
+
+with scenarios
+
+// Lets earlier mail go out first.
+fn from_now() -> Checkpoint {
+  wait(1m)
+  checkpoint()
+}
+
+// The subjects of their letters about the manse, in alphabetical order. A letter is sent again if
+// the server is killed just after the relay took it, and a mailbox knows the repeat by its id.
+fn inbox(since: Checkpoint, name: Str) -> List<Text> {
+  wait(1m)
+  sent = since.outgoing_calls("MAIL {name}@example.com")
+  subjects = Map.of(sent, it => (it.header("message-id"), it.header("subject")))
+  subjects.values().map(subject => subject.replace("The Old Manse: ", "")).sorted()
+}
+
+test "a holder is told of their turn, reminded, and told when it has run out" {
+  play(() => {
+    sale = with_offer()
+    since = from_now()
+    sale.choose()
+    expect inbox(since, "ann") == ["It's your turn"] and inbox(since, "bo").is_empty()
+    letter = copy since.outgoing_calls("MAIL ann@example.com")[0].body
+    expect letter.contains("You have until Monday, March 8, 2027 at 9:01 AM UTC.")
+    expect letter.contains("https://app.example/properties/{sale.id}")
+
+    wait(24h * 5)
+    expect inbox(since, "ann") == ["It's your turn", "Your turn ends soon"]
+    wait(24h * 2)
+    expect inbox(since, "ann").has("Your turn has run out")
+    expect inbox(since, "bo") == ["It's your turn"]
+    sale.answer(sale.bo, :pass)
+    wait(24h * 7)
+    expect inbox(since, "bo") == ["It's your turn"]
+    expect inbox(since, "admin") == ["The outside offer may proceed"]
+    expect inbox(since, "olga") == ["The outside offer may proceed", "Your offer was chosen"]
+  })
+}
+
+test "every holder hears of new terms, even if the server is killed, and no letter has the price" {
+  play(() => {
+    sale = with_round()
+    sale.answer(sale.ann, :pass)
+    since = from_now()
+    revise_offer(sale.olga, sale.id, terms_of(377_000))
+    kill()
+    start([])
+    expect inbox(since, "ann") == ["It's your turn", "The terms have changed"]
+    expect inbox(since, "bo") == ["The terms have changed"]
+    expect since.outgoing_calls("MAIL").all(it => not it.contains("377,000"))
+  })
+}
+
+test "everyone in a sale hears how it ended" {
+  play(() => {
+    sale = with_round()
+    since = from_now()
+    sale.answer(sale.ann, :match_offer)
+    sale.finalize()
+    expect inbox(since, each("ann", "olga"))
+      == ["A holder has matched the offer", "The sale is final"]
+    expect inbox(since, "bo") == ["The sale is final"]
+  })
+}
+
+test "a holder is told when they're named or taken off" {
+  play(() => {
+    admin = signed_in("admin")
+    id = list_manse(admin, ["ann", "bo"])
+    since = from_now()
+    change = Edit.of(manse(line_of(["ann", "bo"])), manse(line_of(["bo", "cy"])))
+    _ = admin.send(Server.properties.update(id, change))
+    expect inbox(since, "ann") == ["You no longer have first refusal"]
+    expect inbox(since, "bo").is_empty() and inbox(since, "cy") == ["You have first refusal"]
+  })
+}
+
+test "a trustee who is a holder, or has left, isn't told of offers" {
+  play(() => {
+    (admin, (olga, _)) = (signed_in("admin"), invited("olga"))
+    (_, (_, gone_id)) = (invited("tom", :trustee), invited("gone", :trustee))
+    admin.send(Server.people.set_disabled(gone_id, true))
+    id = list_manse(admin, ["tom"])
+    since = from_now()
+    make_offer(olga, id, terms_of(380_000))
+    expect inbox(since, "admin") == ["An offer has come in"]
+    expect inbox(since, each("tom", "gone")).is_empty()
+  })
+}
