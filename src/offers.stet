@@ -2,7 +2,6 @@
 // property at a time.
 import calls { Edit, Seen }
 import server/backend { ServerZone, Staff, Tx, User }
-import server/private_rows { Private }
 import ../share/terms { Proposal, Terms }
 import ./access
 import ./access { Viewer }
@@ -35,7 +34,7 @@ export mutation make(
   check_for_sale(buyer)
   if round_on(db, buyer, buyer.user_id) is not none { fail already_matched() }
   closing.check_room(proposal.terms, buyer.property.line, tx.now, zone)
-  save(edit db, buyer, buyer.user_id, Offer { proposal, status: :open, dated: tx.now })
+  db.put_offer(buyer.property_id, buyer.user_id, Offer { proposal, status: :open, dated: tx.now })
   notices.publish(edit db, edit tx, property_id, :offer(user.id, :made(proposal.terms)))
 }
 
@@ -52,14 +51,14 @@ export mutation revise(
   check_for_sale(buyer)
   proposal = change.over(offer.proposal)
   if proposal.terms == offer.proposal.terms {
-    save(edit db, buyer, buyer.user_id, Offer { ..offer, proposal })
+    db.put_offer(buyer.property_id, buyer.user_id, Offer { ..offer, proposal })
     return proposal
   }
 
   round = round_on(db, buyer, buyer.user_id)
   if round?.stage() is some(:matched(_)) { fail already_matched() }
   closing.check_room(proposal.terms, buyer.property.line, tx.now, zone)
-  save(edit db, buyer, buyer.user_id, Offer { proposal, status: :open, dated: tx.now })
+  db.put_offer(buyer.property_id, buyer.user_id, Offer { proposal, status: :open, dated: tx.now })
   notices.publish(edit db, edit tx, property_id, :offer(user.id, :revised(proposal.terms)))
   if round is not none {
     rounds.begin(edit db, edit tx, buyer, buyer.user_id, proposal.terms)
@@ -74,7 +73,7 @@ export mutation withdraw(user: User, edit db: State, edit tx: Tx, property_id: T
   buyer = access.viewer(db, user, property_id)
   offer = open_offer(db, buyer, buyer.user_id)
   if buyer.property.status is :sold(_) { fail calls.invalid("This property has been sold.") }
-  save(edit db, buyer, buyer.user_id, Offer { ..offer, status: :withdrawn })
+  db.put_offer(buyer.property_id, buyer.user_id, Offer { ..offer, status: :withdrawn })
   notices.publish(edit db, edit tx, property_id, :offer(user.id, :withdrawn))
   if round_on(db, buyer, buyer.user_id) is some(round) and round.stage() is not :matched(_) {
     db.rounds.remove(property_id)
@@ -89,7 +88,7 @@ export mutation decline(staff: Staff, edit db: State, edit tx: Tx, seen: Seen<Of
     fail calls.invalid("This offer has been chosen. Call off its round first.")
   }
 
-  save(edit db, trustee, seen.value.buyer_id, Offer { ..offer, status: :declined })
+  db.put_offer(trustee.property_id, seen.value.buyer_id, Offer { ..offer, status: :declined })
   notices.publish(edit db, edit tx, trustee.property_id, :offer(seen.value.buyer_id, :declined))
 }
 
@@ -129,8 +128,4 @@ pub fn check_for_sale(viewer: Viewer) {
     :off_market => fail calls.invalid("This property has been taken off the market.")
     :sold(_) => fail calls.invalid("This property has been sold.")
   }
-}
-
-fn save(edit db: State, viewer: Viewer, buyer_id: Str, take offer: Offer) {
-  db.offers.put((viewer.property_id, buyer_id), Private(buyer_id, offer))
 }

@@ -65,6 +65,13 @@ fn new_terms_restart_the_turns(before: State, after: State) -> Bool {
   })
 }
 
+fn closed_offers_leave_their_round(before: State, after: State) -> Bool {
+  after.offers.all_changes(before.offers, (key, _, new_row) => {
+    round = opened(after.rounds.get(key.0)) else return true
+    round.buyer_id != key.1 or opened(new_row)?.status == :open or has_match(round)
+  })
+}
+
 fn turns_end_fairly(before: State, after: State, now: Moment, user_id: Str) -> Bool {
   after.rounds.all_changes(before.rounds, (_, old_row, new_row) => {
     round = opened(new_row) else return true

@@ -75,8 +75,17 @@ pub fn State.record(edit self, edit tx: saved_state.Tx, property_id: Str, take e
   @entries.insert((property_id, tx.new_id()), Private(property_id, entry))
 }
 
+// The claims on these two tell a rule's proof what is inside the private row.
 pub fn State.put_round(edit self, property_id: Str, take round: Round) {
+  claim opened(@rounds.row(property_id)) is some(saved) and identical(saved, round)
+
   @rounds.put(property_id, Private(property_id, round))
+}
+
+pub fn State.put_offer(edit self, property_id: Str, buyer_id: Str, take offer: Offer) {
+  claim opened(@offers.row((property_id, buyer_id))) is some(saved) and identical(saved, offer)
+
+  @offers.put((property_id, buyer_id), Private(buyer_id, offer))
 }
 
 pub const database = saved_state.Database<State>.new()
@@ -140,6 +149,12 @@ pub State is saved_state.Stored {
       new_terms_restart_the_turns(before, after),
     )
     proved require kept_restarts
+
+    kept_open_offers = tx.keeps_rule(
+      "only a match outlasts the offer that was chosen",
+      closed_offers_leave_their_round(before, after),
+    )
+    proved require kept_open_offers
 
     kept_fair_turns = tx.keeps_rule(
       "a turn ends only by its holder's answer in time, or when all their days are up",

@@ -177,8 +177,8 @@ test "an outsider buys only after every holder has passed or run out of time" {
 }
 
 test "nothing changes after a sale" {
-  var sold = chosen([:passed, :passed])
-  set_status(edit sold, :sold(:outsider))
+  var sold = chosen([:passed, :matched])
+  set_status(edit sold, :sold(:holder(1)))
   rule = "nothing changes after a sale"
   expect broken_by(sold, "tom", state => set_status(edit state, :for_sale)) == rule
   expect broken_by(sold, "tom", state => state.rounds.remove("manse")) == rule
@@ -196,4 +196,15 @@ test "the record is only ever added to, and has each step of a round" {
   called_off.rounds.remove("manse")
   saved_state.run_rules(state, called_off, edit tx)
   expect tx.broken_rule?.text() == "each step of a round goes in the record"
+}
+
+test "only a match outlasts the offer that was chosen" {
+  withdrawn =
+    broken_by(chosen([:matched]), "olga", state => put_offer(edit state, 380_000, :withdrawn))
+  expect withdrawn is none
+  expect broken_by(
+    chosen([:passed, :passed]),
+    "olga",
+    state => put_offer(edit state, 380_000, :withdrawn),
+  ) == "only a match outlasts the offer that was chosen"
 }
