@@ -70,3 +70,45 @@ fieldset[name=code] { display: contents }
 .record ol { list-style: none; margin: 0; padding: 0 }
 .record li { padding-block: .65rem; border-block-start: 1px solid var(--border); font-size: .925rem; overflow-wrap: anywhere }
 .record li p { margin: 0 }
+
+.prompt {
+  display: flex; align-items: center; gap: 1rem; padding: 1rem 1.25rem; border-radius: var(--radius);
+  border: 1px solid color-mix(in oklab, var(--primary) 40%, var(--card));
+  background: color-mix(in oklab, var(--primary) 7%, var(--card)); color: inherit; text-decoration: none;
+}
+.prompt:hover { border-color: var(--primary) }
+.prompt + .prompt { margin-block-start: -.75rem }
+.prompt .who { flex: 1 }
+.prompt svg { flex: none; width: 1.25rem; height: 1.25rem; color: var(--primary-text) }
+
+.property-cards { display: grid; grid-template-columns: repeat(auto-fill, minmax(min(18rem, 100%), 1fr)); gap: 1.5rem; list-style: none; padding: 0 }
+.property-card { position: relative; display: flex; flex-direction: column; gap: .75rem; padding: 0 1.25rem 1.25rem; overflow: hidden; overflow-wrap: anywhere }
+.property-card > .badge { position: absolute; inset-block-start: .75rem; inset-inline-start: .75rem; background: var(--card) }
+.property-card h3 { font-size: 1.25rem }
+.property-card h3 a { color: inherit; text-decoration: none }
+.property-card h3 a::after { content: ""; position: absolute; inset: 0 }
+.property-card:has(a:hover) { border-color: var(--primary) }
+.property-card .asking { font-weight: 600 }
+.property-card footer { display: grid; margin-block-start: auto; padding-block-start: .75rem; border-block-start: 1px solid var(--border) }
+.property-card.is-past .drawing { filter: grayscale(1); opacity: .6 }
+
+.drawing { width: calc(100% + 2.5rem); max-width: none; height: 8.5rem; margin: 0 -1.25rem .25rem; background: light-dark(#f5ebdc, #2e2b33) }
+.drawing .sun { fill: light-dark(#efc978, #d9b566) }
+.drawing .far { fill: light-dark(#ccd6b4, #394438) }
+.drawing .near { fill: light-dark(#a9bd8f, #45563f) }
+.drawing .leaves { fill: light-dark(#6f8f63, #5d7c55) }
+.drawing .wall { fill: light-dark(#fffaf2, #b8ada0) }
+.drawing .roof { fill: light-dark(#7a2e3b, #8f4551) }
+.drawing .fence { fill: none; stroke: light-dark(#fffaf2, #b8ada0); stroke-width: 3; stroke-linecap: round }
+
+.welcome { display: grid; grid-template-columns: repeat(auto-fit, minmax(min(22rem, 100%), 1fr)); gap: 2.5rem 4rem; align-items: center; align-content: center; max-width: 62rem; min-height: 100dvh; margin-inline: auto; padding: 2rem 1.5rem }
+.welcome h1 { font-size: 2.5rem }
+.welcome > .stack > svg { width: 3rem; height: 3rem; color: var(--primary-text) }
+.welcome ol { display: grid; gap: 1rem; list-style: none; margin-block-start: .5rem; padding: 0 }
+.welcome li { display: flex; gap: 1rem }
+
+@media print {
+  .sheet { display: block }
+  .sheet > .stack { margin-block-end: 1.5rem }
+  .sheet button, .sheet form, .drawing, main > header .row { display: none }
+}

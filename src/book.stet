@@ -15,7 +15,16 @@ import ./turns { Answer, Question, Round, Stage }
 // What anyone may know of how far a sale has got.
 pub type Phase = for_sale | under_offer | off_market | sold
 
-pub data Card { key id: Text, details: Details, phase: Phase, holder_count: Int, part: Part }
+// `stage` and `open_offers` have only what the viewer may see.
+pub data Card {
+  key id: Text,
+  details: Details,
+  phase: Phase,
+  holder_count: Int,
+  part: Part,
+  stage: Stage?,
+  open_offers: Int,
+}
 
 pub data ListedOffer {
   ref: OfferRef,
@@ -76,6 +85,9 @@ fn card_for(db: State, viewer: Viewer) -> Card {
     },
     holder_count: viewer.property.line.holders.size,
     part: viewer.part,
+    stage: access.round(db, viewer)?.stage(),
+    open_offers: access.buyers(db, viewer)
+      .count(id => access.offer(db, viewer, id)?.status == :open),
   }
 }
 

@@ -119,3 +119,51 @@ test "a trustee calls off a round, and can then choose again" {
     expect headline(tab) == "No offer has been chosen yet" and tab.is_visible("Choose Olga's offer")
   })
 }
+
+// ## The first screen
+
+fn prompts(person: TestClient) -> List<Text> {
+  person.open_tab("/").texts(css(".prompt span")).map(plain)
+}
+
+fn card_notes(person: TestClient) -> List<Text> {
+  person.open_tab("/").texts(css(".property-card small"))
+}
+
+test "the first screen prompts just the person who has to act" {
+  play(() => {
+    (sale, pat, quin) = (with_offer(), joined("pat"), joined("quin"))
+    for rival in [copy pat, copy quin] { cast.make_offer(rival, sale.id, terms_of(1)) }
+    quin.send(Server.offers.withdraw(sale.id))
+    expect prompts(sale.trustee) == ["2 offers are waiting for a decision."]
+
+    sale.choose()
+    wait(90m)
+    expect prompts(sale.ann) == ["It's your turn. Match or pass by Mar 8, 2027, 9:00 AM."]
+    for idle in [copy sale.trustee, copy sale.bo, copy sale.olga] {
+      expect prompts(idle).is_empty()
+    }
+
+    expect card_notes(sale.olga) == ["Your offer was chosen", "Turn 1 of 2 · 6 days, 22 hr left"]
+    expect card_notes(pat) == ["You've made an offer"]
+    expect card_notes(quin) == ["2 people have first refusal"]
+
+    sale.answer(sale.ann, :match_offer)
+    expect prompts(sale.trustee) == ["A holder has matched, so the sale can be finalized."]
+    sale.finalize()
+    tab = sale.trustee.open_tab("/")
+    expect tab.count(css(".prompt")) == 0 and tab.texts(css(".is-past .badge")) == ["Sold"]
+  })
+}
+
+test "a trustee takes a property off the market, and puts it back" {
+  play(() => {
+    sale = with_offer()
+    tab = sale.open_for(sale.trustee)
+    tab.click("Take off the market")
+    expect headline(tab) == "Off the market" and not tab.is_visible("Choose Olga's offer")
+    expect sale.ann.open_tab("/").is_visible("Nothing is for sale at the moment.")
+    tab.click("Put back on the market")
+    expect tab.is_visible("Choose Olga's offer")
+  })
+}

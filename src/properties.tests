@@ -33,7 +33,8 @@ test "a holder who joins after being named is known by their address" with test_
     tab = open_tab("/")
     join_by_form(tab, "ann")
     expect tab.texts(css(".property-card h3")) == ["The Old Manse"]
-    expect tab.is_visible("Asking $400,000") and tab.is_visible("You hold first refusal")
+    expect tab.is_visible("Asking $400,000")
+      and tab.is_visible("You're 1st in line for first refusal")
     expect joined("olga").open_tab("/").is_visible("2 people have first refusal")
   })
 }

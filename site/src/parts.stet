@@ -1,6 +1,16 @@
 // Small pieces that several screens draw.
 import locale
 import ../../share/terms { Terms }
+import ../../src/book { Phase }
+
+pub view PhaseBadge(phase: Phase) {
+  match phase {
+    :for_sale => <span class="badge success">"For sale"</span>
+    :under_offer => <span class="badge warning">"Under offer"</span>
+    :off_market => <span class="badge">"Off the market"</span>
+    :sold => <span class="badge">"Sold"</span>
+  }
+}
 
 pub view TermsFigures(terms: Terms) {
   <dl class="terms">

@@ -1,9 +1,12 @@
 // One property: where its sale stands, and whatever this person can do about it.
 import icons { Icon }
 import ../../src/book { Card }
+import ../../src/properties
 import ./buyer_panel { BuyerPanel }
+import ./drawings { Drawing }
 import ./layout { Shell }
 import ./offers_table { OffersTable }
+import ./parts { PhaseBadge }
 import ./record { Record }
 import ./standing { Standing }
 import ./turn_list { TurnList }
@@ -33,15 +36,25 @@ view Heading(card: Card) {
       <p>"{card.details.kind.label} · {card.details.address}"</p>
     </hgroup>
     if card.part is :trustee and card.phase is not :sold {
-      <a class="button" href="/properties/{card.id}/edit"><Icon name={icons.pencil}/>"Edit"</a>
+      <div class="row">
+        if card.phase is not :under_offer {
+          is_off = card.phase is :off_market
+          <button class="ghost" on.click={await Server.properties.set_on_market(card.id, is_off)}>
+            if is_off { "Put back on the market" } else { "Take off the market" }
+          </button>
+        }
+        <a class="button" href="/properties/{card.id}/edit"><Icon name={icons.pencil}/>"Edit"</a>
+      </div>
     }
   </header>
 }
 
 view About(card: Card) {
-  <section class="card stack about">
+  <section class="card property-card">
+    <Drawing kind={card.details.kind}/>
+    <PhaseBadge phase={card.phase}/>
     <h2>
-      if card.details.asking_price is some(price) { "Asking {price}" } else { "No asking price" }
+      if card.details.asking_price is some(price) { "Asking {price}" } else { "Open to offers" }
     </h2>
     if not card.details.description.is_blank() { <p class="written">{card.details.description}</p> }
   </section>

@@ -10,8 +10,13 @@ pub view SignInForm() {
   var is_joining = false
 
   <div class="card stack sign-in">
-    <h1>"Welcome"</h1>
+    <h2>
+      if @is_joining { "Create an account" } else { "Welcome" }
+    </h2>
     if @is_joining {
+      <p class="muted">
+        "If you were promised first refusal, use the address that the trustees have."
+      </p>
       <JoinForm/>
     } else {
       <form on.submit={await Server.account.sign_in(form)}>
