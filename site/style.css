@@ -13,6 +13,9 @@
 .sign-in-again::backdrop { background: var(--background) }
 fieldset[name=code] { display: contents }
 
+h2, h3 { font-family: var(--font-heading) }
+h2 { font-size: 1.3rem }
+:is(.who, .outcome, .record, .notes) small:not(.warning) { color: var(--muted-foreground) }
 .written { white-space: pre-line; overflow-wrap: anywhere }
 
 /* A name, with what's known of that person under it. */
@@ -29,11 +32,13 @@ fieldset[name=code] { display: contents }
   color: var(--muted-foreground); font-weight: 600;
 }
 
-.listing { max-width: 54rem }
+.listing { max-width: 60rem }
+:is(.listing, .sheet) :is(form, textarea) { max-width: none }
+.holder-fields input { width: 100%; min-width: 0; max-width: none }
 .listing input[type=number] { max-width: 8rem }
 .field-grid { display: grid; grid-template-columns: 2fr 1fr; gap: 1rem }
 .field-pair { display: grid; grid-template-columns: repeat(auto-fit, minmax(12rem, 1fr)); gap: 1rem }
-.holder-fields { display: grid; grid-template-columns: auto 1fr 1.3fr 8rem auto; gap: .5rem; align-items: start; flex: 1 }
+.holder-fields { display: grid; grid-template-columns: auto 1fr 1.3fr 8rem auto; gap: .5rem; align-items: start; flex: 1; min-width: 0; padding-block: .25rem }
 
 /* A property's screen has a wide column and a narrow one. */
 .sheet { display: grid; grid-template-columns: minmax(0, 1fr) 22rem; gap: 1.5rem; align-items: start }
@@ -64,9 +69,17 @@ fieldset[name=code] { display: contents }
 .outcome progress { width: 11rem }
 
 @media (max-width: 40rem) {
+  .holder-fields { grid-template-columns: auto minmax(0, 1fr) auto }
+  .holder-fields > :is(div, select) { grid-column: 2 }
+  .holder-fields > button { grid-area: 1 / 3 }
   .turns .outcome { grid-column: 2 / -1; justify-items: start }
 }
 
+.offers .who { padding-block: .35rem }
+.offers .row { flex-wrap: nowrap; gap: .4rem }
+.offers q { font-size: .9rem; font-weight: normal; font-style: italic }
+
+.record { gap: .5rem }
 .record ol { list-style: none; margin: 0; padding: 0 }
 .record li { padding-block: .65rem; border-block-start: 1px solid var(--border); font-size: .925rem; overflow-wrap: anywhere }
 .record li p { margin: 0 }
@@ -83,13 +96,14 @@ fieldset[name=code] { display: contents }
 
 .property-cards { display: grid; grid-template-columns: repeat(auto-fill, minmax(min(18rem, 100%), 1fr)); gap: 1.5rem; list-style: none; padding: 0 }
 .property-card { position: relative; display: flex; flex-direction: column; gap: .75rem; padding: 0 1.25rem 1.25rem; overflow: hidden; overflow-wrap: anywhere }
+.property-card > p { margin: 0 }
 .property-card > .badge { position: absolute; inset-block-start: .75rem; inset-inline-start: .75rem; background: var(--card) }
 .property-card h3 { font-size: 1.25rem }
 .property-card h3 a { color: inherit; text-decoration: none }
 .property-card h3 a::after { content: ""; position: absolute; inset: 0 }
 .property-card:has(a:hover) { border-color: var(--primary) }
-.property-card .asking { font-weight: 600 }
-.property-card footer { display: grid; margin-block-start: auto; padding-block-start: .75rem; border-block-start: 1px solid var(--border) }
+.property-card .asking { font: 600 1.2rem var(--font-heading) }
+.property-card .notes { display: grid; margin-block-start: auto; padding-block-start: .75rem; border-block-start: 1px solid var(--border) }
 .property-card.is-past .drawing { filter: grayscale(1); opacity: .6 }
 
 .drawing { width: calc(100% + 2.5rem); max-width: none; height: 8.5rem; margin: 0 -1.25rem .25rem; background: light-dark(#f5ebdc, #2e2b33) }

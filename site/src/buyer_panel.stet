@@ -56,7 +56,11 @@ view OwnOffer(page: PropertyPage, offer: ListedOffer) {
     if @is_editing {
       <OfferEditor page={page} offer={offer} on.close={@is_editing = false}/>
     } else {
-      <TermsFigures terms={offer.ref.terms}/>
+      if offer.is_chosen {
+        <p>"The trustees chose it, on the terms above."</p>
+      } else {
+        <TermsFigures terms={offer.ref.terms}/>
+      }
       if page.card.phase is :for_sale {
         if offer.ref.terms.closing < page.earliest_closing {
           <p class="alert warning">
@@ -67,7 +71,7 @@ view OwnOffer(page: PropertyPage, offer: ListedOffer) {
         }
       }
       if not offer.proposal.message.is_blank() {
-        <p class="written muted">{offer.proposal.message}</p>
+        <q class="written muted">{offer.proposal.message}</q>
       }
       <div class="row">
         if takes_terms(page) {

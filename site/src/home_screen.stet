@@ -38,7 +38,8 @@ view HomeScreen() at "/" in Shell {
       <Cards cards={@current}/>
     }
     if not @past.is_empty() {
-      <section><h2>"No longer for sale"</h2><Cards cards={@past}/></section>
+      <h2>"No longer for sale"</h2>
+      <Cards cards={@past}/>
     }
   </main>
 }
@@ -75,7 +76,7 @@ view PropertyCard(card: Card) {
   <li class="property-card card" class.is-past={card.phase is :off_market | :sold}>
     <Drawing kind={card.details.kind}/>
     <PhaseBadge phase={card.phase}/>
-    <div>
+    <div class="who">
       <h3><a href="/properties/{card.id}">{card.details.name}</a></h3>
       <p class="muted">{card.details.address}</p>
     </div>
@@ -83,14 +84,14 @@ view PropertyCard(card: Card) {
       <p class="asking">
         if card.details.asking_price is some(price) { "Asking {price}" } else { "Open to offers" }
       </p>
-      <footer>
+      <div class="notes">
         <small>{their_part(card)}</small>
         if card.stage is some(:waiting(turn)) {
           <small>
             "Turn {turn.place + 1} of {card.holder_count} · {clock.time_left(turn.deadline, clock.now)}"
           </small>
         }
-      </footer>
+      </div>
     }
   </li>
 }

@@ -16,7 +16,7 @@ pub view LineFields(edit line: Draft<Line>) {
 
   fn move(from: Size, to: Size) { @line.holders.insert(to, @line.holders.remove(from)) }
 
-  <section class="card stack">
+  <div class="card stack">
     <hgroup>
       <h2>"Who was promised first refusal?"</h2>
       <p>
@@ -52,7 +52,7 @@ pub view LineFields(edit line: Draft<Line>) {
       </button>
     </div>
     <Field label="Days that each has to answer" type="number" value={edit @line.days} required/>
-  </section>
+  </div>
 }
 
 view HolderFields(edit holder: Draft<Holder>, number: Int, on.remove) {

@@ -56,7 +56,7 @@ view EditListingScreen(id: Text) at "/properties/{id}/edit" in Shell {
 }
 
 view DetailsFields(edit details: Draft<Details>) {
-  <section class="card stack">
+  <div class="card stack">
     <hgroup>
       <h2>"The property"</h2>
       <p>"Anyone who signs in can read this part."</p>
@@ -77,5 +77,5 @@ view DetailsFields(edit details: Draft<Details>) {
       />
     </div>
     <label>"Description" <textarea rows="3" value={edit @details.description}></textarea></label>
-  </section>
+  </div>
 }

@@ -29,9 +29,9 @@ pub view OffersTable(page: PropertyPage) {
     data_table.column("closing", "Closing"),
     data_table.column("decision", "Decision", has_data: false),
   ]
-  live table = data_table.table(@rows, row => copy row.id, @columns, is_paged: false)
+  live table = data_table.table(@rows, row => copy row.id, @columns)
 
-  <section class="stack offers">
+  <section class="card stack offers">
     <h2>"Outside offers"</h2>
     <data_table.Table table={@table} label="Outside offers" empty="No offers have come in yet.">
       view cell(row, field) {
@@ -44,13 +44,14 @@ pub view OffersTable(page: PropertyPage) {
         }
       }
     </data_table.Table>
+    if @table.page_count > 1 { <data_table.Footer table={@table}/> }
   </section>
 }
 
 view Buyer(offer: ListedOffer) {
   <div class="who">
     <strong>{offer.buyer}</strong>
-    <small>"{offer.buyer_email} · {locale.moment_date(offer.dated)}"</small>
+    <small>{offer.buyer_email}</small>
     if not offer.proposal.message.is_blank() { <q class="written">{offer.proposal.message}</q> }
   </div>
 }
@@ -87,17 +88,17 @@ view Decision(page: PropertyPage, offer: ListedOffer) {
     :open => {
       <div class="row">
         if offer.ref.terms.closing < page.earliest_closing {
-          <span class="badge warning">"Closes too soon for the turns"</span>
+          <span class="badge warning">"Closes too soon"</span>
         } else if page.card.phase is :for_sale {
-          <button class="small" aria-label="Choose {offer.buyer}'s offer" on.click={await choose()}>
+          <button
+            class="small primary"
+            aria-label="Choose {offer.buyer}'s offer"
+            on.click={await choose()}
+          >
             "Choose"
           </button>
         }
-        <button
-          class="small ghost"
-          aria-label="Decline {offer.buyer}'s offer"
-          on.click={await decline()}
-        >
+        <button class="small" aria-label="Decline {offer.buyer}'s offer" on.click={await decline()}>
           "Decline"
         </button>
       </div>

@@ -21,8 +21,11 @@ view PropertyScreen(id: Text) at "/properties/{id}" in Shell {
       <div class="stack">
         <Standing page={@page}/>
         if @page.card.part is :outsider { <BuyerPanel page={@page}/> }
-        <TurnList page={@page}/>
+
+        // A trustee's next step comes first.
+        if @page.progress is not none { <TurnList page={@page}/> }
         if @page.card.part is :trustee { <OffersTable page={@page}/> }
+        if @page.progress is none { <TurnList page={@page}/> }
       </div>
       <div class="stack"><About card={@page.card}/><Record sentences={@page.record}/></div>
     </div>
@@ -53,9 +56,9 @@ view About(card: Card) {
   <section class="card property-card">
     <Drawing kind={card.details.kind}/>
     <PhaseBadge phase={card.phase}/>
-    <h2>
+    <p class="asking">
       if card.details.asking_price is some(price) { "Asking {price}" } else { "Open to offers" }
-    </h2>
+    </p>
     if not card.details.description.is_blank() { <p class="written">{card.details.description}</p> }
   </section>
 }

@@ -6,13 +6,13 @@ import ../../src/history { Sentence }
 pub view Record(sentences: List<Sentence>) {
   if sentences.is_empty() { return }
   <section class="stack record">
-    <header class="row">
+    <div class="row">
       <h2>"The record"</h2>
       <button class="ghost small end" on.click={Window.print()}>
         <Icon name={icons.printer}/>
         "Print"
       </button>
-    </header>
+    </div>
     <ol>
       for i, sentence in sentences key sentences.size - i {
         <li><p>{sentence.text}</p><small>{locale.date_time(sentence.at)}</small></li>
