@@ -4,6 +4,7 @@
 //
 // Nothing here sets a password or an address, since whoever can do that can sign in as anyone, and
 // read what's private to them. People choose their own passwords, by a link that's mailed to them.
+import calls
 import email { Email }
 import error
 import server/backend { After, Staff, Tx }
@@ -67,6 +68,11 @@ data Invitation { name: Name, email: Email, role: Role }
 Invitation is backend.Change {
   fn save(self, staff: Staff, edit db: State, edit tx: Tx) {
     if @role is not :member { roles.check_at_least(staff.role, :admin) }
+    check_is_no_holder(
+      db,
+      @email,
+      "They make their own account, from the email that they were sent.",
+    )
     member = password_reset.invite(edit tx, "{@email}", members.as_staff(staff), database)
     members.set_role(edit tx, member.id, @role.rank(), members.as_staff(staff), database)
     db.people.put(member.id, state.Person { name: @name, email: @email })
@@ -87,14 +93,26 @@ export mutation set_role(staff: Staff, edit _db: State, edit tx: Tx, id: Text, r
 // For someone who has left. They're signed out and can't sign in, and their rows stay.
 export mutation set_disabled(
   staff: Staff,
-  edit _db: State,
+  edit db: State,
   edit tx: Tx,
   id: Text,
   is_disabled: Bool,
 ) {
   if is_disabled {
     members.disable(edit tx, id, members.as_staff(staff), database)
+    if db.people.get(id) is some(person) {
+      check_is_no_holder(db, person.email, "They have to be able to sign in for their turn.")
+    }
   } else {
     members.enable(edit tx, id, members.as_staff(staff), database)
+  }
+}
+
+// Disabling a holder would lock them out of their turn, and so would an invitation that expired.
+fn check_is_no_holder(db: State, email: Email, advice: Str) {
+  for property in db.properties.all().values() {
+    if property.status is not :sold(_) and property.line.place_of(email) is not none {
+      fail calls.invalid("{email} holds first refusal on {property.details.name}. {advice}")
+    }
   }
 }

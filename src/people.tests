@@ -1,7 +1,7 @@
 import test_tabs { open_tab }
 import server/scenarios { TestClient, anonymous, checkpoint }
 import ./account { mailed_code, signed_in }
-import ./cast { address_of }
+import ./cast { address_of, list_manse }
 import ./main { play }
 import ./people
 import ./reset
@@ -57,5 +57,21 @@ test "an admin can disable another, even the first, but not themselves" with sce
     ann.send(Server.people.set_disabled(id_of(ann, "admin"), true))
     expect first.send(Server.people.list()) fails e and e.kind is :signed_out
     expect ann.send(Server.people.set_disabled(ann_id, true)) fails e and e.kind is :forbidden
+  })
+}
+
+test "a trustee can't lock a holder out of their turn" with scenarios {
+  play(() => {
+    (admin, (_, ann_id), (_, cy_id)) = (signed_in("admin"), invited("ann"), invited("cy"))
+    _ = list_manse(admin, ["ann", "bo"])
+    expect admin.send(Server.people.set_disabled(ann_id, true)) fails e
+      and e.message.starts_with("ann@example.com holds first refusal on The Old Manse.")
+    expect admin.send(Server.people.invite("Bo", address_of("bo"), :member)) fails e
+      and e.message.starts_with("bo@example.com holds first refusal")
+
+    admin.send(Server.people.set_disabled(cy_id, true))
+    expect list_manse(admin, ["cy"]) fails e and e.message.contains("is disabled")
+    admin.send(Server.people.invite("Di", address_of("di"), :member))
+    expect list_manse(admin, ["di"]) fails e and e.message.contains("has an invitation")
   })
 }

@@ -1,14 +1,14 @@
 // Listing and editing properties. The page calls these as Server.properties.add and so on.
 import calls { Edit }
-import server/backend { Staff, Tx, User }
-import ../share/listing { Line, Listing }
+import server/backend { Staff, Tx }
+import ../share/listing { Holder, Line, Listing }
 import ./access
 import ./notices
 import ./state { Property, State, Status }
 
 // Returns the new property's id.
 export mutation add(staff: Staff, edit db: State, edit tx: Tx, listing: Listing) -> Text {
-  check_holders(db, User.of_staff(staff), listing.line)
+  check_holders(db, tx, listing.line)
   id = tx.new_id()
   db.properties.insert(id, Property { details: listing.details, line: listing.line })
   db.record(edit tx, id, :listing(:listed(listing.line)))
@@ -29,7 +29,7 @@ export mutation update(
 ) -> Listing {
   saved = access.as_trustee(db, staff, id).property
   edited = change.over(listing_of(saved))
-  check_holders(db, User.of_staff(staff), edited.line)
+  check_holders(db, tx, edited.line)
   if edited.line != saved.line {
     if db.rounds.has(id) {
       fail calls.invalid("The holders and their days can't change while an offer is chosen.")
@@ -66,14 +66,31 @@ fn listing_of(property: Property) -> Listing {
   Listing { details: property.details, line: property.line }
 }
 
-fn check_holders(db: State, author: User, line: Line) {
+fn check_holders(db: State, tx: Tx, line: Line) {
   for place, holder in line.holders {
     if line.place_of(holder.email) != place {
       fail calls.invalid("{holder.email} is named twice. Each holder needs their own address.")
     }
 
-    if db.people.get(author.id)?.email == holder.email {
+    if db.people.get(tx.user_id)?.email == holder.email {
       fail calls.invalid("You can't name yourself as a holder. Ask another trustee to do it.")
     }
+
+    check_can_sign_in(tx, holder)
+  }
+}
+
+// A holder who couldn't sign in would run out of time without ever having had a chance. Someone
+// with no account is fine, since they can make one.
+fn check_can_sign_in(tx: Tx, holder: Holder) {
+  member = tx.members.by_name("{holder.email}") else return
+  if member.disabled {
+    fail calls.invalid("{holder.email} is disabled. Enable that account under People first.")
+  }
+
+  if member.invited {
+    fail calls.invalid(
+      "{holder.email} has an invitation that may expire. Have them accept it, or delete it under People."
+    )
   }
 }
