@@ -31,7 +31,6 @@ pub data ListedOffer {
   buyer: Text,
   buyer_email: Text,
   proposal: Proposal,
-  dated: Moment,
   is_chosen: Bool,
 }
 
@@ -111,11 +110,10 @@ fn offers_for(db: State, viewer: Viewer) -> List<ListedOffer> {
       buyer: buyer.name,
       buyer_email: "{buyer.email}",
       proposal: offer.proposal,
-      dated: offer.dated,
       is_chosen: chosen_id == buyer_id,
     }
   })
 
-  listed.sort_by(it => (it.ref.status != :open, -it.ref.terms.price.dollars, it.dated.ms()))
+  listed.sort_by(it => (it.ref.status != :open, -it.ref.terms.price.dollars))
   listed
 }

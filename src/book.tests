@@ -2,7 +2,7 @@
 import test_tabs { BrowserTab, css }
 import server/scenarios { TestClient, wait }
 import ./account { joined }
-import ./cast { Cast, revise_offer, terms_of, with_offer, with_round }
+import ./cast { Cast, revise_offer, terms_of, with_offer, with_round, withdraw_offer }
 import ./main { play }
 
 with scenarios, test_tabs
@@ -134,7 +134,7 @@ test "the first screen prompts just the person who has to act" {
   play(() => {
     (sale, pat, quin) = (with_offer(), joined("pat"), joined("quin"))
     for rival in [copy pat, copy quin] { cast.make_offer(rival, sale.id, terms_of(1)) }
-    quin.send(Server.offers.withdraw(sale.id))
+    withdraw_offer(quin, sale.id)
     expect prompts(sale.trustee) == ["2 offers are waiting for a decision."]
 
     sale.choose()

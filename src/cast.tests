@@ -56,6 +56,10 @@ pub fn revise_offer(buyer: TestClient, id: Str, terms: Terms, message: Paragraph
   _ = buyer.send(Server.offers.revise(id, change))
 }
 
+pub fn withdraw_offer(buyer: TestClient, id: Str) {
+  buyer.send(Server.offers.withdraw(best_offer(buyer, id)))
+}
+
 pub fn best_offer(client: TestClient, id: Str) -> Seen<OfferRef> {
   Seen.of(page_of(client, id).offers[0].ref)
 }

@@ -1,9 +1,8 @@
 import test_tabs { css }
 import server/scenarios { TestClient, wait }
 import ./account { joined }
-import ./cast { Cast, make_offer, revise_offer, terms_of, with_round }
+import ./cast { Cast, make_offer, revise_offer, terms_of, with_round, withdraw_offer }
 import ./main { play }
-import ./offers
 
 with scenarios, test_tabs
 
@@ -50,7 +49,7 @@ test "a holder can read why a round ended" {
     sale = with_round()
     sale.call_off("The survey was wrong.")
     sale.choose()
-    sale.olga.send(Server.offers.withdraw(sale.id))
+    withdraw_offer(sale.olga, sale.id)
     record = sale.read_by(sale.bo)
     expect record[2] == "The trustees called off the round: “The survey was wrong.”"
     expect record[4] == "The chosen offer was withdrawn, which ended its round."

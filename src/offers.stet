@@ -33,8 +33,9 @@ export mutation make(
 
   check_for_sale(buyer)
   if round_on(db, buyer, buyer.user_id) is not none { fail already_matched() }
+  check_pace(db, buyer, tx.now)
   closing.check_room(proposal.terms, buyer.property.line, tx.now, zone)
-  db.put_offer(buyer.property_id, buyer.user_id, Offer { proposal, status: :open, dated: tx.now })
+  db.put_offer(buyer.property_id, buyer.user_id, Offer { proposal, status: :open })
   notices.publish(edit db, edit tx, property_id, :offer(user.id, :made(proposal.terms)))
 }
 
@@ -57,8 +58,9 @@ export mutation revise(
 
   round = round_on(db, buyer, buyer.user_id)
   if round?.stage() is some(:matched(_)) { fail already_matched() }
+  check_pace(db, buyer, tx.now)
   closing.check_room(proposal.terms, buyer.property.line, tx.now, zone)
-  db.put_offer(buyer.property_id, buyer.user_id, Offer { proposal, status: :open, dated: tx.now })
+  db.put_offer(buyer.property_id, buyer.user_id, Offer { proposal, status: :open })
   notices.publish(edit db, edit tx, property_id, :offer(user.id, :revised(proposal.terms)))
   if round is not none {
     rounds.begin(edit db, edit tx, buyer, buyer.user_id, proposal.terms)
@@ -69,9 +71,11 @@ export mutation revise(
 }
 
 // A match outlasts the offer that it matched.
-export mutation withdraw(user: User, edit db: State, edit tx: Tx, property_id: Text) {
+export mutation withdraw(user: User, edit db: State, edit tx: Tx, seen: Seen<OfferRef>) {
+  property_id = seen.value.property_id
   buyer = access.viewer(db, user, property_id)
   offer = open_offer(db, buyer, buyer.user_id)
+  seen.check_unchanged(OfferRef(property_id, buyer.user_id, offer))
   if buyer.property.status is :sold(_) { fail calls.invalid("This property has been sold.") }
   db.put_offer(buyer.property_id, buyer.user_id, Offer { ..offer, status: :withdrawn })
   notices.publish(edit db, edit tx, property_id, :offer(user.id, :withdrawn))
@@ -116,6 +120,19 @@ fn open_offer(db: State, viewer: Viewer, buyer_id: Str) -> Offer {
 fn round_on(db: State, viewer: Viewer, buyer_id: Str) -> Round? {
   round = try access.round(db, viewer)
   if round.buyer_id == buyer_id { round } else { none }
+}
+
+const max_terms_a_day = 10
+
+// Anyone can join, and each new set of terms goes in the record and sends mail.
+fn check_pace(db: State, buyer: Viewer, now: Moment) {
+  recent = access.entries(db, buyer).count(entry => {
+    entry.event is :offer(_, :made(_) | :revised(_)) and entry.at.is_within_last(24h, now)
+  })
+
+  if recent >= max_terms_a_day {
+    fail calls.invalid("You've set new terms {max_terms_a_day} times in a day. Try again tomorrow.")
+  }
 }
 
 fn already_matched() -> calls.CallError {

@@ -1,7 +1,9 @@
 import test_tabs { css }
 import server/scenarios { wait }
 import ./account { joined, signed_in }
-import ./cast { best_offer, list_manse, make_offer, page_of, revise_offer, terms_of }
+import ./cast {
+  best_offer, list_manse, make_offer, page_of, revise_offer, terms_of, withdraw_offer,
+}
 import ./main { play }
 import ./people { invited }
 
@@ -12,7 +14,7 @@ test "a buyer has one open offer, and can make another after withdrawing it" {
     (olga, id) = (joined("olga"), list_manse(signed_in("admin"), ["ann"]))
     make_offer(olga, id, terms_of(380_000))
     expect make_offer(olga, id, terms_of(1)) fails e and e.message.starts_with("You already have")
-    olga.send(Server.offers.withdraw(id))
+    withdraw_offer(olga, id)
     expect revise_offer(olga, id, terms_of(1)) fails e
       and e.message == "This offer has been withdrawn."
     make_offer(olga, id, terms_of(390_000))
@@ -64,6 +66,31 @@ test "a buyer who becomes a trustee can't see or decline a rival's offer" {
     expect page_of(olga, id).offers.map(it => copy it.buyer) == ["olga"]
     expect olga.send(Server.offers.decline(best_offer(admin, id))) fails e
       and e.message.starts_with("You have a stake")
+  })
+}
+
+test "a late withdrawal doesn't take back a newer offer, and nobody withdraws another's" {
+  play(() => {
+    (olga, pat, id) = (joined("olga"), joined("pat"), list_manse(signed_in("admin"), []))
+    make_offer(olga, id, terms_of(300_000))
+    make_offer(pat, id, terms_of(300_000))
+    withdrawing = Server.offers.withdraw(best_offer(olga, id))
+    expect pat.send(withdrawing) fails e and e.code == "changed_elsewhere"
+    revise_offer(olga, id, terms_of(400_000))
+    expect olga.send(withdrawing) fails e and e.code == "changed_elsewhere"
+  })
+}
+
+test "a buyer can set new terms ten times in a day, and can always withdraw" {
+  play(() => {
+    (olga, id) = (joined("olga"), list_manse(signed_in("admin"), []))
+    make_offer(olga, id, terms_of(1))
+    for price in 2..=10 { revise_offer(olga, id, terms_of(price)) }
+    expect revise_offer(olga, id, terms_of(11)) fails e and e.message.contains("10 times in a day")
+    withdraw_offer(olga, id)
+    expect make_offer(olga, id, terms_of(11)) fails e and e.message.contains("10 times in a day")
+    wait(25h)
+    make_offer(olga, id, terms_of(11))
   })
 }
 

@@ -5,6 +5,7 @@ import ../share/terms { Proposal }
 import ./account { joined }
 import ./cast {
   line_of, make_offer, manse, page_of, revise_offer, terms_of, with_offer, with_round,
+  withdraw_offer,
 }
 import ./main { play }
 import ./properties
@@ -122,7 +123,7 @@ test "a new message, or a change to another buyer's offer, restarts nothing" {
     revise_offer(sale.olga, sale.id, terms_of(380_000), "We'd keep the garden.")
     make_offer(pat, sale.id, terms_of(300_000))
     revise_offer(pat, sale.id, terms_of(310_000))
-    pat.send(Server.offers.withdraw(sale.id))
+    withdraw_offer(pat, sale.id)
     expect sale.standing() == "Bo until 2027-03-08"
   })
 }
@@ -145,7 +146,7 @@ test "a buyer can't shake off a match by changing, withdrawing or remaking their
     sale.answer(sale.ann, :match_offer)
     expect revise_offer(sale.olga, sale.id, terms_of(380_001)) fails e
       and e.message.starts_with("A holder has matched")
-    sale.olga.send(Server.offers.withdraw(sale.id))
+    withdraw_offer(sale.olga, sale.id)
     expect make_offer(sale.olga, sale.id, terms_of(380_001)) fails e
       and e.message.starts_with("A holder has matched")
     expect sale.standing() == "Ann matched"
@@ -158,7 +159,7 @@ test "withdrawing the chosen offer ends its round, which declining it can't" {
     matching = Server.rounds.answer(sale.question(), :match_offer)
     expect sale.trustee.send(Server.offers.decline(cast.best_offer(sale.trustee, sale.id))) fails e
       and e.message.contains("Call off its round first")
-    sale.olga.send(Server.offers.withdraw(sale.id))
+    withdraw_offer(sale.olga, sale.id)
     expect sale.standing() == "no round"
     expect sale.ann.send(matching) fails e and e.message.contains("may have been withdrawn")
   })

@@ -3,7 +3,9 @@ import tasks
 import server/scenarios { kill, start, wait }
 import ../share/terms { Proposal }
 import ./account { joined }
-import ./cast { Cast, make_offer, page_of, revise_offer, terms_of, with_offer, with_round }
+import ./cast {
+  Cast, make_offer, page_of, revise_offer, terms_of, with_offer, with_round, withdraw_offer,
+}
 import ./main { play }
 import ./offers
 import ./properties
@@ -83,7 +85,7 @@ test "nothing can be done to a property once it's sold" {
     expect sale.call_off() fails e and e.message == sold
     expect sale.answer(sale.bo, :match_offer) fails e and e.message == sold
     expect revise_offer(sale.olga, sale.id, terms_of(1)) fails e and e.message == sold
-    expect sale.olga.send(Server.offers.withdraw(sale.id)) fails e and e.message == sold
+    expect withdraw_offer(sale.olga, sale.id) fails e and e.message == sold
     expect make_offer(joined("pat"), sale.id, terms_of(900_000)) fails e and e.message == sold
     expect sale.trustee.send(Server.properties.set_on_market(sale.id, true)) fails e
       and e.message == sold

@@ -29,8 +29,7 @@ pub data Property { details: Details, line: Line, status: Status = :for_sale }
 
 pub type OfferStatus = open | withdrawn | declined
 
-// `dated` is when its terms were last set.
-pub data Offer { proposal: Proposal, status: OfferStatus, dated: Moment }
+pub data Offer { proposal: Proposal, status: OfferStatus }
 
 pub data RoundIndexes { deadline: store.Due }
 

@@ -52,7 +52,7 @@ fn set_status(edit state: State, status: Status) {
 }
 
 fn put_offer(edit state: State, price: Int, status: OfferStatus = :open, owner: Str = "olga") {
-  offer = Offer { proposal: Proposal { terms: terms_of(price) }, status, dated: Moment.epoch() }
+  offer = Offer { proposal: Proposal { terms: terms_of(price) }, status }
   state.offers.put(("manse", "olga"), Private(owner, offer))
 }
 
@@ -154,7 +154,7 @@ test "only a trustee chooses an offer, and its buyer can't undo a match" {
 
 test "a new price or closing date restarts the turns" {
   terms = each(terms_of(379_999), terms_of(380_000, "2027-07-01"))
-  offer = Offer { proposal: Proposal { terms }, status: :open, dated: on_day(0) }
+  offer = Offer { proposal: Proposal { terms }, status: :open }
   broken = broken_by(chosen([:passed, :passed]), "olga", state => {
     state.offers.put(("manse", "olga"), Private("olga", offer))
   })

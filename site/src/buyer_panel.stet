@@ -1,4 +1,5 @@
 // An outsider's own offer: making it, changing it and withdrawing it.
+import calls
 import editing { Draft }
 import locale
 import widgets/dialog
@@ -49,7 +50,20 @@ view NewOfferForm(page: PropertyPage) {
 }
 
 view OwnOffer(page: PropertyPage, offer: ListedOffer) {
+  live decision = calls.deciding_on(offer.ref)
   var is_editing = false
+
+  fn withdraw() {
+    detail = "The trustees will no longer be able to accept it."
+    if await dialog.confirm(
+      "Withdraw your offer?",
+      detail,
+      accept: "Withdraw",
+      is_destructive: true,
+    ) {
+      await Server.offers.withdraw(@decision.seen)
+    }
+  }
 
   <section class="card stack own-offer">
     <h2>"Your offer"</h2>
@@ -78,23 +92,11 @@ view OwnOffer(page: PropertyPage, offer: ListedOffer) {
           <button on.click={@is_editing = true}>"Change offer"</button>
         }
         if page.card.phase is not :sold {
-          <button class="ghost" on.click={await withdraw(page.card.id)}>"Withdraw offer"</button>
+          <button class="ghost" on.click={await withdraw()}>"Withdraw offer"</button>
         }
       </div>
     }
   </section>
-}
-
-fn withdraw(property_id: Text) {
-  detail = "The trustees will no longer be able to accept it."
-  if await dialog.confirm(
-    "Withdraw your offer?",
-    detail,
-    accept: "Withdraw",
-    is_destructive: true,
-  ) {
-    await Server.offers.withdraw(property_id)
-  }
 }
 
 view OfferEditor(page: PropertyPage, offer: ListedOffer, on.close) {
