@@ -38,9 +38,9 @@ pub data ListedOffer {
 pub data Progress {
   question: Question,
   stage: Stage,
-  began: Moment,
   answers: List<Answer>,
   latest_end: Moment?,
+  is_past_closing: Bool,
 }
 
 // `offers` has them all for a trustee, with the highest open one first, and otherwise only the
@@ -67,7 +67,7 @@ export query page(user: User, db: State, now: Now, zone: ServerZone, id: Text) -
     days: viewer.property.line.days,
     holders: access.holders(db, viewer),
     offers: offers_for(db, viewer),
-    progress: access.round(db, viewer).map(progress_of),
+    progress: access.round(db, viewer).map(round => progress_of(round, now, zone)),
     record: history.sentences(db, viewer),
     earliest_closing: closing.earliest(viewer.property.line, now, zone),
   }
@@ -90,13 +90,13 @@ fn card_for(db: State, viewer: Viewer) -> Card {
   }
 }
 
-fn progress_of(round: Round) -> Progress {
+fn progress_of(round: Round, now: Moment, zone: ServerZone) -> Progress {
   Progress {
     question: round.question,
     stage: round.stage(),
-    began: round.began,
     answers: round.answers,
     latest_end: round.latest_end(),
+    is_past_closing: closing.is_past(round.question.terms, now, zone),
   }
 }
 

@@ -167,3 +167,62 @@ test "a trustee takes a property off the market, and puts it back" {
     expect tab.is_visible("Choose Olga's offer")
   })
 }
+
+// ## What can't be done
+
+test "when the closing date has gone by, the page says what it takes to go on" {
+  play(() => {
+    sale = with_round()
+    revise_offer(sale.olga, sale.id, terms_of(380_000, "2027-03-16"))
+    wait(24h * 15)
+    on_the_day = sale.open_for(sale.trustee)
+    expect on_the_day.is_visible("Finalize sale to Olga")
+    on_the_day.close()
+    wait(24h)
+    expect not sale.open_for(sale.trustee).is_visible("Finalize sale to Olga")
+
+    tab = sale.open_for(sale.olga)
+    expect headline(tab) == "The closing date has passed"
+    tab.click("Change offer")
+    expect tab.has_text(css(".own-offer"), "restarts the turns from the first holder")
+    tab.type("Closing date", "2027-05-01")
+    tab.click("Save offer")
+    expect headline(tab) == "Waiting for Holder 1"
+    expect tab.has_text(css(".turns"), "By Mar 31, 2027")
+  })
+}
+
+test "an offer that has waited too long is marked for the trustees and its buyer" {
+  play(() => {
+    sale = with_offer()
+    revise_offer(sale.olga, sale.id, terms_of(380_000, "2027-03-16"))
+    expect sale.open_for(sale.trustee).is_visible("Choose Olga's offer")
+    wait(24h)
+    office = sale.open_for(sale.trustee)
+    expect office.is_visible("Closes too soon") and not office.is_visible("Choose Olga's offer")
+    expect sale.open_for(sale.olga).has_text(css(".own-offer"), "now too near")
+  })
+}
+
+test "choosing an offer locks the holders in a form that's open, and the rest is still saved" {
+  play(() => {
+    sale = with_offer()
+    tab = sale.trustee.open_tab("/properties/{sale.id}/edit")
+    tab.type("Name", "The Manse")
+    tab.click("Remove holder 2")
+    sale.choose()
+    wait(5s)
+    expect not tab.is_visible("Add a holder")
+    tab.click("Save")
+    expect tab.texts(css("h1")) == ["The Manse"] and tab.count(css(".turns li")) == 3
+  })
+}
+
+test "a member who opens a trustee's address is told so" {
+  play(() => {
+    sale = with_offer()
+    expect sale.olga.open_tab("/new").is_visible("Only a trustee can list a property.")
+    expect sale.olga.open_tab("/properties/{sale.id}/edit").count(css("form")) == 0
+    expect sale.olga.open_tab("/properties/gone").is_visible("There's no such property.")
+  })
+}

@@ -19,9 +19,13 @@ pub fn check_room(terms: Terms, line: Line, now: Moment, local: Zone) {
   fail calls.invalid("The closing date has to be {spelled(first_day)} or later{reason}.")
 }
 
+pub fn is_past(terms: Terms, now: Moment, local: Zone) -> Bool {
+  terms.closing < local.to_local(now).date
+}
+
 // Closing on a later day would be a change of terms, which the holders haven't been offered.
 pub fn check_not_past(terms: Terms, now: Moment, local: Zone) {
-  if terms.closing >= local.to_local(now).date { return }
+  if not is_past(terms, now, local) { return }
   fail calls.invalid(
     "The closing date has passed. The buyer has to set a new one, which restarts the turns."
   )

@@ -59,7 +59,7 @@ fn waiting_for_them(card: Card) -> Text? {
     (:holder(place), some(:waiting(turn))) if turn.place == place =>
       "It's your turn. Match or pass by {locale.date_time(turn.deadline)}."
     (:trustee, some(:matched(_))) => "A holder has matched, so the sale can be finalized."
-    (:trustee, some(:cleared)) => "No holder matched, so the outside offer can be finalized."
+    (:trustee, some(:cleared)) => "The turns are over, and no holder matched the outside offer."
     (:trustee, none) if card.open_offers > 0 =>
       "{card.open_offers.with_noun("offer is", "offers are")} waiting for a decision."
     else => none

@@ -2,14 +2,21 @@
 import editing { Draft }
 import router
 import ../../share/listing { Details, Kind, Listing }
+import ../../src/account
+import ../../src/book
 import ../../src/properties
 import ./layout { Field, Shell }
 import ./line_fields { LineFields }
 
 view NewListingScreen() at "/new" in Shell {
+  live is_trustee = await Server.account.is_trustee()
   var draft = Draft<Listing>.blank()
 
   <title>"List a property"</title>
+  if not @is_trustee {
+    <main class="flow narrow"><h1>"Only a trustee can list a property."</h1></main>
+    return
+  }
   <main class="flow listing">
     <h1>"List a property"</h1>
     <form
@@ -32,7 +39,15 @@ view NewListingScreen() at "/new" in Shell {
 
 view EditListingScreen(id: Text) at "/properties/{id}/edit" in Shell {
   live saved = await Server.properties.to_edit(id)
+  live page = await Server.book.page(id)
   var draft = Draft.of(@saved)
+
+  // Another trustee may choose an offer while this is open, and hidden edits would still be sent.
+  task restore_line {
+    restart on @page.progress
+
+    if @page.progress is not none { @draft.line.set(@saved.line) }
+  }
 
   <title>"Edit {@saved.details.name}"</title>
   <main class="flow listing">
@@ -46,7 +61,11 @@ view EditListingScreen(id: Text) at "/properties/{id}/edit" in Shell {
       }
     >
       <DetailsFields details={edit @draft.details}/>
-      <LineFields line={edit @draft.line}/>
+      if @page.progress is none {
+        <LineFields line={edit @draft.line}/>
+      } else {
+        <p class="alert">"The holders and their days can't change while an offer is chosen."</p>
+      }
       <footer>
         <button class="primary">"Save"</button>
         <button type="button" on.click={router.push("/properties/{id}")}>"Cancel"</button>

@@ -67,6 +67,10 @@ fn during_round(page: PropertyPage, progress: Progress) -> Message {
       title: "{if page.card.part == :holder(place) { "You" } else { page.holders[place].name[..] }} matched the offer",
       detail: "These terms are now fixed, and the trustees can finalize the sale.",
     }
+    :cleared if progress.is_past_closing => Message {
+      title: "The closing date has passed",
+      detail: "The offer can't be finalized until its buyer sets a new date, which restarts the turns.",
+    }
     :cleared => Message {
       title: "The outside offer may proceed",
       detail: "No holder has matched it, so the trustees can finalize it on these terms.",

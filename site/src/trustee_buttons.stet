@@ -12,6 +12,8 @@ pub view TrusteeButtons(page: PropertyPage, progress: Progress, purchaser: Str) 
     stage: progress.stage,
   })
 
+  live is_ready =
+    progress.stage is :matched(_) or (progress.stage is :cleared and not progress.is_past_closing)
   var is_calling_off = false
 
   fn finalize() {
@@ -23,7 +25,7 @@ pub view TrusteeButtons(page: PropertyPage, progress: Progress, purchaser: Str) 
   }
 
   <div class="row">
-    if progress.stage is not :waiting(_) {
+    if @is_ready {
       <button class="primary" on.click={await finalize()}>"Finalize sale to {purchaser}"</button>
     }
     <button on.click={@is_calling_off = true}>"Call off this round"</button>

@@ -103,6 +103,8 @@ view OutsiderRow(page: PropertyPage, progress: Progress) {
         <small>"By {locale.date_time(latest)} at the latest"</small>
       } else if progress.stage is not :cleared {
         <span class="muted">"Matched by a holder"</span>
+      } else if progress.is_past_closing and page.card.phase is not :sold {
+        <span class="badge warning">"Needs a new closing date"</span>
       } else {
         <span class="badge success">
           if page.card.phase is :sold { "Bought it" } else { "May proceed" }
