@@ -112,6 +112,9 @@ fn set_up_users(name: Str) -> Customer {
     (invited("clerk-{name}", :trustee), invited("left-{name}", :trustee))
   make_offer(user, list_manse(admin, []), terms_of(380_000))
   _ = list_manse(admin, [])  // This one is left for the test to make an offer on.
+  withdrawn_id = list_manse(admin, [])
+  make_offer(user, withdrawn_id, terms_of(1))
+  cast.withdraw_offer(user, withdrawn_id)
   set_up_turn(admin, name)
   Customer {
     people: [user],

@@ -21,7 +21,10 @@ pub Outbox is jobs.Queue {
   Value = Letter
 }
 
-pub fn deliver() { Outbox {}.run_calls(database, :one_peer, send) }
+// A turn lasts weeks, so a letter is still worth sending after a long outage.
+pub fn deliver() {
+  Outbox {}.run_calls(database, :one_peer, send, jobs.Options { give_up: :after(24h * 30) })
+}
 
 fn send(job: jobs.Job<Letter>) {
   mailer = mail_settings.mailer()

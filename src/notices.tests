@@ -98,3 +98,13 @@ test "a trustee who is a holder, or has left, isn't told of offers" {
     expect inbox(since, each("tom", "gone")).is_empty()
   })
 }
+
+test "an odd name doesn't stop a holder's letter" {
+  play(() => {
+    since = from_now()
+    var listing = manse(line_of(["ann"]))
+    listing.details.name = each("Two\r\nlines", "A\ttab", "A \u{0} and a \u{7f}", "Église ⛪")
+    _ = signed_in("admin").send(Server.properties.add(listing))
+    expect inbox(since, "ann").size == 1
+  })
+}

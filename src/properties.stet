@@ -67,6 +67,10 @@ fn listing_of(property: Property) -> Listing {
 }
 
 fn check_holders(db: State, tx: Tx, line: Line) {
+  if Set.of(line.holders.map(holder => holder.id)).size < line.holders.size {
+    fail calls.invalid("Two holders have the same id. Remove one and add them again.")
+  }
+
   for place, holder in line.holders {
     if line.place_of(holder.email) != place {
       fail calls.invalid("{holder.email} is named twice. Each holder needs their own address.")

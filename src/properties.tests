@@ -24,6 +24,10 @@ test "nobody is named twice, and a trustee can't name themselves" {
     expect list_manse(admin, ["ann", "bo", "Ann"]) fails e
       and e.message.starts_with("ann@example.com is named twice.")
     expect list_manse(admin, ["admin"]) fails e and e.message.contains("can't name yourself")
+
+    var line = line_of(["ann", "bo"])
+    line.holders[1].id = line.holders[0].id
+    expect admin.send(Server.properties.add(manse(line))) fails e and e.message.contains("same id")
   })
 }
 
@@ -103,5 +107,35 @@ test "an edit doesn't undo another trustee's, and a trustee who is a holder can'
     jumping = Edit.of(manse(line_of(["ann", "tom"])), manse(line_of([])))
     expect tom.send(Server.properties.update(toms_own, jumping)) fails e
       and e.message.starts_with("You have a stake in this property")
+  })
+}
+
+test "a listing needs no asking price or holders, and its mistakes are explained" with test_tabs {
+  play(() => {
+    tab = signed_in("admin").open_tab("/new")
+    tab.type("Name", "The Hall")
+    tab.type("Address", "3 Market Street")
+    tab.type("Days that each has to answer", "0")
+    tab.click("List this property")
+    expect tab.is_visible("Choose from 1 to 365 days.")
+    tab.type("Days that each has to answer", "30")
+    tab.click("List this property")
+    expect tab.is_visible("Open to offers")
+    expect tab.is_visible("Nobody was promised first refusal on this property.")
+  })
+}
+
+test "a buyer who is then named as a holder can still withdraw their offer" with test_tabs {
+  play(() => {
+    (admin, olga) = (signed_in("admin"), joined("olga"))
+    id = list_manse(admin, [])
+    cast.make_offer(olga, id, cast.terms_of(380_000))
+    _ = admin.send(
+      Server.properties.update(id, Edit.of(manse(line_of([])), manse(line_of(["olga"]))))
+    )
+    tab = olga.open_tab("/properties/{id}")
+    tab.click("Withdraw offer")
+    tab.click("Withdraw")
+    expect tab.count(css(".own-offer")) == 0 and not tab.is_visible("Make an offer")
   })
 }

@@ -1,4 +1,5 @@
-// An outsider's own offer: making it, changing it and withdrawing it.
+// A buyer's own offer: making it, changing it and withdrawing it. A holder may have one too, from
+// before they were named.
 import calls
 import editing { Draft }
 import locale
@@ -15,7 +16,7 @@ pub view BuyerPanel(page: PropertyPage) {
 
   if @mine is some(offer) and offer.ref.status is :open {
     <OwnOffer page={page} offer={offer}/>
-  } else if takes_terms(page) {
+  } else if page.card.part is :outsider and takes_terms(page) {
     <section class="card stack">
       <h2>"Make an offer"</h2>
       if @mine is some(earlier) {

@@ -20,7 +20,7 @@ view PropertyScreen(id: Text) at "/properties/{id}" in Shell {
     <div class="sheet">
       <div class="stack">
         <Standing page={@page}/>
-        if @page.card.part is :outsider { <BuyerPanel page={@page}/> }
+        if @page.card.part is not :trustee { <BuyerPanel page={@page}/> }
 
         // A trustee's next step comes first.
         if @page.progress is not none { <TurnList page={@page}/> }

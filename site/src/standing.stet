@@ -33,11 +33,10 @@ fn message_for(page: PropertyPage) -> Message? {
     (:sold, _) => ("This property has been sold", "It takes no more offers.")
     (:off_market, _) => ("Off the market", "No offer can be made or chosen for now.")
     (:under_offer, _) => (
-      "The trustees have chosen another offer",
+      "The trustees have chosen someone else's offer",
       "If that sale doesn't go ahead, they can choose one of the rest.",
     )
-    (_, :trustee) =>
-      ("No offer has been chosen yet", "Choosing one begins the first holder's turn.")
+    (_, :trustee) => ("No offer has been chosen yet", "The turns begin when you choose one.")
     (_, :holder(place)) => (
       "You're {ordinal(place + 1)} in line",
       "There's nothing to do yet. We'll email you when it's your turn to match an offer.",
@@ -64,7 +63,11 @@ fn during_round(page: PropertyPage, progress: Progress) -> Message {
       detail: "They have until {locale.date_time(turn.deadline, :full)} to match these terms or pass.",
     }
     :matched(place) => Message {
-      title: "{if page.card.part == :holder(place) { "You" } else { page.holders[place].name[..] }} matched the offer",
+      title: if page.card.part == :holder(place) {
+        "You matched the offer"
+      } else {
+        "{page.holders[place].name} matched the offer"
+      },
       detail: "These terms are now fixed, and the trustees can finalize the sale.",
     }
     :cleared if progress.is_past_closing => Message {
