@@ -18,6 +18,7 @@ test "a sale goes from a chosen offer, through a pass and a match, to its end" {
       (sale.open_for(sale.trustee), sale.open_for(sale.ann), sale.open_for(sale.bo))
     expect headline(bo) == "You're 2nd in line"
     office.click("Choose Olga's offer")
+    expect office.has_text(css("dialog"), "Ann's 7 days to match will begin now.")
     office.click("Yes, choose it")
     wait(5s)
     expect headline(office) == "Waiting for Ann" and not office.screen().contains("Finalize")
@@ -25,10 +26,12 @@ test "a sale goes from a chosen offer, through a pass and a match, to its end" {
     expect ann.texts(css(".standing dd")) == ["$380,000", "June 30, 2027"]
 
     ann.click("Pass")
+    expect ann.has_text(css("dialog"), "chance to buy for $380,000, closing June 30, 2027.")
     ann.click("Yes, pass")
     wait(5s)
     expect headline(bo) == "It's your turn" and not bo.screen().contains("Olga")
     bo.click("Match $380,000")
+    expect bo.has_text(css("dialog"), "you'll buy for $380,000, closing June 30, 2027.")
     bo.click("Yes, match it")
     wait(5s)
     olga = sale.open_for(sale.olga)
@@ -36,6 +39,7 @@ test "a sale goes from a chosen offer, through a pass and a match, to its end" {
     expect headline(olga) == "Holder 2 matched the offer" and not olga.is_visible("Change offer")
 
     office.click("Finalize sale to Bo")
+    expect office.has_text(css("dialog"), "The terms are $380,000, closing June 30, 2027.")
     office.click("Yes, finalize")
     wait(5s)
     expect [office, ann, bo, olga].map(headline)
@@ -58,6 +62,7 @@ test "the turns show each deadline, and when the outsider may proceed" {
     ]
     expect tab.texts(css(".turns .badge")) == ["Passed", "5 days, 18 hr left"]
     expect tab.attribute(css("progress"), "max") == "168"
+    expect tab.value(css("progress")) == "138"
     expect tab.texts(css(".turns [aria-current] strong")) == ["Holder 2"]
     tab.close()
 
@@ -65,6 +70,23 @@ test "the turns show each deadline, and when the outsider may proceed" {
     later = sale.open_for(sale.olga)
     expect later.texts(css(".turns .badge")) == ["Passed", "Ran out of time", "May proceed"]
     expect sale.open_for(sale.trustee).is_visible("Finalize sale to Olga")
+  })
+}
+
+test "the trustees see whose offer was chosen, and who wasn't reached" {
+  play(() => {
+    sale = with_round()
+    cast.make_offer(joined("Pat"), sale.id, terms_of(500_000))
+    tab = sale.open_for(sale.trustee)
+    expect tab.texts(css(".offers .badge")) == ["Chosen"]
+      and not tab.is_visible("Choose Pat's offer")
+    expect tab.texts(css(".turns .outcome.muted")) == ["Waiting"]
+
+    sale.answer(sale.ann, :match_offer)
+    sale.finalize()
+    wait(5s)
+    expect tab.texts(css(".offers .badge")) == ["Not taken", "Chosen"]
+    expect tab.texts(css(".turns .outcome.muted")) == ["Not reached"]
   })
 }
 

@@ -1,8 +1,13 @@
+import calls { Edit }
 import test_tabs { css }
 import server/scenarios { TestClient, wait }
 import ./account { joined }
-import ./cast { Cast, make_offer, revise_offer, terms_of, with_round, withdraw_offer }
+import ./cast {
+  Cast, line_of, make_offer, manse, revise_offer, terms_of, with_round, withdraw_offer,
+}
 import ./main { play }
+import ./offers
+import ./properties
 
 with scenarios, test_tabs
 
@@ -53,5 +58,24 @@ test "a holder can read why a round ended" {
     record = sale.read_by(sale.bo)
     expect record[2] == "The trustees called off the round: “The survey was wrong.”"
     expect record[4] == "The chosen offer was withdrawn, which ended its round."
+  })
+}
+
+test "the trustees' record says who ended an offer, and who changed the promise" {
+  play(() => {
+    sale = cast.with_offer()
+    withdraw_offer(sale.olga, sale.id)
+    make_offer(sale.olga, sale.id, terms_of(1))
+    sale.trustee.send(Server.offers.decline(cast.best_offer(sale.trustee, sale.id)))
+    change = Edit.of(manse(line_of(["Ann", "Bo"])), manse(line_of(["Bo"], days: 30)))
+    _ = sale.trustee.send(Server.properties.update(sale.id, change))
+    sale.trustee.send(Server.properties.set_on_market(sale.id, false))
+    expect sale.read_by(sale.trustee)[2..] == [
+      "Olga withdrew their offer.",
+      "Olga offered $1, closing June 30, 2027.",
+      "Admin declined the offer from Olga.",
+      "Admin changed the promise. First refusal goes to Bo, with 30 days each.",
+      "Admin took the property off the market.",
+    ]
   })
 }

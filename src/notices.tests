@@ -7,6 +7,7 @@ import ./cast {
 import ./main { play }
 import ./people { invited }
 import ./properties
+import ./offers
 
 with scenarios
 
@@ -106,5 +107,32 @@ test "an odd name doesn't stop a holder's letter" {
     listing.details.name = each("Two\r\nlines", "A\ttab", "A \u{0} and a \u{7f}", "Église ⛪")
     _ = signed_in("admin").send(Server.properties.add(listing))
     expect inbox(since, "ann").size == 1
+  })
+}
+
+test "only its buyer hears that an offer was declined" {
+  play(() => {
+    sale = with_offer()
+    since = from_now()
+    sale.trustee.send(Server.offers.decline(cast.best_offer(sale.trustee, sale.id)))
+    expect inbox(since, "olga") == ["Your offer was declined"]
+    expect since.outgoing_calls("MAIL").size == 1
+  })
+}
+
+test "the holders hear when a round ends early, and aren't reminded of it" {
+  play(() => {
+    sale = with_round()
+    since = from_now()
+    is_called_off = each(true, false)
+    if is_called_off { sale.call_off() } else { cast.withdraw_offer(sale.olga, sale.id) }
+    wait(24h * 8)
+    subject: Text = if is_called_off {
+      "The round was called off"
+    } else {
+      "The offer was withdrawn"
+    }
+
+    expect inbox(since, "ann") == [copy subject] and inbox(since, "bo") == [subject]
   })
 }

@@ -136,5 +136,7 @@ test "the trustees' table has the highest open offer first" with test_tabs {
     expect tab.texts(css(".offers td strong"))
       == ["quin", "$380,000", "olga", "$95,000", "pat", "$410,000"]
     expect tab.is_visible("May 1, 2027") and tab.texts(css(".offers .badge")) == ["Declined"]
+    tab.click(css("th button", text: "Price"))
+    expect tab.texts(css(".offers .who strong")) == ["olga", "quin", "pat"]
   })
 }

@@ -68,6 +68,7 @@ test "a trustee lists a plot, and then changes the order of its holders" with te
     tab.type("Holder 2 is a", "neighbor")
     tab.click("List this property")
     expect tab.is_visible("Plot of land · Mill Road") and tab.is_visible("Asking $95,000")
+    expect tab.count(css(".drawing .fence")) == 1 and tab.count(css(".drawing .wall")) == 0
     expect tab.has_text(css("main"), "Each holder in turn has 10 days")
     expect tab.texts(css(".turns strong")) == ["Ann", "Bo", "Cy"]
 
