@@ -6,7 +6,7 @@ The brief doesn't settle these. Each has the answer that the app gives today.
 1. **Can the buyer change their terms after a holder has matched?** No. Otherwise one more dollar would defeat any match. A match that *arrives* after a change is refused.
 2. **What if a match falls through?** The trustees call off the round and give a reason, which the holders and the buyer are shown. Choosing an offer again starts from the first holder, since a match never counts as a pass.
 3. **Must the trustees agree to a change in the chosen offer before the turns restart?** No, they restart at once. Nothing is sold until a trustee finalizes it, and they can call off a round whose new terms they don't want.
-4. **What if the closing date would come before the turns are over?** The offer can't be made or chosen, since the last holder would be asked to match a date that had passed.
+4. **What if the closing date would come before the turns are over?** The offer can't be made, changed or chosen, since the last holder would be asked to match a date that had passed.
 5. **May the trustees change who was promised first refusal?** Only between rounds. The change goes in the record, and anyone who is taken off is told.
 6. **Does one trustee act for all?** Yes. The app records who acted, and doesn't hold a vote.
 
@@ -36,3 +36,20 @@ A *round* is one run of turns on one set of terms.
 10. Only a buyer sets the terms of their offer, and no other buyer can see them.
 11. Only trustees list a property, choose an offer or finalize a sale.
 12. The record is only ever added to.
+13. A holder can always sign in. Their account can't be disabled or left as an invitation, and nobody in that state can be named.
+
+## Other rules
+- A day is 24 hours, counted from the moment that the turn begins. Times are shown in the reader's time zone.
+- A turn that runs out while the server is down ends when it's back, and the next holder's days begin then.
+- A holder can't pass ahead of their turn.
+- A property may have no holders, and its chosen offer can then be finalized at once. It has at most 50, each with their own address and 1 to 365 days.
+- A trustee can't name themselves as a holder. Neither a trustee nor a holder can make an outside offer on that property.
+- Prices are in whole dollars, up to a billion. The asking price is only a guide.
+- A buyer has one offer on a property at a time, and can set new terms on it ten times in a day. Their message to the trustees isn't a term, so changing it restarts nothing.
+- One offer is chosen at a time. The others stay open, and new ones can be made.
+- Withdrawing the chosen offer ends its round, unless a holder has matched it.
+- The earliest closing date is the day after the last turn could end. That applies whenever an offer is made, changed or chosen.
+- An outside offer can't be finalized after its closing date. A match can.
+- Between rounds, a property can be taken off the market. Its offers are kept, and can only be withdrawn or declined.
+- A holder is mailed when they're named or taken off, when their turn begins or runs out, and when a round restarts, is called off, is withdrawn or ends in a sale. They're reminded two days before their deadline, or halfway through a turn of under four days.
+- Mail never has a price or a buyer's name.
