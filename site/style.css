@@ -41,7 +41,7 @@ h2 { font-size: 1.3rem }
 .holder-fields { display: grid; grid-template-columns: auto 1fr 1.3fr 8rem auto; gap: .5rem; align-items: start; flex: 1; min-width: 0; padding-block: .25rem }
 
 /* A property's screen has a wide column and a narrow one. */
-.sheet { display: grid; grid-template-columns: minmax(0, 1fr) 22rem; gap: 1.5rem; align-items: start }
+.sheet { display: grid; grid-template-columns: minmax(0, 1fr) clamp(17rem, 27vw, 22rem); gap: 1.5rem; align-items: start }
 .sheet > .stack { gap: 1.5rem }
 
 @media (max-width: 60rem) {
@@ -70,14 +70,18 @@ h2 { font-size: 1.3rem }
 
 @media (max-width: 40rem) {
   .holder-fields { grid-template-columns: auto minmax(0, 1fr) auto }
-  .holder-fields > :is(div, select) { grid-column: 2 }
+  .holder-fields > :is(div + div, select) { grid-column: 1 / -1 }
   .holder-fields > button { grid-area: 1 / 3 }
   .turns .outcome { grid-column: 2 / -1; justify-items: start }
 }
 
 .offers .who { padding-block: .35rem }
-.offers .row { flex-wrap: nowrap; gap: .4rem }
+.offers .row { gap: .4rem }
 .offers q { font-size: .9rem; font-weight: normal; font-style: italic }
+
+@media (min-width: 75rem) {
+  .offers .row { flex-wrap: nowrap }
+}
 
 .record { gap: .5rem }
 .record ol { list-style: none; margin: 0; padding: 0 }
