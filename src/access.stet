@@ -60,6 +60,19 @@ pub fn as_trustee(db: State, staff: Staff, property_id: Str) -> Viewer {
   trustee
 }
 
+// Begins a change that could shut someone out of a sale. A trustee with a stake is refused whoever
+// it's about, since refusing only for a holder or a buyer would tell them who those are.
+pub fn check_has_no_stake(db: State, staff: Staff) {
+  for (id, property) in db.properties.all().to_list() {
+    if property.status is :sold(_) { continue }
+    if part_in(db, staff.id, staff.role, id, property.line) is not :trustee {
+      fail calls.forbidden(
+        "You have a stake in {property.details.name}, so another trustee has to do that."
+      )
+    }
+  }
+}
+
 pub fn as_new_buyer(db: State, user: User, property_id: Str) -> Viewer {
   buyer = viewer(db, user, property_id)
   match buyer.part {

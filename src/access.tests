@@ -4,7 +4,7 @@ import server/two_worlds
 import ../share/listing { Name }
 import ../share/terms { Proposal }
 import ./account { joined, signed_in }
-import ./cast { address_of, best_offer, list_manse, make_offer, terms_of }
+import ./cast { address_of, best_offer, list_manse, make_offer, name_holders, terms_of }
 import ./main { play }
 import ./people { invited }
 import ./offers
@@ -96,6 +96,56 @@ test "the chosen buyer can't tell who the holders are" with scenarios {
     expect cast.page_of(olga, id).record[0].text == "Holder 1 ran out of time."
   })
 }
+
+// ## A trustee with a stake
+
+// Pat offers on the manse as a member, and is then made a trustee.
+fn trustee_with_offer(admin: TestClient, id: Str) -> TestClient {
+  (pat, pat_id) = invited("pat")
+  make_offer(pat, id, terms_of(350_000))
+  admin.send(Server.people.set_role(pat_id, :trustee))
+  pat
+}
+
+test "a trustee who has made an offer can't tell who the holders are" with scenarios {
+  set_time_limit(5m)
+  two_worlds.run(play, worlds => {
+    (admin, (_, ann_id), _) = (signed_in("admin"), invited("ann"), invited("amy"))
+    id = list_manse(admin, [])
+    pat = trustee_with_offer(admin, id)
+    _ = worlds.secretly_either(
+      owner: admin,
+      outsiders: [pat],
+      () => name_holders(admin, id, ["ann", "bo"]),
+      () => name_holders(admin, id, ["amy", "cy"]),
+    )
+
+    _ = pat.post_call(Server.people.set_disabled(ann_id, true))
+    _ = pat.post_call(Server.people.invite("Bo", address_of("bo"), :member))
+  })
+}
+
+test "a trustee who is a holder can't tell whose offer was chosen" with scenarios {
+  set_time_limit(5m)
+  two_worlds.run(play, worlds => {
+    (admin, (ann, _)) = (signed_in("admin"), invited("ann", :trustee))
+    ((olga, olga_id), pat, id) = (invited("olga"), joined("pat"), list_manse(admin, ["ann"]))
+    make_offer(olga, id, terms_of(380_000))
+    make_offer(pat, id, terms_of(380_000))
+    (olgas, pats) = (best_offer(olga, id), best_offer(pat, id))
+    _ = worlds.secretly_either(
+      owner: admin,
+      outsiders: [ann],
+      () => admin.post_call(Server.rounds.choose(olgas)),
+      () => admin.post_call(Server.rounds.choose(pats)),
+    )
+
+    _ = ann.post_call(Server.offers.decline(olgas))
+    _ = ann.post_call(Server.people.set_disabled(olga_id, true))
+  })
+}
+
+// ## The set-up for the first test
 
 // List what a lower role may use after `except`, so that a route that's added later is refused too.
 const only_for_admins = """

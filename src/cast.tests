@@ -2,7 +2,7 @@
 import calls { Edit, Seen }
 import email { Email }
 import time
-import server/scenarios { TestClient }
+import server/scenarios { Reply, TestClient }
 import ../share/listing { Days, Details, Holder, Line, Listing, Name, Paragraph, Reason }
 import ../share/price { Price }
 import ../share/terms { Proposal, Terms }
@@ -39,6 +39,12 @@ pub fn manse(line: Line) -> Listing {
 // Lists the manse, with seven days for each of these holders, and returns its id.
 pub fn list_manse(trustee: TestClient, holders: [Name]) -> Text {
   trustee.send(Server.properties.add(manse(line_of(holders))))
+}
+
+// Makes these the manse's holders, with seven days each.
+pub fn name_holders(trustee: TestClient, id: Str, holders: [Name]) -> Reply {
+  change = Edit.of(trustee.send(Server.properties.to_edit(id)), manse(line_of(holders)))
+  trustee.post_call(Server.properties.update(id, change))
 }
 
 pub fn terms_of(price: Int, closing: Str = "2027-06-30") -> Terms {

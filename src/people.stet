@@ -11,6 +11,7 @@ import server/backend { After, Staff, Tx }
 import server/members
 import server/password_reset
 import ../share/listing { Name }
+import ./access
 import ./account
 import ./account_mail
 import ./roles
@@ -68,6 +69,7 @@ data Invitation { name: Name, email: Email, role: Role }
 Invitation is backend.Change {
   fn save(self, staff: Staff, edit db: State, edit tx: Tx) {
     if @role is not :member { roles.check_at_least(staff.role, :admin) }
+    access.check_has_no_stake(db, staff)
     check_is_no_holder(
       db,
       @email,
@@ -99,6 +101,7 @@ export mutation set_disabled(
   is_disabled: Bool,
 ) {
   if is_disabled {
+    access.check_has_no_stake(db, staff)
     members.disable(edit tx, id, members.as_staff(staff), database)
     if db.people.get(id) is some(person) {
       check_is_no_holder(db, person.email, "They have to be able to sign in for their turn.")

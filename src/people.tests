@@ -1,7 +1,7 @@
 import test_tabs { open_tab }
 import server/scenarios { TestClient, anonymous, checkpoint }
 import ./account { mailed_code, signed_in }
-import ./cast { address_of, list_manse }
+import ./cast { address_of, list_manse, make_offer, terms_of, with_round, withdraw_offer }
 import ./main { play }
 import ./people
 import ./reset
@@ -73,5 +73,34 @@ test "a trustee can't lock a holder out of their turn" with scenarios {
     expect list_manse(admin, ["cy"]) fails e and e.message.contains("is disabled")
     admin.send(Server.people.invite("Di", address_of("di"), :member))
     expect list_manse(admin, ["di"]) fails e and e.message.contains("has an invitation")
+  })
+}
+
+test "a trustee with a stake can't disable or invite anyone, until the property is sold"
+    with scenarios {
+  play(() => {
+    (sale, (pat, pat_id)) = (with_round(), invited("pat"))
+    make_offer(pat, sale.id, terms_of(350_000))
+    withdraw_offer(pat, sale.id)
+    (ann_id, olga_id) = (id_of(sale.trustee, "ann"), id_of(sale.trustee, "olga"))
+    (staked, staked_id) = if each(true, false) {
+      (pat, pat_id)
+    } else {
+      (copy sale.bo, id_of(sale.trustee, "bo"))
+    }
+
+    sale.trustee.send(Server.people.set_role(staked_id, each(:trustee, :admin)))
+    refusal = "You have a stake in The Old Manse, so another trustee has to do that."
+    for id in [ann_id, copy olga_id] {
+      expect staked.send(Server.people.set_disabled(id, true)) fails e and e.message == refusal
+    }
+
+    inviting = Server.people.invite("Cy", address_of("cy"), :member)
+    expect staked.send(inviting) fails e and e.message == refusal
+
+    sale.answer(sale.ann, :match_offer)
+    sale.finalize()
+    staked.send(inviting)
+    staked.send(Server.people.set_disabled(olga_id, true))
   })
 }
