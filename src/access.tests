@@ -1,9 +1,10 @@
+import calls { Seen }
 import server/access_test { Customer }
 import server/scenarios { TestClient, anonymous }
 import server/two_worlds
 import ../share/listing { Name }
 import ../share/terms { Proposal }
-import ./account { joined, signed_in }
+import ./account { joined, mailed_code, signed_in }
 import ./cast { address_of, best_offer, list_manse, make_offer, name_holders, terms_of }
 import ./main { play }
 import ./people { invited }
@@ -11,6 +12,8 @@ import ./offers
 import ./rounds
 import ./properties
 import ./book
+import ./reset
+import ./sales { RoundRef }
 
 // This fails if a user can see or change what's another's, or use what's only for staff. It finds
 // each export by itself. What's meant for everyone is listed as shared.
@@ -23,6 +26,8 @@ test "each route keeps users apart" with scenarios {
     :shared_input("POST /_calls/offers/*", "property_id"),  // Anyone may offer on any property.
   ])
 }
+
+// ## Secrets
 
 // The test above lets a `:shared` route send anything. This one plays a scene twice, changing only
 // a secret, and fails if any route then sends an outsider something different.
@@ -39,42 +44,99 @@ test "only trustees can tell what a member's email address is" with scenarios {
   })
 }
 
-test "neither a rival nor a holder can tell that a buyer has made an offer" with scenarios {
+// Pat offers on the manse as a member, and is then made a trustee. So he gets past the test of
+// rank, which turns other outsiders away from the trustees' mutations.
+fn trustee_with_offer(admin: TestClient, id: Str) -> TestClient {
+  (pat, pat_id) = invited("pat")
+  make_offer(pat, id, terms_of(350_000))
+  admin.send(Server.people.set_role(pat_id, :trustee))
+  pat
+}
+
+// two_worlds can't make up these arguments. `round` should be right in just one of the worlds, so
+// that a refusal which looked at the real one would differ.
+fn try_to_end(round: Seen<RoundRef>, outsiders: [TestClient]) {
+  for outsider in outsiders {
+    _ = outsider.post_call(Server.sales.finalize(round))
+    _ = outsider.post_call(Server.sales.call_off(round, "To see what happens."))
+  }
+}
+
+// It can't make up a mailed code either, or the id of someone who is only invited.
+fn try_accounts(outsiders: [TestClient]) {
+  admin = signed_in("admin")
+  for i, outsider in outsiders {
+    (name, since) = (Name.of("guest{i}") else never, scenarios.checkpoint())
+    admin.send(Server.people.invite(name, address_of(name), :member))
+    _ = outsider.post_call(Server.reset.set_password(mailed_code(name, since), "a-password"))
+    admin.send(Server.people.invite("Late", address_of("late"), :member))
+    _ = outsider.post_call(Server.people.withdraw(people.id_of(admin, "late")))
+  }
+}
+
+test "neither a rival nor a holder can tell that an offer was made, changed, withdrawn or declined"
+    with scenarios {
   set_time_limit(5m)
   two_worlds.run(play, worlds => {
-    (olga, pat, ann) = (joined("olga"), joined("pat"), joined("ann"))
-    id = list_manse(signed_in("admin"), ["ann"])
-    make_offer(pat, id, terms_of(350_000))
-    _ = worlds.secretly(owner: olga, outsiders: [pat, ann, anonymous()], () => {
-      olga.post_call(Server.offers.make(id, Proposal { terms: terms_of(380_000) }))
+    (sale, quin) = (cast.with_offer(), joined("quin"))
+    pat = trustee_with_offer(sale.trustee, sale.id)
+    outsiders = [copy sale.olga, pat, copy sale.ann, anonymous()]
+    _ = worlds.secretly(owner: quin, outsiders: outsiders, () => {
+      make_offer(quin, sale.id, terms_of(390_000))
+      cast.revise_offer(quin, sale.id, terms_of(400_000))
+      cast.withdraw_offer(quin, sale.id)
+      make_offer(quin, sale.id, terms_of(410_000))
+      sale.trustee.send(Server.offers.decline(best_offer(quin, sale.id)))
+      quin.post_call(Server.offers.make(sale.id, Proposal { terms: terms_of(420_000) }))
     })
+
+    sale.trustee.send(Server.rounds.choose(best_offer(sale.olga, sale.id)))
+    try_to_end(sale.round(), outsiders)
+    try_accounts(outsiders)
   })
 }
 
 test "a rival can't tell a chosen offer's terms, or the holder's answer" with scenarios {
   set_time_limit(5m)
   two_worlds.run(play, worlds => {
-    (sale, pat) = (cast.with_round(), joined("pat"))
-    make_offer(pat, sale.id, terms_of(350_000))
-    _ = worlds.secretly(owner: sale.ann, outsiders: [pat, anonymous()], () => {
+    (sale, quin) = (cast.with_round(), joined("quin"))
+    make_offer(quin, sale.id, terms_of(340_000))
+    outsiders = [trustee_with_offer(sale.trustee, sale.id), quin, anonymous()]
+    (round, question, offer) = (sale.round(), sale.question(), best_offer(sale.olga, sale.id))
+    _ = worlds.secretly(owner: sale.ann, outsiders: outsiders, () => {
       cast.revise_offer(sale.olga, sale.id, terms_of(390_000))
       sale.ann.post_call(Server.rounds.answer(sale.question(), :match_offer))
     })
+
+    for outsider in outsiders {
+      _ = outsider.post_call(Server.rounds.answer(question, :pass))
+      _ = outsider.post_call(Server.offers.decline(offer))
+    }
+
+    try_to_end(round, outsiders)
+    try_accounts(outsiders)
   })
 }
 
-test "a holder can't tell whose offer was chosen" with scenarios {
+test "a holder can't tell whose offer was chosen, even if they're a trustee" with scenarios {
   set_time_limit(5m)
   two_worlds.run(play, worlds => {
-    (sale, pat) = (cast.with_offer(), joined("pat"))
-    make_offer(pat, sale.id, terms_of(380_000))
-    (olgas, pats) = (best_offer(sale.olga, sale.id), best_offer(pat, sale.id))
+    (admin, (ann, _), bo) = (signed_in("admin"), invited("ann", :trustee), joined("bo"))
+    ((olga, olga_id), pat, id) = (invited("olga"), joined("pat"), list_manse(admin, ["ann", "bo"]))
+    make_offer(olga, id, terms_of(380_000))
+    make_offer(pat, id, terms_of(380_000))
+    (olgas, pats) = (best_offer(olga, id), best_offer(pat, id))
     _ = worlds.secretly_either(
-      owner: sale.trustee,
-      outsiders: [sale.ann, sale.bo],
-      () => sale.trustee.post_call(Server.rounds.choose(olgas)),
-      () => sale.trustee.post_call(Server.rounds.choose(pats)),
+      owner: admin,
+      outsiders: [ann, bo],
+      () => admin.post_call(Server.rounds.choose(olgas)),
+      () => admin.post_call(Server.rounds.choose(pats)),
     )
+
+    _ = ann.post_call(Server.offers.decline(olgas))
+    _ = ann.post_call(Server.people.set_disabled(olga_id, true))
+    try_to_end(cast.round_of(admin, id), [ann, bo])
+    try_accounts([ann, bo])
   })
 }
 
@@ -94,54 +156,30 @@ test "the chosen buyer can't tell who the holders are" with scenarios {
     admin.send(Server.rounds.choose(best_offer(admin, id)))
     scenarios.wait(25h)
     expect cast.page_of(olga, id).record[0].text == "Holder 1 ran out of time."
+    try_to_end(cast.round_of(admin, id), [olga])
+    try_accounts([olga])
   })
 }
 
-// ## A trustee with a stake
-
-// Pat offers on the manse as a member, and is then made a trustee.
-fn trustee_with_offer(admin: TestClient, id: Str) -> TestClient {
-  (pat, pat_id) = invited("pat")
-  make_offer(pat, id, terms_of(350_000))
-  admin.send(Server.people.set_role(pat_id, :trustee))
-  pat
-}
-
-test "a trustee who has made an offer can't tell who the holders are" with scenarios {
+test "no buyer can tell whom the holders were changed to, even if they're a trustee"
+    with scenarios {
   set_time_limit(5m)
   two_worlds.run(play, worlds => {
     (admin, (_, ann_id), _) = (signed_in("admin"), invited("ann"), invited("amy"))
-    id = list_manse(admin, [])
+    (id, olga) = (list_manse(admin, []), joined("olga"))
     pat = trustee_with_offer(admin, id)
     _ = worlds.secretly_either(
       owner: admin,
-      outsiders: [pat],
+      outsiders: [pat, olga],
       () => name_holders(admin, id, ["ann", "bo"]),
       () => name_holders(admin, id, ["amy", "cy"]),
     )
 
+    admin.send(Server.rounds.choose(best_offer(pat, id)))
     _ = pat.post_call(Server.people.set_disabled(ann_id, true))
     _ = pat.post_call(Server.people.invite("Bo", address_of("bo"), :member))
-  })
-}
-
-test "a trustee who is a holder can't tell whose offer was chosen" with scenarios {
-  set_time_limit(5m)
-  two_worlds.run(play, worlds => {
-    (admin, (ann, _)) = (signed_in("admin"), invited("ann", :trustee))
-    ((olga, olga_id), pat, id) = (invited("olga"), joined("pat"), list_manse(admin, ["ann"]))
-    make_offer(olga, id, terms_of(380_000))
-    make_offer(pat, id, terms_of(380_000))
-    (olgas, pats) = (best_offer(olga, id), best_offer(pat, id))
-    _ = worlds.secretly_either(
-      owner: admin,
-      outsiders: [ann],
-      () => admin.post_call(Server.rounds.choose(olgas)),
-      () => admin.post_call(Server.rounds.choose(pats)),
-    )
-
-    _ = ann.post_call(Server.offers.decline(olgas))
-    _ = ann.post_call(Server.people.set_disabled(olga_id, true))
+    try_to_end(cast.round_of(admin, id), [pat, olga])
+    try_accounts([pat, olga])
   })
 }
 
@@ -166,6 +204,7 @@ fn set_up_users(name: Str) -> Customer {
   make_offer(user, withdrawn_id, terms_of(1))
   cast.withdraw_offer(user, withdrawn_id)
   set_up_turn(admin, name)
+  expect name_holders(admin, list_manse(admin, []), ["first", "second"]).status() == 200
   Customer {
     people: [user],
     staff: [copy admin, copy clerk],  // They may see every user's data.

@@ -70,6 +70,11 @@ pub fn best_offer(client: TestClient, id: Str) -> Seen<OfferRef> {
   Seen.of(page_of(client, id).offers[0].ref)
 }
 
+pub fn round_of(client: TestClient, id: Str) -> Seen<RoundRef> {
+  progress = page_of(client, id).progress else panic("an offer has been chosen")
+  Seen.of(RoundRef { property_id: id, question: progress.question, stage: progress.stage })
+}
+
 // Ann and then Bo hold first refusal on the manse, and Olga is the outside buyer.
 pub data Cast { id: Text, trustee: TestClient, ann: TestClient, bo: TestClient, olga: TestClient }
 
@@ -114,10 +119,7 @@ pub fn Cast.answer(self, holder: TestClient, choice: Choice) {
   holder.send(Server.rounds.answer(@question(), choice))
 }
 
-pub fn Cast.round(self) -> Seen<RoundRef> {
-  progress = @progress()
-  Seen.of(RoundRef { property_id: @id, question: progress.question, stage: progress.stage })
-}
+pub fn Cast.round(self) -> Seen<RoundRef> { round_of(@trustee, @id) }
 
 pub fn Cast.finalize(self) { @trustee.send(Server.sales.finalize(@round())) }
 
