@@ -34,6 +34,11 @@ pub fn viewer(db: State, user: User, property_id: Str) -> Viewer {
 // A trustee with a stake in a property isn't a trustee of that one. That lasts after their offer is
 // withdrawn, so they can't step out to read their rivals' offers.
 fn part_in(db: State, user_id: Str, rank: Int, property_id: Str, line: Line) -> Part {
+  proved require db.properties.row(property_id)?.line == line
+  claim (result is :trustee)
+    == (rank >= Role.trustee.rank() and not db.has_stake(user_id, property_id))
+  claim (result is :holder(_)) == db.is_holder(user_id, property_id)
+
   if find_place(db, user_id, line) is some(place) { return :holder(place) }
   has_offered = db.offers.has((property_id, user_id))
   if rank >= Role.trustee.rank() and not has_offered { :trustee } else { :outsider }
@@ -63,13 +68,27 @@ pub fn as_trustee(db: State, staff: Staff, property_id: Str) -> Viewer {
 // Begins a change that could shut someone out of a sale. A trustee with a stake is refused whoever
 // it's about, since refusing only for a holder or a buyer would tell them who those are.
 pub fn check_has_no_stake(db: State, staff: Staff) {
-  for (id, property) in db.properties.all().to_list() {
-    if property.status is :sold(_) { continue }
-    if part_in(db, staff.id, staff.role, id, property.line) is not :trustee {
-      fail calls.forbidden(
-        "You have a stake in {property.details.name}, so another trustee has to do that."
-      )
-    }
+  claim if staff.role >= Role.trustee.rank() { fails == has_any_stake(db, staff.id) }
+  claim if succeeds { not has_any_stake(db, staff.id) }
+
+  listed = db.properties.all().to_list()
+  staked = listed.first_where(((id, property)) => {
+    property.status is not :sold(_)
+      and part_in(db, staff.id, staff.role, id, property.line) is not :trustee
+  })
+
+  if staked is some((_, property)) {
+    fail calls.forbidden(
+      "You have a stake in {property.details.name}, so another trustee has to do that."
+    )
+  }
+}
+
+pub spec fn has_any_stake(db: State, user_id: Str) -> Bool {
+  any id: Text {
+    db.properties.row(id) is some(property)
+      and property.status is not :sold(_)
+      and db.has_stake(user_id, id)
   }
 }
 

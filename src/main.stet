@@ -10,6 +10,8 @@ import server/compression
 import server/config
 import server/earlier_pages
 import server/http
+import server/members
+import server/password_reset
 import server/private_rows
 import server/saved_state
 import ./access
@@ -27,6 +29,10 @@ claim never uses private_rows.read_as except [
   deadlines.remind,
   state.State.rules,
 ]
+
+// Only these disable or invite anyone, and each is proved to refuse a holder.
+claim never uses members.disable except [people.set_disabled]
+claim never uses password_reset.invite except [people.Invitation.save]
 
 fn main() {
   system.private_file_modes()  // so that this machine's other users can't read what it saves

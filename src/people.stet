@@ -68,6 +68,10 @@ data Invitation { name: Name, email: Email, role: Role }
 
 Invitation is backend.Change {
   fn save(self, staff: Staff, edit db: State, edit tx: Tx) {
+    claim if succeeds {
+      not is_promised(old db, @email) and not access.has_any_stake(old db, staff.id)
+    }
+
     if @role is not :member { roles.check_at_least(staff.role, :admin) }
     access.check_has_no_stake(db, staff)
     check_is_no_holder(
@@ -100,6 +104,11 @@ export mutation set_disabled(
   id: Text,
   is_disabled: Bool,
 ) {
+  claim if succeeds and is_disabled { not access.has_any_stake(db, staff.id) }
+  claim if succeeds and is_disabled and db.people.row(id) is some(person) {
+    not is_promised(db, person.email)
+  }
+
   if is_disabled {
     access.check_has_no_stake(db, staff)
     members.disable(edit tx, id, members.as_staff(staff), database)
@@ -113,9 +122,20 @@ export mutation set_disabled(
 
 // Disabling a holder would lock them out of their turn, and so would an invitation that expired.
 fn check_is_no_holder(db: State, email: Email, advice: Str) {
-  for property in db.properties.all().values() {
-    if property.status is not :sold(_) and property.line.place_of(email) is not none {
-      fail calls.invalid("{email} holds first refusal on {property.details.name}. {advice}")
-    }
+  claim fails == is_promised(db, email)
+
+  listed = db.properties.all().values()
+  held = listed.first_where(it => it.status is not :sold(_) and it.line.place_of(email) is not none)
+  if held is some(property) {
+    fail calls.invalid("{email} holds first refusal on {property.details.name}. {advice}")
+  }
+}
+
+// Whether this address holds first refusal on any property that hasn't been sold.
+spec fn is_promised(db: State, email: Email) -> Bool {
+  any id: Text {
+    db.properties.row(id) is some(property)
+      and property.status is not :sold(_)
+      and any holder in property.line.holders { holder.email == email }
   }
 }

@@ -1,9 +1,11 @@
 import test_tabs { open_tab }
 import server/scenarios { TestClient, anonymous, checkpoint }
 import ./account { mailed_code, signed_in }
+import ./book
 import ./cast { address_of, list_manse, make_offer, terms_of, with_round, withdraw_offer }
 import ./main { play }
 import ./people
+import ./properties
 import ./reset
 import ./roles { Role }
 
@@ -73,6 +75,43 @@ test "a trustee can't lock a holder out of their turn" with scenarios {
     expect list_manse(admin, ["cy"]) fails e and e.message.contains("is disabled")
     admin.send(Server.people.invite("Di", address_of("di"), :member))
     expect list_manse(admin, ["di"]) fails e and e.message.contains("has an invitation")
+  })
+}
+
+test "a holder can't be locked out while the property is off the market, but can once it's sold"
+    with scenarios {
+  play(() => {
+    sale = cast.with_offer()
+    _ = list_manse(sale.trustee, ["cy"])
+    disabling = Server.people.set_disabled(id_of(sale.trustee, "bo"), true)
+    inviting = Server.people.invite("Cy", address_of("cy"), :member)
+    for card in sale.trustee.send(Server.book.cards()) {
+      sale.trustee.send(Server.properties.set_on_market(card.id, false))
+    }
+
+    expect sale.trustee.send(disabling) fails e and e.message.contains("holds first refusal")
+    expect sale.trustee.send(inviting) fails e and e.message.contains("holds first refusal")
+
+    sale.trustee.send(Server.properties.set_on_market(sale.id, true))
+    sale.choose()
+    sale.answer(sale.ann, :match_offer)
+    expect sale.trustee.send(disabling) fails e and e.message.contains("holds first refusal")
+    sale.finalize()
+    sale.trustee.send(disabling)
+  })
+}
+
+test "an edit can't name a holder who is disabled or only invited" with scenarios {
+  play(() => {
+    (admin, (_, cy_id)) = (signed_in("admin"), invited("cy"))
+    id = list_manse(admin, ["ann"])
+    admin.send(Server.people.set_disabled(cy_id, true))
+    admin.send(Server.people.invite("Di", address_of("di"), :member))
+    expect cast.name_holders(admin, id, ["ann", "cy"]).contains("cy@example.com is disabled")
+    expect cast.name_holders(admin, id, ["ann", "di"]).contains("di@example.com has an invitation")
+    admin.send(Server.people.set_disabled(cy_id, false))
+    admin.send(Server.people.withdraw(id_of(admin, "di")))
+    expect cast.name_holders(admin, id, ["cy", "di"]).status() == 200
   })
 }
 

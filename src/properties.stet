@@ -8,6 +8,8 @@ import ./state { Property, State, Status }
 
 // Returns the new property's id.
 export mutation add(staff: Staff, edit db: State, edit tx: Tx, listing: Listing) -> Text {
+  claim if succeeds { can_all_sign_in(old tx, listing.line) }
+
   check_holders(db, tx, listing.line)
   id = tx.new_id()
   db.properties.insert(id, Property { details: listing.details, line: listing.line })
@@ -27,6 +29,10 @@ export mutation update(
   id: Text,
   change: Edit<Listing>,
 ) -> Listing {
+  claim if succeeds and db.properties.row(id) is some(property) {
+    can_all_sign_in(old tx, property.line)
+  }
+
   saved = access.as_trustee(db, staff, id).property
   edited = change.over(listing_of(saved))
   check_holders(db, tx, edited.line)
@@ -67,6 +73,8 @@ fn listing_of(property: Property) -> Listing {
 }
 
 fn check_holders(db: State, tx: Tx, line: Line) {
+  claim if succeeds { can_all_sign_in(tx, line) }
+
   if Set.of(line.holders.map(holder => holder.id)).size < line.holders.size {
     fail calls.invalid("Two holders have the same id. Remove one and add them again.")
   }
@@ -96,5 +104,13 @@ fn check_can_sign_in(tx: Tx, holder: Holder) {
     fail calls.invalid(
       "{holder.email} has an invitation that may expire. Have them accept it, or delete it under People."
     )
+  }
+}
+
+spec fn can_all_sign_in(tx: Tx, line: Line) -> Bool {
+  every holder in line.holders {
+    if tx.members.by_name("{holder.email}") is some(member) {
+      not member.disabled and not member.invited
+    }
   }
 }

@@ -8,6 +8,20 @@ fn opened<T: Copy + Owned>(row: Private<T>?) -> T? {
   stored.read(private_rows.read_as(stored.owner))
 }
 
+// ## Stakes
+// These don't ask access.stet, which is proved to agree with them.
+
+pub fn State.is_holder(self, user_id: Str, property_id: Str) -> Bool {
+  person = @people.get(user_id) else return false
+  property = @properties.get(property_id) else return false
+  property.line.holders.any(holder => holder.email == person.email)
+}
+
+// An offer counts even once it has been withdrawn or declined.
+pub fn State.has_stake(self, user_id: Str, property_id: Str) -> Bool {
+  @is_holder(user_id, property_id) or @offers.has((property_id, user_id))
+}
+
 // ## Offers
 
 fn offers_are_their_buyers(before: State, after: State, user_id: Str, is_trustee: Bool) -> Bool {
