@@ -18,6 +18,17 @@ pub fn publish(edit db: State, edit tx: Tx, property_id: Str, event: Event) {
 
 // Tells whoever has to act next in a round, and sets the reminder for their turn.
 pub fn prompt(edit db: State, edit tx: Tx, property_id: Str, round: Round) {
+  claim if round.turn() is some(turn) {
+    notice = if round.line.days < 4 { 12h * round.line.days } else { 48h }
+    db.reminders.row(property_id) == turn.deadline - notice
+  }
+
+  // A reminder is no use as the turn begins, or once it's over.
+  claim if round.turn() is some(turn) {
+    db.reminders.row(property_id) is some(at)
+      and turn.deadline - 24h * round.line.days < at < turn.deadline
+  }
+
   if round.turn() is some(turn) {
     db.reminders.put(property_id, turn.deadline - min(48h, 12h * round.line.days))
   }

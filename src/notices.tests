@@ -1,6 +1,7 @@
 import calls { Edit }
 import server/scenarios { Checkpoint, checkpoint, kill, start, wait }
-import ./account { signed_in }
+import ../share/listing { Days }
+import ./account { joined, signed_in }
 import ./cast {
   line_of, list_manse, make_offer, manse, revise_offer, terms_of, with_offer, with_round,
 }
@@ -8,6 +9,7 @@ import ./main { play }
 import ./people { invited }
 import ./properties
 import ./offers
+import ./rounds
 
 with scenarios
 
@@ -46,6 +48,37 @@ test "a holder is told of their turn, reminded, and told when it has run out" {
     expect inbox(since, "bo") == ["It's your turn"]
     expect inbox(since, "admin") == ["The outside offer may proceed"]
     expect inbox(since, "olga") == ["The outside offer may proceed", "Your offer was chosen"]
+  })
+}
+
+test "each holder is reminded two days ahead, or halfway through a turn of under four days" {
+  (days, hours_in): (Days, Int) = each((1, 12), (2, 24), (3, 36), (4, 48), (5, 72))
+  play(() => {
+    (admin, olga) = (signed_in("admin"), joined("olga"))
+    id = admin.send(Server.properties.add(manse(line_of(["ann", "bo"], days: days))))
+    make_offer(olga, id, terms_of(380_000))
+    since = from_now()
+    admin.send(Server.rounds.choose(cast.best_offer(admin, id)))
+    began = Clock.now()
+    for place, name in ["ann", "bo"] {
+      due = began + 24h * days * place + 1h * hours_in
+      wait(due - 5m - Clock.now())
+      expect inbox(since, name) == ["It's your turn"]
+      wait(5m)
+      expect inbox(since, name) == ["It's your turn", "Your turn ends soon"]
+    }
+  })
+}
+
+test "nobody is reminded of a turn that ran out while the server was down" {
+  play(() => {
+    _ = with_round()
+    since = from_now()
+    kill()
+    wait(24h * 8)
+    start([])
+    expect inbox(since, "ann") == ["Your turn has run out"]
+    expect inbox(since, "bo") == ["It's your turn"]
   })
 }
 

@@ -1,12 +1,13 @@
 import calls { Edit, Seen }
 import tasks
+import time
 import server/scenarios { kill, start, wait }
 import ../share/terms { Proposal }
 import ./account { joined }
 import ./cast {
   Cast, make_offer, page_of, revise_offer, terms_of, with_offer, with_round, withdraw_offer,
 }
-import ./main { play }
+import ./main { play, play_in }
 import ./offers
 import ./properties
 
@@ -73,6 +74,24 @@ test "after the closing date an outside offer can't be finalized, but a match ca
     if is_matched { sale.answer(sale.ann, :match_offer) }
     wait(24h * 16)
     expect is_matched != (sale.finalize() fails e and e.message.contains("closing date has passed"))
+  })
+}
+
+test "an outside offer can be finalized until its closing date ends, by the church's clock" {
+  // Chicago is then five hours behind, so March 16 ends there at 05:00 UTC on the 17th.
+  (time_zone, midnight) =
+    each(("UTC0", "2027-03-17T00:00:00Z"), ("CST6CDT,M3.2.0,M11.1.0", "2027-03-17T05:00:00Z"))
+  play_in(time_zone, () => {
+    sale = with_round()
+    revise_offer(sale.olga, sale.id, terms_of(380_000, "2027-03-16"))
+    is_late = each(false, true)
+    wait((time.parse(midnight) else never) - Clock.now() + if is_late { 1m } else { -1m })
+    expect sale.standing() == "cleared" and sale.progress().is_past_closing == is_late
+    if is_late {
+      expect sale.finalize() fails e and e.message.contains("closing date has passed")
+    } else {
+      sale.finalize()
+    }
   })
 }
 
