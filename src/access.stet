@@ -12,7 +12,7 @@ import ./turns { Round }
 // The one part that someone has in a property. A holder's place counts from 0.
 pub type Part = trustee | holder(place: Size) | outsider
 
-// One person, looking at one property. Only `viewer` makes one, so a query can't ask as someone
+// One person, looking at one property. Only this file makes one, so a query can't ask as someone
 // else.
 pub check Viewer {
   pub readonly user_id: Text,
@@ -22,13 +22,13 @@ pub check Viewer {
 }
 
 pub fn viewer(db: State, user: User, property_id: Str) -> Viewer {
+  viewer_with(db, user.id, user.role, property_id)
+}
+
+fn viewer_with(db: State, user_id: Str, rank: Int, property_id: Str) -> Viewer {
   property = db.properties.get(property_id) else fail calls.not_found("There's no such property.")
-  Viewer {
-    user_id: user.id,
-    property_id,
-    part: part_in(db, user.id, user.role, property_id, property.line),
-    property,
-  }
+  part = part_in(db, user_id, rank, property_id, property.line)
+  Viewer { user_id, property_id, part, property }
 }
 
 // A trustee with a stake in a property isn't a trustee of that one. That lasts after their offer is
@@ -56,7 +56,7 @@ pub fn trustee_addresses(db: State, tx: Tx, property_id: Str) -> List<Text> {
 
 // Begins each of the trustees' changes to a property.
 pub fn as_trustee(db: State, staff: Staff, property_id: Str) -> Viewer {
-  trustee = viewer(db, User.of_staff(staff), property_id)
+  trustee = viewer_with(db, staff.id, staff.role, property_id)
   if trustee.part is not :trustee {
     fail calls.forbidden("You have a stake in this property, so another trustee has to do that.")
   }

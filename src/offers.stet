@@ -1,6 +1,7 @@
 // What buyers do with their offers, and how the trustees decline one. A buyer has one offer on a
 // property at a time.
 import calls { Edit, Seen }
+import zone { Zone }
 import server/backend { ServerZone, Staff, Tx, User }
 import ../share/terms { Proposal, Terms }
 import ./access
@@ -26,6 +27,14 @@ export mutation make(
   property_id: Text,
   proposal: Proposal,
 ) {
+  claim if succeeds {
+    db.offer_of(property_id, user.id) == Offer { proposal, status: :open }
+  }
+
+  claim if succeeds {
+    takes_terms(old db, property_id, proposal.terms, tx.now, zone)
+  }
+
   buyer = access.as_new_buyer(db, user, property_id)
   if access.offer(db, buyer, buyer.user_id)?.status == :open {
     fail calls.invalid("You already have an offer on this property. You can change that one.")
@@ -47,6 +56,11 @@ export mutation revise(
   property_id: Text,
   change: Edit<Proposal>,
 ) -> Proposal {
+  claim if succeeds { db.offer_of(property_id, user.id)?.proposal == result }
+  claim if succeeds and (old db).offer_of(property_id, user.id)?.proposal.terms != result.terms {
+    takes_terms(old db, property_id, result.terms, tx.now, zone)
+  }
+
   buyer = access.viewer(db, user, property_id)
   offer = open_offer(db, buyer, buyer.user_id)
   check_for_sale(buyer)
@@ -68,6 +82,13 @@ export mutation revise(
   }
 
   proposal
+}
+
+// Whether the property is on the market, and these terms leave room for its turns.
+spec fn takes_terms(db: State, property_id: Str, terms: Terms, now: Moment, local: Zone) -> Bool {
+  db.properties.row(property_id) is some(property)
+    and property.status is :for_sale
+    and terms.closing >= closing.earliest(property.line, now, local)
 }
 
 // A match outlasts the offer that it matched.

@@ -23,6 +23,14 @@ export mutation choose(
   zone: ServerZone,
   seen: Seen<OfferRef>,
 ) {
+  // The round is about the offer that the trustee saw, on the terms that they saw.
+  claim if succeeds {
+    db.round_of(seen.value.property_id) is some(round)
+      and round.buyer_id == seen.value.buyer_id
+      and round.question.terms == seen.value.terms
+      and seen.value.terms.closing >= closing.earliest(round.line, tx.now, zone)
+  }
+
   trustee = access.as_trustee(db, staff, seen.value.property_id)
   offers.check_for_sale(trustee)
   if db.rounds.has(trustee.property_id) {
@@ -50,6 +58,20 @@ export mutation answer(
   seen: Seen<QuestionRef>,
   choice: Choice,
 ) {
+  // An answer to old terms is refused, and so is one to an earlier round on the same terms.
+  spec asked = (old db).round_of(seen.value.property_id)
+  claim if succeeds { asked?.question == seen.value.question }
+
+  // What's saved is the choice that they made, against the terms that they saw.
+  claim if succeeds {
+    db.round_of(seen.value.property_id) is some(saved)
+      and saved.question == seen.value.question
+      and saved.answers.last()?.outcome == (if choice is :pass { :passed } else { :matched })
+  }
+
+  // The rules would all hold if every answer were refused.
+  claim if is_being_asked(old db, user.id, seen.value, tx.now) { succeeds }
+
   holder = access.viewer(db, user, seen.value.property_id)
   var round = access.round(db, holder)
     else fail calls.forbidden("There's no offer for you to answer. It may have been withdrawn.")
@@ -61,6 +83,19 @@ export mutation answer(
   }
 
   save_answer(edit db, edit tx, holder.property_id, round)
+}
+
+// Whether it's this user's turn to answer that very question, and they still have time.
+spec fn is_being_asked(db: State, user_id: Str, ref: QuestionRef, now: Moment) -> Bool {
+  db.properties.row(ref.property_id) is some(property)
+    and property.status is :for_sale
+    and db.round_of(ref.property_id) is some(round)
+    and round.line == property.line
+    and round.question == ref.question
+    and round.stage() is :waiting(turn)
+    and db.people.row(user_id) is some(person)
+    and round.line.place_of(person.email) == turn.place
+    and now < turn.deadline
 }
 
 // Saves a round that has just had a turn end.

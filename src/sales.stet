@@ -1,5 +1,6 @@
 // How the trustees end a round: by finalizing the sale, or by calling it off.
 import calls { Seen }
+import time
 import server/backend { ServerZone, Staff, Tx }
 import ../share/listing { Reason }
 import ./access
@@ -7,6 +8,7 @@ import ./access { Viewer }
 import ./closing
 import ./events { NamedHolder }
 import ./notices
+import ./roles { Role }
 import ./state { Property, Purchaser, State }
 import ./turns { Question, Round, Stage }
 
@@ -21,6 +23,15 @@ export mutation finalize(
   zone: ServerZone,
   seen: Seen<RoundRef>,
 ) {
+  // A sale is made whenever it may be, up to and including the closing date, and never otherwise.
+  claim succeeds == may_finalize(old db, staff, seen.value, zone.to_local(tx.now).date)
+
+  // It goes to whoever the trustee was shown.
+  claim if succeeds {
+    db.properties.row(seen.value.property_id)?.status
+      == :sold(if seen.value.stage is :matched(place) { :holder(place) } else { :outsider })
+  }
+
   trustee = access.as_trustee(db, staff, seen.value.property_id)
   round = as_seen(db, trustee, seen)
   purchaser = purchaser_of(round)
@@ -35,6 +46,21 @@ export mutation finalize(
     trustee.property_id,
     :round(round.buyer_id, :sold(round.question.terms, holder)),
   )
+}
+
+spec fn may_finalize(db: State, staff: Staff, ref: RoundRef, today: time.Date) -> Bool {
+  staff.role >= Role.trustee.rank()
+    and not db.has_stake(staff.id, ref.property_id)
+    and db.properties.row(ref.property_id) is some(property)
+    and property.status is not :sold(_)
+    and db.round_of(ref.property_id) is some(round)
+    and round.question == ref.question
+    and round.stage() == ref.stage
+    and match ref.stage {
+      :waiting(_) => false
+      :matched(_) => true
+      :cleared => today <= ref.question.terms.closing
+    }
 }
 
 fn purchaser_of(round: Round) -> Purchaser {

@@ -74,6 +74,13 @@ pub fn State.record(edit self, edit tx: saved_state.Tx, property_id: Str, take e
   @entries.insert((property_id, tx.new_id()), Private(property_id, entry))
 }
 
+// What's in a private row, for claims alone.
+pub spec fn State.round_of(self, property_id: Str) -> Round? { opened(@rounds.row(property_id)) }
+
+pub spec fn State.offer_of(self, property_id: Str, buyer_id: Str) -> Offer? {
+  opened(@offers.row((property_id, buyer_id)))
+}
+
 // The claims on these two tell a rule's proof what is inside the private row.
 pub fn State.put_round(edit self, property_id: Str, take round: Round) {
   claim opened(@rounds.row(property_id)) is some(saved) and identical(saved, round)
