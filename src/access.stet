@@ -54,9 +54,18 @@ pub fn trustee_addresses(db: State, tx: Tx, property_id: Str) -> List<Text> {
     .map(it => copy it.name)
 }
 
-// Begins each of the trustees' changes to a property.
-pub fn as_trustee(db: State, staff: Staff, property_id: Str) -> Viewer {
-  trustee = viewer_with(db, staff.id, staff.role, property_id)
+// Begins each of the trustees' changes to a property. It asks `tx` who is acting, as the rules do,
+// since a proof doesn't know that a Staff is the same person.
+pub fn as_trustee(db: State, tx: Tx, property_id: Str) -> Viewer {
+  only_trustee(viewer_with(db, tx.user_id, tx.role, property_id))
+}
+
+// The same for a query.
+pub fn as_reading_trustee(db: State, staff: Staff, property_id: Str) -> Viewer {
+  only_trustee(viewer_with(db, staff.id, staff.role, property_id))
+}
+
+fn only_trustee(take trustee: Viewer) -> Viewer {
   if trustee.part is not :trustee {
     fail calls.forbidden("You have a stake in this property, so another trustee has to do that.")
   }

@@ -106,8 +106,8 @@ export mutation withdraw(user: User, edit db: State, edit tx: Tx, seen: Seen<Off
   }
 }
 
-export mutation decline(staff: Staff, edit db: State, edit tx: Tx, seen: Seen<OfferRef>) {
-  trustee = access.as_trustee(db, staff, seen.value.property_id)
+export mutation decline(_: Staff, edit db: State, edit tx: Tx, seen: Seen<OfferRef>) {
+  trustee = access.as_trustee(db, tx, seen.value.property_id)
   offer = as_seen(db, trustee, seen)
   if round_on(db, trustee, seen.value.buyer_id) is not none {
     fail calls.invalid("This offer has been chosen. Call off its round first.")

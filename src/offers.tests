@@ -1,11 +1,12 @@
 import test_tabs { css }
-import server/scenarios { wait }
+import server/scenarios { TestClient, wait }
 import ./account { joined, signed_in }
 import ./cast {
   best_offer, list_manse, make_offer, page_of, revise_offer, terms_of, withdraw_offer,
 }
 import ./main { play }
 import ./people { invited }
+import ./sales
 
 with scenarios
 
@@ -67,6 +68,36 @@ test "a buyer who becomes a trustee can't see or decline a rival's offer" {
     expect olga.send(Server.offers.decline(best_offer(admin, id))) fails e
       and e.message.starts_with("You have a stake")
   })
+}
+
+test "a buyer who becomes a trustee stays an outsider at every stage, even after withdrawing" {
+  play(() => {
+    (sale, (pat, pat_id)) = (cast.with_offer(), invited("pat"))
+    make_offer(pat, sale.id, terms_of(350_000))
+    sale.trustee.send(Server.people.set_role(pat_id, each(:trustee, :admin)))
+    if each(false, true) { withdraw_offer(pat, sale.id) }
+    choosing = Server.rounds.choose(best_offer(sale.olga, sale.id))
+    expect pat.send(choosing) fails e and e.message.starts_with("You have a stake")
+    sale.trustee.send(choosing)
+    for holder in [copy sale.ann, copy sale.bo] {
+      expect_outsider(pat, sale.id)
+      sale.answer(holder, :pass)
+    }
+
+    expect pat.send(Server.sales.call_off(sale.round(), "I'd pay more.")) fails e
+      and e.message.starts_with("You have a stake")
+    expect pat.send(Server.sales.finalize(sale.round())) fails e
+      and e.message.starts_with("You have a stake")
+    sale.finalize()
+    expect_outsider(pat, sale.id)
+  })
+}
+
+fn expect_outsider(pat: TestClient, id: Str) {
+  page = page_of(pat, id)
+  expect page.card.part is :outsider and page.progress is none
+  expect page.offers.map(it => copy it.buyer) == ["pat"]
+  expect page.holders.map(it => copy it.name) == ["Holder 1", "Holder 2"]
 }
 
 test "a late withdrawal doesn't take back a newer offer, and nobody withdraws another's" {

@@ -19,11 +19,11 @@ export mutation add(staff: Staff, edit db: State, edit tx: Tx, listing: Listing)
 }
 
 export query to_edit(staff: Staff, db: State, id: Text) -> Listing {
-  listing_of(access.as_trustee(db, staff, id).property)
+  listing_of(access.as_reading_trustee(db, staff, id).property)
 }
 
 export mutation update(
-  staff: Staff,
+  _: Staff,
   edit db: State,
   edit tx: Tx,
   id: Text,
@@ -33,7 +33,7 @@ export mutation update(
     can_all_sign_in(old tx, property.line)
   }
 
-  saved = access.as_trustee(db, staff, id).property
+  saved = access.as_trustee(db, tx, id).property
   edited = change.over(listing_of(saved))
   check_holders(db, tx, edited.line)
   if edited.line != saved.line {
@@ -50,14 +50,8 @@ export mutation update(
 }
 
 // Its offers are kept meanwhile, but none can be made, changed or chosen.
-export mutation set_on_market(
-  staff: Staff,
-  edit db: State,
-  edit tx: Tx,
-  id: Text,
-  is_on_market: Bool,
-) {
-  saved = access.as_trustee(db, staff, id).property
+export mutation set_on_market(_: Staff, edit db: State, edit tx: Tx, id: Text, is_on_market: Bool) {
+  saved = access.as_trustee(db, tx, id).property
   if db.rounds.has(id) {
     fail calls.invalid("An offer has been chosen. Call off its round first.")
   }

@@ -17,7 +17,7 @@ import ./turns { Choice, Question, Refusal, Round }
 pub data QuestionRef { property_id: Text, question: Question }
 
 export mutation choose(
-  staff: Staff,
+  _: Staff,
   edit db: State,
   edit tx: Tx,
   zone: ServerZone,
@@ -31,7 +31,7 @@ export mutation choose(
       and seen.value.terms.closing >= closing.earliest(round.line, tx.now, zone)
   }
 
-  trustee = access.as_trustee(db, staff, seen.value.property_id)
+  trustee = access.as_trustee(db, tx, seen.value.property_id)
   offers.check_for_sale(trustee)
   if db.rounds.has(trustee.property_id) {
     fail calls.invalid("An offer has already been chosen. Call off that round first.")

@@ -22,6 +22,34 @@ pub fn State.has_stake(self, user_id: Str, property_id: Str) -> Bool {
   @is_holder(user_id, property_id) or @offers.has((property_id, user_id))
 }
 
+// Covers all that takes a trustee's rank: an edit or a sale, declining an offer, and beginning or
+// ending a round. A buyer may still restart or end the round that's about their own offer.
+fn stakes_stay_out(before: State, after: State, user_id: Str) -> Bool {
+  edits_fairly = after.properties.all_changes(before.properties, (id, old_property, _) => {
+    (old_property is none or not before.has_stake(user_id, id)) and not after.is_holder(user_id, id)
+  })
+
+  declines_fairly = after.offers.all_changes(before.offers, (key, _, new_row) => {
+    opened(new_row)?.status != :declined or not before.has_stake(user_id, key.0)
+  })
+
+  chooses_fairly = after.rounds.all_changes(before.rounds, (id, old_row, new_row) => {
+    if opened(new_row) is some(round) and not round.answers.is_empty() { return true }
+    if not before.has_stake(user_id, id) { return true }
+    opened(old_row) is some(earlier) and earlier.buyer_id == user_id and not has_match(earlier)
+  })
+
+  edits_fairly and declines_fairly and chooses_fairly
+}
+
+// A trustee who offered before they had that rank is an outsider there, and may offer again.
+fn offers_come_from_outside(before: State, after: State, is_trustee: Bool) -> Bool {
+  after.offers.all_changes(before.offers, (key, old_row, new_row) => {
+    if opened(new_row)?.status != :open or opened(old_row)?.status == :open { return true }
+    not before.is_holder(key.1, key.0) and (old_row is not none or not is_trustee)
+  })
+}
+
 // ## Offers
 
 fn offers_are_their_buyers(before: State, after: State, user_id: Str, is_trustee: Bool) -> Bool {

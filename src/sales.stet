@@ -17,14 +17,14 @@ pub data RoundRef { property_id: Text, question: Question, stage: Stage }
 
 // Sells to the holder who matched, or to the outsider once every holder has had their turn.
 export mutation finalize(
-  staff: Staff,
+  _: Staff,
   edit db: State,
   edit tx: Tx,
   zone: ServerZone,
   seen: Seen<RoundRef>,
 ) {
   // A sale is made whenever it may be, up to and including the closing date, and never otherwise.
-  claim succeeds == may_finalize(old db, staff, seen.value, zone.to_local(tx.now).date)
+  claim succeeds == may_finalize(old db, old tx, seen.value, zone.to_local(tx.now).date)
 
   // It goes to whoever the trustee was shown.
   claim if succeeds {
@@ -32,7 +32,7 @@ export mutation finalize(
       == :sold(if seen.value.stage is :matched(place) { :holder(place) } else { :outsider })
   }
 
-  trustee = access.as_trustee(db, staff, seen.value.property_id)
+  trustee = access.as_trustee(db, tx, seen.value.property_id)
   round = as_seen(db, trustee, seen)
   purchaser = purchaser_of(round)
 
@@ -48,9 +48,9 @@ export mutation finalize(
   )
 }
 
-spec fn may_finalize(db: State, staff: Staff, ref: RoundRef, today: time.Date) -> Bool {
-  staff.role >= Role.trustee.rank()
-    and not db.has_stake(staff.id, ref.property_id)
+spec fn may_finalize(db: State, tx: Tx, ref: RoundRef, today: time.Date) -> Bool {
+  tx.role >= Role.trustee.rank()
+    and not db.has_stake(tx.user_id, ref.property_id)
     and db.properties.row(ref.property_id) is some(property)
     and property.status is not :sold(_)
     and db.round_of(ref.property_id) is some(round)
@@ -78,13 +78,13 @@ fn purchaser_of(round: Round) -> Purchaser {
 
 // The offer stays open. If it's chosen again, the turns begin afresh.
 export mutation call_off(
-  staff: Staff,
+  _: Staff,
   edit db: State,
   edit tx: Tx,
   seen: Seen<RoundRef>,
   reason: Reason,
 ) {
-  trustee = access.as_trustee(db, staff, seen.value.property_id)
+  trustee = access.as_trustee(db, tx, seen.value.property_id)
   round = as_seen(db, trustee, seen)
   db.rounds.remove(trustee.property_id)
   notices.publish(

@@ -150,6 +150,18 @@ pub State is saved_state.Stored {
     )
     proved require kept_choosers
 
+    kept_stakes_out = tx.keeps_rule(
+      "nobody acts as a trustee of a property that they have a stake in",
+      stakes_stay_out(before, after, tx.user_id),
+    )
+    proved require kept_stakes_out
+
+    kept_outside = tx.keeps_rule(
+      "neither a holder nor a trustee makes an outside offer",
+      offers_come_from_outside(before, after, is_trustee),
+    )
+    proved require kept_outside
+
     kept_restarts = tx.keeps_rule(
       "a new price or closing date restarts the turns",
       new_terms_restart_the_turns(before, after),

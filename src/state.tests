@@ -152,6 +152,47 @@ test "only a trustee chooses an offer, and its buyer can't undo a match" {
   expect broken_by(chosen([]), "bo", state => state.rounds.remove("manse")) == rule
 }
 
+// Gives Tom a stake, by naming him as the last holder or by an offer that he has withdrawn.
+fn with_stake(take state: State, is_holder: Bool) -> State {
+  var staked = state
+  if is_holder {
+    staked.people.put("tom", Person { name: "Tom", email: address_of("bo") })
+  } else {
+    offer = Offer { proposal: Proposal { terms: terms_of(1) }, status: :withdrawn }
+    staked.put_offer("manse", "tom", offer)
+  }
+
+  staked
+}
+
+test "nobody acts as a trustee of a property that they have a stake in" {
+  rule = "nobody acts as a trustee of a property that they have a stake in"
+  is_holder = each(true, false)
+  (open, cleared) =
+    (with_stake(offered(), is_holder), with_stake(chosen([:passed, :passed]), is_holder))
+  expect broken_by(open, "tom", state => set_status(edit state, :off_market)) == rule
+  expect broken_by(open, "tom", state => drop_bo(edit state)) == rule
+  expect broken_by(open, "tom", state => put_offer(edit state, 380_000, :declined)) == rule
+  expect broken_by_round(open, "tom", 0, round_with([])) == rule
+  expect broken_by(cleared, "tom", state => state.rounds.remove("manse")) == rule
+  expect broken_by_sale(cleared, :outsider) == rule
+
+  toms_own = Property { details: manse(line_of([])).details, line: line_of(["tom"]) }
+  expect broken_by(listed(), "tom", state => state.properties.put(each("manse", "hall"), toms_own))
+    == rule
+}
+
+test "neither a holder nor a trustee makes an outside offer" {
+  offer = Offer { proposal: Proposal { terms: terms_of(1) }, status: :open }
+  expect broken_by(listed(), "olga", state => state.put_offer("manse", "olga", offer)) is none
+  staked = with_stake(listed(), false)
+  expect broken_by(staked, "tom", state => state.put_offer("manse", "tom", offer)) is none
+
+  insider = each("ann", "tom")
+  expect broken_by(listed(), insider, state => state.put_offer("manse", insider, offer))
+    == "neither a holder nor a trustee makes an outside offer"
+}
+
 test "a new price or closing date restarts the turns" {
   terms = each(terms_of(379_999), terms_of(380_000, "2027-07-01"))
   offer = Offer { proposal: Proposal { terms }, status: :open }
