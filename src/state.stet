@@ -1,6 +1,7 @@
 // What the server saves, and the rules that it follows. Rows are held in memory, and each change is
 // synced to a log on disk before the reply is sent.
 part rules
+part record_rules
 
 import email { Email }
 import server/members
@@ -9,7 +10,7 @@ import server/saved_state
 import server/store
 import ../share/listing { Details, Line, Name }
 import ../share/terms { Proposal, Terms }
-import ./events { Entry, Event }
+import ./events { Entry, Event, ListingEvent, NamedHolder, OfferEvent, RoundEvent }
 import ./roles { Role }
 import ./turns { Answer, Round }
 
@@ -70,8 +71,7 @@ pub fn State.has_joined(self, email: Email) -> Bool {
 }
 
 pub fn State.record(edit self, edit tx: saved_state.Tx, property_id: Str, take event: Event) {
-  entry = Entry { at: tx.now, actor_id: tx.user_id, event }
-  @entries.insert((property_id, tx.new_id()), Private(property_id, entry))
+  @add_entry((property_id, tx.new_id()), Entry { at: tx.now, actor_id: tx.user_id, event })
 }
 
 // What's in a private row, for claims alone.
@@ -81,7 +81,7 @@ pub spec fn State.offer_of(self, property_id: Str, buyer_id: Str) -> Offer? {
   opened(@offers.row((property_id, buyer_id)))
 }
 
-// The claims on these two tell a rule's proof what is inside the private row.
+// The claims on these three tell a rule's proof what is inside the private row.
 pub fn State.put_round(edit self, property_id: Str, take round: Round) {
   claim opened(@rounds.row(property_id)) is some(saved) and identical(saved, round)
 
@@ -92,6 +92,13 @@ pub fn State.put_offer(edit self, property_id: Str, buyer_id: Str, take offer: O
   claim opened(@offers.row((property_id, buyer_id))) is some(saved) and identical(saved, offer)
 
   @offers.put((property_id, buyer_id), Private(buyer_id, offer))
+}
+
+fn State.add_entry(edit self, key: (Text, Text), take entry: Entry) {
+  claim opened(@entries.row(key)) is some(saved) and identical(saved, entry)
+  claim (old @entries).row(key) is none
+
+  @entries.insert(key, Private(key.0, entry))
 }
 
 pub const database = saved_state.Database<State>.new()
@@ -114,7 +121,7 @@ pub State is saved_state.Stored {
   // This runs after every change, whichever mutation, job or sign-up made it. If a rule is broken,
   // nothing is saved.
   fn rules(before: State, after: State, edit tx: saved_state.Tx) {
-    State { people, properties, offers: _, rounds, entries, reminders: _ } = after
+    State { people, properties, offers: _, rounds: _, entries, reminders: _ } = after
     is_trustee = tx.role >= Role.trustee.rank()
 
     only_own_name = people.all_changes(before.people, (id, _, _) => id == tx.user_id or is_trustee)
@@ -199,10 +206,17 @@ pub State is saved_state.Stored {
     kept_record = tx.keeps_rule("the record is only ever added to", is_only_added_to)
     proved require kept_record
 
-    is_recorded = rounds.all_changes(before.rounds, (id, _, _) => {
-      entries.count_under(id) > before.entries.count_under(id)
-    })
+    kept_truth = tx.keeps_rule(
+      "each new entry says what happened, when, and who did it",
+      new_entries_are_true(before, after, tx.now, tx.user_id),
+    )
+    proved require kept_truth
 
-    tx.guard_rule("each step of a round goes in the record", is_recorded)
+    kept_steps =
+      tx.keeps_rule("each step of a sale goes in the record", steps_are_recorded(before, after))
+    proved require kept_steps
+
+    // This is only checked, since a proof can't show that `all_changes` finds a row.
+    tx.guard_rule("each step has an entry of its own", steps_have_their_own_entries(before, after))
   }
 }

@@ -18,14 +18,22 @@ fn listed() -> State {
 
 fn on_day(number: Int) -> ChangeTime { Moment.epoch() + 24h * number }
 
-// Returns the name of the rule that `user_id` would break by this edit, if there is one.
-fn broken_by(before: State, user_id: Str, day: Int = 0, make_edit: fn(edit State)) -> Text? {
+const unrecorded = "each step of a sale goes in the record"
+
+// Returns the name of the first rule that `user_id` would break by this edit, if there is one.
+fn first_broken(before: State, user_id: Str, day: Int, make_edit: fn(edit State)) -> Text? {
   role: Role = if user_id == "tom" { :trustee } else { :member }
   var after = copy before, tx = saved_state.fake_tx(user_id, on_day(day), role.rank())
   make_edit(edit after)
-  after.record(edit tx, "manse", :listing(:put_on_market))  // Any entry satisfies the last rule.
   saved_state.run_rules(before, after, edit tx)
   tx.broken_rule.map(error => "{error.text()}")
+}
+
+// The same for an edit that adds no entry. That breaks the record's rules, which come last and
+// have their own tests.
+fn broken_by(before: State, user_id: Str, day: Int = 0, make_edit: fn(edit State)) -> Text? {
+  rule = try first_broken(before, user_id, day, make_edit)
+  if rule == unrecorded { none } else { rule }
 }
 
 test "only a trustee can set someone else's name" {
@@ -226,19 +234,6 @@ test "nothing changes after a sale" {
   expect broken_by(sold, "olga", state => put_offer(edit state, 380_000, :withdrawn)) == rule
 }
 
-test "the record is only ever added to, and has each step of a round" {
-  var state = chosen([]), tx = saved_state.fake_tx("tom", on_day(0), Role.trustee.rank())
-  entry = Entry { at: on_day(0), actor_id: "tom", event: :listing(:taken_off_market) }
-  state.entries.insert(("manse", "1"), Private("manse", entry))
-  expect broken_by(state, "tom", after => after.entries.remove(("manse", "1")))
-    == "the record is only ever added to"
-
-  var called_off = copy state
-  called_off.rounds.remove("manse")
-  saved_state.run_rules(state, called_off, edit tx)
-  expect tx.broken_rule?.text() == "each step of a round goes in the record"
-}
-
 test "only a match outlasts the offer that was chosen" {
   withdrawn =
     broken_by(chosen([:matched]), "olga", state => put_offer(edit state, 380_000, :withdrawn))
@@ -248,4 +243,177 @@ test "only a match outlasts the offer that was chosen" {
     "olga",
     state => put_offer(edit state, 380_000, :withdrawn),
   ) == "only a match outlasts the offer that was chosen"
+}
+
+// ## The record
+
+fn put_entry(edit state: State, entry: Entry, owner: Str = "manse") {
+  state.entries.insert(("manse", "{state.entries.size()}"), Private(owner, entry))
+}
+
+test "the record is only ever added to" {
+  var state = listed()
+  entry = Entry { at: on_day(0), actor_id: "tom", event: :listing(:taken_off_market) }
+  put_entry(edit state, entry)
+  rule = "the record is only ever added to"
+  expect broken_by(state, "tom", after => after.entries.remove(("manse", "0"))) == rule
+  reworded = Private("manse", Entry { ..entry, actor_id: "ann" })
+  expect broken_by(state, "tom", after => after.entries.put(("manse", "0"), reworded)) == rule
+}
+
+const untrue = "each new entry says what happened, when, and who did it"
+
+// Expects a fair edit to pass with `events`, and not without one of them, or with `wrong` too.
+fn expect_record(
+  before: State,
+  user_id: Str,
+  day: Int,
+  events: [Event],
+  wrong: [Event],
+  make_edit: fn(edit State),
+) {
+  expect with_entries(before, user_id, day, events, make_edit) is none
+  for left_out in events {
+    rest = events.filter(it => it != left_out)
+    rule = if rest.is_empty() { unrecorded } else { "each step has an entry of its own" }
+    expect with_entries(before, user_id, day, rest, make_edit) == rule
+  }
+
+  for event in wrong {
+    expect with_entries(before, user_id, day, events + [event], make_edit) == untrue
+  }
+
+  // Nor may it be recorded without having happened.
+  for event in events {
+    expect with_entries(before, user_id, day, [event], _ => {}) == untrue
+  }
+}
+
+fn with_entries(
+  before: State,
+  user_id: Str,
+  day: Int,
+  events: [Event],
+  make_edit: fn(edit State),
+) -> Text? {
+  first_broken(before, user_id, day, state => {
+    make_edit(edit state)
+    for event in events {
+      put_entry(edit state, Entry { at: on_day(day), actor_id: user_id, event })
+    }
+  })
+}
+
+fn of_olga(event: RoundEvent) -> Event { :round("olga", event) }
+fn holder(place: Size, name: Str) -> NamedHolder { NamedHolder { place, name } }
+
+test "a recorded sale has its round's terms and purchaser" {
+  (terms, bo) = (terms_of(380_000), holder(1, "bo"))
+  wrong_terms: [Event] = [
+    of_olga(:sold(terms_of(379_999), none)),
+    of_olga(:sold(terms_of(380_000, "2027-07-01"), none)),
+    of_olga(:sold(terms, bo)),
+    :round("pat", :sold(terms, none)),
+  ]
+
+  expect_record(
+    chosen([:passed, :lapsed]),
+    "tom",
+    3,
+    [of_olga(:sold(terms, none))],
+    wrong_terms,
+    it => { set_status(edit it, :sold(:outsider)) },
+  )
+
+  wrong_names: [Event] = [
+    of_olga(:sold(terms, none)),
+    of_olga(:sold(terms, holder(0, "ann"))),
+    of_olga(:sold(terms, holder(1, "ann"))),
+  ]
+
+  expect_record(
+    chosen([:passed, :matched]),
+    "tom",
+    3,
+    [of_olga(:sold(terms, bo))],
+    wrong_names,
+    it => { set_status(edit it, :sold(:holder(1))) },
+  )
+}
+
+test "each step of a round is recorded as it happened" {
+  (terms, raised) = (terms_of(380_000), terms_of(390_000))
+  not_begun = [of_olga(:began(raised)), of_olga(:restarted(terms))]
+  expect_record(offered(), "tom", 0, [of_olga(:began(terms))], not_begun, it => {
+    it.put_round("manse", round_with([]))
+  })
+
+  passed = of_olga(:answered(holder(1, "bo"), :passed))
+  not_passed = [
+    of_olga(:answered(holder(1, "bo"), :matched)),
+    of_olga(:answered(holder(1, "ann"), :passed)),
+    of_olga(:answered(holder(0, "ann"), :passed)),
+  ]
+
+  expect_record(chosen([:passed]), "bo", 2, [passed], not_passed, it => {
+    it.put_round("manse", round_with([:passed, :passed]))
+  })
+
+  repriced: [Event] = [:offer("olga", :revised(raised)), of_olga(:restarted(raised))]
+  not_repriced: [Event] = [
+    :offer("olga", :revised(terms)),
+    :offer("olga", :made(raised)),
+    of_olga(:began(raised)),
+  ]
+
+  expect_record(chosen([:passed]), "olga", 0, repriced, not_repriced, it => reprice(edit it))
+
+  (called_off, withdrawn) = (of_olga(:called_off("No loan.")), of_olga(:offer_withdrawn))
+  expect_record(chosen([]), "tom", 1, [called_off], [withdrawn], it => it.rounds.remove("manse"))
+  expect_record(
+    chosen([]),
+    "olga",
+    1,
+    [:offer("olga", :withdrawn), withdrawn],
+    [called_off],
+    it => {
+      put_offer(edit it, 380_000, :withdrawn)
+      it.rounds.remove("manse")
+    },
+  )
+}
+
+test "each change to an offer, the holders or the market is recorded as it happened" {
+  (made, declined): (Event, Event) = (:offer("olga", :made(terms_of(5))), :offer("olga", :declined))
+  not_made: [Event] = [:offer("olga", :made(terms_of(6))), :offer("ann", :made(terms_of(5)))]
+  expect_record(listed(), "olga", 0, [made], not_made, it => put_offer(edit it, 5))
+  expect_record(offered(), "tom", 0, [declined], [:offer("olga", :withdrawn)], it => {
+    put_offer(edit it, 380_000, :declined)
+  })
+
+  (changed, not_changed): (Event, Event) =
+    (:listing(:line_changed(line_of(["ann"]))), :listing(:line_changed(line_of([]))))
+  expect_record(listed(), "tom", 0, [changed], [not_changed], it => drop_bo(edit it))
+  expect_record(
+    listed(),
+    "tom",
+    0,
+    [:listing(:taken_off_market)],
+    [:listing(:put_on_market)],
+    it => { set_status(edit it, :off_market) },
+  )
+}
+
+test "an entry has the real time and actor, and belongs to its property" {
+  (day, actor_id, owner) = each((1, "tom", "manse"), (0, "ann", "manse"), (0, "tom", "hall"))
+  broken = first_broken(listed(), "tom", 0, state => {
+    set_status(edit state, :off_market)
+    put_entry(
+      edit state,
+      Entry { at: on_day(day), actor_id, event: :listing(:taken_off_market) },
+      owner,
+    )
+  })
+
+  expect broken == untrue
 }
