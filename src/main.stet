@@ -28,6 +28,7 @@ claim never uses private_rows.read_as except [
   deadlines.lapse,
   deadlines.remind,
   state.State.rules,
+  state.State.invariants,
 ]
 
 // Only these disable or invite anyone, and each is proved to refuse a holder.

@@ -61,6 +61,10 @@ export mutation answer(
   // An answer to old terms is refused, and so is one to an earlier round on the same terms.
   spec asked = (old db).round_of(seen.value.property_id)
   claim if succeeds { asked?.question == seen.value.question }
+  claim if succeeds and (old db).is_valid() and asked is some(round) {
+    (old db).offer_of(seen.value.property_id, round.buyer_id)?.proposal.terms
+      == seen.value.question.terms
+  }
 
   // What's saved is the choice that they made, against the terms that they saw.
   claim if succeeds {

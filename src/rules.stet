@@ -145,6 +145,37 @@ fn lines_hold_still(before: State, after: State) -> Bool {
   })
 }
 
+// ## What's always true of a round
+
+// Each round has its property's holders and its offer's terms. Otherwise the holders could pass on
+// one set of terms, or be left out, and the property be sold on another.
+pub spec fn State.is_valid(self) -> Bool {
+  every id: Text {
+    if @round_of(id) is some(round) {
+      @properties.row(id)?.line == round.line
+        and @offer_of(id, round.buyer_id) is some(offer)
+        and offer.proposal.terms == round.question.terms
+        and (offer.status is :open or has_match(round))
+    }
+  }
+}
+
+pub proof fn new_state_is_valid() { claim State {}.is_valid() }
+
+fn has_only_current_rounds(state: State) -> Bool {
+  claim result == state.is_valid()
+
+  state.rounds.all().keys().all(id => has_current_round(state, id))
+}
+
+fn has_current_round(state: State, property_id: Str) -> Bool {
+  round = opened(state.rounds.get(property_id)) else return true
+  offer = opened(state.offers.get((property_id, round.buyer_id))) else return false
+  state.properties.get(property_id)?.line == round.line
+    and offer.proposal.terms == round.question.terms
+    and (offer.status is :open or has_match(round))
+}
+
 // ## Sales
 
 fn sales_keep_the_promise(before: State, after: State) -> Bool {

@@ -26,6 +26,18 @@ export mutation finalize(
   // A sale is made whenever it may be, up to and including the closing date, and never otherwise.
   claim succeeds == may_finalize(old db, old tx, seen.value, zone.to_local(tx.now).date)
 
+  // The outsider only buys on the terms of their open offer, once everyone who is listed as a
+  // holder has had a turn on those very terms, and none has matched.
+  claim if succeeds and (old db).is_valid() and seen.value.stage is :cleared {
+    db.properties.row(seen.value.property_id) is some(property)
+      and db.round_of(seen.value.property_id) is some(round)
+      and db.offer_of(seen.value.property_id, round.buyer_id) is some(offer)
+      and offer.status is :open
+      and offer.proposal.terms == seen.value.question.terms
+      and round.answers.size >= property.line.holders.size
+      and every answer in round.answers { answer.outcome != :matched }
+  }
+
   // It goes to whoever the trustee was shown.
   claim if succeeds {
     db.properties.row(seen.value.property_id)?.status

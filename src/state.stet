@@ -218,5 +218,17 @@ pub State is saved_state.Stored {
 
     // This is only checked, since a proof can't show that `all_changes` finds a row.
     tx.guard_rule("each step has an entry of its own", steps_have_their_own_entries(before, after))
+
+    // A round keeps its property's holders and its offer's terms.
+    if not tx.skips_proof {
+      proved require if before.is_valid() { after.is_valid() }
+    }
+  }
+
+  // That proof starts from valid rows, so a new release tests those that it finds. `before` is then
+  // empty.
+  fn invariants(before: State, after: State, edit checks: saved_state.Checks) {
+    starts_valid = before.rounds.size() > 0 or has_only_current_rounds(after)
+    checks.guard_rule("a round has its property's holders and its offer's terms", starts_valid)
   }
 }

@@ -245,6 +245,21 @@ test "only a match outlasts the offer that was chosen" {
   ) == "only a match outlasts the offer that was chosen"
 }
 
+test "a round has its property's holders and its offer's terms" {
+  var state = chosen([:passed])
+  expect has_only_current_rounds(state)
+
+  match each(0..5) {
+    0 => put_offer(edit state, 379_999)
+    1 => put_offer(edit state, 380_000, each(:withdrawn, :declined))
+    2 => state.offers.remove(("manse", "olga"))
+    3 => drop_bo(edit state)
+    else => state.put_round("manse", round_with([], price: 1))
+  }
+
+  expect not has_only_current_rounds(state)
+}
+
 // ## The record
 
 fn put_entry(edit state: State, entry: Entry, owner: Str = "manse") {
