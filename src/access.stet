@@ -127,8 +127,11 @@ pub fn offer(db: State, viewer: Viewer, buyer_id: Str) -> Offer? {
 
 // The ids of the buyers whose offers the viewer may see.
 pub fn buyers(db: State, viewer: Viewer) -> List<Text> {
-  everyone = db.offers.all().under(viewer.property_id).keys().map(key => copy key.1)
-  everyone.filter(id => viewer.part is :trustee or id == viewer.user_id)
+  if viewer.part is :trustee {
+    return db.offers.all().under(viewer.property_id).keys().map(key => copy key.1)
+  }
+
+  if db.offers.has((viewer.property_id, viewer.user_id)) { [copy viewer.user_id] } else { [] }
 }
 
 // ## Rounds
@@ -160,6 +163,14 @@ pub data KnownHolder { name: Text, tie: Text = "", contact: Contact? = none }
 pub data Contact { email: Text, has_joined: Bool }
 
 pub fn holders(db: State, viewer: Viewer) -> List<KnownHolder> {
+  claim if viewer.part is not :trustee {
+    every known in result { known.contact is none }
+  }
+
+  claim if viewer.part is :outsider {
+    every place in 0..result.size { result[place] == KnownHolder { name: "Holder {place + 1}" } }
+  }
+
   var known = List<KnownHolder>()
   for place, holder in viewer.property.line.holders {
     named = KnownHolder { name: holder.name, tie: holder.tie.label }
@@ -175,6 +186,8 @@ pub fn holders(db: State, viewer: Viewer) -> List<KnownHolder> {
 }
 
 pub fn holder_name(viewer: Viewer, holder: NamedHolder) -> Text {
+  claim if viewer.part is :outsider { result == "Holder {holder.place + 1}" }
+
   if viewer.part is :outsider { unnamed(holder.place) } else { holder.name }
 }
 
@@ -185,6 +198,20 @@ fn unnamed(place: Size) -> Text { "Holder {place + 1}" }
 // Returns the entries that the viewer may see, newest first.
 pub fn entries(db: State, viewer: Viewer) -> List<Entry> {
   claim every entry in result { may_see(viewer, entry.event) }
+
+  // An outsider is only shown entries about their own offer, and none that lists the holders.
+  claim if viewer.part is :outsider {
+    every entry in result {
+      entry.event is :offer(buyer_id, _) | :round(buyer_id, _) and buyer_id == viewer.user_id
+    }
+  }
+
+  // A holder hears of an offer through its round alone, unless it's their own.
+  claim if viewer.part is not :trustee {
+    every entry in result {
+      if entry.event is :offer(buyer_id, _) { buyer_id == viewer.user_id }
+    }
+  }
 
   reader = private_rows.read_as(viewer.property_id)
   stored = db.entries.all().under(viewer.property_id).reversed().values()
@@ -200,6 +227,10 @@ fn may_see(viewer: Viewer, event: Event) -> Bool {
 }
 
 pub fn buyer_name(db: State, viewer: Viewer, buyer_id: Str) -> Text {
+  claim if viewer.part is not :trustee and buyer_id != viewer.user_id {
+    result == "an outside buyer"
+  }
+
   may_know = viewer.part is :trustee or buyer_id == viewer.user_id
   if may_know and db.people.get(buyer_id) is some(buyer) { buyer.name } else { "an outside buyer" }
 }

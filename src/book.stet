@@ -102,18 +102,24 @@ fn progress_of(round: Round, now: Moment, zone: ServerZone) -> Progress {
 
 fn offers_for(db: State, viewer: Viewer) -> List<ListedOffer> {
   chosen_id = access.round(db, viewer)?.buyer_id
-  var listed = access.buyers(db, viewer).filter_map(buyer_id => {
-    offer = try access.offer(db, viewer, buyer_id)
-    buyer = db.people.get(buyer_id) else panic("a buyer has joined")
-    ListedOffer {
-      ref: OfferRef(viewer.property_id, buyer_id, offer),
-      buyer: buyer.name,
-      buyer_email: "{buyer.email}",
-      proposal: offer.proposal,
-      is_chosen: chosen_id == buyer_id,
-    }
-  })
+  if viewer.part is not :trustee {
+    own = listed_offer(db, viewer, viewer.user_id, chosen_id) else return []
+    return [own]
+  }
 
+  var listed = access.buyers(db, viewer).filter_map(id => listed_offer(db, viewer, id, chosen_id))
   listed.sort_by(it => (it.ref.status != :open, -it.ref.terms.price.dollars))
   listed
+}
+
+fn listed_offer(db: State, viewer: Viewer, buyer_id: Str, chosen_id: Text?) -> ListedOffer? {
+  offer = try access.offer(db, viewer, buyer_id)
+  buyer = db.people.get(buyer_id) else panic("a buyer has joined")
+  ListedOffer {
+    ref: OfferRef(viewer.property_id, buyer_id, offer),
+    buyer: buyer.name,
+    buyer_email: "{buyer.email}",
+    proposal: offer.proposal,
+    is_chosen: chosen_id == buyer_id,
+  }
 }
