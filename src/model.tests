@@ -1,0 +1,178 @@
+// A plain model of one property, written from NOTES.md. It calls none of the server's code.
+// routes.tests runs it beside the real server.
+
+pub type Who = admin | ann | bo | olga | pat
+
+// `closing` counts days from March 1, 2027.
+pub data Bid { price: Int, closing: Int }
+
+pub type Action =
+  | make(Bid)
+  | revise(Bid)
+  | withdraw
+  | decline(buyer: Who)
+  | choose(buyer: Who)
+  | answer(is_match: Bool)
+  | finalize
+  | call_off
+  | set_on_market(Bool)
+  | name_holders(List<Who>)
+
+pub const turn_days = 2
+
+pub data ModelOffer { bid: Bid, is_open: Bool = true }
+pub data ModelRound { buyer: Who, turn: Int = 0, hours_used: Int = 0, is_matched: Bool = false }
+
+// Who may read an entry in the record, apart from the trustees.
+pub data Readers { holders: Bool, buyer: Who? }
+
+// Pat and Bo have a trustee's rank, as the admin does.
+pub data Model {
+  line: List<Who>,
+  offers: Map<Who, ModelOffer> = Map(),
+  round: ModelRound? = none,
+  is_on_market: Bool = true,
+  is_sold: Bool = false,
+  hour: Int = 9,
+  record: List<Readers> = [],
+  mail: List<Text> = [],
+}
+
+pub fn Model.is_trustee(self, who: Who) -> Bool {
+  who is :admin | :bo | :pat and not @line.has(who) and not @offers.has(who)
+}
+
+pub fn Model.whose_turn(self) -> Who? {
+  round = try @round
+  if round.is_matched { none } else { @line.get(round.turn) }
+}
+
+// Returns whether the action is allowed. If it isn't, nothing changes.
+pub fn Model.act(edit self, who: Who, action: Action) -> Bool {
+  if @is_sold { return false }
+  (is_trustee, is_chosen) = (@is_trustee(who), @round?.buyer == who)
+  (is_matched, has_round) = (@round?.is_matched == true, @round is not none)
+  match action {
+    :make(bid) => {
+      if is_trustee or @line.has(who) or @has_open_offer(who) or is_chosen { return false }
+      if not @is_on_market or not @has_room(bid) { return false }
+      @offers[who] = ModelOffer { bid }
+      @tell_trustees(who, "An offer has come in")
+    }
+    :revise(bid) => {
+      if not @has_open_offer(who) or not @is_on_market { return false }
+      if @offers.get(who)?.bid == bid { return true }
+      if (is_chosen and is_matched) or not @has_room(bid) { return false }
+      @offers[who] = ModelOffer { bid }
+      @tell_trustees(who, "An offer has changed")
+      if is_chosen {
+        @tell(copy @line, "The terms have changed")
+        @set_round(ModelRound { buyer: who })
+      }
+    }
+    :withdraw => {
+      if not @has_open_offer(who) { return false }
+      @close_offer(who)
+      @tell_trustees(who, "An offer was withdrawn")
+      if is_chosen and not is_matched { @end_round(copy @line, "The offer was withdrawn") }
+    }
+    :decline(buyer) => {
+      if not is_trustee or not @has_open_offer(buyer) or @round?.buyer == buyer { return false }
+      @close_offer(buyer)
+      @record.push(Readers { holders: false, buyer })
+      @tell([buyer], "Your offer was declined")
+    }
+    :choose(buyer) => {
+      if not is_trustee or has_round or not @is_on_market { return false }
+      offer = @offers.get(buyer) else return false
+      if not offer.is_open or not @has_room(offer.bid) { return false }
+      @tell([buyer], "Your offer was chosen")
+      @set_round(ModelRound { buyer })
+    }
+    :answer(is_match) => {
+      round = @round else return false
+      if @whose_turn() != who { return false }
+      turn = if is_match { round.turn } else { round.turn + 1 }
+      @set_round(ModelRound { buyer: round.buyer, turn, is_matched: is_match })
+    }
+    :finalize => {
+      round = @round else return false
+      if not is_trustee or @whose_turn() is not none { return false }
+      closing = @offers.get(round.buyer)?.bid.closing else never
+      if not is_matched and closing < @hour / 24 { return false }
+      @is_sold = true
+      @record.push(Readers { holders: true, buyer: round.buyer })
+      @tell(@line + @offers.keys(), "The sale is final")
+    }
+    :call_off => {
+      round = @round else return false
+      if not is_trustee { return false }
+      @end_round(@line + [round.buyer], "The round was called off")
+    }
+    :set_on_market(is_on) => {
+      if not is_trustee or has_round { return false }
+      if is_on != @is_on_market { @record.push(Readers { holders: true, buyer: none }) }
+      @is_on_market = is_on
+    }
+    :name_holders(line) => {
+      if not is_trustee or line.has(who) or (has_round and line != @line) { return false }
+      if line != @line { @record.push(Readers { holders: true, buyer: none }) }
+      @tell(line.filter(it => not @line.has(it)), "You have first refusal")
+      @tell(@line.filter(it => not line.has(it)), "You no longer have first refusal")
+      @line = line
+    }
+  }
+
+  true
+}
+
+pub fn Model.pass_an_hour(edit self) {
+  @hour += 1
+  holder = @whose_turn() else return
+  earlier = @round else return
+  round = ModelRound { ..earlier, hours_used: earlier.hours_used + 1 }
+  @round = round
+  if round.hours_used == 12 * turn_days { @tell([holder], "Your turn ends soon") }
+  if round.hours_used == 24 * turn_days {
+    @tell([holder], "Your turn has run out")
+    @set_round(ModelRound { buyer: round.buyer, turn: round.turn + 1 })
+  }
+}
+
+fn Model.has_open_offer(self, who: Who) -> Bool { @offers.get(who)?.is_open == true }
+
+fn Model.has_room(self, bid: Bid) -> Bool { bid.closing > @hour / 24 + turn_days * @line.size }
+
+fn Model.close_offer(edit self, who: Who) {
+  if edit @offers.get(who) is some(offer) { offer.is_open = false }
+}
+
+fn Model.set_round(edit self, round: ModelRound) {
+  @round = round
+  @record.push(Readers { holders: true, buyer: round.buyer })
+  deciders = Who.all.filter(it => @is_trustee(it) or it == round.buyer)
+  if round.is_matched {
+    @tell(deciders + [@line[round.turn]], "A holder has matched the offer")
+  } else if @whose_turn() is some(holder) {
+    @tell([holder], "It's your turn")
+  } else {
+    @tell(deciders, "The outside offer may proceed")
+  }
+}
+
+fn Model.end_round(edit self, to: [Who], subject: Str) {
+  @record.push(Readers { holders: true, buyer: @round?.buyer })
+  @round = none
+  @tell(to, subject)
+}
+
+fn Model.tell_trustees(edit self, buyer: Who, subject: Str) {
+  @record.push(Readers { holders: false, buyer })
+  @tell(Who.all.filter(it => @is_trustee(it)), subject)
+}
+
+fn Model.tell(edit self, to: [Who], subject: Str) {
+  for who in Who.all {
+    if to.has(who) { @mail.push("{who.name}: {subject}") }
+  }
+}

@@ -1,0 +1,203 @@
+// Runs random sales on the real server and on the model in model.tests. After each step they have
+// to agree on whether it was allowed, what everyone sees, and who was mailed.
+import calls { Edit, Seen }
+import random
+import time
+import server/scenarios { Checkpoint, Reply, TestClient, checkpoint, kill, start, wait }
+import ../share/listing { Listing, Name }
+import ../share/terms { Proposal, Terms }
+import ./account { joined, signed_in }
+import ./cast { line_of, manse, page_of }
+import ./main { play }
+import ./model { Action, Bid, Model, ModelOffer, Readers, Who, turn_days }
+import ./offers { OfferRef }
+import ./people { id_of }
+import ./rounds { QuestionRef }
+import ./sales { RoundRef }
+import ./turns { Question }
+
+test "the server agrees with a plain model of a sale" (seed: u32) with scenarios {
+  set_time_limit(5m)
+  play(() => {
+    var (sale, model) = set_up()
+    var rng = random.new(seed), steps_left = 60
+    while steps_left > 0 {
+      since = checkpoint()
+      match rng.below(20) {
+        0 => {
+          kill()
+          start([])
+        }
+        1..=4 => {
+          // An odd hour keeps every step clear of a deadline, which turns.tests covers.
+          wait(25h)
+          for _ in 0..25 { model.pass_an_hour() }
+        }
+        else => {
+          (who, action) = pick(edit rng, model)
+          status = sale.send(who, action, model).status()
+          expect if model.act(who, action) { status == 200 } else { status is 400 | 403 | 404 }
+        }
+      }
+
+      wait(10s)
+      expect mail_since(since) == replace(edit model.mail, []).sorted()
+      for who in Who.all { sale.expect_page(who, model) }
+      steps_left = if model.is_sold { min(steps_left - 1, 4) } else { steps_left - 1 }
+    }
+  })
+}
+
+// Mostly picks someone who might be allowed, so that a sale gets somewhere.
+fn pick(edit rng: random.Rng, model: Model) -> (Who, Action) {
+  (anyone, buyer) = (Who.all[rng.below(5)], [Who.olga, :pat][rng.below(2)])
+  earliest = model.hour / 24 + turn_days * model.line.size + 1
+  bid = Bid { price: 100_001 + rng.below(2), closing: earliest + [-1, 0, 0, 9, 9][rng.below(5)] }
+  lines: [[Who]] = [[:ann, :bo], [:bo, :ann], [:ann], [], [:olga, :bo]]
+  (likely, action): (Who, Action) = match rng.below(20) {
+    0..=2 => (buyer, :make(bid))
+    3..=5 => (buyer, :revise(bid))
+    6 => (buyer, :withdraw)
+    7 => (:admin, :decline(buyer))
+    8..=10 => (:admin, :choose(buyer))
+    11..=14 => (model.whose_turn() else :ann, :answer(rng.below(3) == 0))
+    15 | 16 => (:admin, :finalize)
+    17 => (:admin, :call_off)
+    18 => (:admin, :set_on_market(not model.is_on_market or rng.below(2) == 0))
+    else => (:admin, :name_holders(lines[rng.below(5)]))
+  }
+
+  (if rng.below(4) == 0 { anyone } else { likely }, action)
+}
+
+data Sale { id: Text, clients: List<TestClient>, user_ids: List<Text> }
+
+// Pat offers before he's made a trustee, and Bo is a trustee who is also a holder.
+fn set_up() -> (Sale, Model) {
+  admin = signed_in("admin")
+  clients = [copy admin, joined("ann"), joined("bo"), joined("olga"), joined("pat")]
+  id = admin.send(Server.properties.add(listing_with([:ann, :bo])))
+  sale = Sale { id, clients, user_ids: Who.all.map(who => id_of(admin, who.name)) }
+  bid = Bid { price: 100_001, closing: 30 }
+  cast.make_offer(sale.clients[Int(Who.pat)], sale.id, terms_of(bid))
+  for who in [Who.bo, :pat] {
+    admin.send(Server.people.set_role(sale.user_ids[Int(who)], :trustee))
+  }
+
+  wait(10s)
+
+  var model = Model { line: [:ann, :bo] }
+  model.offers[:pat] = ModelOffer { bid }
+  model.record = [Readers { holders: true, buyer: none }, Readers { holders: false, buyer: :pat }]
+  (sale, model)
+}
+
+fn listing_with(line: [Who]) -> Listing {
+  manse(line_of(line.map(who => Name.of(who.name) else never), days: turn_days))
+}
+
+fn terms_of(bid: Bid) -> Terms {
+  closing = time.Date.read("2027-03-01")?.plus_days(bid.closing) else never
+  Terms { price: cast.dollars(bid.price), closing }
+}
+
+// Whoever sends it, the call has all that the admin can see, so it's never refused as out of date.
+fn Sale.send(self, who: Who, action: Action, model: Model) -> Reply {
+  client = @clients[Int(who)]
+  progress = page_of(@clients[0], @id).progress
+  question = progress?.question else Question { round_id: "", terms: cast.terms_of(1) }
+  round = Seen.of(RoundRef { property_id: @id, question, stage: progress?.stage else :cleared })
+  match action {
+    :make(bid) => client.post_call(Server.offers.make(@id, Proposal { terms: terms_of(bid) }))
+    :revise(bid) => {
+      was = Proposal { terms: @offer_from(who).value.terms }
+      client.post_call(Server.offers.revise(@id, Edit.of(was, Proposal { terms: terms_of(bid) })))
+    }
+    :withdraw => client.post_call(Server.offers.withdraw(@offer_from(who)))
+    :decline(buyer) => client.post_call(Server.offers.decline(@offer_from(buyer)))
+    :choose(buyer) => client.post_call(Server.rounds.choose(@offer_from(buyer)))
+    :answer(is_match) => {
+      seen = Seen.of(QuestionRef { property_id: @id, question })
+      client.post_call(Server.rounds.answer(seen, if is_match { :match_offer } else { :pass }))
+    }
+    :finalize => client.post_call(Server.sales.finalize(round))
+    :call_off => client.post_call(Server.sales.call_off(round, "We've thought again."))
+    :set_on_market(is_on) => client.post_call(Server.properties.set_on_market(@id, is_on))
+    :name_holders(line) => {
+      change = Edit.of(listing_with(model.line), listing_with(line))
+      client.post_call(Server.properties.update(@id, change))
+    }
+  }
+}
+
+// If they've made none, this makes one up.
+fn Sale.offer_from(self, buyer: Who) -> Seen<OfferRef> {
+  (buyer_id, listed) = (@user_ids[Int(buyer)], page_of(@clients[0], @id).offers)
+  if listed.first_where(it => it.ref.buyer_id == buyer_id) is some(offer) {
+    return Seen.of(offer.ref)
+  }
+
+  Seen.of(OfferRef { property_id: @id, buyer_id, terms: cast.terms_of(1), status: :open })
+}
+
+fn Sale.expect_page(self, who: Who, model: Model) {
+  page = page_of(@clients[Int(who)], @id)
+  (is_trustee, is_holder) = (model.is_trustee(who), model.line.has(who))
+  expect page.card.part == match model.line.find(who) {
+    some(place) => :holder(place)
+    none => if is_trustee { :trustee } else { :outsider }
+  }
+
+  expect page.card.phase == match (model.is_sold, model.is_on_market, model.round) {
+    (true, _, _) => :sold
+    (_, false, _) => :off_market
+    (_, _, some(_)) => :under_offer
+    else => :for_sale
+  }
+
+  expect page.holders.size == model.line.size
+  for place, holder in page.holders {
+    name: Text = if is_trustee or is_holder { model.line[place].name } else { "Holder {place + 1}" }
+    expect holder.name == name and (holder.contact is not none) == is_trustee
+  }
+
+  buyers = model.offers.keys().filter(it => is_trustee or it == who)
+  expect page.offers.size == buyers.size
+  for buyer in buyers {
+    shown = page.offers.first_where(it => it.buyer == buyer.name) else panic("it's listed")
+    offer = model.offers.get(buyer) else never
+    expect shown.ref.terms == terms_of(offer.bid) and (shown.ref.status is :open) == offer.is_open
+  }
+
+  expect page.record.size
+    == model.record.count(it => is_trustee or (is_holder and it.holders) or it.buyer == who)
+
+  expect (page.progress is not none)
+    == (model.round is some(round) and (is_trustee or is_holder or round.buyer == who))
+  (some(progress), some(round)) = (page.progress, model.round) else return
+  expect progress.question.terms == terms_of(model.offers.get(round.buyer)?.bid else never)
+  expect match progress.stage {
+    :waiting(turn) => model.whose_turn() == model.line[turn.place]
+      and (turn.deadline - Clock.now()).ms().ceil_div(3_600_000)
+        == 24 * turn_days - round.hours_used
+    :matched(place) => round.is_matched and round.turn == place
+    :cleared => not round.is_matched and round.turn == model.line.size
+  }
+}
+
+// Also expects that no letter has a price or a buyer's name.
+fn mail_since(since: Checkpoint) -> List<Text> {
+  var letters = List<Text>()
+  for who in Who.all {
+    for letter in since.outgoing_calls("MAIL {who.name}@example.com") {
+      subject = letter.header("subject")
+      for secret in ["$", "100,00", "olga", "pat"] {
+        expect not subject.contains(secret) and not letter.body.contains(secret)
+      }
+
+      letters.push("{who.name}: {subject.replace("The Old Manse: ", "")}")
+    }
+  }
+
+  letters.sorted()
+}
