@@ -2,8 +2,9 @@ import calls { Edit, Seen }
 import tasks
 import time
 import server/scenarios { kill, start, wait }
+import ../share/listing { Name }
 import ../share/terms { Proposal }
-import ./account { joined }
+import ./account { joined, signed_in }
 import ./cast {
   Cast, make_offer, page_of, revise_offer, terms_of, with_offer, with_round, withdraw_offer,
 }
@@ -92,6 +93,23 @@ test "an outside offer can be finalized until its closing date ends, by the chur
     } else {
       sale.finalize()
     }
+  })
+}
+
+test "the longest line, the highest price and the last date there is go through to a sale" {
+  play(() => {
+    (admin, olga, first) = (signed_in("admin"), joined("olga"), joined("holder0"))
+    names = List.filled_by(50, i => Name.of("holder{i}") else never)
+    id = admin.send(Server.properties.add(cast.manse(cast.line_of(names, days: 365))))
+    expect make_offer(olga, id, terms_of(1, "0001-01-01")) fails e
+      and e.message.contains("February 17, 2077 or later")
+    make_offer(olga, id, terms_of(1_000_000_000, "9999-12-31"))
+    sale = Cast { id, trustee: admin, ann: copy first, bo: first, olga }
+    sale.choose()
+    sale.answer(sale.ann, :match_offer)
+    sale.finalize()
+    expect page_of(sale.olga, id).record[0].text
+      == "The trustees finalized the sale to Holder 1 for $1,000,000,000, closing December 31, 9999."
   })
 }
 
