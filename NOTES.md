@@ -10,6 +10,7 @@ The brief doesn't settle these. Each has the answer that the app gives today.
 5. **May the trustees change who was promised first refusal?** Only between rounds. The change goes in the record, and anyone who is taken off is told.
 6. **Does one trustee act for all?** Yes. The app records who acted, and doesn't hold a vote.
 7. **May a trustee with a stake in a property still manage accounts?** Until it's sold they can't disable or invite anyone, since a refusal for some people and not for others would show who the holders are. An admin with a stake still gives out roles, or a church whose only admin is a holder could never appoint a trustee. So an admin has to be trusted not to promote a friend.
+8. **What if a buyer is later named as a holder?** Their offer stands, and they can still change or withdraw it, though not make another. As a holder they see the chosen terms, even a rival's, so the trustees may want to decline their offer first.
 
 ## Who may see and do what
 Anyone can join, by a code that's mailed to them, and then see the listings. Each person has one part in each property.
@@ -36,8 +37,8 @@ A *round* is one run of turns on one set of terms.
 9. A property is sold only once, and nothing about it changes afterward.
 10. Only a buyer sets the terms of their offer, and no other buyer can see them.
 11. Only trustees list a property, choose an offer or finalize a sale.
-12. The record is only ever added to.
-13. A holder can always sign in. Their account can't be disabled or left as an invitation, and nobody in that state can be named.
+12. The record has each step of a sale as it happened, and is only ever added to.
+13. A holder can always sign in. Their account can't be disabled or left as an invitation, and nobody in that state can be named. That lasts until the property is sold, even while it's off the market.
 14. A trustee with a stake in a property can't act as its trustee, learn more of it than any other holder or outsider, or disable anyone who is in its sale.
 
 ## Other rules
@@ -51,7 +52,7 @@ A *round* is one run of turns on one set of terms.
 - One offer is chosen at a time. The others stay open, and new ones can be made.
 - Withdrawing the chosen offer ends its round, unless a holder has matched it.
 - The earliest closing date is the day after the last turn could end. That applies whenever an offer is made, changed or chosen.
-- An outside offer can't be finalized after its closing date. A match can.
+- An outside offer can be finalized until its closing date ends, in the church's time zone. A match can be finalized later too.
 - Between rounds, a property can be taken off the market. Its offers are kept, and can only be withdrawn or declined.
 - A holder is mailed when they're named or taken off, when their turn begins or runs out, and when a round restarts, is called off, is withdrawn or ends in a sale. They're reminded two days before their deadline, or halfway through a turn of under four days.
 - Mail never has a price or a buyer's name.
