@@ -1,5 +1,5 @@
 import calls { Edit }
-import server/scenarios { Checkpoint, checkpoint, kill, start, wait }
+import server/scenarios { Checkpoint, checkpoint, kill, set_peer, start, wait }
 import ../share/listing { Days }
 import ./account { joined, signed_in }
 import ./cast {
@@ -79,6 +79,19 @@ test "nobody is reminded of a turn that ran out while the server was down" {
     start([])
     expect inbox(since, "ann") == ["Your turn has run out"]
     expect inbox(since, "bo") == ["It's your turn"]
+  })
+}
+
+test "a holder hears of their turn even if the relay refuses the letter at first" {
+  play(() => {
+    sale = with_offer()
+    wait(1m)
+    set_peer("smtp", :status(550))
+    sale.choose()
+    since = from_now()
+    set_peer("smtp", :ok)
+    wait(15m)
+    expect inbox(since, "ann") == ["It's your turn"]
   })
 }
 
