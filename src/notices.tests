@@ -14,14 +14,14 @@ import ./rounds
 with scenarios
 
 // Lets earlier mail go out first.
-fn from_now() -> Checkpoint {
+pub fn from_now() -> Checkpoint {
   wait(1m)
   checkpoint()
 }
 
 // The subjects of their letters about the manse, in alphabetical order. A letter is sent again if
 // the server is killed just after the relay took it, and a mailbox knows the repeat by its id.
-fn inbox(since: Checkpoint, name: Str) -> List<Text> {
+pub fn inbox(since: Checkpoint, name: Str) -> List<Text> {
   wait(1m)
   sent = since.outgoing_calls("MAIL {name}@example.com")
   subjects = Map.of(sent, it => (it.header("message-id"), it.header("subject")))
