@@ -56,3 +56,4 @@ A *round* is one run of turns on one set of terms.
 - Between rounds, a property can be taken off the market. Its offers are kept, and can only be withdrawn or declined.
 - A holder is mailed when they're named or taken off, when their turn begins or runs out, and when a round restarts, is called off, is withdrawn or ends in a sale. They're reminded two days before their deadline, or halfway through a turn of under four days.
 - Mail never has a price or a buyer's name.
+- A letter that the relay refuses or can't take is tried again for 30 days, or until the end of the turn that it tells of if that's later.

@@ -21,12 +21,19 @@ pub Outbox is jobs.Queue {
   Value = Letter
 }
 
-// A turn lasts weeks, so a letter is still worth sending after a long outage.
+// `send` decides when to give up. The queue's `:after` would do so as soon as the relay refused a
+// letter, as it does for a mailbox that's only full.
 pub fn deliver() {
-  Outbox {}.run_calls(database, :one_peer, send, jobs.Options { give_up: :after(24h * 30) })
+  Outbox {}.run_calls(database, :one_peer, send, jobs.Options { give_up: :not_ever })
+}
+
+// A letter is tried for 30 days, or until the end of the turn that it tells of if that's later.
+fn is_worth_sending(job: jobs.Job<Letter>, now: Moment) -> Bool {
+  now < job.added_at + 24h * 30 or (job.value.deadline is some(deadline) and now < deadline)
 }
 
 fn send(job: jobs.Job<Letter>) {
+  if not is_worth_sending(job, Clock.now()) { fail jobs.give_up(error.other("it's too old")) }
   mailer = mail_settings.mailer()
   address = smtp.Address.parse(job.value.to) else fail jobs.give_up(error.other("bad address"))
   message = smtp.Mail {

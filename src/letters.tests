@@ -59,3 +59,20 @@ test "a holder hears of their turn if the relay works again before it ends" {
     expect inbox(since, "ann") == ["It's your turn", "Your turn ends soon"]
   })
 }
+
+test "a letter that's refused for 30 days is given up, and that's logged" {
+  set_time_limit(2m)
+  play(() => {
+    admin = signed_in("admin")
+    set_peer("smtp", :status(550))
+    _ = cast.list_manse(admin, ["ann"])
+    is_late = each(false, true)
+    wait(24h * 30 - 1h)
+    since = from_now()
+    if is_late { wait(2h) }
+    set_peer("smtp", :ok)
+    wait(30m)
+    expect inbox(since, "ann").is_empty() == is_late
+    expect since.was_logged("gave up") == is_late
+  })
+}
