@@ -143,3 +143,15 @@ test "a trustee with a stake can't disable or invite anyone, until the property 
     staked.send(Server.people.set_disabled(olga_id, true))
   })
 }
+
+test "an admin with an offer can't read a rival's by making a second account a trustee"
+    with scenarios {
+  play(() => {
+    (sale, (pat, pat_id), (second, second_id)) = (with_round(), invited("pat"), invited("pat2"))
+    make_offer(pat, sale.id, terms_of(1))
+    sale.trustee.send(Server.people.set_role(pat_id, :admin))
+    refusal = pat.post_call(Server.people.set_role(second_id, :trustee))
+    expect cast.page_of(second, sale.id).offers.is_empty()
+    expect refusal.contains("You have a stake in The Old Manse, so another admin has to do that.")
+  })
+}
