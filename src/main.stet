@@ -36,6 +36,16 @@ claim never uses private_rows.read_as except [
 claim never uses members.disable except [people.set_disabled]
 claim never uses password_reset.invite except [people.Invitation.save]
 
+// Only these give anyone a trustee's powers or give them back, and each is proved to refuse someone
+// who has a stake. The first admin comes from whoever runs the server.
+claim never uses members.set_role except [
+  people.set_role,
+  people.Invitation.save,
+  people.add_first_admin,
+]
+
+claim never uses members.enable except [people.set_disabled]
+
 fn main() {
   system.private_file_modes()  // so that this machine's other users can't read what it saves
   host = settings.host("HOST") else "127.0.0.1"

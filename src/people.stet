@@ -91,7 +91,12 @@ export mutation withdraw(staff: Staff, edit db: State, edit tx: Tx, id: Text) {
   db.people.remove(id)
 }
 
-export mutation set_role(staff: Staff, edit _db: State, edit tx: Tx, id: Text, role: Role) {
+export mutation set_role(staff: Staff, edit db: State, edit tx: Tx, id: Text, role: Role) {
+  // Whoever has a stake could otherwise see and decide that sale through another account.
+  claim before members.set_role(_, _, rank, _, _) {
+    rank < Role.trustee.rank() or not access.has_any_stake(old db, staff.id)
+  }
+
   roles.check_at_least(staff.role, :admin)
   members.set_role(edit tx, id, role.rank(), members.as_staff(staff), database)
 }
@@ -104,7 +109,7 @@ export mutation set_disabled(
   id: Text,
   is_disabled: Bool,
 ) {
-  claim if succeeds and is_disabled { not access.has_any_stake(db, staff.id) }
+  claim if succeeds { not access.has_any_stake(db, staff.id) }
   claim if succeeds and is_disabled and db.people.row(id) is some(person) {
     not is_promised(db, person.email)
   }
