@@ -9,7 +9,7 @@ The brief doesn't settle these. Each has the answer that the app gives today.
 4. **What if the closing date would come before the turns are over?** The offer can't be made, changed or chosen, since the last holder would be asked to match a date that had passed.
 5. **May the trustees change who was promised first refusal?** Only between rounds. The change goes in the record, and anyone who is taken off is told.
 6. **Does one trustee act for all?** Yes. The app records who acted, and doesn't hold a vote.
-7. **May a trustee with a stake in a property still manage accounts?** Until it's sold they can't disable or invite anyone, since a refusal for some people and not for others would show who the holders are. An admin with a stake still gives out roles, or a church whose only admin is a holder could never appoint a trustee. So an admin has to be trusted not to promote a friend.
+7. **May a trustee with a stake in a property still manage accounts?** Hardly, until it's sold. They can't disable or invite anyone, since a refusal for some people and not for others would show who the holders are. Nor can they enable an account or make anyone a trustee or an admin, since they could then decide the sale through that account. If every admin has a stake, whoever runs the server adds another, with a new ADMIN_EMAIL. An admin with a stake can still make someone a plain member, so that a trustee who leaves can always be removed. So they could stall a sale by demoting everyone else. Should that be refused too?
 8. **What if a buyer is later named as a holder?** Their offer stands, and they can still change or withdraw it, though not make another. As a holder they see the chosen terms, even a rival's, so the trustees may want to decline their offer first.
 
 ## Who may see and do what
@@ -39,7 +39,7 @@ A *round* is one run of turns on one set of terms.
 11. Only trustees list a property, choose an offer or finalize a sale.
 12. The record has each step of a sale as it happened, and is only ever added to.
 13. A holder can always sign in. Their account can't be disabled or left as an invitation, and nobody in that state can be named. That lasts until the property is sold, even while it's off the market.
-14. A trustee with a stake in a property can't act as its trustee, learn more of it than any other holder or outsider, or disable anyone who is in its sale.
+14. A trustee with a stake in a property can't act as its trustee, learn more of it than any other holder or outsider, make anyone else its trustee, or disable anyone who is in its sale.
 
 ## Other rules
 - A day is 24 hours, counted from the moment that the turn begins. Times are shown in the reader's time zone.

@@ -74,9 +74,10 @@ fn only_trustee(take trustee: Viewer) -> Viewer {
   trustee
 }
 
-// Begins a change that could shut someone out of a sale. A trustee with a stake is refused whoever
-// it's about, since refusing only for a holder or a buyer would tell them who those are.
-pub fn check_has_no_stake(db: State, staff: Staff) {
+// Begins a change that could shut someone out of a sale, or let them decide it. A trustee with a
+// stake is refused whoever it's about, since refusing only for a holder or a buyer would tell them
+// who those are. `instead` is who could make the change.
+pub fn check_has_no_stake(db: State, staff: Staff, instead: Role = :trustee) {
   claim if staff.role >= Role.trustee.rank() { fails == has_any_stake(db, staff.id) }
   claim if succeeds { not has_any_stake(db, staff.id) }
 
@@ -88,7 +89,7 @@ pub fn check_has_no_stake(db: State, staff: Staff) {
 
   if staked is some((_, property)) {
     fail calls.forbidden(
-      "You have a stake in {property.details.name}, so another trustee has to do that."
+      "You have a stake in {property.details.name}, so another {instead.name} has to do that."
     )
   }
 }

@@ -19,7 +19,7 @@ import ./roles { Role }
 import ./state { database, State }
 
 // If the role went to whoever joined first, a stranger could take over a new server. If no admin
-// can sign in, a new ADMIN_EMAIL adds another, who can then disable the old ones.
+// can sign in or act, a new ADMIN_EMAIL adds another, who can then disable the old ones.
 pub fn add_first_admin() {
   members.add_admin_from_env_with(
     "ADMIN_EMAIL",
@@ -98,6 +98,7 @@ export mutation set_role(staff: Staff, edit db: State, edit tx: Tx, id: Text, ro
   }
 
   roles.check_at_least(staff.role, :admin)
+  if role is not :member { access.check_has_no_stake(db, staff, instead: :admin) }
   members.set_role(edit tx, id, role.rank(), members.as_staff(staff), database)
 }
 
@@ -114,8 +115,8 @@ export mutation set_disabled(
     not is_promised(db, person.email)
   }
 
+  access.check_has_no_stake(db, staff)
   if is_disabled {
-    access.check_has_no_stake(db, staff)
     members.disable(edit tx, id, members.as_staff(staff), database)
     if db.people.get(id) is some(person) {
       check_is_no_holder(db, person.email, "They have to be able to sign in for their turn.")
