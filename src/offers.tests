@@ -100,6 +100,18 @@ fn expect_outsider(pat: TestClient, id: Str) {
   expect page.holders.map(it => copy it.name) == ["Holder 1", "Holder 2"]
 }
 
+test "a buyer who is then named as a holder can't outbid the terms that they're shown" {
+  play(() => {
+    (sale, pat) = (cast.with_offer(), joined("pat"))
+    make_offer(pat, sale.id, terms_of(300_000))
+    expect cast.name_holders(sale.trustee, sale.id, ["Ann", "pat"]).status() == 200
+    sale.choose()
+    sale.answer(sale.ann, :match_offer)
+    expect page_of(pat, sale.id).progress?.question.terms == terms_of(380_000)
+    expect revise_offer(pat, sale.id, terms_of(380_001)) fails e and e.kind is :forbidden
+  })
+}
+
 test "a late withdrawal doesn't take back a newer offer, and nobody withdraws another's" {
   play(() => {
     (olga, pat, id) = (joined("olga"), joined("pat"), list_manse(signed_in("admin"), []))
