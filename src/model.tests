@@ -62,7 +62,7 @@ pub fn Model.act(edit self, who: Who, action: Action) -> Bool {
     :revise(bid) => {
       if not @has_open_offer(who) or not @is_on_market { return false }
       if @offers.get(who)?.bid == bid { return true }
-      if (is_chosen and is_matched) or not @has_room(bid) { return false }
+      if @line.has(who) or (is_chosen and is_matched) or not @has_room(bid) { return false }
       @offers[who] = ModelOffer { bid }
       @tell_trustees(who, "An offer has changed")
       if is_chosen {

@@ -42,10 +42,14 @@ fn stakes_stay_out(before: State, after: State, user_id: Str) -> Bool {
   edits_fairly and declines_fairly and chooses_fairly
 }
 
-// A trustee who offered before they had that rank is an outsider there, and may offer again.
+// A holder is shown the chosen terms, so they set none of their own, even on an offer from before
+// they were named. A trustee who offered before they had that rank is an outsider there, and may
+// offer again.
 fn offers_come_from_outside(before: State, after: State, is_trustee: Bool) -> Bool {
   after.offers.all_changes(before.offers, (key, old_row, new_row) => {
-    if opened(new_row)?.status != :open or opened(old_row)?.status == :open { return true }
+    (earlier, later) = (opened(old_row), opened(new_row))
+    if later?.status != :open { return true }
+    if earlier?.status == :open and earlier?.proposal.terms == later?.proposal.terms { return true }
     not before.is_holder(key.1, key.0) and (old_row is not none or not is_trustee)
   })
 }

@@ -164,7 +164,7 @@ pub State is saved_state.Stored {
     proved require kept_stakes_out
 
     kept_outside = tx.keeps_rule(
-      "neither a holder nor a trustee makes an outside offer",
+      "neither a holder nor a trustee sets an outside offer's terms",
       offers_come_from_outside(before, after, is_trustee),
     )
     proved require kept_outside

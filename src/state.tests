@@ -190,15 +190,20 @@ test "nobody acts as a trustee of a property that they have a stake in" {
     == rule
 }
 
-test "neither a holder nor a trustee makes an outside offer" {
+test "neither a holder nor a trustee sets an outside offer's terms" {
   offer = Offer { proposal: Proposal { terms: terms_of(1) }, status: :open }
   expect broken_by(listed(), "olga", state => state.put_offer("manse", "olga", offer)) is none
   staked = with_stake(listed(), false)
   expect broken_by(staked, "tom", state => state.put_offer("manse", "tom", offer)) is none
 
+  rule = "neither a holder nor a trustee sets an outside offer's terms"
   insider = each("ann", "tom")
-  expect broken_by(listed(), insider, state => state.put_offer("manse", insider, offer))
-    == "neither a holder nor a trustee makes an outside offer"
+  expect broken_by(listed(), insider, state => state.put_offer("manse", insider, offer)) == rule
+
+  var named_later = offered()
+  _ = named_later.properties.update("manse", property => { property.line = line_of(["olga"]) })
+  expect broken_by(named_later, "olga", state => put_offer(edit state, 380_000, :withdrawn)) is none
+  expect broken_by(named_later, "olga", state => put_offer(edit state, 380_001)) == rule
 }
 
 test "a new price or closing date restarts the turns" {
