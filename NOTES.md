@@ -10,7 +10,7 @@ The brief doesn't settle these. Each has the answer that the app gives today.
 5. **May the trustees change who was promised first refusal?** Only between rounds. The change goes in the record, and anyone who is taken off is told.
 6. **Does one trustee act for all?** Yes. The app records who acted, and doesn't hold a vote.
 7. **May a trustee with a stake in a property still manage accounts?** Hardly, until it's sold. They can't disable or invite anyone, since a refusal for some people and not for others would show who the holders are. Nor can they enable an account or make anyone a trustee or an admin, since they could then decide the sale through that account. If every admin has a stake, whoever runs the server adds another, with a new ADMIN_EMAIL. An admin with a stake can still make someone a plain member, so that a trustee who leaves can always be removed. So they could stall a sale by demoting everyone else. Should that be refused too?
-8. **What if a buyer is later named as a holder?** Their offer stands, and they can still change or withdraw it, though not make another. As a holder they see the chosen terms, even a rival's, so the trustees may want to decline their offer first.
+8. **What if a buyer is later named as a holder?** Their offer stands, and they can withdraw it. They can't change its terms or make another, since as a holder they see the chosen terms, even a rival's. It doesn't work the other way: someone who is taken off the holders, or is no longer a trustee, may offer, knowing what they saw. Should they be barred?
 
 ## Who may see and do what
 Anyone can join, by a code that's mailed to them, and then see the listings. Each person has one part in each property.
@@ -35,7 +35,7 @@ A *round* is one run of turns on one set of terms.
 7. Once a holder has matched, that round can only end in a sale to them, or be called off by the trustees.
 8. The holders, their order and their days can't change during a round.
 9. A property is sold only once, and nothing about it changes afterward.
-10. Only a buyer sets the terms of their offer, and no other buyer can see them.
+10. Only a buyer sets the terms of their offer, and nobody who can set terms on that property is shown another's.
 11. Only trustees list a property, choose an offer or finalize a sale.
 12. The record has each step of a sale as it happened, and is only ever added to.
 13. A holder can always sign in. Their account can't be disabled or left as an invitation, and nobody in that state can be named. That lasts until the property is sold, even while it's off the market.

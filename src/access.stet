@@ -102,10 +102,11 @@ pub spec fn has_any_stake(db: State, user_id: Str) -> Bool {
   }
 }
 
-pub fn as_new_buyer(db: State, user: User, property_id: Str) -> Viewer {
-  buyer = viewer(db, user, property_id)
+// A holder may have an offer from before they were named. They can't change its terms, since
+// they're shown a rival's.
+pub fn check_may_set_terms(buyer: Viewer) {
   match buyer.part {
-    :outsider => buyer
+    :outsider => {}
     :trustee => fail calls.forbidden("A trustee can't make an offer on the church's property.")
     :holder(_) =>
       fail calls.forbidden("You hold first refusal here, so you'll be asked to match an offer.")

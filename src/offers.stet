@@ -35,7 +35,8 @@ export mutation make(
     takes_terms(old db, property_id, proposal.terms, tx.now, zone)
   }
 
-  buyer = access.as_new_buyer(db, user, property_id)
+  buyer = access.viewer(db, user, property_id)
+  access.check_may_set_terms(buyer)
   if access.offer(db, buyer, buyer.user_id)?.status == :open {
     fail calls.invalid("You already have an offer on this property. You can change that one.")
   }
@@ -70,6 +71,7 @@ export mutation revise(
     return proposal
   }
 
+  access.check_may_set_terms(buyer)
   round = round_on(db, buyer, buyer.user_id)
   if round?.stage() is some(:matched(_)) { fail already_matched() }
   check_pace(db, buyer, tx.now)

@@ -135,6 +135,8 @@ test "a buyer who is then named as a holder can still withdraw their offer" with
       Server.properties.update(id, Edit.of(manse(line_of([])), manse(line_of(["olga"]))))
     )
     tab = olga.open_tab("/properties/{id}")
+    expect tab.is_visible("You now hold first refusal, so this offer can't be changed.")
+    expect not tab.is_visible("Change offer")
     tab.click("Withdraw offer")
     tab.click("Withdraw")
     expect tab.count(css(".own-offer")) == 0 and not tab.is_visible("Make an offer")

@@ -1,5 +1,5 @@
 // A buyer's own offer: making it, changing it and withdrawing it. A holder may have one too, from
-// before they were named.
+// before they were named, which they can only withdraw.
 import calls
 import editing { Draft }
 import locale
@@ -16,7 +16,7 @@ pub view BuyerPanel(page: PropertyPage) {
 
   if @mine is some(offer) and offer.ref.status is :open {
     <OwnOffer page={page} offer={offer}/>
-  } else if page.card.part is :outsider and takes_terms(page) {
+  } else if takes_terms(page) {
     <section class="card stack">
       <h2>"Make an offer"</h2>
       if @mine is some(earlier) {
@@ -31,7 +31,7 @@ pub view BuyerPanel(page: PropertyPage) {
 
 // Whether this buyer can set new terms.
 fn takes_terms(page: PropertyPage) -> Bool {
-  page.card.phase is :for_sale | :under_offer and page.progress?.stage is not some(:matched(_))
+  page.card.part is :outsider and page.card.phase is :for_sale | :under_offer and page.progress?.stage is not some(:matched(_))
 }
 
 view NewOfferForm(page: PropertyPage) {
@@ -76,7 +76,9 @@ view OwnOffer(page: PropertyPage, offer: ListedOffer) {
       } else {
         <TermsFigures terms={offer.ref.terms}/>
       }
-      if page.card.phase is :for_sale {
+      if page.card.part is :holder(_) {
+        <p class="muted">"You now hold first refusal, so this offer can't be changed."</p>
+      } else if page.card.phase is :for_sale {
         if offer.ref.terms.closing < page.earliest_closing {
           <p class="alert warning">
             "This closing date is now too near for the trustees to choose your offer. Set a later one."
