@@ -4,6 +4,7 @@ import server/scenarios { TestClient, wait }
 import ./account { joined }
 import ./cast { Cast, revise_offer, terms_of, with_offer, with_round, withdraw_offer }
 import ./main { play }
+import ./people { invited }
 
 with scenarios, test_tabs
 
@@ -116,6 +117,25 @@ test "a holder who is confirming one price doesn't match another" {
     wait(5s)
     tab.click("Yes, match it")
     expect tab.screen().contains("changed") and sale.standing() == "Ann until 2027-03-08"
+  })
+}
+
+test "a trustee who is told that Ann's turn will begin doesn't begin a round without her" {
+  play(() => {
+    sale = with_offer()
+    tab = sale.open_for(sale.trustee)
+    tab.click("Choose Olga's offer")
+    expect tab.has_text(css("dialog"), "Ann's 7 days to match will begin now.")
+    expect cast.name_holders(invited("tom", :trustee).0, sale.id, []).status() == 200
+    wait(5s)
+    tab.click("Yes, choose it")
+    wait(5s)
+    expect sale.standing() == "no round"
+
+    tab.click("Choose Olga's offer")
+    expect tab.has_text(css("dialog"), "Nobody holds first refusal")
+    tab.click("Yes, choose it")
+    expect sale.standing() == "cleared"
   })
 }
 
