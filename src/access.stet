@@ -160,6 +160,13 @@ fn find_place(db: State, user_id: Str, line: Line) -> Size? {
   line.place_of((try db.people.get(user_id)).email)
 }
 
+// Returns the holders and their days as they're saved, to the trustees alone.
+pub fn line(viewer: Viewer) -> Line? {
+  claim result == if viewer.part is :trustee { some(viewer.property.line) } else { none }
+
+  if viewer.part is :trustee { viewer.property.line } else { none }
+}
+
 // As much of a holder as the viewer may know. Only trustees are given `contact`.
 pub data KnownHolder { name: Text, tie: Text = "", contact: Contact? = none }
 pub data Contact { email: Text, has_joined: Bool }

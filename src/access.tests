@@ -90,7 +90,7 @@ test "neither a rival nor a holder can tell that an offer was made, changed, wit
       quin.post_call(Server.offers.make(sale.id, Proposal { terms: terms_of(420_000) }))
     })
 
-    sale.trustee.send(Server.rounds.choose(best_offer(sale.olga, sale.id)))
+    cast.choose_offer(sale.trustee, best_offer(sale.olga, sale.id))
     try_to_end(sale.round(), outsiders)
     try_accounts(outsiders)
   })
@@ -125,12 +125,12 @@ test "a holder can't tell whose offer was chosen, even if they're a trustee" wit
     ((olga, olga_id), pat, id) = (invited("olga"), joined("pat"), list_manse(admin, ["ann", "bo"]))
     make_offer(olga, id, terms_of(380_000))
     make_offer(pat, id, terms_of(380_000))
-    (olgas, pats) = (best_offer(olga, id), best_offer(pat, id))
+    (olgas, pats, line) = (best_offer(olga, id), best_offer(pat, id), cast.seen_line(admin, id))
     _ = worlds.secretly_either(
       owner: admin,
       outsiders: [ann, bo],
-      () => admin.post_call(Server.rounds.choose(olgas)),
-      () => admin.post_call(Server.rounds.choose(pats)),
+      () => admin.post_call(Server.rounds.choose(olgas, line)),
+      () => admin.post_call(Server.rounds.choose(pats, line)),
     )
 
     _ = ann.post_call(Server.offers.decline(olgas))
@@ -153,7 +153,7 @@ test "the chosen buyer can't tell who the holders are" with scenarios {
 
     id = copy olga.send(Server.book.cards())[0].id
     make_offer(olga, id, terms_of(380_000))
-    admin.send(Server.rounds.choose(best_offer(admin, id)))
+    cast.choose_offer(admin, best_offer(admin, id))
     scenarios.wait(25h)
     expect cast.page_of(olga, id).record[0].text == "Holder 1 ran out of time."
     try_to_end(cast.round_of(admin, id), [olga])
@@ -175,7 +175,9 @@ test "no buyer can tell whom the holders were changed to, even if they're a trus
       () => name_holders(admin, id, ["amy", "cy"]),
     )
 
-    admin.send(Server.rounds.choose(best_offer(pat, id)))
+    guess = Seen.of(cast.line_of(["ann", "bo"]))
+    _ = pat.post_call(Server.rounds.choose(best_offer(pat, id), guess))
+    cast.choose_offer(admin, best_offer(pat, id))
     _ = pat.post_call(Server.people.set_disabled(ann_id, true))
     _ = pat.post_call(Server.people.invite("Bo", address_of("bo"), :member))
     try_to_end(cast.round_of(admin, id), [pat, olga])
@@ -221,5 +223,5 @@ fn set_up_users(name: Str) -> Customer {
 fn set_up_turn(admin: TestClient, name: Str) {
   id = list_manse(admin, [Name.of(name) else never])
   make_offer(joined("buyer-{name}"), id, terms_of(250_000))
-  admin.send(Server.rounds.choose(best_offer(admin, id)))
+  cast.choose_offer(admin, best_offer(admin, id))
 }

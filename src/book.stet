@@ -2,7 +2,7 @@
 // moment.
 import time
 import server/backend { Now, ServerZone, User }
-import ../share/listing { Days, Details }
+import ../share/listing { Days, Details, Line }
 import ../share/terms { Proposal }
 import ./access
 import ./access { KnownHolder, Part, Viewer }
@@ -44,11 +44,12 @@ pub data Progress {
 }
 
 // `offers` has them all for a trustee, with the highest open one first, and otherwise only the
-// viewer's own.
+// viewer's own. Only a trustee is given `line`, which they send back when they choose an offer.
 pub data PropertyPage {
   card: Card,
   days: Days,
   holders: List<KnownHolder>,
+  line: Line?,
   offers: List<ListedOffer>,
   progress: Progress?,
   record: List<history.Sentence>,
@@ -66,6 +67,7 @@ export query page(user: User, db: State, now: Now, zone: ServerZone, id: Text) -
     card: card_for(db, viewer),
     days: viewer.property.line.days,
     holders: access.holders(db, viewer),
+    line: access.line(viewer),
     offers: offers_for(db, viewer),
     progress: access.round(db, viewer).map(round => progress_of(round, now, zone)),
     record: history.sentences(db, viewer),

@@ -70,6 +70,14 @@ pub fn best_offer(client: TestClient, id: Str) -> Seen<OfferRef> {
   Seen.of(page_of(client, id).offers[0].ref)
 }
 
+pub fn seen_line(trustee: TestClient, id: Str) -> Seen<Line> {
+  Seen.of(page_of(trustee, id).line else panic("a trustee is given the line"))
+}
+
+pub fn choose_offer(trustee: TestClient, offer: Seen<OfferRef>) {
+  trustee.send(Server.rounds.choose(offer, seen_line(trustee, offer.value.property_id)))
+}
+
 pub fn round_of(client: TestClient, id: Str) -> Seen<RoundRef> {
   progress = page_of(client, id).progress else panic("an offer has been chosen")
   Seen.of(RoundRef { property_id: id, question: progress.question, stage: progress.stage })
@@ -93,9 +101,7 @@ pub fn with_round() -> Cast {
   cast
 }
 
-pub fn Cast.choose(self) {
-  @trustee.send(Server.rounds.choose(best_offer(@trustee, @id)))
-}
+pub fn Cast.choose(self) { choose_offer(@trustee, best_offer(@trustee, @id)) }
 
 pub fn Cast.progress(self) -> book.Progress {
   page_of(@trustee, @id).progress else panic("an offer has been chosen")

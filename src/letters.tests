@@ -6,7 +6,6 @@ import ./cast { line_of, make_offer, manse, revise_offer, terms_of, with_offer }
 import ./main { play }
 import ./notices { from_now, inbox }
 import ./properties
-import ./rounds
 
 with scenarios
 
@@ -51,7 +50,7 @@ test "a holder hears of their turn if the relay works again before it ends" {
     make_offer(olga, id, terms_of(380_000))
     _ = from_now()
     set_peer("smtp", fault)
-    admin.send(Server.rounds.choose(cast.best_offer(admin, id)))
+    cast.choose_offer(admin, cast.best_offer(admin, id))
     wait(24h * days - 2h)
     since = from_now()
     set_peer("smtp", :ok)

@@ -9,7 +9,6 @@ import ./main { play }
 import ./people { invited }
 import ./properties
 import ./offers
-import ./rounds
 
 with scenarios
 
@@ -58,7 +57,7 @@ test "each holder is reminded two days ahead, or halfway through a turn of under
     id = admin.send(Server.properties.add(manse(line_of(["ann", "bo"], days: days))))
     make_offer(olga, id, terms_of(380_000))
     since = from_now()
-    admin.send(Server.rounds.choose(cast.best_offer(admin, id)))
+    cast.choose_offer(admin, cast.best_offer(admin, id))
     began = Clock.now()
     for place, name in ["ann", "bo"] {
       due = began + 24h * days * place + 1h * hours_in

@@ -76,7 +76,8 @@ test "a buyer who becomes a trustee stays an outsider at every stage, even after
     make_offer(pat, sale.id, terms_of(350_000))
     sale.trustee.send(Server.people.set_role(pat_id, each(:trustee, :admin)))
     if each(false, true) { withdraw_offer(pat, sale.id) }
-    choosing = Server.rounds.choose(best_offer(sale.olga, sale.id))
+    choosing =
+      Server.rounds.choose(best_offer(sale.olga, sale.id), cast.seen_line(sale.trustee, sale.id))
     expect pat.send(choosing) fails e and e.message.starts_with("You have a stake")
     sale.trustee.send(choosing)
     for holder in [copy sale.ann, copy sale.bo] {

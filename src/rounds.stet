@@ -2,6 +2,7 @@
 // is.
 import calls { Seen }
 import server/backend { ServerZone, Staff, Tx, User }
+import ../share/listing { Line }
 import ../share/terms { Terms }
 import ./access
 import ./access { Viewer }
@@ -22,12 +23,14 @@ export mutation choose(
   edit tx: Tx,
   zone: ServerZone,
   seen: Seen<OfferRef>,
+  line: Seen<Line>,
 ) {
-  // The round is about the offer that the trustee saw, on the terms that they saw.
+  // The round has the offer, the terms, the holders and the days that the trustee saw.
   claim if succeeds {
     db.round_of(seen.value.property_id) is some(round)
       and round.buyer_id == seen.value.buyer_id
       and round.question.terms == seen.value.terms
+      and round.line == line.value
       and seen.value.terms.closing >= closing.earliest(round.line, tx.now, zone)
   }
 

@@ -68,13 +68,29 @@ test "a holder whose turn comes while the server is down still gets all their da
 test "only a trustee chooses an offer, one at a time, and as they saw it" {
   play(() => {
     sale = with_offer()
-    choosing = Server.rounds.choose(cast.best_offer(sale.trustee, sale.id))
+    choosing = Server.rounds.choose(
+      cast.best_offer(sale.trustee, sale.id),
+      cast.seen_line(sale.trustee, sale.id),
+    )
     expect sale.olga.send(choosing) fails e and e.kind is :forbidden
     revise_offer(sale.olga, sale.id, terms_of(80_000))
     expect sale.trustee.send(choosing) fails e and e.message.contains("has changed this offer")
     sale.choose()
     make_offer(joined("pat"), sale.id, terms_of(500_000))
     expect sale.choose() fails e and e.message.contains("already been chosen")
+  })
+}
+
+test "an offer isn't chosen if the holders, their order or their days have changed unseen" {
+  play(() => {
+    sale = with_offer()
+    (offer, line) = (cast.best_offer(sale.trustee, sale.id), cast.seen_line(sale.trustee, sale.id))
+    edited = each(line_of(["Bo", "Ann"]), line_of(["Ann"]), line_of(["Ann", "Bo"], days: 1))
+    change = Edit.of(manse(line.value), manse(edited))
+    _ = sale.trustee.send(Server.properties.update(sale.id, change))
+    expect sale.trustee.send(Server.rounds.choose(offer, line)) fails e
+      and e.message.starts_with("The holders or their days have changed")
+    expect sale.standing() == "no round"
   })
 }
 

@@ -115,7 +115,8 @@ fn Sale.send(self, who: Who, action: Action, model: Model) -> Reply {
     }
     :withdraw => client.post_call(Server.offers.withdraw(@offer_from(who)))
     :decline(buyer) => client.post_call(Server.offers.decline(@offer_from(buyer)))
-    :choose(buyer) => client.post_call(Server.rounds.choose(@offer_from(buyer)))
+    :choose(buyer) =>
+      client.post_call(Server.rounds.choose(@offer_from(buyer), cast.seen_line(@clients[0], @id)))
     :answer(is_match) => {
       seen = Seen.of(QuestionRef { property_id: @id, question })
       client.post_call(Server.rounds.answer(seen, if is_match { :match_offer } else { :pass }))
@@ -156,6 +157,7 @@ fn Sale.expect_page(self, who: Who, model: Model) {
   }
 
   expect page.holders.size == model.line.size
+  expect page.line == if is_trustee { some(listing_with(model.line).line) } else { none }
   for place, holder in page.holders {
     name: Text = if is_trustee or is_holder { model.line[place].name } else { "Holder {place + 1}" }
     expect holder.name == name and (holder.contact is not none) == is_trustee

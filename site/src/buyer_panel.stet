@@ -31,7 +31,9 @@ pub view BuyerPanel(page: PropertyPage) {
 
 // Whether this buyer can set new terms.
 fn takes_terms(page: PropertyPage) -> Bool {
-  page.card.part is :outsider and page.card.phase is :for_sale | :under_offer and page.progress?.stage is not some(:matched(_))
+  page.card.part is :outsider
+    and page.card.phase is :for_sale | :under_offer
+    and page.progress?.stage is not some(:matched(_))
 }
 
 view NewOfferForm(page: PropertyPage) {

@@ -5,6 +5,7 @@ import locale
 import time
 import extra/data_table
 import widgets/dialog
+import ../../share/listing { Line }
 import ../../src/book { ListedOffer, PropertyPage }
 import ../../src/offers
 import ../../src/rounds
@@ -15,7 +16,7 @@ data Row { id: Text, buyer: Text, price: Int, closing: time.Date }
 
 Row is fields.Fields
 
-pub view OffersTable(page: PropertyPage) {
+pub view OffersTable(page: PropertyPage, line: Line) {
   live rows = page.offers.map(offer => Row {
     id: offer.ref.buyer_id,
     buyer: offer.buyer,
@@ -40,7 +41,7 @@ pub view OffersTable(page: PropertyPage) {
           "buyer" => <Buyer offer={offer}/>
           "price" => <strong>"{offer.ref.terms.price}"</strong>
           "closing" => "{locale.date(offer.ref.terms.closing)}"
-          else => <Decision page={page} offer={offer}/>
+          else => <Decision page={page} line={line} offer={offer}/>
         }
       }
     </data_table.Table>
@@ -56,18 +57,19 @@ view Buyer(offer: ListedOffer) {
   </div>
 }
 
-view Decision(page: PropertyPage, offer: ListedOffer) {
+view Decision(page: PropertyPage, line: Line, offer: ListedOffer) {
   live decision = calls.deciding_on(offer.ref)
+  live promise = calls.deciding_on(line)
 
   fn choose() {
-    next = match page.holders.first() {
-      some(first) => "{first.name}'s {page.days.with_noun("day", "days")} to match will begin now."
+    next = match line.holders.first() {
+      some(first) => "{first.name}'s {line.days.with_noun("day", "days")} to match will begin now."
       none => "Nobody holds first refusal, so you can then finalize it."
     }
 
     detail = "They offered {in_words(offer.ref.terms)}. {next}"
     if await dialog.confirm("Choose {offer.buyer}'s offer?", detail, accept: "Yes, choose it") {
-      await Server.rounds.choose(@decision.seen)
+      await Server.rounds.choose(@decision.seen, @promise.seen)
     }
   }
 

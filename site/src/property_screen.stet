@@ -24,7 +24,7 @@ view PropertyScreen(id: Text) at "/properties/{id}" in Shell {
 
         // A trustee's next step comes first.
         if @page.progress is not none { <TurnList page={@page}/> }
-        if @page.card.part is :trustee { <OffersTable page={@page}/> }
+        if @page.line is some(line) { <OffersTable page={@page} line={line}/> }
         if @page.progress is none { <TurnList page={@page}/> }
       </div>
       <div class="stack"><About card={@page.card}/><Record sentences={@page.record}/></div>
