@@ -50,6 +50,7 @@ A *round* is one run of turns on one set of terms.
 - Prices are in whole dollars, up to a billion. The asking price is only a guide.
 - A buyer has one offer on a property at a time, and can set new terms on it ten times in a day. Their message to the trustees isn't a term, so changing it restarts nothing.
 - One offer is chosen at a time. The others stay open, and new ones can be made.
+- Choosing is refused if the offer, the holders or their days have changed since the trustee saw them.
 - Withdrawing the chosen offer ends its round, unless a holder has matched it.
 - The earliest closing date is the day after the last turn could end. That applies whenever an offer is made, changed or chosen.
 - An outside offer can be finalized until its closing date ends, in the church's time zone. A match can be finalized later too.

@@ -41,6 +41,11 @@ export mutation choose(
   }
 
   terms = offers.as_seen(db, trustee, seen).proposal.terms
+  line.check_unchanged(
+    trustee.property.line,
+    "The holders or their days have changed since you looked. See who they are now.",
+  )
+
   closing.check_room(terms, trustee.property.line, tx.now, zone)
   begin(edit db, edit tx, trustee, seen.value.buyer_id, terms)
   notices.publish(edit db, edit tx, trustee.property_id, :round(seen.value.buyer_id, :began(terms)))
