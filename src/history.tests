@@ -79,3 +79,19 @@ test "the trustees' record says who ended an offer, and who changed the promise"
     ]
   })
 }
+
+test "the trustees' record shows that a holder's place was given to another address" {
+  play(() => {
+    sale = cast.with_offer()
+    var swapped = line_of(["Ann", "Bo"])
+    swapped.holders[0].email = cast.address_of("mal")
+    change = Edit.of(manse(line_of(["Ann", "Bo"])), manse(swapped))
+    _ = sale.trustee.send(Server.properties.update(sale.id, change))
+    sale.choose()
+    sale.answer(joined("mal"), :pass)
+    record = sale.read_by(sale.trustee)
+    expect record[4] == "Ann passed."
+    expect record[0].contains("Ann (ann@example.com)")
+    expect record[2].contains("Ann (mal@example.com)")
+  })
+}
