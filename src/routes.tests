@@ -35,8 +35,12 @@ test "the server agrees with a plain model of a sale" (seed: u32) with scenarios
         }
         else => {
           (who, action) = pick(edit rng, model)
+          earlier_entries = model.record.size
           status = sale.send(who, action, model).status()
           expect if model.act(who, action) { status == 200 } else { status is 400 | 403 | 404 }
+          if model.record.size > earlier_entries {
+            sale.expect_addresses(who, action, earlier_entries)
+          }
         }
       }
 
@@ -173,6 +177,7 @@ fn Sale.expect_page(self, who: Who, model: Model) {
 
   expect page.record.size
     == model.record.count(it => is_trustee or (is_holder and it.holders) or it.buyer == who)
+  expect is_trustee or page.record.all(it => not it.text.contains("@"))
 
   expect (page.progress is not none)
     == (model.round is some(round) and (is_trustee or is_holder or round.buyer == who))
@@ -184,6 +189,25 @@ fn Sale.expect_page(self, who: Who, model: Model) {
         == 24 * turn_days - round.hours_used
     :matched(place) => round.is_matched and round.turn == place
     :cleared => not round.is_matched and round.turn == model.line.size
+  }
+}
+
+// People choose their own names, so the trustees' record has the address of whoever took a step,
+// and of those whom it's about. A holder's is in the entry that named them.
+fn Sale.expect_addresses(self, who: Who, action: Action, earlier_entries: Int) {
+  page = page_of(@clients[0], @id)
+  sentence = page.record.reversed()[earlier_entries].text
+  named: List<Who> = match action {
+    :answer(_) => []
+    :decline(buyer) | :choose(buyer) => [who, buyer]
+    :name_holders(line) => [who] + line
+    else => [who]
+  }
+
+  for person in named { expect sentence.contains("({person.name}@example.com)") }
+  if action is :finalize and page.progress?.stage == :cleared {
+    buyer = page.offers.first_where(it => it.is_chosen) else panic("the chosen offer was sold")
+    expect sentence.contains("({buyer.buyer_email})")
   }
 }
 
