@@ -56,5 +56,6 @@ A *round* is one run of turns on one set of terms.
 - An outside offer can be finalized until its closing date ends, in the church's time zone. A match can be finalized later too.
 - Between rounds, a property can be taken off the market. Its offers are kept, and can only be withdrawn or declined.
 - A holder is mailed when they're named or taken off, when their turn begins or runs out, and when a round restarts, is called off, is withdrawn or ends in a sale. They're reminded two days before their deadline, or halfway through a turn of under four days.
+- The trustees' record gives the address beside the name of each trustee and buyer, and of each holder where they're named. Nobody else's has addresses.
 - Mail never has a price or a buyer's name.
 - A letter that the relay refuses or can't take is tried again for 30 days, or until the end of the turn that it tells of if that's later.

@@ -1,6 +1,7 @@
 // Who may see and do what. Queries and mutations get their rows from these functions, and don't
 // test the user themselves.
 import calls
+import email { Email }
 import server/backend { Staff, Tx, User }
 import server/private_rows
 import ../share/listing { Line }
@@ -241,5 +242,16 @@ pub fn buyer_name(db: State, viewer: Viewer, buyer_id: Str) -> Text {
   }
 
   may_know = viewer.part is :trustee or buyer_id == viewer.user_id
-  if may_know and db.people.get(buyer_id) is some(buyer) { buyer.name } else { "an outside buyer" }
+  if may_know and db.people.get(buyer_id) is some(buyer) {
+    identified(viewer, buyer.name, buyer.email)
+  } else {
+    "an outside buyer"
+  }
+}
+
+// Anyone can go by any name, so the trustees are given the address that's behind it.
+pub fn identified(viewer: Viewer, name: Str, email: Email) -> Text {
+  claim if viewer.part is not :trustee { result == name }
+
+  if viewer.part is :trustee { "{name} ({email})" } else { name }
 }

@@ -3,7 +3,6 @@ import ../share/listing { Line }
 import ../share/terms { Terms }
 import ./access
 import ./access { Viewer }
-import ./account
 import ./closing
 import ./events { Entry, ListingEvent, OfferEvent, RoundEvent }
 import ./state { State }
@@ -16,24 +15,24 @@ pub fn sentences(db: State, viewer: Viewer) -> List<Sentence> {
 }
 
 fn told(db: State, viewer: Viewer, entry: Entry) -> Text {
-  trustee = if viewer.part is :trustee {
-    account.name_of(db, entry.actor_id)
+  trustee = if viewer.part is :trustee and db.people.get(entry.actor_id) is some(actor) {
+    access.identified(viewer, actor.name, actor.email)
   } else {
     "The trustees"
   }
 
   match entry.event {
-    :listing(event) => of_listing(event, trustee)
+    :listing(event) => of_listing(event, viewer, trustee)
     :offer(buyer_id, event) => of_offer(event, trustee, access.buyer_name(db, viewer, buyer_id))
     :round(buyer_id, event) =>
       of_round(event, viewer, trustee, access.buyer_name(db, viewer, buyer_id))
   }
 }
 
-fn of_listing(event: ListingEvent, trustee: Str) -> Text {
+fn of_listing(event: ListingEvent, viewer: Viewer, trustee: Str) -> Text {
   match event {
-    :listed(line) => "{trustee} listed the property. {line_in_words(line)}"
-    :line_changed(line) => "{trustee} changed the promise. {line_in_words(line)}"
+    :listed(line) => "{trustee} listed the property. {line_in_words(viewer, line)}"
+    :line_changed(line) => "{trustee} changed the promise. {line_in_words(viewer, line)}"
     :taken_off_market => "{trustee} took the property off the market."
     :put_on_market => "{trustee} put the property back on the market."
   }
@@ -64,9 +63,9 @@ fn of_round(event: RoundEvent, viewer: Viewer, trustee: Str, buyer: Str) -> Text
   }
 }
 
-fn line_in_words(line: Line) -> Text {
+fn line_in_words(viewer: Viewer, line: Line) -> Text {
   if line.holders.is_empty() { return "Nobody has first refusal." }
-  names = line.holders.map(holder => Text(holder.name)).join(", then ")
+  names = line.holders.map(it => access.identified(viewer, it.name, it.email)).join(", then ")
   "First refusal goes to {names}, with {line.days.with_noun("day", "days")} each."
 }
 

@@ -27,20 +27,21 @@ test "each person reads their own part of the record" {
     sale.finalize()
 
     expect sale.read_by(sale.trustee) == [
-      "Admin listed the property. First refusal goes to Ann, then Bo, with 7 days each.",
-      "Olga offered $380,000, closing June 30, 2027.",
-      "Admin chose the offer from Olga: $380,000, closing June 30, 2027.",
-      "Pat offered $350,000, closing June 30, 2027.",
+      "Admin (admin@example.com) listed the property. First refusal goes to Ann (ann@example.com), then Bo (bo@example.com), with 7 days each.",
+      "Olga (olga@example.com) offered $380,000, closing June 30, 2027.",
+      "Admin (admin@example.com) chose the offer from Olga (olga@example.com): $380,000, closing June 30, 2027.",
+      "Pat (pat@example.com) offered $350,000, closing June 30, 2027.",
       "Ann passed.",
-      "Olga changed their offer to $370,000, closing June 30, 2027.",
+      "Olga (olga@example.com) changed their offer to $370,000, closing June 30, 2027.",
       "The terms changed to $370,000, closing June 30, 2027, so the turns restarted.",
       "Ann ran out of time.",
       "Bo matched the offer.",
-      "Admin finalized the sale to Bo for $370,000, closing June 30, 2027.",
+      "Admin (admin@example.com) finalized the sale to Bo for $370,000, closing June 30, 2027.",
     ]
 
     for_holder = sale.read_by(sale.ann)
     expect for_holder.size == 7 and for_holder[2] == "Ann passed."
+    expect for_holder[0].ends_with("First refusal goes to Ann, then Bo, with 7 days each.")
     expect for_holder[1].starts_with("The trustees chose the offer from an outside buyer: $380,000")
     for_buyer = sale.read_by(sale.olga)
     expect for_buyer.size == 8 and for_buyer[2] == "Holder 1 passed."
@@ -71,11 +72,11 @@ test "the trustees' record says who ended an offer, and who changed the promise"
     _ = sale.trustee.send(Server.properties.update(sale.id, change))
     sale.trustee.send(Server.properties.set_on_market(sale.id, false))
     expect sale.read_by(sale.trustee)[2..] == [
-      "Olga withdrew their offer.",
-      "Olga offered $1, closing June 30, 2027.",
-      "Admin declined the offer from Olga.",
-      "Admin changed the promise. First refusal goes to Bo, with 30 days each.",
-      "Admin took the property off the market.",
+      "Olga (olga@example.com) withdrew their offer.",
+      "Olga (olga@example.com) offered $1, closing June 30, 2027.",
+      "Admin (admin@example.com) declined the offer from Olga (olga@example.com).",
+      "Admin (admin@example.com) changed the promise. First refusal goes to Bo (bo@example.com), with 30 days each.",
+      "Admin (admin@example.com) took the property off the market.",
     ]
   })
 }
