@@ -7,10 +7,14 @@ The brief doesn't settle these. Each has the answer that the app gives today.
 2. **What if a match falls through?** The trustees call off the round and give a reason, which the holders and the buyer are shown. Choosing an offer again starts from the first holder, since a match never counts as a pass.
 3. **Must the trustees agree to a change in the chosen offer before the turns restart?** No, they restart at once. Nothing is sold until a trustee finalizes it, and they can call off a round whose new terms they don't want.
 4. **What if the closing date would come before the turns are over?** The offer can't be made, changed or chosen, since the last holder would be asked to match a date that had passed.
-5. **May the trustees change who was promised first refusal?** Only between rounds. The change goes in the record, and anyone who is taken off is told.
+5. **May the trustees change who was promised first refusal?** Only between rounds. The change goes in the record, and anyone who is taken off is told, though nobody is told of a new order or fewer days. So one trustee can undo a match: call off the round, take that holder off, choose the offer again and finalize it at once. The holder then can't read the record either. Should taking a holder off need their consent, a second trustee or a wait?
 6. **Does one trustee act for all?** Yes. The app records who acted, and doesn't hold a vote.
 7. **May a trustee with a stake in a property still manage accounts?** Hardly, until it's sold. They can't disable or invite anyone, since a refusal for some people and not for others would show who the holders are. Nor can they enable an account or make anyone a trustee or an admin, since they could then decide the sale through that account. If every admin has a stake, whoever runs the server adds another, with a new ADMIN_EMAIL. An admin with a stake can still make someone a plain member, so that a trustee who leaves can always be removed. So they could stall a sale by demoting everyone else. Should that be refused too?
 8. **What if a buyer is later named as a holder?** Their offer stands, and they can withdraw it. They can't change its terms or make another, since as a holder they see the chosen terms, even a rival's. It doesn't work the other way: someone who is taken off the holders, or is no longer a trustee, may offer, knowing what they saw. Should they be barred?
+9. **May the listing change during a round?** Yes, its name, kind, address, description and asking price. That restarts nothing, tells nobody and isn't in the record. So the holders could pass on a house, and the sale be finalized on the house and its field. Should those be locked, or restart the turns?
+10. **Does a turn run while its holder can't be told of it?** Yes. It runs while their letter is waiting to be sent, and while the server is down. After a long enough mail outage the outsider may proceed though no holder has heard, and only the server's log shows that. Should the days wait for the letter, or the trustees be warned?
+11. **Can a trustee offer from a second account?** Yes, since the app only knows people by their address, and anyone can join. They could then choose and finalize their own offer. Should a sale need a second trustee, or buyers need approval?
+12. **Is there a limit on offers from strangers?** Only for each account. Someone who makes 600 accounts, as one network may each hour, can add about 12,000 entries to a property's record in a day, and send each trustee as many letters. That could use up the relay's allowance and delay a holder's letter. Should offers be capped, or the trustees' mail be gathered into one letter a day?
 
 ## Who may see and do what
 Anyone can join, by a code that's mailed to them, and then see the listings. Each person has one part in each property.
@@ -51,6 +55,7 @@ A *round* is one run of turns on one set of terms.
 - A buyer has one offer on a property at a time, and can set new terms on it ten times in a day. Their message to the trustees isn't a term, so changing it restarts nothing.
 - One offer is chosen at a time. The others stay open, and new ones can be made.
 - Choosing is refused if the offer, the holders or their days have changed since the trustee saw them.
+- Disabling a buyer's account leaves their offer open. It can still be chosen and finalized, and they can't sign in to withdraw it.
 - Withdrawing the chosen offer ends its round, unless a holder has matched it.
 - The earliest closing date is the day after the last turn could end. That applies whenever an offer is made, changed or chosen.
 - An outside offer can be finalized until its closing date ends, in the church's time zone. A match can be finalized later too.

@@ -17,9 +17,8 @@ export query is_trustee(user: User) -> Bool { access.is_trustee(user) }
 export query is_admin(user: User) -> Bool { user.role >= Role.admin.rank() }
 
 // The page calls this twice: the first call mails a code, and the second brings it. Without that, a
-// stranger could take someone's address, and be take their turn as a holder. The
-// function that's passed last runs in the transaction that adds the user. It can refuse them or
-// save rows.
+// stranger could take someone's address, and with it their turn as a holder. The function that's
+// passed last runs in the transaction that adds the user. It can refuse them or save rows.
 export mutation join(
   edit session: Session,
   name: Name,
