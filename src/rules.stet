@@ -34,7 +34,7 @@ fn stakes_stay_out(before: State, after: State, user_id: Str) -> Bool {
   })
 
   chooses_fairly = after.rounds.all_changes(before.rounds, (id, old_row, new_row) => {
-    if opened(new_row) is some(round) and not round.answers.is_empty() { return true }
+    if goes_on(opened(old_row), opened(new_row)) { return true }
     if not before.has_stake(user_id, id) { return true }
     opened(old_row) is some(earlier) and earlier.buyer_id == user_id and not has_match(earlier)
   })
@@ -74,12 +74,24 @@ fn offered_terms(state: State, property_id: Str, buyer_id: Str) -> Terms? {
   opened(state.offers.get((property_id, buyer_id)))?.proposal.terms
 }
 
+// Whether all that has changed is that a turn's letter has gone.
+fn is_word_sent(earlier: Round?, later: Round?) -> Bool {
+  round = later else return false
+  round.word is :sent(_) and earlier == Round { ..round, word: :unsent }
+}
+
+// Whether this is a step within a round, as opposed to its beginning, its restart or its end.
+fn goes_on(earlier: Round?, later: Round?) -> Bool {
+  (later is some(round) and not round.answers.is_empty()) or is_word_sent(earlier, later)
+}
+
 fn rounds_begin_fairly(before: State, after: State, now: Moment) -> Bool {
-  after.rounds.all_changes(before.rounds, (id, _, new_row) => {
+  after.rounds.all_changes(before.rounds, (id, old_row, new_row) => {
     round = opened(new_row) else return true
-    if not round.answers.is_empty() { return true }
+    if goes_on(opened(old_row), round) { return true }
     offer = opened(after.offers.get((id, round.buyer_id))) else return false
     round.began == now
+      and round.word is :unsent
       and after.properties.get(id)?.line == round.line
       and offer.status is :open
       and offer.proposal.terms == round.question.terms
@@ -90,7 +102,7 @@ fn rounds_begin_fairly(before: State, after: State, now: Moment) -> Bool {
 fn rounds_are_the_trustees(before: State, after: State, user_id: Str, is_trustee: Bool) -> Bool {
   after.rounds.all_changes(before.rounds, (id, old_row, new_row) => {
     (old_round, new_round) = (opened(old_row), opened(new_row))
-    if new_round is some(round) and not round.answers.is_empty() { return true }
+    if goes_on(old_round, new_round) { return true }
     earlier = old_round else return is_trustee
     may_buyer = earlier.buyer_id == user_id and not has_match(earlier)
     restarted = new_round else return is_trustee or may_buyer
@@ -121,6 +133,7 @@ fn closed_offers_leave_their_round(before: State, after: State) -> Bool {
 fn turns_end_fairly(before: State, after: State, now: Moment, user_id: Str) -> Bool {
   after.rounds.all_changes(before.rounds, (_, old_row, new_row) => {
     round = opened(new_row) else return true
+    if is_word_sent(opened(old_row), round) { return round.word == :sent(now) }
     if round.answers.is_empty() { return true }
     opened(old_row) is some(earlier)
       and is_next_turn(earlier, round, now, before.people.get(user_id))
@@ -131,16 +144,40 @@ fn turns_end_fairly(before: State, after: State, now: Moment, user_id: Str) -> B
 fn is_next_turn(earlier: Round, round: Round, now: Moment, person: Person?) -> Bool {
   holder = earlier.line.holders.get(earlier.answers.size) else return false
   answer = round.answers.last() else return false
-  var expected = copy earlier
+  var expected = Round { ..earlier, word: :unsent }
   expected.answers.push(Answer { outcome: answer.outcome, at: now })
   if has_match(earlier) or round != expected { return false }
 
-  deadline = (earlier.answers.last()?.at else earlier.began) + 24h * earlier.line.days
   if answer.outcome is :lapsed {
-    now >= deadline
+    are_days_up(earlier, now)
   } else {
-    now < deadline and person?.email == holder.email
+    not are_days_up(earlier, now) and person?.email == holder.email
   }
+}
+
+fn are_days_up(round: Round, now: Moment) -> Bool {
+  start = late_word(round) else turn_start(round)
+  round.word is not :unsent and now >= start + 24h * round.line.days
+}
+
+fn turn_start(round: Round) -> Moment { round.answers.last()?.at else round.began }
+
+// When the turn's letter went, if that was over an hour into the turn.
+fn late_word(round: Round) -> Moment? {
+  if round.word is :sent(at) and at > turn_start(round) + 1h { at } else { none }
+}
+
+// This says what must never happen to a holder, whichever way their deadline is worked out.
+fn nobody_lapses_untold(before: State, after: State, now: Moment) -> Bool {
+  after.rounds.all_changes(before.rounds, (_, old_row, new_row) => {
+    earlier = opened(old_row) else return true
+    if opened(new_row)?.answers.get(earlier.answers.size)?.outcome != :lapsed { return true }
+    match earlier.word {
+      :unsent => false
+      :sent(at) => now + 1h >= at + 24h * earlier.line.days
+      :untracked => true
+    }
+  })
 }
 
 fn lines_hold_still(before: State, after: State) -> Bool {

@@ -181,6 +181,12 @@ pub State is saved_state.Stored {
     )
     proved require kept_open_offers
 
+    kept_word = tx.keeps_rule(
+      "nobody runs out of time without having had their days since they were told",
+      nobody_lapses_untold(before, after, tx.now),
+    )
+    proved require kept_word
+
     kept_fair_turns = tx.keeps_rule(
       "a turn ends only by its holder's answer in time, or when all their days are up",
       turns_end_fairly(before, after, tx.now, tx.user_id),

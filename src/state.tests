@@ -2,7 +2,7 @@
 // would notice if a rule were weakened or removed.
 import server/change_time { ChangeTime }
 import ./cast { address_of, line_of, manse, terms_of }
-import ./turns { Outcome, Question }
+import ./turns { Outcome, Question, Word }
 
 // Tom is a trustee, and Ann and then Bo hold first refusal on the manse.
 fn listed() -> State {
@@ -87,7 +87,8 @@ test "only its buyer makes or changes an offer, and only a trustee declines one"
 fn round_with(outcomes: [Outcome], price: Int = 380_000) -> Round {
   question = Question { round_id: "first", terms: terms_of(price) }
   answers = List.filled_by(outcomes.size, i => Answer { outcome: outcomes[i], at: on_day(i + 1) })
-  Round { question, buyer_id: "olga", line: line_of(["ann", "bo"]), began: on_day(0), answers }
+  line = line_of(["ann", "bo"])
+  Round { question, buyer_id: "olga", line, began: on_day(0), answers, word: :unsent }
 }
 
 fn chosen(outcomes: [Outcome]) -> State {
@@ -109,6 +110,8 @@ test "a round begins now, with the promised holders and an open offer's terms" {
   expect broken_by_round(listed(), "tom", 0, round_with([])) == rule
   other_line = each(line_of(["bo", "ann"]), line_of(["ann"]), line_of(["ann", "bo"], days: 1))
   expect broken_by_round(offered(), "tom", 0, Round { ..round_with([]), line: other_line }) == rule
+  word: Word = each(:untracked, :sent(on_day(0)))
+  expect broken_by_round(offered(), "tom", 0, Round { ..round_with([]), word }) == rule
 }
 
 test "a turn ends only by its holder's answer in time, or when all their days are up" {
@@ -126,9 +129,40 @@ test "a turn ends only by its holder's answer in time, or when all their days ar
     (7, Outcome.lapsed, true),
     (7, Outcome.matched, false),
   ] {
-    round = Round { ..round_with([]), answers: [Answer { outcome, at: on_day(day) }] }
-    expect (broken_by_round(chosen([]), "ann", day, round) is none) == is_fair
+    for word in [Word.untracked, :sent(on_day(0)), :sent(on_day(0) + 1h)] {
+      expect (broken_by_ending(word, day, outcome) is none) == is_fair
+    }
   }
+}
+
+// Ends Ann's turn, which began on day 0.
+fn broken_by_ending(word: Word, day: Int, outcome: Outcome) -> Text? {
+  round = Round { ..round_with([]), answers: [Answer { outcome, at: on_day(day) }] }
+  broken_by_round(anns_turn(word), "ann", day, round)
+}
+
+fn anns_turn(word: Word) -> State {
+  var state = offered()
+  state.put_round("manse", Round { ..round_with([]), word })
+  state
+}
+
+test "nobody runs out of time without having had their days since they were told" {
+  rule = "nobody runs out of time without having had their days since they were told"
+  (word, day): (Word, Int) =
+    each((:unsent, 400), (:sent(on_day(2)), 8), (:sent(on_day(0) + 61m), 7))
+  expect broken_by_ending(word, day, :lapsed) == rule
+  expect broken_by_ending(word, day, :matched) is none
+  expect broken_by_ending(:sent(on_day(2)), 9, :lapsed) is none
+}
+
+test "a letter counts once, from when it went, and only for its own turn" {
+  told = Round { ..round_with([:passed]), word: :sent(on_day(1)) }
+  expect broken_by_round(chosen([:passed]), "", 1, told) is none
+  expect broken_by_round(chosen([:passed]), "", 2, told) is not none
+  expect broken_by_round(anns_turn(:sent(on_day(1))), "ann", 1, told) is not none
+  again = Round { ..round_with([]), word: :sent(on_day(2)) }
+  expect broken_by_round(anns_turn(each(:untracked, :sent(on_day(0)))), "", 2, again) is not none
 }
 
 test "the holders and their days don't change during a round" {

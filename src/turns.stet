@@ -12,13 +12,21 @@ pub data Answer { outcome: Outcome, at: Moment }
 // What a round asks its holders. Terms can be changed and changed back, so it has an id too.
 pub data Question { round_id: Text, terms: Terms }
 
-// One run of turns on one set of terms. `answers[i]` is that of `line.holders[i]`.
+// Whether the relay has taken the letter that tells a holder of their turn.
+pub type Word =
+  | unsent
+  | sent(at: Moment)
+  | untracked  // The turn began under a release that didn't save this, and it keeps its deadline.
+
+// One run of turns on one set of terms. `answers[i]` is that of `line.holders[i]`, and `word` is
+// about the turn that's under way. Its default is only for old rows.
 pub data Round {
   question: Question,
   buyer_id: Text,
   line: Line,
   began: Moment,
   answers: List<Answer> = [],
+  word: Word = :untracked,
 }
 
 pub data Turn { place: Size, deadline: Moment }
