@@ -12,7 +12,7 @@ The brief doesn't settle these. Each has the answer that the app gives today.
 7. **May a trustee with a stake in a property still manage accounts?** Hardly, until it's sold. They can't disable or invite anyone, since a refusal for some people and not for others would show who the holders are. Nor can they enable an account or make anyone a trustee or an admin, since they could then decide the sale through that account. If every admin has a stake, whoever runs the server adds another, with a new ADMIN_EMAIL. An admin with a stake can still make someone a plain member, so that a trustee who leaves can always be removed. So they could stall a sale by demoting everyone else. Should that be refused too?
 8. **What if a buyer is later named as a holder?** Their offer stands, and they can withdraw it. They can't change its terms or make another, since as a holder they see the chosen terms, even a rival's. It doesn't work the other way: someone who is taken off the holders, or is no longer a trustee, may offer, knowing what they saw. Should they be barred?
 9. **May the listing change during a round?** Yes, its name, kind, address, description and asking price. That restarts nothing, tells nobody and isn't in the record. So the holders could pass on a house, and the sale be finalized on the house and its field. Should those be locked, or restart the turns?
-10. **Does a turn run while its holder can't be told of it?** Yes. It runs while their letter is waiting to be sent, and while the server is down. After a long enough mail outage the outsider may proceed though no holder has heard, and only the server's log shows that. Should the days wait for the letter, or the trustees be warned?
+10. **Does a turn run while its holder can't be told of it?** No, its days wait for its letter (rule 15).
 11. **Can a trustee offer from a second account?** Yes, since the app only knows people by their address, and anyone can join. They could then choose and finalize their own offer. Should a sale need a second trustee, or buyers need approval?
 12. **Is there a limit on offers from strangers?** Only for each account. Someone who makes 600 accounts, as one network may each hour, can add about 12,000 entries to a property's record in a day, and send each trustee as many letters. That could use up the relay's allowance and delay a holder's letter. Should offers be capped, or the trustees' mail be gathered into one letter a day?
 
@@ -44,10 +44,15 @@ A *round* is one run of turns on one set of terms.
 12. The record has each step of a sale as it happened, and is only ever added to.
 13. A holder can always sign in. Their account can't be disabled or left as an invitation, and nobody in that state can be named. That lasts until the property is sold, even while it's off the market.
 14. A trustee with a stake in a property can't act as its trustee, learn more of it than any other holder or outsider, make anyone else its trustee, or disable anyone who is in its sale.
+15. Nobody runs out of time unless they were sent word of that turn, and have had their days since, less an hour at most. The one exception is a turn that was under way when this rule was released, which keeps its deadline.
 
 ## Other rules
-- A day is 24 hours, counted from the moment that the turn begins. Times are shown in the reader's time zone.
-- A turn that runs out while the server is down ends when it's back, and the next holder's days begin then.
+- A day is 24 hours. Times are shown in the reader's time zone.
+- A turn can't run out until the relay has taken its own "It's your turn" letter, and no other letter counts. If that's within an hour of the turn's beginning, the days count from the beginning. If it's later they count from then, and the record says when.
+- Until that letter goes, the holder can match or pass, and isn't reminded. After the hour, the page says that their days haven't begun. Only trustees are shown the address, and they can wait or call off the round.
+- A late letter's deadline is worked out as it's handed to the relay. So if the relay is slow to take it, the real deadline is later than the letter says, and never earlier. One that goes after its turn has ended says so, and gives no deadline.
+- A late letter moves no closing date, so the turns may end after it. The date that's shown for the end of the turns takes it that no more letters will be late.
+- A turn that runs out while the server is down ends when it's back, and the next holder's turn begins then.
 - A holder can't pass ahead of their turn.
 - A property may have no holders, and its chosen offer can then be finalized at once. It has at most 50, each with their own address and 1 to 365 days.
 - A trustee can't name themselves as a holder. Neither a trustee nor a holder can make an outside offer on that property.

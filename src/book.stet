@@ -15,7 +15,8 @@ import ./turns { Answer, Question, Round, Stage }
 // What anyone may know of how far a sale has got.
 pub type Phase = for_sale | under_offer | off_market | sold
 
-// `stage` and `open_offers` have only what the viewer may see.
+// `stage`, `deadline` and `open_offers` have only what the viewer may see. A turn has no deadline
+// while it's held up by its letter.
 pub data Card {
   key id: Text,
   details: Details,
@@ -23,6 +24,7 @@ pub data Card {
   holder_count: Int,
   part: Part,
   stage: Stage?,
+  deadline: Moment?,
   open_offers: Int,
 }
 
@@ -57,14 +59,14 @@ pub data PropertyPage {
 }
 
 // Gives the newest first.
-export query cards(user: User, db: State) -> List<Card> {
-  db.properties.all().reversed().keys().map(id => card_for(db, access.viewer(db, user, id)))
+export query cards(user: User, db: State, now: Now) -> List<Card> {
+  db.properties.all().reversed().keys().map(id => card_for(db, access.viewer(db, user, id), now))
 }
 
 export query page(user: User, db: State, now: Now, zone: ServerZone, id: Text) -> PropertyPage {
   viewer = access.viewer(db, user, id)
   PropertyPage {
-    card: card_for(db, viewer),
+    card: card_for(db, viewer, now),
     days: viewer.property.line.days,
     holders: access.holders(db, viewer),
     line: access.line(viewer),
@@ -75,7 +77,8 @@ export query page(user: User, db: State, now: Now, zone: ServerZone, id: Text) -
   }
 }
 
-fn card_for(db: State, viewer: Viewer) -> Card {
+fn card_for(db: State, viewer: Viewer, now: Moment) -> Card {
+  round = access.round(db, viewer)
   Card {
     id: viewer.property_id,
     details: viewer.property.details,
@@ -86,7 +89,8 @@ fn card_for(db: State, viewer: Viewer) -> Card {
     },
     holder_count: viewer.property.line.holders.size,
     part: viewer.part,
-    stage: access.round(db, viewer)?.stage(),
+    stage: round?.stage(),
+    deadline: round?.expected_deadline(now),
     open_offers: access.buyers(db, viewer)
       .count(id => access.offer(db, viewer, id)?.status == :open),
   }
@@ -97,7 +101,7 @@ fn progress_of(round: Round, now: Moment, zone: ServerZone) -> Progress {
     question: round.question,
     stage: round.stage(),
     answers: round.answers,
-    latest_end: round.latest_end(),
+    latest_end: round.latest_end(now),
     is_past_closing: closing.is_past(round.question.terms, now, zone),
   }
 }

@@ -2,7 +2,7 @@
 import calls { Edit, Seen }
 import email { Email }
 import time
-import server/scenarios { Reply, TestClient }
+import server/scenarios { Reply, TestClient, wait }
 import ../share/listing { Days, Details, Holder, Line, Listing, Name, Paragraph, Reason }
 import ../share/price { Price }
 import ../share/terms { Proposal, Terms }
@@ -13,6 +13,12 @@ import ./properties
 import ./rounds { QuestionRef }
 import ./sales { RoundRef }
 import ./turns { Choice }
+
+pub fn march(day: Int, clock_time: Str) -> Moment {
+  time.parse("2027-03-{day.zero_pad(2)}T{clock_time}:00Z") else panic("that's a time")
+}
+
+pub fn wait_until(moment: Moment) { wait(moment - Clock.now()) }
 
 pub fn dollars(amount: Int) -> Price { Price.read("{amount}") else panic("that's a price") }
 
@@ -109,10 +115,14 @@ pub fn Cast.progress(self) -> book.Progress {
 
 // Whose turn it is and the day that it ends, or else how the round came out.
 pub fn Cast.standing(self) -> Text {
-  progress = page_of(@trustee, @id).progress else return "no round"
+  page = page_of(@trustee, @id)
+  progress = page.progress else return "no round"
   match progress.stage {
-    :waiting(turn) => "{["Ann", "Bo"][turn.place]} until {time.date(turn.deadline)}"
-    :matched(place) => "{["Ann", "Bo"][place]} matched"
+    :waiting(place) => match page.card.deadline {
+      some(deadline) => "{page.holders[place].name} until {time.date(deadline)}"
+      none => "{page.holders[place].name}, with no deadline"
+    }
+    :matched(place) => "{page.holders[place].name} matched"
     :cleared => "cleared"
   }
 }

@@ -1,12 +1,13 @@
-// What happens by the clock: a holder is reminded, and then their days run out. A late answer is
-// refused whether or not these have run yet.
+// A turn's clock: it starts once the holder's letter has gone, they're reminded, and then their
+// days run out. A late answer is refused whether or not `lapse` has run yet.
 import server/backend { Tx }
 import server/jobs
 import server/private_rows
+import ./events { NamedHolder }
 import ./notices
 import ./rounds
 import ./state { database, State }
-import ./turns { Round }
+import ./turns { Round, Turn }
 
 pub fn watch_turns() {
   jobs.when_due(database, db => db.rounds.times(it => it.deadline), lapse)
@@ -14,6 +15,45 @@ pub fn watch_turns() {
 
 pub fn watch_reminders() {
   jobs.when_due(database, db => db.reminders.times(it => it.due), remind)
+}
+
+// The deadline for this turn's letter to give, or none if the turn is no longer waiting for it.
+pub fn for_letter(db: State, property_id: Str, turn: Turn, now: Moment) -> Moment? {
+  untold_round(db, property_id, turn)?.deadline_if_sent(now)
+}
+
+// Notes that the relay has just taken this turn's letter.
+pub fn start(edit db: State, edit tx: Tx, property_id: Str, turn: Turn) {
+  // A letter about an earlier turn, or an earlier round, starts nobody's days.
+  claim if (old db).round_of(property_id)?.turn() != turn {
+    db.round_of(property_id) == (old db).round_of(property_id)
+  }
+
+  var round = untold_round(db, property_id, turn) else return
+  round.word = :sent(tx.now)
+  db.put_round(property_id, round)
+  if round.is_late_to_send(tx.now) {
+    holder = NamedHolder(round.line, turn.place)
+    notices.publish(edit db, edit tx, property_id, :round(round.buyer_id, :told_late(holder)))
+  }
+
+  set_reminder(edit db, property_id, round)
+}
+
+fn set_reminder(edit db: State, property_id: Str, round: Round) {
+  claim if round.deadline() is some(deadline) {
+    notice = if round.line.days < 4 { 12h * round.line.days } else { 48h }
+    db.reminders.row(property_id) == deadline - notice
+  }
+
+  // A reminder is no use as the days begin, or once they're over.
+  claim if round.deadline() is some(deadline) {
+    db.reminders.row(property_id) is some(at) and deadline - 24h * round.line.days < at < deadline
+  }
+
+  if round.deadline() is some(deadline) {
+    db.reminders.put(property_id, deadline - min(48h, 12h * round.line.days))
+  }
 }
 
 pub fn lapse(edit db: State, edit tx: Tx, property_id: Str) {
@@ -25,10 +65,16 @@ pub fn remind(edit db: State, edit tx: Tx, property_id: Str) {
   db.reminders.remove(property_id)
   round = unsold_round(db, property_id) else return
 
-  // After an outage, the turn may be over already.
-  if round.turn() is some(turn) and tx.now < turn.deadline {
+  // After an outage, the turn may be over already. If it has no deadline, this was an earlier
+  // one's.
+  if round.deadline() is some(deadline) and tx.now < deadline {
     notices.remind(db, edit tx, property_id, round)
   }
+}
+
+fn untold_round(db: State, property_id: Str, turn: Turn) -> Round? {
+  round = try unsold_round(db, property_id)
+  if round.turn() == turn and round.word is :unsent { round } else { none }
 }
 
 fn unsold_round(db: State, property_id: Str) -> Round? {

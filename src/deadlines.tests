@@ -1,7 +1,11 @@
 // A holder's days wait for the letter that tells them of their turn.
-import server/scenarios { set_peer, wait }
-import ./cast { with_offer }
+import test_tabs { css }
+import zone
+import server/scenarios { checkpoint, set_peer, wait }
+import ./account { signed_in }
+import ./cast { Cast, march, page_of, revise_offer, terms_of, wait_until, with_offer, with_round }
 import ./main { play }
+import ./notices { from_now, inbox, letter_bodies }
 
 with scenarios
 
@@ -12,5 +16,169 @@ test "a mail outage doesn't let the outsider buy from under holders who were nev
     sale.choose()
     wait(24h * 15)
     expect sale.finalize() fails e and e.message.contains("until every holder has passed")
+  })
+}
+
+fn Cast.deadline(self) -> Moment? { page_of(@trustee, @id).card.deadline }
+
+// The relay goes down just before Olga's offer is chosen, on March 1 at 9:00.
+fn in_outage() -> Cast {
+  sale = with_offer()
+  set_peer("smtp", :down)
+  sale.choose()
+  sale
+}
+
+// Has the relay work again, and returns when it took the letter that the turn was waiting for.
+fn Cast.end_outage(self) -> Moment {
+  mended = Clock.now()
+  set_peer("smtp", :ok)
+  wait(15m)
+  entry = copy page_of(@trustee, @id).record[0]
+  expect entry.text.starts_with("The letter about") and entry.at >= mended
+  entry.at
+}
+
+test "after an hour, each person's page says that the days haven't begun" with test_tabs {
+  play(() => {
+    sale = in_outage()
+    address: Href = "/properties/{sale.id}"
+    wait(59m + 50s)
+    office = sale.trustee.open_tab(address)
+    expect office.has_text(css(".standing"), "They have until Monday, March 8, 2027")
+    wait(20s)
+    expect office.has_text(css(".standing"), "ann@example.com hasn't been reached")
+    office.close()
+
+    wait_until(march(16, "09:00"))
+    for person in [copy sale.trustee, copy sale.ann, copy sale.bo, copy sale.olga] {
+      tab = person.open_tab(address)
+      expect tab.has_text(css(".standing"), "days haven't begun")
+      expect tab.texts(css(".turns .outcome"))
+        == ["Days haven't begun", "Waiting", "May proceed if nobody matches"]
+      part = page_of(person, sale.id).card.part
+      expect tab.received_text().contains("ann@") == (part is :trustee)
+      expect tab.received_text().contains("Ann") == (part is not :outsider)
+      expect tab.is_visible("Pass") == (part == :holder(0))
+      tab.visit("/")
+      expect tab.is_visible("Turn 1 of 2 · Days haven't begun")
+      expect tab.screen().contains("you can match or pass now") == (part == :holder(0))
+      tab.close()
+    }
+
+    sale.call_off()
+  })
+}
+
+test "a late letter, the reminder, the record and the next turn all go by when it went" {
+  play(() => {
+    sale = in_outage()
+    wait_until(march(16, "09:00"))
+    expect sale.standing() == "Ann, with no deadline"
+    since = checkpoint()
+    deadline = sale.end_outage() + 24h * 7
+    expect sale.deadline() == deadline
+    spelled = zone.format("Tuesday, March 23, 2027 at 9:%M AM UTC", deadline)
+    expect letter_bodies(since, "ann", "It's your turn")[0].contains("You have until {spelled}.")
+    went = "turn only went at this time, so their days count from it."
+    expect page_of(sale.bo, sale.id).record[0].text == "The letter about Ann's {went}"
+    expect page_of(sale.olga, sale.id).record[0].text == "The letter about Holder 1's {went}"
+
+    wait_until(deadline - 48h - 90s)
+    expect inbox(since, "ann") == ["It's your turn"]
+    expect inbox(since, "ann") == ["It's your turn", "Your turn ends soon"]  // a minute later
+    wait_until(deadline - 1s)
+    expect sale.standing() == "Ann until 2027-03-23"
+    wait(3s)
+    expect sale.standing() == "Bo until 2027-03-30"
+  })
+}
+
+test "a letter that goes within the hour changes nothing" {
+  play(() => {
+    sale = in_outage()
+    (before, since) = (page_of(sale.trustee, sale.id), checkpoint())
+    wait_until(march(1, "09:20"))
+    set_peer("smtp", :ok)
+    wait(2h)
+    expect page_of(sale.trustee, sale.id) == before
+    expect sale.deadline() == before.record[0].at + 24h * 7
+    expect letter_bodies(since, "ann", "It's your turn")[0].contains("March 8, 2027 at 9:00 AM")
+  })
+}
+
+test "a match counts until the deadline that a late letter set" {
+  play(() => {
+    sale = in_outage()
+    wait_until(march(2, "15:00"))
+    deadline = sale.end_outage() + 24h * 7
+    expect sale.standing() == "Ann until 2027-03-09"
+    is_late = each(false, true)
+    wait_until(if is_late { deadline } else { deadline - 1m })
+    expect is_late
+      == (sale.answer(sale.ann, :match_offer) fails e and e.message.contains("run out"))
+    expect (sale.standing() == "Ann matched") != is_late
+  })
+}
+
+test "a holder can pass without their letter, which then doesn't start the next one's days" {
+  set_time_limit(2m)
+  play(() => {
+    var sale = with_offer()
+    set_peer("smtp", :status(550))
+    sale.choose()
+    wait(24h * 40)
+    sale = Cast { ..sale, trustee: signed_in("admin"), ann: signed_in("ann") }
+    expect sale.standing() == "Ann, with no deadline"
+    sale.answer(sale.ann, :pass)
+    wait(24h)
+    expect sale.standing() == "Bo, with no deadline"
+    went = sale.end_outage()
+    expect sale.standing() == "Bo until 2027-04-18" and sale.deadline() == went + 24h * 7
+  })
+}
+
+test "a letter about an earlier round doesn't count, and nor does that round's reminder" {
+  play(() => {
+    sale = with_round()
+    wait_until(march(3, "09:00"))
+    set_peer("smtp", :down)
+    revise_offer(sale.olga, sale.id, terms_of(390_000))
+    wait_until(march(20, "09:00"))
+    expect sale.standing() == "Ann, with no deadline"
+    expect sale.progress().question.terms == terms_of(390_000)
+    since = checkpoint()
+    _ = sale.end_outage()
+    expect inbox(since, "ann") == ["It's your turn", "The terms have changed"]
+  })
+}
+
+test "a letter that goes after its turn has ended says so, and gives no deadline" {
+  play(() => {
+    sale = in_outage()
+    sale.answer(sale.ann, :pass)
+    wait(24h)
+    since = checkpoint()
+    _ = sale.end_outage()
+    letter = copy letter_bodies(since, "ann", "It's your turn")[0]
+    expect letter.contains("That turn ended before") and not letter.contains("You have until")
+  })
+}
+
+test "whatever fails as a turn begins, its holder is told and their days then run" {
+  set_time_limit(2m)
+  play(() => {
+    sale = with_round()
+    since = from_now()
+    passing = Server.rounds.answer(sale.question(), :pass)
+    same_call = sale.ann.with_header("idempotency-key", "pass")
+    simulate(() => {
+      _ = same_call.post_call(passing)
+      wait(1s)
+    })
+
+    same_call.send(passing)
+    wait(2h, jumps: 20)
+    expect inbox(since, "bo") == ["It's your turn"] and sale.standing() == "Bo until 2027-03-08"
   })
 }

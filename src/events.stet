@@ -13,6 +13,7 @@ pub data NamedHolder { place: Size, name: Text }
 pub type RoundEvent =
   | began(Terms)
   | restarted(Terms)
+  | told_late(holder: NamedHolder)
   | answered(holder: NamedHolder, outcome: Outcome)
   | offer_withdrawn
   | called_off(Reason)
@@ -24,7 +25,7 @@ pub type Event =
   | offer(buyer_id: Text, event: OfferEvent)
   | round(buyer_id: Text, event: RoundEvent)
 
-// `actor_id` is "" for a turn that ran out.
+// `actor_id` is "" for a turn that ran out, or a letter that went late.
 pub data Entry { at: Moment, actor_id: Text, event: Event }
 
 pub fn NamedHolder.new(line: Line, place: Size) -> NamedHolder {

@@ -51,6 +51,7 @@ fn of_round(event: RoundEvent, viewer: Viewer, trustee: Str, buyer: Str) -> Text
   match event {
     :began(terms) => "{trustee} chose the offer from {buyer}: {in_words(terms)}."
     :restarted(terms) => "The terms changed to {in_words(terms)}, so the turns restarted."
+    :told_late(holder) => "The letter about {access.holder_name(viewer, holder)}'s turn only went at this time, so their days count from it."
     :answered(holder, :matched) => "{access.holder_name(viewer, holder)} matched the offer."
     :answered(holder, :passed) => "{access.holder_name(viewer, holder)} passed."
     :answered(holder, :lapsed) => "{access.holder_name(viewer, holder)} ran out of time."

@@ -40,7 +40,7 @@ test "whatever the relay does during a sale, every letter arrives once it works 
   })
 }
 
-test "a holder hears of their turn if the relay works again before it ends" {
+test "a holder hears of their turn however long the relay fails, and their days count from then" {
   set_time_limit(2m)
   days: Days = each(1, 45)
   fault: PeerResponse = each(:status(550), :down)
@@ -55,6 +55,8 @@ test "a holder hears of their turn if the relay works again before it ends" {
     since = from_now()
     set_peer("smtp", :ok)
     wait(1h)
+    expect inbox(since, "ann") == ["It's your turn"]
+    wait(24h * days - 2h)
     expect inbox(since, "ann") == ["It's your turn", "Your turn ends soon"]
   })
 }

@@ -16,6 +16,7 @@ import server/private_rows
 import server/saved_state
 import ./access
 import ./deadlines
+import ./letters
 import ./people
 import ./privacy
 import ./routes
@@ -26,11 +27,16 @@ claim never uses private_rows.read_as except [
   access.offer,
   access.round,
   access.entries,
+  deadlines.for_letter,
+  deadlines.start,
   deadlines.lapse,
   deadlines.remind,
   state.State.rules,
   state.State.invariants,
 ]
+
+// A holder's days only start from the queue that sends their letter.
+claim never uses deadlines.start except [letters.deliver]
 
 // Only these disable or invite anyone, and each is proved to refuse a holder.
 claim never uses members.disable except [people.set_disabled]

@@ -6,9 +6,15 @@ import ./access
 import ./events { Event }
 import ./letters { Letter, Outbox }
 import ./state { State }
-import ./turns { Round }
+import ./turns { Round, Turn }
 
-data Notice { to: List<Text>, subject: Text, body: Text, deadline: Moment? = none }
+data Notice {
+  to: List<Text>,
+  subject: Text,
+  body: Text,
+  deadline: Moment? = none,
+  turn: Turn? = none,
+}
 
 // Puts an event in the property's record, and tells those whom it concerns.
 pub fn publish(edit db: State, edit tx: Tx, property_id: Str, event: Event) {
@@ -16,23 +22,8 @@ pub fn publish(edit db: State, edit tx: Tx, property_id: Str, event: Event) {
   post(db, edit tx, property_id, of_event(db, tx, property_id, event))
 }
 
-// Tells whoever has to act next in a round, and sets the reminder for their turn.
-pub fn prompt(edit db: State, edit tx: Tx, property_id: Str, round: Round) {
-  claim if round.turn() is some(turn) {
-    notice = if round.line.days < 4 { 12h * round.line.days } else { 48h }
-    db.reminders.row(property_id) == turn.deadline - notice
-  }
-
-  // A reminder is no use as the turn begins, or once it's over.
-  claim if round.turn() is some(turn) {
-    db.reminders.row(property_id) is some(at)
-      and turn.deadline - 24h * round.line.days < at < turn.deadline
-  }
-
-  if round.turn() is some(turn) {
-    db.reminders.put(property_id, turn.deadline - min(48h, 12h * round.line.days))
-  }
-
+// Tells whoever has to act next in a round.
+pub fn prompt(db: State, edit tx: Tx, property_id: Str, round: Round) {
   post(db, edit tx, property_id, of_stage(db, tx, property_id, round))
 }
 
@@ -42,7 +33,7 @@ pub fn remind(db: State, edit tx: Tx, property_id: Str, round: Round) {
     to: [holder_address(round.line, turn.place)],
     subject: "Your turn ends soon",
     body: "You haven't matched or passed yet. If you do neither, your turn will run out.",
-    deadline: turn.deadline,
+    deadline: round.deadline(),
   }
 
   post(db, edit tx, property_id, [reminder])
@@ -67,12 +58,12 @@ pub fn line_changed(db: State, edit tx: Tx, property_id: Str, earlier: Line, lin
 fn of_stage(db: State, tx: Tx, property_id: Str, round: Round) -> List<Notice> {
   deciders = access.trustee_addresses(db, tx, property_id) + address_of(db, round.buyer_id)
   match round.stage() {
-    :waiting(turn) => [
+    :waiting(place) => [
       Notice {
-        to: [holder_address(round.line, turn.place)],
+        to: [holder_address(round.line, place)],
         subject: "It's your turn",
         body: "The trustees have an outside offer, and you can buy on the same terms. Please read them, and match or pass.",
-        deadline: turn.deadline,
+        turn: round.turn(),
       },
     ]
     :matched(place) => tell(
@@ -127,7 +118,7 @@ fn of_event(db: State, tx: Tx, property_id: Str, event: Event) -> List<Notice> {
       "The sale is final",
       "The trustees have sold the property.",
     )
-    :round(_, :answered(_, _)) | :listing(_) => []
+    :round(_, :told_late(_) | :answered(_, _)) | :listing(_) => []
   }
 }
 
@@ -155,7 +146,15 @@ fn post(db: State, edit tx: Tx, property_id: Str, notices: [Notice]) {
     // A subject can't have a line break, and a name might.
     subject = "{name.replace("\r", " ").replace("\n", " ")}: {notice.subject}"
     for to in Set.of(notice.to) {
-      letter = Letter { to, subject, body: notice.body, property_id, deadline: notice.deadline }
+      letter = Letter {
+        to,
+        subject,
+        body: notice.body,
+        property_id,
+        deadline: notice.deadline,
+        turn: notice.turn,
+      }
+
       Outbox {}.add(edit tx, to, letter)
     }
   }

@@ -27,6 +27,11 @@ pub fn inbox(since: Checkpoint, name: Str) -> List<Text> {
   subjects.values().map(subject => subject.replace("The Old Manse: ", "")).sorted()
 }
 
+pub fn letter_bodies(since: Checkpoint, name: Str, subject: Str) -> List<Text> {
+  sent = since.outgoing_calls("MAIL {name}@example.com")
+  sent.filter(it => it.header("subject").ends_with(subject)).map(it => copy it.body)
+}
+
 test "a holder is told of their turn, reminded, and told when it has run out" {
   play(() => {
     sale = with_offer()

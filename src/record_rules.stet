@@ -70,6 +70,10 @@ fn is_true_of_round(
       and offered_terms(before, id, buyer_id) != terms
       and round.question.terms == terms
       and round.answers.is_empty()
+    :told_late(holder) => is_word_sent(earlier, later)
+      and late_word(round) is not none
+      and round.answers.size == holder.place
+      and is_in_line(holder, round.line)
     :answered(holder, outcome) => earlier?.answers.size == holder.place
       and round.answers.get(holder.place)?.outcome == outcome
       and is_in_line(holder, round.line)
@@ -103,7 +107,10 @@ fn steps_are_recorded(before: State, after: State) -> Bool {
     is_same_offer(opened(old_row), opened(new_row)) or has_grown(before, after, key.0)
   })
 
-  has_rounds = after.rounds.all_changes(before.rounds, (id, _, _) => has_grown(before, after, id))
+  has_rounds = after.rounds.all_changes(before.rounds, (id, old_row, new_row) => {
+    is_word_in_time(opened(old_row), opened(new_row)) or has_grown(before, after, id)
+  })
+
   has_properties and has_offers and has_rounds
 }
 
@@ -114,6 +121,11 @@ fn has_grown(before: State, after: State, property_id: Str) -> Bool {
 // A buyer's message isn't recorded.
 fn is_same_offer(earlier: Offer?, later: Offer?) -> Bool {
   earlier?.status == later?.status and earlier?.proposal.terms == later?.proposal.terms
+}
+
+// Nor is a letter that goes within the hour.
+fn is_word_in_time(earlier: Round?, later: Round?) -> Bool {
+  is_word_sent(earlier, later) and later is some(round) and late_word(round) is none
 }
 
 // One change may take two steps, as when a new price restarts a round.
@@ -135,8 +147,9 @@ fn steps_have_their_own_entries(before: State, after: State) -> Bool {
       or adds_entry(before, after, key.0, it => it is :offer(buyer_id, _) and buyer_id == key.1)
   })
 
-  has_rounds = after.rounds.all_changes(before.rounds, (id, _, _) => {
-    adds_entry(before, after, id, it => it is :round(_, event) and event is not :sold(_, _))
+  has_rounds = after.rounds.all_changes(before.rounds, (id, old_row, new_row) => {
+    is_word_in_time(opened(old_row), opened(new_row))
+      or adds_entry(before, after, id, it => it is :round(_, event) and event is not :sold(_, _))
   })
 
   has_properties and has_offers and has_rounds

@@ -54,9 +54,9 @@ export mutation choose(
 // Gives the first holder their turn, in place of any round that the property was in.
 pub fn begin(edit db: State, edit tx: Tx, viewer: Viewer, buyer_id: Str, terms: Terms) {
   question = Question { round_id: tx.new_id(), terms }
-  round = Round { question, buyer_id, line: viewer.property.line, began: tx.now }
+  round = Round { question, buyer_id, line: viewer.property.line, began: tx.now, word: :unsent }
   db.put_round(viewer.property_id, round)
-  notices.prompt(edit db, edit tx, viewer.property_id, round)
+  notices.prompt(db, edit tx, viewer.property_id, round)
 }
 
 export mutation answer(
@@ -104,10 +104,10 @@ spec fn is_being_asked(db: State, user_id: Str, ref: QuestionRef, now: Moment) -
     and db.round_of(ref.property_id) is some(round)
     and round.line == property.line
     and round.question == ref.question
-    and round.stage() is :waiting(turn)
+    and round.stage() is :waiting(place)
     and db.people.row(user_id) is some(person)
-    and round.line.place_of(person.email) == turn.place
-    and now < turn.deadline
+    and round.line.place_of(person.email) == place
+    and not (round.deadline() is some(deadline) and now >= deadline)
 }
 
 // Saves a round that has just had a turn end.
@@ -116,7 +116,7 @@ pub fn save_answer(edit db: State, edit tx: Tx, property_id: Str, round: Round) 
   event = RoundEvent.answered(NamedHolder(round.line, place), round.answers[place].outcome)
   db.put_round(property_id, round)
   notices.publish(edit db, edit tx, property_id, :round(round.buyer_id, event))
-  notices.prompt(edit db, edit tx, property_id, round)
+  notices.prompt(db, edit tx, property_id, round)
 }
 
 table explanation(refusal: Refusal) -> Str {

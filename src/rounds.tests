@@ -57,11 +57,13 @@ test "a holder who says nothing runs out of time, and the next one's days begin"
 test "a holder whose turn comes while the server is down still gets all their days" {
   play(() => {
     sale = with_round()
+    is_ann_told = each(true, false)
+    if is_ann_told { wait(1m) }
     kill()
     wait(24h * 20)
     start([])
     wait(5s)
-    expect sale.standing() == "Bo until 2027-03-28"
+    expect sale.standing() == "{if is_ann_told { "Bo" } else { "Ann" }} until 2027-03-28"
   })
 }
 

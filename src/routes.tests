@@ -184,9 +184,9 @@ fn Sale.expect_page(self, who: Who, model: Model) {
   (some(progress), some(round)) = (page.progress, model.round) else return
   expect progress.question.terms == terms_of(model.offers.get(round.buyer)?.bid else never)
   expect match progress.stage {
-    :waiting(turn) => model.whose_turn() == model.line[turn.place]
-      and (turn.deadline - Clock.now()).ms().ceil_div(3_600_000)
-        == 24 * turn_days - round.hours_used
+    :waiting(place) => model.whose_turn() == model.line[place]
+      and page.card.deadline is some(deadline)
+      and (deadline - Clock.now()).ms().ceil_div(3_600_000) == 24 * turn_days - round.hours_used
     :matched(place) => round.is_matched and round.turn == place
     :cleared => not round.is_matched and round.turn == model.line.size
   }

@@ -36,7 +36,7 @@ pub data RoundIndexes { deadline: store.Due }
 
 pub RoundIndexes is store.Indexes<Text, Private<Round>> {
   fn add_keys(edit self, _id: Text, row: Private<Round>) {
-    if row.read_for_index(@deadline).turn() is some(turn) { @deadline.add(turn.deadline) }
+    if row.read_for_index(@deadline).deadline() is some(at) { @deadline.add(at) }
   }
 }
 

@@ -437,6 +437,17 @@ test "each step of a round is recorded as it happened" {
   )
 }
 
+test "a letter is recorded if it went late, and not otherwise" {
+  (told, not_told) = (of_olga(:told_late(holder(0, "ann"))), of_olga(:told_late(holder(1, "bo"))))
+  expect_record(chosen([]), "", 1, [told], [not_told], it => {
+    it.put_round("manse", Round { ..round_with([]), word: :sent(on_day(1)) })
+  })
+
+  prompt = Round { ..round_with([]), word: :sent(on_day(0)) }
+  expect with_entries(chosen([]), "", 0, [], it => it.put_round("manse", prompt)) is none
+  expect with_entries(chosen([]), "", 0, [told], it => it.put_round("manse", prompt)) == untrue
+}
+
 test "each change to an offer, the holders or the market is recorded as it happened" {
   (made, declined): (Event, Event) = (:offer("olga", :made(terms_of(5))), :offer("olga", :declined))
   not_made: [Event] = [:offer("olga", :made(terms_of(6))), :offer("ann", :made(terms_of(5)))]

@@ -29,10 +29,11 @@ pub data Round {
   word: Word = :untracked,
 }
 
-pub data Turn { place: Size, deadline: Moment }
+// This tells a turn from every other, even the same holder's in another round.
+pub data Turn { round_id: Text, place: Size }
 
 pub type Stage =
-  | waiting(Turn)
+  | waiting(place: Size)
   | matched(place: Size)
   | cleared  // The outsider may proceed.
 
@@ -42,23 +43,55 @@ pub fn Round.stage(self) -> Stage {
   claim (result is :cleared)
     == (@answers.size >= @line.holders.size and every it in @answers { it.outcome != :matched })
   claim if result is :matched(place) { @answers.get(place)?.outcome == :matched }
-  claim if result is :waiting(turn) {
-    turn.place == @answers.size
-      and turn.place < @line.holders.size
-      and turn.deadline == (@answers.last()?.at else @began) + 24h * @line.days
+  claim if result is :waiting(place) {
+    place == @answers.size
+      and place < @line.holders.size
       and every it in @answers { it.outcome != :matched }
   }
 
   if @answers.find_where(it => it.outcome is :matched) is some(place) { return :matched(place) }
-  if @answers.size >= @line.holders.size { return :cleared }
-  turn_began = @answers.last()?.at else @began
-  :waiting(Turn { place: @answers.size, deadline: turn_began + 24h * @line.days })
+  if @answers.size >= @line.holders.size { :cleared } else { :waiting(@answers.size) }
 }
 
 // Returns the turn that's under way, if there is one.
 pub fn Round.turn(self) -> Turn? {
-  if @stage() is :waiting(turn) { turn } else { none }
+  if @stage() is :waiting(place) { Turn { round_id: @question.round_id, place } } else { none }
 }
+
+// ## Deadlines
+
+// When the turn that's under way runs out. It can't until its letter has gone.
+pub fn Round.deadline(self) -> Moment? {
+  if @stage() is not :waiting(_) { return none }
+  match @word {
+    :unsent => none
+    :sent(at) => @deadline_if_sent(at)
+    :untracked => @deadline_if_sent(@turn_began())
+  }
+}
+
+pub fn Round.deadline_if_sent(self, at: Moment) -> Moment {
+  (if @is_late_to_send(at) { at } else { @turn_began() }) + 24h * @line.days
+}
+
+pub fn Round.is_late_to_send(self, at: Moment) -> Bool { at > @turn_began() + 1h }
+
+fn Round.turn_began(self) -> Moment { @answers.last()?.at else @began }
+
+// The deadline to show, which takes it that the letter will go in time for as long as it still may.
+pub fn Round.expected_deadline(self, now: Moment) -> Moment? {
+  is_sending = @stage() is :waiting(_) and @word is :unsent and not @is_late_to_send(now)
+  if is_sending { @deadline_if_sent(now) } else { @deadline() }
+}
+
+// When the turns will be over if nobody answers and no more letters are late. It's none if they're
+// over already, or are held up by a letter.
+pub fn Round.latest_end(self, now: Moment) -> Moment? {
+  deadline = try @expected_deadline(now)
+  deadline + 24h * @line.days * (@line.holders.size - @answers.size - 1)
+}
+
+// ## Answers
 
 pub type Refusal = old_terms | not_yet | already_answered | out_of_time | matched_by_another
 
@@ -67,9 +100,8 @@ pub fn Round.refusal(self, place: Size, seen: Question, now: Moment) -> Refusal?
   // A holder is never turned away in their own turn, and nobody else is ever let through.
   claim (result is none)
     == (seen == @question
-      and @stage() is :waiting(turn)
-      and turn.place == place
-      and now < turn.deadline)
+      and @stage() == :waiting(place)
+      and if @deadline() is some(deadline) { now < deadline })
 
   if seen != @question { return :old_terms }
   if @answers.get(place) is some(given) {
@@ -78,7 +110,7 @@ pub fn Round.refusal(self, place: Size, seen: Question, now: Moment) -> Refusal?
 
   turn = @turn() else return :matched_by_another
   if turn.place != place { return :not_yet }
-  if now >= turn.deadline { :out_of_time } else { none }
+  if @deadline() is some(deadline) and now >= deadline { :out_of_time } else { none }
 }
 
 // Records the choice of the holder in this place, who was looking at `seen`.
@@ -88,25 +120,26 @@ pub fn Round.answer(edit self, place: Size, seen: Question, choice: Choice, now:
   claim if succeeds { (@stage() == :matched(place)) == (choice is :match_offer) }
 
   if @refusal(place, seen, now) is some(refusal) { fail refusal }
-  @answers.push(Answer { outcome: if choice is :pass { :passed } else { :matched }, at: now })
+  @end_turn(if choice is :pass { :passed } else { :matched }, now)
 }
 
 // Ends the turn that's under way if its days are up, and returns whether they were.
 pub fn Round.lapse(edit self, now: Moment) -> Bool {
-  claim result == ((old self).stage() is :waiting(turn) and now >= turn.deadline)
+  claim result == ((old self).deadline() is some(deadline) and now >= deadline)
 
   // However late this is called, it takes one turn, and the next holder has all their days.
   claim @answers.size <= old @answers.size + 1
-  claim if result and @stage() is :waiting(next) { next.deadline == now + 24h * @line.days }
+  claim if result {
+    @deadline() is none and @deadline_if_sent(now) == now + 24h * @line.days
+  }
 
-  turn = @turn() else return false
-  if now < turn.deadline { return false }
-  @answers.push(Answer { outcome: :lapsed, at: now })
+  deadline = @deadline() else return false
+  if now < deadline { return false }
+  @end_turn(:lapsed, now)
   true
 }
 
-// When the turns will be over if nobody answers, or none if they're over already.
-pub fn Round.latest_end(self) -> Moment? {
-  turn = try @turn()
-  turn.deadline + 24h * @line.days * (@line.holders.size - turn.place - 1)
+fn Round.end_turn(edit self, outcome: Outcome, now: Moment) {
+  @answers.push(Answer { outcome, at: now })
+  @word = :unsent
 }

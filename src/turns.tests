@@ -4,23 +4,24 @@ fn day(number: Int) -> Moment { Moment.epoch() + 24h * number }
 
 fn question() -> Question { Question { round_id: "first", terms: terms_of(380_000) } }
 
-// Begins on day 0, and gives seven days to each of three holders.
+// Begins on day 0, and gives seven days to each of three holders. The first is told at once.
 fn new_round() -> Round {
   Round {
     question: question(),
     buyer_id: "olga",
     line: line_of(["ann", "bo", "cy"]),
     began: day(0),
+    word: :sent(day(0)),
   }
 }
 
-test "a pass begins the next holder's days at once" {
+test "a pass begins the next holder's days at once, if their letter goes in time" {
   var round = new_round()
-  expect round.stage() == :waiting(Turn { place: 0, deadline: day(7) })
-  expect round.latest_end() == day(21)
+  expect round.stage() == :waiting(0) and round.deadline() == day(7)
+  expect round.latest_end(day(0)) == day(21)
   round.answer(0, question(), :pass, day(2))
-  expect round.stage() == :waiting(Turn { place: 1, deadline: day(9) })
-  expect round.latest_end() == day(16)
+  expect round.stage() == :waiting(1) and round.expected_deadline(day(2)) == day(9)
+  expect round.latest_end(day(2)) == day(16)
 }
 
 test "at the deadline itself, it's too late to answer and time to lapse" {
@@ -32,7 +33,20 @@ test "at the deadline itself, it's too late to answer and time to lapse" {
 test "a lapse that's noticed a year late costs the next holder nothing" {
   var round = new_round()
   expect round.lapse(day(372)) and not round.lapse(day(372))
-  expect round.stage() == :waiting(Turn { place: 1, deadline: day(379) })
+  expect round.stage() == :waiting(1) and round.expected_deadline(day(372)) == day(379)
+}
+
+test "a letter is in time for exactly an hour" {
+  (hour, unsent) = (day(0) + 1h, Round { ..new_round(), word: :unsent })
+  expect Round { ..unsent, word: :sent(hour) }.deadline() == day(7)
+  expect Round { ..unsent, word: :sent(hour + 1ms) }.deadline() == day(7) + 1h + 1ms
+  expect unsent.expected_deadline(hour) == day(7) and unsent.expected_deadline(hour + 1ms) is none
+}
+
+test "a turn from an earlier release keeps its deadline, and the next waits for its letter" {
+  var round = Round { ..new_round(), word: :untracked }
+  expect round.expected_deadline(day(3)) == day(7) and round.lapse(day(7))
+  expect not round.lapse(day(400))
 }
 
 test "with no holders, the outsider may proceed at once" {
@@ -52,32 +66,40 @@ test "each refusal gives the right reason" {
 
 type Place = Int where 0 <= it <= 2
 type Hours = Int where 1 <= it <= 200
-type Step = reply(Place, Choice) | wait(Hours)
+type Step = reply(Place, Choice) | wait(Hours) | deliver
 
 // The model is a queue and an hourglass, with no dates in it.
 test "a round goes as a queue of holders would" (steps: List<Step>) {
   var round = new_round(), now = day(0)
-  var front = 0, hours_left = 168, has_match = false
+  var front = 0, hours_left = 168, has_match = false, is_told = true
   for step in steps {
     match step {
       :reply(place, choice) => {
         is_taken = not (round.answer(place, question(), choice, now) fails _)
         expect is_taken == (place == front and not has_match)
-        if is_taken and choice is :pass { (front, hours_left) = (front + 1, 168) }
+        if is_taken and choice is :pass { (front, hours_left, is_told) = (front + 1, 168, false) }
         if is_taken and choice is :match_offer { has_match = true }
       }
       :wait(hours) => for _ in 0..hours {
         now += 1h
         _ = round.lapse(now)
         hours_left -= 1
-        if hours_left == 0 and front < 3 and not has_match {
-          (front, hours_left) = (front + 1, 168)
+        if hours_left == 0 and is_told and front < 3 and not has_match {
+          (front, hours_left, is_told) = (front + 1, 168, false)
         }
+      }
+      :deliver => if not is_told {
+        round.word = :sent(now)
+        is_told = true
+        if hours_left < 167 { hours_left = 168 }
       }
     }
 
-    waiting = Stage.waiting(Turn { place: front, deadline: now + 1h * hours_left })
+    waiting = Stage.waiting(front)
     expected = if has_match { :matched(front) } else if front == 3 { :cleared } else { waiting }
     expect round.stage() == expected
+    is_running = expected == waiting and (is_told or hours_left >= 167)
+    expect round.expected_deadline(now)
+      == if is_running { some(now + 1h * hours_left) } else { none }
   }
 }

@@ -56,8 +56,10 @@ view Prompt(card: Card) {
 
 fn waiting_for_them(card: Card) -> Text? {
   match (card.part, card.stage) {
-    (:holder(place), some(:waiting(turn))) if turn.place == place =>
-      "It's your turn. Match or pass by {locale.date_time(turn.deadline)}."
+    (:holder(mine), some(:waiting(place))) if place == mine => match card.deadline {
+      some(deadline) => "It's your turn. Match or pass by {locale.date_time(deadline)}."
+      none => "It's your turn. Your days haven't begun, but you can match or pass now."
+    }
     (:trustee, some(:matched(_))) => "A holder has matched, so the sale can be finalized."
     (:trustee, some(:cleared)) => "The turns are over, and no holder matched the outside offer."
     (:trustee, none) if card.open_offers > 0 =>
@@ -86,10 +88,9 @@ view PropertyCard(card: Card) {
       </p>
       <div class="notes">
         <small>{their_part(card)}</small>
-        if card.stage is some(:waiting(turn)) {
-          <small>
-            "Turn {turn.place + 1} of {card.holder_count} · {clock.time_left(turn.deadline, clock.now)}"
-          </small>
+        if card.stage is some(:waiting(place)) {
+          left = card.deadline.map(it => clock.time_left(it, clock.now)) else "Days haven't begun"
+          <small>"Turn {place + 1} of {card.holder_count} · {left}"</small>
         }
       </div>
     }

@@ -8,8 +8,7 @@ import ./trustee_buttons { TrusteeButtons }
 data Message { title: Text, detail: Text }
 
 pub view Standing(page: PropertyPage) {
-  live my_turn =
-    page.progress?.stage is some(:waiting(turn)) and page.card.part == :holder(turn.place)
+  live my_turn = page.progress?.stage is some(:waiting(place)) and page.card.part == :holder(place)
 
   message = message_for(page) else return
 
@@ -54,14 +53,7 @@ fn during_round(page: PropertyPage, progress: Progress) -> Message {
   }
 
   match progress.stage {
-    :waiting(turn) if page.card.part == :holder(turn.place) => Message {
-      title: "It's your turn",
-      detail: "You can buy on the terms that an outside buyer has offered. Match or pass by {locale.date_time(turn.deadline, :full)}.",
-    }
-    :waiting(turn) => Message {
-      title: "Waiting for {page.holders[turn.place].name}",
-      detail: "They have until {locale.date_time(turn.deadline, :full)} to match these terms or pass.",
-    }
+    :waiting(place) => during_turn(page, place)
     :matched(place) => Message {
       title: if page.card.part == :holder(place) {
         "You matched the offer"
@@ -79,6 +71,29 @@ fn during_round(page: PropertyPage, progress: Progress) -> Message {
       detail: "No holder has matched it, so the trustees can finalize it on these terms.",
     }
   }
+}
+
+fn during_turn(page: PropertyPage, place: Size) -> Message {
+  if page.card.part == :holder(place) {
+    timing: Text = match page.card.deadline {
+      some(deadline) => "Match or pass by {locale.date_time(deadline, :full)}."
+      none => "Your days haven't begun, since we haven't been able to email you, but you can match or pass now."
+    }
+
+    detail = "You can buy on the terms that an outside buyer has offered. {timing}"
+    return Message { title: "It's your turn", detail }
+  }
+
+  holder = page.holders[place]
+  detail: Text = if page.card.deadline is some(deadline) {
+    "They have until {locale.date_time(deadline, :full)} to match these terms or pass."
+  } else if holder.contact is some(contact) {
+    "Their days haven't begun, since {contact.email} hasn't been reached. We'll keep trying, so you can wait, or call off the round."
+  } else {
+    "Their days haven't begun, since we haven't been able to email them yet."
+  }
+
+  Message { title: "Waiting for {holder.name}", detail }
 }
 
 // Who would buy if the round were finalized, as well as this person may know them.

@@ -29,7 +29,7 @@ pub view TurnList(page: PropertyPage) {
 
 view HolderRow(page: PropertyPage, place: Size, holder: KnownHolder) {
   live answer = page.progress?.answers.get(place)
-  live is_current = page.progress?.stage is some(:waiting(turn)) and turn.place == place
+  live is_current = page.progress?.stage == :waiting(place)
 
   <li
     aria-current={if @is_current { "step" }}
@@ -40,12 +40,14 @@ view HolderRow(page: PropertyPage, place: Size, holder: KnownHolder) {
     <HolderName holder={holder} is_me={page.card.part == :holder(place)}/>
     if @answer is some(given) {
       <Answered answer={given}/>
-    } else if page.progress?.stage is some(:waiting(turn)) {
-      if @is_current {
-        <Countdown deadline={turn.deadline} days={page.days}/>
+    } else if @is_current {
+      if page.card.deadline is some(deadline) {
+        <Countdown deadline={deadline} days={page.days}/>
       } else {
-        <div class="outcome muted">"Waiting"</div>
+        <div class="outcome"><span class="badge warning">"Days haven't begun"</span></div>
       }
+    } else if page.progress?.stage is some(:waiting(_)) {
+      <div class="outcome muted">"Waiting"</div>
     } else if page.progress is not none {
       <div class="outcome muted">"Not reached"</div>
     }
@@ -98,9 +100,11 @@ view OutsiderRow(page: PropertyPage, progress: Progress) {
       </strong>
     </div>
     <div class="outcome">
-      if progress.latest_end is some(latest) {
+      if progress.stage is :waiting(_) {
         <span class="muted">"May proceed if nobody matches"</span>
-        <small>"By {locale.date_time(latest)} at the latest"</small>
+        if progress.latest_end is some(latest) {
+          <small>"By {locale.date_time(latest)} at the latest"</small>
+        }
       } else if progress.stage is not :cleared {
         <span class="muted">"Matched by a holder"</span>
       } else if progress.is_past_closing and page.card.phase is not :sold {
