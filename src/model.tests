@@ -21,7 +21,7 @@ pub type Action =
 pub const turn_days = 2
 
 pub data ModelOffer { bid: Bid, is_open: Bool = true }
-pub data ModelRound { buyer: Who, turn: Int = 0, hours_used: Int = 0, is_matched: Bool = false }
+pub data ModelRound { buyer: Who, turn: Int = 0, hours_used: Int = 0, is_told: Bool = false, is_matched: Bool = false }
 
 // Who may read an entry in the record, apart from the trustees.
 pub data Readers { holders: Bool, buyer: Who? }
@@ -33,9 +33,10 @@ pub data Model {
   round: ModelRound? = none,
   is_on_market: Bool = true,
   is_sold: Bool = false,
+  is_relay_down: Bool = false,
   hour: Int = 9,
   record: List<Readers> = [],
-  mail: List<Text> = [],
+  mail: List<Text> = [],  // This waits for as long as the relay is down.
 }
 
 pub fn Model.is_trustee(self, who: Who) -> Bool {
@@ -132,11 +133,30 @@ pub fn Model.pass_an_hour(edit self) {
   earlier = @round else return
   round = ModelRound { ..earlier, hours_used: earlier.hours_used + 1 }
   @round = round
+  if not round.is_told { return }
   if round.hours_used == 12 * turn_days { @tell([holder], "Your turn ends soon") }
   if round.hours_used == 24 * turn_days {
     @tell([holder], "Your turn has run out")
     @set_round(ModelRound { buyer: round.buyer, turn: round.turn + 1 })
   }
+}
+
+pub fn Model.mend_relay(edit self) {
+  @is_relay_down = false
+  if @whose_turn() is none { return }
+  var round = @round else return
+  if @hours_left() is none {
+    round.hours_used = 0
+    @record.push(Readers { holders: true, buyer: round.buyer })
+  }
+
+  round.is_told = true
+  @round = round
+}
+
+pub fn Model.hours_left(self) -> Int? {
+  round = try @round
+  if round.is_told or round.hours_used <= 1 { 24 * turn_days - round.hours_used } else { none }
 }
 
 fn Model.has_open_offer(self, who: Who) -> Bool { @offers.get(who)?.is_open == true }
@@ -148,7 +168,7 @@ fn Model.close_offer(edit self, who: Who) {
 }
 
 fn Model.set_round(edit self, round: ModelRound) {
-  @round = round
+  @round = ModelRound { ..round, is_told: not @is_relay_down }
   @record.push(Readers { holders: true, buyer: round.buyer })
   deciders = Who.all.filter(it => @is_trustee(it) or it == round.buyer)
   if round.is_matched {

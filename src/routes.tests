@@ -3,7 +3,7 @@
 import calls { Edit, Seen }
 import random
 import time
-import server/scenarios { Checkpoint, Reply, TestClient, checkpoint, kill, start, wait }
+import server/scenarios { Checkpoint, Reply, TestClient, checkpoint, kill, set_peer, start, wait }
 import ../share/listing { Listing, Name }
 import ../share/terms { Proposal, Terms }
 import ./account { joined, signed_in }
@@ -23,15 +23,26 @@ test "the server agrees with a plain model of a sale" (seed: u32) with scenarios
     var rng = random.new(seed), steps_left = 60
     while steps_left > 0 {
       since = checkpoint()
-      match rng.below(20) {
+      match rng.below(22) {
         0 => {
           kill()
           start([])
         }
         1..=4 => {
           // An odd hour keeps every step clear of a deadline, which turns.tests covers.
-          wait(25h)
           for _ in 0..25 { model.pass_an_hour() }
+          if model.is_relay_down and rng.below(2) == 0 {
+            wait(25h - 15m)
+            set_peer("smtp", :ok)
+            wait(15m)  // A letter is tried at least every ten minutes.
+            model.mend_relay()
+          } else {
+            wait(25h)
+          }
+        }
+        5 | 6 => {
+          set_peer("smtp", :down)
+          model.is_relay_down = true
         }
         else => {
           (who, action) = pick(edit rng, model)
@@ -45,7 +56,10 @@ test "the server agrees with a plain model of a sale" (seed: u32) with scenarios
       }
 
       wait(10s)
-      expect mail_since(since) == replace(edit model.mail, []).sorted()
+      if not model.is_relay_down {
+        expect mail_since(since) == replace(edit model.mail, []).sorted()
+      }
+
       for who in Who.all { sale.expect_page(who, model) }
       steps_left = if model.is_sold { min(steps_left - 1, 4) } else { steps_left - 1 }
     }
@@ -185,8 +199,8 @@ fn Sale.expect_page(self, who: Who, model: Model) {
   expect progress.question.terms == terms_of(model.offers.get(round.buyer)?.bid else never)
   expect match progress.stage {
     :waiting(place) => model.whose_turn() == model.line[place]
-      and page.card.deadline is some(deadline)
-      and (deadline - Clock.now()).ms().ceil_div(3_600_000) == 24 * turn_days - round.hours_used
+      and page.card.deadline.map(it => (it - Clock.now()).ms().ceil_div(3_600_000))
+        == model.hours_left()
     :matched(place) => round.is_matched and round.turn == place
     :cleared => not round.is_matched and round.turn == model.line.size
   }
