@@ -42,6 +42,17 @@ pub fn manse(line: Line) -> Listing {
   Listing { details, line }
 }
 
+// The manse's details, with each of the four that say what it is changed in turn.
+pub fn each_other_property() -> Details {
+  details = manse(Line {}).details
+  each(
+    Details { ..details, name: "The Old Manse and its field" },
+    Details { ..details, kind: :plot },
+    Details { ..details, address: "14 Chapel Lane" },
+    Details { ..details, description: "It comes with four acres." },
+  )
+}
+
 // Lists the manse, with seven days for each of these holders, and returns its id.
 pub fn list_manse(trustee: TestClient, holders: [Name]) -> Text {
   trustee.send(Server.properties.add(manse(line_of(holders))))

@@ -1,9 +1,14 @@
 // What can happen to a property. Each is saved as an entry in its record.
-import ../share/listing { Line, Reason }
+import ../share/listing { Details, Line, Reason }
 import ../share/terms { Terms }
 import ./turns { Outcome }
 
-pub type ListingEvent = listed(Line) | line_changed(Line) | taken_off_market | put_on_market
+pub type ListingEvent =
+  | listed(Line)
+  | line_changed(Line)
+  | described(was: Details, now: Details)
+  | taken_off_market
+  | put_on_market
 
 pub type OfferEvent = made(Terms) | revised(Terms) | withdrawn | declined
 

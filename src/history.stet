@@ -1,5 +1,5 @@
 // A property's record, put into words for one reader.
-import ../share/listing { Line }
+import ../share/listing { Details, Line }
 import ../share/terms { Terms }
 import ./access
 import ./access { Viewer }
@@ -33,6 +33,7 @@ fn of_listing(event: ListingEvent, viewer: Viewer, trustee: Str) -> Text {
   match event {
     :listed(line) => "{trustee} listed the property. {line_in_words(viewer, line)}"
     :line_changed(line) => "{trustee} changed the promise. {line_in_words(viewer, line)}"
+    :described(was, now) => "{trustee} changed {changes_in_words(was, now)}."
     :taken_off_market => "{trustee} took the property off the market."
     :put_on_market => "{trustee} put the property back on the market."
   }
@@ -68,6 +69,20 @@ fn line_in_words(viewer: Viewer, line: Line) -> Text {
   if line.holders.is_empty() { return "Nobody has first refusal." }
   names = line.holders.map(it => access.identified(viewer, it.name, it.email)).join(", then ")
   "First refusal goes to {names}, with {line.days.with_noun("day", "days")} each."
+}
+
+fn changes_in_words(was: Details, now: Details) -> Text {
+  parts: [(Str, Str, Str)] = [
+    ("name", was.name, now.name),
+    ("kind", was.kind.label, now.kind.label),
+    ("address", was.address, now.address),
+    ("description", was.description, now.description),
+  ]
+
+  parts
+    .filter(((_, earlier, later)) => earlier != later)
+    .map(((part, earlier, later)) => "the {part} from “{earlier}” to “{later}”")
+    .join(", and ")
 }
 
 pub fn in_words(terms: Terms) -> Text { "{terms.price}, closing {closing.spelled(terms.closing)}" }

@@ -24,6 +24,8 @@ fn is_true_of_listing(event: ListingEvent, earlier: Property?, later: Property?)
   match event {
     :listed(line) => earlier is none and later?.line == line
     :line_changed(line) => earlier is some(was) and was.line != line and later?.line == line
+    :described(was, now) =>
+      earlier?.details == was and later?.details == now and not is_described_alike(earlier, later)
     :taken_off_market => earlier?.status == :for_sale and later?.status == :off_market
     :put_on_market => earlier?.status == :off_market and later?.status == :for_sale
   }
@@ -99,7 +101,9 @@ fn is_purchaser(holder: NamedHolder?, status: Status?, line: Line) -> Bool {
 // entry for that sale.
 fn steps_are_recorded(before: State, after: State) -> Bool {
   has_properties = after.properties.all_changes(before.properties, (id, earlier, later) => {
-    (earlier?.line == later?.line and earlier?.status == later?.status)
+    (earlier?.line == later?.line
+        and earlier?.status == later?.status
+        and is_described_alike(earlier, later))
       or has_grown(before, after, id)
   })
 
@@ -139,7 +143,10 @@ fn steps_have_their_own_entries(before: State, after: State) -> Bool {
         it is :listing(:taken_off_market | :put_on_market) | :round(_, :sold(_, _))
       })
 
-    has_line and has_status
+    has_wording = earlier is none
+      or is_described_alike(earlier, later)
+      or adds_entry(before, after, id, it => it is :listing(:described(_, _)))
+    has_line and has_status and has_wording
   })
 
   has_offers = after.offers.all_changes(before.offers, (key, old_row, new_row) => {

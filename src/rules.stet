@@ -186,6 +186,18 @@ fn lines_hold_still(before: State, after: State) -> Bool {
   })
 }
 
+// Any detail but the asking price counts, including one that's added later.
+fn is_described_alike(earlier: Property?, later: Property?) -> Bool {
+  (some(was), some(property)) = (earlier, later) else return false
+  Details { ..was.details, asking_price: property.details.asking_price } == property.details
+}
+
+fn listings_hold_still(before: State, after: State) -> Bool {
+  after.properties.all_changes(before.properties, (id, earlier, later) => {
+    earlier is none or not before.rounds.has(id) or is_described_alike(earlier, later)
+  })
+}
+
 // ## What's always true of a round
 
 // Each round has its property's holders and its offer's terms. Otherwise the holders could pass on

@@ -199,6 +199,12 @@ pub State is saved_state.Stored {
     )
     proved require kept_lines
 
+    kept_listings = tx.keeps_rule(
+      "what's sold is the property that the holders were asked about",
+      listings_hold_still(before, after),
+    )
+    proved require kept_listings
+
     kept_promise = tx.keeps_rule(
       "an outsider buys only after every holder has passed or run out of time",
       sales_keep_the_promise(before, after),

@@ -1,7 +1,7 @@
 // These tests break each rule in `State.rules` on purpose. The mutations never do, so nothing else
 // would notice if a rule were weakened or removed.
 import server/change_time { ChangeTime }
-import ./cast { address_of, line_of, manse, terms_of }
+import ./cast { address_of, each_other_property, line_of, manse, terms_of }
 import ./turns { Outcome, Question, Word }
 
 // Tom is a trustee, and Ann and then Bo hold first refusal on the manse.
@@ -169,6 +169,20 @@ test "the holders and their days don't change during a round" {
   expect broken_by(offered(), "tom", state => drop_bo(edit state)) is none
   expect broken_by(chosen([]), "tom", state => drop_bo(edit state))
     == "the holders and their days don't change during a round"
+}
+
+fn set_details(edit state: State, details: Details) {
+  _ = state.properties.update("manse", property => { property.details = details })
+}
+
+test "what's sold is the property that the holders were asked about" {
+  (other, cheaper) =
+    (each_other_property(), Details { ..manse(Line {}).details, asking_price: none })
+  state = each(chosen([]), chosen([:matched]), chosen([:passed, :passed]))
+  expect broken_by(offered(), "tom", it => set_details(edit it, other)) is none
+  expect broken_by(state, "tom", it => set_details(edit it, cheaper)) is none
+  expect broken_by(state, "tom", it => set_details(edit it, other))
+    == "what's sold is the property that the holders were asked about"
 }
 
 fn drop_bo(edit state: State) {
@@ -467,6 +481,14 @@ test "each change to an offer, the holders or the market is recorded as it happe
     [:listing(:put_on_market)],
     it => { set_status(edit it, :off_market) },
   )
+}
+
+test "a change to what's listed is recorded with its old and new wording" {
+  (was, now) = (manse(Line {}).details, each_other_property())
+  wrong: [Event] = [:listing(:described(now, now)), :listing(:described(was, was))]
+  expect_record(listed(), "tom", 0, [:listing(:described(was, now))], wrong, it => {
+    set_details(edit it, now)
+  })
 }
 
 test "an entry has the real time and actor, and belongs to its property" {
