@@ -11,7 +11,7 @@ The brief doesn't settle these. Each has the answer that the app gives today.
 6. **Does one trustee act for all?** Yes. The app records who acted, and doesn't hold a vote.
 7. **May a trustee with a stake in a property still manage accounts?** Hardly, until it's sold. They can't disable or invite anyone, since a refusal for some people and not for others would show who the holders are. Nor can they enable an account or make anyone a trustee or an admin, since they could then decide the sale through that account. If every admin has a stake, whoever runs the server adds another, with a new ADMIN_EMAIL. An admin with a stake can still make someone a plain member, so that a trustee who leaves can always be removed. So they could stall a sale by demoting everyone else. Should that be refused too?
 8. **What if a buyer is later named as a holder?** Their offer stands, and they can withdraw it. They can't change its terms or make another, since as a holder they see the chosen terms, even a rival's. It doesn't work the other way: someone who is taken off the holders, or is no longer a trustee, may offer, knowing what they saw. Should they be barred?
-9. **May the listing change during a round?** Yes, its name, kind, address, description and asking price. That restarts nothing, tells nobody and isn't in the record. So the holders could pass on a house, and the sale be finalized on the house and its field. Should those be locked, or restart the turns?
+9. **May the listing change during a round?** Only its asking price (rule 16).
 10. **Does a turn run while its holder can't be told of it?** No, its days wait for its letter (rule 15).
 11. **Can a trustee offer from a second account?** Yes, since the app only knows people by their address, and anyone can join. They could then choose and finalize their own offer. Should a sale need a second trustee, or buyers need approval?
 12. **Is there a limit on offers from strangers?** Only for each account. Someone who makes 600 accounts, as one network may each hour, can add about 12,000 entries to a property's record in a day, and send each trustee as many letters. That could use up the relay's allowance and delay a holder's letter. Should offers be capped, or the trustees' mail be gathered into one letter a day?
@@ -45,6 +45,7 @@ A *round* is one run of turns on one set of terms.
 13. A holder can always sign in. Their account can't be disabled or left as an invitation, and nobody in that state can be named. That lasts until the property is sold, even while it's off the market.
 14. A trustee with a stake in a property can't act as its trustee, learn more of it than any other holder or outsider, make anyone else its trustee, or disable anyone who is in its sale.
 15. Nobody runs out of time unless they were sent word of that turn, and have had their days since, less an hour at most. The one exception is a turn that was under way when this rule was released, which keeps its deadline.
+16. What's sold is the property that the holders were asked about. Its name, kind, address and description can't change while an offer is chosen, even once that's matched or cleared.
 
 ## Other rules
 - A day is 24 hours. Times are shown in the reader's time zone.
@@ -65,6 +66,7 @@ A *round* is one run of turns on one set of terms.
 - The earliest closing date is the day after the last turn could end. That applies whenever an offer is made, changed or chosen.
 - An outside offer can be finalized until its closing date ends, in the church's time zone. A match can be finalized later too.
 - Between rounds, a property can be taken off the market. Its offers are kept, and can only be withdrawn or declined.
+- Between rounds, a change to a listing's name, kind, address or description goes in the record with the old and new wording, for trustees and holders to read. Nobody is mailed, and open offers stand. A new asking price isn't recorded, and a refused edit saves nothing.
 - A holder is mailed when they're named or taken off, when their turn begins or runs out, and when a round restarts, is called off, is withdrawn or ends in a sale. They're reminded two days before their deadline, or halfway through a turn of under four days.
 - The trustees' record gives the address beside the name of each trustee and buyer, and of each holder where they're named. Nobody else's has addresses.
 - Mail never has a price or a buyer's name.

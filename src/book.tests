@@ -246,17 +246,33 @@ test "an offer that has waited too long is marked for the trustees and its buyer
   })
 }
 
-test "choosing an offer locks the holders in a form that's open, and the rest is still saved" {
+test "choosing an offer locks a form that's open, apart from the asking price, which is saved" {
   play(() => {
     sale = with_offer()
     tab = sale.trustee.open_tab("/properties/{sale.id}/edit")
     tab.type("Name", "The Manse")
+    tab.type("Kind", "plot")
+    tab.type("Address", "14 Chapel Lane")
+    tab.type("Description", "It comes with four acres.")
+    tab.type("Asking price (optional)", "410,000")
     tab.click("Remove holder 2")
     sale.choose()
+    if each(false, true) {
+      // Once a row has been removed, a reload only quotes what was typed.
+      tab.reload()
+      tab.type("Asking price (optional)", "410,000")
+    }
+
     wait(5s)
     expect not tab.is_visible("Add a holder")
+    expect tab.has_text(
+      css("form"),
+      "address and description can't change while an offer is chosen",
+    )
+    for label in ["Name", "Kind", "Address", "Description"] { expect tab.is_disabled(label) }
     tab.click("Save")
-    expect tab.texts(css("h1")) == ["The Manse"] and tab.count(css(".turns li")) == 3
+    expect tab.texts(css("h1")) == ["The Old Manse"] and tab.count(css(".turns li")) == 3
+    expect tab.is_visible("Asking $410,000")
   })
 }
 

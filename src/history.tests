@@ -96,3 +96,28 @@ test "the trustees' record shows that a holder's place was given to another addr
     expect record[2].contains("Ann (mal@example.com)")
   })
 }
+
+test "trustees and holders read the old and new wording of a listing, and buyers don't" {
+  play(() => {
+    sale = with_round()
+    for holder in [copy sale.ann, copy sale.bo] { sale.answer(holder, :pass) }
+    sale.call_off()
+    (saved, for_buyer) = (manse(line_of(["Ann", "Bo"])), sale.read_by(sale.olga))
+    var renamed = copy saved
+    renamed.details.name = "The Old Manse and its field"
+    _ = sale.trustee.send(Server.properties.update(sale.id, Edit.of(saved, renamed)))
+    expect sale.read_by(sale.ann).last()
+      == "The trustees changed the name from “The Old Manse” to “The Old Manse and its field”."
+
+    var moved = copy renamed
+    moved.details.kind = :plot
+    moved.details.address = "Mill Road"
+    moved.details.description = "Four acres"
+    _ = sale.trustee.send(Server.properties.update(sale.id, Edit.of(renamed, moved)))
+    expect sale.read_by(sale.trustee).last()
+      == "Admin (admin@example.com) changed the kind from “Building” to “Plot of land”, and the address from “12 Chapel Lane” to “Mill Road”, and the description from “” to “Four acres”."
+    expect sale.read_by(sale.olga) == for_buyer
+    sale.choose()
+    expect sale.standing() == "Ann until 2027-03-08"
+  })
+}

@@ -21,7 +21,14 @@ pub type Action =
 pub const turn_days = 2
 
 pub data ModelOffer { bid: Bid, is_open: Bool = true }
-pub data ModelRound { buyer: Who, turn: Int = 0, hours_used: Int = 0, is_told: Bool = false, is_matched: Bool = false }
+
+pub data ModelRound {
+  buyer: Who,
+  turn: Int = 0,
+  hours_used: Int = 0,
+  is_told: Bool = false,
+  is_matched: Bool = false,
+}
 
 // Who may read an entry in the record, apart from the trustees.
 pub data Readers { holders: Bool, buyer: Who? }

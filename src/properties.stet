@@ -1,7 +1,7 @@
 // Listing and editing properties. The page calls these as Server.properties.add and so on.
 import calls { Edit }
 import server/backend { Staff, Tx }
-import ../share/listing { Holder, Line, Listing }
+import ../share/listing { Details, Holder, Line, Listing }
 import ./access
 import ./notices
 import ./state { Property, State, Status }
@@ -45,6 +45,16 @@ export mutation update(
     notices.line_changed(db, edit tx, id, saved.line, edited.line)
   }
 
+  if not is_same_property(saved.details, edited.details) {
+    if db.rounds.has(id) {
+      fail calls.invalid(
+        "The name, kind, address and description can't change while an offer is chosen."
+      )
+    }
+
+    db.record(edit tx, id, :listing(:described(saved.details, edited.details)))
+  }
+
   db.properties.put(id, Property { ..saved, details: edited.details, line: edited.line })
   edited
 }
@@ -64,6 +74,14 @@ export mutation set_on_market(_: Staff, edit db: State, edit tx: Tx, id: Text, i
 
 fn listing_of(property: Property) -> Listing {
   Listing { details: property.details, line: property.line }
+}
+
+// The asking price is only a guide, and says nothing of what's being sold.
+fn is_same_property(a: Details, b: Details) -> Bool {
+  a.name == b.name
+    and a.kind == b.kind
+    and a.address == b.address
+    and a.description == b.description
 }
 
 fn check_holders(db: State, tx: Tx, line: Line) {

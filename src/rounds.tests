@@ -1,6 +1,7 @@
 import calls { Edit }
 import tasks
 import server/scenarios { anonymous, kill, start, wait }
+import ../share/listing { Details, Listing }
 import ../share/terms { Proposal }
 import ./account { joined }
 import ./cast {
@@ -105,18 +106,33 @@ test "an offer that has waited too long to leave room for the turns can't be cho
   })
 }
 
-test "during a round the description can change, but not the holders or their days" {
+test "during a round the holders and their days can't change" {
   play(() => {
     sale = with_round()
     saved = manse(line_of(["Ann", "Bo"]))
     edited = manse(each(line_of(["Bo", "Ann"]), line_of(["Ann"]), line_of(["Ann", "Bo"], days: 1)))
     expect sale.trustee.send(Server.properties.update(sale.id, Edit.of(saved, edited))) fails e
       and e.message.contains("can't change while an offer is chosen")
+  })
+}
 
-    var described = copy saved
-    described.details.description = "It has a new roof."
-    _ = sale.trustee.send(Server.properties.update(sale.id, Edit.of(saved, described)))
-    expect page_of(sale.ann, sale.id).card.details.description == "It has a new roof."
+test "at no stage of a round can any detail change but the asking price" {
+  play(() => {
+    sale = with_round()
+    choices: [Choice] = each([], [:match_offer], [:pass, :pass])
+    for place, choice in choices { sale.answer([copy sale.ann, copy sale.bo][place], choice) }
+    (saved, before) = (manse(line_of(["Ann", "Bo"])), page_of(sale.trustee, sale.id))
+    asking_price = cast.dollars(450_000)
+    both = Listing { ..saved, details: Details { ..cast.each_other_property(), asking_price } }
+    expect sale.trustee.send(Server.properties.update(sale.id, Edit.of(saved, both))) fails e
+      and e.message.starts_with("The name, kind, address and description can't change")
+    expect page_of(sale.trustee, sale.id) == before
+
+    dearer = Listing { ..saved, details: Details { ..saved.details, asking_price } }
+    _ = sale.trustee.send(Server.properties.update(sale.id, Edit.of(saved, dearer)))
+    after = page_of(sale.trustee, sale.id)
+    expect after.card.details == dearer.details
+    expect after.progress == before.progress and after.record == before.record
   })
 }
 

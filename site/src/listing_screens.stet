@@ -42,11 +42,17 @@ view EditListingScreen(id: Text) at "/properties/{id}/edit" in Shell {
   live page = await Server.book.page(id)
   var draft = Draft.of(@saved)
 
-  // Another trustee may choose an offer while this is open, and hidden edits would still be sent.
-  task restore_line {
+  // Another trustee may choose an offer while this is open, and locked edits would still be sent.
+  task restore_locked {
     restart on @page.progress
 
-    if @page.progress is not none { @draft.line.set(@saved.line) }
+    if @page.progress is not none {
+      @draft.details.name.set(@saved.details.name)
+      @draft.details.kind.set(@saved.details.kind)
+      @draft.details.address.set(@saved.details.address)
+      @draft.details.description.set(@saved.details.description)
+      @draft.line.set(@saved.line)
+    }
   }
 
   <title>"Edit {@saved.details.name}"</title>
@@ -60,7 +66,7 @@ view EditListingScreen(id: Text) at "/properties/{id}/edit" in Shell {
         router.push("/properties/{id}")
       }
     >
-      <DetailsFields details={edit @draft.details}/>
+      <DetailsFields details={edit @draft.details} is_locked={@page.progress is not none}/>
       if @page.progress is none {
         <LineFields line={edit @draft.line}/>
       } else {
@@ -74,27 +80,47 @@ view EditListingScreen(id: Text) at "/properties/{id}/edit" in Shell {
   </main>
 }
 
-view DetailsFields(edit details: Draft<Details>) {
+view DetailsFields(edit details: Draft<Details>, is_locked: Bool = false) {
   <div class="card stack">
     <hgroup>
       <h2>"The property"</h2>
       <p>"Anyone who signs in can read this part."</p>
     </hgroup>
+    if is_locked {
+      <p class="alert">
+        "The name, kind, address and description can't change while an offer is chosen. The asking price can."
+      </p>
+    }
     <div class="field-grid">
-      <Field label="Name" value={edit @details.name} required autocomplete="off"/>
+      <Field
+        label="Name"
+        value={edit @details.name}
+        disabled={is_locked}
+        required
+        autocomplete="off"
+      />
       <label>
         "Kind"
-        <select value={edit @details.kind}>
+        <select value={edit @details.kind} disabled={is_locked}>
           for kind in Kind.all key kind { <option value={kind.name}>{kind.label}</option> }
         </select>
       </label>
-      <Field label="Address" value={edit @details.address} required autocomplete="off"/>
+      <Field
+        label="Address"
+        value={edit @details.address}
+        disabled={is_locked}
+        required
+        autocomplete="off"
+      />
       <Field
         label="Asking price (optional)"
         value={edit @details.asking_price}
         inputmode="numeric"
       />
     </div>
-    <label>"Description" <textarea rows="3" value={edit @details.description}></textarea></label>
+    <label>
+      "Description"
+      <textarea rows="3" value={edit @details.description} disabled={is_locked}></textarea>
+    </label>
   </div>
 }
