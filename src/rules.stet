@@ -198,6 +198,35 @@ fn listings_hold_still(before: State, after: State) -> Bool {
   })
 }
 
+// ## Waits
+
+fn removals_have_waits(before: State, after: State, now: Moment) -> Bool {
+  after.properties.all_changes(before.properties, (_, old_property, new_property) => {
+    earlier = old_property else return true
+    later = new_property else return false
+    are_begun = earlier.line.holders.all(holder => {
+      is_named(later.line, holder.email)
+        or not before.has_joined(holder.email)
+        or later.waits.has(Wait { email: holder.email, until: now + 24h * 14 })
+    })
+
+    are_kept = earlier.waits.all(wait => {
+      now >= wait.until or is_named(later.line, wait.email) or later.waits.has(wait)
+    })
+
+    are_begun and are_kept
+  })
+}
+
+fn is_named(line: Line, email: Email) -> Bool { line.holders.any(holder => holder.email == email) }
+
+fn choices_follow_waits(before: State, after: State, now: Moment) -> Bool {
+  after.rounds.all_changes(before.rounds, (id, old_row, _) => {
+    property = after.properties.get(id) else return true
+    old_row is not none or property.waits.all(wait => now >= wait.until)
+  })
+}
+
 // ## What's always true of a round
 
 // Each round has its property's holders and its offer's terms. Otherwise the holders could pass on

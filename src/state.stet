@@ -13,6 +13,7 @@ import ../share/terms { Proposal, Terms }
 import ./events { Entry, Event, ListingEvent, NamedHolder, OfferEvent, RoundEvent }
 import ./roles { Role }
 import ./turns { Answer, Round }
+import ./waits { Wait }
 
 // `email` is the address that they sign in with, which they've shown is theirs.
 pub data Person { name: Name, email: Email }
@@ -26,7 +27,12 @@ pub PersonIndexes is store.Indexes<Text, Person> {
 pub type Purchaser = outsider | holder(place: Size)
 pub type Status = for_sale | off_market | sold(Purchaser)
 
-pub data Property { details: Details, line: Line, status: Status = :for_sale }
+pub data Property {
+  details: Details,
+  line: Line,
+  status: Status = :for_sale,
+  waits: List<Wait> = [],
+}
 
 pub type OfferStatus = open | withdrawn | declined
 
@@ -67,6 +73,10 @@ pub type State {
 pub State is store.Tables
 
 pub fn State.has_joined(self, email: Email) -> Bool {
+  claim every id: Text {
+    if @people.row(id)?.email == email { result }
+  }
+
   @people.count_by(it => it.email, "{email}") > 0
 }
 
@@ -198,6 +208,16 @@ pub State is saved_state.Stored {
       lines_hold_still(before, after),
     )
     proved require kept_lines
+
+    kept_waits = tx.keeps_rule(
+      "a holder with an account who is taken off has a wait of 14 days, unless they're put back",
+      removals_have_waits(before, after, tx.now),
+    )
+    proved require kept_waits
+
+    kept_patience =
+      tx.keeps_rule("no offer is chosen during a wait", choices_follow_waits(before, after, tx.now))
+    proved require kept_patience
 
     kept_listings = tx.keeps_rule(
       "what's sold is the property that the holders were asked about",

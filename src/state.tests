@@ -185,8 +185,42 @@ test "what's sold is the property that the holders were asked about" {
     == "what's sold is the property that the holders were asked about"
 }
 
-fn drop_bo(edit state: State) {
-  _ = state.properties.update("manse", property => { property.line = line_of(["ann"]) })
+// Takes Bo off on day 0.
+fn drop_bo(edit state: State) { set_line(edit state, ["ann"], [wait_for("bo", 14)]) }
+
+fn wait_for(name: Str, day: Int) -> Wait { Wait { email: address_of(name), until: on_day(day) } }
+
+fn set_line(edit state: State, names: [Name], waits: [Wait]) {
+  _ = state.properties.update("manse", property => {
+    property.line = line_of(names)
+    property.waits = waits
+  })
+}
+
+fn without_bo() -> State {
+  var state = offered()
+  drop_bo(edit state)
+  state
+}
+
+test "a holder with an account who is taken off has a wait of 14 days, unless they're put back" {
+  rule = "a holder with an account who is taken off has a wait of 14 days, unless they're put back"
+  too_little: [Wait] = each([], [wait_for("bo", 13)], [wait_for("ann", 14)])
+  expect broken_by(offered(), "tom", it => set_line(edit it, ["ann"], too_little)) == rule
+  expect broken_by(without_bo(), "tom", 13, it => set_line(edit it, ["ann"], too_little)) == rule
+  expect broken_by(without_bo(), "tom", 13, it => set_line(edit it, ["ann", "bo"], [])) is none
+  expect broken_by(without_bo(), "tom", 14, it => set_line(edit it, ["ann"], [])) is none
+
+  var unjoined = offered()
+  unjoined.people.remove("bo")
+  expect broken_by(unjoined, "tom", it => set_line(edit it, ["ann"], [])) is none
+}
+
+test "no offer is chosen during a wait" {
+  round = Round { ..round_with([]), line: line_of(["ann"]) }
+  expect broken_by_round(without_bo(), "tom", 14, Round { ..round, began: on_day(14) }) is none
+  expect broken_by_round(without_bo(), "tom", 13, Round { ..round, began: on_day(13) })
+    == "no offer is chosen during a wait"
 }
 
 // Changes Olga's price, and restarts the turns on day 0.

@@ -1,4 +1,3 @@
-// Taking a holder off gives them time to object, before any offer can be chosen.
 import server/scenarios
 import ./cast { name_holders, with_round }
 import ./main { play }
