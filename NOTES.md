@@ -7,7 +7,7 @@ The brief doesn't settle these. Each has the answer that the app gives today.
 2. **What if a match falls through?** The trustees call off the round and give a reason, which the holders and the buyer are shown. Choosing an offer again starts from the first holder, since a match never counts as a pass.
 3. **Must the trustees agree to a change in the chosen offer before the turns restart?** No, they restart at once. Nothing is sold until a trustee finalizes it, and they can call off a round whose new terms they don't want.
 4. **What if the closing date would come before the turns are over?** The offer can't be made, changed or chosen, since the last holder would be asked to match a date that had passed.
-5. **May the trustees change who was promised first refusal?** Only between rounds. The change goes in the record, and anyone who is taken off is told, though nobody is told of a new order or fewer days. So one trustee can undo a match: call off the round, take that holder off, choose the offer again and finalize it at once. The holder then can't read the record either. Should taking a holder off need their consent, a second trustee or a wait?
+5. **May the trustees change who was promised first refusal?** Only between rounds, and taking off a holder who has an account starts a wait (rule 17). The change goes in the record. Anyone who is taken off is told, and can then no longer read the record. Nobody is told of a new order or fewer days.
 6. **Does one trustee act for all?** Yes. The app records who acted, and doesn't hold a vote.
 7. **May a trustee with a stake in a property still manage accounts?** Hardly, until it's sold. They can't disable or invite anyone, since a refusal for some people and not for others would show who the holders are. Nor can they enable an account or make anyone a trustee or an admin, since they could then decide the sale through that account. If every admin has a stake, whoever runs the server adds another, with a new ADMIN_EMAIL. An admin with a stake can still make someone a plain member, so that a trustee who leaves can always be removed. So they could stall a sale by demoting everyone else. Should that be refused too?
 8. **What if a buyer is later named as a holder?** Their offer stands, and they can withdraw it. They can't change its terms or make another, since as a holder they see the chosen terms, even a rival's. It doesn't work the other way: someone who is taken off the holders, or is no longer a trustee, may offer, knowing what they saw. Should they be barred?
@@ -46,9 +46,10 @@ A *round* is one run of turns on one set of terms.
 14. A trustee with a stake in a property can't act as its trustee, learn more of it than any other holder or outsider, make anyone else its trustee, or disable anyone who is in its sale.
 15. Nobody runs out of time unless they were sent word of that turn, and have had their days since, less an hour at most. The one exception is a turn that was under way when this rule was released, which keeps its deadline.
 16. What's sold is the property that the holders were asked about. Its name, kind, address and description can't change while an offer is chosen, even once that's matched or cleared.
+17. No offer is chosen within 14 days of taking off a holder who has an account, unless they've been put back. Giving their place another address takes them off. A removal from before this rule was released doesn't count.
 
 ## Other rules
-- A day is 24 hours. Times are shown in the reader's time zone.
+- A day is 24 hours. Pages show times in the reader's time zone, and letters and refusals give them in the church's.
 - A turn can't run out until the relay has taken its own "It's your turn" letter, and no other letter counts. If that's within an hour of the turn's beginning, the days count from the beginning. If it's later they count from then, and the record says when.
 - Until that letter goes, the holder can match or pass, and isn't reminded. After the hour, the page says that their days haven't begun. Only trustees are shown the address, and they can wait or call off the round.
 - A late letter's deadline is worked out as it's handed to the relay. So if the relay is slow to take it, the real deadline is later than the letter says, and never earlier. One that goes after its turn has ended says so, and gives no deadline.
@@ -61,6 +62,8 @@ A *round* is one run of turns on one set of terms.
 - A buyer has one offer on a property at a time, and can set new terms on it ten times in a day. Their message to the trustees isn't a term, so changing it restarts nothing.
 - One offer is chosen at a time. The others stay open, and new ones can be made.
 - Choosing is refused if the offer, the holders or their days have changed since the trustee saw them.
+- Each address that's taken off a property has its own wait, and naming it again ends that wait. An address with no account at that moment starts none, and nor does a change of order, days or name. Offers can still be made, changed, withdrawn and declined.
+- The form warns of a wait before it's saved. The holder's letter says when theirs ends, and the trustees' page and the refusal say when the last one does.
 - Disabling a buyer's account leaves their offer open. It can still be chosen and finalized, and they can't sign in to withdraw it.
 - Withdrawing the chosen offer ends its round, unless a holder has matched it.
 - The earliest closing date is the day after the last turn could end. That applies whenever an offer is made, changed or chosen.

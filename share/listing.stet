@@ -49,4 +49,7 @@ pub fn Line.place_of(self, email: Email) -> Size? {
   @holders.find_where(holder => holder.email == email)
 }
 
+// How long no offer can be chosen for, once a holder who has an account is taken off.
+pub const wait_days = 14
+
 pub data Listing { details: Details, line: Line }

@@ -9,6 +9,7 @@ import ./events { Entry, Event, NamedHolder }
 import ./roles { Role }
 import ./state { Offer, Property, State }
 import ./turns { Round }
+import ./waits
 
 // The one part that someone has in a property. A holder's place counts from 0.
 pub type Part = trustee | holder(place: Size) | outsider
@@ -166,6 +167,13 @@ pub fn line(viewer: Viewer) -> Line? {
   claim result == if viewer.part is :trustee { some(viewer.property.line) } else { none }
 
   if viewer.part is :trustee { viewer.property.line } else { none }
+}
+
+// A wait shows that someone was taken off and has an account, so only trustees are told of it.
+pub fn wait_end(viewer: Viewer, now: Moment) -> Moment? {
+  claim if result is not none { viewer.part is :trustee }
+
+  if viewer.part is :trustee { waits.end(viewer.property, now) } else { none }
 }
 
 // As much of a holder as the viewer may know. Only trustees are given `contact`.

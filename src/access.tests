@@ -185,6 +185,35 @@ test "no buyer can tell whom the holders were changed to, even if they're a trus
   })
 }
 
+test "only trustees can tell which address wasn't reached, or whether taking it off began a wait"
+    with scenarios {
+  set_time_limit(5m)
+  two_worlds.run(play, worlds => {
+    (admin, _, bo, olga) = (signed_in("admin"), joined("ann"), joined("bo"), joined("olga"))
+    line = cast.line_of(["ann", "bo"])
+    var mistyped = copy line
+    mistyped.holders[0].email = address_of("anm")
+    _ = worlds.secretly_either(
+      owner: admin,
+      outsiders: [bo, olga],
+      () => admin.post_call(Server.properties.add(cast.manse(line))),
+      () => admin.post_call(Server.properties.add(cast.manse(mistyped))),
+    )
+
+    try_accounts([bo, olga])
+    id = copy olga.send(Server.book.cards())[0].id
+    make_offer(olga, id, terms_of(380_000))
+    scenarios.set_peer("smtp", :down)
+    cast.choose_offer(admin, best_offer(admin, id))
+    scenarios.wait(2h, jumps: 2)
+    expect cast.page_of(bo, id).card.deadline is none
+      and cast.page_of(olga, id).card.deadline is none
+    try_to_end(cast.round_of(admin, id), [bo, olga])
+    admin.send(Server.sales.call_off(cast.round_of(admin, id), "We can't reach her."))
+    expect name_holders(admin, id, ["bo"]).status() == 200
+  })
+}
+
 // ## The set-up for the first test
 
 // List what a lower role may use after `except`, so that a route that's added later is refused too.

@@ -52,6 +52,7 @@ pub data PropertyPage {
   days: Days,
   holders: List<KnownHolder>,
   line: Line?,
+  wait_end: Moment?,
   offers: List<ListedOffer>,
   progress: Progress?,
   record: List<history.Sentence>,
@@ -70,6 +71,7 @@ export query page(user: User, db: State, now: Now, zone: ServerZone, id: Text) -
     days: viewer.property.line.days,
     holders: access.holders(db, viewer),
     line: access.line(viewer),
+    wait_end: access.wait_end(viewer, now),
     offers: offers_for(db, viewer),
     progress: access.round(db, viewer).map(round => progress_of(round, now, zone)),
     record: history.sentences(db, viewer),

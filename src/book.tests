@@ -1,7 +1,7 @@
 // What each person sees as a sale goes on, and what happens when their screen is behind.
 import test_tabs { BrowserTab, css }
-import server/scenarios { TestClient, wait }
-import ./account { joined }
+import server/scenarios { TestClient, anonymous, wait }
+import ./account { joined, signed_in }
 import ./cast { Cast, revise_offer, terms_of, with_offer, with_round, withdraw_offer }
 import ./main { play }
 import ./people { invited }
@@ -122,7 +122,11 @@ test "a holder who is confirming one price doesn't match another" {
 
 test "a trustee who is told that Ann's turn will begin doesn't begin a round without her" {
   play(() => {
-    sale = with_offer()
+    // Ann has no account, so taking her off starts no wait that would stop this too.
+    (trustee, olga) = (signed_in("admin"), joined("Olga"))
+    id = cast.list_manse(trustee, ["Ann", "Bo"])
+    cast.make_offer(olga, id, terms_of(380_000))
+    sale = Cast { id, trustee, olga, ann: anonymous(), bo: anonymous() }
     tab = sale.open_for(sale.trustee)
     tab.click("Choose Olga's offer")
     expect tab.has_text(css("dialog"), "Ann's 7 days to match will begin now.")

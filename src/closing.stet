@@ -32,3 +32,7 @@ pub fn check_not_past(terms: Terms, now: Moment, local: Zone) {
 }
 
 pub fn spelled(day: time.Date) -> Text { zone.format("%B %-d, %Y", day.start_of_day()) }
+
+pub fn spelled_time(at: Moment, local: Zone) -> Text {
+  local.format("%A, %B %-d, %Y at %-I:%M %p %Z", at)
+}

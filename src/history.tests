@@ -88,6 +88,7 @@ test "the trustees' record shows that a holder's place was given to another addr
     swapped.holders[0].email = cast.address_of("mal")
     change = Edit.of(manse(line_of(["Ann", "Bo"])), manse(swapped))
     _ = sale.trustee.send(Server.properties.update(sale.id, change))
+    wait(24h * 14)
     sale.choose()
     sale.answer(joined("mal"), :pass)
     record = sale.read_by(sale.trustee)

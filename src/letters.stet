@@ -6,6 +6,7 @@ import smtp
 import server/backend { Tx }
 import server/jobs
 import server/mail
+import ./closing
 import ./deadlines
 import ./mail_settings
 import ./state { database, State }
@@ -79,8 +80,7 @@ fn deadline_in(letter: Letter, now: Moment) -> Moment? {
 fn text_of(letter: Letter, deadline: Moment?) -> Text {
   var text = "{letter.body}\n\n"
   if deadline is some(end) {
-    spelled = backend.server_zone().format("%A, %B %-d, %Y at %-I:%M %p %Z", end)
-    text.add("You have until {spelled}.\n\n")
+    text.add("You have until {closing.spelled_time(end, backend.server_zone())}.\n\n")
   } else if letter.turn is not none {
     text.add("That turn ended before this letter could be sent. See where things stand now.\n\n")
   }

@@ -38,6 +38,7 @@ pub data Model {
   line: List<Who>,
   offers: Map<Who, ModelOffer> = Map(),
   round: ModelRound? = none,
+  hour_taken_off: Map<Who, Int> = Map(),
   is_on_market: Bool = true,
   is_sold: Bool = false,
   is_relay_down: Bool = false,
@@ -53,6 +54,13 @@ pub fn Model.is_trustee(self, who: Who) -> Bool {
 pub fn Model.whose_turn(self) -> Who? {
   round = try @round
   if round.is_matched { none } else { @line.get(round.turn) }
+}
+
+// Everyone here has an account.
+pub fn Model.hours_to_wait(self) -> Int? {
+  last =
+    try Who.all.filter(it => not @line.has(it)).filter_map(it => copy @hour_taken_off.get(it)).max()
+  if @hour < last + 14 * 24 { last + 14 * 24 - @hour } else { none }
 }
 
 // Returns whether the action is allowed. If it isn't, nothing changes.
@@ -91,7 +99,10 @@ pub fn Model.act(edit self, who: Who, action: Action) -> Bool {
       @tell([buyer], "Your offer was declined")
     }
     :choose(buyer) => {
-      if not is_trustee or has_round or not @is_on_market { return false }
+      if not is_trustee or has_round or not @is_on_market or @hours_to_wait() is not none {
+        return false
+      }
+
       offer = @offers.get(buyer) else return false
       if not offer.is_open or not @has_room(offer.bid) { return false }
       @tell([buyer], "Your offer was chosen")
@@ -127,6 +138,7 @@ pub fn Model.act(edit self, who: Who, action: Action) -> Bool {
       if line != @line { @record.push(Readers { holders: true, buyer: none }) }
       @tell(line.filter(it => not @line.has(it)), "You have first refusal")
       @tell(@line.filter(it => not line.has(it)), "You no longer have first refusal")
+      for holder in @line.filter(it => not line.has(it)) { @hour_taken_off[holder] = @hour }
       @line = line
     }
   }

@@ -1,11 +1,13 @@
 // Who is told what, by mail, as a sale goes on.
+import zone { Zone }
 import server/backend { Tx }
 import server/jobs { Queue }
 import ../share/listing { Line }
 import ./access
+import ./closing
 import ./events { Event }
 import ./letters { Letter, Outbox }
-import ./state { State }
+import ./state { Property, State }
 import ./turns { Round, Turn }
 
 data Notice {
@@ -39,20 +41,36 @@ pub fn remind(db: State, edit tx: Tx, property_id: Str, round: Round) {
   post(db, edit tx, property_id, [reminder])
 }
 
-pub fn line_changed(db: State, edit tx: Tx, property_id: Str, earlier: Line, line: Line) {
-  named = Notice {
+pub fn named(db: State, edit tx: Tx, property_id: Str, earlier: Line, line: Line) {
+  notice = Notice {
     to: addresses_only_in(line, earlier),
     subject: "You have first refusal",
     body: "The trustees have recorded their promise to you. Before they accept an outside offer, you'll get a turn to match it.",
   }
 
-  removed = Notice {
-    to: addresses_only_in(earlier, line),
-    subject: "You no longer have first refusal",
-    body: "The trustees have taken you off the list of holders. If that's a mistake, please tell them.",
-  }
+  post(db, edit tx, property_id, [notice])
+}
 
-  post(db, edit tx, property_id, [named, removed])
+// `property` is as the change leaves it, with its new holders and waits.
+pub fn taken_off(
+  db: State,
+  edit tx: Tx,
+  property_id: Str,
+  earlier: Line,
+  property: Property,
+  local: Zone,
+) {
+  for address in addresses_only_in(earlier, property.line) {
+    var body =
+      "The trustees have taken you off the list of holders. If that's a mistake, please tell them."
+    if property.waits.first_where(it => "{it.email}" == address) is some(wait) {
+      body.add(
+        " Unless they put you back, no offer can be chosen until {closing.spelled_time(wait.until, local)}."
+      )
+    }
+
+    post(db, edit tx, property_id, tell([copy address], "You no longer have first refusal", body))
+  }
 }
 
 fn of_stage(db: State, tx: Tx, property_id: Str, round: Round) -> List<Notice> {

@@ -1,10 +1,11 @@
 // Listing and editing properties. The page calls these as Server.properties.add and so on.
 import calls { Edit }
-import server/backend { Staff, Tx }
+import server/backend { ServerZone, Staff, Tx }
 import ../share/listing { Details, Holder, Line, Listing }
 import ./access
 import ./notices
 import ./state { Property, State, Status }
+import ./waits
 
 // Returns the new property's id.
 export mutation add(staff: Staff, edit db: State, edit tx: Tx, listing: Listing) -> Text {
@@ -14,7 +15,7 @@ export mutation add(staff: Staff, edit db: State, edit tx: Tx, listing: Listing)
   id = tx.new_id()
   db.properties.insert(id, Property { details: listing.details, line: listing.line })
   db.record(edit tx, id, :listing(:listed(listing.line)))
-  notices.line_changed(db, edit tx, id, Line {}, listing.line)
+  notices.named(db, edit tx, id, Line {}, listing.line)
   id
 }
 
@@ -26,6 +27,7 @@ export mutation update(
   _: Staff,
   edit db: State,
   edit tx: Tx,
+  zone: ServerZone,
   id: Text,
   change: Edit<Listing>,
 ) -> Listing {
@@ -36,13 +38,21 @@ export mutation update(
   saved = access.as_trustee(db, tx, id).property
   edited = change.over(listing_of(saved))
   check_holders(db, tx, edited.line)
+  updated = Property {
+    ..saved,
+    details: edited.details,
+    line: edited.line,
+    waits: waits.after_change(db, saved, edited.line, tx.now),
+  }
+
   if edited.line != saved.line {
     if db.rounds.has(id) {
       fail calls.invalid("The holders and their days can't change while an offer is chosen.")
     }
 
     db.record(edit tx, id, :listing(:line_changed(edited.line)))
-    notices.line_changed(db, edit tx, id, saved.line, edited.line)
+    notices.named(db, edit tx, id, saved.line, edited.line)
+    notices.taken_off(db, edit tx, id, saved.line, updated, zone)
   }
 
   if not is_same_property(saved.details, edited.details) {
@@ -55,7 +65,7 @@ export mutation update(
     db.record(edit tx, id, :listing(:described(saved.details, edited.details)))
   }
 
-  db.properties.put(id, Property { ..saved, details: edited.details, line: edited.line })
+  db.properties.put(id, updated)
   edited
 }
 
@@ -86,6 +96,9 @@ fn is_same_property(a: Details, b: Details) -> Bool {
 
 fn check_holders(db: State, tx: Tx, line: Line) {
   claim if succeeds { can_all_sign_in(tx, line) }
+  claim if succeeds {
+    every holder in line.holders { db.people.row(tx.user_id)?.email != holder.email }
+  }
 
   if Set.of(line.holders.map(holder => holder.id)).size < line.holders.size {
     fail calls.invalid("Two holders have the same id. Remove one and add them again.")

@@ -13,6 +13,7 @@ import ./offers
 import ./offers { OfferRef }
 import ./state { State }
 import ./turns { Choice, Question, Refusal, Round }
+import ./waits
 
 // What a holder was looking at when they answered.
 pub data QuestionRef { property_id: Text, question: Question }
@@ -45,6 +46,12 @@ export mutation choose(
     trustee.property.line,
     "The holders or their days have changed since you looked. See who they are now.",
   )
+
+  if waits.end(trustee.property, tx.now) is some(end) {
+    fail calls.invalid(
+      "A holder was taken off, so no offer can be chosen until {closing.spelled_time(end, zone)}."
+    )
+  }
 
   closing.check_room(terms, trustee.property.line, tx.now, zone)
   begin(edit db, edit tx, trustee, seen.value.buyer_id, terms)

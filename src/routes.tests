@@ -40,7 +40,11 @@ test "the server agrees with a plain model of a sale" (seed: u32) with scenarios
             wait(25h)
           }
         }
-        5 | 6 => {
+        5..=7 if model.hours_to_wait() is not none and not model.is_relay_down => {
+          wait(25h * 7)  // so that a sale gets past its wait
+          for _ in 0..25 * 7 { model.pass_an_hour() }
+        }
+        8 | 9 => {
           set_peer("smtp", :down)
           model.is_relay_down = true
         }
@@ -174,6 +178,7 @@ fn Sale.expect_page(self, who: Who, model: Model) {
     else => :for_sale
   }
 
+  expect page.wait_end.map(hours_until) == if is_trustee { model.hours_to_wait() } else { none }
   expect page.holders.size == model.line.size
   expect page.line == if is_trustee { some(listing_with(model.line).line) } else { none }
   for place, holder in page.holders {
@@ -199,12 +204,13 @@ fn Sale.expect_page(self, who: Who, model: Model) {
   expect progress.question.terms == terms_of(model.offers.get(round.buyer)?.bid else never)
   expect match progress.stage {
     :waiting(place) => model.whose_turn() == model.line[place]
-      and page.card.deadline.map(it => (it - Clock.now()).ms().ceil_div(3_600_000))
-        == model.hours_left()
+      and page.card.deadline.map(hours_until) == model.hours_left()
     :matched(place) => round.is_matched and round.turn == place
     :cleared => not round.is_matched and round.turn == model.line.size
   }
 }
+
+fn hours_until(moment: Moment) -> Int { (moment - Clock.now()).ms().ceil_div(3_600_000) }
 
 // People choose their own names, so the trustees' record has the address of whoever took a step,
 // and of those whom it's about. A holder's is in the entry that named them.

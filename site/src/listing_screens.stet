@@ -1,7 +1,8 @@
 // The screens where a trustee lists a property, or edits one.
 import editing { Draft }
 import router
-import ../../share/listing { Details, Kind, Listing }
+import ../../share/listing { Details, Kind, Line, Listing, wait_days }
+import ../../src/access { KnownHolder }
 import ../../src/account
 import ../../src/book
 import ../../src/properties
@@ -69,6 +70,7 @@ view EditListingScreen(id: Text) at "/properties/{id}/edit" in Shell {
       <DetailsFields details={edit @draft.details} is_locked={@page.progress is not none}/>
       if @page.progress is none {
         <LineFields line={edit @draft.line}/>
+        <WaitWarning holders={@page.holders} line={@draft.line}/>
       } else {
         <p class="alert">"The holders and their days can't change while an offer is chosen."</p>
       }
@@ -78,6 +80,19 @@ view EditListingScreen(id: Text) at "/properties/{id}/edit" in Shell {
       </footer>
     </form>
   </main>
+}
+
+view WaitWarning(holders: List<KnownHolder>, line: Draft<Line>) {
+  live kept = line.holders.filter_map(it => it.email.value().map(email => "{email}"))
+  live dropped = holders
+    .filter_map(it => copy it.contact)
+    .filter(it => it.has_joined and not @kept.has(it.email))
+
+  if @dropped.is_empty() { return }
+  <p class="alert warning" role="alert">
+    "Saving takes off {@dropped.map(it => copy it.email).join(", ")}. "
+    "They'll be told, and no offer can be chosen for {wait_days} days unless you put them back."
+  </p>
 }
 
 view DetailsFields(edit details: Draft<Details>, is_locked: Bool = false) {

@@ -91,7 +91,7 @@ view Decision(page: PropertyPage, line: Line, offer: ListedOffer) {
       <div class="row">
         if offer.ref.terms.closing < page.earliest_closing {
           <span class="badge warning">"Closes too soon"</span>
-        } else if page.card.phase is :for_sale {
+        } else if page.card.phase is :for_sale and page.wait_end is none {
           <button
             class="small primary"
             aria-label="Choose {offer.buyer}'s offer"

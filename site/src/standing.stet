@@ -14,6 +14,11 @@ pub view Standing(page: PropertyPage) {
 
   <section class="card stack standing" class.is-mine={@my_turn} aria-live="polite">
     <hgroup><h2>{message.title}</h2><p>{message.detail}</p></hgroup>
+    if page.wait_end is some(end) {
+      <p class="alert warning">
+        "A holder was taken off, so no offer can be chosen until {locale.date_time(end, :full)}. Naming someone again ends their wait."
+      </p>
+    }
     if page.progress is some(progress) {
       <TermsFigures terms={progress.question.terms}/>
       if @my_turn {
