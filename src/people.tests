@@ -177,3 +177,19 @@ test "an admin with a stake can take a role away, but can't give one or bring a 
     sale.bo.send(enabling)
   })
 }
+
+test "an admin with an offer can't stall the sale by demoting its trustees" with scenarios {
+  play(() => {
+    (sale, (pat, pat_id), (tom, tom_id)) = (with_round(), invited("pat"), invited("tom", :trustee))
+    make_offer(pat, sale.id, terms_of(350_000))
+    sale.trustee.send(Server.people.set_role(pat_id, :admin))
+    demoting = Server.people.set_role(tom_id, :member)
+    expect pat.send(demoting) fails e and e.message.starts_with("You have a stake")
+    expect tom.send(Server.account.is_trustee())
+
+    sale.answer(sale.ann, :match_offer)
+    sale.finalize()
+    pat.send(demoting)
+    expect not tom.send(Server.account.is_trustee())
+  })
+}
