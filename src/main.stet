@@ -42,7 +42,7 @@ claim never uses deadlines.start except [letters.deliver]
 claim never uses members.disable except [people.set_disabled]
 claim never uses password_reset.invite except [people.Invitation.save]
 
-// Only these give anyone a trustee's powers or give them back, and each is proved to refuse someone
+// Only these change anyone's role or enable their account, and each is proved to refuse someone
 // who has a stake. The first admin comes from whoever runs the server.
 claim never uses members.set_role except [
   people.set_role,

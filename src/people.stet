@@ -92,10 +92,9 @@ export mutation withdraw(staff: Staff, edit db: State, edit tx: Tx, id: Text) {
 }
 
 export mutation set_role(staff: Staff, edit db: State, edit tx: Tx, id: Text, role: Role) {
-  // Whoever has a stake could otherwise see and decide that sale through another account.
-  claim before members.set_role(_, _, rank, _, _) {
-    rank < Role.trustee.rank() or not access.has_any_stake(old db, staff.id)
-  }
+  // Whoever has a stake could otherwise see and decide that sale through another account, or
+  // stall it by demoting its trustees.
+  claim before members.set_role(_, _, _, _, _) { not access.has_any_stake(old db, staff.id) }
 
   roles.check_at_least(staff.role, :admin)
   if role is not :member { access.check_has_no_stake(db, staff, instead: :admin) }
