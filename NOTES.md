@@ -9,7 +9,7 @@ The brief doesn't settle these. Each has the answer that the app gives today.
 4. **What if the closing date would come before the turns are over?** The offer can't be made, changed or chosen, since the last holder would be asked to match a date that had passed.
 5. **May the trustees change who was promised first refusal?** Only between rounds, and taking off a holder who has an account starts a wait (rule 17). The change goes in the record. Anyone who is taken off is told, and can then no longer read the record. Nobody is told of a new order or fewer days.
 6. **Does one trustee act for all?** Yes. The app records who acted, and doesn't hold a vote.
-7. **May a trustee with a stake in a property still manage accounts?** Hardly, until it's sold. They can't disable or invite anyone, since a refusal for some people and not for others would show who the holders are. Nor can they enable an account or make anyone a trustee or an admin, since they could then decide the sale through that account. If every admin has a stake, whoever runs the server adds another, with a new ADMIN_EMAIL. An admin with a stake can still make someone a plain member, so that a trustee who leaves can always be removed. So they could stall a sale by demoting everyone else. Should that be refused too?
+7. **May a trustee with a stake in a property still manage accounts?** Until it's sold, they can only delete an invitation that hasn't been accepted. They can't disable or invite anyone, since a refusal for some people and not for others would show who the holders are. Nor can they enable an account or change anyone's role, even to plain member, since they could then decide the sale through another account, or stall it. If every admin has a stake, whoever runs the server adds another, with a new ADMIN_EMAIL.
 8. **What if a buyer is later named as a holder?** Their offer stands, and they can withdraw it. They can't change its terms or make another, since as a holder they see the chosen terms, even a rival's. It doesn't work the other way: someone who is taken off the holders, or is no longer a trustee, may offer, knowing what they saw. Should they be barred?
 9. **May the listing change during a round?** Only its asking price (rule 16).
 10. **Does a turn run while its holder can't be told of it?** No, its days wait for its letter (rule 15).
@@ -43,7 +43,7 @@ A *round* is one run of turns on one set of terms.
 11. Only trustees list a property, choose an offer or finalize a sale.
 12. The record has each step of a sale as it happened, and is only ever added to.
 13. A holder can always sign in. Their account can't be disabled or left as an invitation, and nobody in that state can be named. That lasts until the property is sold, even while it's off the market.
-14. A trustee with a stake in a property can't act as its trustee, learn more of it than any other holder or outsider, make anyone else its trustee, or disable anyone who is in its sale.
+14. A trustee with a stake in a property can't act as its trustee, learn more of it than any other holder or outsider, change anyone's role, or disable anyone who is in its sale.
 15. Nobody runs out of time unless they were sent word of that turn, and have had their days since, less an hour at most. The one exception is a turn that was under way when this rule was released, which keeps its deadline.
 16. What's sold is the property that the holders were asked about. Its name, kind, address and description can't change while an offer is chosen, even once that's matched or cleared.
 17. No offer is chosen within 14 days of taking off a holder who has an account, unless they've been put back. Giving their place another address takes them off. A removal from before this rule was released doesn't count.

@@ -97,7 +97,7 @@ export mutation set_role(staff: Staff, edit db: State, edit tx: Tx, id: Text, ro
   claim before members.set_role(_, _, _, _, _) { not access.has_any_stake(old db, staff.id) }
 
   roles.check_at_least(staff.role, :admin)
-  if role is not :member { access.check_has_no_stake(db, staff, instead: :admin) }
+  access.check_has_no_stake(db, staff, instead: :admin)
   members.set_role(edit tx, id, role.rank(), members.as_staff(staff), database)
 }
 

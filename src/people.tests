@@ -156,24 +156,22 @@ test "an admin with an offer can't read a rival's by making a second account a t
   })
 }
 
-test "an admin with a stake can take a role away, but can't give one or bring a trustee back"
-    with scenarios {
+test "an admin with a stake can't change a role or bring a trustee back" with scenarios {
   play(() => {
     (sale, (_, tom_id), (_, gone_id)) =
       (with_round(), invited("tom", :trustee), invited("gone", :trustee))
     sale.trustee.send(Server.people.set_disabled(gone_id, true))
     sale.trustee.send(Server.people.set_role(id_of(sale.trustee, "bo"), :admin))
-    sale.bo.send(Server.people.set_role(tom_id, :member))
 
-    promoting = Server.people.set_role(tom_id, each(:trustee, :admin))
+    changing = Server.people.set_role(tom_id, each(:member, :trustee, :admin))
     enabling = Server.people.set_disabled(gone_id, false)
-    for call in [copy promoting, copy enabling] {
+    for call in [copy changing, copy enabling] {
       expect sale.bo.send(call) fails e and e.message.starts_with("You have a stake")
     }
 
     sale.answer(sale.ann, :match_offer)
     sale.finalize()
-    sale.bo.send(promoting)
+    sale.bo.send(changing)
     sale.bo.send(enabling)
   })
 }
