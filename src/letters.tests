@@ -77,3 +77,19 @@ test "a letter that's refused for 30 days is given up, and that's logged" {
     expect since.was_logged("gave up") == is_late
   })
 }
+
+test "a repeated letter has a new id if its deadline has moved, so a mailbox doesn't hide it" {
+  play(() => {
+    sale = with_offer()
+    since = from_now()
+    set_peer("smtp", :slow(5s))
+    sale.choose()
+    wait(2s)
+    scenarios.kill()  // The relay has the letter, and hasn't said so yet.
+    is_late = each(false, true)
+    wait(if is_late { 24h } else { 30m })
+    scenarios.start([])
+    expect inbox(since, "ann").size == if is_late { 2 } else { 1 }
+    expect since.outgoing_calls("MAIL ann@example.com").size == 2
+  })
+}
