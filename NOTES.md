@@ -1,20 +1,10 @@
 # Notes
 
 ## Open questions
-The brief doesn't settle these. Each has the answer that the app gives today.
+The owner has settled questions 1 to 12, and their answers are among the rules below. These are new, and each has the answer that the app gives today.
 
-1. **Can the buyer change their terms after a holder has matched?** No. Otherwise one more dollar would defeat any match. A match that *arrives* after a change is refused.
-2. **What if a match falls through?** The trustees call off the round and give a reason, which the holders and the buyer are shown. Choosing an offer again starts from the first holder, since a match never counts as a pass.
-3. **Must the trustees agree to a change in the chosen offer before the turns restart?** No, they restart at once. Nothing is sold until a trustee finalizes it, and they can call off a round whose new terms they don't want.
-4. **What if the closing date would come before the turns are over?** The offer can't be made, changed or chosen, since the last holder would be asked to match a date that had passed.
-5. **May the trustees change who was promised first refusal?** Only between rounds, and taking off a holder who has an account starts a wait (rule 17). The change goes in the record. Anyone who is taken off is told, and can then no longer read the record. Nobody is told of a new order or fewer days.
-6. **Does one trustee act for all?** Yes. The app records who acted, and doesn't hold a vote.
-7. **May a trustee with a stake in a property still manage accounts?** Until it's sold, they can only delete an invitation that hasn't been accepted. They can't disable or invite anyone, since a refusal for some people and not for others would show who the holders are. Nor can they enable an account or change anyone's role, even to plain member, since they could then decide the sale through another account, or stall it. If every admin has a stake, whoever runs the server adds another, with a new ADMIN_EMAIL.
-8. **What if a buyer is later named as a holder?** Their offer stands, and they can withdraw it. They can't change its terms or make another, since as a holder they see the chosen terms, even a rival's. It doesn't work the other way: someone who is taken off the holders, or is no longer a trustee, may offer, knowing what they saw. Should they be barred?
-9. **May the listing change during a round?** Only its asking price (rule 16).
-10. **Does a turn run while its holder can't be told of it?** No, its days wait for its letter (rule 15).
-11. **Can a trustee offer from a second account?** Yes, since the app only knows people by their address, and anyone can join. They could then choose and finalize their own offer. Should a sale need a second trustee, or buyers need approval?
-12. **Is there a limit on offers from strangers?** Only for each account. Someone who makes 600 accounts, as one network may each hour, can add about 12,000 entries to a property's record in a day, and send each trustee as many letters. That could use up the relay's allowance and delay a holder's letter. Should offers be capped, or the trustees' mail be gathered into one letter a day?
+13. **Should putting someone ahead of a holder start a wait?** It doesn't, since only taking one off does. So after Ann matches, one trustee can call off the round, name the buyer as the first holder, and choose the offer again. The buyer matches it, and the sale can be finalized at once. Ann is told that the round was called off and of the sale, and can read the rest in the record.
+14. **Should a wait count from when its letter goes?** It counts from the removal. So if the relay is down for 14 days, the property can be sold before a holder hears that they were taken off.
 
 ## Who may see and do what
 Anyone can join, by a code that's mailed to them, and then see the listings. Each person has one part in each property.
@@ -42,13 +32,16 @@ A *round* is one run of turns on one set of terms.
 10. Only a buyer sets the terms of their offer, and nobody who can set terms on that property is shown another's.
 11. Only trustees list a property, choose an offer or finalize a sale.
 12. The record has each step of a sale as it happened, and is only ever added to.
-13. A holder can always sign in. Their account can't be disabled or left as an invitation, and nobody in that state can be named. That lasts until the property is sold, even while it's off the market.
+13. A holder always has a way to sign in. Their account can't be disabled or left as an invitation, and nobody in that state can be named. That lasts until the property is sold, even while it's off the market. README.md says what a flood of wrong passwords can do.
 14. A trustee with a stake in a property can't act as its trustee, learn more of it than any other holder or outsider, change anyone's role, or disable anyone who is in its sale.
 15. Nobody runs out of time unless they were sent word of that turn, and have had their days since, less an hour at most. The one exception is a turn that was under way when this rule was released, which keeps its deadline.
 16. What's sold is the property that the holders were asked about. Its name, kind, address and description can't change while an offer is chosen, even once that's matched or cleared.
 17. No offer is chosen within 14 days of taking off a holder who has an account, unless they've been put back. Giving their place another address takes them off. A removal from before this rule was released doesn't count.
 
 ## Other rules
+- One trustee acts for all. The app records who acted, and holds no vote.
+- People are known only by their address, so a stake doesn't extend to a second account. Buyers need no approval.
+- Until that property is sold, a trustee with a stake can't disable, enable or invite anyone, or change a role, even to plain member. They can still delete an invitation that hasn't been accepted. If every admin has a stake, whoever runs the server adds another, with a new ADMIN_EMAIL.
 - A day is 24 hours. Pages show times in the reader's time zone, and letters and refusals give them in the church's.
 - A turn can't run out until the relay has taken its own "It's your turn" letter, and no other letter counts. If that's within an hour of the turn's beginning, the days count from the beginning. If it's later they count from then, and the record says when.
 - Until that letter goes, the holder can match or pass, and isn't reminded. After the hour, the page says that their days haven't begun. Only trustees are shown the address, and they can wait or call off the round.
@@ -58,9 +51,13 @@ A *round* is one run of turns on one set of terms.
 - A holder can't pass ahead of their turn.
 - A property may have no holders, and its chosen offer can then be finalized at once. It has at most 50, each with their own address and 1 to 365 days.
 - A trustee can't name themselves as a holder. Neither a trustee nor a holder can make an outside offer on that property.
+- A change to the holders goes in the record. Nobody is mailed about a new order or fewer days, and someone who is taken off can no longer read the holders' record.
+- A buyer who is later named as a holder keeps their offer and can withdraw it, but can't change its terms or make another. A former holder or trustee may offer.
 - Prices are in whole dollars, up to a billion. The asking price is only a guide.
-- A buyer has one offer on a property at a time, and can set new terms on it ten times in a day. Their message to the trustees isn't a term, so changing it restarts nothing.
+- A buyer has one offer on a property at a time, and can set new terms on it ten times in a day. There's no cap across accounts, and the trustees are mailed about each offer. Their message to the trustees isn't a term, so changing it restarts nothing.
 - One offer is chosen at a time. The others stay open, and new ones can be made.
+- New terms on the chosen offer restart the turns at once, without the trustees' agreement. Once a holder has matched, the buyer can't change them.
+- If a match falls through, the trustees call off the round and give a reason, which the holders and the buyer are shown. Choosing again starts from the first holder, since a match never counts as a pass.
 - Choosing is refused if the offer, the holders or their days have changed since the trustee saw them.
 - Each address that's taken off a property has its own wait, and naming it again ends that wait. An address with no account at that moment starts none, and nor does a change of order, days or name. Offers can still be made, changed, withdrawn and declined.
 - The form warns of a wait before it's saved. The holder's letter says when theirs ends, and the trustees' page and the refusal say when the last one does.
