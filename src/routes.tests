@@ -20,8 +20,14 @@ test "the server agrees with a plain model of a sale" (seed: u32) with scenarios
   set_time_limit(5m)
   play(() => {
     var (sale, model) = set_up()
-    var rng = random.new(seed), steps_left = 60
+    var rng = random.new(seed), steps_left = 60, hour_signed_in = model.hour
     while steps_left > 0 {
+      // A session lasts 30 days, and a sale that has waits can take longer.
+      if model.hour > hour_signed_in + 20 * 24 {
+        sale.clients = Who.all.map(who => signed_in(who.name))
+        hour_signed_in = model.hour
+      }
+
       since = checkpoint()
       match rng.below(22) {
         0 => {
