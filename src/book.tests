@@ -74,7 +74,7 @@ test "the turns show each deadline, and when the outsider may proceed" {
   })
 }
 
-test "the trustees see whose offer was chosen, and who wasn't reached" {
+test "the trustees see whose offer was chosen, and whose turn never came" {
   play(() => {
     sale = with_round()
     cast.make_offer(joined("Pat"), sale.id, terms_of(500_000))
@@ -87,7 +87,17 @@ test "the trustees see whose offer was chosen, and who wasn't reached" {
     sale.finalize()
     wait(5s)
     expect tab.texts(css(".offers .badge")) == ["Not taken", "Chosen"]
-    expect tab.texts(css(".turns .outcome.muted")) == ["Not reached"]
+    expect tab.texts(css(".turns .outcome.muted")) == ["Turn never came"]
+  })
+}
+
+// The page's own color is a red, so a `primary` badge looks like an error.
+test "the badges for the chosen offer and the time left aren't red" {
+  play(() => {
+    sale = with_round()
+    wait(1h + 1m)
+    expect sale.open_for(sale.trustee).texts(css(".badge.hue-1"))
+      == ["6 days, 22 hr left", "Chosen"]
   })
 }
 

@@ -85,7 +85,7 @@ view Decision(page: PropertyPage, line: Line, offer: ListedOffer) {
   match offer.ref.status {
     :withdrawn => <span class="badge">"Withdrawn"</span>
     :declined => <span class="badge">"Declined"</span>
-    :open if offer.is_chosen => <span class="badge primary">"Chosen"</span>
+    :open if offer.is_chosen => <span class="badge hue-1">"Chosen"</span>
     :open if page.card.phase is :sold => <span class="badge">"Not taken"</span>
     :open => {
       <div class="row">

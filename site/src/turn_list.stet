@@ -49,7 +49,7 @@ view HolderRow(page: PropertyPage, place: Size, holder: KnownHolder) {
     } else if page.progress?.stage is some(:waiting(_)) {
       <div class="outcome muted">"Waiting"</div>
     } else if page.progress is not none {
-      <div class="outcome muted">"Not reached"</div>
+      <div class="outcome muted">"Turn never came"</div>
     }
   </li>
 }
@@ -84,7 +84,7 @@ view Countdown(deadline: Moment, days: Int) {
   live hours_left = ((deadline - clock.now) / 1h).clamp(0, days * 24)
 
   <div class="outcome">
-    <span class="badge primary">{clock.time_left(deadline, clock.now)}</span>
+    <span class="badge hue-1">{clock.time_left(deadline, clock.now)}</span>
     <progress aria-label="Time left" max={days * 24} value={@hours_left}></progress>
     <small>"Until {locale.date_time(deadline)}"</small>
   </div>
