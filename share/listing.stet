@@ -1,5 +1,6 @@
 // What the trustees say about a property. A form shows the message that follows each `where`.
 import email { Email }
+import unicode
 import ./price { Price }
 
 pub type Name = Text
@@ -33,8 +34,41 @@ pub table Tie | label: Str {
 }
 
 // Someone who was promised first refusal. They go by their address, so the trustees can name them
-// before they have an account. `id` only tells a form's rows apart.
-pub data Holder { key id: Int, name: Name, email: Email, tie: Tie = :tenant }
+// before they have an account. One with no email is served on paper. `id` only tells a form's rows
+// apart.
+pub data Holder {
+  key id: Int,
+  name: Name,
+  email: Email?,
+  tie: Tie = :tenant,
+  postal_address: Address? = none,
+}
+  where (@email is none) != (@postal_address is none),
+    "Give an email address or a postal address, but not both."
+
+pub fn Holder.is_on_paper(self) -> Bool { @email is none }
+
+// Whichever kind they have.
+pub fn Holder.address(self) -> Text {
+  if @email is some(email) { "{email}" } else { @postal_address else never }
+}
+
+// What tells one holder from another. Several people may live at one postal address.
+pub type Identity = by_email(Email) | on_paper(name: Text, address: Text)
+
+pub fn Holder.identity(self) -> Identity {
+  if @email is some(email) { :by_email(email) } else { paper_identity(@name, @address()) }
+}
+
+// Capitals and spacing don't make someone else.
+pub fn paper_identity(name: Str, address: Str) -> Identity {
+  :on_paper(folded(name), folded(address))
+}
+
+fn folded(text: Str) -> Text { unicode.name_key(text.words().list().join(" ")) }
+
+// The days that are added to a turn whose notice is posted.
+pub const post_days = 3
 
 pub type Days = Int where 1 <= it <= 365, "Choose from 1 to 365 days."
 
@@ -48,6 +82,10 @@ pub data Line { holders: List<Holder> = [], days: Days = 14 }
 pub fn Line.place_of(self, email: Email) -> Size? {
   @holders.find_where(holder => holder.email == email)
 }
+
+pub fn Line.identities(self) -> List<Identity> { @holders.map(holder => holder.identity()) }
+
+pub fn Line.paper_count(self) -> Size { @holders.count(holder => holder.is_on_paper()) }
 
 // How long no offer can be chosen for, once a holder who has an account is taken off.
 pub const wait_days = 14

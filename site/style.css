@@ -39,6 +39,7 @@ h2 { font-size: 1.3rem }
 .field-grid { display: grid; grid-template-columns: 2fr 1fr; gap: 1rem }
 .field-pair { display: grid; grid-template-columns: repeat(auto-fit, minmax(12rem, 1fr)); gap: 1rem }
 .holder-fields { display: grid; grid-template-columns: auto 1fr 1.3fr 8rem auto; gap: .5rem; align-items: start; flex: 1; min-width: 0; padding-block: .25rem }
+.holder-fields .addresses { display: grid; gap: .25rem }
 
 /* A property's screen has a wide column and a narrow one. */
 .sheet { display: grid; grid-template-columns: minmax(0, 1fr) clamp(17rem, 27vw, 22rem); gap: 1.5rem; align-items: start }

@@ -1,8 +1,8 @@
 // Who may see and do what. Queries and mutations get their rows from these functions, and don't
 // test the user themselves.
 import calls
-import email { Email }
 import server/backend { Staff, Tx, User }
+import server/members { Member }
 import server/private_rows
 import ../share/listing { Line }
 import ./events { Entry, Event, NamedHolder }
@@ -50,10 +50,18 @@ pub fn is_trustee(user: User) -> Bool { user.role >= Role.trustee.rank() }
 
 // The addresses of those who decide about this property.
 pub fn trustee_addresses(db: State, tx: Tx, property_id: Str) -> List<Text> {
+  trustees(db, tx, property_id).map(it => copy it.name)
+}
+
+// Whether one trustee could confirm what another enters. Someone who is only invited can't sign in.
+pub fn has_two_trustees(db: State, tx: Tx, property_id: Str) -> Bool {
+  trustees(db, tx, property_id).count(it => not it.invited) >= 2
+}
+
+fn trustees(db: State, tx: Tx, property_id: Str) -> List<Member> {
   line = db.properties.get(property_id)?.line else return []
   tx.members.list().items
     .filter(it => not it.disabled and part_in(db, it.id, it.role, property_id, line) is :trustee)
-    .map(it => copy it.name)
 }
 
 // Begins each of the trustees' changes to a property. It asks `tx` who is acting, as the rules do,
@@ -178,7 +186,7 @@ pub fn wait_end(viewer: Viewer, now: Moment) -> Moment? {
 
 // As much of a holder as the viewer may know. Only trustees are given `contact`.
 pub data KnownHolder { name: Text, tie: Text = "", contact: Contact? = none }
-pub data Contact { email: Text, has_joined: Bool }
+pub data Contact { address: Text, is_on_paper: Bool, has_account: Bool }
 
 pub fn holders(db: State, viewer: Viewer) -> List<KnownHolder> {
   claim if viewer.part is not :trustee {
@@ -192,7 +200,12 @@ pub fn holders(db: State, viewer: Viewer) -> List<KnownHolder> {
   var known = List<KnownHolder>()
   for place, holder in viewer.property.line.holders {
     named = KnownHolder { name: holder.name, tie: holder.tie.label }
-    contact = Contact { email: "{holder.email}", has_joined: db.has_joined(holder.email) }
+    contact = Contact {
+      address: holder.address(),
+      is_on_paper: holder.is_on_paper(),
+      has_account: holder.email is some(email) and db.has_joined(email),
+    }
+
     known.push(match viewer.part {
       :trustee => KnownHolder { ..named, contact }
       :holder(_) => named
@@ -251,15 +264,15 @@ pub fn buyer_name(db: State, viewer: Viewer, buyer_id: Str) -> Text {
 
   may_know = viewer.part is :trustee or buyer_id == viewer.user_id
   if may_know and db.people.get(buyer_id) is some(buyer) {
-    identified(viewer, buyer.name, buyer.email)
+    identified(viewer, buyer.name, "{buyer.email}")
   } else {
     "an outside buyer"
   }
 }
 
 // Anyone can go by any name, so the trustees are given the address that's behind it.
-pub fn identified(viewer: Viewer, name: Str, email: Email) -> Text {
+pub fn identified(viewer: Viewer, name: Str, address: Str) -> Text {
   claim if viewer.part is not :trustee { result == name }
 
-  if viewer.part is :trustee { "{name} ({email})" } else { name }
+  if viewer.part is :trustee { "{name} ({address})" } else { name }
 }

@@ -2,14 +2,16 @@
 import calls { Edit, Seen }
 import email { Email }
 import time
-import server/scenarios { Reply, TestClient, wait }
-import ../share/listing { Days, Details, Holder, Line, Listing, Name, Paragraph, Reason }
+import server/scenarios { Reply, TestClient, anonymous, wait }
+import ../share/listing { Address, Days, Details, Holder, Line, Listing, Name, Paragraph, Reason }
 import ../share/price { Price }
 import ../share/terms { Proposal, Terms }
 import ./account { joined, signed_in }
 import ./book { PropertyPage }
 import ./offers { OfferRef }
+import ./people { invited }
 import ./properties
+import ./roles { Role }
 import ./rounds { QuestionRef }
 import ./sales { RoundRef }
 import ./turns { Choice }
@@ -30,6 +32,15 @@ pub fn line_of(names: [Name], days: Days = 7) -> Line {
   var holders = List<Holder>()
   for id, name in names { holders.push(Holder { id, name, email: address_of(name) }) }
   Line { holders, days }
+}
+
+pub fn on_paper(name: Name, postal_address: Address = "3 Glebe Row", id: Int = 100) -> Holder {
+  Holder { id, name, email: none, postal_address }
+}
+
+// Edith is first, on paper at 3 Glebe Row, and these follow her by email.
+pub fn edith_and(names: [Name], days: Days = 7) -> Line {
+  Line { holders: [on_paper("Edith")] + line_of(names).holders, days }
 }
 
 pub fn manse(line: Line) -> Listing {
@@ -60,7 +71,11 @@ pub fn list_manse(trustee: TestClient, holders: [Name]) -> Text {
 
 // Makes these the manse's holders, with seven days each.
 pub fn name_holders(trustee: TestClient, id: Str, holders: [Name]) -> Reply {
-  change = Edit.of(trustee.send(Server.properties.to_edit(id)), manse(line_of(holders)))
+  post_line(trustee, id, line_of(holders))
+}
+
+pub fn post_line(trustee: TestClient, id: Str, line: Line) -> Reply {
+  change = Edit.of(trustee.send(Server.properties.to_edit(id)), manse(line))
   trustee.post_call(Server.properties.update(id, change))
 }
 
@@ -116,6 +131,25 @@ pub fn with_round() -> Cast {
   cast = with_offer()
   cast.choose()
   cast
+}
+
+// The same offer, but the holders are Edith and then Bo. The second result is Una, the only trustee
+// beside the admin, whom the ticket's cases call Tom.
+pub fn with_paper_offer(line: Line = edith_and(["Bo"])) -> (Cast, TestClient) {
+  (trustee, (una, _), olga) = (signed_in("admin"), invited("una", :trustee), joined("Olga"))
+  id = trustee.send(Server.properties.add(manse(line)))
+  make_offer(olga, id, terms_of(380_000))
+  (Cast { id, trustee, ann: anonymous(), bo: joined("Bo"), olga }, una)
+}
+
+pub fn with_paper_round() -> (Cast, TestClient) {
+  (cast, una) = with_paper_offer()
+  cast.choose()
+  (cast, una)
+}
+
+pub fn Cast.set_role(self, name: Str, role: Role) {
+  @trustee.send(Server.people.set_role(people.id_of(@trustee, name), role))
 }
 
 pub fn Cast.choose(self) { choose_offer(@trustee, best_offer(@trustee, @id)) }

@@ -2,13 +2,14 @@
 import calls
 import time
 import zone { Zone }
-import ../share/listing { Line }
+import ../share/listing { Line, post_days }
 import ../share/terms { Terms }
 
-// The day after the last turn would end, if the first began now and nobody answered.
+// The day after the last turn would end, if the first began now, each notice on paper
+// were posted as its turn began, and nobody answered.
 pub fn earliest(line: Line, now: Moment, local: Zone) -> time.Date {
-  turns_end = now + 24h * line.days * line.holders.size
-  local.to_local(turns_end).date.plus_days(1) else panic("the turns take at most 50 years")
+  turns_end = now + 24h * (line.days * line.holders.size + post_days * line.paper_count())
+  local.to_local(turns_end).date.plus_days(1) else panic("the turns take at most 51 years")
 }
 
 // Without this, an early date would leave the last holders with terms that nobody could meet.

@@ -16,7 +16,7 @@ pub fn sentences(db: State, viewer: Viewer) -> List<Sentence> {
 
 fn told(db: State, viewer: Viewer, entry: Entry) -> Text {
   trustee = if viewer.part is :trustee and db.people.get(entry.actor_id) is some(actor) {
-    access.identified(viewer, actor.name, actor.email)
+    access.identified(viewer, actor.name, "{actor.email}")
   } else {
     "The trustees"
   }
@@ -67,7 +67,7 @@ fn of_round(event: RoundEvent, viewer: Viewer, trustee: Str, buyer: Str) -> Text
 
 fn line_in_words(viewer: Viewer, line: Line) -> Text {
   if line.holders.is_empty() { return "Nobody has first refusal." }
-  names = line.holders.map(it => access.identified(viewer, it.name, it.email)).join(", then ")
+  names = line.holders.map(it => access.identified(viewer, it.name, it.address())).join(", then ")
   "First refusal goes to {names}, with {line.days.with_noun("day", "days")} each."
 }
 

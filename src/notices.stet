@@ -32,7 +32,7 @@ pub fn prompt(db: State, edit tx: Tx, property_id: Str, round: Round) {
 pub fn remind(db: State, edit tx: Tx, property_id: Str, round: Round) {
   turn = round.turn() else return
   reminder = Notice {
-    to: [holder_address(round.line, turn.place)],
+    to: holder_address(round.line, turn.place),
     subject: "Your turn ends soon",
     body: "You haven't matched or passed yet. If you do neither, your turn will run out.",
     deadline: round.deadline(),
@@ -78,14 +78,14 @@ fn of_stage(db: State, tx: Tx, property_id: Str, round: Round) -> List<Notice> {
   match round.stage() {
     :waiting(place) => [
       Notice {
-        to: [holder_address(round.line, place)],
+        to: holder_address(round.line, place),
         subject: "It's your turn",
         body: "The trustees have an outside offer, and you can buy on the same terms. Please read them, and match or pass.",
         turn: round.turn(),
       },
     ]
     :matched(place) => tell(
-      deciders + [holder_address(round.line, place)],
+      deciders + holder_address(round.line, place),
       "A holder has matched the offer",
       "Its terms are now fixed, and the trustees can finalize the sale to that holder.",
     )
@@ -120,7 +120,7 @@ fn of_event(db: State, tx: Tx, property_id: Str, event: Event) -> List<Notice> {
       "Earlier answers no longer count, and the turns have restarted from the first holder.",
     )
     :round(_, :answered(holder, :lapsed)) => tell(
-      [holder_address(line, holder.place)],
+      holder_address(line, holder.place),
       "Your turn has run out",
       "You'll be asked again if the terms change.",
     )
@@ -144,10 +144,16 @@ fn tell(take to: List<Text>, subject: Str, body: Str) -> List<Notice> {
   [Notice { to, subject, body }]
 }
 
-fn holder_address(line: Line, place: Size) -> Text { "{line.holders[place].email}" }
+// A paper holder has none, so they get no letters.
+fn holder_address(line: Line, place: Size) -> List<Text> {
+  if line.holders[place].email is some(email) { ["{email}"] } else { [] }
+}
 
 fn addresses_only_in(line: Line, other: Line) -> List<Text> {
-  line.holders.filter(it => other.place_of(it.email) is none).map(it => "{it.email}")
+  line.holders
+    .filter_map(it => copy it.email)
+    .filter(it => other.place_of(it) is none)
+    .map(it => "{it}")
 }
 
 fn address_of(db: State, user_id: Str) -> List<Text> {

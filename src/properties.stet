@@ -1,5 +1,6 @@
 // Listing and editing properties. The page calls these as Server.properties.add and so on.
 import calls { Edit }
+import email { Email }
 import server/backend { ServerZone, Staff, Tx }
 import ../share/listing { Details, Holder, Line, Listing }
 import ./access
@@ -96,45 +97,52 @@ fn is_same_property(a: Details, b: Details) -> Bool {
 
 fn check_holders(db: State, tx: Tx, line: Line) {
   claim if succeeds { can_all_sign_in(tx, line) }
-  claim if succeeds {
-    every holder in line.holders { db.people.row(tx.user_id)?.email != holder.email }
+  claim if succeeds and db.people.row(tx.user_id) is some(person) {
+    every holder in line.holders { holder.email != person.email }
   }
 
   if Set.of(line.holders.map(holder => holder.id)).size < line.holders.size {
     fail calls.invalid("Two holders have the same id. Remove one and add them again.")
   }
 
+  identities = line.identities()
   for place, holder in line.holders {
-    if line.place_of(holder.email) != place {
-      fail calls.invalid("{holder.email} is named twice. Each holder needs their own address.")
-    }
-
-    if db.people.get(tx.user_id)?.email == holder.email {
+    if identities.find(identities[place]) != place { fail named_twice(holder) }
+    email = holder.email else continue
+    if db.people.get(tx.user_id)?.email == email {
       fail calls.invalid("You can't name yourself as a holder. Ask another trustee to do it.")
     }
 
-    check_can_sign_in(tx, holder)
+    check_can_sign_in(tx, email)
+  }
+}
+
+fn named_twice(holder: Holder) -> calls.CallError {
+  if holder.is_on_paper() {
+    calls.invalid("{holder.name} at {holder.address()} is named twice.")
+  } else {
+    calls.invalid("{holder.address()} is named twice. Each holder needs their own address.")
   }
 }
 
 // A holder who couldn't sign in would run out of time without ever having had a chance. Someone
 // with no account is fine, since they can make one.
-fn check_can_sign_in(tx: Tx, holder: Holder) {
-  member = tx.members.by_name("{holder.email}") else return
+fn check_can_sign_in(tx: Tx, email: Email) {
+  member = tx.members.by_name("{email}") else return
   if member.disabled {
-    fail calls.invalid("{holder.email} is disabled. Enable that account under People first.")
+    fail calls.invalid("{email} is disabled. Enable that account under People first.")
   }
 
   if member.invited {
     fail calls.invalid(
-      "{holder.email} has an invitation that may expire. Have them accept it, or delete it under People."
+      "{email} has an invitation that may expire. Have them accept it, or delete it under People."
     )
   }
 }
 
 spec fn can_all_sign_in(tx: Tx, line: Line) -> Bool {
   every holder in line.holders {
-    if tx.members.by_name("{holder.email}") is some(member) {
+    if holder.email is some(email) and tx.members.by_name("{email}") is some(member) {
       not member.disabled and not member.invited
     }
   }

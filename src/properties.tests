@@ -2,7 +2,7 @@ import test_tabs { css, open_tab }
 import server/scenarios { anonymous }
 import ./account { join_by_form, joined, signed_in }
 import ./book
-import ./cast { line_of, list_manse, manse }
+import ./cast { edith_and, line_of, list_manse, manse, on_paper, with_paper_offer }
 import ./main { play }
 import ./people { invited }
 
@@ -140,5 +140,75 @@ test "a buyer who is then named as a holder can still withdraw their offer" with
     tab.click("Withdraw offer")
     tab.click("Withdraw")
     expect tab.count(css(".own-offer")) == 0 and not tab.is_visible("Make an offer")
+  })
+}
+
+// ## Holders on paper
+
+test "a paper holder can't be named twice, however it's spelled, but can share an address or a name" {
+  play(() => {
+    admin = signed_in("admin")
+    var line = edith_and(["Bo"])
+    line.holders.push(on_paper("Walter", id: 101))
+    line.holders.push(on_paper("Edith", "5 Glebe Row", id: 102))
+    _ = admin.send(Server.properties.add(manse(line)))
+
+    again = each(on_paper("Edith", id: 103), on_paper("EDITH ", " 3  glebe\nrow", id: 103))
+    line.holders.push(again)
+    expect admin.send(Server.properties.add(manse(line))) fails e
+      and e.message.ends_with("is named twice.")
+  })
+}
+
+test "a holder has one kind of address, which only trustees see" with test_tabs {
+  play(() => {
+    tab = signed_in("admin").open_tab("/properties/{list_manse(signed_in("admin"), ["Bo"])}/edit")
+    tab.click("Add a holder")
+    tab.type("Name of holder 2", "Edith")
+    refusal = "Give an email address or a postal address, but not both."
+    tab.click("Save")
+    expect tab.is_visible(refusal)
+    tab.type("Email of holder 2", "edith@example.com")
+    tab.type("Postal address of holder 2", "3 Glebe Row")
+    tab.click("Save")
+    expect tab.is_visible(refusal)
+    tab.type("Email of holder 2", "")
+    tab.type("Postal address of holder 2", "x".repeat(201))
+    tab.click("Save")
+    expect tab.is_visible("Enter an address of up to 200 characters.")
+    tab.type("Postal address of holder 2", "3 Glebe Row")
+    tab.click("Save")
+    expect tab.texts(css(".turns .who small"))[2..]
+      == ["Tenant · 3 Glebe Row", "Has no email, and is served on paper"]
+    expect tab.has_text(css(".record"), "Bo (bo@example.com), then Edith (3 Glebe Row)")
+
+    for name in ["bo", "olga"] {
+      theirs = joined(name).open_tab(tab.address())
+      expect theirs.count(css(".turns li")) == 2 and not theirs.received_text().contains("Glebe")
+    }
+  })
+}
+
+test "the server also refuses a holder with both kinds of address, or neither" {
+  play(() => {
+    admin = signed_in("admin")
+    var call = admin.new_call(Server.properties.add(manse(edith_and([]))))
+    forged = each("null", `"3 Glebe Row","email":"edith@example.com"`)
+    call.body = call.body.replace(`"3 Glebe Row"`, forged)
+    expect call.send().status() == 400 and admin.send(Server.book.cards()).is_empty()
+  })
+}
+
+test "the earliest closing date has 3 more days for each paper holder" {
+  play(() => {
+    ((sale, _), pat) = (with_paper_offer(), joined("pat"))
+    expect cast.make_offer(pat, sale.id, cast.terms_of(1, "2027-03-18")) fails e
+      and e.message.contains("March 19, 2027 or later")
+    cast.make_offer(pat, sale.id, cast.terms_of(1, "2027-03-19"))
+
+    var line = edith_and(["Bo"])
+    line.holders.push(on_paper("Walter", id: 101))
+    expect cast.post_line(sale.trustee, sale.id, line).status() == 200
+    expect "{cast.page_of(pat, sale.id).earliest_closing}" == "2027-03-29"
   })
 }

@@ -53,6 +53,13 @@ export mutation choose(
     )
   }
 
+  has_paper = trustee.property.line.paper_count() > 0
+  if has_paper and not access.has_two_trustees(db, tx, trustee.property_id) {
+    fail calls.invalid(
+      "A holder has to be served on paper, so a second trustee is needed, who has no stake here and can sign in."
+    )
+  }
+
   closing.check_room(terms, trustee.property.line, tx.now, zone)
   begin(edit db, edit tx, trustee, seen.value.buyer_id, terms)
   notices.publish(edit db, edit tx, trustee.property_id, :round(seen.value.buyer_id, :began(terms)))

@@ -9,6 +9,7 @@ import ./cast {
   withdraw_offer,
 }
 import ./main { play }
+import ./people
 import ./properties
 
 with scenarios
@@ -229,5 +230,24 @@ test "a pass is saved once, even if the server crashes or its disk fails" {
     _ = simulate(() => same_call.post_call(passing))
     same_call.send(passing)
     expect sale.standing() == "Bo until 2027-03-08"
+  })
+}
+
+test "with a paper holder, choosing needs two trustees who have no stake and can sign in" {
+  play(() => {
+    (sale, _) = cast.with_paper_offer()
+    for staked in ["bo", "olga"] { sale.set_role(staked, :trustee) }
+    sale.trustee.send(Server.people.invite("Ivy", cast.address_of("ivy"), :trustee))
+    una_id = people.id_of(sale.trustee, "una")
+    if each(true, false) {
+      sale.set_role("una", :member)
+    } else {
+      sale.trustee.send(Server.people.set_disabled(una_id, true))
+    }
+
+    expect sale.choose() fails e and e.message.contains("a second trustee is needed")
+    sale.set_role("una", :trustee)
+    sale.trustee.send(Server.people.set_disabled(una_id, false))
+    sale.choose()
   })
 }

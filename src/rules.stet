@@ -151,7 +151,7 @@ fn is_next_turn(earlier: Round, round: Round, now: Moment, person: Person?) -> B
   if answer.outcome is :lapsed {
     are_days_up(earlier, now)
   } else {
-    not are_days_up(earlier, now) and person?.email == holder.email
+    not are_days_up(earlier, now) and holder.email is some(email) and person?.email == email
   }
 }
 
@@ -205,9 +205,10 @@ fn removals_have_waits(before: State, after: State, now: Moment) -> Bool {
     earlier = old_property else return true
     later = new_property else return false
     are_begun = earlier.line.holders.all(holder => {
-      is_named(later.line, holder.email)
-        or not before.has_joined(holder.email)
-        or later.waits.has(Wait { email: holder.email, until: now + 24h * 14 })
+      email = holder.email else return true
+      is_named(later.line, email)
+        or not before.has_joined(email)
+        or later.waits.has(Wait { email, until: now + 24h * 14 })
     })
 
     are_kept = earlier.waits.all(wait => {

@@ -9,8 +9,8 @@ pub data Wait { email: Email, until: Moment }
 // account gets none, since it may only have been mistyped.
 pub fn after_change(db: State, property: Property, line: Line, now: Moment) -> List<Wait> {
   claim every holder in property.line.holders {
-    if db.has_joined(holder.email) and line.place_of(holder.email) is none {
-      result.has(Wait { email: holder.email, until: now + 24h * 14 })
+    if holder.email is some(email) and db.has_joined(email) and line.place_of(email) is none {
+      result.has(Wait { email, until: now + 24h * 14 })
     }
   }
 
@@ -25,8 +25,8 @@ pub fn after_change(db: State, property: Property, line: Line, now: Moment) -> L
 
   var waits = property.waits.filter(wait => now < wait.until and line.place_of(wait.email) is none)
   for holder in property.line.holders {
-    if line.place_of(holder.email) is none and db.has_joined(holder.email) {
-      waits.push(Wait { email: holder.email, until: now + 24h * wait_days })
+    if holder.email is some(email) and line.place_of(email) is none and db.has_joined(email) {
+      waits.push(Wait { email, until: now + 24h * wait_days })
     }
   }
 

@@ -20,7 +20,7 @@ pub view LineFields(edit line: Draft<Line>) {
     <hgroup>
       <h2>"Who was promised first refusal?"</h2>
       <p>
-        "Name them in the order that they were promised, and drag a row to move it. Each signs in with the address that you give here."
+        "Name them in the order that they were promised, and drag a row to move it. Each signs in with the email address that you give here. For someone who has none, give a postal address instead, and they'll be served on paper."
       </p>
     </hgroup>
     if @rows.is_empty() {
@@ -61,12 +61,17 @@ view HolderFields(edit holder: Draft<Holder>, number: Int, on.remove) {
     <div>
       <input aria-label="Name of holder {number}" placeholder="Name" value={edit @holder.name}/>
     </div>
-    <div>
+    <div class="addresses">
       <input
         aria-label="Email of holder {number}"
         placeholder="Email"
         type="email"
         value={edit @holder.email}
+      />
+      <input
+        aria-label="Postal address of holder {number}"
+        placeholder="Or a postal address"
+        value={edit @holder.postal_address}
       />
     </div>
     <select aria-label="Holder {number} is a" value={edit @holder.tie}>

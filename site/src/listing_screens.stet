@@ -86,11 +86,11 @@ view WaitWarning(holders: List<KnownHolder>, line: Draft<Line>) {
   live kept = line.holders.filter_map(it => it.email.value().map(email => "{email}"))
   live dropped = holders
     .filter_map(it => copy it.contact)
-    .filter(it => it.has_joined and not @kept.has(it.email))
+    .filter(it => it.has_account and not @kept.has(it.address))
 
   if @dropped.is_empty() { return }
   <p class="alert warning" role="alert">
-    "Saving takes off {@dropped.map(it => copy it.email).join(", ")}. "
+    "Saving takes off {@dropped.map(it => copy it.address).join(", ")}. "
     "They'll be told, and no offer can be chosen for {wait_days} days unless you put them back."
   </p>
 }

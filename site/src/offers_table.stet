@@ -63,6 +63,8 @@ view Decision(page: PropertyPage, line: Line, offer: ListedOffer) {
 
   fn choose() {
     next = match line.holders.first() {
+      some(first) if first.is_on_paper() =>
+        "{first.name}'s days will begin once a notice has been served on paper."
       some(first) => "{first.name}'s {line.days.with_noun("day", "days")} to match will begin now."
       none => "Nobody holds first refusal, so you can then finalize it."
     }

@@ -93,7 +93,7 @@ fn during_turn(page: PropertyPage, place: Size) -> Message {
   detail: Text = if page.card.deadline is some(deadline) {
     "They have until {locale.date_time(deadline, :full)} to match these terms or pass."
   } else if holder.contact is some(contact) {
-    "Their days haven't begun, since {contact.email} hasn't been reached. We'll keep trying, so you can wait, or call off the round."
+    "Their days haven't begun, since {contact.address} hasn't been reached. We'll keep trying, so you can wait, or call off the round."
   } else {
     "Their days haven't begun, since we haven't been able to email them yet."
   }

@@ -61,8 +61,12 @@ view HolderName(holder: KnownHolder, is_me: Bool) {
       if is_me { " (you)" }
     </strong>
     if holder.contact is some(contact) {
-      <small>"{holder.tie} · {contact.email}"</small>
-      if not contact.has_joined { <small class="warning">"Hasn't made an account yet"</small> }
+      <small>"{holder.tie} · {contact.address}"</small>
+      if contact.is_on_paper {
+        <small>"Has no email, and is served on paper"</small>
+      } else if not contact.has_account {
+        <small class="warning">"Hasn't made an account yet"</small>
+      }
     } else if not holder.tie.is_empty() {
       <small>{holder.tie}</small>
     }
