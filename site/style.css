@@ -126,7 +126,19 @@ h2 { font-size: 1.3rem }
 .welcome ol { display: grid; gap: 1rem; list-style: none; margin-block-start: .5rem; padding: 0 }
 .welcome li { display: flex; gap: 1rem }
 
+/* A notice is a letter, with a slip to cut off. */
+.notice { --gap: 1rem; max-width: 44rem; margin-inline: auto; padding: 1.5rem; overflow-wrap: anywhere }
+.notice p { margin: 0; max-width: none }
+.notice address { font-style: normal }
+.slip { margin-block-start: .5rem; padding-block-start: 1.25rem; border-block-start: 2px dashed var(--muted-foreground); break-inside: avoid }
+.slip .choice { display: flex; gap: .75rem }
+.slip .choice::before { content: ""; flex: none; width: 1.4rem; height: 1.4rem; border: 2px solid }
+.slip .signing { display: grid; grid-template-columns: 2fr 1fr; gap: 2rem; margin-block-start: 2.5rem }
+.slip .signing > span { border-block-start: 1px solid }
+
 @media print {
+  .notice { padding: 0 }
+  .notice .tools { display: none }
   .sheet { display: block }
   .sheet > .stack { margin-block-end: 1.5rem }
   .sheet button, .sheet form, .drawing, main > header .row { display: none }

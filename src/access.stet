@@ -159,6 +159,14 @@ pub fn round(db: State, viewer: Viewer) -> Round? {
   if viewer.part is :outsider and found.buyer_id != viewer.user_id { none } else { copy found }
 }
 
+// Returns the reference on the notice for this round's turn, to the trustees alone.
+pub fn reference(db: State, viewer: Viewer, round: Round) -> Text? {
+  claim if result is not none { viewer.part is :trustee }
+
+  turn = try round.turn()
+  if viewer.part is :trustee { db.references.get((turn.round_id, turn.place)) } else { none }
+}
+
 // ## Holders
 
 // Returns the user's place in this line, or fails if they aren't in it.

@@ -241,7 +241,7 @@ fn set_up_users(name: Str) -> Customer {
     staff: [copy admin, copy clerk],  // They may see every user's data.
     staff_only: [
       "/_calls/people/*", "/_calls/properties/*", "/_calls/offers/decline", "/_calls/rounds/choose",
-      "/_calls/sales/*",
+      "/_calls/sales/*", "/_calls/paper/*",
     ],
     refused: [(signed_out, "/_calls/account/my_name"), (clerk, only_for_admins)],
     leavers: [(leaver, admin.new_call(Server.people.set_disabled(leaver_id, true)))],

@@ -9,6 +9,7 @@ import ../share/terms { Proposal, Terms }
 import ./account { joined, signed_in }
 import ./book { PropertyPage }
 import ./offers { OfferRef }
+import ./paper
 import ./people { invited }
 import ./properties
 import ./roles { Role }
@@ -187,3 +188,5 @@ pub fn Cast.finalize(self) { @trustee.send(Server.sales.finalize(@round())) }
 pub fn Cast.call_off(self, reason: Reason = "The loan fell through.") {
   @trustee.send(Server.sales.call_off(@round(), reason))
 }
+
+pub fn Cast.reference(self) -> Text { @trustee.send(Server.paper.notice(@id)).reference }

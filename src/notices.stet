@@ -74,8 +74,14 @@ pub fn taken_off(
 }
 
 fn of_stage(db: State, tx: Tx, property_id: Str, round: Round) -> List<Notice> {
-  deciders = access.trustee_addresses(db, tx, property_id) + address_of(db, round.buyer_id)
+  trustees = access.trustee_addresses(db, tx, property_id)
+  deciders = trustees + address_of(db, round.buyer_id)
   match round.stage() {
+    :waiting(_) if round.is_on_paper() => tell(
+      trustees,
+      "A notice has to be served on paper",
+      "It's the turn of a holder who has no email. Please print their notice, and hand it over or post it. Their days begin once one trustee has entered that, and another has confirmed it. Any earlier notice is void.",
+    )
     :waiting(place) => [
       Notice {
         to: holder_address(round.line, place),

@@ -11,6 +11,7 @@ import ./events { NamedHolder, RoundEvent }
 import ./notices
 import ./offers
 import ./offers { OfferRef }
+import ./references
 import ./state { State }
 import ./turns { Choice, Question, Refusal, Round }
 import ./waits
@@ -70,7 +71,13 @@ pub fn begin(edit db: State, edit tx: Tx, viewer: Viewer, buyer_id: Str, terms: 
   question = Question { round_id: tx.new_id(), terms }
   round = Round { question, buyer_id, line: viewer.property.line, began: tx.now, word: :unsent }
   db.put_round(viewer.property_id, round)
-  notices.prompt(db, edit tx, viewer.property_id, round)
+  move_on(edit db, edit tx, viewer.property_id, round)
+}
+
+// Follows the beginning of a round, or the end of a turn.
+fn move_on(edit db: State, edit tx: Tx, property_id: Str, round: Round) {
+  if round.is_on_paper() and round.turn() is some(turn) { references.issue(edit db, edit tx, turn) }
+  notices.prompt(db, edit tx, property_id, round)
 }
 
 export mutation answer(
@@ -130,7 +137,7 @@ pub fn save_answer(edit db: State, edit tx: Tx, property_id: Str, round: Round) 
   event = RoundEvent.answered(NamedHolder(round.line, place), round.answers[place].outcome)
   db.put_round(property_id, round)
   notices.publish(edit db, edit tx, property_id, :round(round.buyer_id, event))
-  notices.prompt(db, edit tx, property_id, round)
+  move_on(edit db, edit tx, property_id, round)
 }
 
 table explanation(refusal: Refusal) -> Str {

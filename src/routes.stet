@@ -7,6 +7,7 @@ import ./book
 import ./deadlines
 import ./letters
 import ./offers
+import ./paper
 import ./people
 import ./properties
 import ./reset
@@ -26,6 +27,7 @@ pub fn add(edit router: backend.Router) {
   account.add_routes(edit router)
   book.add_routes(edit router)
   offers.add_routes(edit router)
+  paper.add_routes(edit router)
   people.add_routes(edit router)
   properties.add_routes(edit router)
   reset.add_routes(edit router)

@@ -52,6 +52,12 @@ pub ReminderIndexes is store.Indexes<Text, Moment> {
   fn add_keys(edit self, _id: Text, at: Moment) { @due.add(at) }
 }
 
+pub data ReferenceIndexes { reference: store.Index<Text> }
+
+pub ReferenceIndexes is store.Indexes<(Text, Int), Text> {
+  fn add_keys(edit self, _turn: (Text, Int), reference: Text) { @reference.add_unique(reference) }
+}
+
 pub type State {
   // by account id
   pub people: store.Table<Text, Person, store.InMemory, PersonIndexes> = store.Table(),
@@ -68,6 +74,9 @@ pub type State {
 
   // When to remind the holder whose turn it is, by property.
   pub reminders: store.Table<Text, Moment, store.InMemory, ReminderIndexes> = store.Table(),
+
+  // The reference of each paper turn that there has ever been, by round and place.
+  pub references: store.Table<(Text, Int), Text, store.InMemory, ReferenceIndexes> = store.Table(),
 }
 
 pub State is store.Tables
@@ -131,7 +140,7 @@ pub State is saved_state.Stored {
   // This runs after every change, whichever mutation, job or sign-up made it. If a rule is broken,
   // nothing is saved.
   fn rules(before: State, after: State, edit tx: saved_state.Tx) {
-    State { people, properties, offers: _, rounds: _, entries, reminders: _ } = after
+    State { people, properties, offers: _, rounds: _, entries, reminders: _, references } = after
     is_trustee = tx.role >= Role.trustee.rank()
 
     only_own_name = people.all_changes(before.people, (id, _, _) => id == tx.user_id or is_trustee)
@@ -233,6 +242,10 @@ pub State is saved_state.Stored {
 
     kept_final = tx.keeps_rule("nothing changes after a sale", sales_are_final(before, after))
     proved require kept_final
+
+    are_never_reused = references.all_old_rows(before.references, _ => false)
+    kept_references = tx.keeps_rule("a reference stays with its turn", are_never_reused)
+    proved require kept_references
 
     is_only_added_to = entries.all_old_rows(before.entries, _ => false)
     kept_record = tx.keeps_rule("the record is only ever added to", is_only_added_to)

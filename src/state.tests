@@ -347,6 +347,17 @@ test "a round has its property's holders and its offer's terms" {
   expect not has_only_current_rounds(state)
 }
 
+// ## On paper
+
+test "a reference stays with its turn" {
+  var state = listed()
+  state.references.insert(("first", 0), "7F3A-09C2")
+  rule = "a reference stays with its turn"
+  expect broken_by(state, "tom", it => it.references.put(("first", 1), "0000-0000")) is none
+  expect broken_by(state, "tom", it => it.references.put(("first", 0), "0000-0000")) == rule
+  expect broken_by(state, "tom", it => it.references.remove(("first", 0))) == rule
+}
+
 // ## The record
 
 fn put_entry(edit state: State, entry: Entry, owner: Str = "manse") {

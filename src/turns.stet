@@ -58,6 +58,11 @@ pub fn Round.turn(self) -> Turn? {
   if @stage() is :waiting(place) { Turn { round_id: @question.round_id, place } } else { none }
 }
 
+// Whether a turn is under way, and its holder is served on paper.
+pub fn Round.is_on_paper(self) -> Bool {
+  @stage() is :waiting(place) and @line.holders[place].is_on_paper()
+}
+
 // ## Deadlines
 
 // When the turn that's under way runs out. It can't until its letter has gone.
@@ -81,13 +86,14 @@ fn Round.turn_began(self) -> Moment { @answers.last()?.at else @began }
 // The deadline to show, which takes it that the letter will go in time for as long as it still may.
 pub fn Round.expected_deadline(self, now: Moment) -> Moment? {
   is_sending = @stage() is :waiting(_) and @word is :unsent and not @is_late_to_send(now)
-  if is_sending { @deadline_if_sent(now) } else { @deadline() }
+  if is_sending and not @is_on_paper() { @deadline_if_sent(now) } else { @deadline() }
 }
 
 // When the turns will be over if nobody answers and no more letters are late. It's none if they're
-// over already, or are held up by a letter.
+// over already or are held up by a letter, or if a notice has still to be served on paper.
 pub fn Round.latest_end(self, now: Moment) -> Moment? {
   deadline = try @expected_deadline(now)
+  if @line.holders[@answers.size + 1..].any(holder => holder.is_on_paper()) { return none }
   deadline + 24h * @line.days * (@line.holders.size - @answers.size - 1)
 }
 

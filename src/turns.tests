@@ -49,6 +49,14 @@ test "a turn from an earlier release keeps its deadline, and the next waits for 
   expect not round.lapse(day(400))
 }
 
+test "no end is given for the turns while a notice has still to be served" {
+  var round = new_round()
+  round.line.holders[1] = cast.on_paper("Edith")
+  expect round.expected_deadline(day(0)) == day(7) and round.latest_end(day(0)) is none
+  round.answer(0, question(), :pass, day(2))
+  expect round.expected_deadline(day(2)) is none and round.latest_end(day(2)) is none
+}
+
 test "with no holders, the outsider may proceed at once" {
   expect Round { ..new_round(), line: line_of([]) }.stage() is :cleared
 }

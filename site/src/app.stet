@@ -6,6 +6,7 @@ import ./layout { Layout }
 import ./account_screen
 import ./home_screen
 import ./listing_screens
+import ./notice_screen
 import ./people_screen
 import ./property_screen
 import ./reset_screens

@@ -1,0 +1,61 @@
+// The notice that's printed for a holder who has no email. It's outside the Shell, so that none of
+// the app's menus goes on the paper.
+import icons { Icon }
+import ../../share/listing { post_days }
+import ../../src/paper { PrintedNotice }
+import ./layout { Layout }
+import ./parts { in_words, TermsFigures }
+
+view NoticeScreen(id: Text) at "/properties/{id}/notice" in Layout {
+  live notice = await Server.paper.notice(id)
+
+  // New terms void a notice, so an old one mustn't stay on the screen.
+  task live { await Server.follow_changes() }
+
+  <title>"Notice of first refusal"</title>
+  <main class="notice stack">
+    <div class="row tools">
+      <a href="/properties/{id}">"Back to the property"</a>
+      <button class="primary end" on.click={Window.print()}>
+        <Icon name={icons.printer}/>
+        "Print"
+      </button>
+    </div>
+    <Letter notice={@notice}/>
+    <Slip notice={@notice}/>
+  </main>
+}
+
+view Letter(notice: PrintedNotice) {
+  <hgroup><h1>"Notice of first refusal"</h1><p>"Reference {notice.reference}"</p></hgroup>
+  <address class="who">
+    <strong>{notice.holder}</strong>
+    <span class="written">{notice.postal_address}</span>
+  </address>
+  <p>
+    "The church's trustees have an outside offer for this property. You were promised first refusal, so you can buy it on the same terms."
+  </p>
+  <div class="who">
+    <h2>{notice.details.name}</h2>
+    <span>{notice.details.address}</span>
+    <span class="written">{notice.details.description}</span>
+  </div>
+  <TermsFigures terms={notice.terms}/>
+  <p>
+    <strong>"You have {notice.days.with_noun("day", "days")} to answer, "</strong>
+    "or {notice.days + post_days} if this notice was posted. They count from when the trustees confirm that it was handed over or posted. Mark and sign the slip, and get it to a trustee in time for them to enter it, or your turn will run out. This notice is void if the terms change, or if the offer is withdrawn or called off."
+  </p>
+}
+
+// It's cut off, so it says again what it answers.
+view Slip(notice: PrintedNotice) {
+  <section class="slip stack">
+    <hgroup>
+      <h2>"Your answer"</h2>
+      <p>"Reference " <strong>{notice.reference}</strong> " · {notice.holder} · {notice.details.name}"</p>
+    </hgroup>
+    <p class="choice">"I match the offer, and will buy for {in_words(notice.terms)}."</p>
+    <p class="choice">"I pass, and give up my chance to buy on those terms."</p>
+    <div class="signing"><span>"Signed"</span><span>"Date"</span></div>
+  </section>
+}
