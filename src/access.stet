@@ -8,7 +8,7 @@ import ../share/listing { Line }
 import ./events { Entry, Event, NamedHolder }
 import ./roles { Role }
 import ./state { Offer, Property, State }
-import ./turns { Round }
+import ./turns { PaperEntry, Round }
 import ./waits
 
 // The one part that someone has in a property. A holder's place counts from 0.
@@ -167,6 +167,21 @@ pub fn reference(db: State, viewer: Viewer, round: Round) -> Text? {
   if viewer.part is :trustee { db.references.get((turn.round_id, turn.place)) } else { none }
 }
 
+// Returns why this trustee can't confirm the entry, or none if they can.
+pub fn objection(db: State, trustee: Viewer, entry: PaperEntry) -> Text? {
+  if entry.trustee_id == trustee.user_id {
+    return "You made this entry, so another trustee has to confirm it."
+  }
+
+  // They may have been demoted since, and made an offer.
+  line = db.properties.get(trustee.property_id)?.line else panic("a viewer has a property")
+  if part_in(db, entry.trustee_id, Role.trustee.rank(), trustee.property_id, line) is not :trustee {
+    return "Whoever made this entry now has a stake in the property, so it has to be struck out."
+  }
+
+  none
+}
+
 // ## Holders
 
 // Returns the user's place in this line, or fails if they aren't in it.
@@ -252,6 +267,11 @@ pub fn entries(db: State, viewer: Viewer) -> List<Entry> {
     }
   }
 
+  // Only trustees read of what's on paper before it's confirmed, or of what was struck out.
+  claim if viewer.part is not :trustee {
+    every entry in result { entry.event is not :unconfirmed(_, _, _) }
+  }
+
   reader = private_rows.read_as(viewer.property_id)
   stored = db.entries.all().under(viewer.property_id).reversed().values()
   stored.filter_map(row => copy row.read(reader)).filter(entry => may_see(viewer, entry.event))
@@ -262,6 +282,7 @@ fn may_see(viewer: Viewer, event: Event) -> Bool {
     :listing(_) => viewer.part is not :outsider
     :offer(buyer_id, _) => viewer.part is :trustee or buyer_id == viewer.user_id
     :round(buyer_id, _) => viewer.part is not :outsider or buyer_id == viewer.user_id
+    :unconfirmed(_, _, _) => viewer.part is :trustee
   }
 }
 

@@ -9,14 +9,24 @@ import ./access { KnownHolder, Part, Viewer }
 import ./closing
 import ./history
 import ./offers { OfferRef }
+import ./paper { EntryRef, TurnRef }
 import ./state { State }
 import ./turns { Answer, Question, Round, Stage }
 
 // What anyone may know of how far a sale has got.
 pub type Phase = for_sale | under_offer | off_market | sold
 
-// `stage`, `deadline` and `open_offers` have only what the viewer may see. A turn has no deadline
-// while it's held up by its letter.
+// How far a paper turn has got, as far as its holders and its buyer may know.
+pub type PaperStage = unserved | served
+
+// The rest of it, which only trustees are given.
+pub data PaperDesk { ref: TurnRef, reference: Text, entry: ListedEntry? }
+
+// `objection` is why the viewer can't confirm it.
+pub data ListedEntry { ref: EntryRef, text: Text, objection: Text? }
+
+// The fields from `stage` on have only what the viewer may see. A turn has no deadline while it's
+// held up by its letter or its paperwork.
 pub data Card {
   key id: Text,
   details: Details,
@@ -25,6 +35,8 @@ pub data Card {
   part: Part,
   stage: Stage?,
   deadline: Moment?,
+  paper: PaperStage?,
+  desk: PaperDesk?,
   open_offers: Int,
 }
 
@@ -93,9 +105,28 @@ fn card_for(db: State, viewer: Viewer, now: Moment) -> Card {
     part: viewer.part,
     stage: round?.stage(),
     deadline: round?.expected_deadline(now),
+    paper: if round is some(found) { paper_stage(found) } else { none },
+    desk: if round is some(found) { desk_for(db, viewer, found) } else { none },
     open_offers: access.buyers(db, viewer)
       .count(id => access.offer(db, viewer, id)?.status == :open),
   }
+}
+
+fn paper_stage(round: Round) -> PaperStage? {
+  if not round.is_on_paper() { return none }
+  if round.paperwork().days is none { :unserved } else { :served }
+}
+
+fn desk_for(db: State, viewer: Viewer, round: Round) -> PaperDesk? {
+  reference = try access.reference(db, viewer, round)
+  turn = try round.turn()
+  entry = round.paperwork().entry.map(it => ListedEntry {
+    ref: EntryRef { property_id: viewer.property_id, entry: it },
+    text: history.of_entry(db, viewer, it, round.line.holders[turn.place].name),
+    objection: access.objection(db, viewer, it),
+  })
+
+  PaperDesk { ref: TurnRef { property_id: viewer.property_id, turn }, reference, entry }
 }
 
 fn progress_of(round: Round, now: Moment, zone: ServerZone) -> Progress {

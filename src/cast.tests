@@ -9,13 +9,13 @@ import ../share/terms { Proposal, Terms }
 import ./account { joined, signed_in }
 import ./book { PropertyPage }
 import ./offers { OfferRef }
-import ./paper
+import ./paper { EntryRef, TurnRef }
 import ./people { invited }
 import ./properties
 import ./roles { Role }
 import ./rounds { QuestionRef }
 import ./sales { RoundRef }
-import ./turns { Choice }
+import ./turns { Choice, Delivery, Turn }
 
 pub fn march(day: Int, clock_time: Str) -> Moment {
   time.parse("2027-03-{day.zero_pad(2)}T{clock_time}:00Z") else panic("that's a time")
@@ -190,3 +190,29 @@ pub fn Cast.call_off(self, reason: Reason = "The loan fell through.") {
 }
 
 pub fn Cast.reference(self) -> Text { @trustee.send(Server.paper.notice(@id)).reference }
+
+// The turn that's under way, whether or not it's on paper.
+pub fn Cast.turn(self) -> Seen<TurnRef> {
+  turn = Turn { round_id: @progress().question.round_id, place: @progress().answers.size }
+  Seen.of(TurnRef { property_id: @id, turn })
+}
+
+pub fn Cast.entry(self) -> Seen<EntryRef> {
+  Seen.of(page_of(@trustee, @id).card.desk?.entry?.ref else panic("an entry awaits confirmation"))
+}
+
+pub fn Cast.enter_notice(self, trustee: TestClient, delivery: Delivery = :handed_over) {
+  trustee.send(Server.paper.enter_notice(@turn(), delivery))
+}
+
+pub fn Cast.confirm(self, trustee: TestClient) { trustee.send(Server.paper.confirm(@entry())) }
+
+pub fn Cast.strike_out(self, trustee: TestClient, reason: Reason = "It isn't signed.") {
+  trustee.send(Server.paper.strike_out(@entry(), reason))
+}
+
+// The admin enters that the notice was handed over, and `second` confirms it.
+pub fn Cast.serve(self, second: TestClient) {
+  @enter_notice(@trustee)
+  @confirm(second)
+}

@@ -1,5 +1,6 @@
 // A turn's clock: it starts once the holder's letter has gone, they're reminded, and then their
-// days run out. A late answer is refused whether or not `lapse` has run yet.
+// days run out. A late answer is refused whether or not `lapse` has run yet. paper.stet starts the
+// clock for a holder who has no email.
 import server/backend { Tx }
 import server/jobs
 import server/private_rows
@@ -40,19 +41,25 @@ pub fn start(edit db: State, edit tx: Tx, property_id: Str, turn: Turn) {
   set_reminder(edit db, property_id, round)
 }
 
-fn set_reminder(edit db: State, property_id: Str, round: Round) {
-  claim if round.deadline() is some(deadline) {
+pub fn set_reminder(edit db: State, property_id: Str, round: Round) {
+  claim if round.deadline() is some(deadline) and round.word is not :on_paper(_) {
     notice = if round.line.days < 4 { 12h * round.line.days } else { 48h }
+    db.reminders.row(property_id) == deadline - notice
+  }
+
+  claim if round.deadline() is some(deadline) and round.paperwork().days is some(days) {
+    notice = if deadline < days.from + 96h { (deadline - days.from) / 2 } else { 48h }
     db.reminders.row(property_id) == deadline - notice
   }
 
   // A reminder is no use as the days begin, or once they're over.
   claim if round.deadline() is some(deadline) {
-    db.reminders.row(property_id) is some(at) and deadline - 24h * round.line.days < at < deadline
+    start = round.paperwork().days?.from else (deadline - 24h * round.line.days)
+    db.reminders.row(property_id) is some(at) and start < at < deadline
   }
 
   if round.deadline() is some(deadline) {
-    db.reminders.put(property_id, deadline - min(48h, 12h * round.line.days))
+    db.reminders.put(property_id, deadline - min(48h, round.length() / 2))
   }
 }
 
@@ -66,7 +73,7 @@ pub fn remind(edit db: State, edit tx: Tx, property_id: Str) {
   round = unsold_round(db, property_id) else return
 
   // After an outage, the turn may be over already. If it has no deadline, this was an earlier
-  // one's.
+  // one's, or an entry awaits confirmation.
   if round.deadline() is some(deadline) and tx.now < deadline {
     notices.remind(db, edit tx, property_id, round)
   }
@@ -74,7 +81,11 @@ pub fn remind(edit db: State, edit tx: Tx, property_id: Str) {
 
 fn untold_round(db: State, property_id: Str, turn: Turn) -> Round? {
   round = try unsold_round(db, property_id)
-  if round.turn() == turn and round.word is :unsent { round } else { none }
+  if round.turn() == turn and round.word is :unsent and not round.is_on_paper() {
+    round
+  } else {
+    none
+  }
 }
 
 fn unsold_round(db: State, property_id: Str) -> Round? {

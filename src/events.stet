@@ -1,7 +1,7 @@
 // What can happen to a property. Each is saved as an entry in its record.
 import ../share/listing { Details, Line, Reason }
 import ../share/terms { Terms }
-import ./turns { Outcome }
+import ./turns { Outcome, PaperStep }
 
 pub type ListingEvent =
   | listed(Line)
@@ -20,15 +20,19 @@ pub type RoundEvent =
   | restarted(Terms)
   | told_late(holder: NamedHolder)
   | answered(holder: NamedHolder, outcome: Outcome)
+  | confirmed(holder: NamedHolder, step: PaperStep)
   | offer_withdrawn
   | called_off(Reason)
   | sold(terms: Terms, holder: NamedHolder?)  // With no holder, it was sold to the outsider.
+
+pub type PaperEvent = entered | struck_out(Reason)
 
 // Which of these it is decides who may see it.
 pub type Event =
   | listing(ListingEvent)
   | offer(buyer_id: Text, event: OfferEvent)
   | round(buyer_id: Text, event: RoundEvent)
+  | unconfirmed(holder: NamedHolder, step: PaperStep, event: PaperEvent)
 
 // `actor_id` is "" for a turn that ran out, or a letter that went late.
 pub data Entry { at: Moment, actor_id: Text, event: Event }

@@ -4,8 +4,9 @@ import ../share/terms { Terms }
 import ./access
 import ./access { Viewer }
 import ./closing
-import ./events { Entry, ListingEvent, OfferEvent, RoundEvent }
+import ./events { Entry, ListingEvent, OfferEvent, PaperEvent, RoundEvent }
 import ./state { State }
+import ./turns { PaperEntry, PaperStep }
 
 pub data Sentence { at: Moment, text: Text }
 
@@ -14,18 +15,28 @@ pub fn sentences(db: State, viewer: Viewer) -> List<Sentence> {
   access.entries(db, viewer).map(entry => Sentence { at: entry.at, text: told(db, viewer, entry) })
 }
 
-fn told(db: State, viewer: Viewer, entry: Entry) -> Text {
-  trustee = if viewer.part is :trustee and db.people.get(entry.actor_id) is some(actor) {
+// What the record says of an entry that awaits confirmation.
+pub fn of_entry(db: State, viewer: Viewer, entry: PaperEntry, holder: Str) -> Text {
+  of_paper(:entered, trustee_name(db, viewer, entry.trustee_id), step_in_words(entry.step, holder))
+}
+
+fn trustee_name(db: State, viewer: Viewer, user_id: Str) -> Text {
+  if viewer.part is :trustee and db.people.get(user_id) is some(actor) {
     access.identified(viewer, actor.name, "{actor.email}")
   } else {
     "The trustees"
   }
+}
 
+fn told(db: State, viewer: Viewer, entry: Entry) -> Text {
+  trustee = trustee_name(db, viewer, entry.actor_id)
   match entry.event {
     :listing(event) => of_listing(event, viewer, trustee)
     :offer(buyer_id, event) => of_offer(event, trustee, access.buyer_name(db, viewer, buyer_id))
     :round(buyer_id, event) =>
       of_round(event, viewer, trustee, access.buyer_name(db, viewer, buyer_id))
+    :unconfirmed(holder, step, event) =>
+      of_paper(event, trustee, step_in_words(step, access.holder_name(viewer, holder)))
   }
 }
 
@@ -56,12 +67,28 @@ fn of_round(event: RoundEvent, viewer: Viewer, trustee: Str, buyer: Str) -> Text
     :answered(holder, :matched) => "{access.holder_name(viewer, holder)} matched the offer."
     :answered(holder, :passed) => "{access.holder_name(viewer, holder)} passed."
     :answered(holder, :lapsed) => "{access.holder_name(viewer, holder)} ran out of time."
+    :confirmed(holder, step) =>
+      "{trustee} confirmed that {step_in_words(step, access.holder_name(viewer, holder))}."
     :offer_withdrawn => "The chosen offer was withdrawn, which ended its round."
     :called_off(reason) => "{trustee} called off the round: “{reason}”"
     :sold(terms, holder) => {
       purchaser = holder.map(it => access.holder_name(viewer, it)) else buyer
       "{trustee} finalized the sale to {purchaser} for {in_words(terms)}."
     }
+  }
+}
+
+fn of_paper(event: PaperEvent, trustee: Str, step: Str) -> Text {
+  match event {
+    :entered => "{trustee} entered that {step}."
+    :struck_out(reason) => "{trustee} struck out the entry that {step}: “{reason}”"
+  }
+}
+
+fn step_in_words(step: PaperStep, holder: Str) -> Text {
+  match step {
+    :notice(:handed_over) => "{holder}'s notice on paper was handed over"
+    :notice(:posted) => "{holder}'s notice on paper was posted"
   }
 }
 

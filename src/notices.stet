@@ -31,11 +31,20 @@ pub fn prompt(db: State, edit tx: Tx, property_id: Str, round: Round) {
 
 pub fn remind(db: State, edit tx: Tx, property_id: Str, round: Round) {
   turn = round.turn() else return
-  reminder = Notice {
-    to: holder_address(round.line, turn.place),
-    subject: "Your turn ends soon",
-    body: "You haven't matched or passed yet. If you do neither, your turn will run out.",
-    deadline: round.deadline(),
+  reminder = if round.is_on_paper() {
+    Notice {
+      to: access.trustee_addresses(db, tx, property_id),
+      subject: "A turn on paper ends soon",
+      body: "If you have the holder's signed slip, please enter it. Otherwise their turn will run out.",
+      deadline: round.deadline(),
+    }
+  } else {
+    Notice {
+      to: holder_address(round.line, turn.place),
+      subject: "Your turn ends soon",
+      body: "You haven't matched or passed yet. If you do neither, your turn will run out.",
+      deadline: round.deadline(),
+    }
   }
 
   post(db, edit tx, property_id, [reminder])
@@ -142,7 +151,13 @@ fn of_event(db: State, tx: Tx, property_id: Str, event: Event) -> List<Notice> {
       "The sale is final",
       "The trustees have sold the property.",
     )
-    :round(_, :told_late(_) | :answered(_, _)) | :listing(_) => []
+    :unconfirmed(_, _, :entered) => tell(
+      trustees.filter(it => not address_of(db, tx.user_id).has(it)),
+      "An entry needs confirming",
+      "Another trustee has made an entry for a holder on paper. Please check it, and confirm it or strike it out.",
+    )
+    :unconfirmed(_, _, :struck_out(_)) => []
+    :round(_, :told_late(_) | :answered(_, _) | :confirmed(_, _)) | :listing(_) => []
   }
 }
 

@@ -1,12 +1,22 @@
-// What the trustees do for a holder who has no email.
-import calls
-import server/backend { Staff }
-import ../share/listing { Days, Details }
+// What the trustees do for a holder who has no email. One of them enters each step, and it only
+// counts once another has confirmed it.
+import calls { Seen }
+import server/backend { Staff, Tx }
+import ../share/listing { Days, Details, Reason }
 import ../share/terms { Terms }
 import ./access
 import ./access { Viewer }
+import ./deadlines
+import ./events { NamedHolder }
+import ./notices
 import ./state { State }
-import ./turns { Round }
+import ./turns { Delivery, PaperEntry, PaperStep, Round, Turn }
+
+// The turn that a trustee was looking at when they made an entry.
+pub data TurnRef { property_id: Text, turn: Turn }
+
+// The entry that they were looking at when they confirmed it or struck it out.
+pub data EntryRef { property_id: Text, entry: PaperEntry }
 
 // All that's printed for the holder. It has nothing of the buyer or the other holders.
 pub data PrintedNotice {
@@ -31,6 +41,86 @@ export query notice(staff: Staff, db: State, id: Text) -> PrintedNotice {
     reference: access.reference(db, trustee, round) else panic("a paper turn has a reference"),
   }
 }
+
+export mutation enter_notice(
+  _: Staff,
+  edit db: State,
+  edit tx: Tx,
+  seen: Seen<TurnRef>,
+  delivery: Delivery,
+) {
+  trustee = access.as_trustee(db, tx, seen.value.property_id)
+  round = round_to_enter(db, trustee, seen)
+  if round.paperwork().days is not none { fail calls.invalid("This notice has been served.") }
+  enter(edit db, edit tx, trustee.property_id, round, :notice(delivery))
+}
+
+fn round_to_enter(db: State, trustee: Viewer, seen: Seen<TurnRef>) -> Round {
+  round = paper_round(db, trustee)
+  seen.check_unchanged(
+    TurnRef { property_id: trustee.property_id, turn: round.turn() else never },
+    "The terms or the turns have changed since you looked, so that notice is void.",
+  )
+
+  if round.paperwork().entry is not none {
+    fail calls.invalid("An entry already awaits confirmation. Confirm it or strike it out first.")
+  }
+
+  round
+}
+
+fn enter(edit db: State, edit tx: Tx, property_id: Str, take round: Round, step: PaperStep) {
+  round.enter(PaperEntry { id: tx.new_id(), step, trustee_id: tx.user_id })
+  db.put_round(property_id, round)
+  notices.publish(edit db, edit tx, property_id, :unconfirmed(holder_of(round), step, :entered))
+}
+
+export mutation confirm(_: Staff, edit db: State, edit tx: Tx, seen: Seen<EntryRef>) {
+  trustee = access.as_trustee(db, tx, seen.value.property_id)
+  var round = round_with_entry(db, trustee, seen)
+  if access.objection(db, trustee, seen.value.entry) is some(why) { fail calls.forbidden(why) }
+  (holder, step) = (holder_of(round), seen.value.entry.step)
+  round.confirm(step, tx.now)
+  db.put_round(trustee.property_id, round)
+  notices.publish(
+    edit db,
+    edit tx,
+    trustee.property_id,
+    :round(round.buyer_id, :confirmed(holder, step)),
+  )
+  deadlines.set_reminder(edit db, trustee.property_id, round)
+}
+
+export mutation strike_out(
+  _: Staff,
+  edit db: State,
+  edit tx: Tx,
+  seen: Seen<EntryRef>,
+  reason: Reason,
+) {
+  trustee = access.as_trustee(db, tx, seen.value.property_id)
+  var round = round_with_entry(db, trustee, seen)
+  (holder, step) = (holder_of(round), seen.value.entry.step)
+  round.strike_out()
+  db.put_round(trustee.property_id, round)
+  notices.publish(
+    edit db,
+    edit tx,
+    trustee.property_id,
+    :unconfirmed(holder, step, :struck_out(reason)),
+  )
+}
+
+// Returns the round, if that very entry still awaits confirmation in it.
+fn round_with_entry(db: State, trustee: Viewer, seen: Seen<EntryRef>) -> Round {
+  round = paper_round(db, trustee)
+  gone = "That entry no longer awaits confirmation. See where things stand now."
+  entry = round.paperwork().entry else fail calls.invalid(gone)
+  seen.check_unchanged(EntryRef { property_id: trustee.property_id, entry }, gone)
+  round
+}
+
+fn holder_of(round: Round) -> NamedHolder { NamedHolder(round.line, round.answers.size) }
 
 fn paper_round(db: State, trustee: Viewer) -> Round {
   round = access.round(db, trustee) else fail calls.invalid("No offer is chosen at the moment.")

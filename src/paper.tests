@@ -1,10 +1,14 @@
 // The ticket's cases call the admin Tom.
 import test_tabs { css }
-import server/scenarios { wait }
+import zone
+import server/scenarios { TestClient, checkpoint, wait }
 import ./account { joined }
-import ./cast { Cast, on_paper, revise_offer, terms_of, with_paper_offer, with_paper_round }
+import ./cast {
+  Cast, march, on_paper, page_of, wait_until, revise_offer, terms_of, with_paper_offer,
+  with_paper_round,
+}
 import ./main { play }
-import ./notices { from_now, inbox }
+import ./notices { from_now, inbox, letter_bodies }
 import ./properties
 
 with scenarios
@@ -85,6 +89,111 @@ test "only a trustee with no stake can open a notice" {
     expect una.send(Server.paper.notice(sale.id)).holder == "Edith"
     for other in [copy sale.bo, copy sale.olga, joined("pat")] {
       expect other.send(Server.paper.notice(sale.id)) fails e and e.kind is :forbidden
+    }
+  })
+}
+
+// ## Serving it
+
+// To the minute.
+fn Cast.deadline(self) -> Text {
+  page_of(@trustee, @id).card.deadline.map(it => zone.format("%B %-d at %H:%M", it)) else "none"
+}
+
+// What their record has gained since the offer was chosen, oldest first.
+fn Cast.record_of(self, person: TestClient) -> List<Text> {
+  texts = page_of(person, @id).record.map(it => copy it.text)
+  texts[..texts.find_where(it => it.contains("chose the offer")) else never].reversed()
+}
+
+test "the days begin when a second trustee confirms the notice, and then run out" {
+  play(() => {
+    (sale, una) = with_paper_round()
+    wait_until(march(20, "09:00"))
+    since = checkpoint()
+    sale.enter_notice(sale.trustee)
+    expect inbox(since, "una") == ["An entry needs confirming"] and inbox(since, "admin").is_empty()
+    expect sale.confirm(sale.trustee) fails e and e.message.contains("another trustee has to")
+    expect sale.enter_notice(una) fails e and e.message.contains("already awaits confirmation")
+    expect sale.standing() == "Edith, with no deadline" and sale.record_of(sale.bo).is_empty()
+
+    wait_until(march(21, "10:00"))
+    sale.confirm(una)
+    expect sale.deadline() == "March 28 at 10:00"
+    expect sale.enter_notice(una) fails e and e.message == "This notice has been served."
+    reminder = "A turn on paper ends soon"
+    wait_until(march(26, "09:58"))
+    expect not inbox(since, "admin").has(reminder)
+    wait_until(march(26, "10:00"))
+    for name in ["admin", "una"] {
+      expect inbox(since, name).has(reminder)
+      expect letter_bodies(since, name, reminder)[0].contains("March 28, 2027 at 10:00 AM")
+    }
+
+    wait_until(march(28, "09:59"))
+    expect sale.standing() == "Edith until 2027-03-28"
+    wait(65s)
+    expect sale.standing() == "Bo until 2027-04-04" and inbox(since, "bo") == ["It's your turn"]
+    expect sale.record_of(una) == [
+      "Admin (admin@example.com) entered that Edith's notice on paper was handed over.",
+      "una (una@example.com) confirmed that Edith's notice on paper was handed over.",
+      "Edith ran out of time.",
+    ]
+    expect sale.record_of(sale.olga) == [
+      "The trustees confirmed that Holder 1's notice on paper was handed over.",
+      "Holder 1 ran out of time.",
+    ]
+  })
+}
+
+test "a posted notice gives 3 more days, which the reminder goes by" {
+  play(() => {
+    (sale, una) = with_paper_offer(cast.edith_and([], days: 1))
+    sale.choose()
+    (delivery, deadline, reminded): (Delivery, Str, Moment) = each(
+      (:handed_over, "March 3 at 10:00", march(2, "22:00")),
+      (:posted, "March 6 at 10:00", march(4, "10:00")),
+    )
+
+    sale.enter_notice(sale.trustee, delivery)
+    wait_until(march(2, "10:00"))
+    sale.confirm(una)
+    expect sale.deadline() == deadline
+    since = checkpoint()
+    wait_until(reminded - 2m)
+    expect inbox(since, "una").is_empty()
+    wait_until(reminded)
+    expect inbox(since, "una") == ["A turn on paper ends soon"]
+  })
+}
+
+test "a notice that's struck out starts nothing, and its confirmation doesn't fit the next entry" {
+  play(() => {
+    (sale, una) = with_paper_round()
+    sale.enter_notice(sale.trustee)
+    confirming = Server.paper.confirm(sale.entry())
+    sale.strike_out(if each(true, false) { copy una } else { copy sale.trustee }, "She was away.")
+    expect una.send(confirming) fails e and e.message.contains("no longer awaits")
+    sale.enter_notice(sale.trustee)
+    expect una.send(confirming) fails e and e.message.contains("no longer awaits")
+    expect sale.deadline() == "none" and sale.record_of(sale.bo).is_empty()
+    expect sale.record_of(una)[1].ends_with(
+      "struck out the entry that Edith's notice on paper was handed over: “She was away.”"
+    )
+  })
+}
+
+test "an entry outlasts its trustee's role, but not their taking a stake" {
+  play(() => {
+    (sale, una) = with_paper_round()
+    sale.enter_notice(una)
+    sale.set_role("una", :member)
+    if each(true, false) {
+      sale.confirm(sale.trustee)
+    } else {
+      cast.make_offer(una, sale.id, terms_of(1))
+      expect sale.confirm(sale.trustee) fails e and e.message.contains("now has a stake")
+      sale.strike_out(sale.trustee)
     }
   })
 }

@@ -16,6 +16,13 @@ fn new_entries_are_true(before: State, after: State, now: Moment, user_id: Str) 
         own_offer(after, key.0, buyer_id),
       )
       :round(buyer_id, event) => is_true_of_round(event, buyer_id, before, after, key.0)
+      :unconfirmed(holder, step, event) => is_true_of_paper(
+        event,
+        holder,
+        step,
+        opened(before.rounds.get(key.0)),
+        opened(after.rounds.get(key.0)),
+      )
     }
   })
 }
@@ -79,11 +86,33 @@ fn is_true_of_round(
     :answered(holder, outcome) => earlier?.answers.size == holder.place
       and round.answers.get(holder.place)?.outcome == outcome
       and is_in_line(holder, round.line)
+    :confirmed(holder, step) => paperwork_in(earlier).entry?.step == step
+      and earlier?.answers.size == holder.place
+      and is_in_line(holder, round.line)
+      and paperwork_in(round).days is not none
     :sold(terms, holder) => round.question.terms == terms
       and not is_sold(before, id)
       and is_purchaser(holder, after.properties.get(id)?.status, round.line)
     :offer_withdrawn | :called_off(_) => false
   }
+}
+
+fn is_true_of_paper(
+  event: PaperEvent,
+  holder: NamedHolder,
+  step: PaperStep,
+  earlier: Round?,
+  later: Round?,
+) -> Bool {
+  round = later else return false
+  (was, paperwork) = (paperwork_in(earlier), paperwork_in(round))
+  is_paperwork(earlier, later)
+    and round.answers.size == holder.place
+    and is_in_line(holder, round.line)
+    and match event {
+      :entered => was.entry is none and paperwork.entry?.step == step
+      :struck_out(_) => was.entry?.step == step and paperwork == Paperwork { days: was.days }
+    }
 }
 
 fn is_in_line(holder: NamedHolder, line: Line) -> Bool {
@@ -155,8 +184,9 @@ fn steps_have_their_own_entries(before: State, after: State) -> Bool {
   })
 
   has_rounds = after.rounds.all_changes(before.rounds, (id, old_row, new_row) => {
-    is_word_in_time(opened(old_row), opened(new_row))
-      or adds_entry(before, after, id, it => it is :round(_, event) and event is not :sold(_, _))
+    is_word_in_time(opened(old_row), opened(new_row)) or adds_entry(before, after, id, it => {
+      it is :unconfirmed(_, _, _) or (it is :round(_, event) and event is not :sold(_, _))
+    })
   })
 
   has_properties and has_offers and has_rounds

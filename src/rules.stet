@@ -82,7 +82,9 @@ fn is_word_sent(earlier: Round?, later: Round?) -> Bool {
 
 // Whether this is a step within a round, as opposed to its beginning, its restart or its end.
 fn goes_on(earlier: Round?, later: Round?) -> Bool {
-  (later is some(round) and not round.answers.is_empty()) or is_word_sent(earlier, later)
+  (later is some(round) and not round.answers.is_empty())
+    or is_word_sent(earlier, later)
+    or is_paperwork(earlier, later)
 }
 
 fn rounds_begin_fairly(before: State, after: State, now: Moment) -> Bool {
@@ -134,7 +136,7 @@ fn turns_end_fairly(before: State, after: State, now: Moment, user_id: Str) -> B
   after.rounds.all_changes(before.rounds, (_, old_row, new_row) => {
     round = opened(new_row) else return true
     if is_word_sent(opened(old_row), round) { return round.word == :sent(now) }
-    if round.answers.is_empty() { return true }
+    if round.answers.is_empty() or is_paperwork(opened(old_row), round) { return true }
     opened(old_row) is some(earlier)
       and is_next_turn(earlier, round, now, before.people.get(user_id))
   })
@@ -156,6 +158,10 @@ fn is_next_turn(earlier: Round, round: Round, now: Moment, person: Person?) -> B
 }
 
 fn are_days_up(round: Round, now: Moment) -> Bool {
+  if round.word is :on_paper(paperwork) {
+    return paperwork.entry is none and paperwork.days is some(days) and now >= days.until
+  }
+
   start = late_word(round) else turn_start(round)
   round.word is not :unsent and now >= start + 24h * round.line.days
 }
@@ -176,6 +182,7 @@ fn nobody_lapses_untold(before: State, after: State, now: Moment) -> Bool {
       :unsent => false
       :sent(at) => now + 1h >= at + 24h * earlier.line.days
       :untracked => true
+      :on_paper(paperwork) => paperwork.days is some(days) and now >= days.until
     }
   })
 }

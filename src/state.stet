@@ -1,6 +1,7 @@
 // What the server saves, and the rules that it follows. Rows are held in memory, and each change is
 // synced to a log on disk before the reply is sent.
 part rules
+part paper_rules
 part record_rules
 
 import email { Email }
@@ -10,9 +11,9 @@ import server/saved_state
 import server/store
 import ../share/listing { Details, Line, Name }
 import ../share/terms { Proposal, Terms }
-import ./events { Entry, Event, ListingEvent, NamedHolder, OfferEvent, RoundEvent }
+import ./events { Entry, Event, ListingEvent, NamedHolder, OfferEvent, PaperEvent, RoundEvent }
 import ./roles { Role }
-import ./turns { Answer, Round }
+import ./turns { Answer, PaperStep, Paperwork, Round }
 import ./waits { Wait }
 
 // `email` is the address that they sign in with, which they've shown is theirs.
@@ -211,6 +212,18 @@ pub State is saved_state.Stored {
       turns_end_fairly(before, after, tx.now, tx.user_id),
     )
     proved require kept_fair_turns
+
+    kept_paper = tx.keeps_rule(
+      "nothing on paper counts until two trustees with no stake have vouched for it",
+      paper_takes_two(before, after, tx.now, tx.user_id, is_trustee),
+    )
+    proved require kept_paper
+
+    kept_own_answers = tx.keeps_rule(
+      "nothing is entered for a holder who was named by email, and no letter counts for another",
+      each_is_told_their_own_way(before, after),
+    )
+    proved require kept_own_answers
 
     kept_lines = tx.keeps_rule(
       "the holders and their days don't change during a round",

@@ -2,7 +2,7 @@
 // would notice if a rule were weakened or removed.
 import server/change_time { ChangeTime }
 import ./cast { address_of, each_other_property, line_of, manse, terms_of }
-import ./turns { Outcome, Question, Word }
+import ./turns { Outcome, PaperEntry, Question, Span, Word }
 
 // Tom is a trustee, and Ann and then Bo hold first refusal on the manse.
 fn listed() -> State {
@@ -348,6 +348,68 @@ test "a round has its property's holders and its offer's terms" {
 }
 
 // ## On paper
+
+// It's the turn of Edith, who has no email, and Bo is next.
+fn ediths_round(paperwork: Paperwork) -> Round {
+  Round { ..round_with([]), line: cast.edith_and(["bo"]), word: :on_paper(paperwork) }
+}
+
+fn ediths_turn(paperwork: Paperwork) -> State {
+  var state = offered()
+  _ = state.properties.update("manse", property => { property.line = cast.edith_and(["bo"]) })
+  state.put_round("manse", ediths_round(paperwork))
+  state
+}
+
+fn entered(step: PaperStep, by: Str, days: Span? = none) -> Paperwork {
+  Paperwork { days, entry: PaperEntry { id: "1", step, trustee_id: by } }
+}
+
+fn span(from: Int, until: Int) -> Span { Span { from: on_day(from), until: on_day(until) } }
+
+fn broken_by_paper(was: Paperwork, user_id: Str, day: Int, paperwork: Paperwork) -> Text? {
+  broken_by_round(ediths_turn(was), user_id, day, ediths_round(paperwork))
+}
+
+const takes_two = "nothing on paper counts until two trustees with no stake have vouched for it"
+
+test "a paper holder's days only begin when a second trustee confirms their notice" {
+  (blank, toms, unas) =
+    (Paperwork {}, entered(:notice(:posted), "tom"), entered(:notice(:posted), "una"))
+  served = Paperwork { days: span(2, 12) }
+  expect broken_by_paper(blank, "tom", 2, toms) is none
+  expect broken_by_paper(unas, "tom", 2, served) is none
+  expect broken_by_paper(toms, "tom", 2, blank) is none
+
+  for (was, paperwork) in [
+    (blank, served),
+    (blank, unas),
+    (toms, served),
+    (unas, toms),
+    (entered(:notice(:posted), "olga"), served),
+    (unas, Paperwork { days: span(2, 9) }),
+    (unas, Paperwork { days: span(1, 11) }),
+    (served, Paperwork { days: span(2, 5) }),
+    (served, entered(:notice(:handed_over), "tom", served.days)),
+  ] {
+    expect broken_by_paper(was, "tom", 2, paperwork) == takes_two
+  }
+
+  expect broken_by_paper(unas, each("ann", ""), 2, served) == takes_two
+  staked = with_stake(ediths_turn(unas), each(true, false))
+  expect broken_by_round(staked, "tom", 2, ediths_round(served)) == takes_two
+}
+
+test "nothing is entered for a holder who was named by email, and no letter counts for another" {
+  rule = "nothing is entered for a holder who was named by email, and no letter counts for another"
+  for_ann = Round { ..round_with([]), word: :on_paper(entered(:notice(:posted), "tom")) }
+  expect broken_by_round(chosen([]), "tom", 0, for_ann) == rule
+
+  var untold = ediths_turn(Paperwork {})
+  untold.put_round("manse", Round { ..ediths_round(Paperwork {}), word: :unsent })
+  mailed = Round { ..ediths_round(Paperwork {}), word: :sent(on_day(0)) }
+  expect broken_by_round(untold, "", 0, mailed) == rule
+}
 
 test "a reference stays with its turn" {
   var state = listed()

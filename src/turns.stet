@@ -1,6 +1,6 @@
 // Whose turn it is, and when the outsider may proceed. These are plain functions of a round and the
 // time, and know nothing of the store or the page.
-import ../share/listing { Line }
+import ../share/listing { Line, post_days }
 import ../share/terms { Terms }
 
 pub type Choice = match_offer | pass
@@ -12,11 +12,26 @@ pub data Answer { outcome: Outcome, at: Moment }
 // What a round asks its holders. Terms can be changed and changed back, so it has an id too.
 pub data Question { round_id: Text, terms: Terms }
 
-// Whether the relay has taken the letter that tells a holder of their turn.
+pub type Delivery = handed_over | posted
+
+// What takes two trustees: one to enter it, and another to confirm it.
+pub type PaperStep = notice(Delivery)
+
+// `id` tells an entry from one that takes its place and says the same.
+pub data PaperEntry { id: Text, step: PaperStep, trustee_id: Text }
+
+pub data Span { from: Moment, until: Moment } where @from + 24h <= @until
+
+// A paper turn has `days` once its notice is confirmed. `entry` is what awaits confirmation.
+pub data Paperwork { days: Span? = none, entry: PaperEntry? = none }
+
+// Whether the relay has taken the letter that tells a holder of their turn, or else what the
+// trustees have entered for a holder on paper.
 pub type Word =
   | unsent
   | sent(at: Moment)
   | untracked  // The turn began under a release that didn't save this, and it keeps its deadline.
+  | on_paper(Paperwork)
 
 // One run of turns on one set of terms. `answers[i]` is that of `line.holders[i]`, and `word` is
 // about the turn that's under way. Its default is only for old rows.
@@ -65,14 +80,21 @@ pub fn Round.is_on_paper(self) -> Bool {
 
 // ## Deadlines
 
-// When the turn that's under way runs out. It can't until its letter has gone.
+// When the turn that's under way runs out. It can't until its letter has gone or its notice has
+// been served, or while an entry awaits confirmation.
 pub fn Round.deadline(self) -> Moment? {
   if @stage() is not :waiting(_) { return none }
   match @word {
     :unsent => none
     :sent(at) => @deadline_if_sent(at)
     :untracked => @deadline_if_sent(@turn_began())
+    :on_paper(paperwork) => if paperwork.entry is none { paperwork.days?.until } else { none }
   }
+}
+
+// How long the turn that's under way is, with any days that were added on paper.
+pub fn Round.length(self) -> Duration {
+  if @paperwork().days is some(days) { days.until - days.from } else { 24h * @line.days }
 }
 
 pub fn Round.deadline_if_sent(self, at: Moment) -> Moment {
@@ -149,3 +171,24 @@ fn Round.end_turn(edit self, outcome: Outcome, now: Moment) {
   @answers.push(Answer { outcome, at: now })
   @word = :unsent
 }
+
+// ## On paper
+
+pub fn Round.paperwork(self) -> Paperwork {
+  if @word is :on_paper(paperwork) { paperwork } else { Paperwork {} }
+}
+
+pub fn Round.enter(edit self, take entry: PaperEntry) {
+  @word = :on_paper(Paperwork { ..@paperwork(), entry })
+}
+
+pub fn Round.confirm(edit self, step: PaperStep, now: Moment) {
+  match step {
+    :notice(delivery) => {
+      days = @line.days + if delivery is :posted { post_days } else { 0 }
+      @word = :on_paper(Paperwork { days: Span { from: now, until: now + 24h * days } })
+    }
+  }
+}
+
+pub fn Round.strike_out(edit self) { @word = :on_paper(Paperwork { ..@paperwork(), entry: none }) }
