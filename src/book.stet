@@ -17,7 +17,7 @@ import ./turns { Answer, Question, Round, Stage }
 pub type Phase = for_sale | under_offer | off_market | sold
 
 // How far a paper turn has got, as far as its holders and its buyer may know.
-pub type PaperStage = unserved | served
+pub type PaperStage = unserved | served | being_checked
 
 // The rest of it, which only trustees are given.
 pub data PaperDesk { ref: TurnRef, reference: Text, entry: ListedEntry? }
@@ -114,7 +114,9 @@ fn card_for(db: State, viewer: Viewer, now: Moment) -> Card {
 
 fn paper_stage(round: Round) -> PaperStage? {
   if not round.is_on_paper() { return none }
-  if round.paperwork().days is none { :unserved } else { :served }
+  paperwork = round.paperwork()
+  if paperwork.days is none { return :unserved }
+  if paperwork.entry is none { :served } else { :being_checked }
 }
 
 fn desk_for(db: State, viewer: Viewer, round: Round) -> PaperDesk? {

@@ -216,3 +216,8 @@ pub fn Cast.serve(self, second: TestClient) {
   @enter_notice(@trustee)
   @confirm(second)
 }
+
+// This types the reference from the notice for the turn that's under way.
+pub fn Cast.enter_answer(self, trustee: TestClient, choice: Choice) {
+  trustee.send(Server.paper.enter_answer(@turn(), choice, @reference()))
+}

@@ -89,6 +89,8 @@ fn step_in_words(step: PaperStep, holder: Str) -> Text {
   match step {
     :notice(:handed_over) => "{holder}'s notice on paper was handed over"
     :notice(:posted) => "{holder}'s notice on paper was posted"
+    :answer(:match_offer) => "{holder} matched on paper"
+    :answer(:pass) => "{holder} passed on paper"
   }
 }
 

@@ -9,8 +9,10 @@ import ./access { Viewer }
 import ./deadlines
 import ./events { NamedHolder }
 import ./notices
+import ./references
+import ./rounds
 import ./state { State }
-import ./turns { Delivery, PaperEntry, PaperStep, Round, Turn }
+import ./turns { Choice, Delivery, PaperEntry, PaperStep, Round, Turn }
 
 // The turn that a trustee was looking at when they made an entry.
 pub data TurnRef { property_id: Text, turn: Turn }
@@ -38,7 +40,7 @@ export query notice(staff: Staff, db: State, id: Text) -> PrintedNotice {
     details: trustee.property.details,
     terms: round.question.terms,
     days: round.line.days,
-    reference: access.reference(db, trustee, round) else panic("a paper turn has a reference"),
+    reference: reference_of(db, trustee, round),
   }
 }
 
@@ -53,6 +55,31 @@ export mutation enter_notice(
   round = round_to_enter(db, trustee, seen)
   if round.paperwork().days is not none { fail calls.invalid("This notice has been served.") }
   enter(edit db, edit tx, trustee.property_id, round, :notice(delivery))
+}
+
+// `reference` is typed from the slip, so that one from an earlier turn isn't taken for this one's.
+export mutation enter_answer(
+  _: Staff,
+  edit db: State,
+  edit tx: Tx,
+  seen: Seen<TurnRef>,
+  choice: Choice,
+  reference: Text,
+) {
+  trustee = access.as_trustee(db, tx, seen.value.property_id)
+  round = round_to_enter(db, trustee, seen)
+  days = round.paperwork().days
+    else fail calls.invalid("An answer can't be entered until the notice has been confirmed.")
+
+  if tx.now >= days.until { fail calls.invalid("Their time to answer has run out.") }
+  if not references.is_typed_as(reference_of(db, trustee, round), reference) {
+    fail calls.invalid(
+      "That isn't the reference for this turn. A slip from any other notice doesn't count.",
+      field: "reference",
+    )
+  }
+
+  enter(edit db, edit tx, trustee.property_id, round, :answer(choice))
 }
 
 fn round_to_enter(db: State, trustee: Viewer, seen: Seen<TurnRef>) -> Round {
@@ -88,7 +115,10 @@ export mutation confirm(_: Staff, edit db: State, edit tx: Tx, seen: Seen<EntryR
     trustee.property_id,
     :round(round.buyer_id, :confirmed(holder, step)),
   )
-  deadlines.set_reminder(edit db, trustee.property_id, round)
+  match step {
+    :notice(_) => deadlines.set_reminder(edit db, trustee.property_id, round)
+    :answer(_) => rounds.move_on(edit db, edit tx, trustee.property_id, round)
+  }
 }
 
 export mutation strike_out(
@@ -101,7 +131,7 @@ export mutation strike_out(
   trustee = access.as_trustee(db, tx, seen.value.property_id)
   var round = round_with_entry(db, trustee, seen)
   (holder, step) = (holder_of(round), seen.value.entry.step)
-  round.strike_out()
+  round.strike_out(tx.now)
   db.put_round(trustee.property_id, round)
   notices.publish(
     edit db,
@@ -109,6 +139,8 @@ export mutation strike_out(
     trustee.property_id,
     :unconfirmed(holder, step, :struck_out(reason)),
   )
+
+  deadlines.set_reminder(edit db, trustee.property_id, round)
 }
 
 // Returns the round, if that very entry still awaits confirmation in it.
@@ -118,6 +150,10 @@ fn round_with_entry(db: State, trustee: Viewer, seen: Seen<EntryRef>) -> Round {
   entry = round.paperwork().entry else fail calls.invalid(gone)
   seen.check_unchanged(EntryRef { property_id: trustee.property_id, entry }, gone)
   round
+}
+
+fn reference_of(db: State, trustee: Viewer, round: Round) -> Text {
+  access.reference(db, trustee, round) else panic("a paper turn has a reference")
 }
 
 fn holder_of(round: Round) -> NamedHolder { NamedHolder(round.line, round.answers.size) }

@@ -1,7 +1,9 @@
 // The ticket's cases call the admin Tom.
+import tasks
 import test_tabs { css }
 import zone
-import server/scenarios { TestClient, checkpoint, wait }
+import server/scenarios { TestClient, checkpoint, kill, set_peer, start, wait }
+import ../share/terms { Proposal }
 import ./account { joined }
 import ./cast {
   Cast, march, on_paper, page_of, wait_until, revise_offer, terms_of, with_paper_offer,
@@ -10,6 +12,7 @@ import ./cast {
 import ./main { play }
 import ./notices { from_now, inbox, letter_bodies }
 import ./properties
+import ./offers
 
 with scenarios
 
@@ -195,5 +198,210 @@ test "an entry outlasts its trustee's role, but not their taking a stake" {
       expect sale.confirm(sale.trustee) fails e and e.message.contains("now has a stake")
       sale.strike_out(sale.trustee)
     }
+  })
+}
+
+// ## Answers
+
+test "a match that's entered in time counts once it's confirmed, even past the deadline" {
+  play(() => {
+    (sale, una) = with_paper_round()
+    expect sale.enter_answer(una, :match_offer) fails e and e.message.contains("until the notice")
+    sale.enter_notice(sale.trustee, :posted)
+    expect sale.enter_answer(una, :match_offer) fails e and e.kind is :invalid
+    wait_until(march(2, "10:00"))
+    sale.confirm(una)
+    expect sale.deadline() == "March 12 at 10:00"
+    matching = Server.paper.enter_answer(sale.turn(), :match_offer, sale.reference())
+    if each(false, true) {
+      wait_until(page_of(una, sale.id).card.deadline else never)
+      expect una.send(matching) fails e and e.kind is :invalid
+      return
+    }
+
+    wait_until(march(12, "09:59"))
+    una.send(matching)
+    wait_until(march(14, "10:00"))
+    expect sale.standing() == "Edith, with no deadline"
+    expect sale.finalize() fails e and e.message.contains("until every holder has passed")
+    for person in [copy sale.bo, copy sale.olga] {
+      expect page_of(person, sale.id).card.paper == :being_checked
+    }
+
+    expect sale.confirm(una) fails e and e.kind is :forbidden
+    since = checkpoint()
+    sale.confirm(sale.trustee)
+    expect inbox(since, "olga") == ["A holder has matched the offer"]
+    expect revise_offer(sale.olga, sale.id, terms_of(390_000)) fails e
+      and e.message.starts_with("A holder has matched")
+    sale.finalize()
+    expect sale.record_of(una)[2..] == [
+      "una (una@example.com) entered that Edith matched on paper.",
+      "Admin (admin@example.com) confirmed that Edith matched on paper.",
+      "Admin (admin@example.com) finalized the sale to Edith for $380,000, closing June 30, 2027.",
+    ]
+    expect sale.record_of(sale.olga)[..2] == [
+      "The trustees confirmed that Holder 1's notice on paper was posted.",
+      "The trustees confirmed that Holder 1 matched on paper.",
+    ]
+  })
+}
+
+// Edith is served on March 2 at 10:00, and the admin enters her pass on March 3 at 9:00.
+fn with_entered_pass() -> (Cast, TestClient) {
+  (sale, una) = with_paper_round()
+  wait_until(march(2, "10:00"))
+  sale.serve(una)
+  expect sale.deadline() == "March 9 at 10:00"
+  wait_until(march(3, "09:00"))
+  sale.enter_answer(sale.trustee, :pass)
+  (sale, una)
+}
+
+test "striking out a late answer leaves 3 days, and only the trustees read of it" {
+  play(() => {
+    (sale, una) = with_entered_pass()
+    expect sale.enter_answer(una, :match_offer) fails e and e.message.contains("already awaits")
+    since = from_now()
+    wait_until(march(10, "12:00"))
+    sale.strike_out(una, "It isn't signed.")
+    expect sale.deadline() == "March 13 at 12:00" and inbox(since, "admin").is_empty()
+    expect sale.record_of(sale.trustee)[2..] == [
+      "Admin (admin@example.com) entered that Edith passed on paper.",
+      "una (una@example.com) struck out the entry that Edith passed on paper: “It isn't signed.”",
+    ]
+    for person in [copy sale.bo, copy sale.olga] { expect sale.record_of(person).size == 1 }
+
+    wait_until(march(11, "12:00"))
+    expect inbox(since, "admin") == ["A turn on paper ends soon"]
+    wait_until(march(13, "11:59"))
+    if each(true, false) {
+      sale.enter_answer(una, :match_offer)
+    } else {
+      wait(65s)
+      expect sale.standing() == "Bo until 2027-03-20"
+    }
+  })
+}
+
+test "striking out an early answer leaves the deadline as it was" {
+  play(() => {
+    (sale, una) = with_entered_pass()
+    wait_until(march(3, "12:00"))
+    sale.strike_out(una)
+    expect sale.deadline() == "March 9 at 10:00"
+  })
+}
+
+test "new terms, a withdrawal or calling off voids the notice and the entry" {
+  play(() => {
+    (sale, una) = with_entered_pass()
+    (first, confirming) = (sale.reference(), Server.paper.confirm(sale.entry()))
+    serving = Server.paper.enter_notice(sale.turn(), :handed_over)
+    match each(0..3) {
+      0 => for price in [390_000, 380_000] { revise_offer(sale.olga, sale.id, terms_of(price)) }
+      1 => {
+        cast.withdraw_offer(sale.olga, sale.id)
+        cast.make_offer(sale.olga, sale.id, terms_of(380_000))
+        sale.choose()
+      }
+      else => {
+        sale.call_off()
+        sale.choose()
+      }
+    }
+
+    expect una.send(confirming) fails e and e.message.contains("no longer awaits")
+    expect una.send(serving) fails e and e.message.contains("that notice is void")
+    expect sale.standing() == "Edith, with no deadline" and sale.reference() != first
+    sale.serve(una)
+    expect una.send(Server.paper.enter_answer(sale.turn(), :pass, first)) fails e
+      and e.message.starts_with("That isn't the reference")
+    sale.enter_answer(sale.trustee, :pass)
+    expect una.send(confirming) fails e and e.message.contains("no longer awaits")
+    wait_until(march(5, "15:00"))
+    sale.confirm(una)
+    expect sale.standing() == "Bo until 2027-03-12" and sale.deadline() == "March 12 at 15:00"
+  })
+}
+
+test "nothing can be entered for a holder who was named by email, even while the relay is down" {
+  play(() => {
+    (sale, una) = with_entered_pass()
+    reference = sale.reference()
+    set_peer("smtp", each(:ok, :down))
+    sale.confirm(una)
+    wait(2h)
+    refusal = "It isn't the turn of a holder on paper."
+    expect sale.enter_notice(una) fails e and e.message == refusal
+    expect una.send(Server.paper.enter_answer(sale.turn(), :pass, reference)) fails e
+      and e.message == refusal
+  })
+}
+
+fn Cast.expect_kept_out(self, staked: TestClient) {
+  expect @confirm(staked) fails e and e.kind is :forbidden
+  expect @strike_out(staked) fails e and e.kind is :forbidden
+  expect page_of(staked, @id).card.desk is none
+}
+
+test "a trustee with a stake can't enter, confirm or strike out, and isn't mailed" {
+  play(() => {
+    (sale, una) = with_paper_offer()
+    for name in ["bo", "olga"] { sale.set_role(name, :trustee) }
+    (staked, since) = (if each(true, false) { copy sale.bo } else { copy sale.olga }, from_now())
+    sale.choose()
+    expect sale.enter_notice(staked) fails e and e.kind is :forbidden
+    sale.enter_notice(una)
+    sale.expect_kept_out(staked)
+    sale.confirm(sale.trustee)
+    wait(24h * 6)
+    expect sale.enter_answer(staked, :pass) fails e and e.kind is :forbidden
+    sale.enter_answer(una, :pass)
+    sale.expect_kept_out(staked)
+    expect inbox(since, "bo").is_empty() and inbox(since, "olga") == ["Your offer was chosen"]
+  })
+}
+
+test "when a confirmation races a striking out or new terms, just one of them is taken" {
+  set_time_limit(2m)
+  is_struck = each(true, false)
+  play(() => {
+    simulate(only: [], () => {
+      (sale, una) = with_paper_round()
+      sale.serve(una)
+      sale.enter_answer(sale.trustee, :match_offer)
+      (entry, was) = (sale.entry(), copy page_of(sale.olga, sale.id).offers[0].proposal)
+      change = calls.Edit.of(was, Proposal { terms: terms_of(450_000) })
+      replies = tasks.map_index(2, i => {
+        if i == 0 {
+          una.post_call(Server.paper.confirm(entry))
+        } else if is_struck {
+          sale.trustee.post_call(Server.paper.strike_out(entry, "It isn't signed."))
+        } else {
+          sale.olga.post_call(Server.offers.revise(sale.id, change))
+        }
+      })
+
+      is_matched = replies[0].status() == 200
+      expect is_matched != (replies[1].status() == 200)
+      expect (sale.standing() == "Edith matched") == is_matched
+    })
+  })
+}
+
+test "an entry outlasts a restart, and is confirmed once even if the server crashes" {
+  set_time_limit(2m)
+  play(() => {
+    (sale, una) = with_paper_round()
+    sale.serve(una)
+    sale.enter_answer(sale.trustee, :pass)
+    kill()
+    start([])
+    confirming = Server.paper.confirm(sale.entry())
+    same_call = una.with_header("idempotency-key", "confirm")
+    _ = simulate(() => same_call.post_call(confirming))
+    same_call.send(confirming)
+    expect sale.standing() == "Bo until 2027-03-08" and sale.record_of(sale.bo).size == 2
   })
 }

@@ -37,23 +37,45 @@ fn paper_takes_two(
 ) -> Bool {
   after.rounds.all_changes(before.rounds, (id, old_row, new_row) => {
     (some(earlier), some(round)) = (opened(old_row), opened(new_row)) else return true
-    if not is_paperwork(earlier, round) { return true }
+    is_answer = is_paper_turn(earlier)
+      and round.answers.get(earlier.answers.size)?.outcome is some(:matched | :passed)
+    if not is_answer and not is_paperwork(earlier, round) { return true }
     if not is_trustee or before.has_stake(user_id, id) { return false }
     (was, paperwork) = (paperwork_in(earlier), paperwork_in(round))
-    entry = was.entry else return is_fair_entry(was, paperwork, user_id)
+    entry = was.entry else return not is_answer and is_fair_entry(was, paperwork, now, user_id)
     is_second = entry.trustee_id != user_id and not before.has_stake(entry.trustee_id, id)
-    is_struck_out(was, paperwork) or (is_second and is_served(entry.step, round, now))
+    if is_answer { return is_second }
+    is_struck_out(was, paperwork, now) or (is_second and is_served(entry.step, round, now))
   })
 }
 
-// An entry is in the name of whoever makes it, and moves no clock.
-fn is_fair_entry(was: Paperwork, paperwork: Paperwork, user_id: Str) -> Bool {
-  entry = paperwork.entry else return false
-  entry.trustee_id == user_id and paperwork.days == was.days and was.days is none
+// The answer that awaits confirmation.
+fn entered_outcome(round: Round?) -> Outcome? {
+  match paperwork_in(round).entry?.step {
+    some(:answer(:match_offer)) => :matched
+    some(:answer(:pass)) => :passed
+    else => none
+  }
 }
 
-fn is_struck_out(was: Paperwork, paperwork: Paperwork) -> Bool {
-  paperwork == Paperwork { days: was.days }
+// An entry is in the name of whoever makes it, and moves no deadline. A notice is served once, and
+// an answer comes after that and in time.
+fn is_fair_entry(was: Paperwork, paperwork: Paperwork, now: Moment, user_id: Str) -> Bool {
+  entry = paperwork.entry else return false
+  is_due = match entry.step {
+    :notice(_) => was.days is none
+    :answer(_) => was.days is some(days) and now < days.until
+  }
+
+  is_due and entry.trustee_id == user_id and paperwork.days == was.days
+}
+
+// Striking out an answer leaves the holder 3 days if they had fewer, and takes none away.
+fn is_struck_out(was: Paperwork, paperwork: Paperwork, now: Moment) -> Bool {
+  if paperwork.entry is not none { return false }
+  (some(:answer(_)), some(days)) =
+    (was.entry?.step, was.days) else return paperwork.days == was.days
+  paperwork.days?.from == days.from and paperwork.days?.until == max(days.until, now + 72h)
 }
 
 // Whether the holder's days begin now, and are as many as this notice gives them.
@@ -61,6 +83,7 @@ fn is_served(step: PaperStep, round: Round, now: Moment) -> Bool {
   count = match step {
     :notice(:handed_over) => Int(round.line.days)
     :notice(:posted) => round.line.days + 3
+    :answer(_) => return false
   }
 
   paperwork = paperwork_in(round)

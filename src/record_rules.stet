@@ -85,11 +85,15 @@ fn is_true_of_round(
       and is_in_line(holder, round.line)
     :answered(holder, outcome) => earlier?.answers.size == holder.place
       and round.answers.get(holder.place)?.outcome == outcome
+      and (outcome is :lapsed or round.line.holders.get(holder.place)?.email is not none)
       and is_in_line(holder, round.line)
     :confirmed(holder, step) => paperwork_in(earlier).entry?.step == step
       and earlier?.answers.size == holder.place
       and is_in_line(holder, round.line)
-      and paperwork_in(round).days is not none
+      and match step {
+        :notice(_) => paperwork_in(round).days is not none
+        :answer(_) => round.answers.get(holder.place)?.outcome == entered_outcome(earlier)
+      }
     :sold(terms, holder) => round.question.terms == terms
       and not is_sold(before, id)
       and is_purchaser(holder, after.properties.get(id)?.status, round.line)
@@ -111,7 +115,9 @@ fn is_true_of_paper(
     and is_in_line(holder, round.line)
     and match event {
       :entered => was.entry is none and paperwork.entry?.step == step
-      :struck_out(_) => was.entry?.step == step and paperwork == Paperwork { days: was.days }
+      :struck_out(_) => was.entry?.step == step
+        and paperwork.entry is none
+        and (paperwork.days is none) == (was.days is none)
     }
 }
 

@@ -15,3 +15,10 @@ pub fn issue(edit db: State, edit tx: Tx, turn: Turn) {
     }
   }
 }
+
+pub fn is_typed_as(reference: Str, typed: Str) -> Bool {
+  typed.replace("-", "").replace(" ", "").upper_ascii() == reference.replace("-", "")
+}
+
+expect is_typed_as("7F3A-09C2", each("7F3A-09C2", "7f3a09c2", " 7F3A 09C2 "))
+expect not is_typed_as("7F3A-09C2", each("", "7F3A", "7F3A-09C3", "7F3A-09C22"))

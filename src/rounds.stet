@@ -75,7 +75,7 @@ pub fn begin(edit db: State, edit tx: Tx, viewer: Viewer, buyer_id: Str, terms: 
 }
 
 // Follows the beginning of a round, or the end of a turn.
-fn move_on(edit db: State, edit tx: Tx, property_id: Str, round: Round) {
+pub fn move_on(edit db: State, edit tx: Tx, property_id: Str, round: Round) {
   if round.is_on_paper() and round.turn() is some(turn) { references.issue(edit db, edit tx, turn) }
   notices.prompt(db, edit tx, property_id, round)
 }

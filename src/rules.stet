@@ -150,11 +150,11 @@ fn is_next_turn(earlier: Round, round: Round, now: Moment, person: Person?) -> B
   expected.answers.push(Answer { outcome: answer.outcome, at: now })
   if has_match(earlier) or round != expected { return false }
 
-  if answer.outcome is :lapsed {
-    are_days_up(earlier, now)
-  } else {
-    not are_days_up(earlier, now) and holder.email is some(email) and person?.email == email
-  }
+  if answer.outcome is :lapsed { return are_days_up(earlier, now) }
+
+  // `paper_takes_two` says who may confirm an answer on paper.
+  email = holder.email else return entered_outcome(earlier) == answer.outcome
+  not are_days_up(earlier, now) and person?.email == email
 }
 
 fn are_days_up(round: Round, now: Moment) -> Bool {
@@ -182,7 +182,8 @@ fn nobody_lapses_untold(before: State, after: State, now: Moment) -> Bool {
       :unsent => false
       :sent(at) => now + 1h >= at + 24h * earlier.line.days
       :untracked => true
-      :on_paper(paperwork) => paperwork.days is some(days) and now >= days.until
+      :on_paper(paperwork) =>
+        paperwork.entry is none and paperwork.days is some(days) and now >= days.until
     }
   })
 }

@@ -13,7 +13,7 @@ import ../share/listing { Details, Line, Name }
 import ../share/terms { Proposal, Terms }
 import ./events { Entry, Event, ListingEvent, NamedHolder, OfferEvent, PaperEvent, RoundEvent }
 import ./roles { Role }
-import ./turns { Answer, PaperStep, Paperwork, Round }
+import ./turns { Answer, Outcome, PaperStep, Paperwork, Round }
 import ./waits { Wait }
 
 // `email` is the address that they sign in with, which they've shown is theirs.

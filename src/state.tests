@@ -2,7 +2,7 @@
 // would notice if a rule were weakened or removed.
 import server/change_time { ChangeTime }
 import ./cast { address_of, each_other_property, line_of, manse, terms_of }
-import ./turns { Outcome, PaperEntry, Question, Span, Word }
+import ./turns { PaperEntry, Question, Span, Word }
 
 // Tom is a trustee, and Ann and then Bo hold first refusal on the manse.
 fn listed() -> State {
@@ -400,6 +400,48 @@ test "a paper holder's days only begin when a second trustee confirms their noti
   expect broken_by_round(staked, "tom", 2, ediths_round(served)) == takes_two
 }
 
+test "a paper answer is entered in time, and striking it out leaves 3 days and takes none away" {
+  (served, toms) = (Paperwork { days: span(0, 7) }, entered(:answer(:pass), "tom", span(0, 7)))
+  expect broken_by_paper(served, "tom", 6, toms) is none
+  expect broken_by_paper(served, "tom", 7, toms) == takes_two
+  expect broken_by_paper(Paperwork {}, "tom", 1, entered(:answer(:pass), "tom")) == takes_two
+  for (day, fair) in [(1, 7), (4, 7), (5, 8), (20, 23)] {
+    for until in fair - 1..=fair + 1 {
+      broken = broken_by_paper(toms, "tom", day, Paperwork { days: span(0, until) })
+      expect broken == if until == fair { none } else { some(takes_two) }
+    }
+  }
+}
+
+// Edith's turn, as it is once it has ended on day 9.
+fn ended(outcome: Outcome) -> Round {
+  Round {
+    ..ediths_round(Paperwork {}),
+    word: :unsent,
+    answers: [Answer { outcome, at: on_day(9) }],
+  }
+}
+
+test "a paper turn only ends by a second trustee's confirmation, or with no answer waiting" {
+  (served, unas) = (Paperwork { days: span(0, 7) }, entered(:answer(:pass), "una", span(0, 7)))
+  expect broken_by_round(ediths_turn(unas), "tom", 9, ended(:passed)) is none
+  expect broken_by_round(ediths_turn(served), "", 9, ended(:lapsed)) is none
+
+  toms = entered(:answer(:pass), "tom", span(0, 7))
+  expect broken_by_round(ediths_turn(toms), "tom", 9, ended(:passed)) == takes_two
+  expect broken_by_round(ediths_turn(unas), each("bo", ""), 9, ended(:passed)) == takes_two
+  for (was, outcome) in [
+    (unas, Outcome.matched),
+    (unas, Outcome.lapsed),
+    (served, Outcome.passed),
+    (Paperwork {}, Outcome.lapsed),
+    (Paperwork { days: span(0, 10) }, Outcome.lapsed),
+    (entered(:notice(:posted), "una"), Outcome.passed),
+  ] {
+    expect broken_by_round(ediths_turn(was), each("tom", ""), 9, ended(outcome)) is not none
+  }
+}
+
 test "nothing is entered for a holder who was named by email, and no letter counts for another" {
   rule = "nothing is entered for a holder who was named by email, and no letter counts for another"
   for_ann = Round { ..round_with([]), word: :on_paper(entered(:notice(:posted), "tom")) }
@@ -556,6 +598,28 @@ test "each step of a round is recorded as it happened" {
       it.rounds.remove("manse")
     },
   )
+}
+
+test "each entry, confirmation and striking out on paper is recorded as it happened" {
+  (edith, pass, matching) =
+    (holder(0, "Edith"), PaperStep.answer(:pass), PaperStep.answer(:match_offer))
+  (served, unas) = (Paperwork { days: span(0, 12) }, entered(pass, "una", span(0, 12)))
+  (made, struck): (Event, Event) =
+    (:unconfirmed(edith, pass, :entered), :unconfirmed(edith, pass, :struck_out("Unsigned.")))
+  confirmed = of_olga(:confirmed(edith, pass))
+  not_made = [struck, confirmed, :unconfirmed(edith, matching, :entered)]
+  expect_record(ediths_turn(served), "tom", 9, [made], not_made, it => {
+    it.put_round("manse", ediths_round(entered(pass, "tom", span(0, 12))))
+  })
+
+  expect_record(ediths_turn(unas), "tom", 9, [struck], [made, confirmed], it => {
+    it.put_round("manse", ediths_round(served))
+  })
+
+  not_confirmed = [struck, of_olga(:confirmed(edith, matching)), of_olga(:answered(edith, :passed))]
+  expect_record(ediths_turn(unas), "tom", 9, [confirmed], not_confirmed, it => {
+    it.put_round("manse", ended(:passed))
+  })
 }
 
 test "a letter is recorded if it went late, and not otherwise" {

@@ -15,7 +15,7 @@ pub data Question { round_id: Text, terms: Terms }
 pub type Delivery = handed_over | posted
 
 // What takes two trustees: one to enter it, and another to confirm it.
-pub type PaperStep = notice(Delivery)
+pub type PaperStep = notice(Delivery) | answer(Choice)
 
 // `id` tells an entry from one that takes its place and says the same.
 pub data PaperEntry { id: Text, step: PaperStep, trustee_id: Text }
@@ -188,7 +188,19 @@ pub fn Round.confirm(edit self, step: PaperStep, now: Moment) {
       days = @line.days + if delivery is :posted { post_days } else { 0 }
       @word = :on_paper(Paperwork { days: Span { from: now, until: now + 24h * days } })
     }
+    :answer(choice) => @end_turn(if choice is :pass { :passed } else { :matched }, now)
   }
 }
 
-pub fn Round.strike_out(edit self) { @word = :on_paper(Paperwork { ..@paperwork(), entry: none }) }
+// The days that a holder has to put things right, once their answer is struck out.
+const amending_days = 3
+
+pub fn Round.strike_out(edit self, now: Moment) {
+  var paperwork = @paperwork()
+  if paperwork.entry?.step is some(:answer(_)) and paperwork.days is some(days) {
+    paperwork.days = Span { ..days, until: max(days.until, now + 24h * amending_days) }
+  }
+
+  paperwork.entry = none
+  @word = :on_paper(paperwork)
+}
