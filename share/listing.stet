@@ -70,6 +70,9 @@ fn folded(text: Str) -> Text { unicode.name_key(text.words().list().join(" ")) }
 // The days that are added to a turn whose notice is posted.
 pub const post_days = 3
 
+// The days that a holder has to put things right, once their answer is struck out.
+pub const amending_days = 3
+
 pub type Days = Int where 1 <= it <= 365, "Choose from 1 to 365 days."
 
 pub const max_holders = 50

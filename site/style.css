@@ -126,6 +126,9 @@ h2 { font-size: 1.3rem }
 .welcome ol { display: grid; gap: 1rem; list-style: none; margin-block-start: .5rem; padding: 0 }
 .welcome li { display: flex; gap: 1rem }
 
+.paper p { margin: 0; overflow-wrap: anywhere }
+.paper input[name=reference] { max-width: 12rem }
+
 /* A notice is a letter, with a slip to cut off. */
 .notice { --gap: 1rem; max-width: 44rem; margin-inline: auto; padding: 1.5rem; overflow-wrap: anywhere }
 .notice p { margin: 0; max-width: none }
@@ -141,5 +144,5 @@ h2 { font-size: 1.3rem }
   .notice .tools { display: none }
   .sheet { display: block }
   .sheet > .stack { margin-block-end: 1.5rem }
-  .sheet button, .sheet form, .drawing, main > header .row { display: none }
+  .sheet button, .sheet form, .paper, .drawing, main > header .row { display: none }
 }

@@ -224,6 +224,114 @@ test "a trustee takes a property off the market, and puts it back" {
   })
 }
 
+// ## On paper
+
+test "two trustees serve a notice and enter its answer, and the others see only how far it has got" {
+  play(() => {
+    (sale, second) = cast.with_paper_offer()
+    (tom, una) = (sale.open_for(sale.trustee), sale.open_for(second))
+    (bo, olga) = (sale.open_for(sale.bo), sale.open_for(sale.olga))
+    tom.click("Choose Olga's offer")
+    expect tom.has_text(css("dialog"), "Edith's days will begin once a notice has been served")
+    tom.click("Yes, choose it")
+    reference = sale.reference()
+    tom.click("Print the notice")
+    expect tom.has_text(css(".slip"), reference)
+    tom.click("Back to the property")
+    tom.click("It was posted")
+    expect tom.has_text(css("dialog"), reference)
+    tom.click("Yes, enter that")
+    wait(5s)
+    expect tom.has_text(css(".paper"), "another trustee has to") and not tom.is_visible("Confirm")
+    for tab in [tom, bo, olga] {
+      expect tab.has_text(css(".standing"), "Their days haven't begun, since their notice")
+      expect tab.texts(css(".turns .outcome"))
+        == ["Days haven't begun", "Waiting", "May proceed if nobody matches"]
+    }
+
+    una.click("Confirm")
+    expect una.has_text(css("dialog"), "entered that Edith's notice on paper was posted.")
+    una.click("Yes, confirm it")
+    wait(5s)
+    expect olga.has_text(css(".standing"), "They have until Thursday, March 11, 2027")
+    expect not una.screen().contains(reference)
+
+    una.click("They pass")
+    una.type("Reference on the slip", "0000-0000")
+    una.click("Enter this answer")
+    expect una.has_text(css(".paper"), "That isn't the reference for this turn.")
+    una.type("Reference on the slip", reference.lower_ascii())
+    una.click("Enter this answer")
+    wait(5s)
+    for tab in [bo, olga] {
+      expect tab.has_text(css(".standing"), "An answer is being checked")
+      expect tab.texts(css(".turns .badge")) == ["An answer is being checked"]
+    }
+
+    tom.click("Strike out")
+    expect tom.has_text(css("dialog"), "una (una@example.com) entered that Edith passed on paper.")
+    tom.type("Reason", "She marked the other box.")
+    tom.click("Strike it out")
+    tom.click("They match")
+    tom.type("Reference on the slip", reference)
+    tom.click("Enter this answer")
+    wait(5s)
+    una.click("Confirm")
+    una.click("Yes, confirm it")
+    wait(5s)
+    expect [tom, bo, olga].map(headline)
+      == ["Edith matched the offer", "Edith matched the offer", "Holder 1 matched the offer"]
+    expect tom.is_visible("Finalize sale to Edith") and tom.count(css(".paper")) == 0
+    for secret in [reference, "Glebe", "other box", "passed on paper", "una@"] {
+      expect [bo, olga].all(tab => not tab.received_text().contains(secret))
+    }
+  })
+}
+
+test "a trustee who is confirming one entry doesn't confirm the one that took its place" {
+  play(() => {
+    (sale, una) = cast.with_paper_round()
+    sale.serve(una)
+    sale.enter_answer(sale.trustee, :match_offer)
+    tab = sale.open_for(una)
+    tab.click("Confirm")
+    sale.strike_out(sale.trustee)
+    if each(false, true) { wait(5s) }
+    sale.enter_answer(sale.trustee, :pass)
+    wait(5s)
+    if tab.is_visible("Yes, confirm it") { tab.click("Yes, confirm it") }
+    wait(5s)
+    expect sale.standing() == "Edith, with no deadline"
+    expect tab.has_text(css(".paper"), "Edith passed on paper")
+  })
+}
+
+test "a trustee who is asked about one notice doesn't enter it for the next" {
+  play(() => {
+    (sale, _) = cast.with_paper_round()
+    tab = sale.open_for(sale.trustee)
+    tab.click("It was handed over")
+    revise_offer(sale.olga, sale.id, terms_of(390_000))
+    wait(5s)
+    tab.click("Yes, enter that")
+    expect tab.screen().contains("changed") and tab.is_visible("It was handed over")
+  })
+}
+
+test "the first screen prompts the trustees to serve a notice, and the other one to confirm" {
+  play(() => {
+    (sale, una) = cast.with_paper_round()
+    expect prompts(una) == ["A notice has to be served on paper."] and prompts(sale.bo).is_empty()
+    sale.enter_notice(sale.trustee)
+    expect prompts(una) == ["An entry on paper needs confirming."]
+    expect prompts(sale.trustee).is_empty()
+    sale.confirm(una)
+    expect prompts(una).is_empty()
+    sale.enter_answer(una, :pass)
+    expect card_notes(sale.olga)[1] == "Turn 1 of 2 · An answer is being checked"
+  })
+}
+
 // ## What can't be done
 
 test "when the closing date has gone by, the page says what it takes to go on" {

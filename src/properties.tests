@@ -179,7 +179,7 @@ test "a holder has one kind of address, which only trustees see" with test_tabs 
     tab.type("Postal address of holder 2", "3 Glebe Row")
     tab.click("Save")
     expect tab.texts(css(".turns .who small"))[2..]
-      == ["Tenant · 3 Glebe Row", "Has no email, and is served on paper"]
+      == ["Tenant · 3 Glebe Row", "Has no email, so their turn is on paper"]
     expect tab.has_text(css(".record"), "Bo (bo@example.com), then Edith (3 Glebe Row)")
 
     for name in ["bo", "olga"] {

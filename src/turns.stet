@@ -1,6 +1,6 @@
 // Whose turn it is, and when the outsider may proceed. These are plain functions of a round and the
 // time, and know nothing of the store or the page.
-import ../share/listing { Line, post_days }
+import ../share/listing { amending_days, Line, post_days }
 import ../share/terms { Terms }
 
 pub type Choice = match_offer | pass
@@ -191,9 +191,6 @@ pub fn Round.confirm(edit self, step: PaperStep, now: Moment) {
     :answer(choice) => @end_turn(if choice is :pass { :passed } else { :matched }, now)
   }
 }
-
-// The days that a holder has to put things right, once their answer is struck out.
-const amending_days = 3
 
 pub fn Round.strike_out(edit self, now: Moment) {
   var paperwork = @paperwork()

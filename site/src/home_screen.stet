@@ -6,7 +6,7 @@ import ../../src/book { Card }
 import ./clock
 import ./drawings { Drawing }
 import ./layout { Shell }
-import ./parts { ordinal, PhaseBadge }
+import ./parts { held_up, ordinal, PhaseBadge }
 
 view HomeScreen() at "/" in Shell {
   live cards = await Server.book.cards()
@@ -60,6 +60,11 @@ fn waiting_for_them(card: Card) -> Text? {
       some(deadline) => "It's your turn. Match or pass by {locale.date_time(deadline)}."
       none => "It's your turn. Your days haven't begun, but you can match or pass now."
     }
+    (:trustee, some(:waiting(_))) => match (try card.desk).entry {
+      some(entry) if entry.objection is none => "An entry on paper needs confirming."
+      none if card.paper == :unserved => "A notice has to be served on paper."
+      else => none
+    }
     (:trustee, some(:matched(_))) => "A holder has matched, so the sale can be finalized."
     (:trustee, some(:cleared)) => "The turns are over, and no holder matched the outside offer."
     (:trustee, none) if card.open_offers > 0 =>
@@ -89,7 +94,7 @@ view PropertyCard(card: Card) {
       <div class="notes">
         <small>{their_part(card)}</small>
         if card.stage is some(:waiting(place)) {
-          left = card.deadline.map(it => clock.time_left(it, clock.now)) else "Days haven't begun"
+          left = card.deadline.map(it => clock.time_left(it, clock.now)) else held_up(card)
           <small>"Turn {place + 1} of {card.holder_count} · {left}"</small>
         }
       </div>

@@ -52,7 +52,11 @@ view Slip(notice: PrintedNotice) {
   <section class="slip stack">
     <hgroup>
       <h2>"Your answer"</h2>
-      <p>"Reference " <strong>{notice.reference}</strong> " · {notice.holder} · {notice.details.name}"</p>
+      <p>
+        "Reference "
+        <strong>{notice.reference}</strong>
+        " · {notice.holder} · {notice.details.name}"
+      </p>
     </hgroup>
     <p class="choice">"I match the offer, and will buy for {in_words(notice.terms)}."</p>
     <p class="choice">"I pass, and give up my chance to buy on those terms."</p>

@@ -1,7 +1,7 @@
 // Small pieces that several screens draw.
 import locale
 import ../../share/terms { Terms }
-import ../../src/book { Phase }
+import ../../src/book { Card, Phase }
 
 pub view PhaseBadge(phase: Phase) {
   match phase {
@@ -17,6 +17,11 @@ pub view TermsFigures(terms: Terms) {
     <div><dt>"Price"</dt><dd>"{terms.price}"</dd></div>
     <div><dt>"Closing date"</dt><dd>{locale.date(terms.closing, :long)}</dd></div>
   </dl>
+}
+
+// What to say of a turn that has no deadline.
+pub fn held_up(card: Card) -> Str {
+  if card.paper == :being_checked { "An answer is being checked" } else { "Days haven't begun" }
 }
 
 // As in "$380,000, closing June 30, 2027".

@@ -6,6 +6,7 @@ import ./buyer_panel { BuyerPanel }
 import ./drawings { Drawing }
 import ./layout { Shell }
 import ./offers_table { OffersTable }
+import ./paper_panel { PaperPanel }
 import ./parts { PhaseBadge }
 import ./record { Record }
 import ./standing { Standing }
@@ -23,6 +24,9 @@ view PropertyScreen(id: Text) at "/properties/{id}" in Shell {
         if @page.card.part is not :trustee { <BuyerPanel page={@page}/> }
 
         // A trustee's next step comes first.
+        if @page.card.desk is some(desk) {
+          <PaperPanel desk={desk} is_served={@page.card.paper != :unserved}/>
+        }
         if @page.progress is not none { <TurnList page={@page}/> }
         if @page.line is some(line) { <OffersTable page={@page} line={line}/> }
         if @page.progress is none { <TurnList page={@page}/> }

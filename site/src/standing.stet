@@ -92,6 +92,10 @@ fn during_turn(page: PropertyPage, place: Size) -> Message {
   holder = page.holders[place]
   detail: Text = if page.card.deadline is some(deadline) {
     "They have until {locale.date_time(deadline, :full)} to match these terms or pass."
+  } else if page.card.paper == :being_checked {
+    "An answer is being checked, and their turn can't run out meanwhile."
+  } else if page.card.paper == :unserved {
+    "Their days haven't begun, since their notice has still to be served on paper."
   } else if holder.contact is some(contact) {
     "Their days haven't begun, since {contact.address} hasn't been reached. We'll keep trying, so you can wait, or call off the round."
   } else {

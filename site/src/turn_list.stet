@@ -5,6 +5,7 @@ import ../../src/access { KnownHolder }
 import ../../src/book { Progress, PropertyPage }
 import ../../src/turns { Answer }
 import ./clock
+import ./parts { held_up }
 
 pub view TurnList(page: PropertyPage) {
   <section class="card stack">
@@ -44,7 +45,7 @@ view HolderRow(page: PropertyPage, place: Size, holder: KnownHolder) {
       if page.card.deadline is some(deadline) {
         <Countdown deadline={deadline} days={page.days}/>
       } else {
-        <div class="outcome"><span class="badge warning">"Days haven't begun"</span></div>
+        <div class="outcome"><span class="badge warning">{held_up(page.card)}</span></div>
       }
     } else if page.progress?.stage is some(:waiting(_)) {
       <div class="outcome muted">"Waiting"</div>
@@ -63,7 +64,7 @@ view HolderName(holder: KnownHolder, is_me: Bool) {
     if holder.contact is some(contact) {
       <small>"{holder.tie} · {contact.address}"</small>
       if contact.is_on_paper {
-        <small>"Has no email, and is served on paper"</small>
+        <small>"Has no email, so their turn is on paper"</small>
       } else if not contact.has_account {
         <small class="warning">"Hasn't made an account yet"</small>
       }
