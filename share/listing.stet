@@ -90,7 +90,7 @@ pub fn Line.identities(self) -> List<Identity> { @holders.map(holder => holder.i
 
 pub fn Line.paper_count(self) -> Size { @holders.count(holder => holder.is_on_paper()) }
 
-// How long no offer can be chosen for, once a holder who has an account is taken off.
+// How long no offer can be chosen for, once a holder who has an account loses their place.
 pub const wait_days = 14
 
 pub data Listing { details: Details, line: Line }

@@ -200,11 +200,18 @@ pub fn line(viewer: Viewer) -> Line? {
   if viewer.part is :trustee { viewer.property.line } else { none }
 }
 
-// A wait shows that someone was taken off and has an account, so only trustees are told of it.
+// A wait shows that someone lost their place and has an account, so only trustees are told of it.
 pub fn wait_end(viewer: Viewer, now: Moment) -> Moment? {
   claim if result is not none { viewer.part is :trustee }
 
   if viewer.part is :trustee { waits.end(viewer.property, now) } else { none }
+}
+
+// The paper holders who have lost their places, and get no letter to say so.
+pub fn to_write_to(viewer: Viewer, now: Moment) -> List<Text> {
+  claim if viewer.part is not :trustee { result.is_empty() }
+
+  if viewer.part is :trustee { waits.to_write_to(viewer.property, now) } else { [] }
 }
 
 // As much of a holder as the viewer may know. Only trustees are given `contact`.
@@ -226,7 +233,7 @@ pub fn holders(db: State, viewer: Viewer) -> List<KnownHolder> {
     contact = Contact {
       address: holder.address(),
       is_on_paper: holder.is_on_paper(),
-      has_account: holder.email is some(email) and db.has_joined(email),
+      has_account: waits.has_account(db, viewer.property, holder),
     }
 
     known.push(match viewer.part {

@@ -65,6 +65,7 @@ pub data PropertyPage {
   holders: List<KnownHolder>,
   line: Line?,
   wait_end: Moment?,
+  to_write_to: List<Text>,
   offers: List<ListedOffer>,
   progress: Progress?,
   record: List<history.Sentence>,
@@ -84,6 +85,7 @@ export query page(user: User, db: State, now: Now, zone: ServerZone, id: Text) -
     holders: access.holders(db, viewer),
     line: access.line(viewer),
     wait_end: access.wait_end(viewer, now),
+    to_write_to: access.to_write_to(viewer, now),
     offers: offers_for(db, viewer),
     progress: access.round(db, viewer).map(round => progress_of(round, now, zone)),
     record: history.sentences(db, viewer),

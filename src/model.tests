@@ -30,6 +30,9 @@ pub data ModelRound {
   is_matched: Bool = false,
 }
 
+// A place that someone lost, and hasn't had back.
+pub data Loss { who: Who, place: Int, hour: Int }
+
 // Who may read an entry in the record, apart from the trustees.
 pub data Readers { holders: Bool, buyer: Who? }
 
@@ -38,7 +41,7 @@ pub data Model {
   line: List<Who>,
   offers: Map<Who, ModelOffer> = Map(),
   round: ModelRound? = none,
-  hour_taken_off: Map<Who, Int> = Map(),
+  losses: List<Loss> = [],
   is_on_market: Bool = true,
   is_sold: Bool = false,
   is_relay_down: Bool = false,
@@ -58,8 +61,7 @@ pub fn Model.whose_turn(self) -> Who? {
 
 // Everyone here has an account.
 pub fn Model.hours_to_wait(self) -> Int? {
-  last =
-    try Who.all.filter(it => not @line.has(it)).filter_map(it => copy @hour_taken_off.get(it)).max()
+  last = try @losses.map(it => it.hour).max()
   if @hour < last + 14 * 24 { last + 14 * 24 - @hour } else { none }
 }
 
@@ -138,7 +140,13 @@ pub fn Model.act(edit self, who: Who, action: Action) -> Bool {
       if line != @line { @record.push(Readers { holders: true, buyer: none }) }
       @tell(line.filter(it => not @line.has(it)), "You have first refusal")
       @tell(@line.filter(it => not line.has(it)), "You no longer have first refusal")
-      for holder in @line.filter(it => not line.has(it)) { @hour_taken_off[holder] = @hour }
+      @losses.retain(it => not line[..min(it.place + 1, line.size)].has(it.who))
+      for place, holder in copy @line {
+        if line[..min(place + 1, line.size)].has(holder) { continue }
+        @losses.push(Loss { who: holder, place, hour: @hour })
+        if line.has(holder) { @tell([holder], "You have a later place") }
+      }
+
       @line = line
     }
   }

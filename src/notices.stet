@@ -61,7 +61,7 @@ pub fn named(db: State, edit tx: Tx, property_id: Str, earlier: Line, line: Line
 }
 
 // `property` is as the change leaves it, with its new holders and waits.
-pub fn taken_off(
+pub fn lost_places(
   db: State,
   edit tx: Tx,
   property_id: Str,
@@ -69,16 +69,24 @@ pub fn taken_off(
   property: Property,
   local: Zone,
 ) {
-  for address in addresses_only_in(earlier, property.line) {
-    var body =
-      "The trustees have taken you off the list of holders. If that's a mistake, please tell them."
-    if property.waits.first_where(it => "{it.email}" == address) is some(wait) {
+  for place, holder in earlier.holders {
+    email = holder.email else continue
+    wait = property.waits.last_where(it => it.who == holder.identity())
+    (subject, change): (Str, Str) = match property.line.place_of(email) {
+      none => ("You no longer have first refusal", "taken you off the list of holders")
+      some(later) if later > place and wait is not none =>
+        ("You have a later place", "moved you to a later place among the holders")
+      else => continue
+    }
+
+    var body = "The trustees have {change}. If that's a mistake, please tell them."
+    if wait?.until is some(end) {
       body.add(
-        " Unless they put you back, no offer can be chosen until {closing.spelled_time(wait.until, local)}."
+        " Unless they put you back, no offer can be chosen until {closing.spelled_time(end, local)}."
       )
     }
 
-    post(db, edit tx, property_id, tell([copy address], "You no longer have first refusal", body))
+    post(db, edit tx, property_id, tell(holder_address(earlier, place), subject, body))
   }
 }
 

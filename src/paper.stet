@@ -2,7 +2,7 @@
 // counts once another has confirmed it.
 import calls { Seen }
 import server/backend { Staff, Tx }
-import ../share/listing { Days, Details, Reason }
+import ../share/listing { Days, Details, Identity, Reason }
 import ../share/terms { Terms }
 import ./access
 import ./access { Viewer }
@@ -116,9 +116,19 @@ export mutation confirm(_: Staff, edit db: State, edit tx: Tx, seen: Seen<EntryR
     :round(round.buyer_id, :confirmed(holder, step)),
   )
   match step {
-    :notice(_) => deadlines.set_reminder(edit db, trustee.property_id, round)
+    :notice(_) => {
+      note_served(edit db, trustee, round.line.holders[holder.place].identity())
+      deadlines.set_reminder(edit db, trustee.property_id, round)
+    }
     :answer(_) => rounds.move_on(edit db, edit tx, trustee.property_id, round)
   }
+}
+
+fn note_served(edit db: State, trustee: Viewer, who: Identity) {
+  if trustee.property.served.has(who) { return }
+  var property = trustee.property
+  property.served.push(who)
+  db.properties.put(trustee.property_id, property)
 }
 
 export mutation strike_out(

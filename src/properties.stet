@@ -53,7 +53,7 @@ export mutation update(
 
     db.record(edit tx, id, :listing(:line_changed(edited.line)))
     notices.named(db, edit tx, id, saved.line, edited.line)
-    notices.taken_off(db, edit tx, id, saved.line, updated, zone)
+    notices.lost_places(db, edit tx, id, saved.line, updated, zone)
   }
 
   if not is_same_property(saved.details, edited.details) {

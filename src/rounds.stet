@@ -50,7 +50,7 @@ export mutation choose(
 
   if waits.end(trustee.property, tx.now) is some(end) {
     fail calls.invalid(
-      "A holder was taken off, so no offer can be chosen until {closing.spelled_time(end, zone)}."
+      "A holder lost their place, so no offer can be chosen until {closing.spelled_time(end, zone)}."
     )
   }
 

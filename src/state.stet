@@ -9,7 +9,7 @@ import server/members
 import server/private_rows { Private }
 import server/saved_state
 import server/store
-import ../share/listing { Details, Line, Name }
+import ../share/listing { Details, Identity, Line, Name }
 import ../share/terms { Proposal, Terms }
 import ./events { Entry, Event, ListingEvent, NamedHolder, OfferEvent, PaperEvent, RoundEvent }
 import ./roles { Role }
@@ -28,11 +28,13 @@ pub PersonIndexes is store.Indexes<Text, Person> {
 pub type Purchaser = outsider | holder(place: Size)
 pub type Status = for_sale | off_market | sold(Purchaser)
 
+// `served` has each paper holder who has ever been served here, and so counts as having an account.
 pub data Property {
   details: Details,
   line: Line,
   status: Status = :for_sale,
   waits: List<Wait> = [],
+  served: List<Identity> = [],
 }
 
 pub type OfferStatus = open | withdrawn | declined
@@ -232,10 +234,16 @@ pub State is saved_state.Stored {
     proved require kept_lines
 
     kept_waits = tx.keeps_rule(
-      "a holder with an account who is taken off has a wait of 14 days, unless they're put back",
-      removals_have_waits(before, after, tx.now),
+      "a holder with an account who loses their place has a wait of 14 days, unless they get it back",
+      lost_places_have_waits(before, after, tx.now),
     )
     proved require kept_waits
+
+    kept_served = tx.keeps_rule(
+      "a paper holder who has been served counts as having an account from then on",
+      servings_are_kept(before, after),
+    )
+    proved require kept_served
 
     kept_patience =
       tx.keeps_rule("no offer is chosen during a wait", choices_follow_waits(before, after, tx.now))

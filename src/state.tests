@@ -188,7 +188,9 @@ test "what's sold is the property that the holders were asked about" {
 // Takes Bo off on day 0.
 fn drop_bo(edit state: State) { set_line(edit state, ["ann"], [wait_for("bo", 14)]) }
 
-fn wait_for(name: Str, day: Int) -> Wait { Wait { email: address_of(name), until: on_day(day) } }
+fn wait_for(name: Str, day: Int, place: Size = 1) -> Wait {
+  Wait { who: :by_email(address_of(name)), place, until: on_day(day) }
+}
 
 fn set_line(edit state: State, names: [Name], waits: [Wait]) {
   _ = state.properties.update("manse", property => {
@@ -203,9 +205,13 @@ fn without_bo() -> State {
   state
 }
 
+const has_wait =
+  "a holder with an account who loses their place has a wait of 14 days, unless they get it back"
+
 test "a holder with an account who is taken off has a wait of 14 days, unless they're put back" {
-  rule = "a holder with an account who is taken off has a wait of 14 days, unless they're put back"
-  too_little: [Wait] = each([], [wait_for("bo", 13)], [wait_for("ann", 14)])
+  rule = has_wait
+  too_little: [Wait] =
+    each([], [wait_for("bo", 13)], [wait_for("ann", 14)], [wait_for("bo", 14, place: 2)])
   expect broken_by(offered(), "tom", it => set_line(edit it, ["ann"], too_little)) == rule
   expect broken_by(without_bo(), "tom", 13, it => set_line(edit it, ["ann"], too_little)) == rule
   expect broken_by(without_bo(), "tom", 13, it => set_line(edit it, ["ann", "bo"], [])) is none
@@ -214,6 +220,33 @@ test "a holder with an account who is taken off has a wait of 14 days, unless th
   var unjoined = offered()
   unjoined.people.remove("bo")
   expect broken_by(unjoined, "tom", it => set_line(edit it, ["ann"], [])) is none
+}
+
+test "a move to a later place has a wait too, which a later place than the lost one doesn't end" {
+  anns = [wait_for("ann", 14, place: 0)]
+  expect broken_by(offered(), "tom", it => set_line(edit it, ["bo", "ann"], anns)) is none
+  expect broken_by(offered(), "tom", it => set_line(edit it, ["bo", "ann"], [])) == has_wait
+  expect broken_by(without_bo(), "tom", 13, it => set_line(edit it, ["ann", "cy", "bo"], []))
+    == has_wait
+}
+
+test "a paper holder who has been served counts as having an account from then on" {
+  rule = "a paper holder who has been served counts as having an account from then on"
+  var state = ediths_turn(entered(:notice(:posted), "una"))
+  expect broken_by(state, "tom", it => set_served(edit it, [])) == rule
+
+  var unserved = copy state
+  set_served(edit unserved, [])
+  expect broken_by_round(unserved, "tom", 2, ediths_round(Paperwork { days: span(2, 12) })) == rule
+
+  state.rounds.remove("manse")
+  unserved.rounds.remove("manse")
+  expect broken_by(state, "tom", it => set_line(edit it, ["bo"], [])) == has_wait
+  expect broken_by(unserved, "tom", it => set_line(edit it, ["bo"], [])) is none
+}
+
+fn set_served(edit state: State, served: [Identity]) {
+  _ = state.properties.update("manse", property => { property.served = served })
 }
 
 test "no offer is chosen during a wait" {
@@ -357,6 +390,7 @@ fn ediths_round(paperwork: Paperwork) -> Round {
 fn ediths_turn(paperwork: Paperwork) -> State {
   var state = offered()
   _ = state.properties.update("manse", property => { property.line = cast.edith_and(["bo"]) })
+  set_served(edit state, [cast.on_paper("Edith").identity()])
   state.put_round("manse", ediths_round(paperwork))
   state
 }

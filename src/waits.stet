@@ -1,36 +1,83 @@
-// Taking a holder off gives them time to object, before any offer can be chosen.
+// A holder who loses their place has time to object, before any offer can be chosen.
 import email { Email }
-import ../share/listing { Line, wait_days }
+import server/store
+import ../share/listing { Holder, Identity, Line, max_holders, wait_days }
 import ./state { Property, State }
 
-pub data Wait { email: Email, until: Moment }
+// `place` is the one that they lost. A paper holder gets no letter, so `write_to` has their name
+// and address as the trustees gave them.
+pub data Wait { who: Identity, place: Size, until: Moment, write_to: Text? = none }
 
-// Returns the waits that a property has once its holders are changed to `line`. An address with no
-// account gets none, since it may only have been mistyped.
+pub Wait is store.Row {
+  version = 2
+
+  // Any place ended such a wait, as it does one for the last place that there can be.
+  fn upgrade(take old: WaitV1) -> Wait {
+    Wait { who: :by_email(old.email), place: max_holders - 1, until: old.until }
+  }
+}
+
+data WaitV1 { email: Email, until: Moment }
+
+pub WaitV1 is store.Row
+
+// A holder without one gets no wait, since their address may only have been mistyped.
+pub fn has_account(db: State, property: Property, holder: Holder) -> Bool {
+  if holder.email is some(email) {
+    db.has_joined(email)
+  } else {
+    property.served.has(holder.identity())
+  }
+}
+
+// Returns the waits that a property has once its holders are changed to `line`, oldest first.
 pub fn after_change(db: State, property: Property, line: Line, now: Moment) -> List<Wait> {
-  claim every holder in property.line.holders {
-    if holder.email is some(email) and db.has_joined(email) and line.place_of(email) is none {
-      result.has(Wait { email, until: now + 24h * 14 })
+  claim every place, holder in property.line.holders {
+    if has_account(db, property, holder) and not is_placed(line, holder.identity(), place) {
+      any wait in result {
+        wait.who == holder.identity() and wait.place == place and wait.until == now + 24h * 14
+      }
     }
   }
 
   claim every wait in property.waits {
-    if now < wait.until and line.place_of(wait.email) is none { result.has(wait) }
+    if now < wait.until and not is_placed(line, wait.who, wait.place) { result.has(wait) }
   }
 
-  // Nobody who is named holds up a sale, and nor does an address that had no account.
+  // Nobody who has their place holds up a sale, and nor does a holder who had no account.
   claim every wait in result {
-    line.place_of(wait.email) is none and (property.waits.has(wait) or db.has_joined(wait.email))
+    not is_placed(line, wait.who, wait.place)
+      and (property.waits.has(wait)
+        or (property.line.holders.get(wait.place) is some(holder)
+          and holder.identity() == wait.who
+          and has_account(db, property, holder)))
   }
 
-  var waits = property.waits.filter(wait => now < wait.until and line.place_of(wait.email) is none)
-  for holder in property.line.holders {
-    if holder.email is some(email) and line.place_of(email) is none and db.has_joined(email) {
-      waits.push(Wait { email, until: now + 24h * wait_days })
+  named = line.identities()
+  var waits = property.waits.filter(it => now < it.until and not has_place(named, it.who, it.place))
+  for place, holder in property.line.holders {
+    who = holder.identity()
+    if not has_place(named, who, place) and has_account(db, property, holder) {
+      write_to: Text? = if holder.is_on_paper() {
+        "{holder.name} at {holder.address()}"
+      } else {
+        none
+      }
+
+      waits.push(Wait { who, place, until: now + 24h * wait_days, write_to })
     }
   }
 
   waits
+}
+
+// Whether they're named in this place, or an earlier one.
+fn has_place(named: [Identity], who: Identity, place: Size) -> Bool {
+  named.find(who) is some(found) and found <= place
+}
+
+spec fn is_placed(line: Line, who: Identity, place: Size) -> Bool {
+  any at, holder in line.holders { at <= place and holder.identity() == who }
 }
 
 // When the last wait ends, or none if they're all over.
@@ -38,4 +85,10 @@ pub fn end(property: Property, now: Moment) -> Moment? {
   claim (result is none) == every wait in property.waits { wait.until <= now }
 
   property.waits.filter(wait => now < wait.until).map(wait => wait.until).max()
+}
+
+// The paper holders whose waits are running.
+pub fn to_write_to(property: Property, now: Moment) -> List<Text> {
+  running = property.waits.filter(wait => now < wait.until)
+  Map.of(running, wait => (copy wait.who, copy wait.write_to)).values().filter_map(it => copy it)
 }

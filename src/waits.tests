@@ -1,12 +1,14 @@
 import calls { Edit }
 import test_tabs { css }
 import server/scenarios { checkpoint, kill, start, wait }
+import ../share/listing { Name }
 import ./account { joined }
 import ./cast {
-  Cast, line_of, manse, march, name_holders, page_of, terms_of, wait_until, with_offer, with_round,
+  Cast, edith_and, line_of, on_paper, with_paper_round, manse, march, name_holders, page_of,
+  terms_of, wait_until, with_offer, with_round,
 }
 import ./main { play, play_in }
-import ./notices { letter_bodies }
+import ./notices { from_now, inbox, letter_bodies }
 import ./offers
 import ./properties
 
@@ -30,7 +32,7 @@ fn Cast.set_line(self, line: Line) {
 
 fn Cast.expect_wait(self, end: Str) {
   expect @choose() fails e
-    and e.message == "A holder was taken off, so no offer can be chosen until {end}."
+    and e.message == "A holder lost their place, so no offer can be chosen until {end}."
 }
 
 test "the wait is 14 days, and the letter, the trustees' page and the refusal say when it ends"
@@ -66,7 +68,7 @@ test "the wait is 14 days, and the letter, the trustees' page and the refusal sa
   })
 }
 
-test "each address has its own wait, which naming it again ends" {
+test "each removal has its own wait, which only the lost place or an earlier one ends" {
   play(() => {
     sale = with_round()
     sale.call_off()
@@ -79,12 +81,26 @@ test "each address has its own wait, which naming it again ends" {
     sale.set_line(line_of(["Bo"]))
     sale.expect_wait("Monday, March 15, 2027 at 10:00 AM UTC")
 
-    var mistyped = line_of(["Bo", "Ann", "Cy"])
+    sale.set_line(line_of(["Bo", "Ann"]))
+    sale.expect_wait("Monday, March 15, 2027 at 10:00 AM UTC")
+
+    // That gives Ann her place back, and so Bo loses the one that he had moved up to.
+    sale.set_line(line_of(["Ann", "Bo"]))
+    sale.expect_wait("Saturday, March 20, 2027 at 10:00 AM UTC")
+  })
+}
+
+test "there's no wait once everyone is back in their place, or for mending a mistyped address" {
+  play(() => {
+    sale = with_offer()
+    sale.set_line(line_of([]))
+    wait(24h * 5)
+    var mistyped = line_of(["Ann", "Bo", "Cy"])
     mistyped.holders[2].email = Email.read("cy@exmaple.com") else never
     sale.set_line(mistyped)
-    sale.set_line(line_of(["Bo", "Ann", "Cy"]))
+    sale.set_line(line_of(["Ann", "Bo", "Cy"]))
     sale.choose()
-    expect sale.standing() == "Bo until 2027-03-13"
+    expect sale.standing() == "Ann until 2027-03-13"
   })
 }
 
@@ -102,13 +118,13 @@ test "giving a place another address starts a wait, afresh each time, told by th
   })
 }
 
-test "there's no wait for a new order, days or name, or for a holder who only joins afterward" {
+test "there's no wait for new days or a new name, or for a holder who only joins afterward" {
   play(() => {
     (sale, since) = (with_offer(), checkpoint())
     sale.set_line(line_of(["Ann", "Bo", "Cy"]))
     var renamed = line_of(["Ann", "Bo"])
     renamed.holders[0].name = "Annie"
-    sale.set_line(each(line_of(["Bo", "Ann"]), line_of(["Ann", "Bo"], days: 1), renamed))
+    sale.set_line(each(line_of(["Ann", "Bo"], days: 1), renamed))
     _ = joined("cy")
     sale.choose()
     expect not letter_bodies(since, "cy", "You no longer have first refusal")[0].contains("until")
@@ -146,5 +162,143 @@ test "the form warns of a wait before it's saved, and only if there will be one"
 
     tab.click("Save")
     expect tab.has_text(css(".standing"), "until Monday, March 15, 2027")
+  })
+}
+
+// ## Moves
+
+test "a trustee can't undo a match at once by naming the buyer first" {
+  play(() => {
+    sale = with_round()
+    sale.answer(sale.ann, :match_offer)
+    wait_until(march(1, "10:00"))
+    sale.call_off()
+    since = checkpoint()
+    sale.set_line(line_of(["Olga", "Ann", "Bo"]))
+    end = "Monday, March 15, 2027 at 10:00 AM UTC"
+    for name in ["ann", "bo"] {
+      expect inbox(since, name).has("You have a later place")
+      expect letter_bodies(since, name, "You have a later place")[0].contains("until {end}.")
+    }
+
+    wait_until(march(15, "09:59"))
+    sale.expect_wait(end)
+    wait(65s)
+    sale.choose()
+  })
+}
+
+test "taking off someone who was put first ends the others' waits, and only they are mailed" {
+  play(() => {
+    sale = with_offer()
+    sale.set_line(line_of(["Ann", "Bo", "Di"]))
+    since = from_now()
+    sale.set_line(line_of(["Cy", "Ann", "Bo", "Di"]))
+    sale.expect_wait("Monday, March 15, 2027 at 9:01 AM UTC")
+    sale.set_line(line_of(["Ann", "Bo", "Di"]))
+    sale.choose()
+    expect inbox(since, "bo") == ["You have a later place"] and inbox(since, "di").is_empty()
+  })
+}
+
+test "each move has its own wait, and its letter gives that one's end" {
+  play(() => {
+    sale = with_offer()
+    sale.set_line(line_of(["Ann"]))
+    wait_until(march(16, "10:00"))
+    sale.set_line(line_of(["Cy", "Ann"]))
+    wait_until(march(17, "10:00"))
+    since = checkpoint()
+    sale.set_line(line_of(["Cy", "Di", "Ann"]))
+    sale.expect_wait("Wednesday, March 31, 2027 at 10:00 AM UTC")
+    wait(1m)
+    expect letter_bodies(since, "ann", "You have a later place")[0].contains("March 31")
+    sale.set_line(line_of(["Cy", "Ann"]))
+    sale.expect_wait("Tuesday, March 30, 2027 at 10:00 AM UTC")
+    sale.set_line(line_of(["Ann", "Cy"]))
+    sale.choose()
+  })
+}
+
+test "a wait that an earlier release saved ends when its holder is named in any place" {
+  running = Wait.upgrade(WaitV1 { email: cast.address_of("ann"), until: march(15, "10:00") })
+  property = Property { details: manse(Line {}).details, line: Line {}, waits: [running] }
+  names = List.filled_by(49, i => Name.of("other{i}") else never)
+  now = march(2, "10:00")
+  expect after_change(State {}, property, line_of(names), now).map(it => it.until)
+    == [march(15, "10:00")]
+  expect after_change(State {}, property, line_of(names + ["Ann"]), now).is_empty()
+}
+
+test "the form warns of a move" with test_tabs {
+  play(() => {
+    sale = with_offer()
+    tab = sale.trustee.open_tab("/properties/{sale.id}/edit")
+    tab.press_in("Move holder 2", "space")
+    tab.press("arrowup")
+    tab.press("space")
+    expect tab.texts(css(".alert.warning")) == [
+      "Saving moves ann@example.com to a later place. They'll be told, and no offer can be chosen for 14 days unless you put them back.",
+    ]
+  })
+}
+
+// ## Holders on paper
+
+fn with_first(holder: Holder) -> Line {
+  var line = edith_and(["Bo"])
+  line.holders[0] = holder
+  line
+}
+
+test "a paper holder only has a wait once they've been served, and the page says to write to them"
+    with test_tabs {
+  play(() => {
+    (sale, una) = with_paper_round()
+    sale.enter_notice(una)
+    sale.call_off()
+    sale.set_line(with_first(on_paper("Edith", "5 Glebe Row")))
+    sale.choose()
+    sale.serve(una)
+    wait_until(march(5, "10:00"))
+    sale.call_off()
+
+    tab = sale.trustee.open_tab("/properties/{sale.id}/edit")
+    tab.type("Postal address of holder 1", "5 GLEBE ROW ")
+    expect tab.count(css(".alert.warning")) == 0
+    tab.type("Postal address of holder 1", "")
+    tab.type("Email of holder 1", "edith@example.com")
+    expect tab.texts(css(".alert.warning")) == [
+      "Saving takes off Edith at 5 Glebe Row. No offer can be chosen for 14 days unless you put them back. Only those with an email address will be told, so write to Edith at 5 Glebe Row.",
+    ]
+
+    tab.click("Save")
+    sale.expect_wait("Friday, March 19, 2027 at 10:00 AM UTC")
+    expect tab.has_text(css(".standing"), "Please write to Edith at 5 Glebe Row")
+    expect page_of(sale.bo, sale.id).to_write_to.is_empty()
+    sale.set_line(with_first(on_paper("Edith", "5 Glebe Row")))
+    expect page_of(una, sale.id).to_write_to.is_empty()
+    sale.choose()
+  })
+}
+
+test "a new name, a new address or a later place starts a served holder's wait, on that property" {
+  play(() => {
+    (sale, una) = with_paper_round()
+    other_id = sale.trustee.send(Server.properties.add(manse(edith_and([]))))
+    sale.serve(una)
+    sale.call_off()
+    sale.set_line(
+      each(with_first(on_paper("Edie")), with_first(on_paper("Edith", "5 Glebe Row")), Line {
+        holders: edith_and(["Bo"]).holders.reversed(),
+      })
+    )
+
+    sale.expect_wait("Monday, March 15, 2027 at 9:00 AM UTC")
+    expect page_of(una, sale.id).to_write_to == ["Edith at 3 Glebe Row"]
+    expect name_holders(una, other_id, []).status() == 200
+      and page_of(una, other_id).wait_end is none
+    wait(24h * 14)
+    expect page_of(una, sale.id).to_write_to.is_empty()
   })
 }

@@ -1,13 +1,13 @@
 // The screens where a trustee lists a property, or edits one.
 import editing { Draft }
 import router
-import ../../share/listing { Details, Kind, Line, Listing, wait_days }
-import ../../src/access { KnownHolder }
+import ../../share/listing { Details, Kind, Line, Listing }
 import ../../src/account
 import ../../src/book
 import ../../src/properties
 import ./layout { Field, Shell }
 import ./line_fields { LineFields }
+import ./wait_warning { WaitWarning }
 
 view NewListingScreen() at "/new" in Shell {
   live is_trustee = await Server.account.is_trustee()
@@ -70,7 +70,7 @@ view EditListingScreen(id: Text) at "/properties/{id}/edit" in Shell {
       <DetailsFields details={edit @draft.details} is_locked={@page.progress is not none}/>
       if @page.progress is none {
         <LineFields line={edit @draft.line}/>
-        <WaitWarning holders={@page.holders} line={@draft.line}/>
+        <WaitWarning page={@page} line={@draft.line}/>
       } else {
         <p class="alert">"The holders and their days can't change while an offer is chosen."</p>
       }
@@ -80,19 +80,6 @@ view EditListingScreen(id: Text) at "/properties/{id}/edit" in Shell {
       </footer>
     </form>
   </main>
-}
-
-view WaitWarning(holders: List<KnownHolder>, line: Draft<Line>) {
-  live kept = line.holders.filter_map(it => it.email.value().map(email => "{email}"))
-  live dropped = holders
-    .filter_map(it => copy it.contact)
-    .filter(it => it.has_account and not @kept.has(it.address))
-
-  if @dropped.is_empty() { return }
-  <p class="alert warning" role="alert">
-    "Saving takes off {@dropped.map(it => copy it.address).join(", ")}. "
-    "They'll be told, and no offer can be chosen for {wait_days} days unless you put them back."
-  </p>
 }
 
 view DetailsFields(edit details: Draft<Details>, is_locked: Bool = false) {

@@ -16,7 +16,12 @@ pub view Standing(page: PropertyPage) {
     <hgroup><h2>{message.title}</h2><p>{message.detail}</p></hgroup>
     if page.wait_end is some(end) {
       <p class="alert warning">
-        "A holder was taken off, so no offer can be chosen until {locale.date_time(end, :full)}. Naming someone again ends their wait."
+        "A holder lost their place, so no offer can be chosen until {locale.date_time(end, :full)}. Giving someone that place back, or an earlier one, ends their wait."
+      </p>
+    }
+    for i, holder in page.to_write_to key i {
+      <p class="alert warning written">
+        "Please write to {holder}, to say that they've lost their place. They have no email, so they haven't been told."
       </p>
     }
     if page.progress is some(progress) {
