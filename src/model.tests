@@ -1,7 +1,12 @@
 // A plain model of one property, written from NOTES.md. It calls none of the server's code.
 // routes.tests runs it beside the real server.
 
-pub type Who = admin | ann | bo | olga | pat
+pub type Who = admin | ann | bo | olga | pat | edith
+
+// Edith has no email, so she doesn't sign in.
+pub const members: List<Who> = [:admin, :ann, :bo, :olga, :pat]
+
+pub type Paper = handed_over | posted | matching | passing
 
 // `closing` counts days from March 1, 2027.
 pub data Bid { price: Int, closing: Int }
@@ -17,6 +22,9 @@ pub type Action =
   | call_off
   | set_on_market(Bool)
   | name_holders(List<Who>)
+  | enter(Paper, has_right_reference: Bool)
+  | confirm
+  | strike_out
 
 pub const turn_days = 2
 
@@ -26,7 +34,9 @@ pub data ModelRound {
   buyer: Who,
   turn: Int = 0,
   hours_used: Int = 0,
+  hours_allowed: Int = 24 * turn_days,
   is_told: Bool = false,
+  entry: (Who, Paper)? = none,
   is_matched: Bool = false,
 }
 
@@ -42,6 +52,7 @@ pub data Model {
   offers: Map<Who, ModelOffer> = Map(),
   round: ModelRound? = none,
   losses: List<Loss> = [],
+  was_edith_served: Bool = false,
   is_on_market: Bool = true,
   is_sold: Bool = false,
   is_relay_down: Bool = false,
@@ -59,7 +70,6 @@ pub fn Model.whose_turn(self) -> Who? {
   if round.is_matched { none } else { @line.get(round.turn) }
 }
 
-// Everyone here has an account.
 pub fn Model.hours_to_wait(self) -> Int? {
   last = try @losses.map(it => it.hour).max()
   if @hour < last + 14 * 24 { last + 14 * 24 - @hour } else { none }
@@ -107,6 +117,7 @@ pub fn Model.act(edit self, who: Who, action: Action) -> Bool {
 
       offer = @offers.get(buyer) else return false
       if not offer.is_open or not @has_room(offer.bid) { return false }
+      if @line.has(:edith) and @trustees().size < 2 { return false }
       @tell([buyer], "Your offer was chosen")
       @set_round(ModelRound { buyer })
     }
@@ -143,16 +154,56 @@ pub fn Model.act(edit self, who: Who, action: Action) -> Bool {
       @losses.retain(it => not line[..min(it.place + 1, line.size)].has(it.who))
       for place, holder in copy @line {
         if line[..min(place + 1, line.size)].has(holder) { continue }
+        if holder is :edith and not @was_edith_served { continue }
         @losses.push(Loss { who: holder, place, hour: @hour })
         if line.has(holder) { @tell([holder], "You have a later place") }
       }
 
       @line = line
     }
+    :enter(_, _) | :confirm | :strike_out =>
+      return is_trustee and @whose_turn() == :edith and @act_on_paper(who, action)
   }
 
   true
 }
+
+fn Model.act_on_paper(edit self, who: Who, action: Action) -> Bool {
+  var round = @round else never
+  if action is :enter(paper, has_right_reference) {
+    is_due = if paper is :matching | :passing { round.is_told and has_right_reference } else { not round.is_told }
+    if not is_due or round.entry is not none { return false }
+    round.entry = (who, paper)
+    @record.push(Readers { holders: false, buyer: none })
+    @tell(@trustees().filter(it => it != who), "An entry needs confirming")
+    @round = round
+    return true
+  }
+
+  (author, paper) = round.entry.take() else return false
+  if action is :strike_out {
+    if round.is_told { round.hours_allowed = max(round.hours_allowed, round.hours_used + 72) }
+    @record.push(Readers { holders: false, buyer: none })
+    @round = round
+    return true
+  }
+
+  if author == who { return false }
+  match paper {
+    :matching => @set_round(ModelRound { buyer: round.buyer, turn: round.turn, is_matched: true })
+    :passing => @set_round(ModelRound { buyer: round.buyer, turn: round.turn + 1 })
+    :handed_over | :posted => {
+      hours_allowed = 24 * (turn_days + if paper is :posted { 3 } else { 0 })
+      @round = ModelRound { ..round, is_told: true, hours_used: 0, hours_allowed }
+      @was_edith_served = true
+      @record.push(Readers { holders: true, buyer: round.buyer })
+    }
+  }
+
+  true
+}
+
+pub fn Model.trustees(self) -> List<Who> { members.filter(it => @is_trustee(it)) }
 
 pub fn Model.pass_an_hour(edit self) {
   @hour += 1
@@ -160,9 +211,13 @@ pub fn Model.pass_an_hour(edit self) {
   earlier = @round else return
   round = ModelRound { ..earlier, hours_used: earlier.hours_used + 1 }
   @round = round
-  if not round.is_told { return }
-  if round.hours_used == 12 * turn_days { @tell([holder], "Your turn ends soon") }
-  if round.hours_used == 24 * turn_days {
+  if not round.is_told or round.entry is not none { return }
+  if round.hours_used == max(round.hours_allowed / 2, round.hours_allowed - 48) {
+    @tell([holder], "Your turn ends soon")
+    if holder is :edith { @tell(@trustees(), "A turn on paper ends soon") }
+  }
+
+  if round.hours_used == round.hours_allowed {
     @tell([holder], "Your turn has run out")
     @set_round(ModelRound { buyer: round.buyer, turn: round.turn + 1 })
   }
@@ -170,7 +225,7 @@ pub fn Model.pass_an_hour(edit self) {
 
 pub fn Model.mend_relay(edit self) {
   @is_relay_down = false
-  if @whose_turn() is none { return }
+  if @whose_turn() is none | some(:edith) { return }
   var round = @round else return
   if @hours_left() is none {
     round.hours_used = 0
@@ -183,23 +238,30 @@ pub fn Model.mend_relay(edit self) {
 
 pub fn Model.hours_left(self) -> Int? {
   round = try @round
-  if round.is_told or round.hours_used <= 1 { 24 * turn_days - round.hours_used } else { none }
+  if @whose_turn() == :edith and (not round.is_told or round.entry is not none) { return none }
+  if round.is_told or round.hours_used <= 1 { round.hours_allowed - round.hours_used } else { none }
 }
 
 fn Model.has_open_offer(self, who: Who) -> Bool { @offers.get(who)?.is_open == true }
 
-fn Model.has_room(self, bid: Bid) -> Bool { bid.closing > @hour / 24 + turn_days * @line.size }
+pub fn Model.earliest_closing(self) -> Int {
+  @hour / 24 + turn_days * @line.size + (if @line.has(:edith) { 3 } else { 0 }) + 1
+}
+
+fn Model.has_room(self, bid: Bid) -> Bool { bid.closing >= @earliest_closing() }
 
 fn Model.close_offer(edit self, who: Who) {
   if edit @offers.get(who) is some(offer) { offer.is_open = false }
 }
 
 fn Model.set_round(edit self, round: ModelRound) {
-  @round = ModelRound { ..round, is_told: not @is_relay_down }
+  @round = ModelRound { ..round, is_told: not @is_relay_down and @line.get(round.turn) != :edith }
   @record.push(Readers { holders: true, buyer: round.buyer })
   deciders = Who.all.filter(it => @is_trustee(it) or it == round.buyer)
   if round.is_matched {
     @tell(deciders + [@line[round.turn]], "A holder has matched the offer")
+  } else if @whose_turn() == :edith {
+    @tell(@trustees(), "A notice has to be served on paper")
   } else if @whose_turn() is some(holder) {
     @tell([holder], "It's your turn")
   } else {
@@ -215,11 +277,11 @@ fn Model.end_round(edit self, to: [Who], subject: Str) {
 
 fn Model.tell_trustees(edit self, buyer: Who, subject: Str) {
   @record.push(Readers { holders: false, buyer })
-  @tell(Who.all.filter(it => @is_trustee(it)), subject)
+  @tell(@trustees(), subject)
 }
 
 fn Model.tell(edit self, to: [Who], subject: Str) {
-  for who in Who.all {
+  for who in members {
     if to.has(who) { @mail.push("{who.name}: {subject}") }
   }
 }

@@ -9,22 +9,25 @@ import ../share/terms { Proposal, Terms }
 import ./account { joined, signed_in }
 import ./cast { line_of, manse, page_of }
 import ./main { play }
-import ./model { Action, Bid, Model, ModelOffer, Readers, Who, turn_days }
+import ./model { Action, Bid, Model, ModelOffer, Paper, Readers, Who, members, turn_days }
 import ./offers { OfferRef }
+import ./paper { EntryRef, TurnRef }
 import ./people { id_of }
 import ./rounds { QuestionRef }
 import ./sales { RoundRef }
-import ./turns { Question }
+import ./turns { Choice, PaperEntry, Question, Turn }
 
 test "the server agrees with a plain model of a sale" (seed: u32) with scenarios {
   set_time_limit(5m)
   play(() => {
-    var (sale, model) = set_up()
-    var rng = random.new(seed), steps_left = 60, hour_signed_in = model.hour
+    var rng = random.new(seed)
+    first_lines: [[Who]] = [[:ann, :bo], [:ann, :bo], [:edith, :ann], [:ann, :edith]]
+    var (sale, model) = set_up(first_lines[rng.below(4)])
+    var steps_left = 60, hour_signed_in = model.hour
     while steps_left > 0 {
       // A session lasts 30 days, and a sale that has waits can take longer.
       if model.hour > hour_signed_in + 20 * 24 {
-        sale.clients = Who.all.map(who => signed_in(who.name))
+        sale.clients = members.map(who => signed_in(who.name))
         hour_signed_in = model.hour
       }
 
@@ -70,7 +73,7 @@ test "the server agrees with a plain model of a sale" (seed: u32) with scenarios
         expect mail_since(since) == replace(edit model.mail, []).sorted()
       }
 
-      for who in Who.all { sale.expect_page(who, model) }
+      for who in members { sale.expect_page(who, model) }
       steps_left = if model.is_sold { min(steps_left - 1, 4) } else { steps_left - 1 }
     }
   })
@@ -78,34 +81,60 @@ test "the server agrees with a plain model of a sale" (seed: u32) with scenarios
 
 // Mostly picks someone who might be allowed, so that a sale gets somewhere.
 fn pick(edit rng: random.Rng, model: Model) -> (Who, Action) {
-  (anyone, buyer) = (Who.all[rng.below(5)], [Who.olga, :pat][rng.below(2)])
-  earliest = model.hour / 24 + turn_days * model.line.size + 1
+  (anyone, buyer) = (members[rng.below(5)], [Who.olga, :pat][rng.below(2)])
+  earliest = model.earliest_closing()
   bid = Bid { price: 100_001 + rng.below(2), closing: earliest + [-1, 0, 0, 9, 9][rng.below(5)] }
-  lines: [[Who]] = [[:ann, :bo], [:bo, :ann], [:ann], [], [:olga, :bo]]
-  (likely, action): (Who, Action) = match rng.below(20) {
+  lines: [[Who]] = [
+    [:ann, :bo],
+    [:bo, :ann],
+    [:ann],
+    [],
+    [:olga, :bo],
+    [:edith, :ann],
+    [:bo, :edith],
+  ]
+  (likely, action): (Who, Action) = match rng.below(21) {
+    _ if model.whose_turn() == :edith and rng.below(4) > 0 => pick_on_paper(edit rng, model)
+    20 => pick_on_paper(edit rng, model)
     0..=2 => (buyer, :make(bid))
     3..=5 => (buyer, :revise(bid))
     6 => (buyer, :withdraw)
     7 => (:admin, :decline(buyer))
     8..=10 => (:admin, :choose(buyer))
-    11..=14 => (model.whose_turn() else :ann, :answer(rng.below(3) == 0))
+    11..=14 => {
+      holder = model.whose_turn() else :ann
+      (if holder is :edith { :admin } else { holder }, :answer(rng.below(3) == 0))
+    }
     15 | 16 => (:admin, :finalize)
     17 => (:admin, :call_off)
     18 => (:admin, :set_on_market(not model.is_on_market or rng.below(2) == 0))
-    else => (:admin, :name_holders(lines[rng.below(5)]))
+    else => (:admin, :name_holders(lines[rng.below(7)]))
   }
 
   (if rng.below(4) == 0 { anyone } else { likely }, action)
 }
 
+fn pick_on_paper(edit rng: random.Rng, model: Model) -> (Who, Action) {
+  trustee = [Who.admin, :bo][rng.below(2)]
+  is_served = model.round?.is_told == true
+  match rng.below(10) {
+    0 => (trustee, :enter(Paper.all[rng.below(4)], rng.below(2) == 0))
+    1 | 2 => (trustee, :strike_out)
+    3 => (trustee, :confirm)
+    _ if model.round?.entry is some((author, _)) =>
+      (if author is :bo { :admin } else { :bo }, :confirm)
+    else => (trustee, :enter(Paper.all[rng.below(2) + if is_served { 2 } else { 0 }], true))
+  }
+}
+
 data Sale { id: Text, clients: List<TestClient>, user_ids: List<Text> }
 
-// Pat offers before he's made a trustee, and Bo is a trustee who is also a holder.
-fn set_up() -> (Sale, Model) {
+// Pat offers before he's made a trustee, and Bo is a trustee who may also be a holder.
+fn set_up(line: [Who]) -> (Sale, Model) {
   admin = signed_in("admin")
   clients = [copy admin, joined("ann"), joined("bo"), joined("olga"), joined("pat")]
-  id = admin.send(Server.properties.add(listing_with([:ann, :bo])))
-  sale = Sale { id, clients, user_ids: Who.all.map(who => id_of(admin, who.name)) }
+  id = admin.send(Server.properties.add(listing_with(line)))
+  sale = Sale { id, clients, user_ids: members.map(who => id_of(admin, who.name)) }
   bid = Bid { price: 100_001, closing: 30 }
   cast.make_offer(sale.clients[Int(Who.pat)], sale.id, terms_of(bid))
   for who in [Who.bo, :pat] {
@@ -114,14 +143,16 @@ fn set_up() -> (Sale, Model) {
 
   wait(10s)
 
-  var model = Model { line: [:ann, :bo] }
+  var model = Model { line }
   model.offers[:pat] = ModelOffer { bid }
   model.record = [Readers { holders: true, buyer: none }, Readers { holders: false, buyer: :pat }]
   (sale, model)
 }
 
 fn listing_with(line: [Who]) -> Listing {
-  manse(line_of(line.map(who => Name.of(who.name) else never), days: turn_days))
+  var named = line_of(line.map(who => Name.of(who.name) else never), days: turn_days)
+  if line.find(:edith) is some(place) { named.holders[place] = cast.on_paper("edith") }
+  manse(named)
 }
 
 fn terms_of(bid: Bid) -> Terms {
@@ -135,7 +166,24 @@ fn Sale.send(self, who: Who, action: Action, model: Model) -> Reply {
   progress = page_of(@clients[0], @id).progress
   question = progress?.question else Question { round_id: "", terms: cast.terms_of(1) }
   round = Seen.of(RoundRef { property_id: @id, question, stage: progress?.stage else :cleared })
+  turn = Seen.of(TurnRef {
+    property_id: @id,
+    turn: Turn { round_id: question.round_id, place: progress?.answers.size else 0 },
+  })
+
+  desk = page_of(@clients[0], @id).card.desk
+  made_up = PaperEntry { id: "", step: :notice(:posted), trustee_id: "" }
+  entry = Seen.of(desk?.entry?.ref else EntryRef { property_id: @id, entry: made_up })
   match action {
+    :enter(:handed_over, _) => client.post_call(Server.paper.enter_notice(turn, :handed_over))
+    :enter(:posted, _) => client.post_call(Server.paper.enter_notice(turn, :posted))
+    :enter(paper, is_right) => {
+      reference: Text = if is_right and desk is some(found) { found.reference } else { "0000-0000" }
+      choice: Choice = if paper is :matching { :match_offer } else { :pass }
+      client.post_call(Server.paper.enter_answer(turn, choice, reference))
+    }
+    :confirm => client.post_call(Server.paper.confirm(entry))
+    :strike_out => client.post_call(Server.paper.strike_out(entry, "It isn't signed."))
     :make(bid) => client.post_call(Server.offers.make(@id, Proposal { terms: terms_of(bid) }))
     :revise(bid) => {
       was = Proposal { terms: @offer_from(who).value.terms }
@@ -185,6 +233,9 @@ fn Sale.expect_page(self, who: Who, model: Model) {
   }
 
   expect page.wait_end.map(hours_until) == if is_trustee { model.hours_to_wait() } else { none }
+  expect page.to_write_to.is_empty()
+    != (is_trustee and model.losses.any(it => it.who is :edith and model.hour < it.hour + 14 * 24))
+  expect (page.card.desk is not none) == (is_trustee and model.whose_turn() == :edith)
   expect page.holders.size == model.line.size
   expect page.line == if is_trustee { some(listing_with(model.line).line) } else { none }
   for place, holder in page.holders {
@@ -202,12 +253,20 @@ fn Sale.expect_page(self, who: Who, model: Model) {
 
   expect page.record.size
     == model.record.count(it => is_trustee or (is_holder and it.holders) or it.buyer == who)
-  expect is_trustee or page.record.all(it => not it.text.contains("@"))
+  expect is_trustee
+    or page.record.all(it => not it.text.contains("@") and not it.text.contains("Glebe"))
 
   expect (page.progress is not none)
     == (model.round is some(round) and (is_trustee or is_holder or round.buyer == who))
   (some(progress), some(round)) = (page.progress, model.round) else return
   expect progress.question.terms == terms_of(model.offers.get(round.buyer)?.bid else never)
+  expect page.card.paper == match (model.whose_turn(), round.is_told, round.entry) {
+    (some(:edith), false, _) => some(:unserved)
+    (some(:edith), true, none) => some(:served)
+    (some(:edith), true, some(_)) => some(:being_checked)
+    else => none
+  }
+
   expect match progress.stage {
     :waiting(place) => model.whose_turn() == model.line[place]
       and page.card.deadline.map(hours_until) == model.hours_left()
@@ -230,20 +289,24 @@ fn Sale.expect_addresses(self, who: Who, action: Action, earlier_entries: Int) {
     else => [who]
   }
 
-  for person in named { expect sentence.contains("({person.name}@example.com)") }
+  for person in named {
+    address: Text = if person is :edith { "3 Glebe Row" } else { "{person.name}@example.com" }
+    expect sentence.contains("({address})")
+  }
+
   if action is :finalize and page.progress?.stage == :cleared {
     buyer = page.offers.first_where(it => it.is_chosen) else panic("the chosen offer was sold")
     expect sentence.contains("({buyer.buyer_email})")
   }
 }
 
-// Also expects that no letter has a price or a buyer's name.
+// Also expects that no letter has a price, a buyer's name or a postal address.
 fn mail_since(since: Checkpoint) -> List<Text> {
   var letters = List<Text>()
-  for who in Who.all {
+  for who in members {
     for letter in since.outgoing_calls("MAIL {who.name}@example.com") {
       subject = letter.header("subject")
-      for secret in ["$", "100,00", "olga", "pat"] {
+      for secret in ["$", "100,00", "olga", "pat", "Glebe"] {
         expect not subject.contains(secret) and not letter.body.contains(secret)
       }
 
