@@ -2,18 +2,20 @@ import calls { Seen }
 import server/access_test { Customer }
 import server/scenarios { TestClient, anonymous }
 import server/two_worlds
-import ../share/listing { Name }
+import ../share/listing { Address, Line, Name }
 import ../share/terms { Proposal }
 import ./account { joined, mailed_code, signed_in }
 import ./cast { address_of, best_offer, list_manse, make_offer, name_holders, terms_of }
 import ./main { play }
 import ./people { invited }
 import ./offers
+import ./paper { EntryRef, TurnRef }
 import ./rounds
 import ./properties
 import ./book
 import ./reset
 import ./sales { RoundRef }
+import ./turns { PaperEntry, Turn }
 
 // This fails if a user can see or change what's another's, or use what's only for staff. It finds
 // each export by itself. What's meant for everyone is listed as shared.
@@ -56,9 +58,22 @@ fn trustee_with_offer(admin: TestClient, id: Str) -> TestClient {
 // two_worlds can't make up these arguments. `round` should be right in just one of the worlds, so
 // that a refusal which looked at the real one would differ.
 fn try_to_end(round: Seen<RoundRef>, outsiders: [TestClient]) {
+  (property_id, round_id) = (round.value.property_id, round.value.question.round_id)
+  turn = Seen.of(TurnRef { property_id, turn: Turn { round_id, place: 0 } })
+  entry = PaperEntry { id: "", step: :answer(:pass), trustee_id: "" }
+  try_paper(turn, Seen.of(EntryRef { property_id, entry }), "0000-0000", outsiders)
   for outsider in outsiders {
     _ = outsider.post_call(Server.sales.finalize(round))
     _ = outsider.post_call(Server.sales.call_off(round, "To see what happens."))
+  }
+}
+
+fn try_paper(turn: Seen<TurnRef>, entry: Seen<EntryRef>, reference: Str, outsiders: [TestClient]) {
+  for outsider in outsiders {
+    _ = outsider.post_call(Server.paper.enter_notice(turn, :posted))
+    _ = outsider.post_call(Server.paper.enter_answer(turn, :pass, reference))
+    _ = outsider.post_call(Server.paper.confirm(entry))
+    _ = outsider.post_call(Server.paper.strike_out(entry, "To see what happens."))
   }
 }
 
@@ -212,6 +227,71 @@ test "only trustees can tell which address wasn't reached, or whether taking it 
     admin.send(Server.sales.call_off(cast.round_of(admin, id), "We can't reach her."))
     expect name_holders(admin, id, ["bo"]).status() == 200
   })
+}
+
+// Has each outsider try every step, while an entry awaits confirmation.
+fn try_during_entry(sale: cast.Cast, outsiders: [TestClient]) {
+  try_paper(sale.turn(), sale.entry(), sale.reference(), outsiders)
+  for outsider in outsiders {
+    _ = outsider.post_call(Server.rounds.answer(sale.question(), :pass))
+    _ = outsider.post_call(Server.offers.decline(best_offer(sale.olga, sale.id)))
+  }
+
+  try_to_end(sale.round(), outsiders)
+  try_accounts(outsiders)
+}
+
+test "neither a holder nor the buyer can tell which answer is being checked, even if they're trustees"
+    with scenarios {
+  set_time_limit(5m)
+  two_worlds.run(play, worlds => {
+    (sale, una) = cast.with_paper_offer(bo_and_edith("3 Glebe Row"))
+    for name in ["bo", "olga"] { sale.set_role(name, :trustee) }
+    sale.choose()
+    sale.answer(sale.bo, :pass)
+    sale.serve(una)
+    (turn, reference, outsiders) = (sale.turn(), sale.reference(), [copy sale.bo, copy sale.olga])
+    _ = worlds.secretly_either(
+      owner: una,
+      outsiders: outsiders,
+      () => una.post_call(Server.paper.enter_answer(turn, :match_offer, reference)),
+      () => una.post_call(Server.paper.enter_answer(turn, :pass, reference)),
+    )
+
+    try_during_entry(sale, outsiders)
+  })
+}
+
+test "only trustees can tell a postal address, or what has been entered and struck out"
+    with scenarios {
+  set_time_limit(5m)
+  two_worlds.run(play, worlds => {
+    (sale, una) = cast.with_paper_offer(cast.line_of(["Bo"]))
+    sale.set_role("bo", :trustee)
+    outsiders = [copy sale.bo, copy sale.olga]
+    _ = worlds.secretly_either(
+      owner: una,
+      outsiders: outsiders,
+      () => cast.post_line(una, sale.id, bo_and_edith("3 Glebe Row")),
+      () => cast.post_line(una, sale.id, bo_and_edith("5 Mill Road")),
+    )
+
+    sale.choose()
+    sale.answer(sale.bo, :pass)
+    _ = worlds.secretly(owner: una, outsiders: outsiders, () => {
+      sale.enter_notice(una)
+      una.post_call(Server.paper.strike_out(sale.entry(), "She was away."))
+    })
+
+    sale.enter_notice(una, :posted)
+    try_during_entry(sale, outsiders)
+  })
+}
+
+fn bo_and_edith(address: Address) -> Line {
+  var line = cast.line_of(["Bo"])
+  line.holders.push(cast.on_paper("Edith", address))
+  line
 }
 
 // ## The set-up for the first test
