@@ -86,7 +86,12 @@ pub fn Line.place_of(self, email: Email) -> Size? {
   @holders.find_where(holder => holder.email == email)
 }
 
-pub fn Line.identities(self) -> List<Identity> { @holders.map(holder => holder.identity()) }
+pub fn Line.identities(self) -> List<Identity> {
+  claim result.size == @holders.size
+  claim every place, holder in @holders { result[place] == holder.identity() }
+
+  @holders.map(holder => holder.identity())
+}
 
 pub fn Line.paper_count(self) -> Size { @holders.count(holder => holder.is_on_paper()) }
 

@@ -48,7 +48,7 @@ pub fn set_reminder(edit db: State, property_id: Str, round: Round) {
   }
 
   claim if round.deadline() is some(deadline) and round.paperwork().days is some(days) {
-    notice = if deadline < days.from + 96h { (deadline - days.from) / 2 } else { 48h }
+    notice = if deadline - days.from < 96h { (deadline - days.from) / 2 } else { 48h }
     db.reminders.row(property_id) == deadline - notice
   }
 

@@ -171,7 +171,12 @@ pub fn Model.act(edit self, who: Who, action: Action) -> Bool {
 fn Model.act_on_paper(edit self, who: Who, action: Action) -> Bool {
   var round = @round else never
   if action is :enter(paper, has_right_reference) {
-    is_due = if paper is :matching | :passing { round.is_told and has_right_reference } else { not round.is_told }
+    is_due = if paper is :matching | :passing {
+      round.is_told and has_right_reference
+    } else {
+      not round.is_told
+    }
+
     if not is_due or round.entry is not none { return false }
     round.entry = (who, paper)
     @record.push(Readers { holders: false, buyer: none })
@@ -182,7 +187,10 @@ fn Model.act_on_paper(edit self, who: Who, action: Action) -> Bool {
 
   (author, paper) = round.entry.take() else return false
   if action is :strike_out {
-    if round.is_told { round.hours_allowed = max(round.hours_allowed, round.hours_used + 72) }
+    if round.is_told {
+      round.hours_allowed = max(round.hours_allowed, round.hours_used + 72)
+    }
+
     @record.push(Readers { holders: false, buyer: none })
     @round = round
     return true

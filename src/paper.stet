@@ -10,6 +10,7 @@ import ./deadlines
 import ./events { NamedHolder }
 import ./notices
 import ./references
+import ./roles { Role }
 import ./rounds
 import ./state { State }
 import ./turns { Choice, Delivery, PaperEntry, PaperStep, Round, Turn }
@@ -51,6 +52,8 @@ export mutation enter_notice(
   seen: Seen<TurnRef>,
   delivery: Delivery,
 ) {
+  claim if succeeds { is_entered(db, seen.value, :notice(delivery)) }
+
   trustee = access.as_trustee(db, tx, seen.value.property_id)
   round = round_to_enter(db, trustee, seen)
   if round.paperwork().days is not none { fail calls.invalid("This notice has been served.") }
@@ -66,6 +69,12 @@ export mutation enter_answer(
   choice: Choice,
   reference: Text,
 ) {
+  claim if succeeds { is_entered(db, seen.value, :answer(choice)) }
+  claim if succeeds {
+    db.references.row((seen.value.turn.round_id, seen.value.turn.place)) is some(issued)
+      and references.is_typed_as(issued, reference)
+  }
+
   trustee = access.as_trustee(db, tx, seen.value.property_id)
   round = round_to_enter(db, trustee, seen)
   days = round.paperwork().days
@@ -80,6 +89,13 @@ export mutation enter_answer(
   }
 
   enter(edit db, edit tx, trustee.property_id, round, :answer(choice))
+}
+
+// Whether this step awaits confirmation, in the turn that the trustee was looking at.
+spec fn is_entered(db: State, ref: TurnRef, step: PaperStep) -> Bool {
+  db.round_of(ref.property_id) is some(round)
+    and round.turn() == ref.turn
+    and round.paperwork().entry?.step == step
 }
 
 fn round_to_enter(db: State, trustee: Viewer, seen: Seen<TurnRef>) -> Round {
@@ -103,6 +119,9 @@ fn enter(edit db: State, edit tx: Tx, property_id: Str, take round: Round, step:
 }
 
 export mutation confirm(_: Staff, edit db: State, edit tx: Tx, seen: Seen<EntryRef>) {
+  // A second trustee confirms the very entry that they saw, and no deadline stands in their way.
+  claim succeeds == may_confirm(old db, old tx, seen.value)
+
   trustee = access.as_trustee(db, tx, seen.value.property_id)
   var round = round_with_entry(db, trustee, seen)
   if access.objection(db, trustee, seen.value.entry) is some(why) { fail calls.forbidden(why) }
@@ -122,6 +141,18 @@ export mutation confirm(_: Staff, edit db: State, edit tx: Tx, seen: Seen<EntryR
     }
     :answer(_) => rounds.move_on(edit db, edit tx, trustee.property_id, round)
   }
+}
+
+spec fn may_confirm(db: State, tx: Tx, ref: EntryRef) -> Bool {
+  tx.role >= Role.trustee.rank()
+    and tx.user_id != ref.entry.trustee_id
+    and not db.has_stake(tx.user_id, ref.property_id)
+    and not db.has_stake(ref.entry.trustee_id, ref.property_id)
+    and db.properties.row(ref.property_id) is some(property)
+    and property.status is not :sold(_)
+    and db.round_of(ref.property_id) is some(round)
+    and round.is_on_paper()
+    and round.paperwork().entry == ref.entry
 }
 
 fn note_served(edit db: State, trustee: Viewer, who: Identity) {

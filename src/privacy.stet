@@ -7,7 +7,7 @@ import ./book
 import ./book { PropertyPage }
 import ./roles { Role }
 import ./state { Offer, Property, State }
-import ./turns { Round }
+import ./turns { PaperEntry, Round }
 
 type Reply = shown(PropertyPage) | refused(CallError) | failed(error.Error)
 
@@ -62,6 +62,31 @@ pub fn hides_other_rounds(
   if is_its_trustee(user, db, id) or db.is_holder(user.id, id) { return proof_only(true) }
   before = reply(user, db, now, zone, id)
   db.put_round(id, other)
+  after = reply(user, db, now, zone, id)
+  proof_only(identical(before, after))
+}
+
+// A holder and the buyer can tell that an answer is being checked, but not what it is or who
+// entered it. Before a notice is confirmed, they can't tell whether there's an entry at all.
+pub fn hides_paper_entries(
+  user: User,
+  edit db: State,
+  now: Now,
+  zone: ServerZone,
+  id: Text,
+  round: Round,
+  other: PaperEntry,
+) -> ProofOnly<Bool> fails nothing {
+  claim result
+  proved require db.round_of(id) is some(saved) and identical(saved, round)
+
+  if is_its_trustee(user, db, id) or round.word is :sent(_) | :untracked { return proof_only(true) }
+  is_open_for_answer = round.paperwork().days is not none and round.paperwork().entry is none
+  if not round.is_on_paper() or is_open_for_answer { return proof_only(true) }
+  before = reply(user, db, now, zone, id)
+  var entered = round
+  entered.enter(other)
+  db.put_round(id, entered)
   after = reply(user, db, now, zone, id)
   proof_only(identical(before, after))
 }

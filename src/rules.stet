@@ -212,31 +212,36 @@ fn lost_places_have_waits(before: State, after: State, now: Moment) -> Bool {
   after.properties.all_changes(before.properties, (_, old_property, new_property) => {
     earlier = old_property else return true
     later = new_property else return false
-    named = later.line.identities()
-    are_begun = every place, holder in earlier.line.holders {
-      who = holder.identity()
-      has_account = if holder.email is some(email) {
-        before.has_joined(email)
-      } else {
-        earlier.served.has(who)
-      }
+    are_waits_begun(before, earlier, later, now) and are_waits_kept(earlier, later, now)
+  })
+}
 
-      is_named_by(named, who, place)
-        or not has_account
-        or later.waits.any(it => it.who == who and it.place == place and it.until == now + 24h * 14)
+fn are_waits_begun(before: State, earlier: Property, later: Property, now: Moment) -> Bool {
+  named = later.line.identities()
+  every place, holder in earlier.line.holders {
+    who = holder.identity()
+    has_account = if holder.email is some(email) {
+      before.has_joined(email)
+    } else {
+      earlier.served.has(who)
     }
 
-    are_kept = earlier.waits.all(wait => {
-      now >= wait.until or is_named_by(named, wait.who, wait.place) or later.waits.has(wait)
-    })
+    is_named_by(named, who, place)
+      or not has_account
+      or later.waits.any(it => it.who == who and it.place == place and it.until == now + 24h * 14)
+  }
+}
 
-    are_begun and are_kept
+fn are_waits_kept(earlier: Property, later: Property, now: Moment) -> Bool {
+  named = later.line.identities()
+  earlier.waits.all(wait => {
+    now >= wait.until or is_named_by(named, wait.who, wait.place) or later.waits.has(wait)
   })
 }
 
 // Whether they have this place or an earlier one.
 fn is_named_by(named: [Identity], who: Identity, place: Size) -> Bool {
-  named[..min(place + 1, named.size)].has(who)
+  any at, other in named { at <= place and other == who }
 }
 
 fn servings_are_kept(before: State, after: State) -> Bool {

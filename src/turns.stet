@@ -20,7 +20,7 @@ pub type PaperStep = notice(Delivery) | answer(Choice)
 // `id` tells an entry from one that takes its place and says the same.
 pub data PaperEntry { id: Text, step: PaperStep, trustee_id: Text }
 
-pub data Span { from: Moment, until: Moment } where @from + 24h <= @until
+pub data Span { from: Moment, until: Moment } where @until - @from >= 24h
 
 // A paper turn has `days` once its notice is confirmed. `entry` is what awaits confirmation.
 pub data Paperwork { days: Span? = none, entry: PaperEntry? = none }

@@ -36,5 +36,7 @@ fn warning(page: PropertyPage, named: [Identity]) -> Text? {
 }
 
 fn listed(holders: [Holder]) -> Text {
-  holders.map(it => if it.is_on_paper() { "{it.name} at {it.address()}" } else { it.address() }).join(", ")
+  holders
+    .map(it => if it.is_on_paper() { "{it.name} at {it.address()}" } else { it.address() })
+    .join(", ")
 }
