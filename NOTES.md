@@ -1,11 +1,9 @@
 # Notes
 
 ## Open questions
-The owner has settled questions 1 to 14, and their answers are among the rules below. These are new, and each has the answer that the app gives today.
+The owner has settled questions 1 to 17, and their answers are among the rules below. This one is new, and has the answer that the app gives today.
 
-15. **Should putting someone new ahead of a holder start a wait, even if that holder keeps their number?** It doesn't, since a place is a number. Say that Cy, who has no account, is first, and Ann is second and matches. A trustee can call off the round, give Cy's place to the buyer, and choose again at once. The same goes for a first holder on paper who hasn't been served yet.
-16. **Should undoing a removal start a wait for those who had moved up?** It does. Taking Ann off makes Bo first, so putting her back ends her wait and begins his, even a minute later.
-17. **Does an entry still count if its trustee has since lost that role?** It does, and another trustee can confirm it or strike it out. But if they've since made an offer on the property, it can only be struck out.
+18. **Should a pass that was made ahead outlast a new price or closing date?** It doesn't. The ticket says that it stands for as long as the offer stays chosen, and an offer stays chosen when its buyer changes its terms. But rules 1, 5 and 6 outrank that. Otherwise Bo could pass on $380,000, the buyer drop to $200,000, and the property be sold without Bo being asked. So he's asked afresh, even if the terms are changed back, and can pass ahead again.
 
 ## Who may see and do what
 Anyone can join, by a code that's mailed to them, and then see the listings. Each person has one part in each property.
@@ -13,7 +11,7 @@ Anyone can join, by a code that's mailed to them, and then see the listings. Eac
 | Part | Who | Sees | Does |
 |-|-|-|-|
 | Trustee | An account with the role trustee or admin | Every offer, every holder and their address, and the whole record | Lists and edits properties, chooses or declines offers, calls off a round, and finalizes a sale. Prints a paper holder's notice, and enters, confirms or strikes out what's on paper |
-| Holder | Whoever has an email address that the trustees named | The holders' names, the chosen terms and the turns. Not who the buyer is, or any other offer | Matches or passes, in their own turn |
+| Holder | Whoever has an email address that the trustees named | The holders' names, the chosen terms and the turns. Not who the buyer is, or any other offer | Matches or passes in their own turn, or passes ahead of it |
 | Outsider | Anyone else | Their own offer. If it's chosen, how far the turns have got, without the holders' names | Makes, changes or withdraws their own offer |
 
 A trustee who is a holder of a property, or has ever made an offer on it, is only a holder or an outsider there. Admins also give out roles.
@@ -41,6 +39,8 @@ A *round* is one run of turns on one set of terms.
 16. What's sold is the property that the holders were asked about. Its name, kind, address and description can't change while an offer is chosen, even once that's matched or cleared.
 17. No offer is chosen within 14 days of a holder with an account losing their place, unless they have it back, or an earlier one. They lose it by being taken off or moved to a later one. A paper holder who has been served on a property counts there as having an account. A removal or a move from before it started a wait doesn't count.
 18. Nothing on paper starts a holder's days or counts as their answer until two different trustees with no stake have vouched for it, for that very turn.
+19. Only the holder can pass ahead for themselves.
+20. Passing ahead takes nothing from any other holder, who still has all their days and can still match.
 
 ## Other rules
 - One trustee acts for all, except on paper. The app records who acted, and holds no vote.
@@ -52,7 +52,6 @@ A *round* is one run of turns on one set of terms.
 - A late letter's deadline is worked out as it's handed to the relay. So if the relay is slow to take it, the real deadline is later than the letter says, and never earlier. One that goes after its turn has ended says so, and gives no deadline.
 - A late letter moves no closing date, so the turns may end after it. The date that's shown for the end of the turns takes it that no more letters will be late. None is shown while a paper holder has still to be served, or an answer is being checked.
 - A turn that runs out while the server is down ends when it's back, and the next holder's turn begins then.
-- A holder can't pass ahead of their turn.
 - A property may have no holders, and its chosen offer can then be finalized at once. It has at most 50, with 1 to 365 days each.
 - A holder has an email address, or a postal address of up to 200 characters, and never both. A paper holder is known by name and postal address together, whatever their capitals and spacing. Nobody can be named twice.
 - A trustee can't name themselves as a holder. Neither a trustee nor a holder can make an outside offer on that property.
@@ -65,6 +64,7 @@ A *round* is one run of turns on one set of terms.
 - If a match falls through, the trustees call off the round and give a reason, which the holders and the buyer are shown. Choosing again starts from the first holder, since a match never counts as a pass.
 - Choosing is refused if the offer, the holders or their days have changed since the trustee saw them.
 - Each move to a later place and each removal has its own wait, which ends early only when that holder is back in the place that they lost, or an earlier one. A wait from before moves counted ends when they're named in any place.
+- A place is a number, so putting someone new ahead of a holder who keeps their number starts no wait for that holder. Undoing a removal does start one for those who had moved up.
 - Giving a place another address takes its holder off, and so does changing a paper holder's name. A holder with no account at that moment starts no wait, and nor does a change of days, or of the name beside an email address. During a wait, offers can still be made, changed, withdrawn and declined.
 - The form warns of a wait before it's saved. The holder's letter says when theirs ends, and the trustees' page and the refusal say when the last one does. While a paper holder's wait lasts, the trustees' page says to write to them. A wait counts from the change, and not from its letter.
 - Disabling a buyer's account leaves their offer open. It can still be chosen and finalized, and they can't sign in to withdraw it.
@@ -78,14 +78,23 @@ A *round* is one run of turns on one set of terms.
 - Mail never has a price, a buyer's name, a postal address or a notice's reference.
 - A letter that the relay refuses or can't take is tried again for 30 days, or until the end of the turn that it tells of if that's later.
 
+## Passing ahead
+- While an earlier holder's turn is under way, even one whose days haven't begun, a holder who was named by email can pass ahead. They're asked to confirm, and can't then match or pass again in that round. Nobody can match ahead, and a paper holder waits for their turn.
+- The pass lasts for its round. New terms, a withdrawal or calling off voids it (question 18), and a new message from the buyer doesn't.
+- When their turn comes, it ends at once as a pass, with no "It's your turn" letter or reminder, and the next turn begins. If an earlier holder matches, it never comes.
+- Until then their row says "Will pass", and the date that's shown for the end of the turns leaves out their days. The earliest closing date still counts them.
+- The record has an entry when they pass ahead, and an ordinary pass when their turn comes. Passing ahead sends no mail.
+- If their turn begins while they're confirming, it's taken as an ordinary pass.
+
 ## On paper
 - With a paper holder, choosing an offer needs two trustees who have no stake and can sign in. Someone who is disabled or only invited doesn't count. If one leaves later, the turn waits until there's another.
-- When a paper holder's turn begins the trustees are mailed, and can print its notice for as long as the turn lasts. It names no buyer or other holder.
+- When a paper holder's turn begins the trustees are mailed, and can print its notice for as long as the turn lasts. It names no buyer or other holder, and has blank lines where a trustee writes its date and who should get the slip.
 - Each notice has a reference, such as 7F3A-09C2, that no other turn has had. Only trustees are shown it, and it can be typed in either case, with or without its hyphen.
 - One trustee enters that the notice was handed over or posted, and another confirms. The days count from the confirmation, with 3 more if it was posted. Until then the page says that they haven't begun.
 - After that, and before the deadline, a trustee can enter the signed answer with the slip's reference. It becomes the holder's answer when another trustee confirms it, even past the deadline, and the next turn begins then.
 - Meanwhile the turn has no deadline and nobody is reminded. Holders and the buyer see only that an answer is being checked. The buyer can still change their terms or withdraw.
 - One entry awaits confirmation at a time, and the other trustees are mailed about it. Any trustee can strike it out with a reason, including the one who made it. Nobody is mailed about that.
+- An entry still counts if its trustee has since lost that role. But if they've since made an offer on the property, it can only be struck out.
 - Striking out an answer leaves the holder at least 3 days from then. Like a late letter, that moves no closing date.
 - The reminder goes to the trustees, two days before the deadline or halfway through a turn of under four days, counting any days that were added. If the deadline moves, they're reminded again.
 - New terms, a withdrawal or calling off voids the notice and any unconfirmed entry.
