@@ -1,4 +1,4 @@
-import test_tabs { open_tab }
+import test_tabs { css, open_tab }
 import server/scenarios { TestClient, anonymous, checkpoint }
 import ./account { mailed_code, signed_in }
 import ./book
@@ -39,6 +39,17 @@ test "an admin invites someone as a trustee, demotes them, and disables them"
     expect ann.send(Server.people.list()) fails e and e.kind is :forbidden
     office.click("Disable ann@example.com")
     expect ann.send(Server.people.list()) fails e and e.kind is :signed_out
+  })
+}
+
+// The page's own color is a red, so a `primary` badge looks like an error.
+test "the role badges aren't red" with scenarios, test_tabs {
+  play(() => {
+    _ = (invited("ann", :trustee), invited("bo"))
+    tab = signed_in("admin").open_tab("/people")
+    expect tab.texts(css(".badge")) == ["admin", "trustee", "member"]
+    expect tab.texts(css(".badge.hue-1")) == ["admin", "trustee"]
+    expect tab.count(css(".badge.primary")) == 0
   })
 }
 

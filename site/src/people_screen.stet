@@ -52,7 +52,7 @@ view PeopleTable(everyone: List<Person>, is_admin: Bool) {
 }
 
 view RoleBadges(person: Person) {
-  <span class="badge" class.primary={person.role is not :member}>{person.role.name}</span>
+  <span class="badge" class.hue-1={person.role is not :member}>{person.role.name}</span>
   if person.is_invited { " " <span class="badge warning">"invited"</span> }
   if person.is_disabled { " " <span class="badge danger">"disabled"</span> }
 }
