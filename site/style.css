@@ -136,8 +136,8 @@ h2 { font-size: 1.3rem }
 .slip { margin-block-start: .5rem; padding-block-start: 1.25rem; border-block-start: 2px dashed var(--muted-foreground); break-inside: avoid }
 .slip .choice { display: flex; gap: .75rem }
 .slip .choice::before { content: ""; flex: none; width: 1.4rem; height: 1.4rem; border: 2px solid }
-.slip .signing { display: grid; grid-template-columns: 2fr 1fr; gap: 2rem; margin-block-start: 2.5rem }
-.slip .signing > span { border-block-start: 1px solid }
+.notice .blanks { display: grid; grid-template-columns: 2fr 1fr; gap: 2rem; margin-block-start: 2.5rem }
+.notice .blanks > span { border-block-start: 1px solid }
 
 @media print {
   .notice { padding: 0 }

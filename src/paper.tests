@@ -59,6 +59,7 @@ test "the notice prints with the terms and a slip, and no buyer, other holder, m
       expect tab.has_text(css("main"), part)
     }
 
+    expect tab.texts(css(".notice > .blanks span")) == ["Return the slip to", "Date of this notice"]
     for part in [sale.reference(), "I match", "I pass", "Signed"] {
       expect tab.has_text(css(".slip"), part)
     }
