@@ -149,6 +149,18 @@ pub fn with_paper_round() -> (Cast, TestClient) {
   (cast, una)
 }
 
+// The holders are Ann, Bo and Cy, with 14 days each, so Ann has until March 15. The other results
+// are Cy and Una.
+pub fn with_long_round(
+  line: Line = line_of(["Ann", "Bo", "Cy"], days: 14),
+) -> (Cast, TestClient, TestClient) {
+  ((offered, una), ann, cy) = (with_paper_offer(line), joined("Ann"), joined("Cy"))
+  cast = Cast { ..offered, ann }
+  cast.choose()
+  wait(10s)  // so that the first letters have gone
+  (cast, cy, una)
+}
+
 pub fn Cast.set_role(self, name: Str, role: Role) {
   @trustee.send(Server.people.set_role(people.id_of(@trustee, name), role))
 }
@@ -171,6 +183,12 @@ pub fn Cast.standing(self) -> Text {
     :matched(place) => "{page.holders[place].name} matched"
     :cleared => "cleared"
   }
+}
+
+// What their record has gained since the offer was chosen, oldest first.
+pub fn Cast.record_of(self, person: TestClient) -> List<Text> {
+  texts = page_of(person, @id).record.map(it => copy it.text)
+  texts[..texts.find_where(it => it.contains("chose the offer")) else never].reversed()
 }
 
 pub fn Cast.question(self) -> Seen<QuestionRef> {

@@ -65,7 +65,10 @@ pub fn set_reminder(edit db: State, property_id: Str, round: Round) {
 
 pub fn lapse(edit db: State, edit tx: Tx, property_id: Str) {
   var round = unsold_round(db, property_id) else return
-  if round.lapse(tx.now) { rounds.save_answer(edit db, edit tx, property_id, round) }
+  place = round.answers.size
+  if round.lapse(tx.now) {
+    rounds.save_answer(edit db, edit tx, property_id, round, place)
+  }
 }
 
 pub fn remind(edit db: State, edit tx: Tx, property_id: Str) {

@@ -20,6 +20,7 @@ pub type RoundEvent =
   | restarted(Terms)
   | told_late(holder: NamedHolder)
   | answered(holder: NamedHolder, outcome: Outcome)
+  | passed_ahead(holder: NamedHolder)
   | confirmed(holder: NamedHolder, step: PaperStep)
   | offer_withdrawn
   | called_off(Reason)
@@ -34,7 +35,8 @@ pub type Event =
   | round(buyer_id: Text, event: RoundEvent)
   | unconfirmed(holder: NamedHolder, step: PaperStep, event: PaperEvent)
 
-// `actor_id` is "" for a turn that ran out, or a letter that went late.
+// `actor_id` is "" for a turn that ran out, or a letter that went late. When a turn comes to a
+// holder who passed ahead, it's whoever ended the turn that was under way.
 pub data Entry { at: Moment, actor_id: Text, event: Event }
 
 pub fn NamedHolder.new(line: Line, place: Size) -> NamedHolder {

@@ -67,6 +67,7 @@ fn of_round(event: RoundEvent, viewer: Viewer, trustee: Str, buyer: Str) -> Text
     :answered(holder, :matched) => "{access.holder_name(viewer, holder)} matched the offer."
     :answered(holder, :passed) => "{access.holder_name(viewer, holder)} passed."
     :answered(holder, :lapsed) => "{access.holder_name(viewer, holder)} ran out of time."
+    :passed_ahead(holder) => "{access.holder_name(viewer, holder)} passed ahead of their turn."
     :confirmed(holder, step) =>
       "{trustee} confirmed that {step_in_words(step, access.holder_name(viewer, holder))}."
     :offer_withdrawn => "The chosen offer was withdrawn, which ended its round."

@@ -139,7 +139,7 @@ export mutation confirm(_: Staff, edit db: State, edit tx: Tx, seen: Seen<EntryR
       note_served(edit db, trustee, round.line.holders[holder.place].identity())
       deadlines.set_reminder(edit db, trustee.property_id, round)
     }
-    :answer(_) => rounds.move_on(edit db, edit tx, trustee.property_id, round)
+    :answer(_) => rounds.after_turn(edit db, edit tx, trustee.property_id, round, holder.place)
   }
 }
 

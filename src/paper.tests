@@ -104,12 +104,6 @@ fn Cast.deadline(self) -> Text {
   page_of(@trustee, @id).card.deadline.map(it => zone.format("%B %-d at %H:%M", it)) else "none"
 }
 
-// What their record has gained since the offer was chosen, oldest first.
-fn Cast.record_of(self, person: TestClient) -> List<Text> {
-  texts = page_of(person, @id).record.map(it => copy it.text)
-  texts[..texts.find_where(it => it.contains("chose the offer")) else never].reversed()
-}
-
 test "the days begin when a second trustee confirms the notice, and then run out" {
   play(() => {
     (sale, una) = with_paper_round()

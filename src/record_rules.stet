@@ -83,9 +83,17 @@ fn is_true_of_round(
       and late_word(round) is not none
       and round.answers.size == holder.place
       and is_in_line(holder, round.line)
-    :answered(holder, outcome) => earlier?.answers.size == holder.place
+    :answered(holder, outcome) => earlier is some(was)
+      and was.answers.size <= holder.place
       and round.answers.get(holder.place)?.outcome == outcome
-      and (outcome is :lapsed or round.line.holders.get(holder.place)?.email is not none)
+      and is_in_line(holder, round.line)
+      and if was.answers.size == holder.place {
+        outcome is :lapsed or round.line.holders[holder.place].email is not none
+      } else {
+        was.passed_ahead.has(holder.place)
+      }
+    :passed_ahead(holder) => is_pass_ahead(earlier, later)
+      and round.passed_ahead.last() == holder.place
       and is_in_line(holder, round.line)
     :confirmed(holder, step) => paperwork_in(earlier).entry?.step == step
       and earlier?.answers.size == holder.place
@@ -167,7 +175,8 @@ fn is_word_in_time(earlier: Round?, later: Round?) -> Bool {
   is_word_sent(earlier, later) and later is some(round) and late_word(round) is none
 }
 
-// One change may take two steps, as when a new price restarts a round.
+// One change may take several steps, as when a new price restarts a round, or a turn comes to a
+// holder who passed ahead.
 fn steps_have_their_own_entries(before: State, after: State) -> Bool {
   has_properties = after.properties.all_changes(before.properties, (id, earlier, later) => {
     has_line = earlier?.line == later?.line
@@ -195,7 +204,16 @@ fn steps_have_their_own_entries(before: State, after: State) -> Bool {
     })
   })
 
-  has_properties and has_offers and has_rounds
+  has_turns = after.rounds.all_changes(before.rounds, (id, old_row, new_row) => {
+    (some(earlier), some(round)) = (opened(old_row), opened(new_row)) else return true
+    every place in earlier.answers.size..round.answers.size {
+      adds_entry(before, after, id, it => {
+        it is :round(_, :answered(holder, _) | :confirmed(holder, _)) and holder.place == place
+      })
+    }
+  })
+
+  has_properties and has_offers and has_rounds and has_turns
 }
 
 fn adds_entry(before: State, after: State, property_id: Str, fits: fn(Event) -> Bool) -> Bool {

@@ -74,12 +74,24 @@ pub fn begin(edit db: State, edit tx: Tx, viewer: Viewer, buyer_id: Str, terms: 
   move_on(edit db, edit tx, viewer.property_id, round)
 }
 
+// Follows the end of the turn in this place. Any later answers are those of holders who had passed
+// ahead, whose turns ended with it.
+pub fn after_turn(edit db: State, edit tx: Tx, property_id: Str, round: Round, place: Size) {
+  for later in place + 1..round.answers.size {
+    publish_answer(edit db, edit tx, property_id, round, later)
+  }
+
+  move_on(edit db, edit tx, property_id, round)
+}
+
 // Follows the beginning of a round, or the end of a turn.
-pub fn move_on(edit db: State, edit tx: Tx, property_id: Str, round: Round) {
+fn move_on(edit db: State, edit tx: Tx, property_id: Str, round: Round) {
   if round.is_on_paper() and round.turn() is some(turn) { references.issue(edit db, edit tx, turn) }
   notices.prompt(db, edit tx, property_id, round)
 }
 
+// A pass that comes before the holder's turn is a pass ahead. So it counts whether or not their
+// turn has begun by the time that it arrives.
 export mutation answer(
   user: User,
   edit db: State,
@@ -99,11 +111,17 @@ export mutation answer(
   claim if succeeds {
     db.round_of(seen.value.property_id) is some(saved)
       and saved.question == seen.value.question
-      and saved.answers.last()?.outcome == (if choice is :pass { :passed } else { :matched })
+      and place_of(old db, user.id, saved) is some(mine)
+      and if asked?.stage() == :waiting(mine) {
+        saved.answers.get(mine)?.outcome == (if choice is :pass { :passed } else { :matched })
+      } else {
+        choice is :pass and saved.passed_ahead.has(mine)
+      }
   }
 
   // The rules would all hold if every answer were refused.
   claim if is_being_asked(old db, user.id, seen.value, tx.now) { succeeds }
+  claim if choice is :pass and may_pass_ahead(old db, user.id, seen.value) { succeeds }
 
   holder = access.viewer(db, user, seen.value.property_id)
   var round = access.round(db, holder)
@@ -115,29 +133,49 @@ export mutation answer(
     fail calls.invalid(explanation(refusal))
   }
 
-  save_answer(edit db, edit tx, holder.property_id, round)
+  if place < round.answers.size {
+    save_answer(edit db, edit tx, holder.property_id, round, place)
+  } else {
+    event = RoundEvent.passed_ahead(NamedHolder(round.line, place))
+    db.put_round(holder.property_id, round)
+    notices.publish(edit db, edit tx, holder.property_id, :round(round.buyer_id, event))
+  }
 }
 
 // Whether it's this user's turn to answer that very question, and they still have time.
 spec fn is_being_asked(db: State, user_id: Str, ref: QuestionRef, now: Moment) -> Bool {
-  db.properties.row(ref.property_id) is some(property)
-    and property.status is :for_sale
-    and db.round_of(ref.property_id) is some(round)
-    and round.line == property.line
-    and round.question == ref.question
+  round_asking(db, ref) is some(round)
     and round.stage() is :waiting(place)
-    and db.people.row(user_id) is some(person)
-    and round.line.place_of(person.email) == place
+    and place_of(db, user_id, round) == place
     and not (round.deadline() is some(deadline) and now >= deadline)
 }
 
-// Saves a round that has just had a turn end.
-pub fn save_answer(edit db: State, edit tx: Tx, property_id: Str, round: Round) {
-  place = round.answers.size - 1
-  event = RoundEvent.answered(NamedHolder(round.line, place), round.answers[place].outcome)
+spec fn may_pass_ahead(db: State, user_id: Str, ref: QuestionRef) -> Bool {
+  round_asking(db, ref) is some(round)
+    and place_of(db, user_id, round) is some(place)
+    and round.may_pass_ahead(place, ref.question)
+}
+
+spec fn round_asking(db: State, ref: QuestionRef) -> Round? {
+  (property, round) = (try db.properties.row(ref.property_id), try db.round_of(ref.property_id))
+  is_open = property.status is :for_sale and round.line == property.line
+  if is_open and round.question == ref.question { round } else { none }
+}
+
+spec fn place_of(db: State, user_id: Str, round: Round) -> Size? {
+  round.line.place_of((try db.people.row(user_id)).email)
+}
+
+// Saves a round in which the turn in this place has just ended.
+pub fn save_answer(edit db: State, edit tx: Tx, property_id: Str, round: Round, place: Size) {
   db.put_round(property_id, round)
+  publish_answer(edit db, edit tx, property_id, round, place)
+  after_turn(edit db, edit tx, property_id, round, place)
+}
+
+fn publish_answer(edit db: State, edit tx: Tx, property_id: Str, round: Round, place: Size) {
+  event = RoundEvent.answered(NamedHolder(round.line, place), round.answers[place].outcome)
   notices.publish(edit db, edit tx, property_id, :round(round.buyer_id, event))
-  move_on(edit db, edit tx, property_id, round)
 }
 
 table explanation(refusal: Refusal) -> Str {

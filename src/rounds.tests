@@ -1,16 +1,19 @@
 import calls { Edit }
 import tasks
-import server/scenarios { anonymous, kill, start, wait }
+import zone
+import server/scenarios { anonymous, checkpoint, kill, start, wait }
 import ../share/listing { Details, Listing }
 import ../share/terms { Proposal }
 import ./account { joined }
 import ./cast {
-  line_of, make_offer, manse, page_of, revise_offer, terms_of, with_offer, with_round,
-  withdraw_offer,
+  Cast, line_of, make_offer, manse, march, page_of, revise_offer, terms_of, wait_until,
+  with_long_round, with_offer, with_round, withdraw_offer,
 }
 import ./main { play }
+import ./notices { inbox }
 import ./people
 import ./properties
+import ./sales
 
 with scenarios
 
@@ -249,5 +252,185 @@ test "with a paper holder, choosing needs two trustees who have no stake and can
     sale.set_role("una", :trustee)
     sale.trustee.send(Server.people.set_disabled(una_id, false))
     sale.choose()
+  })
+}
+
+// ## Passing ahead
+
+fn to_the_minute(at: Moment?) -> Text {
+  at.map(it => zone.format("%B %-d at %H:%M", it)) else "none"
+}
+
+fn Cast.turn_end(self) -> Text { to_the_minute(page_of(@trustee, @id).card.deadline) }
+
+fn Cast.latest_end(self) -> Text { to_the_minute(@progress().latest_end) }
+
+test "two holders pass ahead, so the first one's pass lets the outsider proceed at once" {
+  play(() => {
+    (sale, cy, _) = with_long_round()
+    expect sale.latest_end() == "April 12 at 09:00"
+    wait_until(march(2, "12:00"))
+    (since, earliest) = (checkpoint(), page_of(sale.olga, sale.id).earliest_closing)
+    sale.answer(cy, :pass)
+    expect sale.latest_end() == "March 29 at 09:00"
+    sale.answer(sale.bo, :pass)
+    expect sale.latest_end() == "March 15 at 09:00" and sale.turn_end() == "March 15 at 09:00"
+    expect sale.standing() == "Ann until 2027-03-15"
+    expect page_of(sale.olga, sale.id).earliest_closing == earliest
+    expect sale.finalize() fails e and e.message.contains("until every holder has passed")
+
+    wait_until(march(3, "10:00"))
+    expect since.outgoing_calls("MAIL").is_empty()
+    sale.answer(sale.ann, :pass)
+    record = page_of(sale.trustee, sale.id).record[..5].reversed()
+    expect record.map(it => "{to_the_minute(it.at)}: {it.text}") == [
+      "March 2 at 12:00: Cy passed ahead of their turn.",
+      "March 2 at 12:00: Bo passed ahead of their turn.",
+      "March 3 at 10:00: Ann passed.",
+      "March 3 at 10:00: Bo passed.",
+      "March 3 at 10:00: Cy passed.",
+    ]
+
+    expect inbox(since, each("bo", "cy")).is_empty()
+    expect inbox(since, each("admin", "una", "olga")) == ["The outside offer may proceed"]
+    expect sale.standing() == "cleared"
+    sale.finalize()
+  })
+}
+
+test "a pass ahead outlasts a restart of the server, and the holder after it has all their days" {
+  play(() => {
+    (sale, _, _) = with_long_round()
+    since = checkpoint()
+    sale.answer(sale.bo, :pass)
+    kill()
+    start([])
+    wait_until(march(15, "08:59"))
+    expect sale.standing() == "Ann until 2027-03-15"
+    wait(2m)
+    expect sale.standing() == "Cy until 2027-03-29" and sale.turn_end() == "March 29 at 09:00"
+    expect inbox(since, "cy") == ["It's your turn"]
+    expect sale.record_of(sale.olga)
+      == ["Holder 2 passed ahead of their turn.", "Holder 1 ran out of time.", "Holder 2 passed."]
+
+    wait_until(march(29, "08:50"))
+    expect inbox(since, "ann") == ["Your turn ends soon", "Your turn has run out"]
+    expect inbox(since, "cy") == ["It's your turn", "Your turn ends soon"]
+    expect inbox(since, "bo").is_empty()
+  })
+}
+
+test "after a match, nobody can pass ahead, and a pass that was made ahead never counts" {
+  play(() => {
+    (sale, cy, _) = with_long_round()
+    sale.answer(cy, :pass)
+    sale.answer(sale.ann, :match_offer)
+    expect sale.answer(sale.bo, :pass) fails e and e.message.contains("earlier holder has matched")
+    for_olga = Seen.of(sales.RoundRef { ..sale.round().value, stage: :cleared })
+    expect sale.trustee.send(Server.sales.finalize(for_olga)) fails e
+      and e.message.contains("have changed since you looked")
+    sale.finalize()
+    record = sale.record_of(cy)
+    expect record[..2] == ["Cy passed ahead of their turn.", "Ann matched the offer."]
+    expect record.size == 3 and record[2].contains("finalized the sale to Ann")
+  })
+}
+
+test "only a holder passes ahead, only once, and nobody matches ahead" {
+  play(() => {
+    (sale, cy, _) = with_long_round()
+    expect sale.answer(sale.bo, :match_offer) fails e and e.message == "It isn't your turn yet."
+    for other in [copy sale.trustee, copy sale.olga] {
+      expect sale.answer(other, :pass) fails e and e.kind is :forbidden
+    }
+
+    sale.answer(cy, :pass)
+    expect sale.answer(cy, each(:pass, :match_offer)) fails e
+      and e.message.contains("already answered")
+    expect sale.record_of(sale.trustee) == ["Cy passed ahead of their turn."]
+
+    sale.answer(sale.ann, :pass)
+    sale.answer(sale.bo, :match_offer)
+    expect sale.standing() == "Bo matched"
+  })
+}
+
+test "a pass ahead ends with its round, though the same offer is chosen again" {
+  play(() => {
+    (sale, cy, _) = with_long_round()
+    passing = Server.rounds.answer(sale.question(), :pass)
+    cy.send(passing)
+    wait_until(march(2, "09:00"))
+    sale.call_off()
+    expect sale.bo.send(passing) fails e and e.message.contains("no offer for you to answer")
+    sale.choose()
+    wait_until(march(3, "10:00"))
+    sale.answer(sale.ann, :pass)
+    sale.answer(sale.bo, :pass)
+    expect sale.standing() == "Cy until 2027-03-17" and sale.turn_end() == "March 17 at 10:00"
+    sale.answer(cy, :match_offer)
+    expect sale.standing() == "Cy matched"
+  })
+}
+
+test "new terms void a pass ahead, even if they're changed back" {
+  play(() => {
+    (sale, cy, _) = with_long_round()
+    passing = Server.rounds.answer(sale.question(), :pass)
+    cy.send(passing)
+    revise_offer(sale.olga, sale.id, each(terms_of(200_000), terms_of(380_000, "2027-07-01")))
+    if each(false, true) { revise_offer(sale.olga, sale.id, terms_of(380_000)) }
+    expect sale.bo.send(passing) fails e and e.message.starts_with("The terms changed")
+    expect sale.latest_end() == "April 12 at 09:00"
+
+    sale.answer(sale.bo, :pass)
+    sale.answer(sale.ann, :pass)
+    expect sale.standing() == "Cy until 2027-03-15"
+    expect sale.finalize() fails e and e.message.contains("until every holder has passed")
+  })
+}
+
+test "a new message from the buyer leaves a pass ahead standing" {
+  play(() => {
+    sale = with_round()
+    sale.answer(sale.bo, :pass)
+    revise_offer(sale.olga, sale.id, terms_of(380_000), "We'd keep the garden.")
+    sale.answer(sale.ann, :pass)
+    expect sale.standing() == "cleared"
+  })
+}
+
+test "when three holders pass at the same time, each pass is recorded once and in order" {
+  play(() => {
+    simulate(only: [], () => {
+      (sale, cy, _) = with_long_round()
+      (since, passing) = (checkpoint(), Server.rounds.answer(sale.question(), :pass))
+      holders = [copy sale.ann, copy sale.bo, cy]
+      expect tasks.map_index(3, i => holders[i].post_call(passing).status()) == [200, 200, 200]
+      expect sale.record_of(sale.trustee).filter(it => not it.contains("ahead"))
+        == ["Ann passed.", "Bo passed.", "Cy passed."]
+      expect inbox(since, "olga") == ["The outside offer may proceed"]
+    })
+  })
+}
+
+test "when a pass ahead and a new price race, no pass is left on the new terms" {
+  play(() => {
+    simulate(only: [], () => {
+      sale = with_round()
+      passing = Server.rounds.answer(sale.question(), :pass)
+      change = Edit.of(Proposal { terms: terms_of(380_000) }, Proposal { terms: terms_of(200_000) })
+      replies = tasks.map_index(2, i => {
+        if i == 0 {
+          sale.bo.post_call(passing)
+        } else {
+          sale.olga.post_call(Server.offers.revise(sale.id, change))
+        }
+      })
+
+      expect replies[1].status() == 200
+      sale.answer(sale.ann, :pass)
+      expect sale.standing() == "Bo until 2027-03-08"
+    })
   })
 }

@@ -85,6 +85,7 @@ fn goes_on(earlier: Round?, later: Round?) -> Bool {
   (later is some(round) and not round.answers.is_empty())
     or is_word_sent(earlier, later)
     or is_paperwork(earlier, later)
+    or is_pass_ahead(earlier, later)
 }
 
 fn rounds_begin_fairly(before: State, after: State, now: Moment) -> Bool {
@@ -94,6 +95,7 @@ fn rounds_begin_fairly(before: State, after: State, now: Moment) -> Bool {
     offer = opened(after.offers.get((id, round.buyer_id))) else return false
     round.began == now
       and round.word is :unsent
+      and round.passed_ahead.is_empty()
       and after.properties.get(id)?.line == round.line
       and offer.status is :open
       and offer.proposal.terms == round.question.terms
@@ -121,6 +123,7 @@ fn new_terms_restart_the_turns(before: State, after: State) -> Bool {
     if opened(before.rounds.get(key.0))?.buyer_id != key.1 { return true }
     opened(after.rounds.get(key.0)) is some(round)
       and round.answers.is_empty()
+      and round.passed_ahead.is_empty()
       and round.question.terms == terms
   })
 }
@@ -137,18 +140,23 @@ fn turns_end_fairly(before: State, after: State, now: Moment, user_id: Str) -> B
     round = opened(new_row) else return true
     if is_word_sent(opened(old_row), round) { return round.word == :sent(now) }
     if round.answers.is_empty() or is_paperwork(opened(old_row), round) { return true }
+    if is_pass_ahead(opened(old_row), round) { return true }
     opened(old_row) is some(earlier)
       and is_next_turn(earlier, round, now, before.people.get(user_id))
   })
 }
 
-// Whether `round` is `earlier` with one more answer, which `person` had the right to add.
+// Whether `round` is `earlier` with the next answer, which `person` had the right to add, and then
+// the passes that were waiting for it.
 fn is_next_turn(earlier: Round, round: Round, now: Moment, person: Person?) -> Bool {
   holder = earlier.line.holders.get(earlier.answers.size) else return false
-  answer = round.answers.last() else return false
-  var expected = Round { ..earlier, word: :unsent }
-  expected.answers.push(Answer { outcome: answer.outcome, at: now })
-  if has_match(earlier) or round != expected { return false }
+  answer = round.answers.get(earlier.answers.size) else return false
+  is_added = round == Round { ..earlier, answers: round.answers, word: :unsent }
+    and round.answers[..earlier.answers.size] == earlier.answers
+    and answer.at == now
+  if has_match(earlier) or not is_added or not has_due_passes(earlier, round, answer) {
+    return false
+  }
 
   if answer.outcome is :lapsed { return are_days_up(earlier, now) }
 
@@ -203,6 +211,55 @@ fn is_described_alike(earlier: Property?, later: Property?) -> Bool {
 fn listings_hold_still(before: State, after: State) -> Bool {
   after.properties.all_changes(before.properties, (id, earlier, later) => {
     earlier is none or not before.rounds.has(id) or is_described_alike(earlier, later)
+  })
+}
+
+// ## Passing ahead
+
+// Whether all that has changed is that more holders have passed ahead.
+fn is_pass_ahead(earlier: Round?, later: Round?) -> Bool {
+  (some(was), some(round)) = (earlier, later) else return false
+  round.passed_ahead.size > was.passed_ahead.size
+    and was == Round { ..round, passed_ahead: was.passed_ahead }
+}
+
+// Whether `answer` is followed by a pass for each of the next holders who passed ahead, and by
+// nothing else. After a match, their turns never come.
+fn has_due_passes(earlier: Round, round: Round, answer: Answer) -> Bool {
+  (first, end) = (earlier.answers.size + 1, round.answers.size)
+  if answer.outcome is :matched { return end == first }
+  pass = Answer { outcome: :passed, at: answer.at }
+  not earlier.passed_ahead.has(end) and every place in first..end {
+    earlier.passed_ahead.has(place) and round.answers[place] == pass
+  }
+}
+
+// `rounds_begin_fairly` says that a round begins with none.
+fn passes_ahead_are_their_own(before: State, after: State, user_id: Str) -> Bool {
+  after.rounds.all_changes(before.rounds, (_, old_row, new_row) => {
+    (some(earlier), some(round)) = (opened(old_row), opened(new_row)) else return true
+    if round.passed_ahead == earlier.passed_ahead or not goes_on(earlier, round) { return true }
+    place = round.passed_ahead.last() else return false
+    email = earlier.line.holders.get(place)?.email else return false
+    before.people.get(user_id)?.email == email
+      and round.passed_ahead[..round.passed_ahead.size - 1] == earlier.passed_ahead
+      and not earlier.passed_ahead.has(place)
+      and earlier.answers.size < place
+      and not has_match(earlier)
+  })
+}
+
+// This says what must never happen to the other holders. Someone's passing ahead doesn't touch the
+// turn that's under way, nobody else's turn is skipped, and the next one begins with all its days.
+fn passing_ahead_takes_nothing(before: State, after: State, now: Moment) -> Bool {
+  after.rounds.all_changes(before.rounds, (_, old_row, new_row) => {
+    (some(earlier), some(round)) = (opened(old_row), opened(new_row)) else return true
+    if round.passed_ahead.size > earlier.passed_ahead.size { return is_pass_ahead(earlier, round) }
+    (first, end) = (earlier.answers.size + 1, round.answers.size)
+    if end <= first { return true }
+    turn_start(round) == now
+      and round.word is :unsent
+      and every place in first..end { earlier.passed_ahead.has(place) }
   })
 }
 

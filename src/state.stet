@@ -209,6 +209,18 @@ pub State is saved_state.Stored {
     )
     proved require kept_word
 
+    kept_own_passes = tx.keeps_rule(
+      "only the holder can pass ahead for themselves, and it can't be taken back",
+      passes_ahead_are_their_own(before, after, tx.user_id),
+    )
+    proved require kept_own_passes
+
+    kept_others_turns = tx.keeps_rule(
+      "passing ahead takes nothing from any other holder",
+      passing_ahead_takes_nothing(before, after, tx.now),
+    )
+    proved require kept_others_turns
+
     kept_fair_turns = tx.keeps_rule(
       "a turn ends only by its holder's answer in time, or when all their days are up",
       turns_end_fairly(before, after, tx.now, tx.user_id),

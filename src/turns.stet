@@ -34,7 +34,8 @@ pub type Word =
   | on_paper(Paperwork)
 
 // One run of turns on one set of terms. `answers[i]` is that of `line.holders[i]`, and `word` is
-// about the turn that's under way. Its default is only for old rows.
+// about the turn that's under way. Its default is only for old rows. `passed_ahead` has the places
+// of those who passed before their turn, so new terms leave those passes behind with their round.
 pub data Round {
   question: Question,
   buyer_id: Text,
@@ -42,6 +43,7 @@ pub data Round {
   began: Moment,
   answers: List<Answer> = [],
   word: Word = :untracked,
+  passed_ahead: List<Size> = [],
 }
 
 // This tells a turn from every other, even the same holder's in another round.
@@ -116,14 +118,16 @@ pub fn Round.expected_deadline(self, now: Moment) -> Moment? {
 pub fn Round.latest_end(self, now: Moment) -> Moment? {
   deadline = try @expected_deadline(now)
   if @line.holders[@answers.size + 1..].any(holder => holder.is_on_paper()) { return none }
-  deadline + 24h * @line.days * (@line.holders.size - @answers.size - 1)
+  will_pass = @passed_ahead.count(place => place > @answers.size)
+  deadline + 24h * @line.days * (@line.holders.size - @answers.size - 1 - will_pass)
 }
 
 // ## Answers
 
 pub type Refusal = old_terms | not_yet | already_answered | out_of_time | matched_by_another
 
-// Returns why the holder in this place can't answer `seen` now, or none if they can.
+// Returns why the holder in this place can't end their turn by answering `seen` now, or none if
+// they can. It's only `:not_yet` for someone who can pass ahead.
 pub fn Round.refusal(self, place: Size, seen: Question, now: Moment) -> Refusal? {
   // A holder is never turned away in their own turn, and nobody else is ever let through.
   claim (result is none)
@@ -137,26 +141,49 @@ pub fn Round.refusal(self, place: Size, seen: Question, now: Moment) -> Refusal?
   }
 
   turn = @turn() else return :matched_by_another
-  if turn.place != place { return :not_yet }
+  if turn.place != place {
+    return if @passed_ahead.has(place) { :already_answered } else { :not_yet }
+  }
+
   if @deadline() is some(deadline) and now >= deadline { :out_of_time } else { none }
 }
 
-// Records the choice of the holder in this place, who was looking at `seen`.
+// Records the choice of the holder in this place, who was looking at `seen`. A pass can be made
+// ahead of their turn.
 pub fn Round.answer(edit self, place: Size, seen: Question, choice: Choice, now: Moment) {
-  claim succeeds == ((old self).refusal(place, seen, now) is none)
-  claim if succeeds { seen.terms == @question.terms and @answers.size == place + 1 }
+  spec is_ahead = choice is :pass and (old self).may_pass_ahead(place, seen)
+  claim succeeds == ((old self).refusal(place, seen, now) is none or is_ahead)
+  claim if succeeds { seen.terms == @question.terms }
+  claim if succeeds and not is_ahead { @has_moved_on_from(place) }
   claim if succeeds { (@stage() == :matched(place)) == (choice is :match_offer) }
+  claim if is_ahead { @passed_ahead.has(place) and @stage() == (old self).stage() }
 
-  if @refusal(place, seen, now) is some(refusal) { fail refusal }
-  @end_turn(if choice is :pass { :passed } else { :matched }, now)
+  match @refusal(place, seen, now) {
+    none => @end_turn(if choice is :pass { :passed } else { :matched }, now)
+    some(:not_yet) if choice is :pass => @passed_ahead.push(place)
+    some(refusal) => fail refusal
+  }
+}
+
+pub spec fn Round.may_pass_ahead(self, place: Size, seen: Question) -> Bool {
+  seen == @question
+    and @stage() is :waiting(current)
+    and current < place
+    and not @passed_ahead.has(place)
+}
+
+// Whether this turn has ended, and no later one has unless its holder passed ahead.
+spec fn Round.has_moved_on_from(self, place: Size) -> Bool {
+  place < @answers.size and every later in place + 1..@answers.size { @passed_ahead.has(later) }
 }
 
 // Ends the turn that's under way if its days are up, and returns whether they were.
 pub fn Round.lapse(edit self, now: Moment) -> Bool {
   claim result == ((old self).deadline() is some(deadline) and now >= deadline)
 
-  // However late this is called, it takes one turn, and the next holder has all their days.
-  claim @answers.size <= old @answers.size + 1
+  // However late this is called, it takes one turn, and the next holder who hasn't passed ahead has
+  // all their days.
+  claim if result { @has_moved_on_from(old @answers.size) } else { @answers == old @answers }
   claim if result {
     @deadline() is none and @deadline_if_sent(now) == now + 24h * @line.days
   }
@@ -167,8 +194,13 @@ pub fn Round.lapse(edit self, now: Moment) -> Bool {
   true
 }
 
+// Each turn that then comes to a holder who passed ahead ends at once.
 fn Round.end_turn(edit self, outcome: Outcome, now: Moment) {
   @answers.push(Answer { outcome, at: now })
+  while outcome is not :matched and @passed_ahead.has(@answers.size) {
+    @answers.push(Answer { outcome: :passed, at: now })
+  }
+
   @word = :unsent
 }
 

@@ -72,6 +72,26 @@ test "each refusal gives the right reason" {
   expect round.refusal(2, question(), day(3)) == :matched_by_another
 }
 
+test "a pass ahead takes its holder's days out of the turns, and ends theirs when it comes" {
+  var round = new_round()
+  round.answer(1, question(), :pass, day(1))
+  expect round.stage() == :waiting(0) and round.deadline() == day(7)
+  expect round.latest_end(day(1)) == day(14)
+  expect round.refusal(1, question(), day(1)) == :already_answered
+  expect round.lapse(day(7)) and round.answers[1] == Answer { outcome: :passed, at: day(7) }
+  expect round.stage() == :waiting(2) and round.latest_end(day(7)) == day(14)
+}
+
+test "a pass ahead has to be on the current terms, and waits for a turn that may never come" {
+  var round = new_round()
+  earlier = Question { ..question(), round_id: "earlier" }
+  expect round.answer(1, earlier, :pass, day(1)) fails Refusal.old_terms
+  round.answer(1, question(), :pass, day(1))
+  round.answer(0, question(), :match_offer, day(2))
+  expect round.answers.size == 1
+  expect round.answer(each(1, 2), question(), :pass, day(2)) fails Refusal.matched_by_another
+}
+
 type Place = Int where 0 <= it <= 2
 type Hours = Int where 1 <= it <= 200
 type Step = reply(Place, Choice) | wait(Hours) | deliver
@@ -80,20 +100,26 @@ type Step = reply(Place, Choice) | wait(Hours) | deliver
 test "a round goes as a queue of holders would" (steps: List<Step>) {
   var round = new_round(), now = day(0)
   var front = 0, hours_left = 168, has_match = false, is_told = true
+  var gone = Set<Int>()  // Those who have passed ahead.
   for step in steps {
     match step {
       :reply(place, choice) => {
         is_taken = not (round.answer(place, question(), choice, now) fails _)
-        expect is_taken == (place == front and not has_match)
-        if is_taken and choice is :pass { (front, hours_left, is_told) = (front + 1, 168, false) }
-        if is_taken and choice is :match_offer { has_match = true }
+        is_ahead = choice is :pass and place > front and not gone.has(place)
+        expect is_taken == ((place == front or is_ahead) and not has_match)
+        match choice {
+          _ if not is_taken => {}
+          _ if is_ahead => _ = gone.add(place)
+          :pass => (front, hours_left, is_told) = (next_after(front, gone), 168, false)
+          :match_offer => has_match = true
+        }
       }
       :wait(hours) => for _ in 0..hours {
         now += 1h
         _ = round.lapse(now)
         hours_left -= 1
         if hours_left == 0 and is_told and front < 3 and not has_match {
-          (front, hours_left, is_told) = (front + 1, 168, false)
+          (front, hours_left, is_told) = (next_after(front, gone), 168, false)
         }
       }
       :deliver => if not is_told {
@@ -109,5 +135,12 @@ test "a round goes as a queue of holders would" (steps: List<Step>) {
     is_running = expected == waiting and (is_told or hours_left >= 167)
     expect round.expected_deadline(now)
       == if is_running { some(now + 1h * hours_left) } else { none }
+    behind = [1, 2].count(it => it > front and not gone.has(it))
+    expect round.latest_end(now)
+      == if is_running { some(now + 1h * (hours_left + 168 * behind)) } else { none }
   }
+}
+
+fn next_after(front: Int, gone: Set<Int>) -> Int {
+  [1, 2].first_where(it => it > front and not gone.has(it)) else 3
 }

@@ -45,6 +45,7 @@ view Letter(notice: PrintedNotice) {
     <strong>"You have {notice.days.with_noun("day", "days")} to answer, "</strong>
     "or {notice.days + post_days} if this notice was posted. They count from when the trustees confirm that it was handed over or posted. Mark and sign the slip, and get it to a trustee in time for them to enter it, or your turn will run out. This notice is void if the terms change, or if the offer is withdrawn or called off."
   </p>
+
   // A trustee writes these in.
   <div class="blanks"><span>"Return the slip to"</span><span>"Date of this notice"</span></div>
 }
