@@ -38,6 +38,7 @@ pub data ModelRound {
   is_told: Bool = false,
   entry: (Who, Paper)? = none,
   is_matched: Bool = false,
+  will_pass: List<Who> = [],
 }
 
 // A place that someone lost, and hasn't had back.
@@ -68,6 +69,12 @@ pub fn Model.is_trustee(self, who: Who) -> Bool {
 pub fn Model.whose_turn(self) -> Who? {
   round = try @round
   if round.is_matched { none } else { @line.get(round.turn) }
+}
+
+// Those whose turn is still to come, and who haven't passed ahead.
+pub fn Model.later_holders(self) -> List<Who> {
+  (some(_), some(round)) = (@whose_turn(), @round) else return []
+  @line[round.turn + 1..].filter(it => not round.will_pass.has(it))
 }
 
 pub fn Model.hours_to_wait(self) -> Int? {
@@ -123,9 +130,13 @@ pub fn Model.act(edit self, who: Who, action: Action) -> Bool {
     }
     :answer(is_match) => {
       round = @round else return false
-      if @whose_turn() != who { return false }
-      turn = if is_match { round.turn } else { round.turn + 1 }
-      @set_round(ModelRound { buyer: round.buyer, turn, is_matched: is_match })
+      if @whose_turn() == who {
+        @end_turn(is_match)
+      } else {
+        if is_match or not @later_holders().has(who) { return false }
+        @round = ModelRound { ..round, will_pass: round.will_pass + [who] }
+        @record.push(Readers { holders: true, buyer: round.buyer })
+      }
     }
     :finalize => {
       round = @round else return false
@@ -198,8 +209,7 @@ fn Model.act_on_paper(edit self, who: Who, action: Action) -> Bool {
 
   if author == who { return false }
   match paper {
-    :matching => @set_round(ModelRound { buyer: round.buyer, turn: round.turn, is_matched: true })
-    :passing => @set_round(ModelRound { buyer: round.buyer, turn: round.turn + 1 })
+    :matching | :passing => @end_turn(paper is :matching)
     :handed_over | :posted => {
       hours_allowed = 24 * (turn_days + if paper is :posted { 3 } else { 0 })
       @round = ModelRound { ..round, is_told: true, hours_used: 0, hours_allowed }
@@ -227,7 +237,7 @@ pub fn Model.pass_an_hour(edit self) {
 
   if round.hours_used == round.hours_allowed {
     @tell([holder], "Your turn has run out")
-    @set_round(ModelRound { buyer: round.buyer, turn: round.turn + 1 })
+    @end_turn(false)
   }
 }
 
@@ -260,6 +270,17 @@ fn Model.has_room(self, bid: Bid) -> Bool { bid.closing >= @earliest_closing() }
 
 fn Model.close_offer(edit self, who: Who) {
   if edit @offers.get(who) is some(offer) { offer.is_open = false }
+}
+
+fn Model.end_turn(edit self, is_matched: Bool) {
+  earlier = @round else never
+  next = if is_matched { @whose_turn() } else { @later_holders().first() }
+  turn = if next is some(holder) { @line.find(holder) else never } else { @line.size }
+  for _ in earlier.turn + 1..turn {
+    @record.push(Readers { holders: true, buyer: earlier.buyer })
+  }
+
+  @set_round(ModelRound { buyer: earlier.buyer, turn, is_matched, will_pass: earlier.will_pass })
 }
 
 fn Model.set_round(edit self, round: ModelRound) {

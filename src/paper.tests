@@ -400,3 +400,64 @@ test "an entry outlasts a restart, and is confirmed once even if the server cras
     expect sale.standing() == "Bo until 2027-03-08" and sale.record_of(sale.bo).size == 2
   })
 }
+
+// ## Beside a holder who passes ahead
+
+test "a paper holder waits for their turn, which begins as the one before it is passed"
+    with test_tabs {
+  play(() => {
+    var line = cast.line_of(["Ann", "Bo"], days: 14)
+    line.holders.push(on_paper("Edith"))
+    (sale, _, una) = cast.with_long_round(line)
+    ediths =
+      Seen.of(TurnRef { property_id: sale.id, turn: Turn { ..sale.turn().value.turn, place: 2 } })
+    for entering in [
+      Server.paper.enter_notice(ediths, :handed_over),
+      Server.paper.enter_answer(ediths, :pass, "0000-0000"),
+    ] {
+      expect una.send(entering) fails e and e.message == "It isn't the turn of a holder on paper."
+    }
+
+    since = checkpoint()
+    sale.answer(sale.bo, :pass)
+    expect sale.progress().latest_end is none
+    sale.answer(sale.ann, :pass)
+    expect inbox(since, each("admin", "una")) == ["A notice has to be served on paper"]
+    expect inbox(since, "bo").is_empty() and sale.standing() == "Edith, with no deadline"
+
+    tab = una.open_tab("/properties/{sale.id}/notice")
+    for part in ["Edith", "3 Glebe Row", "Return the slip to", "Date of this notice"] {
+      expect tab.has_text(css("main"), part)
+    }
+
+    expect not tab.screen().contains("Ann") and not tab.screen().contains("Bo")
+  })
+}
+
+test "a pass ahead leaves a paper turn as it was, and counts once that turn's answer is confirmed" {
+  play(() => {
+    (sale, una) = with_paper_offer(cast.edith_and(["Bo"], days: 14))
+    sale.choose()
+    (since, steps_first) = (from_now(), each(0..4))
+    for step in 0..4 {
+      if step == steps_first {
+        before = page_of(una, sale.id).card
+        sale.answer(sale.bo, :pass)
+        expect page_of(una, sale.id).card == before
+      }
+
+      match step {
+        0 => sale.enter_notice(sale.trustee)
+        1 => sale.confirm(una)
+        2 => sale.enter_answer(sale.trustee, :pass)
+        else => expect sale.finalize() fails e and e.message.contains("until every holder has")
+      }
+    }
+
+    sale.confirm(una)
+    expect sale.record_of(sale.olga).reversed()[..2]
+      == ["Holder 2 passed.", "The trustees confirmed that Holder 1 passed on paper."]
+    expect inbox(since, "bo").is_empty() and sale.standing() == "cleared"
+    sale.finalize()
+  })
+}

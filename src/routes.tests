@@ -21,8 +21,15 @@ test "the server agrees with a plain model of a sale" (seed: u32) with scenarios
   set_time_limit(5m)
   play(() => {
     var rng = random.new(seed)
-    first_lines: [[Who]] = [[:ann, :bo], [:ann, :bo], [:edith, :ann], [:ann, :edith]]
-    var (sale, model) = set_up(first_lines[rng.below(4)])
+    first_lines: [[Who]] = [
+      [:ann, :bo],
+      [:ann, :bo],
+      [:edith, :ann],
+      [:ann, :edith],
+      [:bo, :ann, :edith],
+      [:edith, :olga, :ann],
+    ]
+    var (sale, model) = set_up(first_lines[rng.below(6)])
     var steps_left = 60, hour_signed_in = model.hour
     while steps_left > 0 {
       // A session lasts 30 days, and a sale that has waits can take longer.
@@ -92,8 +99,12 @@ fn pick(edit rng: random.Rng, model: Model) -> (Who, Action) {
     [:olga, :bo],
     [:edith, :ann],
     [:bo, :edith],
+    [:ann, :bo, :olga],
   ]
+  later = model.later_holders().filter(it => it is not :edith)
   (likely, action): (Who, Action) = match rng.below(21) {
+    _ if not later.is_empty() and rng.below(4) == 0 =>
+      (later[rng.below(later.size)], :answer(rng.below(4) == 0))
     _ if model.whose_turn() == :edith and rng.below(4) > 0 => pick_on_paper(edit rng, model)
     20 => pick_on_paper(edit rng, model)
     0..=2 => (buyer, :make(bid))
@@ -108,7 +119,7 @@ fn pick(edit rng: random.Rng, model: Model) -> (Who, Action) {
     15 | 16 => (:admin, :finalize)
     17 => (:admin, :call_off)
     18 => (:admin, :set_on_market(not model.is_on_market or rng.below(2) == 0))
-    else => (:admin, :name_holders(lines[rng.below(7)]))
+    else => (:admin, :name_holders(lines[rng.below(8)]))
   }
 
   (if rng.below(4) == 0 { anyone } else { likely }, action)
@@ -265,6 +276,11 @@ fn Sale.expect_page(self, who: Who, model: Model) {
     (some(:edith), true, none) => some(:served)
     (some(:edith), true, some(_)) => some(:being_checked)
     else => none
+  }
+
+  expect progress.latest_end.map(hours_until) == match model.hours_left() {
+    _ if model.whose_turn() is none or model.later_holders().has(:edith) => none
+    left => left.map(it => it + 24 * turn_days * model.later_holders().size)
   }
 
   expect match progress.stage {
