@@ -84,7 +84,7 @@ A *round* is one run of turns on one set of terms.
 - When their turn comes, it ends at once as a pass, with no "It's your turn" letter or reminder, and the next turn begins. If an earlier holder matches, it never comes.
 - Until then their row says "Will pass", and the date that's shown for the end of the turns leaves out their days. The earliest closing date still counts them.
 - The record has an entry when they pass ahead, and an ordinary pass when their turn comes. Passing ahead sends no mail.
-- If their turn begins while they're confirming, it's taken as an ordinary pass.
+- A pass ahead that arrives after their turn has begun is an ordinary pass.
 
 ## On paper
 - With a paper holder, choosing an offer needs two trustees who have no stake and can sign in. Someone who is disabled or only invited doesn't count. If one leaves later, the turn waits until there's another.

@@ -53,6 +53,7 @@ pub data Progress {
   question: Question,
   stage: Stage,
   answers: List<Answer>,
+  passed_ahead: List<Size>,
   latest_end: Moment?,
   is_past_closing: Bool,
 }
@@ -138,6 +139,7 @@ fn progress_of(round: Round, now: Moment, zone: ServerZone) -> Progress {
     question: round.question,
     stage: round.stage(),
     answers: round.answers,
+    passed_ahead: round.passed_ahead,
     latest_end: round.latest_end(now),
     is_past_closing: closing.is_past(round.question.terms, now, zone),
   }

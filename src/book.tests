@@ -23,7 +23,7 @@ test "a sale goes from a chosen offer, through a pass and a match, to its end" {
     office.click("Yes, choose it")
     wait(5s)
     expect headline(office) == "Waiting for Ann" and not office.screen().contains("Finalize")
-    expect headline(bo) == "Waiting for Ann" and not bo.is_visible("Pass")
+    expect headline(bo) == "Waiting for Ann" and buttons(bo) == ["Pass ahead"]
     expect ann.texts(css(".standing dd")) == ["$380,000", "June 30, 2027"]
 
     ann.click("Pass")
@@ -173,6 +173,100 @@ test "a trustee calls off a round, and can then choose again" {
     tab.type("Reason", "The survey found a boundary error.")
     tab.click("Call it off")
     expect headline(tab) == "No offer has been chosen yet" and tab.is_visible("Choose Olga's offer")
+  })
+}
+
+// ## Passing ahead
+
+fn outcomes(tab: BrowserTab) -> List<Text> { tab.texts(css(".turns .outcome.muted")) }
+
+fn buttons(tab: BrowserTab) -> List<Text> { tab.texts(css(".standing button")) }
+
+test "a holder confirms passing ahead, and everyone in the round sees that they will pass" {
+  play(() => {
+    (sale, third, _) = cast.with_long_round()
+    (ann, bo, cy) = (sale.open_for(sale.ann), sale.open_for(sale.bo), sale.open_for(third))
+    (tom, olga) = (sale.open_for(sale.trustee), sale.open_for(sale.olga))
+    expect [ann, bo, cy, tom, olga].map(buttons)
+      == [["Match $380,000", "Pass"], ["Pass ahead"], ["Pass ahead"], ["Call off this round"], []]
+    expect plain(olga.screen()).contains("By Apr 12, 2027, 9:00 AM at the latest")
+
+    bo.click("Pass ahead")
+    expect bo.has_text(css("dialog"), "$380,000, closing June 30, 2027. This can't be taken back.")
+    bo.click("Cancel")
+    expect outcomes(bo) == ["Waiting", "Waiting"]
+    bo.click("Pass ahead")
+    bo.click("Yes, pass")
+    wait(5s)
+    expect buttons(bo).is_empty() and bo.has_text(css(".standing"), "You've passed ahead")
+    for tab in [ann, bo, cy, tom, olga] {
+      expect outcomes(tab) == ["Will pass", "Waiting"]
+      expect plain(tab.screen()).contains("By Mar 29, 2027, 9:00 AM at the latest")
+    }
+
+    expect ann.texts(css(".turns strong"))[1] == "Bo" and not olga.screen().contains("Bo ")
+    expect olga.texts(css(".turns strong"))[1] == "Holder 2"
+    expect olga.is_visible("Holder 2 passed ahead of their turn.")
+
+    sale.answer(sale.ann, :pass)
+    wait(5s)
+    expect olga.texts(css(".turns .is-done .badge")) == ["Passed", "Passed"]
+    expect [ann, bo, cy].map(buttons) == [[], [], ["Match $380,000", "Pass"]]
+  })
+}
+
+test "after a match, the turn of a holder who passed ahead never came" {
+  play(() => {
+    (sale, cy, _) = cast.with_long_round()
+    sale.answer(cy, :pass)
+    sale.answer(sale.ann, :match_offer)
+    tab = sale.open_for(each(copy sale.bo, copy cy))
+    expect outcomes(tab) == ["Turn never came", "Turn never came"] and buttons(tab).is_empty()
+    expect not tab.has_text(css(".standing"), "passed ahead")
+  })
+}
+
+test "a holder whose turn begins while they're confirming a pass ahead passes, or is asked afresh" {
+  play(() => {
+    sale = with_round()
+    tab = sale.open_for(sale.bo)
+    tab.click("Pass ahead")
+    sale.answer(sale.ann, :pass)
+    if each(false, true) {
+      wait(5s)
+      expect headline(tab) == "It's your turn" and not tab.is_visible("Yes, pass")
+      tab.click("Pass")
+    }
+
+    tab.click("Yes, pass")
+    expect sale.record_of(sale.bo) == ["Ann passed.", "Bo passed."]
+  })
+}
+
+test "a holder who is confirming a pass ahead on one price doesn't pass on another" {
+  play(() => {
+    sale = with_round()
+    tab = sale.open_for(sale.bo)
+    tab.click("Pass ahead")
+    revise_offer(sale.olga, sale.id, terms_of(200_000))
+    if each(false, true) { wait(5s) }
+    tab.click("Yes, pass")
+    wait(5s)
+    expect tab.screen().contains("changed") and outcomes(tab) == ["Waiting"]
+  })
+}
+
+test "a holder whose page was open through new terms can match when their turn comes" {
+  play(() => {
+    sale = with_round()
+    tab = sale.open_for(sale.bo)
+    revise_offer(sale.olga, sale.id, terms_of(200_000))
+    wait(5s)
+    sale.answer(sale.ann, :pass)
+    wait(5s)
+    tab.click("Match $200,000")
+    tab.click("Yes, match it")
+    expect sale.standing() == "Bo matched"
   })
 }
 

@@ -278,6 +278,7 @@ fn Sale.expect_page(self, who: Who, model: Model) {
     else => none
   }
 
+  expect progress.passed_ahead.map(place => model.line[place]) == round.will_pass
   expect progress.latest_end.map(hours_until) == match model.hours_left() {
     _ if model.whose_turn() is none or model.later_holders().has(:edith) => none
     left => left.map(it => it + 24 * turn_days * model.later_holders().size)

@@ -1,4 +1,5 @@
-// What a holder presses in their turn. Each answer is sent with the terms that they were shown.
+// What a holder presses in their turn, or ahead of it. Each answer is sent with the terms that they
+// were shown.
 import calls
 import widgets/dialog
 import ../../src/rounds { QuestionRef }
@@ -30,5 +31,21 @@ pub view HolderButtons(property_id: Text, question: Question) {
   <div class="row">
     <button class="primary" on.click={await match_offer()}>"Match {question.terms.price}"</button>
     <button on.click={await pass()}>"Pass"</button>
+  </div>
+}
+
+pub view PassAheadButton(property_id: Text, question: Question) {
+  live decision = calls.deciding_on(QuestionRef { property_id, question })
+
+  fn pass_ahead() {
+    detail = "You won't get a turn to buy for {in_words(question.terms)}. This can't be taken back. You'll be asked again if those terms change."
+    if await dialog.confirm("Pass ahead of your turn?", detail, accept: "Yes, pass", is_destructive: true) {
+      await Server.rounds.answer(@decision.seen, :pass)
+    }
+  }
+
+  <div class="row">
+    <button on.click={await pass_ahead()}>"Pass ahead"</button>
+    <span class="muted">"If you don't want to buy on these terms, you can say so now."</span>
   </div>
 }

@@ -1,7 +1,7 @@
 // The top of a property's screen, which says where the sale stands and what comes next.
 import locale
 import ../../src/book { Progress, PropertyPage }
-import ./holder_buttons { HolderButtons }
+import ./holder_buttons { HolderButtons, PassAheadButton }
 import ./parts { ordinal, TermsFigures }
 import ./trustee_buttons { TrusteeButtons }
 
@@ -28,6 +28,12 @@ pub view Standing(page: PropertyPage) {
       <TermsFigures terms={progress.question.terms}/>
       if @my_turn {
         <HolderButtons property_id={page.card.id} question={progress.question}/>
+      } else if page.card.part is :holder(mine) and progress.stage is :waiting(place) and place < mine {
+        if progress.passed_ahead.has(mine) {
+          <p class="muted">"You've passed ahead. You'll be asked again if the terms change."</p>
+        } else {
+          <PassAheadButton property_id={page.card.id} question={progress.question}/>
+        }
       }
       if page.card.part is :trustee and page.card.phase is not :sold {
         <TrusteeButtons page={page} progress={progress} purchaser={purchaser_name(page, progress)}/>

@@ -47,8 +47,10 @@ view HolderRow(page: PropertyPage, place: Size, holder: KnownHolder) {
       } else {
         <div class="outcome"><span class="badge warning">{held_up(page.card)}</span></div>
       }
-    } else if page.progress?.stage is some(:waiting(_)) {
-      <div class="outcome muted">"Waiting"</div>
+    } else if page.progress is some(progress) and progress.stage is :waiting(_) {
+      <div class="outcome muted">
+        if progress.passed_ahead.has(place) { "Will pass" } else { "Waiting" }
+      </div>
     } else if page.progress is not none {
       <div class="outcome muted">"Turn never came"</div>
     }
