@@ -133,6 +133,24 @@ test "a rival can't tell a chosen offer's terms, or the holder's answer" with sc
   })
 }
 
+test "a rival can't tell that a holder has passed ahead" with scenarios {
+  set_time_limit(5m)
+  two_worlds.run(play, worlds => {
+    (sale, quin) = (cast.with_round(), joined("quin"))
+    make_offer(quin, sale.id, terms_of(340_000))
+    outsiders = [trustee_with_offer(sale.trustee, sale.id), quin, anonymous()]
+    passing = Server.rounds.answer(sale.question(), :pass)
+    _ = worlds.secretly(owner: sale.bo, outsiders: outsiders, () => sale.bo.post_call(passing))
+    for outsider in outsiders {
+      _ = outsider.post_call(passing)
+      _ = outsider.post_call(Server.offers.decline(best_offer(sale.olga, sale.id)))
+    }
+
+    try_to_end(sale.round(), outsiders)
+    try_accounts(outsiders)
+  })
+}
+
 test "a holder can't tell whose offer was chosen, even if they're a trustee" with scenarios {
   set_time_limit(5m)
   two_worlds.run(play, worlds => {

@@ -496,6 +496,82 @@ test "a reference stays with its turn" {
   expect broken_by(state, "tom", it => it.references.remove(("first", 0))) == rule
 }
 
+// ## Passing ahead
+
+// A round of Ann, Bo and Cy, whose answers were all given on day 1.
+fn long_round(outcomes: [Outcome], passed_ahead: [Size]) -> Round {
+  answers = outcomes.map(outcome => Answer { outcome, at: on_day(1) })
+  Round { ..round_with([]), line: line_of(["ann", "bo", "cy"]), answers, passed_ahead }
+}
+
+fn during(round: Round) -> State {
+  var state = offered()
+  state.people.insert("cy", Person { name: "Someone", email: address_of("cy") })
+  _ = state.properties.update("manse", property => { property.line = round.line })
+  state.put_round("manse", round)
+  state
+}
+
+fn broken_by_step(earlier: Round, user_id: Str, round: Round) -> Text? {
+  broken_by_round(during(earlier), user_id, 1, round)
+}
+
+test "only the holder can pass ahead for themselves, and it can't be taken back" {
+  (fresh, cys) = (long_round([], []), long_round([], [2]))
+  expect broken_by_step(fresh, "cy", cys) is none
+  expect broken_by_step(cys, "bo", long_round([], [2, 1])) is none
+
+  rule = "only the holder can pass ahead for themselves, and it can't be taken back"
+  for other in ["ann", "bo", "tom", "olga", ""] { expect broken_by_step(fresh, other, cys) == rule }
+
+  expect broken_by_step(fresh, "cy", long_round([], [1, 2])) == rule
+  expect broken_by_step(fresh, "ann", long_round([], [0])) == rule
+  expect broken_by_step(cys, "cy", long_round([], [2, 2])) == rule
+  expect broken_by_step(long_round([:matched], []), "cy", long_round([:matched], [2])) == rule
+  expect broken_by_step(long_round([:passed], [2]), "cy", long_round([:passed], [])) == rule
+  expect broken_by_step(cys, "cy", fresh) is not none
+
+  var with_edith = fresh
+  with_edith.line.holders[2] = cast.on_paper("Edith")
+  expect broken_by_step(with_edith, each("tom", ""), Round { ..with_edith, passed_ahead: [2] })
+    == rule
+}
+
+test "passing ahead takes nothing from any other holder" {
+  rule = "passing ahead takes nothing from any other holder"
+  (bos, cys) = (long_round([], [1]), long_round([], [2]))
+  expect broken_by_step(bos, "ann", long_round([:passed, :passed], [1])) is none
+  expect broken_by_step(bos, "ann", long_round([:passed, :passed, :passed], [1])) == rule
+  expect broken_by_step(cys, "ann", long_round([:passed, :passed, :passed], [2])) == rule
+  expect broken_by_step(long_round([], []), "cy", long_round([:passed], [2])) == rule
+
+  var backdated = long_round([:passed, :passed], [1])
+  backdated.answers[1].at = on_day(0)
+  expect broken_by_step(bos, "ann", backdated) == rule
+}
+
+test "a pass that was made ahead counts as a pass when its turn comes, and not after a match" {
+  rule = "a turn ends only by its holder's answer in time, or when all their days are up"
+  bos = long_round([], [1])
+  expect broken_by_step(bos, "ann", long_round([:matched], [1])) is none
+  outcomes: [Outcome] =
+    each([:passed], [:passed, :matched], [:passed, :lapsed], [:matched, :passed])
+  expect broken_by_step(bos, "ann", long_round(outcomes, [1])) == rule
+  expect broken_by_step(bos, "bo", long_round([:passed, :passed], [1])) == rule
+}
+
+test "no pass ahead is carried into a new round" {
+  rule = "a round begins now, with the promised holders and an open offer's terms"
+  bos = Round { ..round_with([]), passed_ahead: [1] }
+  expect broken_by_round(offered(), "tom", 0, bos) == rule
+  broken = broken_by(during(bos), "olga", state => {
+    put_offer(edit state, 200_000)
+    state.put_round("manse", Round { ..round_with([], price: 200_000), passed_ahead: [1] })
+  })
+
+  expect broken == rule
+}
+
 // ## The record
 
 fn put_entry(edit state: State, entry: Entry, owner: Str = "manse") {
@@ -632,6 +708,21 @@ test "each step of a round is recorded as it happened" {
       it.rounds.remove("manse")
     },
   )
+}
+
+test "a pass ahead is recorded when it's made, and again when its turn comes" {
+  (ann, bo, cy) = (holder(0, "ann"), holder(1, "bo"), holder(2, "cy"))
+  (ahead, passed) = (of_olga(:passed_ahead(bo)), of_olga(:answered(bo, :passed)))
+  not_ahead = [passed, of_olga(:passed_ahead(cy)), of_olga(:passed_ahead(holder(1, "cy")))]
+  expect_record(during(long_round([], [])), "bo", 1, [ahead], not_ahead, it => {
+    it.put_round("manse", long_round([], [1]))
+  })
+
+  (both, not_passed) =
+    ([of_olga(:answered(ann, :passed)), passed], [ahead, of_olga(:answered(cy, :passed))])
+  expect_record(during(long_round([], [1])), "ann", 1, both, not_passed, it => {
+    it.put_round("manse", long_round([:passed, :passed], [1]))
+  })
 }
 
 test "each entry, confirmation and striking out on paper is recorded as it happened" {
