@@ -18,8 +18,9 @@ fn is_paper_turn(round: Round) -> Bool {
 }
 
 fn each_is_told_their_own_way(before: State, after: State) -> Bool {
-  after.rounds.all_changes(before.rounds, (_, _, new_row) => {
+  after.rounds.all_changes(before.rounds, (_, old_row, new_row) => {
     round = opened(new_row) else return true
+    if is_pass_ahead(opened(old_row), round) { return true }  // That leaves the turn as it was.
     match round.word {
       :on_paper(_) => is_paper_turn(round)
       :sent(_) => not is_paper_turn(round)

@@ -77,11 +77,46 @@ pub fn begin(edit db: State, edit tx: Tx, viewer: Viewer, buyer_id: Str, terms: 
 // Follows the end of the turn in this place. Any later answers are those of holders who had passed
 // ahead, whose turns ended with it.
 pub fn after_turn(edit db: State, edit tx: Tx, property_id: Str, round: Round, place: Size) {
-  for later in place + 1..round.answers.size {
-    publish_answer(edit db, edit tx, property_id, round, later)
-  }
-
+  publish_answers(edit db, edit tx, property_id, round, place + 1)
   move_on(edit db, edit tx, property_id, round)
+}
+
+fn publish_answers(edit db: State, edit tx: Tx, property_id: Str, round: Round, first: Size) {
+  claim db.record_size(property_id) >= (old db).record_size(property_id)
+  claim only_adds_answers(old db, db, old tx, property_id, round, first)
+
+  for place in first..round.answers.size {
+    invariant tx.now == old tx.now and tx.user_id == old tx.user_id
+    invariant db.record_size(property_id) >= (old db).record_size(property_id)
+    invariant only_adds_answers(old db, db, old tx, property_id, round, first)
+
+    publish_answer(edit db, edit tx, property_id, round, place)
+  }
+}
+
+// Whether each entry is as it was, or is a new one about an answer from place `first` on.
+spec fn only_adds_answers(
+  before: State,
+  after: State,
+  tx: Tx,
+  property_id: Str,
+  round: Round,
+  first: Size,
+) -> Bool {
+  every key: (Text, Text) {
+    identical(after.entries.row(key), before.entries.row(key))
+      or (before.entries.row(key) is none
+        and key.0 == property_id
+        and after.entries.row(key)?.owner == property_id
+        and after.entry_of(key) is some(entry)
+        and entry.at == tx.now
+        and entry.actor_id == tx.user_id
+        and entry.event is :round(buyer_id, :answered(holder, outcome))
+        and buyer_id == round.buyer_id
+        and first <= holder.place
+        and round.answers.get(holder.place)?.outcome == outcome
+        and round.line.holders.get(holder.place)?.name == holder.name)
+  }
 }
 
 // Follows the beginning of a round, or the end of a turn.
@@ -168,6 +203,10 @@ spec fn place_of(db: State, user_id: Str, round: Round) -> Size? {
 
 // Saves a round in which the turn in this place has just ended.
 pub fn save_answer(edit db: State, edit tx: Tx, property_id: Str, round: Round, place: Size) {
+  claim if succeeds {
+    db.round_of(property_id) is some(saved) and identical(saved, round)
+  }
+
   db.put_round(property_id, round)
   publish_answer(edit db, edit tx, property_id, round, place)
   after_turn(edit db, edit tx, property_id, round, place)

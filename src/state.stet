@@ -103,6 +103,12 @@ pub spec fn State.offer_of(self, property_id: Str, buyer_id: Str) -> Offer? {
   opened(@offers.row((property_id, buyer_id)))
 }
 
+pub spec fn State.entry_of(self, key: (Text, Text)) -> Entry? { opened(@entries.row(key)) }
+
+pub spec fn State.record_size(self, property_id: Str) -> Int {
+  @entries.count_in(:under(property_id))
+}
+
 // The claims on these three tell a rule's proof what is inside the private row.
 pub fn State.put_round(edit self, property_id: Str, take round: Round) {
   claim opened(@rounds.row(property_id)) is some(saved) and identical(saved, round)

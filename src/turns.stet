@@ -154,7 +154,11 @@ pub fn Round.answer(edit self, place: Size, seen: Question, choice: Choice, now:
   spec is_ahead = choice is :pass and (old self).may_pass_ahead(place, seen)
   claim succeeds == ((old self).refusal(place, seen, now) is none or is_ahead)
   claim if succeeds { seen.terms == @question.terms }
-  claim if succeeds and not is_ahead { @has_moved_on_from(place) }
+  claim if succeeds and not is_ahead {
+    @has_moved_on_from(place)
+      and @answers[place].outcome == (if choice is :pass { :passed } else { :matched })
+  }
+
   claim if succeeds { (@stage() == :matched(place)) == (choice is :match_offer) }
   claim if is_ahead { @passed_ahead.has(place) and @stage() == (old self).stage() }
 
@@ -197,7 +201,15 @@ pub fn Round.lapse(edit self, now: Moment) -> Bool {
 // Each turn that then comes to a holder who passed ahead ends at once.
 fn Round.end_turn(edit self, outcome: Outcome, now: Moment) {
   @answers.push(Answer { outcome, at: now })
+  spec first = @answers.size
   while outcome is not :matched and @passed_ahead.has(@answers.size) {
+    invariant first <= @answers.size and @answers[..first - 1] == old @answers
+    invariant @answers[first - 1] == Answer { outcome, at: now }
+    invariant outcome is not :matched or @answers.size == first
+    invariant every place in first..@answers.size {
+      @passed_ahead.has(place) and @answers[place] == Answer { outcome: :passed, at: now }
+    }
+
     @answers.push(Answer { outcome: :passed, at: now })
   }
 

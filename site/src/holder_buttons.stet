@@ -39,7 +39,12 @@ pub view PassAheadButton(property_id: Text, question: Question) {
 
   fn pass_ahead() {
     detail = "You won't get a turn to buy for {in_words(question.terms)}. This can't be taken back. You'll be asked again if those terms change."
-    if await dialog.confirm("Pass ahead of your turn?", detail, accept: "Yes, pass", is_destructive: true) {
+    if await dialog.confirm(
+      "Pass ahead of your turn?",
+      detail,
+      accept: "Yes, pass",
+      is_destructive: true,
+    ) {
       await Server.rounds.answer(@decision.seen, :pass)
     }
   }

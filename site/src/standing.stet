@@ -28,7 +28,9 @@ pub view Standing(page: PropertyPage) {
       <TermsFigures terms={progress.question.terms}/>
       if @my_turn {
         <HolderButtons property_id={page.card.id} question={progress.question}/>
-      } else if page.card.part is :holder(mine) and progress.stage is :waiting(place) and place < mine {
+      } else if page.card.part is :holder(mine)
+          and progress.stage is :waiting(place)
+          and place < mine {
         if progress.passed_ahead.has(mine) {
           <p class="muted">"You've passed ahead. You'll be asked again if the terms change."</p>
         } else {
