@@ -59,7 +59,13 @@ test "after an hour, each person's page says that the days haven't begun" with t
       part = page_of(person, sale.id).card.part
       expect tab.received_text().contains("ann@") == (part is :trustee)
       expect tab.received_text().contains("Ann") == (part is not :outsider)
-      expect tab.is_visible("Pass") == (part == :holder(0))
+      expect tab.texts(css(".standing button")).join(" | ") == match part {
+        :trustee => "Call off this round"
+        :holder(0) => "Match $380,000 | Pass"
+        :holder(_) => "Pass ahead"
+        :outsider => ""
+      }
+
       tab.visit("/")
       expect tab.is_visible("Turn 1 of 2 · Days haven't begun")
       expect tab.screen().contains("you can match or pass now") == (part == :holder(0))
