@@ -402,10 +402,10 @@ test "a new message from the buyer leaves a pass ahead standing" {
 
 test "when three holders pass at the same time, each pass is recorded once and in order" {
   play(() => {
+    (sale, cy, _) = with_long_round()
+    (since, passing) = (checkpoint(), Server.rounds.answer(sale.question(), :pass))
+    holders = [copy sale.ann, copy sale.bo, cy]
     simulate(only: [], () => {
-      (sale, cy, _) = with_long_round()
-      (since, passing) = (checkpoint(), Server.rounds.answer(sale.question(), :pass))
-      holders = [copy sale.ann, copy sale.bo, cy]
       expect tasks.map_index(3, i => holders[i].post_call(passing).status()) == [200, 200, 200]
       expect sale.record_of(sale.trustee).filter(it => not it.contains("ahead"))
         == ["Ann passed.", "Bo passed.", "Cy passed."]
@@ -416,10 +416,10 @@ test "when three holders pass at the same time, each pass is recorded once and i
 
 test "when a pass ahead and a new price race, no pass is left on the new terms" {
   play(() => {
+    sale = with_round()
+    passing = Server.rounds.answer(sale.question(), :pass)
+    change = Edit.of(Proposal { terms: terms_of(380_000) }, Proposal { terms: terms_of(200_000) })
     simulate(only: [], () => {
-      sale = with_round()
-      passing = Server.rounds.answer(sale.question(), :pass)
-      change = Edit.of(Proposal { terms: terms_of(380_000) }, Proposal { terms: terms_of(200_000) })
       replies = tasks.map_index(2, i => {
         if i == 0 {
           sale.bo.post_call(passing)
