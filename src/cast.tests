@@ -80,6 +80,11 @@ pub fn post_line(trustee: TestClient, id: Str, line: Line) -> Reply {
   trustee.post_call(Server.properties.update(id, change))
 }
 
+pub fn set_details(trustee: TestClient, id: Str, details: Details) {
+  saved = trustee.send(Server.properties.to_edit(id))
+  _ = trustee.send(Server.properties.update(id, Edit.of(saved, Listing { ..saved, details })))
+}
+
 pub fn terms_of(price: Int, closing: Str = "2027-06-30") -> Terms {
   Terms { price: dollars(price), closing: time.Date.read(closing) else panic("that's a date") }
 }

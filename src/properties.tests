@@ -2,8 +2,11 @@ import test_tabs { css, open_tab }
 import server/scenarios { anonymous }
 import ./account { join_by_form, joined, signed_in }
 import ./book
-import ./cast { edith_and, line_of, list_manse, manse, on_paper, with_paper_offer }
+import ./cast {
+  edith_and, line_of, list_manse, manse, on_paper, set_details, with_paper_offer, with_round,
+}
 import ./main { play }
+import ./notices { from_now }
 import ./people { invited }
 
 with scenarios
@@ -140,6 +143,45 @@ test "a buyer who is then named as a holder can still withdraw their offer" with
     tab.click("Withdraw offer")
     tab.click("Withdraw")
     expect tab.count(css(".own-offer")) == 0 and not tab.is_visible("Make an offer")
+  })
+}
+
+// ## Addresses
+
+test "an unsold listing's address isn't given to another, however it's typed" {
+  play(() => {
+    sale = with_round()
+    sale.answer(sale.ann, :match_offer)
+    field = Details { name: "The Field", address: "Behind 12 Chapel Lane" }
+    field_id = sale.trustee.send(Server.properties.add(Listing { details: field, line: Line {} }))
+    again = Listing {
+      details: Details { name: "Manse", address: "12  chapel LANE" },
+      line: line_of(["Cy"]),
+    }
+
+    if each(false, true) {
+      sale.call_off()
+      sale.trustee.send(Server.properties.set_on_market(sale.id, false))
+    }
+
+    (since, cards) = (from_now(), sale.trustee.send(Server.book.cards()))
+    refusal = "The Old Manse is already listed at that address, and hasn't been sold."
+    expect sale.trustee.send(Server.properties.add(again)) fails e and e.message == refusal
+    expect set_details(sale.trustee, field_id, again.details) fails e and e.message == refusal
+    scenarios.wait(1m)
+    expect sale.trustee.send(Server.book.cards()) == cards
+    expect cast.page_of(sale.trustee, field_id).record.size == 1
+    expect since.outgoing_calls("MAIL").is_empty()
+  })
+}
+
+test "a sold property's address can be listed again" {
+  play(() => {
+    sale = with_round()
+    sale.answer(sale.ann, :match_offer)
+    sale.finalize()
+    _ = list_manse(sale.trustee, [])
+    expect list_manse(sale.trustee, []) fails e and e.message.contains("already listed")
   })
 }
 
