@@ -28,6 +28,18 @@ pub data Details {
   asking_price: Price? = none,
 }
 
+// Two listings with the same key are one property. Capitals and spacing don't make another, and nor
+// does a character that can't be seen, as may come with a pasted address.
+pub fn address_key(address: Str) -> Text {
+  var visible = ""
+  for char in address.chars {
+    is_space = unicode.trim("{char}").is_empty()
+    if not is_space and not unicode.is_default_ignorable(char) { visible.push_char(char) }
+  }
+
+  unicode.name_key(visible)
+}
+
 pub table Tie | label: Str {
   tenant      | "Tenant"
   neighbor    | "Neighbor"

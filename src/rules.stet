@@ -214,6 +214,17 @@ fn listings_hold_still(before: State, after: State) -> Bool {
   })
 }
 
+// Listings that already share an address keep it, and can still be edited and sold.
+fn addresses_are_not_repeated(before: State, after: State) -> Bool {
+  after.properties.all_changes(before.properties, (id, earlier, later) => {
+    key = address_key(later?.details.address else return true)
+    if earlier is some(was) and address_key(was.details.address) == key { return true }
+    after.properties.all().to_list().all(((other_id, other)) => {
+      other_id == id or other.status is :sold(_) or address_key(other.details.address) != key
+    })
+  })
+}
+
 // ## Passing ahead
 
 // Whether all that has changed is that more holders have passed ahead.

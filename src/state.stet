@@ -9,7 +9,7 @@ import server/members
 import server/private_rows { Private }
 import server/saved_state
 import server/store
-import ../share/listing { Details, Identity, Line, Name }
+import ../share/listing { address_key, Details, Identity, Line, Name }
 import ../share/terms { Proposal, Terms }
 import ./events { Entry, Event, ListingEvent, NamedHolder, OfferEvent, PaperEvent, RoundEvent }
 import ./roles { Role }
@@ -272,6 +272,12 @@ pub State is saved_state.Stored {
       listings_hold_still(before, after),
     )
     proved require kept_listings
+
+    kept_addresses = tx.keeps_rule(
+      "no listing is given the address of another that's unsold",
+      addresses_are_not_repeated(before, after),
+    )
+    proved require kept_addresses
 
     kept_promise = tx.keeps_rule(
       "an outsider buys only after every holder has passed or run out of time",

@@ -1,6 +1,7 @@
 // These tests break each rule in `State.rules` on purpose. The mutations never do, so nothing else
 // would notice if a rule were weakened or removed.
 import server/change_time { ChangeTime }
+import ../share/listing { Address }
 import ./cast { address_of, each_other_property, line_of, manse, terms_of }
 import ./turns { PaperEntry, Question, Span, Word }
 
@@ -183,6 +184,28 @@ test "what's sold is the property that the holders were asked about" {
   expect broken_by(state, "tom", it => set_details(edit it, cheaper)) is none
   expect broken_by(state, "tom", it => set_details(edit it, other))
     == "what's sold is the property that the holders were asked about"
+}
+
+fn put_hall(edit state: State, address: Address) {
+  state.properties.put("hall", Property {
+    details: Details { name: "Hall", address },
+    line: Line {},
+  })
+}
+
+test "no listing is given the address of another that's unsold" {
+  var state = listed()
+  if each(false, true) { put_hall(edit state, "3 Market Street") }
+  set_status(edit state, each(:for_sale, :off_market))
+  expect broken_by(state, "tom", it => put_hall(edit it, "14 Chapel Lane")) is none
+  expect broken_by(state, "tom", it => put_hall(edit it, "12  chapel LANE"))
+    == "no listing is given the address of another that's unsold"
+
+  var shared = copy state
+  put_hall(edit shared, "12 Chapel Lane")
+  expect broken_by(shared, "tom", it => put_hall(edit it, "12  chapel LANE")) is none
+  set_status(edit state, :sold(:outsider))
+  expect broken_by(state, "tom", it => put_hall(edit it, "12 Chapel Lane")) is none
 }
 
 // Takes Bo off on day 0.
