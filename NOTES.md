@@ -41,6 +41,7 @@ A *round* is one run of turns on one set of terms.
 18. Nothing on paper starts a holder's days or counts as their answer until two different trustees with no stake have vouched for it, for that very turn.
 19. Only the holder can pass ahead for themselves.
 20. Passing ahead takes nothing from any other holder, who still has all their days and can still match.
+21. No listing is given the address of another that's unsold, whatever its capitals and spacing. Listings that shared an address before this rule keep it.
 
 ## Other rules
 - One trustee acts for all, except on paper. The app records who acted, and holds no vote.
@@ -71,6 +72,7 @@ A *round* is one run of turns on one set of terms.
 - Withdrawing the chosen offer ends its round, unless a holder has matched it.
 - The earliest closing date is the day after the last turn could end, with 3 more days for each paper holder. That applies whenever an offer is made, changed or chosen.
 - An outside offer can be finalized until its closing date ends, in the church's time zone. A match can be finalized later too.
+- Addresses are compared without their spaces or any character that can't be seen, so "12A" is "12 a". A listing that's off the market keeps its address, and the refusal names it.
 - Between rounds, a property can be taken off the market. Its offers are kept, and can only be withdrawn or declined.
 - Between rounds, a change to a listing's name, kind, address or description goes in the record with the old and new wording, for trustees and holders to read. Nobody is mailed, and open offers stand. A new asking price isn't recorded, and a refused edit saves nothing.
 - A holder with an email address is mailed when they're named or taken off, when a move starts a wait, when their turn begins or runs out, and when a round restarts, is called off, is withdrawn or ends in a sale. They're reminded two days before their deadline, or halfway through a turn of under four days.

@@ -5,7 +5,7 @@ import server/two_worlds
 import ../share/listing { Address, Line, Name }
 import ../share/terms { Proposal }
 import ./account { joined, mailed_code, signed_in }
-import ./cast { address_of, best_offer, list_manse, make_offer, name_holders, terms_of }
+import ./cast { address_of, best_offer, list_at, list_manse, make_offer, name_holders, terms_of }
 import ./main { play }
 import ./people { invited }
 import ./offers
@@ -327,13 +327,14 @@ fn set_up_users(name: Str) -> Customer {
   expect signed_out.post("/_calls/sign_out", "").status() == 204
   ((clerk, _), (leaver, leaver_id)) =
     (invited("clerk-{name}", :trustee), invited("left-{name}", :trustee))
-  make_offer(user, list_manse(admin, []), terms_of(380_000))
-  _ = list_manse(admin, [])  // This one is left for the test to make an offer on.
-  withdrawn_id = list_manse(admin, [])
+  make_offer(user, list_at(admin, "1 {name} Road", []), terms_of(380_000))
+  withdrawn_id = list_at(admin, "2 {name} Road", [])
   make_offer(user, withdrawn_id, terms_of(1))
   cast.withdraw_offer(user, withdrawn_id)
   set_up_turn(admin, name)
-  expect name_holders(admin, list_manse(admin, []), ["first", "second"]).status() == 200
+  expect name_holders(admin, list_at(admin, "3 {name} Road", []), ["first", "second"]).status()
+    == 200
+  _ = list_at(admin, "5 {name} Road", [])  // This one is left for the test to make an offer on.
   Customer {
     people: [user],
     staff: [copy admin, copy clerk],  // They may see every user's data.
@@ -348,7 +349,7 @@ fn set_up_users(name: Str) -> Customer {
 
 // Makes it the user's turn to answer on one property.
 fn set_up_turn(admin: TestClient, name: Str) {
-  id = list_manse(admin, [Name.of(name) else never])
+  id = list_at(admin, "4 {name} Road", [Name.of(name) else never])
   make_offer(joined("buyer-{name}"), id, terms_of(250_000))
   cast.choose_offer(admin, best_offer(admin, id))
 }

@@ -44,13 +44,8 @@ pub fn edith_and(names: [Name], days: Days = 7) -> Line {
   Line { holders: [on_paper("Edith")] + line_of(names).holders, days }
 }
 
-pub fn manse(line: Line) -> Listing {
-  details = Details {
-    name: "The Old Manse",
-    address: "12 Chapel Lane",
-    asking_price: dollars(400_000),
-  }
-
+pub fn manse(line: Line, address: Address = "12 Chapel Lane") -> Listing {
+  details = Details { name: "The Old Manse", address, asking_price: dollars(400_000) }
   Listing { details, line }
 }
 
@@ -70,14 +65,20 @@ pub fn list_manse(trustee: TestClient, holders: [Name]) -> Text {
   trustee.send(Server.properties.add(manse(line_of(holders))))
 }
 
+// The same for a scene that has several listings, each of which needs an address of its own.
+pub fn list_at(trustee: TestClient, address: Str, holders: [Name]) -> Text {
+  listing = manse(line_of(holders), address: Address.of(address) else panic("that's an address"))
+  trustee.send(Server.properties.add(listing))
+}
+
 // Makes these the manse's holders, with seven days each.
 pub fn name_holders(trustee: TestClient, id: Str, holders: [Name]) -> Reply {
   post_line(trustee, id, line_of(holders))
 }
 
 pub fn post_line(trustee: TestClient, id: Str, line: Line) -> Reply {
-  change = Edit.of(trustee.send(Server.properties.to_edit(id)), manse(line))
-  trustee.post_call(Server.properties.update(id, change))
+  saved = trustee.send(Server.properties.to_edit(id))
+  trustee.post_call(Server.properties.update(id, Edit.of(saved, Listing { ..saved, line })))
 }
 
 pub fn set_details(trustee: TestClient, id: Str, details: Details) {

@@ -93,7 +93,7 @@ test "a holder can't be locked out while the property is off the market, but can
     with scenarios {
   play(() => {
     sale = cast.with_offer()
-    _ = list_manse(sale.trustee, ["cy"])
+    _ = cast.list_at(sale.trustee, "1 Mill Road", ["cy"])
     disabling = Server.people.set_disabled(id_of(sale.trustee, "bo"), true)
     inviting = Server.people.invite("Cy", address_of("cy"), :member)
     for card in sale.trustee.send(Server.book.cards()) {

@@ -2,7 +2,7 @@
 import calls { Edit }
 import email { Email }
 import server/backend { ServerZone, Staff, Tx }
-import ../share/listing { Details, Holder, Line, Listing }
+import ../share/listing { address_key, Details, Holder, Line, Listing }
 import ./access
 import ./notices
 import ./state { Property, State, Status }
@@ -13,6 +13,7 @@ export mutation add(staff: Staff, edit db: State, edit tx: Tx, listing: Listing)
   claim if succeeds { can_all_sign_in(old tx, listing.line) }
 
   check_holders(db, tx, listing.line)
+  check_address_is_free(db, listing.details.address)
   id = tx.new_id()
   db.properties.insert(id, Property { details: listing.details, line: listing.line })
   db.record(edit tx, id, :listing(:listed(listing.line)))
@@ -63,6 +64,10 @@ export mutation update(
       )
     }
 
+    if address_key(edited.details.address) != address_key(saved.details.address) {
+      check_address_is_free(db, edited.details.address)
+    }
+
     db.record(edit tx, id, :listing(:described(saved.details, edited.details)))
   }
 
@@ -93,6 +98,24 @@ fn is_same_property(a: Details, b: Details) -> Bool {
     and a.kind == b.kind
     and a.address == b.address
     and a.description == b.description
+}
+
+// A second listing could be sold from under the first one's holders.
+fn check_address_is_free(db: State, address: Str) {
+  claim fails == any id: Text {
+    db.properties.row(id) is some(other)
+      and other.status is not :sold(_)
+      and address_key(other.details.address) == address_key(address)
+  }
+
+  (key, listed) = (address_key(address), db.properties.all().values())
+  same =
+    listed.first_where(it => it.status is not :sold(_) and address_key(it.details.address) == key)
+  if same is some(other) {
+    fail calls.invalid(
+      "{other.details.name} is already listed at that address, and hasn't been sold."
+    )
+  }
 }
 
 fn check_holders(db: State, tx: Tx, line: Line) {

@@ -1,3 +1,4 @@
+import tasks
 import test_tabs { css, open_tab }
 import server/scenarios { anonymous }
 import ./account { join_by_form, joined, signed_in }
@@ -107,7 +108,7 @@ test "an edit doesn't undo another trustee's, and a trustee who is a holder can'
     expect tom.send(Server.properties.update(id, Edit.of(seen, manse(line_of([]))))) fails e
       and e.code == "changed_elsewhere"
 
-    toms_own = list_manse(admin, ["ann", "tom"])
+    toms_own = cast.list_at(admin, "1 Mill Road", ["ann", "tom"])
     jumping = Edit.of(manse(line_of(["ann", "tom"])), manse(line_of([])))
     expect tom.send(Server.properties.update(toms_own, jumping)) fails e
       and e.message.starts_with("You have a stake in this property")
@@ -182,6 +183,29 @@ test "a sold property's address can be listed again" {
     sale.finalize()
     _ = list_manse(sale.trustee, [])
     expect list_manse(sale.trustee, []) fails e and e.message.contains("already listed")
+  })
+}
+
+test "of several trustees who list one address at once, only one does" {
+  play(() => {
+    trustees = [signed_in("admin"), invited("una", :trustee).0, invited("vic", :trustee).0]
+    listing = Server.properties.add(manse(Line {}))
+    statuses =
+      simulate(only: [], () => tasks.map_index(3, i => trustees[i].post_call(listing).status()))
+    expect statuses.sorted() == [200, 400, 400]
+  })
+}
+
+test "the form names the listing that has the address, and a listing can respell its own"
+    with test_tabs {
+  play(() => {
+    admin = signed_in("admin")
+    (id, tab) = (list_manse(admin, []), admin.open_tab("/new"))
+    tab.type("Name", "Manse")
+    tab.type("Address", "12  chapel LANE")
+    tab.click("List this property")
+    expect tab.has_text(css("form"), "The Old Manse is already listed at that address")
+    set_details(admin, id, manse(Line {}, address: "12 CHAPEL LANE").details)
   })
 }
 

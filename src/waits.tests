@@ -134,7 +134,7 @@ test "there's no wait for new days or a new name, or for a holder who only joins
 test "during a wait, offers can be made, changed, withdrawn and declined, and others chosen elsewhere" {
   play(() => {
     (sale, pat) = (with_offer(), joined("pat"))
-    other_id = cast.list_manse(sale.trustee, ["Bo"])
+    other_id = cast.list_at(sale.trustee, "1 Mill Road", ["Bo"])
     sale.set_line(line_of([]))
     cast.make_offer(pat, sale.id, terms_of(350_000))
     cast.revise_offer(pat, sale.id, terms_of(360_000))
@@ -285,7 +285,8 @@ test "a paper holder only has a wait once they've been served, and the page says
 test "a new name, a new address or a later place starts a served holder's wait, on that property" {
   play(() => {
     (sale, una) = with_paper_round()
-    other_id = sale.trustee.send(Server.properties.add(manse(edith_and([]))))
+    other_id =
+      sale.trustee.send(Server.properties.add(manse(edith_and([]), address: "1 Mill Road")))
     sale.serve(una)
     sale.call_off()
     sale.set_line(
