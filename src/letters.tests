@@ -1,11 +1,15 @@
-// No letter is lost to a relay that misbehaves for a while.
-import server/scenarios { PeerResponse, set_peer, wait }
+// No letter is lost or overtaken when the relay misbehaves for a while.
+import server/scenarios { Behavior, PeerResponse, checkpoint, set_peer, set_peer_behavior, wait }
 import ../share/listing { Days }
 import ./account { joined, signed_in }
-import ./cast { line_of, make_offer, manse, revise_offer, terms_of, with_offer }
+import ./cast {
+  best_offer, line_of, make_offer, manse, march, revise_offer, terms_of, wait_until, with_offer,
+  with_round,
+}
 import ./main { play }
-import ./notices { from_now, inbox }
+import ./notices { arrivals, from_now, inbox, letter_bodies }
 import ./properties
+import ./people
 
 with scenarios
 
@@ -91,5 +95,75 @@ test "a repeated letter has a new id if its deadline has moved, so a mailbox doe
     scenarios.start([])
     expect inbox(since, "ann").size == if is_late { 2 } else { 1 }
     expect since.outgoing_calls("MAIL ann@example.com").size == 2
+  })
+}
+
+// ## In order
+
+test "a holder isn't told that there's nothing to answer once her next turn has begun" {
+  play(() => {
+    (sale, pia) = (with_round(), joined("Pia"))
+    make_offer(pia, sale.id, terms_of(350_000))
+    wait_until(march(1, "09:02"))
+    since = checkpoint()
+    set_peer("smtp", :down)
+    cast.withdraw_offer(sale.olga, sale.id)
+    wait_until(march(1, "09:12"))
+    cast.choose_offer(sale.trustee, best_offer(pia, sale.id))
+    wait(30s)
+    if each(false, true) { scenarios.start([]) }
+    wait_until(march(1, "09:13"))
+    set_peer("smtp", :ok)
+    wait(15m)
+    expect arrivals(since, "ann") == ["The offer was withdrawn", "It's your turn"]
+    expect letter_bodies(since, "ann", "It's your turn")[0].contains("March 8, 2027 at 9:12 AM")
+  })
+}
+
+test "a holder who is taken off and put back is last told that she has first refusal" {
+  play(() => {
+    sale = with_offer()
+    wait_until(march(1, "09:02"))
+    since = checkpoint()
+    set_peer("smtp", :down)
+    expect cast.name_holders(sale.trustee, sale.id, ["Bo"]).status() == 200
+    wait_until(march(1, "09:12"))
+    expect cast.name_holders(sale.trustee, sale.id, ["Ann", "Bo"]).status() == 200
+    wait_until(march(1, "09:13"))
+    set_peer("smtp", :ok)
+    wait(15m)
+    expect arrivals(since, "ann") == ["You no longer have first refusal", "You have first refusal"]
+  })
+}
+
+fn set_address(name: Str, response: PeerResponse) {
+  set_peer_behavior("smtp", Behavior { response, path: "{name}@example.com" })
+}
+
+test "one holder's letters wait in order, hold up nobody else's, and cost him none of his days" {
+  play(() => {
+    (sale, _) = (with_round(), people.invited("una", :trustee))
+    wait_until(march(1, "09:30"))
+    since = checkpoint()
+    set_address("bo", :status(550))
+    wait_until(march(1, "10:00"))
+    revise_offer(sale.olga, sale.id, terms_of(390_000))
+    wait(1m)
+    expect since.outgoing_calls("MAIL").size == 4
+    expect arrivals(since, "ann") == ["The terms have changed", "It's your turn"]
+    expect arrivals(since, each("admin", "una")) == ["An offer has changed"]
+    expect letter_bodies(since, "ann", "It's your turn")[0].contains("March 8, 2027 at 10:00 AM")
+
+    wait_until(march(1, "11:00"))
+    sale.answer(sale.ann, :pass)
+    wait_until(march(3, "09:00"))
+    expect sale.standing() == "Bo, with no deadline"
+    set_address("bo", :ok)
+    wait(15m)
+    expect arrivals(since, "bo") == ["The terms have changed", "It's your turn"]
+    page = cast.page_of(sale.bo, sale.id)
+    expect page.record[0].text.starts_with("The letter about Bo's turn")
+    expect page.record[0].at > march(3, "09:00")
+      and page.card.deadline == page.record[0].at + 24h * 7
   })
 }

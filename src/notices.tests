@@ -18,13 +18,16 @@ pub fn from_now() -> Checkpoint {
   checkpoint()
 }
 
-// The subjects of their letters about the manse, in alphabetical order. A letter is sent again if
-// the server is killed just after the relay took it, and a mailbox knows the repeat by its id.
-pub fn inbox(since: Checkpoint, name: Str) -> List<Text> {
+// The subjects of their letters about the manse, in alphabetical order.
+pub fn inbox(since: Checkpoint, name: Str) -> List<Text> { arrivals(since, name).sorted() }
+
+// The same, as they arrived. A letter is sent again if the server is killed just after the relay
+// took it, and a mailbox knows the repeat by its id.
+pub fn arrivals(since: Checkpoint, name: Str) -> List<Text> {
   wait(1m)
   sent = since.outgoing_calls("MAIL {name}@example.com")
   subjects = Map.of(sent, it => (it.header("message-id"), it.header("subject")))
-  subjects.values().map(subject => subject.replace("The Old Manse: ", "")).sorted()
+  subjects.values().map(subject => subject.replace("The Old Manse: ", ""))
 }
 
 pub fn letter_bodies(since: Checkpoint, name: Str, subject: Str) -> List<Text> {
