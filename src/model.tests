@@ -59,7 +59,7 @@ pub data Model {
   is_relay_down: Bool = false,
   hour: Int = 9,
   record: List<Readers> = [],
-  mail: List<Text> = [],  // This waits for as long as the relay is down.
+  mail: List<(Who, Text)> = [],  // This waits, in order, for as long as the relay is down.
 }
 
 pub fn Model.is_trustee(self, who: Who) -> Bool {
@@ -311,6 +311,6 @@ fn Model.tell_trustees(edit self, buyer: Who, subject: Str) {
 
 fn Model.tell(edit self, to: [Who], subject: Str) {
   for who in members {
-    if to.has(who) { @mail.push("{who.name}: {subject}") }
+    if to.has(who) { @mail.push((who, subject)) }
   }
 }

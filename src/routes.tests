@@ -1,5 +1,5 @@
 // Runs random sales on the real server and on the model in model.tests. After each step they have
-// to agree on whether it was allowed, what everyone sees, and who was mailed.
+// to agree on whether it was allowed, what everyone sees, and each person's mail, in order.
 import calls { Edit, Seen }
 import random
 import time
@@ -77,7 +77,7 @@ test "the server agrees with a plain model of a sale" (seed: u32) with scenarios
 
       wait(10s)
       if not model.is_relay_down {
-        expect mail_since(since) == replace(edit model.mail, []).sorted()
+        expect mail_since(since) == replace(edit model.mail, []).sorted_by(it => Int(it.0))
       }
 
       for who in members { sale.expect_page(who, model) }
@@ -318,8 +318,8 @@ fn Sale.expect_addresses(self, who: Who, action: Action, earlier_entries: Int) {
 }
 
 // Also expects that no letter has a price, a buyer's name or a postal address.
-fn mail_since(since: Checkpoint) -> List<Text> {
-  var letters = List<Text>()
+fn mail_since(since: Checkpoint) -> List<(Who, Text)> {
+  var letters = List<(Who, Text)>()
   for who in members {
     for letter in since.outgoing_calls("MAIL {who.name}@example.com") {
       subject = letter.header("subject")
@@ -327,9 +327,9 @@ fn mail_since(since: Checkpoint) -> List<Text> {
         expect not subject.contains(secret) and not letter.body.contains(secret)
       }
 
-      letters.push("{who.name}: {subject.replace("The Old Manse: ", "")}")
+      letters.push((who, subject.replace("The Old Manse: ", "")))
     }
   }
 
-  letters.sorted()
+  letters
 }
