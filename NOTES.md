@@ -42,6 +42,7 @@ A *round* is one run of turns on one set of terms.
 19. Only the holder can pass ahead for themselves.
 20. Passing ahead takes nothing from any other holder, who still has all their days and can still match.
 21. No listing is given the address of another that's unsold, whatever its capitals and spacing. Listings that shared an address before this rule keep it.
+22. One person's letters about a property go in the order in which they were written. One that's held up delays nobody else's, nor their own about another property.
 
 ## Other rules
 - One trustee acts for all, except on paper. The app records who acted, and holds no vote.
@@ -78,7 +79,8 @@ A *round* is one run of turns on one set of terms.
 - A holder with an email address is mailed when they're named or taken off, when a move starts a wait, when their turn begins or runs out, and when a round restarts, is called off, is withdrawn or ends in a sale. They're reminded two days before their deadline, or halfway through a turn of under four days.
 - The trustees' record gives the address beside the name of each trustee and buyer, and of each holder where they're named. Nobody else's has addresses.
 - Mail never has a price, a buyer's name, a postal address or a notice's reference.
-- A letter that the relay refuses or can't take is tried again for 30 days, or until the end of the turn that it tells of if that's later.
+- A letter that the relay refuses or can't take is tried again until 30 days after it was written, or until the end of the turn that it tells of if that's later. Those behind it wait until it has gone or been given up, even "It's your turn".
+- When one step sends someone two letters, what happened comes before what follows from it. So "The terms have changed" comes before "It's your turn".
 
 ## Passing ahead
 - While an earlier holder's turn is under way, even one whose days haven't begun, a holder who was named by email can pass ahead. They're asked to confirm, and can't then match or pass again in that round. Nobody can match ahead, and a paper holder waits for their turn.

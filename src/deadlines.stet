@@ -78,7 +78,7 @@ pub fn remind(edit db: State, edit tx: Tx, property_id: Str) {
   // After an outage, the turn may be over already. If it has no deadline, this was an earlier
   // one's, or an entry awaits confirmation.
   if round.deadline() is some(deadline) and tx.now < deadline {
-    notices.remind(db, edit tx, property_id, round)
+    notices.remind(edit db, edit tx, property_id, round)
   }
 }
 

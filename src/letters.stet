@@ -1,13 +1,14 @@
 // The queue that mails people about a property. A letter is saved in the change that it tells of,
 // so a crash can't lose it. notices.stet says who is told what.
-import error
 import json { Json }
+import logging
 import smtp
 import server/backend { Tx }
 import server/jobs
 import server/mail
 import ./closing
 import ./deadlines
+import ./earlier_letters
 import ./mail_settings
 import ./state { database, State }
 import ./turns { Turn }
@@ -25,51 +26,104 @@ pub data Letter {
 
 pub Letter is Json { is_saved = true }
 
-pub data Outbox {}
+pub data WaitingLetter { letter: Letter, written_at: Moment }
 
-pub Outbox is jobs.Queue {
-  name = "letters"
-  Value = Letter
+// One person's letters about one property. While any are waiting it has one job, which sends the
+// first. So none is overtaken, and one that's held up delays no other mailbox.
+data Mailbox { property_id: Text, to: Text }
+
+Mailbox is Json { is_saved = true }
+
+fn Mailbox.owner(self) -> Text { "{@property_id} {@to}" }
+
+data Mailboxes {}
+
+Mailboxes is jobs.Queue {
+  name = "mailboxes"
+  Value = Mailbox
+}
+
+pub fn add(edit db: State, edit tx: Tx, take letter: Letter) {
+  id = tx.new_id()
+  insert(edit db, edit tx, id, WaitingLetter { letter, written_at: tx.now })
+}
+
+// A mailbox's letters go in the order of their ids.
+pub fn insert(edit db: State, edit tx: Tx, id: Str, take waiting: WaitingLetter) {
+  mailbox = Mailbox { property_id: waiting.letter.property_id, to: waiting.letter.to }
+  db.letters.insert((mailbox.property_id, mailbox.to, id), waiting)
+
+  // The relay may be back, so this letter needn't wait for an earlier one's next try.
+  Mailboxes {}.retry_now_for(edit tx, mailbox.owner())
+  if Mailboxes {}.count_for(tx, mailbox.owner()) == 0 {
+    Mailboxes {}.add(edit tx, mailbox.owner(), mailbox)
+  }
 }
 
 // `send` decides when to give up. The queue's `:after` would do so as soon as the relay refused a
 // letter, as it does for a mailbox that's only full.
 pub fn deliver() {
-  Outbox {}.run(database, :one_peer, send, note_sent, jobs.Options { give_up: :not_ever })
+  earlier_letters.wait_until_moved()
+  Mailboxes {}.run(database, :one_peer, send_first, move_on, jobs.Options { give_up: :not_ever })
+}
+
+data Finished { id: Text, is_sent: Bool }
+
+fn send_first(job: jobs.Job<Mailbox>) -> Finished {
+  // A holder's days start once this says so, which it mustn't unless the relay has taken the
+  // letter.
+  claim if succeeds and result.is_sent { mail.try_send returned :done(_) }
+
+  (id, waiting) = first_in(database.state(), job.value) else panic("a job has a letter to send")
+  Finished { id, is_sent: send(id, waiting) }
+}
+
+fn move_on(edit db: State, edit tx: Tx, mailbox: Mailbox, finished: Finished) {
+  key = (copy mailbox.property_id, copy mailbox.to, copy finished.id)
+  letter = db.letters.get(key)?.letter else panic("a letter waits until it's finished")
+  db.letters.remove(key)
+  if first_in(db, mailbox) is not none { Mailboxes {}.add(edit tx, mailbox.owner(), mailbox) }
+  if finished.is_sent and letter.turn is some(turn) {
+    deadlines.start(edit db, edit tx, letter.property_id, turn)
+  }
+}
+
+fn first_in(db: State, mailbox: Mailbox) -> (Text, WaitingLetter)? {
+  found = db.letters.all().under((mailbox.property_id, mailbox.to)).limit(1).to_list()
+  (key, waiting) = try found.first()
+  (key.2, waiting)
 }
 
 // A letter is tried for 30 days, or until the end of the turn that it tells of if that's later.
-fn is_worth_sending(added_at: Moment, deadline: Moment?, now: Moment) -> Bool {
-  now < added_at + 24h * 30 or (deadline is some(end) and now < end)
+fn is_worth_sending(written_at: Moment, deadline: Moment?, now: Moment) -> Bool {
+  now < written_at + 24h * 30 or (deadline is some(end) and now < end)
 }
 
-fn send(job: jobs.Job<Letter>) {
-  // A holder's days start when this succeeds, so it mustn't unless the relay has taken the letter.
-  claim if succeeds { mail.try_send returned :done(_) }
-
-  now = Clock.now()
-  deadline = deadline_in(job.value, now)
-  if not is_worth_sending(job.added_at, deadline, now) {
-    fail jobs.give_up(error.other("it's too old"))
-  }
-
+// Returns false if the letter is never to go, and fails if it's to be tried again.
+fn send(id: Str, waiting: WaitingLetter) -> Bool {
+  (letter, now) = (waiting.letter, Clock.now())
+  deadline = deadline_in(letter, now)
+  if not is_worth_sending(waiting.written_at, deadline, now) { return give_up("it's too old") }
   mailer = mail_settings.mailer()
-  address = smtp.Address.parse(job.value.to) else fail jobs.give_up(error.other("bad address"))
+  address = smtp.Address.parse(letter.to) else return give_up("bad address")
   message = smtp.Mail {
     sender: smtp.Mailbox { name: "First Chance to Match", address: mailer.sender },
     to: [smtp.Mailbox { name: "", address }],
-    subject: job.value.subject,
-    text: text_of(job.value, deadline),
+    subject: letter.subject,
+    text: text_of(letter, deadline),
   }
 
   // A mailbox hides a second letter with the same key, and a later try may give a later deadline.
-  var key = copy job.idempotency_key
-  if job.value.turn is not none and deadline is some(end) { key.add("-{end.ms()}") }
+  var key: Text = id
+  if letter.turn is not none and deadline is some(end) { key.add("-{end.ms()}") }
   with mail.Transport = mailer.relay { jobs.require_sent(mail.try_send(key, message)) }
+  true
 }
 
-fn note_sent(edit db: State, edit tx: Tx, letter: Letter, _: ()) {
-  if letter.turn is some(turn) { deadlines.start(edit db, edit tx, letter.property_id, turn) }
+// `jobs.give_up` would strand the letters behind this one.
+fn give_up(reason: Literal) -> Bool {
+  logging.error("gave up on a letter: {reason}")
+  false
 }
 
 fn deadline_in(letter: Letter, now: Moment) -> Moment? {

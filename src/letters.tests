@@ -167,3 +167,34 @@ test "one holder's letters wait in order, hold up nobody else's, and cost him no
       and page.card.deadline == page.record[0].at + 24h * 7
   })
 }
+
+test "once a letter is given up, the next one goes" {
+  set_time_limit(2m)
+  play(() => {
+    admin = signed_in("admin")
+    set_peer("smtp", :status(550))
+    id = cast.list_manse(admin, ["ann"])
+    wait(24h * 10)
+    expect cast.name_holders(admin, id, []).status() == 200
+    wait(24h * 20 + 1h)
+    since = checkpoint()
+    set_peer("smtp", :ok)
+    wait(30m)
+    expect arrivals(since, "ann") == ["You no longer have first refusal"]
+  })
+}
+
+test "whatever fails, letters that are written together all arrive, and in order" {
+  set_time_limit(2m)
+  play(() => {
+    sale = with_round()
+    since = from_now()
+    set_peer("smtp", :slow(1s))
+    revise_offer(sale.olga, sale.id, terms_of(390_000))
+    sale.call_off()
+    simulate(() => wait(5s))
+    wait(2h, jumps: 20)
+    expect arrivals(since, "ann")
+      == ["The terms have changed", "It's your turn", "The round was called off"]
+  })
+}

@@ -6,7 +6,11 @@ import ./account { joined }  // so that stet eval has it
 pub fn play(scene: fn()) { play_in("UTC", scene) }
 
 pub fn play_in(time_zone: Str, scene: fn()) {
-  settings: [Str] = [
+  scenarios.run(main, settings: settings_in(time_zone), scene)
+}
+
+pub fn settings_in(time_zone: Str) -> List<Text> {
+  [
     "ADMIN_EMAIL=admin@example.com",
     "ADMIN_PASSWORD=a-password",
     "SMTP={scenarios.mail_relay_address("smtp")}",
@@ -14,6 +18,4 @@ pub fn play_in(time_zone: Str, scene: fn()) {
     "SITE_URL=https://app.example",
     "TZ={time_zone}",
   ]
-
-  scenarios.run(main, settings: settings, scene)
 }

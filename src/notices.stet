@@ -1,12 +1,12 @@
-// Who is told what, by mail, as a sale goes on.
+// Who is told what, by mail, as a sale goes on. Each person's letters go in the order that they're
+// written, so tell of an event before prompting for what follows it.
 import zone { Zone }
 import server/backend { Tx }
-import server/jobs { Queue }
 import ../share/listing { Line }
 import ./access
 import ./closing
 import ./events { Event }
-import ./letters { Letter, Outbox }
+import ./letters { Letter }
 import ./state { Property, State }
 import ./turns { Round, Turn }
 
@@ -21,15 +21,15 @@ data Notice {
 // Puts an event in the property's record, and tells those whom it concerns.
 pub fn publish(edit db: State, edit tx: Tx, property_id: Str, event: Event) {
   db.record(edit tx, property_id, event)
-  post(db, edit tx, property_id, of_event(db, tx, property_id, event))
+  post(edit db, edit tx, property_id, of_event(db, tx, property_id, event))
 }
 
 // Tells whoever has to act next in a round.
-pub fn prompt(db: State, edit tx: Tx, property_id: Str, round: Round) {
-  post(db, edit tx, property_id, of_stage(db, tx, property_id, round))
+pub fn prompt(edit db: State, edit tx: Tx, property_id: Str, round: Round) {
+  post(edit db, edit tx, property_id, of_stage(db, tx, property_id, round))
 }
 
-pub fn remind(db: State, edit tx: Tx, property_id: Str, round: Round) {
+pub fn remind(edit db: State, edit tx: Tx, property_id: Str, round: Round) {
   turn = round.turn() else return
   reminder = if round.is_on_paper() {
     Notice {
@@ -47,22 +47,22 @@ pub fn remind(db: State, edit tx: Tx, property_id: Str, round: Round) {
     }
   }
 
-  post(db, edit tx, property_id, [reminder])
+  post(edit db, edit tx, property_id, [reminder])
 }
 
-pub fn named(db: State, edit tx: Tx, property_id: Str, earlier: Line, line: Line) {
+pub fn named(edit db: State, edit tx: Tx, property_id: Str, earlier: Line, line: Line) {
   notice = Notice {
     to: addresses_only_in(line, earlier),
     subject: "You have first refusal",
     body: "The trustees have recorded their promise to you. Before they accept an outside offer, you'll get a turn to match it.",
   }
 
-  post(db, edit tx, property_id, [notice])
+  post(edit db, edit tx, property_id, [notice])
 }
 
 // `property` is as the change leaves it, with its new holders and waits.
 pub fn lost_places(
-  db: State,
+  edit db: State,
   edit tx: Tx,
   property_id: Str,
   earlier: Line,
@@ -86,7 +86,7 @@ pub fn lost_places(
       )
     }
 
-    post(db, edit tx, property_id, tell(holder_address(earlier, place), subject, body))
+    post(edit db, edit tx, property_id, tell(holder_address(earlier, place), subject, body))
   }
 }
 
@@ -193,7 +193,7 @@ fn buyer_addresses(db: State, property_id: Str) -> List<Text> {
   db.offers.all().under(property_id).keys().flat_map(key => address_of(db, key.1))
 }
 
-fn post(db: State, edit tx: Tx, property_id: Str, notices: [Notice]) {
+fn post(edit db: State, edit tx: Tx, property_id: Str, notices: [Notice]) {
   name = db.properties.get(property_id)?.details.name else panic("a notice is about a property")
   for notice in notices {
     // A subject can't have a line break, and a name might.
@@ -208,7 +208,7 @@ fn post(db: State, edit tx: Tx, property_id: Str, notices: [Notice]) {
         turn: notice.turn,
       }
 
-      Outbox {}.add(edit tx, to, letter)
+      letters.add(edit db, edit tx, letter)
     }
   }
 }

@@ -79,8 +79,8 @@ export mutation revise(
   db.put_offer(buyer.property_id, buyer.user_id, Offer { proposal, status: :open })
   notices.publish(edit db, edit tx, property_id, :offer(user.id, :revised(proposal.terms)))
   if round is not none {
-    rounds.begin(edit db, edit tx, buyer, buyer.user_id, proposal.terms)
     notices.publish(edit db, edit tx, property_id, :round(user.id, :restarted(proposal.terms)))
+    rounds.begin(edit db, edit tx, buyer, buyer.user_id, proposal.terms)
   }
 
   proposal

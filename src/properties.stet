@@ -17,7 +17,7 @@ export mutation add(staff: Staff, edit db: State, edit tx: Tx, listing: Listing)
   id = tx.new_id()
   db.properties.insert(id, Property { details: listing.details, line: listing.line })
   db.record(edit tx, id, :listing(:listed(listing.line)))
-  notices.named(db, edit tx, id, Line {}, listing.line)
+  notices.named(edit db, edit tx, id, Line {}, listing.line)
   id
 }
 
@@ -53,8 +53,8 @@ export mutation update(
     }
 
     db.record(edit tx, id, :listing(:line_changed(edited.line)))
-    notices.named(db, edit tx, id, saved.line, edited.line)
-    notices.lost_places(db, edit tx, id, saved.line, updated, zone)
+    notices.named(edit db, edit tx, id, saved.line, edited.line)
+    notices.lost_places(edit db, edit tx, id, saved.line, updated, zone)
   }
 
   if not is_same_property(saved.details, edited.details) {

@@ -62,8 +62,8 @@ export mutation choose(
   }
 
   closing.check_room(terms, trustee.property.line, tx.now, zone)
-  begin(edit db, edit tx, trustee, seen.value.buyer_id, terms)
   notices.publish(edit db, edit tx, trustee.property_id, :round(seen.value.buyer_id, :began(terms)))
+  begin(edit db, edit tx, trustee, seen.value.buyer_id, terms)
 }
 
 // Gives the first holder their turn, in place of any round that the property was in.
@@ -122,7 +122,7 @@ spec fn only_adds_answers(
 // Follows the beginning of a round, or the end of a turn.
 fn move_on(edit db: State, edit tx: Tx, property_id: Str, round: Round) {
   if round.is_on_paper() and round.turn() is some(turn) { references.issue(edit db, edit tx, turn) }
-  notices.prompt(db, edit tx, property_id, round)
+  notices.prompt(edit db, edit tx, property_id, round)
 }
 
 // A pass that comes before the holder's turn is a pass ahead. So it counts whether or not their

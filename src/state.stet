@@ -12,6 +12,7 @@ import server/store
 import ../share/listing { address_key, Details, Identity, Line, Name }
 import ../share/terms { Proposal, Terms }
 import ./events { Entry, Event, ListingEvent, NamedHolder, OfferEvent, PaperEvent, RoundEvent }
+import ./letters { WaitingLetter }
 import ./roles { Role }
 import ./turns { Answer, Outcome, PaperStep, Paperwork, Round }
 import ./waits { Wait }
@@ -80,6 +81,9 @@ pub type State {
 
   // The reference of each paper turn that there has ever been, by round and place.
   pub references: store.Table<(Text, Int), Text, store.InMemory, ReferenceIndexes> = store.Table(),
+
+  // The letters that have still to go, by property, then address, and then in order.
+  pub letters: store.Table<(Text, Text, Text), WaitingLetter> = store.Table(),
 }
 
 pub State is store.Tables
@@ -149,7 +153,17 @@ pub State is saved_state.Stored {
   // This runs after every change, whichever mutation, job or sign-up made it. If a rule is broken,
   // nothing is saved.
   fn rules(before: State, after: State, edit tx: saved_state.Tx) {
-    State { people, properties, offers: _, rounds: _, entries, reminders: _, references } = after
+    State {
+      people,
+      properties,
+      offers: _,
+      rounds: _,
+      entries,
+      reminders: _,
+      references,
+      letters: _,
+    } = after
+
     is_trustee = tx.role >= Role.trustee.rank()
 
     only_own_name = people.all_changes(before.people, (id, _, _) => id == tx.user_id or is_trustee)
