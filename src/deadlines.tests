@@ -1,11 +1,11 @@
-// A holder's days wait for the letter that tells them of their turn.
+// A holder's days wait for the letter that tells them of their turn, and their reminder is true.
 import test_tabs { css }
 import zone
-import server/scenarios { checkpoint, set_peer, wait }
+import server/scenarios { Checkpoint, checkpoint, set_peer, wait }
 import ./account { signed_in }
 import ./cast { Cast, march, page_of, revise_offer, terms_of, wait_until, with_offer, with_round }
 import ./main { play }
-import ./notices { from_now, inbox, letter_bodies }
+import ./notices { arrivals, from_now, inbox, letter_bodies }
 
 with scenarios
 
@@ -186,5 +186,71 @@ test "whatever fails as a turn begins, its holder is told and their days then ru
     same_call.send(passing)
     wait(2h, jumps: 20)
     expect inbox(since, "bo") == ["It's your turn"] and sale.standing() == "Bo until 2027-03-08"
+  })
+}
+
+// ## A reminder that's held up
+
+// The relay is down on March 6 from 8:50 to 9:50, so the reminder that's due at 9:00 is held up.
+fn hold_up_reminder(at_9_20: fn()) -> Checkpoint {
+  wait_until(march(6, "08:50"))
+  since = checkpoint()
+  set_peer("smtp", :down)
+  wait_until(march(6, "09:20"))
+  at_9_20()
+  wait_until(march(6, "09:50"))
+  set_peer("smtp", :ok)
+  wait(15m)
+  since
+}
+
+test "a reminder goes late if nothing else has happened, or only a pass ahead" {
+  play(() => {
+    sale = with_round()
+    since = hold_up_reminder(() => {
+      if each(false, true) { sale.answer(sale.bo, :pass) }
+    })
+
+    expect arrivals(since, "ann") == ["Your turn ends soon"]
+    expect letter_bodies(since, "ann", "ends soon")[0].contains("March 8, 2027 at 9:00 AM")
+  })
+}
+
+test "a holder who has matched isn't told that she hasn't" {
+  play(() => {
+    sale = with_round()
+    since = hold_up_reminder(() => sale.answer(sale.ann, :match_offer))
+    wait(24h * 3)
+    expect arrivals(since, "ann") == ["A holder has matched the offer"]
+  })
+}
+
+test "after new terms, a holder is only reminded of her new deadline" {
+  play(() => {
+    sale = with_round()
+    since = hold_up_reminder(() => revise_offer(sale.olga, sale.id, terms_of(390_000)))
+    wait_until(march(11, "09:18"))
+    expect arrivals(since, "ann") == ["The terms have changed", "It's your turn"]
+    wait_until(march(11, "09:20"))
+    expect arrivals(since, "ann")[2..] == ["Your turn ends soon"]
+    expect letter_bodies(since, "ann", "ends soon")[0].contains("March 13, 2027 at 9:20 AM")
+  })
+}
+
+test "the trustees aren't reminded of a deadline that an entered answer has lifted or moved" {
+  play(() => {
+    (sale, una) = cast.with_paper_round()
+    sale.serve(una)
+    step_count = each(0..3)
+    since = hold_up_reminder(() => {
+      if step_count > 0 { sale.enter_answer(sale.trustee, :pass) }
+      if step_count > 1 { sale.strike_out(una) }
+    })
+
+    wait_until(march(7, "12:00"))
+    reminders = letter_bodies(since, each("admin", "una"), "A turn on paper ends soon")
+    expect reminders.size == if step_count == 1 { 0 } else { 1 }
+    deadline: Str = if step_count == 0 { "March 8, 2027 at 9:00" } else { "March 9, 2027 at 9:20" }
+    expect reminders.all(it => it.contains(deadline))
   })
 }
