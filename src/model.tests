@@ -190,6 +190,7 @@ fn Model.act_on_paper(edit self, who: Who, action: Action) -> Bool {
 
     if not is_due or round.entry is not none { return false }
     round.entry = (who, paper)
+    @drop_reminders()
     @record.push(Readers { holders: false, buyer: none })
     @tell(@trustees().filter(it => it != who), "An entry needs confirming")
     @round = round
@@ -283,7 +284,13 @@ fn Model.end_turn(edit self, is_matched: Bool) {
   @set_round(ModelRound { buyer: earlier.buyer, turn, is_matched, will_pass: earlier.will_pass })
 }
 
+// A reminder that's held up never goes once its turn is over, or has lost that deadline.
+fn Model.drop_reminders(edit self) {
+  if @is_relay_down { @mail.retain(it => not it.1.ends_with("ends soon")) }
+}
+
 fn Model.set_round(edit self, round: ModelRound) {
+  @drop_reminders()
   @round = ModelRound { ..round, is_told: not @is_relay_down and @line.get(round.turn) != :edith }
   @record.push(Readers { holders: true, buyer: round.buyer })
   deciders = Who.all.filter(it => @is_trustee(it) or it == round.buyer)
@@ -301,6 +308,7 @@ fn Model.set_round(edit self, round: ModelRound) {
 fn Model.end_round(edit self, to: [Who], subject: Str) {
   @record.push(Readers { holders: true, buyer: @round?.buyer })
   @round = none
+  @drop_reminders()
   @tell(to, subject)
 }
 
