@@ -80,6 +80,7 @@ A *round* is one run of turns on one set of terms.
 - The trustees' record gives the address beside the name of each trustee and buyer, and of each holder where they're named. Nobody else's has addresses.
 - Mail never has a price, a buyer's name, a postal address or a notice's reference.
 - A letter that the relay refuses or can't take is tried again until 30 days after it was written, or until the end of the turn that it tells of if that's later. Those behind it wait until it has gone or been given up, even "It's your turn".
+- A reminder, to a holder or to the trustees, only goes while its turn is under way and still has that deadline. Otherwise it's dropped, and nothing is sent in its place.
 - When one step sends someone two letters, what happened comes before what follows from it. So "The terms have changed" comes before "It's your turn".
 
 ## Passing ahead

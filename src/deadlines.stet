@@ -23,6 +23,27 @@ pub fn for_letter(db: State, property_id: Str, turn: Turn, now: Moment) -> Momen
   untold_round(db, property_id, turn)?.deadline_if_sent(now)
 }
 
+// Whether a reminder's turn is under way, and still has this deadline. One that an earlier release
+// wrote has no `turn`, and goes by its deadline alone.
+pub fn still_stands(
+  db: State,
+  property_id: Str,
+  turn: Turn?,
+  deadline: Moment,
+  now: Moment,
+) -> Bool {
+  claim result
+    == (now < deadline
+      and db.properties.row(property_id)?.status is not some(:sold(_))
+      and db.round_of(property_id) is some(current)
+      and current.stage() is :waiting(_)
+      and (turn is none or current.turn() == turn)
+      and current.deadline() == deadline)
+
+  round = unsold_round(db, property_id) else return false
+  now < deadline and round.deadline() == deadline and (turn is none or round.turn() == turn)
+}
+
 // Notes that the relay has just taken this turn's letter.
 pub fn start(edit db: State, edit tx: Tx, property_id: Str, turn: Turn) {
   // A letter about an earlier turn, or an earlier round, starts nobody's days.

@@ -15,6 +15,7 @@ import ./turns { Turn }
 
 // A letter never has a price or a buyer's name, since mail is often forwarded or left open. Only
 // "It's your turn" has a `turn`. Its deadline depends on when it goes, so that isn't saved in it.
+// Only a reminder has a `deadline`, which is that of its `reminded_turn`.
 pub data Letter {
   to: Text,
   subject: Text,
@@ -22,6 +23,7 @@ pub data Letter {
   property_id: Text,
   deadline: Moment? = none,
   turn: Turn? = none,
+  reminded_turn: Turn? = none,
 }
 
 pub Letter is Json { is_saved = true }
@@ -101,7 +103,16 @@ fn is_worth_sending(written_at: Moment, deadline: Moment?, now: Moment) -> Bool 
 
 // Returns false if the letter is never to go, and fails if it's to be tried again.
 fn send(id: Str, waiting: WaitingLetter) -> Bool {
+  claim before mail.try_send(_, _) {
+    waiting.letter.deadline is none or deadlines.still_stands returned true
+  }
+
   (letter, now) = (waiting.letter, Clock.now())
+  if letter.deadline is some(end)
+    and not deadlines.still_stands(database.state(), letter.property_id, letter.reminded_turn, end, now) {
+    return false
+  }
+
   deadline = deadline_in(letter, now)
   if not is_worth_sending(waiting.written_at, deadline, now) { return give_up("it's too old") }
   mailer = mail_settings.mailer()

@@ -28,6 +28,7 @@ claim never uses private_rows.read_as except [
   access.round,
   access.entries,
   deadlines.for_letter,
+  deadlines.still_stands,
   deadlines.start,
   deadlines.lapse,
   deadlines.remind,

@@ -16,6 +16,7 @@ data Notice {
   body: Text,
   deadline: Moment? = none,
   turn: Turn? = none,
+  reminded_turn: Turn? = none,
 }
 
 // Puts an event in the property's record, and tells those whom it concerns.
@@ -36,18 +37,17 @@ pub fn remind(edit db: State, edit tx: Tx, property_id: Str, round: Round) {
       to: access.trustee_addresses(db, tx, property_id),
       subject: "A turn on paper ends soon",
       body: "If you have the holder's signed slip, please enter it. Otherwise their turn will run out.",
-      deadline: round.deadline(),
     }
   } else {
     Notice {
       to: holder_address(round.line, turn.place),
       subject: "Your turn ends soon",
       body: "You haven't matched or passed yet. If you do neither, your turn will run out.",
-      deadline: round.deadline(),
     }
   }
 
-  post(edit db, edit tx, property_id, [reminder])
+  dated = Notice { ..reminder, deadline: round.deadline(), reminded_turn: turn }
+  post(edit db, edit tx, property_id, [dated])
 }
 
 pub fn named(edit db: State, edit tx: Tx, property_id: Str, earlier: Line, line: Line) {
@@ -206,6 +206,7 @@ fn post(edit db: State, edit tx: Tx, property_id: Str, notices: [Notice]) {
         property_id,
         deadline: notice.deadline,
         turn: notice.turn,
+        reminded_turn: notice.reminded_turn,
       }
 
       letters.add(edit db, edit tx, letter)
