@@ -28,6 +28,13 @@ pub data Details {
   asking_price: Price? = none,
 }
 
+// What's being sold. The asking price is only a guide, so it's no part of that.
+pub data Wording { name: Name, kind: Kind, address: Address, description: Paragraph }
+
+pub fn Details.wording(self) -> Wording {
+  Wording { name: @name, kind: @kind, address: @address, description: @description }
+}
+
 // Two listings with the same key are one property. Capitals and spacing don't make another, and nor
 // does a character that can't be seen, as may come with a pasted address.
 pub fn address_key(address: Str) -> Text {

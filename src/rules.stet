@@ -65,6 +65,50 @@ fn offers_are_their_buyers(before: State, after: State, user_id: Str, is_trustee
   })
 }
 
+// ## What an offer is for
+
+// Any detail but the asking price counts, including one that's added later.
+fn reads_as(details: Details, wording: Wording) -> Bool {
+  Wording { name, kind, address, description } = wording
+  details == Details { name, kind, address, description, asking_price: details.asking_price }
+}
+
+fn is_as_agreed(offer: Offer?, property: Property?) -> Bool {
+  (some(made), some(listed)) = (offer, property) else return false
+  if made.wording is some(wording) { return reads_as(listed.details, wording) }
+  reads_as(listed.details, listed.first_wording else return true)
+}
+
+fn offers_are_chosen_as_described(before: State, after: State) -> Bool {
+  after.rounds.all_changes(before.rounds, (id, old_row, new_row) => {
+    round = opened(new_row) else return true
+    goes_on(opened(old_row), round)
+      or is_as_agreed(opened(after.offers.get((id, round.buyer_id))), after.properties.get(id))
+  })
+}
+
+fn wordings_are_the_buyers(before: State, after: State, user_id: Str) -> Bool {
+  are_own = after.offers.all_changes(before.offers, (key, old_row, new_row) => {
+    offer = opened(new_row) else return true
+    is_left_alone = opened(old_row) is some(earlier)
+      and earlier.wording == offer.wording
+      and (offer.status is not :open or is_same_offer(earlier, offer))
+    is_left_alone
+      or (key.1 == user_id
+        and offer.status is :open
+        and is_as_agreed(offer, after.properties.get(key.0)))
+  })
+
+  // Nor does an edit change it for the offers that have none saved.
+  are_kept = after.properties.all_changes(before.properties, (_, earlier, later) => {
+    (some(was), some(property)) = (earlier, later) else return true
+    if was.first_wording is not none { return property.first_wording == was.first_wording }
+    reads_as(was.details, property.first_wording else return is_described_alike(was, property))
+  })
+
+  are_own and are_kept
+}
+
 // ## Rounds
 // These say what's fair without asking turns.stet, so that one slip can't change both.
 

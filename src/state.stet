@@ -9,7 +9,7 @@ import server/members
 import server/private_rows { Private }
 import server/saved_state
 import server/store
-import ../share/listing { address_key, Details, Identity, Line, Name }
+import ../share/listing { address_key, Details, Identity, Line, Name, Wording }
 import ../share/terms { Proposal, Terms }
 import ./events { Entry, Event, ListingEvent, NamedHolder, OfferEvent, PaperEvent, RoundEvent }
 import ./letters { WaitingLetter }
@@ -30,17 +30,22 @@ pub type Purchaser = outsider | holder(place: Size)
 pub type Status = for_sale | off_market | sold(Purchaser)
 
 // `served` has each paper holder who has ever been served here, and so counts as having an account.
+// `first_wording` is what an offer with no `wording` counts as made on. It's none until the wording
+// changes.
 pub data Property {
   details: Details,
   line: Line,
   status: Status = :for_sale,
   waits: List<Wait> = [],
   served: List<Identity> = [],
+  first_wording: Wording? = none,
 }
 
 pub type OfferStatus = open | withdrawn | declined
 
-pub data Offer { proposal: Proposal, status: OfferStatus }
+// `wording` is how the listing read when the buyer last made the offer, set new terms or confirmed
+// it. It's only none for one from a release that didn't save that.
+pub data Offer { proposal: Proposal, status: OfferStatus, wording: Wording? = none }
 
 pub data RoundIndexes { deadline: store.Due }
 
@@ -286,6 +291,18 @@ pub State is saved_state.Stored {
       listings_hold_still(before, after),
     )
     proved require kept_listings
+
+    kept_agreements = tx.keeps_rule(
+      "only its buyer changes which wording an offer is for, and only to the present one",
+      wordings_are_the_buyers(before, after, tx.user_id),
+    )
+    proved require kept_agreements
+
+    kept_descriptions = tx.keeps_rule(
+      "an offer is only chosen for the property as it was described to its buyer",
+      offers_are_chosen_as_described(before, after),
+    )
+    proved require kept_descriptions
 
     kept_addresses = tx.keeps_rule(
       "no listing is given the address of another that's unsold",

@@ -172,8 +172,11 @@ test "the holders and their days don't change during a round" {
     == "the holders and their days don't change during a round"
 }
 
-fn set_details(edit state: State, details: Details) {
-  _ = state.properties.update("manse", property => { property.details = details })
+fn set_details(edit state: State, details: Details, id: Str = "manse") {
+  _ = state.properties.update(id, property => {
+    property.first_wording = property.first_wording else property.details.wording()
+    property.details = details
+  })
 }
 
 test "what's sold is the property that the holders were asked about" {
@@ -186,11 +189,59 @@ test "what's sold is the property that the holders were asked about" {
     == "what's sold is the property that the holders were asked about"
 }
 
-fn put_hall(edit state: State, address: Address) {
-  state.properties.put("hall", Property {
-    details: Details { name: "Hall", address },
-    line: Line {},
+// Has Olga's offer be for these details.
+fn agree(edit state: State, details: Details, price: Int = 380_000) {
+  proposal = Proposal { terms: terms_of(price) }
+  state.put_offer("manse", "olga", Offer { proposal, status: :open, wording: details.wording() })
+}
+
+test "an offer is only chosen for the property as it was described to its buyer" {
+  (first, other) = (manse(Line {}).details, each_other_property())
+  var state = offered()
+  if each(false, true) { agree(edit state, first) }
+  set_details(edit state, other)
+  expect broken_by_round(state, "tom", 0, round_with([]))
+    == "an offer is only chosen for the property as it was described to its buyer"
+
+  if each(false, true) {
+    agree(edit state, other)
+  } else {
+    set_details(edit state, Details { ..first, asking_price: none })
+  }
+
+  expect broken_by_round(state, "tom", 0, round_with([])) is none
+}
+
+test "only its buyer changes which wording an offer is for, and only to the present one" {
+  rule = "only its buyer changes which wording an offer is for, and only to the present one"
+  (first, other) = (manse(Line {}).details, each_other_property())
+  var changed = offered()
+  set_details(edit changed, other)
+  expect broken_by(changed, "olga", it => agree(edit it, other)) is none
+  expect broken_by(changed, "tom", it => agree(edit it, other)) is not none
+  expect broken_by(offered(), "olga", it => agree(edit it, other)) == rule
+  expect broken_by(changed, "olga", it => agree(edit it, first, price: 1)) == rule
+  expect broken_by(changed, "olga", it => put_offer(edit it, 1)) == rule
+
+  first_wording = each(none, some(other.wording()))
+  broken = broken_by(each(offered(), changed), "tom", it => {
+    it.properties.put("manse", Property {
+      details: other,
+      line: line_of(["ann", "bo"]),
+      first_wording,
+    })
   })
+
+  expect broken == rule
+}
+
+fn put_hall(edit state: State, address: Address) {
+  details = Details { name: "Hall", address }
+  if state.properties.has("hall") {
+    set_details(edit state, details, id: "hall")
+  } else {
+    state.properties.insert("hall", Property { details, line: Line {} })
+  }
 }
 
 test "no listing is given the address of another that's unsold" {
