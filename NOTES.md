@@ -1,9 +1,9 @@
 # Notes
 
 ## Open questions
-The owner has settled questions 1 to 17, and their answers are among the rules below. This one is new, and has the answer that the app gives today.
+The owner has settled questions 1 to 18, and their answers are among the rules below. This one is new, and has the answer that the app gives today.
 
-18. **Should a pass that was made ahead outlast a new price or closing date?** It doesn't. The ticket says that it stands for as long as the offer stays chosen, and an offer stays chosen when its buyer changes its terms. But rules 1, 5 and 6 outrank that. Otherwise Bo could pass on $380,000, the buyer drop to $200,000, and the property be sold without Bo being asked. So he's asked afresh, even if the terms are changed back, and can pass ahead again.
+19. **Should a buyer be able to confirm while the property is off the market?** They can't, since its offers can then "only be withdrawn or declined". So if a trustee takes it off, edits it and puts it back later, the buyers are mailed at the edit, and their page says to confirm once it's back. Nobody is mailed when it is.
 
 ## Who may see and do what
 Anyone can join, by a code that's mailed to them, and then see the listings. Each person has one part in each property.
@@ -12,7 +12,7 @@ Anyone can join, by a code that's mailed to them, and then see the listings. Eac
 |-|-|-|-|
 | Trustee | An account with the role trustee or admin | Every offer, every holder and their address, and the whole record | Lists and edits properties, chooses or declines offers, calls off a round, and finalizes a sale. Prints a paper holder's notice, and enters, confirms or strikes out what's on paper |
 | Holder | Whoever has an email address that the trustees named | The holders' names, the chosen terms and the turns. Not who the buyer is, or any other offer | Matches or passes in their own turn, or passes ahead of it |
-| Outsider | Anyone else | Their own offer. If it's chosen, how far the turns have got, without the holders' names | Makes, changes or withdraws their own offer |
+| Outsider | Anyone else | Their own offer. If it's chosen, how far the turns have got, without the holders' names | Makes, changes, confirms or withdraws their own offer |
 
 A trustee who is a holder of a property, or has ever made an offer on it, is only a holder or an outsider there. Admins also give out roles.
 
@@ -43,6 +43,7 @@ A *round* is one run of turns on one set of terms.
 20. Passing ahead takes nothing from any other holder, who still has all their days and can still match.
 21. No listing is given the address of another that's unsold, whatever its capitals and spacing. Listings that shared an address before this rule keep it.
 22. One person's letters about a property go in the order in which they were written. One that's held up delays nobody else's, nor their own about another property.
+23. An offer is only chosen while the listing's name, kind, address and description read as they did when its buyer last made it, set new terms or confirmed it. Only the buyer can confirm. One from before this rule counts as made on the wording that the listing had then.
 
 ## Other rules
 - One trustee acts for all, except on paper. The app records who acted, and holds no vote.
@@ -76,6 +77,9 @@ A *round* is one run of turns on one set of terms.
 - Addresses are compared without their spaces or any character that can't be seen, so "12A" is "12 a". A listing that's off the market keeps its address, and the refusal names it.
 - Between rounds, a property can be taken off the market. Its offers are kept, and can only be withdrawn or declined.
 - Between rounds, a change to a listing's name, kind, address or description goes in the record with the old and new wording, for trustees and holders to read. Nobody is mailed, and open offers stand. A new asking price isn't recorded, and a refused edit saves nothing.
+- Confirming an offer keeps its terms, goes in the buyer's and the trustees' record, and mails nobody. It doesn't count toward the ten sets of terms, and does nothing if the offer needs none. A buyer who is now a holder can confirm too, but nobody can while the property is off the market (question 19).
+- A new message to the trustees confirms nothing. If the wording is changed back, an offer that was for that wording needs no confirming.
+- A confirmation, new terms or a first offer is refused if its page showed an earlier wording. If the wording changes while a buyer has the button in front of them, their next press is stopped once.
 - A holder with an email address is mailed when they're named or taken off, when a move starts a wait, when their turn begins or runs out, and when a round restarts, is called off, is withdrawn or ends in a sale. They're reminded two days before their deadline, or halfway through a turn of under four days.
 - The trustees' record gives the address beside the name of each trustee and buyer, and of each holder where they're named. Nobody else's has addresses.
 - Mail never has a price, a buyer's name, a postal address or a notice's reference.
@@ -85,7 +89,7 @@ A *round* is one run of turns on one set of terms.
 
 ## Passing ahead
 - While an earlier holder's turn is under way, even one whose days haven't begun, a holder who was named by email can pass ahead. They're asked to confirm, and can't then match or pass again in that round. Nobody can match ahead, and a paper holder waits for their turn.
-- The pass lasts for its round. New terms, a withdrawal or calling off voids it (question 18), and a new message from the buyer doesn't.
+- The pass lasts for its round. New terms, a withdrawal or calling off voids it, even if the terms are then changed back, and a new message from the buyer doesn't.
 - When their turn comes, it ends at once as a pass, with no "It's your turn" letter or reminder, and the next turn begins. If an earlier holder matches, it never comes.
 - Until then their row says "Will pass", and the date that's shown for the end of the turns leaves out their days. The earliest closing date still counts them.
 - The record has an entry when they pass ahead, and an ordinary pass when their turn comes. Passing ahead sends no mail.

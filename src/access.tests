@@ -102,7 +102,7 @@ test "neither a rival nor a holder can tell that an offer was made, changed, wit
       cast.withdraw_offer(quin, sale.id)
       make_offer(quin, sale.id, terms_of(410_000))
       sale.trustee.send(Server.offers.decline(best_offer(quin, sale.id)))
-      quin.post_call(Server.offers.make(sale.id, Proposal { terms: terms_of(420_000) }))
+      quin.post_call(Server.offers.make(sale.id, cast.seen_wording(quin, sale.id), Proposal { terms: terms_of(420_000) }))
     })
 
     cast.choose_offer(sale.trustee, best_offer(sale.olga, sale.id))

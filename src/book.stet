@@ -46,6 +46,7 @@ pub data ListedOffer {
   buyer_email: Text,
   proposal: Proposal,
   is_chosen: Bool,
+  awaits_buyer: Bool,
 }
 
 // This leaves out who the buyer is, which holders aren't told.
@@ -166,5 +167,6 @@ fn listed_offer(db: State, viewer: Viewer, buyer_id: Str, chosen_id: Text?) -> L
     buyer_email: "{buyer.email}",
     proposal: offer.proposal,
     is_chosen: chosen_id == buyer_id,
+    awaits_buyer: offer.status is :open and offer.awaits_buyer(viewer.property),
   }
 }

@@ -3,7 +3,7 @@ import calls { Edit, Seen }
 import email { Email }
 import time
 import server/scenarios { Reply, TestClient, anonymous, wait }
-import ../share/listing { Address, Days, Details, Holder, Line, Listing, Name, Paragraph, Reason }
+import ../share/listing { Address, Days, Details, Holder, Line, Listing, Name, Paragraph, Reason, Wording }
 import ../share/price { Price }
 import ../share/terms { Proposal, Terms }
 import ./account { joined, signed_in }
@@ -92,13 +92,21 @@ pub fn terms_of(price: Int, closing: Str = "2027-06-30") -> Terms {
 
 pub fn page_of(client: TestClient, id: Str) -> PropertyPage { client.send(Server.book.page(id)) }
 
+pub fn seen_wording(client: TestClient, id: Str) -> Seen<Wording> {
+  Seen.of(page_of(client, id).card.details.wording())
+}
+
 pub fn make_offer(buyer: TestClient, id: Str, terms: Terms) {
-  buyer.send(Server.offers.make(id, Proposal { terms }))
+  buyer.send(Server.offers.make(id, seen_wording(buyer, id), Proposal { terms }))
 }
 
 pub fn revise_offer(buyer: TestClient, id: Str, terms: Terms, message: Paragraph = "") {
   change = Edit.of(page_of(buyer, id).offers[0].proposal, Proposal { terms, message })
-  _ = buyer.send(Server.offers.revise(id, change))
+  _ = buyer.send(Server.offers.revise(id, seen_wording(buyer, id), change))
+}
+
+pub fn confirm_offer(buyer: TestClient, id: Str) {
+  buyer.send(Server.offers.confirm(best_offer(buyer, id), seen_wording(buyer, id)))
 }
 
 pub fn withdraw_offer(buyer: TestClient, id: Str) {

@@ -10,7 +10,7 @@ pub type ListingEvent =
   | taken_off_market
   | put_on_market
 
-pub type OfferEvent = made(Terms) | revised(Terms) | withdrawn | declined
+pub type OfferEvent = made(Terms) | revised(Terms) | withdrawn | declined | confirmed(Terms)
 
 // An entry keeps a holder's name as it was, since the line may change later.
 pub data NamedHolder { place: Size, name: Text }

@@ -54,6 +54,8 @@ fn of_offer(event: OfferEvent, trustee: Str, buyer: Str) -> Text {
   match event {
     :made(terms) => "{buyer} offered {in_words(terms)}."
     :revised(terms) => "{buyer} changed their offer to {in_words(terms)}."
+    :confirmed(terms) =>
+      "{buyer} confirmed their offer of {in_words(terms)}, for the listing as it then read."
     :withdrawn => "{buyer} withdrew their offer."
     :declined => "{trustee} declined the offer from {buyer}."
   }

@@ -118,6 +118,7 @@ test "trustees and holders read the old and new wording of a listing, and buyers
     expect sale.read_by(sale.trustee).last()
       == "Admin (admin@example.com) changed the kind from “Building” to “Plot of land”, and the address from “12 Chapel Lane” to “Mill Road”, and the description from “” to “Four acres”."
     expect sale.read_by(sale.olga) == for_buyer
+    cast.confirm_offer(sale.olga, sale.id)
     sale.choose()
     expect sale.standing() == "Ann until 2027-03-08"
   })

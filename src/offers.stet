@@ -3,6 +3,7 @@
 import calls { Edit, Seen }
 import zone { Zone }
 import server/backend { ServerZone, Staff, Tx, User }
+import ../share/listing { Wording }
 import ../share/terms { Proposal, Terms }
 import ./access
 import ./access { Viewer }
@@ -25,10 +26,11 @@ export mutation make(
   edit tx: Tx,
   zone: ServerZone,
   property_id: Text,
+  wording: Seen<Wording>,
   proposal: Proposal,
 ) {
   claim if succeeds {
-    db.offer_of(property_id, user.id) == Offer { proposal, status: :open }
+    db.offer_of(property_id, user.id) == Offer { proposal, status: :open, wording: wording.value }
   }
 
   claim if succeeds {
@@ -43,9 +45,15 @@ export mutation make(
 
   check_for_sale(buyer)
   if round_on(db, buyer, buyer.user_id) is not none { fail already_matched() }
+  check_wording(buyer, wording)
   check_pace(db, buyer, tx.now)
   closing.check_room(proposal.terms, buyer.property.line, tx.now, zone)
-  db.put_offer(buyer.property_id, buyer.user_id, Offer { proposal, status: :open })
+  db.put_offer(buyer.property_id, buyer.user_id, Offer {
+    proposal,
+    status: :open,
+    wording: wording.value,
+  })
+
   notices.publish(edit db, edit tx, property_id, :offer(user.id, :made(proposal.terms)))
 }
 
@@ -55,11 +63,18 @@ export mutation revise(
   edit tx: Tx,
   zone: ServerZone,
   property_id: Text,
+  wording: Seen<Wording>,
   change: Edit<Proposal>,
 ) -> Proposal {
   claim if succeeds { db.offer_of(property_id, user.id)?.proposal == result }
   claim if succeeds and (old db).offer_of(property_id, user.id)?.proposal.terms != result.terms {
     takes_terms(old db, property_id, result.terms, tx.now, zone)
+  }
+
+  // New terms are for the wording that the buyer saw, and a new message agrees to nothing.
+  claim if succeeds and (old db).offer_of(property_id, user.id) is some(earlier) {
+    db.offer_of(property_id, user.id)?.wording
+      == if earlier.proposal.terms == result.terms { earlier.wording } else { some(wording.value) }
   }
 
   buyer = access.viewer(db, user, property_id)
@@ -74,9 +89,15 @@ export mutation revise(
   access.check_may_set_terms(buyer)
   round = round_on(db, buyer, buyer.user_id)
   if round?.stage() is some(:matched(_)) { fail already_matched() }
+  check_wording(buyer, wording)
   check_pace(db, buyer, tx.now)
   closing.check_room(proposal.terms, buyer.property.line, tx.now, zone)
-  db.put_offer(buyer.property_id, buyer.user_id, Offer { proposal, status: :open })
+  db.put_offer(buyer.property_id, buyer.user_id, Offer {
+    proposal,
+    status: :open,
+    wording: wording.value,
+  })
+
   notices.publish(edit db, edit tx, property_id, :offer(user.id, :revised(proposal.terms)))
   if round is not none {
     notices.publish(edit db, edit tx, property_id, :round(user.id, :restarted(proposal.terms)))
@@ -84,6 +105,42 @@ export mutation revise(
   }
 
   proposal
+}
+
+// The buyer says that their offer stands, on the same terms, for the listing as it now reads.
+export mutation confirm(
+  user: User,
+  edit db: State,
+  edit tx: Tx,
+  seen: Seen<OfferRef>,
+  wording: Seen<Wording>,
+) {
+  spec id = seen.value.property_id
+  claim if succeeds {
+    db.properties.row(id) is some(property)
+      and property.details.wording() == wording.value
+      and db.offer_of(id, user.id) is some(confirmed)
+      and not confirmed.awaits_buyer(property)
+      and confirmed.proposal.terms == seen.value.terms
+      and (old db).offer_of(id, user.id)?.proposal == confirmed.proposal
+  }
+
+  property_id = seen.value.property_id
+  buyer = access.viewer(db, user, property_id)
+  offer = open_offer(db, buyer, buyer.user_id)
+  seen.check_unchanged(OfferRef(property_id, buyer.user_id, offer))
+  check_for_sale(buyer)
+  check_wording(buyer, wording)
+  if not offer.awaits_buyer(buyer.property) { return }
+  db.put_offer(buyer.property_id, buyer.user_id, Offer { ..offer, wording: wording.value })
+  notices.publish(edit db, edit tx, property_id, :offer(user.id, :confirmed(offer.proposal.terms)))
+}
+
+fn check_wording(buyer: Viewer, wording: Seen<Wording>) {
+  wording.check_unchanged(
+    buyer.property.details.wording(),
+    "The listing has changed since you looked. Read what it says now, and then try again.",
+  )
 }
 
 // Whether the property is on the market, and these terms leave room for its turns.

@@ -42,6 +42,7 @@ test "the notice prints with the terms and a slip, and no buyer, other holder, m
     var described = copy saved
     described.details.description = "It has a walled garden."
     _ = sale.trustee.send(Server.properties.update(sale.id, calls.Edit.of(saved, described)))
+    cast.confirm_offer(sale.olga, sale.id)
     sale.choose()
     tab = sale.trustee.open_tab("/properties/{sale.id}/notice")
     expect tab.is_visible("Print")
@@ -368,13 +369,14 @@ test "when a confirmation races a striking out or new terms, just one of them is
       sale.enter_answer(sale.trustee, :match_offer)
       (entry, was) = (sale.entry(), copy page_of(sale.olga, sale.id).offers[0].proposal)
       change = calls.Edit.of(was, Proposal { terms: terms_of(450_000) })
+      revising = Server.offers.revise(sale.id, cast.seen_wording(sale.olga, sale.id), change)
       replies = tasks.map_index(2, i => {
         if i == 0 {
           una.post_call(Server.paper.confirm(entry))
         } else if is_struck {
           sale.trustee.post_call(Server.paper.strike_out(entry, "It isn't signed."))
         } else {
-          sale.olga.post_call(Server.offers.revise(sale.id, change))
+          sale.olga.post_call(revising)
         }
       })
 

@@ -2,7 +2,7 @@
 import calls { Edit }
 import email { Email }
 import server/backend { ServerZone, Staff, Tx }
-import ../share/listing { address_key, Details, Holder, Line, Listing }
+import ../share/listing { address_key, Holder, Line, Listing }
 import ./access
 import ./notices
 import ./state { Property, State, Status }
@@ -40,7 +40,7 @@ export mutation update(
   saved = access.as_trustee(db, tx, id).property
   edited = change.over(listing_of(saved))
   check_holders(db, tx, edited.line)
-  updated = Property {
+  var updated = Property {
     ..saved,
     details: edited.details,
     line: edited.line,
@@ -57,7 +57,7 @@ export mutation update(
     notices.lost_places(edit db, edit tx, id, saved.line, updated, zone)
   }
 
-  if not is_same_property(saved.details, edited.details) {
+  if edited.details.wording() != saved.details.wording() {
     if db.rounds.has(id) {
       fail calls.invalid(
         "The name, kind, address and description can't change while an offer is chosen."
@@ -68,6 +68,7 @@ export mutation update(
       check_address_is_free(db, edited.details.address)
     }
 
+    updated.first_wording = saved.first_wording else saved.details.wording()
     db.record(edit tx, id, :listing(:described(saved.details, edited.details)))
   }
 
@@ -90,14 +91,6 @@ export mutation set_on_market(_: Staff, edit db: State, edit tx: Tx, id: Text, i
 
 fn listing_of(property: Property) -> Listing {
   Listing { details: property.details, line: property.line }
-}
-
-// The asking price is only a guide, and says nothing of what's being sold.
-fn is_same_property(a: Details, b: Details) -> Bool {
-  a.name == b.name
-    and a.kind == b.kind
-    and a.address == b.address
-    and a.description == b.description
 }
 
 // A second listing could be sold from under the first one's holders.

@@ -1,6 +1,7 @@
 import tasks
 import test_tabs { css, open_tab }
 import server/scenarios { anonymous }
+import ../share/listing { Details }
 import ./account { join_by_form, joined, signed_in }
 import ./book
 import ./cast {

@@ -52,6 +52,11 @@ fn is_true_of_offer(event: OfferEvent, earlier: Offer?, later: Offer?) -> Bool {
       and offer.status is :open
       and offer.proposal.terms == terms
       and earlier?.proposal.terms != terms
+    :confirmed(terms) => was_open
+      and offer.status is :open
+      and offer.proposal.terms == terms
+      and earlier?.proposal.terms == terms
+      and earlier?.wording != offer.wording
     :withdrawn => was_open and offer.status is :withdrawn
     :declined => was_open and offer.status is :declined
   }
@@ -167,7 +172,9 @@ fn has_grown(before: State, after: State, property_id: Str) -> Bool {
 
 // A buyer's message isn't recorded.
 fn is_same_offer(earlier: Offer?, later: Offer?) -> Bool {
-  earlier?.status == later?.status and earlier?.proposal.terms == later?.proposal.terms
+  earlier?.status == later?.status
+    and earlier?.proposal.terms == later?.proposal.terms
+    and earlier?.wording == later?.wording
 }
 
 // Nor is a letter that goes within the hour.

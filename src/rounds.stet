@@ -42,7 +42,14 @@ export mutation choose(
     fail calls.invalid("An offer has already been chosen. Call off that round first.")
   }
 
-  terms = offers.as_seen(db, trustee, seen).proposal.terms
+  offer = offers.as_seen(db, trustee, seen)
+  if offer.awaits_buyer(trustee.property) {
+    fail calls.invalid(
+      "The listing has changed, so this offer can't be chosen until its buyer confirms it."
+    )
+  }
+
+  terms = offer.proposal.terms
   line.check_unchanged(
     trustee.property.line,
     "The holders or their days have changed since you looked. See who they are now.",

@@ -209,12 +209,9 @@ test "when a match and a new price race, just one of them is taken" {
       sale = with_round()
       matching = Server.rounds.answer(sale.question(), :match_offer)
       change = Edit.of(Proposal { terms: terms_of(380_000) }, Proposal { terms: terms_of(450_000) })
+      revising = Server.offers.revise(sale.id, cast.seen_wording(sale.olga, sale.id), change)
       replies = tasks.map_index(2, i => {
-        if i == 0 {
-          sale.ann.post_call(matching)
-        } else {
-          sale.olga.post_call(Server.offers.revise(sale.id, change))
-        }
+        if i == 0 { sale.ann.post_call(matching) } else { sale.olga.post_call(revising) }
       })
 
       is_matched = replies[0].status() == 200
@@ -419,13 +416,10 @@ test "when a pass ahead and a new price race, no pass is left on the new terms" 
     sale = with_round()
     passing = Server.rounds.answer(sale.question(), :pass)
     change = Edit.of(Proposal { terms: terms_of(380_000) }, Proposal { terms: terms_of(200_000) })
+    revising = Server.offers.revise(sale.id, cast.seen_wording(sale.olga, sale.id), change)
     simulate(only: [], () => {
       replies = tasks.map_index(2, i => {
-        if i == 0 {
-          sale.bo.post_call(passing)
-        } else {
-          sale.olga.post_call(Server.offers.revise(sale.id, change))
-        }
+        if i == 0 { sale.bo.post_call(passing) } else { sale.olga.post_call(revising) }
       })
 
       expect replies[1].status() == 200

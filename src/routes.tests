@@ -182,6 +182,7 @@ fn Sale.send(self, who: Who, action: Action, model: Model) -> Reply {
     turn: Turn { round_id: question.round_id, place: progress?.answers.size else 0 },
   })
 
+  wording = cast.seen_wording(@clients[0], @id)
   desk = page_of(@clients[0], @id).card.desk
   made_up = PaperEntry { id: "", step: :notice(:posted), trustee_id: "" }
   entry = Seen.of(desk?.entry?.ref else EntryRef { property_id: @id, entry: made_up })
@@ -195,10 +196,10 @@ fn Sale.send(self, who: Who, action: Action, model: Model) -> Reply {
     }
     :confirm => client.post_call(Server.paper.confirm(entry))
     :strike_out => client.post_call(Server.paper.strike_out(entry, "It isn't signed."))
-    :make(bid) => client.post_call(Server.offers.make(@id, Proposal { terms: terms_of(bid) }))
+    :make(bid) => client.post_call(Server.offers.make(@id, wording, Proposal { terms: terms_of(bid) }))
     :revise(bid) => {
       was = Proposal { terms: @offer_from(who).value.terms }
-      client.post_call(Server.offers.revise(@id, Edit.of(was, Proposal { terms: terms_of(bid) })))
+      client.post_call(Server.offers.revise(@id, wording, Edit.of(was, Proposal { terms: terms_of(bid) })))
     }
     :withdraw => client.post_call(Server.offers.withdraw(@offer_from(who)))
     :decline(buyer) => client.post_call(Server.offers.decline(@offer_from(buyer)))

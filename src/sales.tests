@@ -56,7 +56,7 @@ test "when finalizing races a lower price, the lower price is never sold" {
       sale = all_passed()
       finalizing = Server.sales.finalize(sale.round())
       change = Edit.of(Proposal { terms: terms_of(380_000) }, Proposal { terms: terms_of(1) })
-      lowering = Server.offers.revise(sale.id, change)
+      lowering = Server.offers.revise(sale.id, cast.seen_wording(sale.olga, sale.id), change)
       _ = tasks.map_index(2, i => {
         if i == 0 { sale.trustee.post_call(finalizing) } else { sale.olga.post_call(lowering) }
       })

@@ -47,6 +47,11 @@ pub type OfferStatus = open | withdrawn | declined
 // it. It's only none for one from a release that didn't save that.
 pub data Offer { proposal: Proposal, status: OfferStatus, wording: Wording? = none }
 
+// Whether the listing no longer reads as it did for this offer, which then can't be chosen.
+pub fn Offer.awaits_buyer(self, property: Property) -> Bool {
+  (@wording else property.first_wording) is some(agreed) and agreed != property.details.wording()
+}
+
 pub data RoundIndexes { deadline: store.Due }
 
 pub RoundIndexes is store.Indexes<Text, Private<Round>> {

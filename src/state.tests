@@ -853,6 +853,17 @@ test "each change to an offer, the holders or the market is recorded as it happe
   )
 }
 
+test "a confirmation is recorded, with the terms that it keeps" {
+  other = each_other_property()
+  var changed = offered()
+  set_details(edit changed, other)
+  terms = terms_of(380_000)
+  wrong: [Event] = [:offer("olga", :confirmed(terms_of(1))), :offer("olga", :revised(terms))]
+  expect_record(changed, "olga", 0, [:offer("olga", :confirmed(terms))], wrong, it => {
+    agree(edit it, other)
+  })
+}
+
 test "a change to what's listed is recorded with its old and new wording" {
   (was, now) = (manse(Line {}).details, each_other_property())
   wrong: [Event] = [:listing(:described(now, now)), :listing(:described(was, was))]

@@ -1,5 +1,5 @@
-// A buyer's own offer: making it, changing it and withdrawing it. A holder may have one too, from
-// before they were named, which they can only withdraw.
+// A buyer's own offer: making it, changing it, confirming it and withdrawing it. A holder may have
+// one too, from before they were named, whose terms they can't change.
 import calls
 import editing { Draft }
 import locale
@@ -37,13 +37,14 @@ fn takes_terms(page: PropertyPage) -> Bool {
 }
 
 view NewOfferForm(page: PropertyPage) {
+  live wording = calls.deciding_on(page.card.details.wording())
   var draft = Draft<Proposal>.blank()
 
   <form
     edits={edit @draft}
     key={page.card.id}
     on.submit={
-      await Server.offers.make(page.card.id, form)
+      await Server.offers.make(page.card.id, @wording.seen, form)
       toasts.show("Your offer is with the trustees.", kind: :success)
     }
   >
@@ -85,9 +86,12 @@ view OwnOffer(page: PropertyPage, offer: ListedOffer) {
           <p class="alert warning">
             "This closing date is now too near for the trustees to choose your offer. Set a later one."
           </p>
-        } else {
+        } else if not offer.awaits_buyer {
           <p class="muted">"The trustees have it, and we'll email you when they decide."</p>
         }
+      }
+      if offer.awaits_buyer and page.card.phase is not :sold {
+        <Confirmation page={page} offer={offer}/>
       }
       if not offer.proposal.message.is_blank() {
         <q class="written muted">{offer.proposal.message}</q>
@@ -104,14 +108,32 @@ view OwnOffer(page: PropertyPage, offer: ListedOffer) {
   </section>
 }
 
+view Confirmation(page: PropertyPage, offer: ListedOffer) {
+  live decision = calls.deciding_on(offer.ref)
+  live wording = calls.deciding_on(page.card.details.wording())
+
+  <p class="alert warning">
+    "The listing has changed, and the record gives the old and new wording. The trustees can't choose your offer until you confirm that it stands."
+    if page.card.phase is :off_market { " You can do that once the property is back on the market." }
+  </p>
+  if page.card.phase is not :off_market {
+    <div class="row">
+      <button class="primary" on.click={await Server.offers.confirm(@decision.seen, @wording.seen)}>
+        "Confirm offer"
+      </button>
+    </div>
+  }
+}
+
 view OfferEditor(page: PropertyPage, offer: ListedOffer, on.close) {
+  live wording = calls.deciding_on(page.card.details.wording())
   var draft = Draft.of(offer.proposal)
 
   <form
     edits={edit @draft}
     key={page.card.id}
     on.submit={
-      await Server.offers.revise(page.card.id, form)
+      await Server.offers.revise(page.card.id, @wording.seen, form)
       on.close()
     }
   >

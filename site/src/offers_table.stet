@@ -91,7 +91,9 @@ view Decision(page: PropertyPage, line: Line, offer: ListedOffer) {
     :open if page.card.phase is :sold => <span class="badge">"Not taken"</span>
     :open => {
       <div class="row">
-        if offer.ref.terms.closing < page.earliest_closing {
+        if offer.awaits_buyer {
+          <span class="badge warning">"Awaits its buyer"</span>
+        } else if offer.ref.terms.closing < page.earliest_closing {
           <span class="badge warning">"Closes too soon"</span>
         } else if page.card.phase is :for_sale and page.wait_end is none {
           <button
