@@ -76,7 +76,7 @@ A *round* is one run of turns on one set of terms.
 - An outside offer can be finalized until its closing date ends, in the church's time zone. A match can be finalized later too.
 - Addresses are compared without their spaces or any character that can't be seen, so "12A" is "12 a". A listing that's off the market keeps its address, and the refusal names it.
 - Between rounds, a property can be taken off the market. Its offers are kept, and can only be withdrawn or declined.
-- Between rounds, a change to a listing's name, kind, address or description goes in the record with the old and new wording, for trustees and holders to read. Nobody is mailed, and open offers stand. A new asking price isn't recorded, and a refused edit saves nothing.
+- Between rounds, a change to a listing's name, kind, address or description goes in the record with the old and new wording, for trustees, holders and those whose offers are then open to read. Those buyers are mailed at each change, even one back, under the listing's old name and without the wording. Their offers stay open. A new asking price isn't recorded, and a refused edit saves nothing.
 - Confirming an offer keeps its terms, goes in the buyer's and the trustees' record, and mails nobody. It doesn't count toward the ten sets of terms, and does nothing if the offer needs none. A buyer who is now a holder can confirm too, but nobody can while the property is off the market (question 19).
 - A new message to the trustees confirms nothing. If the wording is changed back, an offer that was for that wording needs no confirming.
 - A confirmation, new terms or a first offer is refused if its page showed an earlier wording. If the wording changes while a buyer has the button in front of them, their next press is stopped once.

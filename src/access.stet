@@ -146,6 +146,19 @@ pub fn buyers(db: State, viewer: Viewer) -> List<Text> {
   if db.offers.has((viewer.property_id, viewer.user_id)) { [copy viewer.user_id] } else { [] }
 }
 
+// Those of them whose offers are open.
+pub fn open_buyers(db: State, viewer: Viewer) -> List<Text> {
+  claim if viewer.part is :trustee {
+    every id: Text {
+      result.has(id)
+        == (db.offers.row((viewer.property_id, id))?.owner == id
+          and db.offer_of(viewer.property_id, id)?.status == :open)
+    }
+  }
+
+  buyers(db, viewer).filter(id => offer(db, viewer, id)?.status == :open)
+}
+
 // ## Rounds
 
 // Returns the property's round to the trustees, its holders and the buyer whose offer it's about.
@@ -260,10 +273,12 @@ fn unnamed(place: Size) -> Text { "Holder {place + 1}" }
 pub fn entries(db: State, viewer: Viewer) -> List<Entry> {
   claim every entry in result { may_see(viewer, entry.event) }
 
-  // An outsider is only shown entries about their own offer, and none that lists the holders.
+  // An outsider is only shown entries about their own offer, or a change of wording while it was
+  // open, and none that lists the holders.
   claim if viewer.part is :outsider {
     every entry in result {
-      entry.event is :offer(buyer_id, _) | :round(buyer_id, _) and buyer_id == viewer.user_id
+      (entry.event is :offer(buyer_id, _) | :round(buyer_id, _) and buyer_id == viewer.user_id)
+        or (entry.event is :reworded(_, _, buyer_ids) and buyer_ids.has(viewer.user_id))
     }
   }
 
@@ -287,6 +302,7 @@ pub fn entries(db: State, viewer: Viewer) -> List<Entry> {
 fn may_see(viewer: Viewer, event: Event) -> Bool {
   match event {
     :listing(_) => viewer.part is not :outsider
+    :reworded(_, _, buyer_ids) => viewer.part is not :outsider or buyer_ids.has(viewer.user_id)
     :offer(buyer_id, _) => viewer.part is :trustee or buyer_id == viewer.user_id
     :round(buyer_id, _) => viewer.part is not :outsider or buyer_id == viewer.user_id
     :unconfirmed(_, _, _) => viewer.part is :trustee

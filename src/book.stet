@@ -111,8 +111,7 @@ fn card_for(db: State, viewer: Viewer, now: Moment) -> Card {
     deadline: round?.expected_deadline(now),
     paper: if round is some(found) { paper_stage(found) } else { none },
     desk: if round is some(found) { desk_for(db, viewer, found) } else { none },
-    open_offers: access.buyers(db, viewer)
-      .count(id => access.offer(db, viewer, id)?.status == :open),
+    open_offers: access.open_buyers(db, viewer).size,
   }
 }
 

@@ -6,7 +6,7 @@ import ./turns { Outcome, PaperStep }
 pub type ListingEvent =
   | listed(Line)
   | line_changed(Line)
-  | described(was: Details, now: Details)
+  | described(was: Details, now: Details)  // Earlier releases saved this in place of `reworded`.
   | taken_off_market
   | put_on_market
 
@@ -28,9 +28,10 @@ pub type RoundEvent =
 
 pub type PaperEvent = entered | struck_out(Reason)
 
-// Which of these it is decides who may see it.
+// Which of these it is decides who may see it. `buyer_ids` are those whose offers were open.
 pub type Event =
   | listing(ListingEvent)
+  | reworded(was: Details, now: Details, buyer_ids: List<Text>)
   | offer(buyer_id: Text, event: OfferEvent)
   | round(buyer_id: Text, event: RoundEvent)
   | unconfirmed(holder: NamedHolder, step: PaperStep, event: PaperEvent)

@@ -32,6 +32,7 @@ fn told(db: State, viewer: Viewer, entry: Entry) -> Text {
   trustee = trustee_name(db, viewer, entry.actor_id)
   match entry.event {
     :listing(event) => of_listing(event, viewer, trustee)
+    :reworded(was, now, _) => of_listing(:described(was, now), viewer, trustee)
     :offer(buyer_id, event) => of_offer(event, trustee, access.buyer_name(db, viewer, buyer_id))
     :round(buyer_id, event) =>
       of_round(event, viewer, trustee, access.buyer_name(db, viewer, buyer_id))

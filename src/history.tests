@@ -98,7 +98,7 @@ test "the trustees' record shows that a holder's place was given to another addr
   })
 }
 
-test "trustees and holders read the old and new wording of a listing, and buyers don't" {
+test "trustees and holders read the old and new wording of a listing, and so does an open buyer" {
   play(() => {
     sale = with_round()
     for holder in [copy sale.ann, copy sale.bo] { sale.answer(holder, :pass) }
@@ -117,7 +117,7 @@ test "trustees and holders read the old and new wording of a listing, and buyers
     _ = sale.trustee.send(Server.properties.update(sale.id, Edit.of(renamed, moved)))
     expect sale.read_by(sale.trustee).last()
       == "Admin (admin@example.com) changed the kind from “Building” to “Plot of land”, and the address from “12 Chapel Lane” to “Mill Road”, and the description from “” to “Four acres”."
-    expect sale.read_by(sale.olga) == for_buyer
+    expect sale.read_by(sale.olga) == for_buyer + sale.read_by(sale.ann).reversed()[..2].reversed()
     cast.confirm_offer(sale.olga, sale.id)
     sale.choose()
     expect sale.standing() == "Ann until 2027-03-08"

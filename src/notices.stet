@@ -125,6 +125,11 @@ fn of_event(db: State, tx: Tx, property_id: Str, event: Event) -> List<Notice> {
   holders = addresses_only_in(line, Line {})
   trustees = access.trustee_addresses(db, tx, property_id)
   match event {
+    :reworded(_, _, buyer_ids) => tell(
+      buyer_ids.flat_map(id => address_of(db, id)),
+      "The listing has changed",
+      "The trustees have changed its name, kind, address or description, and the record gives the old and new wording. Your offer can only be chosen for a wording that you've agreed to, so please see whether it needs confirming.",
+    )
     :offer(_, :made(_)) => tell(trustees, "An offer has come in", "It's waiting for your decision.")
     :offer(_, :revised(_)) =>
       tell(trustees, "An offer has changed", "It has a new price or closing date.")

@@ -37,7 +37,8 @@ export mutation update(
     can_all_sign_in(old tx, property.line)
   }
 
-  saved = access.as_trustee(db, tx, id).property
+  trustee = access.as_trustee(db, tx, id)
+  saved = trustee.property
   edited = change.over(listing_of(saved))
   check_holders(db, tx, edited.line)
   var updated = Property {
@@ -69,7 +70,10 @@ export mutation update(
     }
 
     updated.first_wording = saved.first_wording else saved.details.wording()
-    db.record(edit tx, id, :listing(:described(saved.details, edited.details)))
+    buyer_ids = access.open_buyers(db, trustee)
+
+    // The letters have the old name, which is the one that the buyers know.
+    notices.publish(edit db, edit tx, id, :reworded(saved.details, edited.details, buyer_ids))
   }
 
   db.properties.put(id, updated)

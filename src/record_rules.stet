@@ -10,6 +10,12 @@ fn new_entries_are_true(before: State, after: State, now: Moment, user_id: Str) 
     match entry.event {
       :listing(event) =>
         is_true_of_listing(event, before.properties.get(key.0), after.properties.get(key.0))
+      :reworded(was, details, buyer_ids) => is_reworded(
+        before.properties.get(key.0),
+        after.properties.get(key.0),
+        was,
+        details,
+      ) and are_open_buyers(buyer_ids, before, key.0)
       :offer(buyer_id, event) => is_true_of_offer(
         event,
         own_offer(before, key.0, buyer_id),
@@ -31,11 +37,20 @@ fn is_true_of_listing(event: ListingEvent, earlier: Property?, later: Property?)
   match event {
     :listed(line) => earlier is none and later?.line == line
     :line_changed(line) => earlier is some(was) and was.line != line and later?.line == line
-    :described(was, now) =>
-      earlier?.details == was and later?.details == now and not is_described_alike(earlier, later)
+    :described(_, _) => false  // This would leave out the buyers.
     :taken_off_market => earlier?.status == :for_sale and later?.status == :off_market
     :put_on_market => earlier?.status == :off_market and later?.status == :for_sale
   }
+}
+
+fn is_reworded(earlier: Property?, later: Property?, was: Details, now: Details) -> Bool {
+  earlier?.details == was and later?.details == now and not is_described_alike(earlier, later)
+}
+
+fn are_open_buyers(buyer_ids: [Text], state: State, property_id: Str) -> Bool {
+  (named, keys) = (Set.of(buyer_ids), state.offers.all().under(property_id).keys())
+  buyer_ids.all(id => own_offer(state, property_id, id)?.status == :open)
+    and keys.all(key => named.has(key.1) or own_offer(state, property_id, key.1)?.status != :open)
 }
 
 fn own_offer(state: State, property_id: Str, buyer_id: Str) -> Offer? {
@@ -196,7 +211,7 @@ fn steps_have_their_own_entries(before: State, after: State) -> Bool {
 
     has_wording = earlier is none
       or is_described_alike(earlier, later)
-      or adds_entry(before, after, id, it => it is :listing(:described(_, _)))
+      or adds_entry(before, after, id, it => it is :reworded(_, _, _))
     has_line and has_status and has_wording
   })
 

@@ -864,10 +864,23 @@ test "a confirmation is recorded, with the terms that it keeps" {
   })
 }
 
-test "a change to what's listed is recorded with its old and new wording" {
+test "a change to what's listed is recorded with both wordings, for those whose offers are open" {
   (was, now) = (manse(Line {}).details, each_other_property())
-  wrong: [Event] = [:listing(:described(now, now)), :listing(:described(was, was))]
-  expect_record(listed(), "tom", 0, [:listing(:described(was, now))], wrong, it => {
+  var state = offered()
+  state.put_offer("manse", "bo", Offer {
+    proposal: Proposal { terms: terms_of(1) },
+    status: :withdrawn,
+  })
+
+  wrong: [Event] = [
+    :reworded(now, now, ["olga"]),
+    :reworded(was, was, ["olga"]),
+    :reworded(was, now, []),
+    :reworded(was, now, ["bo", "olga"]),
+    :listing(:described(was, now)),
+  ]
+
+  expect_record(state, "tom", 0, [:reworded(was, now, ["olga"])], wrong, it => {
     set_details(edit it, now)
   })
 }

@@ -76,6 +76,17 @@ test "each buyer with an open offer is mailed about a change, and reads both wor
   })
 }
 
+test "a later buyer isn't shown an earlier change, and one who withdraws keeps theirs" {
+  play(() => {
+    (sale, quinn) = (with_offers(), joined("Quinn"))
+    sale.describe(no_field)
+    make_offer(quinn, sale.id, terms_of(300_000))
+    withdraw_offer(sale.olga, sale.id)
+    expect sale.record_of(quinn) == ["Quinn offered $300,000, closing June 30, 2027."]
+    expect sale.record_of(sale.olga)[1].contains(no_field)
+  })
+}
+
 // The buyers whose offers the trustees are told that they can't choose yet.
 fn Sale.awaited(self) -> List<Text> {
   page_of(@tom, @id).offers.filter(it => it.awaits_buyer).map(it => copy it.buyer).sorted()
