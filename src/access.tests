@@ -102,9 +102,36 @@ test "neither a rival nor a holder can tell that an offer was made, changed, wit
       cast.withdraw_offer(quin, sale.id)
       make_offer(quin, sale.id, terms_of(410_000))
       sale.trustee.send(Server.offers.decline(best_offer(quin, sale.id)))
-      quin.post_call(Server.offers.make(sale.id, cast.seen_wording(quin, sale.id), Proposal { terms: terms_of(420_000) }))
+      quin.post_call(Server.offers.make(sale.id, cast.seen_wording(quin, sale.id), Proposal {
+        terms: terms_of(420_000),
+      }))
     })
 
+    listing = sale.trustee.send(Server.properties.to_edit(sale.id))
+    editing = Server.properties.update(sale.id, calls.Edit.of(listing, cast.manse(Line {})))
+    for outsider in outsiders { _ = outsider.post_call(editing) }
+    cast.choose_offer(sale.trustee, best_offer(sale.olga, sale.id))
+    try_to_end(sale.round(), outsiders)
+    try_accounts(outsiders)
+  })
+}
+
+test "neither a rival nor a holder can tell who was told of a new wording, or has confirmed it"
+    with scenarios {
+  set_time_limit(5m)
+  two_worlds.run(play, worlds => {
+    (sale, quin) = (cast.with_offer(), joined("quin"))
+    outsiders = [copy sale.olga, trustee_with_offer(sale.trustee, sale.id), copy sale.ann]
+    offering = Server.offers.make(sale.id, cast.seen_wording(quin, sale.id), Proposal {
+      terms: terms_of(390_000),
+    })
+
+    _ = worlds.secretly(owner: quin, outsiders: outsiders, () => quin.post_call(offering))
+    cast.set_details(sale.trustee, sale.id, cast.manse(Line {}, address: "14 Chapel Lane").details)
+    confirming =
+      Server.offers.confirm(best_offer(sale.trustee, sale.id), cast.seen_wording(quin, sale.id))
+    _ = quin.post_call(confirming)
+    cast.confirm_offer(sale.olga, sale.id)
     cast.choose_offer(sale.trustee, best_offer(sale.olga, sale.id))
     try_to_end(sale.round(), outsiders)
     try_accounts(outsiders)
@@ -166,7 +193,7 @@ test "a holder can't tell whose offer was chosen, even if they're a trustee" wit
       () => admin.post_call(Server.rounds.choose(pats, line)),
     )
 
-    _ = ann.post_call(Server.offers.decline(olgas))
+    for holder in [copy ann, copy bo] { _ = holder.post_call(Server.offers.decline(olgas)) }
     _ = ann.post_call(Server.people.set_disabled(olga_id, true))
     try_to_end(cast.round_of(admin, id), [ann, bo])
     try_accounts([ann, bo])

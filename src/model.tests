@@ -15,6 +15,7 @@ pub type Action =
   | make(Bid)
   | revise(Bid)
   | withdraw
+  | confirm_offer
   | decline(buyer: Who)
   | choose(buyer: Who)
   | answer(is_match: Bool)
@@ -22,13 +23,14 @@ pub type Action =
   | call_off
   | set_on_market(Bool)
   | name_holders(List<Who>)
+  | describe(acres: Int)
   | enter(Paper, has_right_reference: Bool)
   | confirm
   | strike_out
 
 pub const turn_days = 2
 
-pub data ModelOffer { bid: Bid, is_open: Bool = true }
+pub data ModelOffer { bid: Bid, acres: Int = 0, is_open: Bool = true }
 
 pub data ModelRound {
   buyer: Who,
@@ -45,11 +47,12 @@ pub data ModelRound {
 pub data Loss { who: Who, place: Int, hour: Int }
 
 // Who may read an entry in the record, apart from the trustees.
-pub data Readers { holders: Bool, buyer: Who? }
+pub data Readers { holders: Bool, buyer: Who?, open_buyers: List<Who> = [] }
 
 // Pat and Bo have a trustee's rank, as the admin does.
 pub data Model {
   line: List<Who>,
+  acres: Int = 0,  // This is what the description says.
   offers: Map<Who, ModelOffer> = Map(),
   round: ModelRound? = none,
   losses: List<Loss> = [],
@@ -91,14 +94,14 @@ pub fn Model.act(edit self, who: Who, action: Action) -> Bool {
     :make(bid) => {
       if is_trustee or @line.has(who) or @has_open_offer(who) or is_chosen { return false }
       if not @is_on_market or not @has_room(bid) { return false }
-      @offers[who] = ModelOffer { bid }
+      @offers[who] = ModelOffer { bid, acres: @acres }
       @tell_trustees(who, "An offer has come in")
     }
     :revise(bid) => {
       if not @has_open_offer(who) or not @is_on_market { return false }
       if @offers.get(who)?.bid == bid { return true }
       if @line.has(who) or (is_chosen and is_matched) or not @has_room(bid) { return false }
-      @offers[who] = ModelOffer { bid }
+      @offers[who] = ModelOffer { bid, acres: @acres }
       @tell_trustees(who, "An offer has changed")
       if is_chosen {
         @tell(copy @line, "The terms have changed")
@@ -110,6 +113,13 @@ pub fn Model.act(edit self, who: Who, action: Action) -> Bool {
       @close_offer(who)
       @tell_trustees(who, "An offer was withdrawn")
       if is_chosen and not is_matched { @end_round(copy @line, "The offer was withdrawn") }
+    }
+    :confirm_offer => {
+      if not @has_open_offer(who) or not @is_on_market { return false }
+      edit offer = @offers.get(who) else never
+      if replace(edit offer.acres, @acres) != @acres {
+        @record.push(Readers { holders: false, buyer: who })
+      }
     }
     :decline(buyer) => {
       if not is_trustee or not @has_open_offer(buyer) or @round?.buyer == buyer { return false }
@@ -123,7 +133,7 @@ pub fn Model.act(edit self, who: Who, action: Action) -> Bool {
       }
 
       offer = @offers.get(buyer) else return false
-      if not offer.is_open or not @has_room(offer.bid) { return false }
+      if not offer.is_open or offer.acres != @acres or not @has_room(offer.bid) { return false }
       if @line.has(:edith) and @trustees().size < 2 { return false }
       @tell([buyer], "Your offer was chosen")
       @set_round(ModelRound { buyer })
@@ -171,6 +181,13 @@ pub fn Model.act(edit self, who: Who, action: Action) -> Bool {
       }
 
       @line = line
+    }
+    :describe(acres) => {
+      if not is_trustee or (has_round and acres != @acres) { return false }
+      if replace(edit @acres, acres) == acres { return true }
+      open_buyers = members.filter(it => @has_open_offer(it))
+      @record.push(Readers { holders: true, buyer: none, open_buyers })
+      @tell(open_buyers, "The listing has changed")
     }
     :enter(_, _) | :confirm | :strike_out =>
       return is_trustee and @whose_turn() == :edith and @act_on_paper(who, action)

@@ -4,7 +4,7 @@ import calls { Edit, Seen }
 import random
 import time
 import server/scenarios { Checkpoint, Reply, TestClient, checkpoint, kill, set_peer, start, wait }
-import ../share/listing { Listing, Name }
+import ../share/listing { Listing, Name, Paragraph }
 import ../share/terms { Proposal, Terms }
 import ./account { joined, signed_in }
 import ./cast { line_of, manse, page_of }
@@ -102,11 +102,13 @@ fn pick(edit rng: random.Rng, model: Model) -> (Who, Action) {
     [:ann, :bo, :olga],
   ]
   later = model.later_holders().filter(it => it is not :edith)
-  (likely, action): (Who, Action) = match rng.below(21) {
+  (likely, action): (Who, Action) = match rng.below(24) {
     _ if not later.is_empty() and rng.below(4) == 0 =>
       (later[rng.below(later.size)], :answer(rng.below(4) == 0))
     _ if model.whose_turn() == :edith and rng.below(4) > 0 => pick_on_paper(edit rng, model)
     20 => pick_on_paper(edit rng, model)
+    21 | 22 => (buyer, :confirm_offer)
+    23 => (:admin, :describe(rng.below(3)))
     0..=2 => (buyer, :make(bid))
     3..=5 => (buyer, :revise(bid))
     6 => (buyer, :withdraw)
@@ -160,10 +162,12 @@ fn set_up(line: [Who]) -> (Sale, Model) {
   (sale, model)
 }
 
-fn listing_with(line: [Who]) -> Listing {
+fn listing_with(line: [Who], acres: Int = 0) -> Listing {
   var named = line_of(line.map(who => Name.of(who.name) else never), days: turn_days)
   if line.find(:edith) is some(place) { named.holders[place] = cast.on_paper("edith") }
-  manse(named)
+  var listing = manse(named)
+  listing.details.description = Paragraph.of("It has {acres} acres.") else never
+  listing
 }
 
 fn terms_of(bid: Bid) -> Terms {
@@ -182,7 +186,8 @@ fn Sale.send(self, who: Who, action: Action, model: Model) -> Reply {
     turn: Turn { round_id: question.round_id, place: progress?.answers.size else 0 },
   })
 
-  wording = cast.seen_wording(@clients[0], @id)
+  listed = listing_with(model.line, acres: model.acres)
+  wording = Seen.of(listed.details.wording())
   desk = page_of(@clients[0], @id).card.desk
   made_up = PaperEntry { id: "", step: :notice(:posted), trustee_id: "" }
   entry = Seen.of(desk?.entry?.ref else EntryRef { property_id: @id, entry: made_up })
@@ -196,12 +201,16 @@ fn Sale.send(self, who: Who, action: Action, model: Model) -> Reply {
     }
     :confirm => client.post_call(Server.paper.confirm(entry))
     :strike_out => client.post_call(Server.paper.strike_out(entry, "It isn't signed."))
-    :make(bid) => client.post_call(Server.offers.make(@id, wording, Proposal { terms: terms_of(bid) }))
+    :make(bid) =>
+      client.post_call(Server.offers.make(@id, wording, Proposal { terms: terms_of(bid) }))
     :revise(bid) => {
       was = Proposal { terms: @offer_from(who).value.terms }
-      client.post_call(Server.offers.revise(@id, wording, Edit.of(was, Proposal { terms: terms_of(bid) })))
+      client.post_call(Server.offers.revise(@id, wording, Edit.of(was, Proposal {
+        terms: terms_of(bid),
+      })))
     }
     :withdraw => client.post_call(Server.offers.withdraw(@offer_from(who)))
+    :confirm_offer => client.post_call(Server.offers.confirm(@offer_from(who), wording))
     :decline(buyer) => client.post_call(Server.offers.decline(@offer_from(buyer)))
     :choose(buyer) =>
       client.post_call(Server.rounds.choose(@offer_from(buyer), cast.seen_line(@clients[0], @id)))
@@ -213,7 +222,11 @@ fn Sale.send(self, who: Who, action: Action, model: Model) -> Reply {
     :call_off => client.post_call(Server.sales.call_off(round, "We've thought again."))
     :set_on_market(is_on) => client.post_call(Server.properties.set_on_market(@id, is_on))
     :name_holders(line) => {
-      change = Edit.of(listing_with(model.line), listing_with(line))
+      change = Edit.of(listed, listing_with(line, acres: model.acres))
+      client.post_call(Server.properties.update(@id, change))
+    }
+    :describe(acres) => {
+      change = Edit.of(listed, listing_with(model.line, acres: acres))
       client.post_call(Server.properties.update(@id, change))
     }
   }
@@ -261,10 +274,13 @@ fn Sale.expect_page(self, who: Who, model: Model) {
     shown = page.offers.first_where(it => it.buyer == buyer.name) else panic("it's listed")
     offer = model.offers.get(buyer) else never
     expect shown.ref.terms == terms_of(offer.bid) and (shown.ref.status is :open) == offer.is_open
+    expect shown.awaits_buyer == (offer.is_open and offer.acres != model.acres)
   }
 
-  expect page.record.size
-    == model.record.count(it => is_trustee or (is_holder and it.holders) or it.buyer == who)
+  expect page.record.size == model.record.count(it => {
+    is_trustee or (is_holder and it.holders) or it.buyer == who or it.open_buyers.has(who)
+  })
+
   expect is_trustee
     or page.record.all(it => not it.text.contains("@") and not it.text.contains("Glebe"))
 
