@@ -1,6 +1,6 @@
 // The ticket's cases call the admin Tom.
 import tasks
-import test_tabs { css }
+import test_tabs { BrowserTab, css }
 import zone
 import server/scenarios { TestClient, checkpoint, kill, set_peer, start, wait }
 import ../share/terms { Proposal }
@@ -95,6 +95,38 @@ test "only a trustee with no stake can open a notice" {
     for other in [copy sale.bo, copy sale.olga, joined("pat")] {
       expect other.send(Server.paper.notice(sale.id)) fails e and e.kind is :forbidden
     }
+  })
+}
+
+// ## A notice that's left open
+
+fn expect_no_notice(tab: BrowserTab, reference: Str) {
+  expect tab.has_text(css("main"), "no longer stands")
+  for part in ["$", reference, "I match", "Print"] { expect not tab.screen().contains(part) }
+}
+
+test "an open notice goes when new terms void it, and the next has the new price" with test_tabs {
+  play(() => {
+    (sale, _, una) = cast.with_long_round(listing.Line {
+      holders: cast.line_of(["Ann"]).holders + [on_paper("Edith")],
+    })
+
+    sale.answer(sale.ann, :pass)
+    (tab, first) = (una.open_tab("/properties/{sale.id}/notice"), sale.reference())
+    expect tab.has_text(css(".slip"), first) and not tab.screen().contains("no longer stands")
+    revise_offer(sale.olga, sale.id, terms_of(300_000))
+    wait(5s)
+    for is_printing in [true, false] {
+      tab.set_printing(is_printing)
+      expect_no_notice(tab, first)
+    }
+
+    sale.answer(sale.ann, :pass)
+    wait(5s)
+    expect tab.is_visible("Print") and sale.reference() != first
+    tab.set_printing(true)
+    for part in ["$300,000", sale.reference()] { expect tab.has_text(css(".slip"), part) }
+    for part in ["$380,000", first, "no longer stands"] { expect not tab.screen().contains(part) }
   })
 }
 
