@@ -130,6 +130,59 @@ test "an open notice goes when new terms void it, and the next has the new price
   })
 }
 
+type Ending = new_terms | withdrawal | call_off | lapse | pass | matching | sale
+
+test "however a paper turn ends, and whoever is next, an open page drops its notice and says so"
+    with test_tabs {
+  (ending, next, is_hidden) = (
+    each(Ending.all),
+    each(cast.line_of(["Bo"]).holders[0], on_paper("Walter", id: 101)),
+    each(false, true),
+  )
+  play(() => {
+    (sale, una) = with_paper_offer(listing.Line { holders: [on_paper("Edith"), next], days: 1 })
+    sale.choose()
+    (tab, first) = (una.open_tab("/properties/{sale.id}/notice"), sale.reference())
+    sale.serve(una)
+    wait(5s)
+    expect tab.has_text(css(".slip"), first) and not tab.screen().contains("no longer stands")
+    if is_hidden { tab.hide() }
+    match ending {
+      :new_terms => revise_offer(sale.olga, sale.id, terms_of(300_000))
+      :withdrawal => cast.withdraw_offer(sale.olga, sale.id)
+      :call_off => sale.call_off()
+      :lapse => wait(24h, jumps: 4)
+      :pass | :matching | :sale => {
+        sale.enter_answer(sale.trustee, if ending is :pass { :pass } else { :match_offer })
+        sale.confirm(una)
+        if ending is :sale { sale.finalize() }
+      }
+    }
+
+    if is_hidden { tab.show() }
+    wait(5s)
+    if page_of(sale.trustee, sale.id).card.desk is some(desk) {
+      expect tab.has_text(css("main"), "no longer stands") and not tab.screen().contains(first)
+      expect tab.has_text(css(".slip"), desk.reference)
+    } else {
+      expect_no_notice(tab, first)
+    }
+  })
+}
+
+test "a page drops its notice once its reader is no longer a trustee, and can't follow the turn"
+    with test_tabs {
+  play(() => {
+    (sale, una) = with_paper_round()
+    tab = una.open_tab("/properties/{sale.id}/notice")
+    sale.set_role("una", :member)
+    wait(5s)
+    for part in ["$", sale.reference(), "Print", "no longer stands"] {
+      expect not tab.screen().contains(part)
+    }
+  })
+}
+
 // ## Serving it
 
 // To the minute.
