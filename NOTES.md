@@ -98,6 +98,7 @@ A *round* is one run of turns on one set of terms.
 ## On paper
 - With a paper holder, choosing an offer needs two trustees who have no stake and can sign in. Someone who is disabled or only invited doesn't count. If one leaves later, the turn waits until there's another.
 - When a paper holder's turn begins the trustees are mailed, and can print its notice for as long as the turn lasts. It names no buyer or other holder, and has blank lines where a trustee writes its date and who should get the slip.
+- Once that turn is over, an open page drops the notice and says that it no longer stands. If another paper turn begins, the page shows that one's notice, under a warning that isn't printed.
 - Each notice has a reference, such as 7F3A-09C2, that no other turn has had. Only trustees are shown it, and it can be typed in either case, with or without its hyphen.
 - One trustee enters that the notice was handed over or posted, and another confirms. The days count from the confirmation, with 3 more if it was posted. Until then the page says that they haven't begun.
 - After that, and before the deadline, a trustee can enter the signed answer with the slip's reference. It becomes the holder's answer when another trustee confirms it, even past the deadline, and the next turn begins then.

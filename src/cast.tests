@@ -221,7 +221,9 @@ pub fn Cast.call_off(self, reason: Reason = "The loan fell through.") {
   @trustee.send(Server.sales.call_off(@round(), reason))
 }
 
-pub fn Cast.reference(self) -> Text { @trustee.send(Server.paper.notice(@id)).reference }
+pub fn Cast.reference(self) -> Text {
+  @trustee.send(Server.paper.notice(@id))?.reference else panic("a paper turn is under way")
+}
 
 // The turn that's under way, whether or not it's on paper.
 pub fn Cast.turn(self) -> Seen<TurnRef> {

@@ -31,9 +31,20 @@ pub data PrintedNotice {
   reference: Text,
 }
 
-export query notice(staff: Staff, db: State, id: Text) -> PrintedNotice {
+// Returns none unless a paper turn is under way. If that were refused as invalid, an open page
+// would keep the notice that it had.
+export query notice(staff: Staff, db: State, id: Text) -> PrintedNotice? {
+  claim if succeeds and result is some(printed) {
+    db.round_of(id) is some(current)
+      and current.is_on_paper()
+      and printed.terms == current.question.terms
+      and db.references.row((current.question.round_id, current.answers.size)) == printed.reference
+  }
+
+  if db.properties.get(id)?.status is some(:sold(_)) { return none }
   trustee = access.as_reading_trustee(db, staff, id)
-  round = paper_round(db, trustee)
+  round = try access.round(db, trustee)
+  if not round.is_on_paper() { return none }
   holder = round.line.holders[round.answers.size]
   PrintedNotice {
     holder: holder.name,

@@ -79,7 +79,7 @@ test "each paper turn has a reference of its own, even on the same terms" {
     for price in [390_000, 380_000, 390_000] {
       revise_offer(sale.olga, sale.id, terms_of(price))
       if seen.is_empty() { sale.choose() }
-      expect sale.reference() fails e and e.message == "It isn't the turn of a holder on paper."
+      expect sale.trustee.send(Server.paper.notice(sale.id)) is none
       sale.answer(sale.bo, :pass)
       expect sale.reference() == sale.reference() and sale.reference().size == 9
       expect seen.add(sale.reference())
@@ -91,7 +91,7 @@ test "only a trustee with no stake can open a notice" {
   play(() => {
     (sale, una) = with_paper_round()
     for staked in ["bo", "olga"] { sale.set_role(staked, :trustee) }
-    expect una.send(Server.paper.notice(sale.id)).holder == "Edith"
+    expect una.send(Server.paper.notice(sale.id))?.holder == "Edith"
     for other in [copy sale.bo, copy sale.olga, joined("pat")] {
       expect other.send(Server.paper.notice(sale.id)) fails e and e.kind is :forbidden
     }
@@ -142,16 +142,16 @@ test "however a paper turn ends, and whoever is next, an open page drops its not
   play(() => {
     (sale, una) = with_paper_offer(listing.Line { holders: [on_paper("Edith"), next], days: 1 })
     sale.choose()
-    (tab, first) = (una.open_tab("/properties/{sale.id}/notice"), sale.reference())
     sale.serve(una)
-    wait(5s)
+    wait(24h - 1m)
+    (tab, first) = (una.open_tab("/properties/{sale.id}/notice"), sale.reference())
     expect tab.has_text(css(".slip"), first) and not tab.screen().contains("no longer stands")
     if is_hidden { tab.hide() }
     match ending {
       :new_terms => revise_offer(sale.olga, sale.id, terms_of(300_000))
       :withdrawal => cast.withdraw_offer(sale.olga, sale.id)
       :call_off => sale.call_off()
-      :lapse => wait(24h, jumps: 4)
+      :lapse => wait(2m)
       :pass | :matching | :sale => {
         sale.enter_answer(sale.trustee, if ending is :pass { :pass } else { :match_offer })
         sale.confirm(una)

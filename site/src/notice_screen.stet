@@ -7,22 +7,35 @@ import ./layout { Layout }
 import ./parts { in_words, TermsFigures }
 
 view NoticeScreen(id: Text) at "/properties/{id}/notice" in Layout {
-  live notice = await Server.paper.notice(id)
+  live current = await Server.paper.notice(id)
+  var first_reference = @current?.reference
 
-  // New terms void a notice, so an old one mustn't stay on the screen.
+  // A notice is void once its turn is over, and then mustn't stay on the screen.
   task live { await Server.follow_changes() }
 
   <title>"Notice of first refusal"</title>
   <main class="notice stack">
     <div class="row tools">
       <a href="/properties/{id}">"Back to the property"</a>
-      <button class="primary end" on.click={Window.print()}>
-        <Icon name={icons.printer}/>
-        "Print"
-      </button>
+      if @current is not none {
+        <button class="primary end" on.click={Window.print()}>
+          <Icon name={icons.printer}/>
+          "Print"
+        </button>
+      }
     </div>
-    <Letter notice={@notice}/>
-    <Slip notice={@notice}/>
+    if @current is some(notice) {
+      if notice.reference != @first_reference {
+        <p class="alert warning tools" role="alert">
+          "The earlier notice no longer stands. Only serve this new one, whose reference is {notice.reference}."
+        </p>
+      }
+      <Letter notice={notice}/>
+      <Slip notice={notice}/>
+    } else {
+      <h1>"This notice no longer stands"</h1>
+      <p role="alert">"It isn't the turn of a holder on paper, so don't serve any copy of it."</p>
+    }
   </main>
 }
 
