@@ -500,3 +500,17 @@ test "a member who opens a trustee's address is told so" {
     expect sale.olga.open_tab("/properties/gone").is_visible("There's no such property.")
   })
 }
+
+// ## In print
+
+test "the printed page has the offers' headings, and its badge covers no words" {
+  play(() => {
+    sale = with_offer()
+    tab = sale.open_for(sale.trustee)
+    tab.set_printing(true)
+    expect tab.texts(css(".offers thead th")) == ["Buyer", "Price", "Closing", "Decision"]
+    expect tab.is_visible("Asking $400,000") and tab.is_visible("For sale")
+    expect not tab.bounding_box(css(".property-card .badge"))
+      .overlaps(tab.bounding_box(css(".asking")))
+  })
+}
