@@ -514,3 +514,18 @@ test "the printed page has the offers' headings, and its badge covers no words" 
       .overlaps(tab.bounding_box(css(".asking")))
   })
 }
+
+test "no screen loses a table's heading in print, or has a badge over its words" {
+  play(() => {
+    sale = with_offer()
+    if each(false, true) { sale.choose() }
+    tab = sale.trustee.open_tab(each("/", "/properties/{sale.id}", "/people"))
+    headings = tab.texts(css("thead th"))
+    tab.set_printing(true)
+    expect tab.texts(css("thead th")) == headings
+    words = tab.bounding_boxes(css("main :is(h1, h2, h3, p):not(:has(.badge))"))
+    for badge in tab.bounding_boxes(css(".badge")) {
+      expect not words.any(it => it.overlaps(badge))
+    }
+  })
+}
