@@ -144,5 +144,11 @@ h2 { font-size: 1.3rem }
   .notice .tools { display: none }
   .sheet { display: block }
   .sheet > .stack { margin-block-end: 1.5rem }
-  .sheet button, .sheet form, .paper, .drawing, main > header .row { display: none }
+
+  /* A column's heading is a button, which sorts it. */
+  .sheet button:not(thead *), .sheet form, .paper, .drawing, main > header .row { display: none }
+
+  /* With no drawing to lie on, the badge has a line of its own. */
+  .property-card { padding-block-start: 1.25rem }
+  .property-card > .badge { position: static; align-self: start }
 }
