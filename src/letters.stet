@@ -109,7 +109,13 @@ fn send(id: Str, waiting: WaitingLetter) -> Bool {
 
   (letter, now) = (waiting.letter, Clock.now())
   if letter.deadline is some(end)
-    and not deadlines.still_stands(database.state(), letter.property_id, letter.reminded_turn, end, now) {
+      and not deadlines.still_stands(
+        database.state(),
+        letter.property_id,
+        letter.reminded_turn,
+        end,
+        now,
+      ) {
     return false
   }
 

@@ -145,7 +145,7 @@ test "one holder's letters wait in order, hold up nobody else's, and cost him no
     (sale, _) = (with_round(), people.invited("una", :trustee))
     wait_until(march(1, "09:30"))
     since = checkpoint()
-    set_address("bo", :status(550))
+    set_address("bo", :status(each(450, 451, 452, 550)))
     wait_until(march(1, "10:00"))
     revise_offer(sale.olga, sale.id, terms_of(390_000))
     wait(1m)
