@@ -3,7 +3,9 @@ import calls { Edit, Seen }
 import email { Email }
 import time
 import server/scenarios { Reply, TestClient, anonymous, wait }
-import ../share/listing { Address, Days, Details, Holder, Line, Listing, Name, Paragraph, Reason, Wording }
+import ../share/listing {
+  Address, Days, Details, Holder, Line, Listing, Name, Paragraph, Reason, Wording,
+}
 import ../share/price { Price }
 import ../share/terms { Proposal, Terms }
 import ./account { joined, signed_in }

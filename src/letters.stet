@@ -69,11 +69,11 @@ pub fn deliver() {
   Mailboxes {}.run(database, :one_peer, send_first, move_on, jobs.Options { give_up: :not_ever })
 }
 
+// The letter that a job is done with, whether it went or was dropped.
 data Finished { id: Text, is_sent: Bool }
 
 fn send_first(job: jobs.Job<Mailbox>) -> Finished {
-  // A holder's days start once this says so, which it mustn't unless the relay has taken the
-  // letter.
+  // A holder's days start on `is_sent`, so it's only true if the relay has taken the letter.
   claim if succeeds and result.is_sent { mail.try_send returned :done(_) }
 
   (id, waiting) = first_in(database.state(), job.value) else panic("a job has a letter to send")
@@ -108,17 +108,7 @@ fn send(id: Str, waiting: WaitingLetter) -> Bool {
   }
 
   (letter, now) = (waiting.letter, Clock.now())
-  if letter.deadline is some(end)
-      and not deadlines.still_stands(
-        database.state(),
-        letter.property_id,
-        letter.reminded_turn,
-        end,
-        now,
-      ) {
-    return false
-  }
-
+  if is_stale_reminder(letter, now) { return false }
   deadline = deadline_in(letter, now)
   if not is_worth_sending(waiting.written_at, deadline, now) { return give_up("it's too old") }
   mailer = mail_settings.mailer()
@@ -135,6 +125,11 @@ fn send(id: Str, waiting: WaitingLetter) -> Bool {
   if letter.turn is not none and deadline is some(end) { key.add("-{end.ms()}") }
   with mail.Transport = mailer.relay { jobs.require_sent(mail.try_send(key, message)) }
   true
+}
+
+fn is_stale_reminder(letter: Letter, now: Moment) -> Bool {
+  end = letter.deadline else return false
+  not deadlines.still_stands(database.state(), letter.property_id, letter.reminded_turn, end, now)
 }
 
 // `jobs.give_up` would strand the letters behind this one.

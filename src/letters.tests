@@ -198,3 +198,18 @@ test "whatever fails, letters that are written together all arrive, and in order
       == ["The terms have changed", "It's your turn", "The round was called off"]
   })
 }
+
+test "a letter that's with the relay isn't sent again when another is written" {
+  play(() => {
+    sale = with_round()
+    since = from_now()
+    set_peer("smtp", :slow(5s))
+    for price in 1..=3 {
+      revise_offer(sale.olga, sale.id, terms_of(price))
+      wait(2s)
+    }
+
+    wait(2m)
+    expect since.outgoing_calls("MAIL bo@example.com").size == 3
+  })
+}

@@ -169,7 +169,9 @@ fn of_event(db: State, tx: Tx, property_id: Str, event: Event) -> List<Notice> {
       "An entry needs confirming",
       "Another trustee has made an entry for a holder on paper. Please check it, and confirm it or strike it out.",
     )
-    :offer(_, :confirmed(_)) | :unconfirmed(_, _, :struck_out(_)) | :round(_, :passed_ahead(_)) => []
+    :offer(_, :confirmed(_))
+      | :unconfirmed(_, _, :struck_out(_))
+      | :round(_, :passed_ahead(_)) => []
     :round(_, :told_late(_) | :answered(_, _) | :confirmed(_, _)) | :listing(_) => []
   }
 }

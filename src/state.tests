@@ -212,6 +212,16 @@ test "an offer is only chosen for the property as it was described to its buyer"
   expect broken_by_round(state, "tom", 0, round_with([])) is none
 }
 
+test "an offer from an earlier release counts as made on the wording that the listing had then" {
+  offer = Offer { proposal: Proposal { terms: terms_of(1) }, status: :open }
+  var state = listed()
+  expect not offer.awaits_buyer(state.properties.get("manse") else never)
+  for (details, awaits) in [(each_other_property(), true), (manse(Line {}).details, false)] {
+    set_details(edit state, details)
+    expect offer.awaits_buyer(state.properties.get("manse") else never) == awaits
+  }
+}
+
 test "only its buyer changes which wording an offer is for, and only to the present one" {
   rule = "only its buyer changes which wording an offer is for, and only to the present one"
   (first, other) = (manse(Line {}).details, each_other_property())

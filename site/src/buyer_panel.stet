@@ -114,7 +114,9 @@ view Confirmation(page: PropertyPage, offer: ListedOffer) {
 
   <p class="alert warning">
     "The listing has changed, and the record gives the old and new wording. The trustees can't choose your offer until you confirm that it stands."
-    if page.card.phase is :off_market { " You can do that once the property is back on the market." }
+    if page.card.phase is :off_market {
+      " You can do that once the property is back on the market."
+    }
   </p>
   if page.card.phase is not :off_market {
     <div class="row">
