@@ -43,7 +43,7 @@ A *round* is one run of turns on one set of terms.
 20. Passing ahead takes nothing from any other holder, who still has all their days and can still match.
 21. No listing is given the address of another that's unsold, whatever its capitals and spacing. Listings that shared an address before this rule keep it.
 22. One person's letters about a property go in the order in which they were written. One that's held up delays nobody else's, nor their own about another property.
-23. An offer is only chosen while the listing's name, kind, address and description read as they did when its buyer last made it, set new terms or confirmed it. Only the buyer can confirm. One from before this rule counts as made on the wording that the listing had then.
+23. An offer is only chosen while the listing's name, kind, address and description read as they did when its buyer last made it, set new terms or confirmed it. Only the buyer can confirm. An offer from before this rule counts as made on the wording that the listing had when the rule was released.
 
 ## Other rules
 - One trustee acts for all, except on paper. The app records who acted, and holds no vote.
