@@ -171,13 +171,21 @@ export mutation answer(
 
   place = access.place_in(db, user, round.line)
   if holder.property.status is :sold(_) { fail calls.invalid("This property has been sold.") }
+  spec earlier = round
+  prove db.round_of(holder.property_id) is some(saved) and identical(saved, earlier)
   round.answer(place, seen.value.question, choice, tx.now) catch refusal {
     fail calls.invalid(explanation(refusal))
   }
 
+  // Without these steps, the rules' proofs run out of time here.
+  prove state.takes_nothing(earlier, round, tx.now)
   if place < round.answers.size {
+    prove earlier.answers.size == place
+    prove round.is_turn_after(earlier, round.answers[place].outcome, tx.now)
     save_answer(edit db, edit tx, holder.property_id, round, place)
   } else {
+    prove identical(round, Round { ..earlier, passed_ahead: round.passed_ahead })
+    prove round.passed_ahead.size > earlier.passed_ahead.size
     event = RoundEvent.passed_ahead(NamedHolder(round.line, place))
     db.put_round(holder.property_id, round)
     notices.publish(edit db, edit tx, holder.property_id, :round(round.buyer_id, event))
@@ -212,6 +220,23 @@ spec fn place_of(db: State, user_id: Str, round: Round) -> Size? {
 pub fn save_answer(edit db: State, edit tx: Tx, property_id: Str, round: Round, place: Size) {
   claim if succeeds {
     db.round_of(property_id) is some(saved) and identical(saved, round)
+  }
+
+  // These tell the rules' proofs all that it changes, so that they needn't follow the letters.
+  claim tx.now == old tx.now and tx.user_id == old tx.user_id and tx.role == old tx.role
+  claim identical(db, State {
+    ..old db,
+    rounds: db.rounds,
+    entries: db.entries,
+    references: db.references,
+    letters: db.letters,
+  })
+
+  claim db.rounds.differs_only_at((old db).rounds, property_id)
+  claim db.record_size(property_id) > (old db).record_size(property_id)
+  claim only_adds_answers(old db, db, old tx, property_id, round, place)
+  claim every key: (Text, Int) {
+    (old db).references.row(key) is none or db.references.row(key) == (old db).references.row(key)
   }
 
   db.put_round(property_id, round)

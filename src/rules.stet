@@ -309,13 +309,17 @@ fn passes_ahead_are_their_own(before: State, after: State, user_id: Str) -> Bool
 fn passing_ahead_takes_nothing(before: State, after: State, now: Moment) -> Bool {
   after.rounds.all_changes(before.rounds, (_, old_row, new_row) => {
     (some(earlier), some(round)) = (opened(old_row), opened(new_row)) else return true
-    if round.passed_ahead.size > earlier.passed_ahead.size { return is_pass_ahead(earlier, round) }
-    (first, end) = (earlier.answers.size + 1, round.answers.size)
-    if end <= first { return true }
-    turn_start(round) == now
-      and round.word is :unsent
-      and every place in first..end { earlier.passed_ahead.has(place) }
+    takes_nothing(earlier, round, now)
   })
+}
+
+pub fn takes_nothing(earlier: Round, round: Round, now: Moment) -> Bool {
+  if round.passed_ahead.size > earlier.passed_ahead.size { return is_pass_ahead(earlier, round) }
+  (first, end) = (earlier.answers.size + 1, round.answers.size)
+  if end <= first { return true }
+  turn_start(round) == now
+    and round.word is :unsent
+    and every place in first..end { earlier.passed_ahead.has(place) }
 }
 
 // ## Waits

@@ -161,6 +161,17 @@ pub fn Round.answer(edit self, place: Size, seen: Question, choice: Choice, now:
 
   claim if succeeds { (@stage() == :matched(place)) == (choice is :match_offer) }
   claim if is_ahead { @passed_ahead.has(place) and @stage() == (old self).stage() }
+  claim if is_ahead {
+    @answers.size < place
+      and identical(self, Round { ..old self, passed_ahead: @passed_ahead })
+      and @passed_ahead.size == old @passed_ahead.size + 1
+      and @passed_ahead[..@passed_ahead.size - 1] == old @passed_ahead
+      and @passed_ahead.last() == place
+  }
+
+  claim if succeeds and not is_ahead {
+    @is_turn_after(old self, if choice is :pass { :passed } else { :matched }, now)
+  }
 
   match @refusal(place, seen, now) {
     none => @end_turn(if choice is :pass { :passed } else { :matched }, now)
@@ -181,6 +192,19 @@ spec fn Round.has_moved_on_from(self, place: Size) -> Bool {
   place < @answers.size and every later in place + 1..@answers.size { @passed_ahead.has(later) }
 }
 
+// All that ending a turn does, so that the rules' proofs needn't follow its loop.
+pub spec fn Round.is_turn_after(self, was: Round, outcome: Outcome, now: Moment) -> Bool {
+  (first, end) = (was.answers.size + 1, @answers.size)
+  identical(self, Round { ..was, answers: @answers, word: :unsent })
+    and first <= end
+    and @answers[..first - 1] == was.answers
+    and @answers[first - 1] == Answer { outcome, at: now }
+    and (if outcome is :matched { end == first } else { not was.passed_ahead.has(end) })
+    and every place in first..end {
+      was.passed_ahead.has(place) and @answers[place] == Answer { outcome: :passed, at: now }
+    }
+}
+
 // Ends the turn that's under way if its days are up, and returns whether they were.
 pub fn Round.lapse(edit self, now: Moment) -> Bool {
   claim result == ((old self).deadline() is some(deadline) and now >= deadline)
@@ -191,6 +215,8 @@ pub fn Round.lapse(edit self, now: Moment) -> Bool {
   claim if result {
     @deadline() is none and @deadline_if_sent(now) == now + 24h * @line.days
   }
+
+  claim if result { @is_turn_after(old self, :lapsed, now) }
 
   deadline = @deadline() else return false
   if now < deadline { return false }
