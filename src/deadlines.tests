@@ -127,6 +127,23 @@ test "a match counts until the deadline that a late letter set" {
   })
 }
 
+test "a late letter moves no closing date, so a holder can match one that has gone by" {
+  play(() => {
+    sale = with_offer()
+    revise_offer(sale.olga, sale.id, terms_of(380_000, "2027-03-16"))
+    set_peer("smtp", :down)
+    sale.choose()
+    wait_until(march(11, "09:00"))
+    _ = sale.end_outage()
+    expect sale.standing() == "Ann until 2027-03-18"
+    wait_until(march(17, "12:00"))
+    sale.answer(sale.ann, :match_offer)
+    sale.finalize()
+    expect page_of(sale.ann, sale.id).record[0].text
+      == "The trustees finalized the sale to Ann for $380,000, closing March 16, 2027."
+  })
+}
+
 test "a holder can pass without their letter, which then doesn't start the next one's days" {
   set_time_limit(2m)
   play(() => {

@@ -202,3 +202,28 @@ test "an admin with an offer can't stall the sale by demoting its trustees" with
     expect not tom.send(Server.account.is_trustee())
   })
 }
+
+test "a trustee with a stake can still delete an invitation" with scenarios {
+  play(() => {
+    sale = cast.with_offer()
+    sale.set_role("bo", :trustee)
+    sale.trustee.send(Server.people.invite("Ivy", address_of("ivy"), :member))
+    expect sale.bo.send(Server.people.invite("Jo", address_of("jo"), :member)) fails e
+      and e.message.starts_with("You have a stake")
+    sale.bo.send(Server.people.withdraw(id_of(sale.bo, "ivy")))
+    expect sale.trustee.send(Server.people.list()).map(it => copy it.name).sorted()
+      == ["Admin", "Ann", "Bo", "Olga"]
+  })
+}
+
+test "a disabled buyer's offer can still be chosen and finalized" with scenarios {
+  play(() => {
+    sale = cast.with_offer()
+    sale.trustee.send(Server.people.set_disabled(id_of(sale.trustee, "olga"), true))
+    sale.choose()
+    for holder in [copy sale.ann, copy sale.bo] { sale.answer(holder, :pass) }
+    sale.finalize()
+    expect cast.page_of(sale.trustee, sale.id).record[0].text
+      .ends_with("sale to Olga (olga@example.com) for $380,000, closing June 30, 2027.")
+  })
+}

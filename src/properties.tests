@@ -9,6 +9,7 @@ import ./cast {
 }
 import ./main { play }
 import ./notices { from_now }
+import ./offers
 import ./people { invited }
 
 with scenarios
@@ -145,6 +146,57 @@ test "a buyer who is then named as a holder can still withdraw their offer" with
     tab.click("Withdraw offer")
     tab.click("Withdraw")
     expect tab.count(css(".own-offer")) == 0 and not tab.is_visible("Make an offer")
+  })
+}
+
+// ## Changing the holders and the wording in one edit
+
+test "one edit's letters all have the old name, and its record has the holders and then the name" {
+  play(() => {
+    sale = cast.with_offer()
+    (since, saved) = (from_now(), manse(line_of(["Ann", "Bo"])))
+    var edited = manse(line_of(["Ann", "Cy"]))
+    edited.details.name = "The Rectory"
+    _ = sale.trustee.send(Server.properties.update(sale.id, Edit.of(saved, edited)))
+    scenarios.wait(1m)
+    expect subjects(since, "olga") == ["The Old Manse: The listing has changed"]
+    expect subjects(since, "bo") == ["The Old Manse: You no longer have first refusal"]
+    expect subjects(since, "cy") == ["The Old Manse: You have first refusal"]
+    expect since.outgoing_calls("MAIL").size == 3
+    expect cast.page_of(sale.trustee, sale.id).record.reversed()[2..].map(it => copy it.text) == [
+      "Admin (admin@example.com) changed the promise. First refusal goes to Ann (ann@example.com), then Cy (cy@example.com), with 7 days each.",
+      "Admin (admin@example.com) changed the name from “The Old Manse” to “The Rectory”.",
+    ]
+
+    expect sale.choose() fails e and e.message.contains("until its buyer confirms it")
+    cast.confirm_offer(sale.olga, sale.id)
+    expect sale.choose() fails e and e.message.starts_with("A holder lost their place")
+    sale.trustee.send(Server.offers.decline(cast.best_offer(sale.trustee, sale.id)))
+    scenarios.wait(1m)
+    expect subjects(since, "olga")[1..] == ["The Rectory: Your offer was declined"]
+  })
+}
+
+fn subjects(since: scenarios.Checkpoint, name: Str) -> List<Text> {
+  since.outgoing_calls("MAIL {name}@example.com").map(it => it.header("subject"))
+}
+
+test "an edit that's refused for its address doesn't change the holders either" {
+  play(() => {
+    sale = cast.with_offer()
+    hall = Details { name: "The Hall", address: "3 Market Street" }
+    _ = sale.trustee.send(Server.properties.add(Listing { details: hall, line: Line {} }))
+    (since, before) = (from_now(), cast.page_of(sale.trustee, sale.id))
+    change = Edit.of(
+      manse(line_of(["Ann", "Bo"])),
+      manse(line_of(["Ann", "Cy"]), address: "3 market street"),
+    )
+
+    expect sale.trustee.send(Server.properties.update(sale.id, change)) fails e
+      and e.message == "The Hall is already listed at that address, and hasn't been sold."
+    scenarios.wait(1m)
+    expect cast.page_of(sale.trustee, sale.id) == before and since.outgoing_calls("MAIL").is_empty()
+    sale.choose()
   })
 }
 

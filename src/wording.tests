@@ -206,7 +206,47 @@ test "a buyer who is now a holder can confirm, and nobody can while it's off the
   })
 }
 
+test "confirming isn't one of the day's ten sets of terms, and isn't refused after them" {
+  play(() => {
+    sale = cast.with_offer()
+    details = manse(Line {}).details
+    for price in 381_000..=388_000 by 1_000 { revise_offer(sale.olga, sale.id, terms_of(price)) }
+    set_details(sale.trustee, sale.id, Details { ..details, description: four_acres })
+    confirm_offer(sale.olga, sale.id)
+    revise_offer(sale.olga, sale.id, terms_of(390_000))
+
+    set_details(sale.trustee, sale.id, Details { ..details, description: no_field })
+    expect revise_offer(sale.olga, sale.id, terms_of(391_000)) fails e
+      and e.message.contains("10 times in a day")
+    confirm_offer(sale.olga, sale.id)
+    sale.choose()
+    expect sale.progress().question.terms == terms_of(390_000)
+  })
+}
+
 // ## Through the page
+
+test "off the market, a buyer's page says when she can confirm, and it follows the property back"
+    with test_tabs {
+  play(() => {
+    sale = cast.with_offer()
+    since = from_now()
+    sale.trustee.send(Server.properties.set_on_market(sale.id, false))
+    set_details(sale.trustee, sale.id, Details { ..manse(Line {}).details, description: no_field })
+    tab = sale.olga.open_tab("/properties/{sale.id}")
+    expect tab.has_text(
+      css(".own-offer"),
+      "You can do that once the property is back on the market",
+    )
+    expect tab.texts(css(".own-offer button")) == ["Withdraw offer"]
+
+    sale.trustee.send(Server.properties.set_on_market(sale.id, true))
+    wait(5s)
+    expect tab.texts(css(".own-offer button"))
+      == ["Confirm offer", "Change offer", "Withdraw offer"]
+    expect inbox(since, "olga") == ["The listing has changed"]
+  })
+}
 
 test "the trustees' table says which offers await their buyers, who confirm with one button"
     with test_tabs {
