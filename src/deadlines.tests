@@ -5,7 +5,7 @@ import server/scenarios { Checkpoint, checkpoint, set_peer, wait }
 import ./account { signed_in }
 import ./cast { Cast, march, page_of, revise_offer, terms_of, wait_until, with_offer, with_round }
 import ./main { play }
-import ./notices { arrivals, from_now, inbox, letter_bodies }
+import ./notices { from_now, inbox, letter_bodies }
 
 with scenarios
 
@@ -172,7 +172,7 @@ test "a letter about an earlier round doesn't count, and nor does that round's r
     expect sale.progress().question.terms == terms_of(390_000)
     since = checkpoint()
     _ = sale.end_outage()
-    expect inbox(since, "ann") == ["It's your turn", "The terms have changed"]
+    expect inbox(since, "ann") == ["The terms have changed", "It's your turn"]
   })
 }
 
@@ -228,7 +228,7 @@ test "a reminder goes late if nothing else has happened, or only a pass ahead" {
       if each(false, true) { sale.answer(sale.bo, :pass) }
     })
 
-    expect arrivals(since, "ann") == ["Your turn ends soon"]
+    expect inbox(since, "ann") == ["Your turn ends soon"]
     expect letter_bodies(since, "ann", "ends soon")[0].contains("March 8, 2027 at 9:00 AM")
   })
 }
@@ -238,7 +238,7 @@ test "a holder who has matched isn't told that she hasn't" {
     sale = with_round()
     since = hold_up_reminder(() => sale.answer(sale.ann, :match_offer))
     wait(24h * 3)
-    expect arrivals(since, "ann") == ["A holder has matched the offer"]
+    expect inbox(since, "ann") == ["A holder has matched the offer"]
   })
 }
 
@@ -247,9 +247,9 @@ test "after new terms, a holder is only reminded of her new deadline" {
     sale = with_round()
     since = hold_up_reminder(() => revise_offer(sale.olga, sale.id, terms_of(390_000)))
     wait_until(march(11, "09:18"))
-    expect arrivals(since, "ann") == ["The terms have changed", "It's your turn"]
+    expect inbox(since, "ann") == ["The terms have changed", "It's your turn"]
     wait_until(march(11, "09:20"))
-    expect arrivals(since, "ann")[2..] == ["Your turn ends soon"]
+    expect inbox(since, "ann")[2..] == ["Your turn ends soon"]
     expect letter_bodies(since, "ann", "ends soon")[0].contains("March 13, 2027 at 9:20 AM")
   })
 }

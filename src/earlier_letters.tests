@@ -3,7 +3,7 @@ import server/scenarios { checkpoint, kill, run_command, start }
 import ./account { signed_in }
 import ./cast { list_manse, name_holders }
 import ./main
-import ./notices { arrivals }
+import ./notices { inbox }
 
 with scenarios
 
@@ -32,7 +32,7 @@ test "letters that an earlier release left waiting go in order, and before any n
     since = checkpoint()
     start([])
     expect name_holders(signed_in("admin"), id, ["Ann"]).status() == 200
-    expect arrivals(since, "ann")
+    expect inbox(since, "ann")
       == List.filled_by(20, number => "Letter {number}") + ["You have first refusal"]
   })
 }

@@ -7,7 +7,7 @@ import ./cast {
   with_round,
 }
 import ./main { play }
-import ./notices { arrivals, from_now, inbox, letter_bodies }
+import ./notices { from_now, inbox, letter_bodies }
 import ./properties
 import ./people
 
@@ -37,10 +37,10 @@ test "whatever the relay does during a sale, every letter arrives once it works 
 
     (matched, sold) = ("A holder has matched the offer", "The sale is final")
     (turn, changed) = ("It's your turn", "The terms have changed")
-    expect inbox(since, "ann") == [turn, turn, sold, changed]
-    expect inbox(since, "bo") == [matched, turn, sold, changed]
-    expect inbox(since, "olga") == [matched, sold, "Your offer was chosen"]
-    expect inbox(since, "admin") == [matched, "An offer has changed"]
+    expect inbox(since, "ann") == [turn, changed, turn, sold]
+    expect inbox(since, "bo") == [changed, turn, matched, sold]
+    expect inbox(since, "olga") == ["Your offer was chosen", matched, sold]
+    expect inbox(since, "admin") == ["An offer has changed", matched]
   })
 }
 
@@ -115,7 +115,7 @@ test "a holder isn't told that there's nothing to answer once her next turn has 
     wait_until(march(1, "09:13"))
     set_peer("smtp", :ok)
     wait(15m)
-    expect arrivals(since, "ann") == ["The offer was withdrawn", "It's your turn"]
+    expect inbox(since, "ann") == ["The offer was withdrawn", "It's your turn"]
     expect letter_bodies(since, "ann", "It's your turn")[0].contains("March 8, 2027 at 9:12 AM")
   })
 }
@@ -132,7 +132,7 @@ test "a holder who is taken off and put back is last told that she has first ref
     wait_until(march(1, "09:13"))
     set_peer("smtp", :ok)
     wait(15m)
-    expect arrivals(since, "ann") == ["You no longer have first refusal", "You have first refusal"]
+    expect inbox(since, "ann") == ["You no longer have first refusal", "You have first refusal"]
   })
 }
 
@@ -150,8 +150,8 @@ test "one holder's letters wait in order, hold up nobody else's, and cost him no
     revise_offer(sale.olga, sale.id, terms_of(390_000))
     wait(1m)
     expect since.outgoing_calls("MAIL").size == 4
-    expect arrivals(since, "ann") == ["The terms have changed", "It's your turn"]
-    expect arrivals(since, each("admin", "una")) == ["An offer has changed"]
+    expect inbox(since, "ann") == ["The terms have changed", "It's your turn"]
+    expect inbox(since, each("admin", "una")) == ["An offer has changed"]
     expect letter_bodies(since, "ann", "It's your turn")[0].contains("March 8, 2027 at 10:00 AM")
 
     wait_until(march(1, "11:00"))
@@ -160,7 +160,7 @@ test "one holder's letters wait in order, hold up nobody else's, and cost him no
     expect sale.standing() == "Bo, with no deadline"
     set_address("bo", :ok)
     wait(15m)
-    expect arrivals(since, "bo") == ["The terms have changed", "It's your turn"]
+    expect inbox(since, "bo") == ["The terms have changed", "It's your turn"]
     page = cast.page_of(sale.bo, sale.id)
     expect page.record[0].text.starts_with("The letter about Bo's turn")
     expect page.record[0].at > march(3, "09:00")
@@ -180,7 +180,7 @@ test "once a letter is given up, the next one goes" {
     since = checkpoint()
     set_peer("smtp", :ok)
     wait(30m)
-    expect arrivals(since, "ann") == ["You no longer have first refusal"]
+    expect inbox(since, "ann") == ["You no longer have first refusal"]
   })
 }
 
@@ -194,7 +194,7 @@ test "whatever fails, letters that are written together all arrive, and in order
     sale.call_off()
     simulate(() => wait(5s))
     wait(2h, jumps: 20)
-    expect arrivals(since, "ann")
+    expect inbox(since, "ann")
       == ["The terms have changed", "It's your turn", "The round was called off"]
   })
 }

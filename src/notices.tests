@@ -18,12 +18,9 @@ pub fn from_now() -> Checkpoint {
   checkpoint()
 }
 
-// The subjects of their letters about the manse, in alphabetical order.
-pub fn inbox(since: Checkpoint, name: Str) -> List<Text> { arrivals(since, name).sorted() }
-
-// The same, as they arrived. A letter is sent again if the server is killed just after the relay
-// took it, and a mailbox knows the repeat by its id.
-pub fn arrivals(since: Checkpoint, name: Str) -> List<Text> {
+// The subjects of their letters about the manse, as they arrived. A letter is sent again if the
+// server is killed just after the relay took it, and a mailbox knows the repeat by its id.
+pub fn inbox(since: Checkpoint, name: Str) -> List<Text> {
   wait(1m)
   sent = since.outgoing_calls("MAIL {name}@example.com")
   subjects = Map.of(sent, it => (it.header("message-id"), it.header("subject")))
@@ -54,7 +51,7 @@ test "a holder is told of their turn, reminded, and told when it has run out" {
     wait(24h * 7)
     expect inbox(since, "bo") == ["It's your turn"]
     expect inbox(since, "admin") == ["The outside offer may proceed"]
-    expect inbox(since, "olga") == ["The outside offer may proceed", "Your offer was chosen"]
+    expect inbox(since, "olga") == ["Your offer was chosen", "The outside offer may proceed"]
   })
 }
 
@@ -110,7 +107,7 @@ test "every holder hears of new terms, even if the server is killed, and no lett
     revise_offer(sale.olga, sale.id, terms_of(377_000))
     kill()
     start([])
-    expect inbox(since, "ann") == ["It's your turn", "The terms have changed"]
+    expect inbox(since, "ann") == ["The terms have changed", "It's your turn"]
     expect inbox(since, "bo") == ["The terms have changed"]
     expect since.outgoing_calls("MAIL").all(it => not it.contains("377,000"))
   })
