@@ -1,6 +1,6 @@
 import calls { Seen }
 import server/access_test { Customer }
-import server/scenarios { TestClient, anonymous }
+import server/scenarios { Reply, TestClient, anonymous }
 import server/two_worlds
 import ../share/listing { Address, Line, Name }
 import ../share/terms { Proposal }
@@ -55,6 +55,11 @@ fn trustee_with_offer(admin: TestClient, id: Str) -> TestClient {
   pat
 }
 
+// two_worlds wants the whole reply to a secret step.
+fn post_line(trustee: TestClient, id: Str, line: Line) -> Reply {
+  trustee.post_call(cast.editing(trustee, id, it => { it.line = line }))
+}
+
 // two_worlds can't make up these arguments. `round` should be right in just one of the worlds, so
 // that a refusal which looked at the real one would differ.
 fn try_to_end(round: Seen<RoundRef>, outsiders: [TestClient]) {
@@ -107,8 +112,7 @@ test "neither a rival nor a holder can tell that an offer was made, changed, wit
       }))
     })
 
-    listing = sale.trustee.send(Server.properties.to_edit(sale.id))
-    editing = Server.properties.update(sale.id, calls.Edit.of(listing, cast.manse(Line {})))
+    editing = cast.editing(sale.trustee, sale.id, it => { it.line = Line {} })
     for outsider in outsiders { _ = outsider.post_call(editing) }
     cast.choose_offer(sale.trustee, best_offer(sale.olga, sale.id))
     try_to_end(sale.round(), outsiders)
@@ -231,8 +235,8 @@ test "no buyer can tell whom the holders were changed to, even if they're a trus
     _ = worlds.secretly_either(
       owner: admin,
       outsiders: [pat, olga],
-      () => name_holders(admin, id, ["ann", "bo"]),
-      () => name_holders(admin, id, ["amy", "cy"]),
+      () => post_line(admin, id, cast.line_of(["ann", "bo"])),
+      () => post_line(admin, id, cast.line_of(["amy", "cy"])),
     )
 
     guess = Seen.of(cast.line_of(["ann", "bo"]))
@@ -270,7 +274,7 @@ test "only trustees can tell which address wasn't reached, or whether taking it 
       and cast.page_of(olga, id).card.deadline is none
     try_to_end(cast.round_of(admin, id), [bo, olga])
     admin.send(Server.sales.call_off(cast.round_of(admin, id), "We can't reach her."))
-    expect name_holders(admin, id, ["bo"]).status() == 200
+    name_holders(admin, id, ["bo"])
   })
 }
 
@@ -317,8 +321,8 @@ test "only trustees can tell a postal address, or what has been entered and stru
     _ = worlds.secretly_either(
       owner: una,
       outsiders: outsiders,
-      () => cast.post_line(una, sale.id, bo_and_edith("3 Glebe Row")),
-      () => cast.post_line(una, sale.id, bo_and_edith("5 Mill Road")),
+      () => post_line(una, sale.id, bo_and_edith("3 Glebe Row")),
+      () => post_line(una, sale.id, bo_and_edith("5 Mill Road")),
     )
 
     sale.choose()
@@ -359,8 +363,7 @@ fn set_up_users(name: Str) -> Customer {
   make_offer(user, withdrawn_id, terms_of(1))
   cast.withdraw_offer(user, withdrawn_id)
   set_up_turn(admin, name)
-  expect name_holders(admin, list_at(admin, "3 {name} Road", []), ["first", "second"]).status()
-    == 200
+  name_holders(admin, list_at(admin, "3 {name} Road", []), ["first", "second"])
   _ = list_at(admin, "5 {name} Road", [])  // This one is left for the test to make an offer on.
   Customer {
     people: [user],

@@ -140,7 +140,7 @@ test "a trustee who is told that Ann's turn will begin doesn't begin a round wit
     tab = sale.open_for(sale.trustee)
     tab.click("Choose Olga's offer")
     expect tab.has_text(css("dialog"), "Ann's 7 days to match will begin now.")
-    expect cast.name_holders(invited("tom", :trustee).0, sale.id, []).status() == 200
+    cast.name_holders(invited("tom", :trustee).0, sale.id, [])
     wait(5s)
     tab.click("Yes, choose it")
     wait(5s)

@@ -1,8 +1,8 @@
 // The people and the property that the scenes share. A scene starts on Monday, March 1, 2027.
-import calls { Edit, Seen }
+import calls { Edit, ExportCall, Seen }
 import email { Email }
 import time
-import server/scenarios { Reply, TestClient, anonymous, wait }
+import server/scenarios { TestClient, anonymous, wait }
 import ../share/listing {
   Address, Days, Details, Holder, Line, Listing, Name, Paragraph, Reason, Wording,
 }
@@ -73,19 +73,34 @@ pub fn list_at(trustee: TestClient, address: Str, holders: [Name]) -> Text {
   trustee.send(Server.properties.add(listing))
 }
 
-// Makes these the manse's holders, with seven days each.
-pub fn name_holders(trustee: TestClient, id: Str, holders: [Name]) -> Reply {
-  post_line(trustee, id, line_of(holders))
+// The call that saves a listing's form, which began with `saved`.
+pub fn saving(id: Str, saved: Listing, edited: Listing) -> ExportCall<Listing> {
+  Server.properties.update(id, Edit.of(saved, edited))
 }
 
-pub fn post_line(trustee: TestClient, id: Str, line: Line) -> Reply {
+// The same for a form that this trustee opens now. It can be sent later, or by someone else.
+pub fn editing(trustee: TestClient, id: Str, change: fn(edit Listing)) -> ExportCall<Listing> {
   saved = trustee.send(Server.properties.to_edit(id))
-  trustee.post_call(Server.properties.update(id, Edit.of(saved, Listing { ..saved, line })))
+  var edited = copy saved
+  change(edit edited)
+  saving(id, saved, edited)
+}
+
+pub fn edit_listing(trustee: TestClient, id: Str, change: fn(edit Listing)) {
+  _ = trustee.send(editing(trustee, id, change))
 }
 
 pub fn set_details(trustee: TestClient, id: Str, details: Details) {
-  saved = trustee.send(Server.properties.to_edit(id))
-  _ = trustee.send(Server.properties.update(id, Edit.of(saved, Listing { ..saved, details })))
+  edit_listing(trustee, id, it => { it.details = details })
+}
+
+pub fn set_line(trustee: TestClient, id: Str, line: Line) {
+  edit_listing(trustee, id, it => { it.line = line })
+}
+
+// Makes these the holders, with seven days each.
+pub fn name_holders(trustee: TestClient, id: Str, holders: [Name]) {
+  set_line(trustee, id, line_of(holders))
 }
 
 pub fn terms_of(price: Int, closing: Str = "2027-06-30") -> Terms {

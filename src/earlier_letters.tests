@@ -31,7 +31,7 @@ test "letters that an earlier release left waiting go in order, and before any n
     expect run_command(id).exit_code == 0
     since = checkpoint()
     start([])
-    expect name_holders(signed_in("admin"), id, ["Ann"]).status() == 200
+    name_holders(signed_in("admin"), id, ["Ann"])
     expect inbox(since, "ann")
       == List.filled_by(20, number => "Letter {number}") + ["You have first refusal"]
   })

@@ -1,9 +1,11 @@
 import calls { Edit }
 import test_tabs { css }
 import server/scenarios { TestClient, wait }
+import ../share/listing { Details }
 import ./account { joined }
 import ./cast {
-  Cast, line_of, make_offer, manse, revise_offer, terms_of, with_round, withdraw_offer,
+  Cast, edit_listing, line_of, make_offer, revise_offer, set_line, terms_of, with_round,
+  withdraw_offer,
 }
 import ./main { play }
 import ./offers
@@ -68,8 +70,7 @@ test "the trustees' record says who ended an offer, and who changed the promise"
     withdraw_offer(sale.olga, sale.id)
     make_offer(sale.olga, sale.id, terms_of(1))
     sale.trustee.send(Server.offers.decline(cast.best_offer(sale.trustee, sale.id)))
-    change = Edit.of(manse(line_of(["Ann", "Bo"])), manse(line_of(["Bo"], days: 30)))
-    _ = sale.trustee.send(Server.properties.update(sale.id, change))
+    set_line(sale.trustee, sale.id, line_of(["Bo"], days: 30))
     sale.trustee.send(Server.properties.set_on_market(sale.id, false))
     expect sale.read_by(sale.trustee)[2..] == [
       "Olga (olga@example.com) withdrew their offer.",
@@ -84,10 +85,7 @@ test "the trustees' record says who ended an offer, and who changed the promise"
 test "the trustees' record shows that a holder's place was given to another address" {
   play(() => {
     sale = cast.with_offer()
-    var swapped = line_of(["Ann", "Bo"])
-    swapped.holders[0].email = cast.address_of("mal")
-    change = Edit.of(manse(line_of(["Ann", "Bo"])), manse(swapped))
-    _ = sale.trustee.send(Server.properties.update(sale.id, change))
+    edit_listing(sale.trustee, sale.id, it => { it.line.holders[0].email = cast.address_of("mal") })
     wait(24h * 14)
     sale.choose()
     sale.answer(joined("mal"), :pass)
@@ -103,18 +101,20 @@ test "trustees and holders read the old and new wording of a listing, and so doe
     sale = with_round()
     for holder in [copy sale.ann, copy sale.bo] { sale.answer(holder, :pass) }
     sale.call_off()
-    (saved, for_buyer) = (manse(line_of(["Ann", "Bo"])), sale.read_by(sale.olga))
-    var renamed = copy saved
-    renamed.details.name = "The Old Manse and its field"
-    _ = sale.trustee.send(Server.properties.update(sale.id, Edit.of(saved, renamed)))
+    for_buyer = sale.read_by(sale.olga)
+    edit_listing(sale.trustee, sale.id, it => { it.details.name = "The Old Manse and its field" })
     expect sale.read_by(sale.ann).last()
       == "The trustees changed the name from “The Old Manse” to “The Old Manse and its field”."
 
-    var moved = copy renamed
-    moved.details.kind = :plot
-    moved.details.address = "Mill Road"
-    moved.details.description = "Four acres"
-    _ = sale.trustee.send(Server.properties.update(sale.id, Edit.of(renamed, moved)))
+    edit_listing(sale.trustee, sale.id, it => {
+      it.details = Details {
+        ..it.details,
+        kind: :plot,
+        address: "Mill Road",
+        description: "Four acres",
+      }
+    })
+
     expect sale.read_by(sale.trustee).last()
       == "Admin (admin@example.com) changed the kind from “Building” to “Plot of land”, and the address from “12 Chapel Lane” to “Mill Road”, and the description from “” to “Four acres”."
     expect sale.read_by(sale.olga) == for_buyer + sale.read_by(sale.ann).reversed()[..2].reversed()

@@ -130,8 +130,7 @@ test "a holder is told when they're named or taken off" {
     admin = signed_in("admin")
     id = list_manse(admin, ["ann", "bo"])
     since = from_now()
-    change = Edit.of(manse(line_of(["ann", "bo"])), manse(line_of(["bo", "cy"])))
-    _ = admin.send(Server.properties.update(id, change))
+    cast.name_holders(admin, id, ["bo", "cy"])
     expect inbox(since, "ann") == ["You no longer have first refusal"]
     expect inbox(since, "bo").is_empty() and inbox(since, "cy") == ["You have first refusal"]
   })

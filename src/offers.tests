@@ -105,7 +105,7 @@ test "a buyer who is then named as a holder can't outbid the terms that they're 
   play(() => {
     (sale, pat) = (cast.with_offer(), joined("pat"))
     make_offer(pat, sale.id, terms_of(300_000))
-    expect cast.name_holders(sale.trustee, sale.id, ["Ann", "Bo", "pat"]).status() == 200
+    cast.name_holders(sale.trustee, sale.id, ["Ann", "Bo", "pat"])
     sale.choose()
     sale.answer(sale.ann, :match_offer)
     expect page_of(pat, sale.id).progress?.question.terms == terms_of(380_000)

@@ -11,7 +11,6 @@ import ./cast {
 }
 import ./main { play }
 import ./notices { from_now, inbox, letter_bodies }
-import ./properties
 import ./offers
 
 with scenarios
@@ -38,10 +37,10 @@ test "the notice prints with the terms and a slip, and no buyer, other holder, m
     with test_tabs {
   play(() => {
     (sale, _) = with_paper_offer()
-    saved = sale.trustee.send(Server.properties.to_edit(sale.id))
-    var described = copy saved
-    described.details.description = "It has a walled garden."
-    _ = sale.trustee.send(Server.properties.update(sale.id, calls.Edit.of(saved, described)))
+    cast.edit_listing(sale.trustee, sale.id, it => {
+      it.details.description = "It has a walled garden."
+    })
+
     cast.confirm_offer(sale.olga, sale.id)
     sale.choose()
     tab = sale.trustee.open_tab("/properties/{sale.id}/notice")

@@ -118,11 +118,13 @@ test "an edit can't name a holder who is disabled or only invited" with scenario
     id = list_manse(admin, ["ann"])
     admin.send(Server.people.set_disabled(cy_id, true))
     admin.send(Server.people.invite("Di", address_of("di"), :member))
-    expect cast.name_holders(admin, id, ["ann", "cy"]).contains("cy@example.com is disabled")
-    expect cast.name_holders(admin, id, ["ann", "di"]).contains("di@example.com has an invitation")
+    expect cast.name_holders(admin, id, ["ann", "cy"]) fails e
+      and e.message.contains("cy@example.com is disabled")
+    expect cast.name_holders(admin, id, ["ann", "di"]) fails e
+      and e.message.contains("di@example.com has an invitation")
     admin.send(Server.people.set_disabled(cy_id, false))
     admin.send(Server.people.withdraw(id_of(admin, "di")))
-    expect cast.name_holders(admin, id, ["cy", "di"]).status() == 200
+    cast.name_holders(admin, id, ["cy", "di"])
   })
 }
 

@@ -5,7 +5,8 @@ import ../share/listing { Details }
 import ./account { join_by_form, joined, signed_in }
 import ./book
 import ./cast {
-  edith_and, line_of, list_manse, manse, on_paper, set_details, with_paper_offer, with_round,
+  edit_listing, edith_and, editing, line_of, list_manse, manse, name_holders, on_paper, set_details,
+  with_paper_offer, with_round,
 }
 import ./main { play }
 import ./notices { from_now }
@@ -105,15 +106,13 @@ test "an edit doesn't undo another trustee's, and a trustee who is a holder can'
   play(() => {
     (admin, (tom, _)) = (signed_in("admin"), invited("tom", :trustee))
     id = list_manse(admin, ["ann"])
-    seen = tom.send(Server.properties.to_edit(id))
-    _ = admin.send(Server.properties.update(id, Edit.of(seen, manse(line_of(["ann", "bo"])))))
-    expect tom.send(Server.properties.update(id, Edit.of(seen, manse(line_of([]))))) fails e
-      and e.code == "changed_elsewhere"
+    stale = editing(tom, id, it => { it.line = line_of([]) })
+    name_holders(admin, id, ["ann", "bo"])
+    expect tom.send(stale) fails e and e.code == "changed_elsewhere"
 
     toms_own = cast.list_at(admin, "1 Mill Road", ["ann", "tom"])
-    jumping = Edit.of(manse(line_of(["ann", "tom"])), manse(line_of([])))
-    expect tom.send(Server.properties.update(toms_own, jumping)) fails e
-      and e.message.starts_with("You have a stake in this property")
+    jumping = editing(admin, toms_own, it => { it.line = line_of([]) })
+    expect tom.send(jumping) fails e and e.message.starts_with("You have a stake in this property")
   })
 }
 
@@ -137,9 +136,7 @@ test "a buyer who is then named as a holder can still withdraw their offer" with
     (admin, olga) = (signed_in("admin"), joined("olga"))
     id = list_manse(admin, [])
     cast.make_offer(olga, id, cast.terms_of(380_000))
-    _ = admin.send(
-      Server.properties.update(id, Edit.of(manse(line_of([])), manse(line_of(["olga"]))))
-    )
+    name_holders(admin, id, ["olga"])
     tab = olga.open_tab("/properties/{id}")
     expect tab.is_visible("You now hold first refusal, so this offer can't be changed.")
     expect not tab.is_visible("Change offer")
@@ -154,10 +151,12 @@ test "a buyer who is then named as a holder can still withdraw their offer" with
 test "one edit's letters all have the old name, and its record has the holders and then the name" {
   play(() => {
     sale = cast.with_offer()
-    (since, saved) = (from_now(), manse(line_of(["Ann", "Bo"])))
-    var edited = manse(line_of(["Ann", "Cy"]))
-    edited.details.name = "The Rectory"
-    _ = sale.trustee.send(Server.properties.update(sale.id, Edit.of(saved, edited)))
+    since = from_now()
+    edit_listing(sale.trustee, sale.id, it => {
+      it.details.name = "The Rectory"
+      it.line = line_of(["Ann", "Cy"])
+    })
+
     scenarios.wait(1m)
     expect subjects(since, "olga") == ["The Old Manse: The listing has changed"]
     expect subjects(since, "bo") == ["The Old Manse: You no longer have first refusal"]
@@ -187,12 +186,12 @@ test "an edit that's refused for its address doesn't change the holders either" 
     hall = Details { name: "The Hall", address: "3 Market Street" }
     _ = sale.trustee.send(Server.properties.add(Listing { details: hall, line: Line {} }))
     (since, before) = (from_now(), cast.page_of(sale.trustee, sale.id))
-    change = Edit.of(
-      manse(line_of(["Ann", "Bo"])),
-      manse(line_of(["Ann", "Cy"]), address: "3 market street"),
-    )
+    change = editing(sale.trustee, sale.id, it => {
+      it.details.address = "3 market street"
+      it.line = line_of(["Ann", "Cy"])
+    })
 
-    expect sale.trustee.send(Server.properties.update(sale.id, change)) fails e
+    expect sale.trustee.send(change) fails e
       and e.message == "The Hall is already listed at that address, and hasn't been sold."
     scenarios.wait(1m)
     expect cast.page_of(sale.trustee, sale.id) == before and since.outgoing_calls("MAIL").is_empty()
@@ -327,7 +326,7 @@ test "the earliest closing date has 3 more days for each paper holder" {
 
     var line = edith_and(["Bo"])
     line.holders.push(on_paper("Walter", id: 101))
-    expect cast.post_line(sale.trustee, sale.id, line).status() == 200
+    cast.set_line(sale.trustee, sale.id, line)
     expect "{cast.page_of(pat, sale.id).earliest_closing}" == "2027-03-29"
   })
 }

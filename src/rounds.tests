@@ -2,17 +2,16 @@ import calls { Edit }
 import tasks
 import zone
 import server/scenarios { anonymous, checkpoint, kill, start, wait }
-import ../share/listing { Details, Listing }
+import ../share/listing { Details }
 import ../share/terms { Proposal }
 import ./account { joined }
 import ./cast {
-  Cast, line_of, make_offer, manse, march, page_of, revise_offer, terms_of, wait_until,
-  with_long_round, with_offer, with_round, withdraw_offer,
+  Cast, line_of, make_offer, manse, march, page_of, revise_offer, set_details, set_line, terms_of,
+  wait_until, with_long_round, with_offer, with_round, withdraw_offer,
 }
 import ./main { play }
 import ./notices { inbox }
 import ./people
-import ./properties
 import ./sales
 
 with scenarios
@@ -93,8 +92,7 @@ test "an offer isn't chosen if the holders, their order or their days have chang
     sale = with_offer()
     (offer, line) = (cast.best_offer(sale.trustee, sale.id), cast.seen_line(sale.trustee, sale.id))
     edited = each(line_of(["Bo", "Ann"]), line_of(["Ann"]), line_of(["Ann", "Bo"], days: 1))
-    change = Edit.of(manse(line.value), manse(edited))
-    _ = sale.trustee.send(Server.properties.update(sale.id, change))
+    set_line(sale.trustee, sale.id, edited)
     expect sale.trustee.send(Server.rounds.choose(offer, line)) fails e
       and e.message.starts_with("The holders or their days have changed")
     expect sale.standing() == "no round"
@@ -113,9 +111,8 @@ test "an offer that has waited too long to leave room for the turns can't be cho
 test "during a round the holders and their days can't change" {
   play(() => {
     sale = with_round()
-    saved = manse(line_of(["Ann", "Bo"]))
-    edited = manse(each(line_of(["Bo", "Ann"]), line_of(["Ann"]), line_of(["Ann", "Bo"], days: 1)))
-    expect sale.trustee.send(Server.properties.update(sale.id, Edit.of(saved, edited))) fails e
+    edited = each(line_of(["Bo", "Ann"]), line_of(["Ann"]), line_of(["Ann", "Bo"], days: 1))
+    expect set_line(sale.trustee, sale.id, edited) fails e
       and e.message.contains("can't change while an offer is chosen")
   })
 }
@@ -125,17 +122,16 @@ test "at no stage of a round can any detail change but the asking price" {
     sale = with_round()
     choices: [Choice] = each([], [:match_offer], [:pass, :pass])
     for place, choice in choices { sale.answer([copy sale.ann, copy sale.bo][place], choice) }
-    (saved, before) = (manse(line_of(["Ann", "Bo"])), page_of(sale.trustee, sale.id))
-    asking_price = cast.dollars(450_000)
-    both = Listing { ..saved, details: Details { ..cast.each_other_property(), asking_price } }
-    expect sale.trustee.send(Server.properties.update(sale.id, Edit.of(saved, both))) fails e
+    (before, asking_price) = (page_of(sale.trustee, sale.id), cast.dollars(450_000))
+    both = Details { ..cast.each_other_property(), asking_price }
+    expect set_details(sale.trustee, sale.id, both) fails e
       and e.message.starts_with("The name, kind, address and description can't change")
     expect page_of(sale.trustee, sale.id) == before
 
-    dearer = Listing { ..saved, details: Details { ..saved.details, asking_price } }
-    _ = sale.trustee.send(Server.properties.update(sale.id, Edit.of(saved, dearer)))
+    dearer = Details { ..manse(Line {}).details, asking_price }
+    set_details(sale.trustee, sale.id, dearer)
     after = page_of(sale.trustee, sale.id)
-    expect after.card.details == dearer.details
+    expect after.card.details == dearer
     expect after.progress == before.progress and after.record == before.record
   })
 }

@@ -7,7 +7,7 @@ import server/scenarios { Checkpoint, Reply, TestClient, checkpoint, kill, set_p
 import ../share/listing { Listing, Name, Paragraph }
 import ../share/terms { Proposal, Terms }
 import ./account { joined, signed_in }
-import ./cast { line_of, manse, page_of }
+import ./cast { line_of, manse, page_of, saving }
 import ./main { play }
 import ./model { Action, Bid, Model, ModelOffer, Paper, Readers, Who, members, turn_days }
 import ./offers { OfferRef }
@@ -221,14 +221,10 @@ fn Sale.send(self, who: Who, action: Action, model: Model) -> Reply {
     :finalize => client.post_call(Server.sales.finalize(round))
     :call_off => client.post_call(Server.sales.call_off(round, "We've thought again."))
     :set_on_market(is_on) => client.post_call(Server.properties.set_on_market(@id, is_on))
-    :name_holders(line) => {
-      change = Edit.of(listed, listing_with(line, acres: model.acres))
-      client.post_call(Server.properties.update(@id, change))
-    }
-    :describe(acres) => {
-      change = Edit.of(listed, listing_with(model.line, acres: acres))
-      client.post_call(Server.properties.update(@id, change))
-    }
+    :name_holders(line) =>
+      client.post_call(saving(@id, listed, listing_with(line, acres: model.acres)))
+    :describe(acres) =>
+      client.post_call(saving(@id, listed, listing_with(model.line, acres: acres)))
   }
 }
 

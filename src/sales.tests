@@ -158,13 +158,15 @@ test "off the market, no offer is made or chosen, and a round keeps a property o
 test "a house that the holders passed on isn't sold as a house and its field" {
   play(() => {
     sale = all_passed()
-    saved = sale.trustee.send(Server.properties.to_edit(sale.id))
-    var enlarged = copy saved
-    enlarged.details.name = "The Old Manse and its field"
-    enlarged.details.address = "12 and 14 Chapel Lane"
-    enlarged.details.description = "It comes with four acres."
-    _ = sale.trustee.post_call(Server.properties.update(sale.id, Edit.of(saved, enlarged)))
+    asked_about = copy page_of(sale.olga, sale.id).card.details
+    enlarging = cast.editing(sale.trustee, sale.id, it => {
+      it.details.name = "The Old Manse and its field"
+      it.details.address = "12 and 14 Chapel Lane"
+      it.details.description = "It comes with four acres."
+    })
+
+    _ = sale.trustee.post_call(enlarging)
     sale.finalize()
-    expect page_of(sale.olga, sale.id).card.details == saved.details
+    expect page_of(sale.olga, sale.id).card.details == asked_about
   })
 }

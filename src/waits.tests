@@ -5,7 +5,7 @@ import ../share/listing { Name }
 import ./account { joined }
 import ./cast {
   Cast, edith_and, line_of, on_paper, with_paper_round, manse, march, name_holders, page_of,
-  terms_of, wait_until, with_offer, with_round,
+  set_line, terms_of, wait_until, with_offer, with_round,
 }
 import ./main { play, play_in }
 import ./notices { from_now, inbox, letter_bodies }
@@ -19,15 +19,10 @@ test "a trustee can't undo a match at once by taking its holder off" {
     sale = with_round()
     sale.answer(sale.ann, :match_offer)
     sale.call_off()
-    expect name_holders(sale.trustee, sale.id, []).status() == 200
+    name_holders(sale.trustee, sale.id, [])
     expect sale.choose() fails e and e.kind is :invalid
     expect sale.standing() == "no round"
   })
-}
-
-fn Cast.set_line(self, line: Line) {
-  change = Edit.of(@trustee.send(Server.properties.to_edit(@id)), manse(line))
-  _ = @trustee.send(Server.properties.update(@id, change))
 }
 
 fn Cast.expect_wait(self, end: Str) {
@@ -43,7 +38,7 @@ test "the wait is 14 days, and the letter, the trustees' page and the refusal sa
     wait_until(march(1, "10:00"))
     sale.call_off()
     since = checkpoint()
-    sale.set_line(line_of(["Bo"]))
+    name_holders(sale.trustee, sale.id, ["Bo"])
     wait(1m)
     end = "Monday, March 15, 2027 at 10:00 AM UTC"
     expect letter_bodies(since, "ann", "You no longer have first refusal")[0]
@@ -73,19 +68,19 @@ test "each removal has its own wait, which only the lost place or an earlier one
     sale = with_round()
     sale.call_off()
     wait_until(march(1, "10:00"))
-    sale.set_line(line_of(["Bo"]))
+    name_holders(sale.trustee, sale.id, ["Bo"])
     wait_until(march(5, "10:00"))
-    sale.set_line(line_of([]))
+    name_holders(sale.trustee, sale.id, [])
     sale.expect_wait("Friday, March 19, 2027 at 10:00 AM UTC")
     wait(24h)
-    sale.set_line(line_of(["Bo"]))
+    name_holders(sale.trustee, sale.id, ["Bo"])
     sale.expect_wait("Monday, March 15, 2027 at 10:00 AM UTC")
 
-    sale.set_line(line_of(["Bo", "Ann"]))
+    name_holders(sale.trustee, sale.id, ["Bo", "Ann"])
     sale.expect_wait("Monday, March 15, 2027 at 10:00 AM UTC")
 
     // That gives Ann her place back, and so Bo loses the one that he had moved up to.
-    sale.set_line(line_of(["Ann", "Bo"]))
+    name_holders(sale.trustee, sale.id, ["Ann", "Bo"])
     sale.expect_wait("Saturday, March 20, 2027 at 10:00 AM UTC")
   })
 }
@@ -93,12 +88,12 @@ test "each removal has its own wait, which only the lost place or an earlier one
 test "there's no wait once everyone is back in their place, or for mending a mistyped address" {
   play(() => {
     sale = with_offer()
-    sale.set_line(line_of([]))
+    name_holders(sale.trustee, sale.id, [])
     wait(24h * 5)
     var mistyped = line_of(["Ann", "Bo", "Cy"])
     mistyped.holders[2].email = Email.read("cy@exmaple.com") else never
-    sale.set_line(mistyped)
-    sale.set_line(line_of(["Ann", "Bo", "Cy"]))
+    set_line(sale.trustee, sale.id, mistyped)
+    name_holders(sale.trustee, sale.id, ["Ann", "Bo", "Cy"])
     sale.choose()
     expect sale.standing() == "Ann until 2027-03-13"
   })
@@ -109,11 +104,11 @@ test "giving a place another address starts a wait, afresh each time, told by th
     sale = with_offer()
     var swapped = line_of(["Ann", "Bo"])
     swapped.holders[0].email = cast.address_of("mal")
-    sale.set_line(swapped)
+    set_line(sale.trustee, sale.id, swapped)
     sale.expect_wait("Monday, March 15, 2027 at 4:00 AM CDT")
     wait(24h)
-    sale.set_line(line_of(["Ann", "Bo"]))
-    sale.set_line(swapped)
+    name_holders(sale.trustee, sale.id, ["Ann", "Bo"])
+    set_line(sale.trustee, sale.id, swapped)
     sale.expect_wait("Tuesday, March 16, 2027 at 4:00 AM CDT")
   })
 }
@@ -121,10 +116,10 @@ test "giving a place another address starts a wait, afresh each time, told by th
 test "there's no wait for new days or a new name, or for a holder who only joins afterward" {
   play(() => {
     (sale, since) = (with_offer(), checkpoint())
-    sale.set_line(line_of(["Ann", "Bo", "Cy"]))
+    name_holders(sale.trustee, sale.id, ["Ann", "Bo", "Cy"])
     var renamed = line_of(["Ann", "Bo"])
     renamed.holders[0].name = "Annie"
-    sale.set_line(each(line_of(["Ann", "Bo"], days: 1), renamed))
+    set_line(sale.trustee, sale.id, each(line_of(["Ann", "Bo"], days: 1), renamed))
     _ = joined("cy")
     sale.choose()
     expect not letter_bodies(since, "cy", "You no longer have first refusal")[0].contains("until")
@@ -135,7 +130,7 @@ test "during a wait, offers can be made, changed, withdrawn and declined, and ot
   play(() => {
     (sale, pat) = (with_offer(), joined("pat"))
     other_id = cast.list_at(sale.trustee, "1 Mill Road", ["Bo"])
-    sale.set_line(line_of([]))
+    name_holders(sale.trustee, sale.id, [])
     cast.make_offer(pat, sale.id, terms_of(350_000))
     cast.revise_offer(pat, sale.id, terms_of(360_000))
     cast.withdraw_offer(pat, sale.id)
@@ -148,7 +143,7 @@ test "during a wait, offers can be made, changed, withdrawn and declined, and ot
 test "the form warns of a wait before it's saved, and only if there will be one" with test_tabs {
   play(() => {
     sale = with_offer()
-    sale.set_line(line_of(["Ann", "Bo", "Cy"]))
+    name_holders(sale.trustee, sale.id, ["Ann", "Bo", "Cy"])
     tab = sale.trustee.open_tab("/properties/{sale.id}/edit")
     tab.click("Remove holder 3")
     tab.type("Name of holder 1", "Annie")
@@ -174,7 +169,7 @@ test "a trustee can't undo a match at once by naming the buyer first" {
     wait_until(march(1, "10:00"))
     sale.call_off()
     since = checkpoint()
-    sale.set_line(line_of(["Olga", "Ann", "Bo"]))
+    name_holders(sale.trustee, sale.id, ["Olga", "Ann", "Bo"])
     end = "Monday, March 15, 2027 at 10:00 AM UTC"
     for name in ["ann", "bo"] {
       expect inbox(since, name).has("You have a later place")
@@ -191,11 +186,11 @@ test "a trustee can't undo a match at once by naming the buyer first" {
 test "taking off someone who was put first ends the others' waits, and only they are mailed" {
   play(() => {
     sale = with_offer()
-    sale.set_line(line_of(["Ann", "Bo", "Di"]))
+    name_holders(sale.trustee, sale.id, ["Ann", "Bo", "Di"])
     since = from_now()
-    sale.set_line(line_of(["Cy", "Ann", "Bo", "Di"]))
+    name_holders(sale.trustee, sale.id, ["Cy", "Ann", "Bo", "Di"])
     sale.expect_wait("Monday, March 15, 2027 at 9:01 AM UTC")
-    sale.set_line(line_of(["Ann", "Bo", "Di"]))
+    name_holders(sale.trustee, sale.id, ["Ann", "Bo", "Di"])
     sale.choose()
     expect inbox(since, "bo") == ["You have a later place"] and inbox(since, "di").is_empty()
   })
@@ -204,18 +199,18 @@ test "taking off someone who was put first ends the others' waits, and only they
 test "each move has its own wait, and its letter gives that one's end" {
   play(() => {
     sale = with_offer()
-    sale.set_line(line_of(["Ann"]))
+    name_holders(sale.trustee, sale.id, ["Ann"])
     wait_until(march(16, "10:00"))
-    sale.set_line(line_of(["Cy", "Ann"]))
+    name_holders(sale.trustee, sale.id, ["Cy", "Ann"])
     wait_until(march(17, "10:00"))
     since = checkpoint()
-    sale.set_line(line_of(["Cy", "Di", "Ann"]))
+    name_holders(sale.trustee, sale.id, ["Cy", "Di", "Ann"])
     sale.expect_wait("Wednesday, March 31, 2027 at 10:00 AM UTC")
     wait(1m)
     expect letter_bodies(since, "ann", "You have a later place")[0].contains("March 31")
-    sale.set_line(line_of(["Cy", "Ann"]))
+    name_holders(sale.trustee, sale.id, ["Cy", "Ann"])
     sale.expect_wait("Tuesday, March 30, 2027 at 10:00 AM UTC")
-    sale.set_line(line_of(["Ann", "Cy"]))
+    name_holders(sale.trustee, sale.id, ["Ann", "Cy"])
     sale.choose()
   })
 }
@@ -257,7 +252,7 @@ test "a paper holder only has a wait once they've been served, and the page says
     (sale, una) = with_paper_round()
     sale.enter_notice(una)
     sale.call_off()
-    sale.set_line(with_first(on_paper("Edith", "5 Glebe Row")))
+    set_line(sale.trustee, sale.id, with_first(on_paper("Edith", "5 Glebe Row")))
     sale.choose()
     sale.serve(una)
     wait_until(march(5, "10:00"))
@@ -276,7 +271,7 @@ test "a paper holder only has a wait once they've been served, and the page says
     sale.expect_wait("Friday, March 19, 2027 at 10:00 AM UTC")
     expect tab.has_text(css(".standing"), "Please write to Edith at 5 Glebe Row")
     expect page_of(sale.bo, sale.id).to_write_to.is_empty()
-    sale.set_line(with_first(on_paper("Edith", "5 Glebe Row")))
+    set_line(sale.trustee, sale.id, with_first(on_paper("Edith", "5 Glebe Row")))
     expect page_of(una, sale.id).to_write_to.is_empty()
     sale.choose()
   })
@@ -289,16 +284,15 @@ test "a new name, a new address or a later place starts a served holder's wait, 
       sale.trustee.send(Server.properties.add(manse(edith_and([]), address: "1 Mill Road")))
     sale.serve(una)
     sale.call_off()
-    sale.set_line(
-      each(with_first(on_paper("Edie")), with_first(on_paper("Edith", "5 Glebe Row")), Line {
-        holders: edith_and(["Bo"]).holders.reversed(),
-      })
-    )
+    line = each(with_first(on_paper("Edie")), with_first(on_paper("Edith", "5 Glebe Row")), Line {
+      holders: edith_and(["Bo"]).holders.reversed(),
+    })
 
+    set_line(sale.trustee, sale.id, line)
     sale.expect_wait("Monday, March 15, 2027 at 9:00 AM UTC")
     expect page_of(una, sale.id).to_write_to == ["Edith at 3 Glebe Row"]
-    expect name_holders(una, other_id, []).status() == 200
-      and page_of(una, other_id).wait_end is none
+    name_holders(una, other_id, [])
+    expect page_of(una, other_id).wait_end is none
     wait(24h * 14)
     expect page_of(una, sale.id).to_write_to.is_empty()
   })

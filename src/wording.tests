@@ -7,8 +7,8 @@ import ../share/listing { Details, Line, Paragraph }
 import ../share/terms { Proposal }
 import ./account { joined, signed_in }
 import ./cast {
-  best_offer, choose_offer, confirm_offer, make_offer, manse, page_of, revise_offer, seen_wording,
-  set_details, terms_of, withdraw_offer,
+  best_offer, choose_offer, confirm_offer, edit_listing, make_offer, manse, page_of, revise_offer,
+  seen_wording, set_details, terms_of, withdraw_offer,
 }
 import ./main { play }
 import ./notices { from_now, inbox }
@@ -34,10 +34,8 @@ fn with_offers() -> Sale {
   Sale { id, tom, olga, pia }
 }
 
-fn Sale.details(self) -> Details { page_of(@tom, @id).card.details }
-
 fn Sale.describe(self, description: Paragraph) {
-  set_details(@tom, @id, Details { ..@details(), description })
+  edit_listing(@tom, @id, it => { it.details.description = description })
 }
 
 fn Sale.choose(self, buyer: TestClient) { choose_offer(@tom, best_offer(buyer, @id)) }
@@ -132,11 +130,7 @@ test "a new asking price needs nothing, and an offer can be chosen whenever its 
   play(() => {
     sale = with_offers()
     since = from_now()
-    set_details(sale.tom, sale.id, Details {
-      ..sale.details(),
-      asking_price: cast.dollars(390_000),
-    })
-
+    edit_listing(sale.tom, sale.id, it => { it.details.asking_price = cast.dollars(390_000) })
     wait(1m)
     expect since.outgoing_calls("MAIL").is_empty() and sale.awaited().is_empty()
 
@@ -177,10 +171,7 @@ test "when a confirmation races another change, the offer isn't taken to be for 
     sale.describe("It comes with one acre.")
     confirming =
       Server.offers.confirm(best_offer(sale.olga, sale.id), seen_wording(sale.olga, sale.id))
-    saved = sale.tom.send(Server.properties.to_edit(sale.id))
-    var edited = copy saved
-    edited.details.description = no_field
-    editing = Server.properties.update(sale.id, Edit.of(saved, edited))
+    editing = cast.editing(sale.tom, sale.id, it => { it.details.description = no_field })
     simulate(only: [], () => {
       _ = tasks.map_index(2, i => if i == 0 {
         sale.olga.post_call(confirming)
@@ -196,7 +187,7 @@ test "when a confirmation races another change, the offer isn't taken to be for 
 test "a buyer who is now a holder can confirm, and nobody can while it's off the market" {
   play(() => {
     sale = with_offers()
-    expect cast.name_holders(sale.tom, sale.id, ["Olga"]).status() == 200
+    cast.name_holders(sale.tom, sale.id, ["Olga"])
     sale.tom.send(Server.properties.set_on_market(sale.id, false))
     sale.describe(no_field)
     expect confirm_offer(sale.olga, sale.id) fails e and e.message.contains("off the market")
@@ -209,13 +200,12 @@ test "a buyer who is now a holder can confirm, and nobody can while it's off the
 test "confirming isn't one of the day's ten sets of terms, and isn't refused after them" {
   play(() => {
     sale = cast.with_offer()
-    details = manse(Line {}).details
     for price in 381_000..=388_000 by 1_000 { revise_offer(sale.olga, sale.id, terms_of(price)) }
-    set_details(sale.trustee, sale.id, Details { ..details, description: four_acres })
+    edit_listing(sale.trustee, sale.id, it => { it.details.description = four_acres })
     confirm_offer(sale.olga, sale.id)
     revise_offer(sale.olga, sale.id, terms_of(390_000))
 
-    set_details(sale.trustee, sale.id, Details { ..details, description: no_field })
+    edit_listing(sale.trustee, sale.id, it => { it.details.description = no_field })
     expect revise_offer(sale.olga, sale.id, terms_of(391_000)) fails e
       and e.message.contains("10 times in a day")
     confirm_offer(sale.olga, sale.id)
@@ -232,7 +222,7 @@ test "off the market, a buyer's page says when she can confirm, and it follows t
     sale = cast.with_offer()
     since = from_now()
     sale.trustee.send(Server.properties.set_on_market(sale.id, false))
-    set_details(sale.trustee, sale.id, Details { ..manse(Line {}).details, description: no_field })
+    edit_listing(sale.trustee, sale.id, it => { it.details.description = no_field })
     tab = sale.olga.open_tab("/properties/{sale.id}")
     expect tab.has_text(
       css(".own-offer"),
