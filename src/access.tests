@@ -294,7 +294,7 @@ test "neither a holder nor the buyer can tell which answer is being checked, eve
     with scenarios {
   set_time_limit(5m)
   two_worlds.run(play, worlds => {
-    (sale, una) = cast.with_paper_offer(bo_and_edith("3 Glebe Row"))
+    (sale, una) = cast.with_two_trustees(bo_and_edith("3 Glebe Row"))
     for name in ["bo", "olga"] { sale.set_role(name, :trustee) }
     sale.choose()
     sale.answer(sale.bo, :pass)
@@ -315,7 +315,7 @@ test "only trustees can tell a postal address, or what has been entered and stru
     with scenarios {
   set_time_limit(5m)
   two_worlds.run(play, worlds => {
-    (sale, una) = cast.with_paper_offer(cast.line_of(["Bo"]))
+    (sale, una) = cast.with_two_trustees(cast.line_of(["Bo"]))
     sale.set_role("bo", :trustee)
     outsiders = [copy sale.bo, copy sale.olga]
     _ = worlds.secretly_either(

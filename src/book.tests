@@ -239,7 +239,7 @@ test "a holder whose turn begins while they're confirming a pass ahead passes, o
     }
 
     tab.click("Yes, pass")
-    expect sale.record_of(sale.bo) == ["Ann passed.", "Bo passed."]
+    expect sale.record_since_choice(sale.bo) == ["Ann passed.", "Bo passed."]
   })
 }
 

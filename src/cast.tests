@@ -2,6 +2,7 @@
 import calls { Edit, ExportCall, Seen }
 import email { Email }
 import time
+import zone
 import server/scenarios { TestClient, anonymous, wait }
 import ../share/listing {
   Address, Days, Details, Holder, Line, Listing, Name, Paragraph, Reason, Wording,
@@ -21,6 +22,10 @@ import ./turns { Choice, Delivery, Turn }
 
 pub fn march(day: Int, clock_time: Str) -> Moment {
   time.parse("2027-03-{day.zero_pad(2)}T{clock_time}:00Z") else panic("that's a time")
+}
+
+pub fn to_the_minute(at: Moment?) -> Text {
+  at.map(it => zone.format("%B %-d at %H:%M", it)) else "none"
 }
 
 pub fn wait_until(moment: Moment) { wait(moment - Clock.now()) }
@@ -109,6 +114,11 @@ pub fn terms_of(price: Int, closing: Str = "2027-06-30") -> Terms {
 
 pub fn page_of(client: TestClient, id: Str) -> PropertyPage { client.send(Server.book.page(id)) }
 
+// The record as they read it, but oldest first.
+pub fn record_of(reader: TestClient, id: Str) -> List<Text> {
+  page_of(reader, id).record.reversed().map(it => copy it.text)
+}
+
 pub fn seen_wording(client: TestClient, id: Str) -> Seen<Wording> {
   Seen.of(page_of(client, id).card.details.wording())
 }
@@ -165,14 +175,17 @@ pub fn with_round() -> Cast {
   cast
 }
 
-// The same offer, but the holders are Edith and then Bo. The second result is Una, the only trustee
-// beside the admin, whom the ticket's cases call Tom.
-pub fn with_paper_offer(line: Line = edith_and(["Bo"])) -> (Cast, TestClient) {
+// The same offer with these holders, of whom only Bo has joined. The second result is Una, the only
+// trustee beside the admin.
+pub fn with_two_trustees(line: Line) -> (Cast, TestClient) {
   (trustee, (una, _), olga) = (signed_in("admin"), invited("una", :trustee), joined("Olga"))
   id = trustee.send(Server.properties.add(manse(line)))
   make_offer(olga, id, terms_of(380_000))
   (Cast { id, trustee, ann: anonymous(), bo: joined("Bo"), olga }, una)
 }
+
+// The holders are Edith, on paper, and then Bo.
+pub fn with_paper_offer() -> (Cast, TestClient) { with_two_trustees(edith_and(["Bo"])) }
 
 pub fn with_paper_round() -> (Cast, TestClient) {
   (cast, una) = with_paper_offer()
@@ -185,7 +198,7 @@ pub fn with_paper_round() -> (Cast, TestClient) {
 pub fn with_long_round(
   line: Line = line_of(["Ann", "Bo", "Cy"], days: 14),
 ) -> (Cast, TestClient, TestClient) {
-  ((offered, una), ann, cy) = (with_paper_offer(line), joined("Ann"), joined("Cy"))
+  ((offered, una), ann, cy) = (with_two_trustees(line), joined("Ann"), joined("Cy"))
   cast = Cast { ..offered, ann }
   cast.choose()
   wait(10s)  // so that the first letters have gone
@@ -216,10 +229,13 @@ pub fn Cast.standing(self) -> Text {
   }
 }
 
-// What their record has gained since the offer was chosen, oldest first.
-pub fn Cast.record_of(self, person: TestClient) -> List<Text> {
-  texts = page_of(person, @id).record.map(it => copy it.text)
-  texts[..texts.find_where(it => it.contains("chose the offer")) else never].reversed()
+pub fn Cast.deadline(self) -> Moment? { page_of(@trustee, @id).card.deadline }
+
+// What their record has gained since an offer was last chosen, oldest first.
+pub fn Cast.record_since_choice(self, reader: TestClient) -> List<Text> {
+  texts = record_of(reader, @id)
+  choice = texts.find_last_where(it => it.contains("chose the offer")) else never
+  texts[choice + 1..]
 }
 
 pub fn Cast.question(self) -> Seen<QuestionRef> {

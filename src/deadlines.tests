@@ -19,8 +19,6 @@ test "a mail outage doesn't let the outsider buy from under holders who were nev
   })
 }
 
-fn Cast.deadline(self) -> Moment? { page_of(@trustee, @id).card.deadline }
-
 // The relay goes down just before Olga's offer is chosen, on March 1 at 9:00.
 fn in_outage() -> Cast {
   sale = with_offer()

@@ -9,7 +9,7 @@ import server/store
 import ../share/listing { Details, Line, Name }
 import ../share/terms { Proposal, Terms }
 import ./account { signed_in }
-import ./cast { Cast, address_of, line_of, manse, page_of, terms_of }
+import ./cast { Cast, address_of, line_of, manse, record_of, terms_of }
 import ./main
 import ./roles { Role }
 import ./state { OfferStatus, Person, Status }
@@ -102,10 +102,9 @@ test "a change of wording from before buyers had to confirm isn't shown to them,
     }
 
     change = "changed the description from “” to “The field isn't included.”."
-    expect page_of(sale.trustee, sale.id).record[0].text == "Tom (tom@example.com) {change}"
-    expect page_of(sale.ann, sale.id).record[0].text == "The trustees {change}"
-    expect page_of(sale.olga, sale.id).record.map(it => copy it.text)
-      == ["Olga offered $380,000, closing June 30, 2027."]
+    expect record_of(sale.trustee, sale.id).last() == "Tom (tom@example.com) {change}"
+    expect record_of(sale.ann, sale.id).last() == "The trustees {change}"
+    expect record_of(sale.olga, sale.id) == ["Olga offered $380,000, closing June 30, 2027."]
     sale.choose()
     expect sale.standing() == "Ann until 2027-03-08"
   })

@@ -1,13 +1,11 @@
-// The ticket's cases call the admin Tom.
 import tasks
 import test_tabs { BrowserTab, css }
-import zone
 import server/scenarios { TestClient, checkpoint, kill, set_peer, start, wait }
 import ../share/terms { Proposal }
 import ./account { joined }
 import ./cast {
-  Cast, march, on_paper, page_of, wait_until, revise_offer, terms_of, with_paper_offer,
-  with_paper_round,
+  Cast, march, on_paper, page_of, wait_until, revise_offer, terms_of, to_the_minute,
+  with_paper_offer, with_two_trustees, with_paper_round,
 }
 import ./main { play }
 import ./notices { from_now, inbox, letter_bodies }
@@ -72,8 +70,10 @@ test "the notice prints with the terms and a slip, and no buyer, other holder, m
 
 test "each paper turn has a reference of its own, even on the same terms" {
   play(() => {
-    (sale, _) =
-      with_paper_offer(listing.Line { holders: cast.line_of(["Bo"]).holders + [on_paper("Edith")] })
+    (sale, _) = with_two_trustees(listing.Line {
+      holders: cast.line_of(["Bo"]).holders + [on_paper("Edith")],
+    })
+
     var seen = Set<Text>()
     for price in [390_000, 380_000, 390_000] {
       revise_offer(sale.olga, sale.id, terms_of(price))
@@ -139,7 +139,7 @@ test "however a paper turn ends, and whoever is next, an open page drops its not
     each(false, true),
   )
   play(() => {
-    (sale, una) = with_paper_offer(listing.Line { holders: [on_paper("Edith"), next], days: 1 })
+    (sale, una) = with_two_trustees(listing.Line { holders: [on_paper("Edith"), next], days: 1 })
     sale.choose()
     sale.serve(una)
     wait(24h - 1m)
@@ -184,11 +184,6 @@ test "a page drops its notice once its reader is no longer a trustee, and can't 
 
 // ## Serving it
 
-// To the minute.
-fn Cast.deadline(self) -> Text {
-  page_of(@trustee, @id).card.deadline.map(it => zone.format("%B %-d at %H:%M", it)) else "none"
-}
-
 test "the days begin when a second trustee confirms the notice, and then run out" {
   play(() => {
     (sale, una) = with_paper_round()
@@ -198,11 +193,12 @@ test "the days begin when a second trustee confirms the notice, and then run out
     expect inbox(since, "una") == ["An entry needs confirming"] and inbox(since, "admin").is_empty()
     expect sale.confirm(sale.trustee) fails e and e.message.contains("another trustee has to")
     expect sale.enter_notice(una) fails e and e.message.contains("already awaits confirmation")
-    expect sale.standing() == "Edith, with no deadline" and sale.record_of(sale.bo).is_empty()
+    expect sale.standing() == "Edith, with no deadline"
+      and sale.record_since_choice(sale.bo).is_empty()
 
     wait_until(march(21, "10:00"))
     sale.confirm(una)
-    expect sale.deadline() == "March 28 at 10:00"
+    expect to_the_minute(sale.deadline()) == "March 28 at 10:00"
     expect sale.enter_notice(una) fails e and e.message == "This notice has been served."
     reminder = "A turn on paper ends soon"
     wait_until(march(26, "09:58"))
@@ -217,12 +213,12 @@ test "the days begin when a second trustee confirms the notice, and then run out
     expect sale.standing() == "Edith until 2027-03-28"
     wait(65s)
     expect sale.standing() == "Bo until 2027-04-04" and inbox(since, "bo") == ["It's your turn"]
-    expect sale.record_of(una) == [
+    expect sale.record_since_choice(una) == [
       "Admin (admin@example.com) entered that Edith's notice on paper was handed over.",
       "una (una@example.com) confirmed that Edith's notice on paper was handed over.",
       "Edith ran out of time.",
     ]
-    expect sale.record_of(sale.olga) == [
+    expect sale.record_since_choice(sale.olga) == [
       "The trustees confirmed that Holder 1's notice on paper was handed over.",
       "Holder 1 ran out of time.",
     ]
@@ -231,7 +227,7 @@ test "the days begin when a second trustee confirms the notice, and then run out
 
 test "a posted notice gives 3 more days, which the reminder goes by" {
   play(() => {
-    (sale, una) = with_paper_offer(cast.edith_and([], days: 1))
+    (sale, una) = with_two_trustees(cast.edith_and([], days: 1))
     sale.choose()
     (delivery, deadline, reminded): (Delivery, Str, Moment) = each(
       (:handed_over, "March 3 at 10:00", march(2, "22:00")),
@@ -241,7 +237,7 @@ test "a posted notice gives 3 more days, which the reminder goes by" {
     sale.enter_notice(sale.trustee, delivery)
     wait_until(march(2, "10:00"))
     sale.confirm(una)
-    expect sale.deadline() == deadline
+    expect to_the_minute(sale.deadline()) == deadline
     since = checkpoint()
     wait_until(reminded - 2m)
     expect inbox(since, "una").is_empty()
@@ -259,8 +255,8 @@ test "a notice that's struck out starts nothing, and its confirmation doesn't fi
     expect una.send(confirming) fails e and e.message.contains("no longer awaits")
     sale.enter_notice(sale.trustee)
     expect una.send(confirming) fails e and e.message.contains("no longer awaits")
-    expect sale.deadline() == "none" and sale.record_of(sale.bo).is_empty()
-    expect sale.record_of(una)[1].ends_with(
+    expect to_the_minute(sale.deadline()) == "none" and sale.record_since_choice(sale.bo).is_empty()
+    expect sale.record_since_choice(una)[1].ends_with(
       "struck out the entry that Edith's notice on paper was handed over: “She was away.”"
     )
   })
@@ -291,7 +287,7 @@ test "a match that's entered in time counts once it's confirmed, even past the d
     expect sale.enter_answer(una, :match_offer) fails e and e.kind is :invalid
     wait_until(march(2, "10:00"))
     sale.confirm(una)
-    expect sale.deadline() == "March 12 at 10:00"
+    expect to_the_minute(sale.deadline()) == "March 12 at 10:00"
     matching = Server.paper.enter_answer(sale.turn(), :match_offer, sale.reference())
     if each(false, true) {
       wait_until(page_of(una, sale.id).card.deadline else never)
@@ -315,12 +311,12 @@ test "a match that's entered in time counts once it's confirmed, even past the d
     expect revise_offer(sale.olga, sale.id, terms_of(390_000)) fails e
       and e.message.starts_with("A holder has matched")
     sale.finalize()
-    expect sale.record_of(una)[2..] == [
+    expect sale.record_since_choice(una)[2..] == [
       "una (una@example.com) entered that Edith matched on paper.",
       "Admin (admin@example.com) confirmed that Edith matched on paper.",
       "Admin (admin@example.com) finalized the sale to Edith for $380,000, closing June 30, 2027.",
     ]
-    expect sale.record_of(sale.olga)[..2] == [
+    expect sale.record_since_choice(sale.olga)[..2] == [
       "The trustees confirmed that Holder 1's notice on paper was posted.",
       "The trustees confirmed that Holder 1 matched on paper.",
     ]
@@ -332,7 +328,7 @@ fn with_entered_pass() -> (Cast, TestClient) {
   (sale, una) = with_paper_round()
   wait_until(march(2, "10:00"))
   sale.serve(una)
-  expect sale.deadline() == "March 9 at 10:00"
+  expect to_the_minute(sale.deadline()) == "March 9 at 10:00"
   wait_until(march(3, "09:00"))
   sale.enter_answer(sale.trustee, :pass)
   (sale, una)
@@ -345,12 +341,15 @@ test "striking out a late answer leaves 3 days, and only the trustees read of it
     since = from_now()
     wait_until(march(10, "12:00"))
     sale.strike_out(una, "It isn't signed.")
-    expect sale.deadline() == "March 13 at 12:00" and inbox(since, "admin").is_empty()
-    expect sale.record_of(sale.trustee)[2..] == [
+    expect to_the_minute(sale.deadline()) == "March 13 at 12:00"
+      and inbox(since, "admin").is_empty()
+    expect sale.record_since_choice(sale.trustee)[2..] == [
       "Admin (admin@example.com) entered that Edith passed on paper.",
       "una (una@example.com) struck out the entry that Edith passed on paper: “It isn't signed.”",
     ]
-    for person in [copy sale.bo, copy sale.olga] { expect sale.record_of(person).size == 1 }
+    for person in [copy sale.bo, copy sale.olga] {
+      expect sale.record_since_choice(person).size == 1
+    }
 
     wait_until(march(11, "12:00"))
     expect inbox(since, "admin") == ["A turn on paper ends soon"]
@@ -369,7 +368,7 @@ test "striking out an early answer leaves the deadline as it was" {
     (sale, una) = with_entered_pass()
     wait_until(march(3, "12:00"))
     sale.strike_out(una)
-    expect sale.deadline() == "March 9 at 10:00"
+    expect to_the_minute(sale.deadline()) == "March 9 at 10:00"
   })
 }
 
@@ -401,7 +400,8 @@ test "new terms, a withdrawal or calling off voids the notice and the entry" {
     expect una.send(confirming) fails e and e.message.contains("no longer awaits")
     wait_until(march(5, "15:00"))
     sale.confirm(una)
-    expect sale.standing() == "Bo until 2027-03-12" and sale.deadline() == "March 12 at 15:00"
+    expect sale.standing() == "Bo until 2027-03-12"
+      and to_the_minute(sale.deadline()) == "March 12 at 15:00"
   })
 }
 
@@ -483,7 +483,7 @@ test "an entry outlasts a restart, and is confirmed once even if the server cras
     same_call = una.with_header("idempotency-key", "confirm")
     _ = simulate(() => same_call.post_call(confirming))
     same_call.send(confirming)
-    expect sale.standing() == "Bo until 2027-03-08" and sale.record_of(sale.bo).size == 2
+    expect sale.standing() == "Bo until 2027-03-08" and sale.record_since_choice(sale.bo).size == 2
   })
 }
 
@@ -522,7 +522,7 @@ test "a paper holder waits for their turn, which begins as the one before it is 
 
 test "a pass ahead leaves a paper turn as it was, and counts once that turn's answer is confirmed" {
   play(() => {
-    (sale, una) = with_paper_offer(cast.edith_and(["Bo"], days: 14))
+    (sale, una) = with_two_trustees(cast.edith_and(["Bo"], days: 14))
     sale.choose()
     (since, steps_first) = (from_now(), each(0..4))
     for step in 0..4 {
@@ -541,7 +541,7 @@ test "a pass ahead leaves a paper turn as it was, and counts once that turn's an
     }
 
     sale.confirm(una)
-    expect sale.record_of(sale.olga).reversed()[..2]
+    expect sale.record_since_choice(sale.olga).reversed()[..2]
       == ["Holder 2 passed.", "The trustees confirmed that Holder 1 passed on paper."]
     expect inbox(since, "bo").is_empty() and sale.standing() == "cleared"
     sale.finalize()

@@ -162,7 +162,7 @@ test "one edit's letters all have the old name, and its record has the holders a
     expect subjects(since, "bo") == ["The Old Manse: You no longer have first refusal"]
     expect subjects(since, "cy") == ["The Old Manse: You have first refusal"]
     expect since.outgoing_calls("MAIL").size == 3
-    expect cast.page_of(sale.trustee, sale.id).record.reversed()[2..].map(it => copy it.text) == [
+    expect cast.record_of(sale.trustee, sale.id)[2..] == [
       "Admin (admin@example.com) changed the promise. First refusal goes to Ann (ann@example.com), then Cy (cy@example.com), with 7 days each.",
       "Admin (admin@example.com) changed the name from “The Old Manse” to “The Rectory”.",
     ]

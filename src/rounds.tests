@@ -1,13 +1,12 @@
 import calls { Edit }
 import tasks
-import zone
 import server/scenarios { anonymous, checkpoint, kill, start, wait }
 import ../share/listing { Details }
 import ../share/terms { Proposal }
 import ./account { joined }
 import ./cast {
   Cast, line_of, make_offer, manse, march, page_of, revise_offer, set_details, set_line, terms_of,
-  wait_until, with_long_round, with_offer, with_round, withdraw_offer,
+  to_the_minute, wait_until, with_long_round, with_offer, with_round, withdraw_offer,
 }
 import ./main { play }
 import ./notices { inbox }
@@ -250,12 +249,6 @@ test "with a paper holder, choosing needs two trustees who have no stake and can
 
 // ## Passing ahead
 
-fn to_the_minute(at: Moment?) -> Text {
-  at.map(it => zone.format("%B %-d at %H:%M", it)) else "none"
-}
-
-fn Cast.turn_end(self) -> Text { to_the_minute(page_of(@trustee, @id).card.deadline) }
-
 fn Cast.latest_end(self) -> Text { to_the_minute(@progress().latest_end) }
 
 test "two holders pass ahead, so the first one's pass lets the outsider proceed at once" {
@@ -267,7 +260,8 @@ test "two holders pass ahead, so the first one's pass lets the outsider proceed 
     sale.answer(cy, :pass)
     expect sale.latest_end() == "March 29 at 09:00"
     sale.answer(sale.bo, :pass)
-    expect sale.latest_end() == "March 15 at 09:00" and sale.turn_end() == "March 15 at 09:00"
+    expect sale.latest_end() == "March 15 at 09:00"
+      and to_the_minute(sale.deadline()) == "March 15 at 09:00"
     expect sale.standing() == "Ann until 2027-03-15"
     expect page_of(sale.olga, sale.id).earliest_closing == earliest
     expect sale.finalize() fails e and e.message.contains("until every holder has passed")
@@ -301,9 +295,10 @@ test "a pass ahead outlasts a restart of the server, and the holder after it has
     wait_until(march(15, "08:59"))
     expect sale.standing() == "Ann until 2027-03-15"
     wait(2m)
-    expect sale.standing() == "Cy until 2027-03-29" and sale.turn_end() == "March 29 at 09:00"
+    expect sale.standing() == "Cy until 2027-03-29"
+      and to_the_minute(sale.deadline()) == "March 29 at 09:00"
     expect inbox(since, "cy") == ["It's your turn"]
-    expect sale.record_of(sale.olga)
+    expect sale.record_since_choice(sale.olga)
       == ["Holder 2 passed ahead of their turn.", "Holder 1 ran out of time.", "Holder 2 passed."]
 
     wait_until(march(29, "08:50"))
@@ -323,7 +318,7 @@ test "after a match, nobody can pass ahead, and a pass that was made ahead never
     expect sale.trustee.send(Server.sales.finalize(for_olga)) fails e
       and e.message.contains("have changed since you looked")
     sale.finalize()
-    record = sale.record_of(cy)
+    record = sale.record_since_choice(cy)
     expect record[..2] == ["Cy passed ahead of their turn.", "Ann matched the offer."]
     expect record.size == 3 and record[2].contains("finalized the sale to Ann")
   })
@@ -340,7 +335,7 @@ test "only a holder passes ahead, only once, and nobody matches ahead" {
     sale.answer(cy, :pass)
     expect sale.answer(cy, each(:pass, :match_offer)) fails e
       and e.message.contains("already answered")
-    expect sale.record_of(sale.trustee) == ["Cy passed ahead of their turn."]
+    expect sale.record_since_choice(sale.trustee) == ["Cy passed ahead of their turn."]
 
     sale.answer(sale.ann, :pass)
     sale.answer(sale.bo, :match_offer)
@@ -360,7 +355,8 @@ test "a pass ahead ends with its round, though the same offer is chosen again" {
     wait_until(march(3, "10:00"))
     sale.answer(sale.ann, :pass)
     sale.answer(sale.bo, :pass)
-    expect sale.standing() == "Cy until 2027-03-17" and sale.turn_end() == "March 17 at 10:00"
+    expect sale.standing() == "Cy until 2027-03-17"
+      and to_the_minute(sale.deadline()) == "March 17 at 10:00"
     sale.answer(cy, :match_offer)
     expect sale.standing() == "Cy matched"
   })
@@ -400,7 +396,7 @@ test "when three holders pass at the same time, each pass is recorded once and i
     holders = [copy sale.ann, copy sale.bo, cy]
     simulate(only: [], () => {
       expect tasks.map_index(3, i => holders[i].post_call(passing).status()) == [200, 200, 200]
-      expect sale.record_of(sale.trustee).filter(it => not it.contains("ahead"))
+      expect sale.record_since_choice(sale.trustee).filter(it => not it.contains("ahead"))
         == ["Ann passed.", "Bo passed.", "Cy passed."]
       expect inbox(since, "olga") == ["The outside offer may proceed"]
     })

@@ -7,8 +7,8 @@ import ../share/listing { Details, Line, Paragraph }
 import ../share/terms { Proposal }
 import ./account { joined, signed_in }
 import ./cast {
-  best_offer, choose_offer, confirm_offer, edit_listing, make_offer, manse, page_of, revise_offer,
-  seen_wording, set_details, terms_of, withdraw_offer,
+  best_offer, choose_offer, confirm_offer, edit_listing, make_offer, manse, page_of, record_of,
+  revise_offer, seen_wording, set_details, terms_of, withdraw_offer,
 }
 import ./main { play }
 import ./notices { from_now, inbox }
@@ -40,10 +40,6 @@ fn Sale.describe(self, description: Paragraph) {
 
 fn Sale.choose(self, buyer: TestClient) { choose_offer(@tom, best_offer(buyer, @id)) }
 
-fn Sale.record_of(self, person: TestClient) -> List<Text> {
-  page_of(person, @id).record.map(it => copy it.text)
-}
-
 const awaits = "The listing has changed, so this offer can't be chosen until its buyer confirms it."
 
 test "an offer isn't chosen for less than its buyer offered for" {
@@ -59,18 +55,18 @@ test "each buyer with an open offer is mailed about a change, and reads both wor
     (sale, quinn) = (with_offers(), joined("Quinn"))
     make_offer(quinn, sale.id, terms_of(300_000))
     withdraw_offer(quinn, sale.id)
-    (since, quinns) = (from_now(), sale.record_of(quinn))
+    (since, quinns) = (from_now(), record_of(quinn, sale.id))
     sale.describe(no_field)
     change = "changed the description from “{four_acres}” to “{no_field}”."
     for (name, buyer) in [("olga", copy sale.olga), ("pia", copy sale.pia)] {
       expect inbox(since, name) == ["The listing has changed"]
-      expect sale.record_of(buyer)[0] == "The trustees {change}"
+      expect record_of(buyer, sale.id).last() == "The trustees {change}"
     }
 
     sent = since.outgoing_calls("MAIL")
     expect sent.size == 2 and sent.all(it => not it.body.contains("$"))
-    expect sale.record_of(quinn) == quinns
-    expect sale.record_of(sale.tom).count(it => it.ends_with(change)) == 1
+    expect record_of(quinn, sale.id) == quinns
+    expect record_of(sale.tom, sale.id).count(it => it.ends_with(change)) == 1
   })
 }
 
@@ -80,8 +76,8 @@ test "a later buyer isn't shown an earlier change, and one who withdraws keeps t
     sale.describe(no_field)
     make_offer(quinn, sale.id, terms_of(300_000))
     withdraw_offer(sale.olga, sale.id)
-    expect sale.record_of(quinn) == ["Quinn offered $300,000, closing June 30, 2027."]
-    expect sale.record_of(sale.olga)[1].contains(no_field)
+    expect record_of(quinn, sale.id) == ["Quinn offered $300,000, closing June 30, 2027."]
+    expect record_of(sale.olga, sale.id)[1].contains(no_field)
   })
 }
 
@@ -105,7 +101,7 @@ test "only its buyer confirms an offer, which keeps its terms and is recorded on
   play(() => {
     sale = with_offers()
     sale.describe(no_field)
-    (since, pias) = (from_now(), sale.record_of(sale.pia))
+    (since, pias) = (from_now(), record_of(sale.pia, sale.id))
     confirming =
       Server.offers.confirm(best_offer(sale.olga, sale.id), seen_wording(sale.olga, sale.id))
     expect sale.tom.send(confirming) fails e and e.kind is :not_found
@@ -115,14 +111,16 @@ test "only its buyer confirms an offer, which keeps its terms and is recorded on
     for _ in 0..2 { sale.olga.send(confirming) }
     confirmed =
       "confirmed their offer of $380,000, closing June 30, 2027, for the listing as it then read."
-    expect sale.record_of(sale.olga).filter(it => it.contains("confirmed")) == ["Olga {confirmed}"]
-    expect sale.record_of(sale.tom)[0] == "Olga (olga@example.com) {confirmed}"
-    expect sale.record_of(sale.pia) == pias and inbox(since, "admin").is_empty()
+    expect record_of(sale.olga, sale.id).filter(it => it.contains("confirmed"))
+      == ["Olga {confirmed}"]
+    expect record_of(sale.tom, sale.id).last() == "Olga (olga@example.com) {confirmed}"
+    expect record_of(sale.pia, sale.id) == pias and inbox(since, "admin").is_empty()
 
     expect sale.choose(sale.pia) fails e and e.message == awaits
     sale.choose(sale.olga)
     sale.tom.send(Server.sales.finalize(cast.round_of(sale.tom, sale.id)))
-    expect sale.record_of(sale.olga)[0].contains("finalized the sale to Olga for $380,000")
+    expect record_of(sale.olga, sale.id).last()
+      == "The trustees finalized the sale to Olga for $380,000, closing June 30, 2027."
   })
 }
 
