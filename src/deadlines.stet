@@ -5,7 +5,7 @@ import server/backend { Tx }
 import server/jobs
 import server/private_rows
 import ./events { NamedHolder }
-import ./notices
+import ./mailings
 import ./rounds
 import ./state { database, State }
 import ./turns { Round, Turn }
@@ -56,7 +56,7 @@ pub fn start(edit db: State, edit tx: Tx, property_id: Str, turn: Turn) {
   db.put_round(property_id, round)
   if round.is_late_to_send(tx.now) {
     holder = NamedHolder(round.line, turn.place)
-    notices.publish(edit db, edit tx, property_id, :round(round.buyer_id, :told_late(holder)))
+    events.publish(edit db, edit tx, property_id, :round(round.buyer_id, :told_late(holder)))
   }
 
   set_reminder(edit db, property_id, round)
@@ -99,7 +99,7 @@ pub fn remind(edit db: State, edit tx: Tx, property_id: Str) {
   // After an outage, the turn may be over already. If it has no deadline, this was an earlier
   // one's, or an entry awaits confirmation.
   if round.deadline() is some(deadline) and tx.now < deadline {
-    notices.remind(edit db, edit tx, property_id, round)
+    mailings.remind(edit db, edit tx, property_id, round)
   }
 }
 

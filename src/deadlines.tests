@@ -5,7 +5,7 @@ import server/scenarios { Checkpoint, checkpoint, set_peer, wait }
 import ./account { signed_in }
 import ./cast { Cast, march, page_of, revise_offer, terms_of, wait_until, with_offer, with_round }
 import ./main { play }
-import ./notices { from_now, inbox, letter_bodies }
+import ./mailings { from_now, inbox, letter_bodies }
 
 with scenarios
 

@@ -3,7 +3,7 @@ import server/scenarios { checkpoint, kill, run_command, start }
 import ./account { signed_in }
 import ./cast { list_manse, name_holders }
 import ./main
-import ./notices { inbox }
+import ./mailings { inbox }
 
 with scenarios
 

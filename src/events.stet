@@ -1,6 +1,9 @@
 // What can happen to a property. Each is saved as an entry in its record.
+import server/backend { Tx }
 import ../share/listing { Details, Line, Reason }
 import ../share/terms { Terms }
+import ./mailings
+import ./state { State }
 import ./turns { Outcome, PaperStep }
 
 pub type ListingEvent =
@@ -42,4 +45,10 @@ pub data Entry { at: Moment, actor_id: Text, event: Event }
 
 pub fn NamedHolder.new(line: Line, place: Size) -> NamedHolder {
   NamedHolder { place, name: line.holders[place].name }
+}
+
+// Puts an event in the property's record, and mails those whom it concerns.
+pub fn publish(edit db: State, edit tx: Tx, property_id: Str, event: Event) {
+  db.record(edit tx, property_id, event)
+  mailings.announce(edit db, edit tx, property_id, event)
 }

@@ -1,5 +1,5 @@
 // The queue that mails people about a property. A letter is saved in the change that it tells of,
-// so a crash can't lose it. notices.stet says who is told what.
+// so a crash can't lose it. mailings.stet says who is told what.
 import json { Json }
 import logging
 import smtp
@@ -66,7 +66,9 @@ pub fn insert(edit db: State, edit tx: Tx, id: Str, take waiting: WaitingLetter)
 // letter, as it does for a mailbox that's only full.
 pub fn deliver() {
   earlier_letters.wait_until_moved()
-  Mailboxes {}.run(database, :one_peer, send_first, move_on, jobs.Options { give_up: :not_ever })
+  Mailboxes {}.run(database, :one_peer, send_first, finish_first, jobs.Options {
+    give_up: :not_ever,
+  })
 }
 
 // The letter that a job is done with, whether it went or was dropped.
@@ -80,7 +82,7 @@ fn send_first(job: jobs.Job<Mailbox>) -> Finished {
   Finished { id, is_sent: send(id, waiting) }
 }
 
-fn move_on(edit db: State, edit tx: Tx, mailbox: Mailbox, finished: Finished) {
+fn finish_first(edit db: State, edit tx: Tx, mailbox: Mailbox, finished: Finished) {
   key = (copy mailbox.property_id, copy mailbox.to, copy finished.id)
   letter = db.letters.get(key)?.letter else panic("a letter waits until it's finished")
   db.letters.remove(key)

@@ -7,7 +7,7 @@ import ./cast {
   with_round,
 }
 import ./main { play }
-import ./notices { from_now, inbox, letter_bodies }
+import ./mailings { from_now, inbox, letter_bodies }
 import ./properties
 import ./people
 

@@ -8,7 +8,8 @@ import ../share/terms { Proposal, Terms }
 import ./access
 import ./access { Viewer }
 import ./closing
-import ./notices
+import ./events
+import ./mailings
 import ./rounds
 import ./state { Offer, OfferStatus, State }
 import ./turns { Round }
@@ -54,7 +55,7 @@ export mutation make(
     wording: wording.value,
   })
 
-  notices.publish(edit db, edit tx, property_id, :offer(user.id, :made(proposal.terms)))
+  events.publish(edit db, edit tx, property_id, :offer(user.id, :made(proposal.terms)))
 }
 
 export mutation revise(
@@ -98,9 +99,9 @@ export mutation revise(
     wording: wording.value,
   })
 
-  notices.publish(edit db, edit tx, property_id, :offer(user.id, :revised(proposal.terms)))
+  events.publish(edit db, edit tx, property_id, :offer(user.id, :revised(proposal.terms)))
   if round is not none {
-    notices.publish(edit db, edit tx, property_id, :round(user.id, :restarted(proposal.terms)))
+    events.publish(edit db, edit tx, property_id, :round(user.id, :restarted(proposal.terms)))
     rounds.begin(edit db, edit tx, buyer, buyer.user_id, proposal.terms)
   }
 
@@ -133,7 +134,7 @@ export mutation confirm(
   check_wording(buyer, wording)
   if not offer.awaits_buyer(buyer.property) { return }
   db.put_offer(buyer.property_id, buyer.user_id, Offer { ..offer, wording: wording.value })
-  notices.publish(edit db, edit tx, property_id, :offer(user.id, :confirmed(offer.proposal.terms)))
+  events.publish(edit db, edit tx, property_id, :offer(user.id, :confirmed(offer.proposal.terms)))
 }
 
 fn check_wording(buyer: Viewer, wording: Seen<Wording>) {
@@ -158,10 +159,10 @@ export mutation withdraw(user: User, edit db: State, edit tx: Tx, seen: Seen<Off
   seen.check_unchanged(OfferRef(property_id, buyer.user_id, offer))
   if buyer.property.status is :sold(_) { fail calls.invalid("This property has been sold.") }
   db.put_offer(buyer.property_id, buyer.user_id, Offer { ..offer, status: :withdrawn })
-  notices.publish(edit db, edit tx, property_id, :offer(user.id, :withdrawn))
+  events.publish(edit db, edit tx, property_id, :offer(user.id, :withdrawn))
   if round_on(db, buyer, buyer.user_id) is some(round) and round.stage() is not :matched(_) {
     db.rounds.remove(property_id)
-    notices.publish(edit db, edit tx, property_id, :round(user.id, :offer_withdrawn))
+    events.publish(edit db, edit tx, property_id, :round(user.id, :offer_withdrawn))
   }
 }
 
@@ -173,7 +174,7 @@ export mutation decline(_: Staff, edit db: State, edit tx: Tx, seen: Seen<OfferR
   }
 
   db.put_offer(trustee.property_id, seen.value.buyer_id, Offer { ..offer, status: :declined })
-  notices.publish(edit db, edit tx, trustee.property_id, :offer(seen.value.buyer_id, :declined))
+  events.publish(edit db, edit tx, trustee.property_id, :offer(seen.value.buyer_id, :declined))
 }
 
 // Returns the offer that a trustee is deciding on, if it's still open and just as they saw it.

@@ -8,7 +8,7 @@ import ./access
 import ./access { Viewer }
 import ./deadlines
 import ./events { NamedHolder }
-import ./notices
+import ./mailings
 import ./references
 import ./roles { Role }
 import ./rounds
@@ -126,7 +126,7 @@ fn round_to_enter(db: State, trustee: Viewer, seen: Seen<TurnRef>) -> Round {
 fn enter(edit db: State, edit tx: Tx, property_id: Str, take round: Round, step: PaperStep) {
   round.enter(PaperEntry { id: tx.new_id(), step, trustee_id: tx.user_id })
   db.put_round(property_id, round)
-  notices.publish(edit db, edit tx, property_id, :unconfirmed(holder_of(round), step, :entered))
+  events.publish(edit db, edit tx, property_id, :unconfirmed(holder_of(round), step, :entered))
 }
 
 export mutation confirm(_: Staff, edit db: State, edit tx: Tx, seen: Seen<EntryRef>) {
@@ -139,7 +139,7 @@ export mutation confirm(_: Staff, edit db: State, edit tx: Tx, seen: Seen<EntryR
   (holder, step) = (holder_of(round), seen.value.entry.step)
   round.confirm(step, tx.now)
   db.put_round(trustee.property_id, round)
-  notices.publish(
+  events.publish(
     edit db,
     edit tx,
     trustee.property_id,
@@ -185,7 +185,7 @@ export mutation strike_out(
   (holder, step) = (holder_of(round), seen.value.entry.step)
   round.strike_out(tx.now)
   db.put_round(trustee.property_id, round)
-  notices.publish(
+  events.publish(
     edit db,
     edit tx,
     trustee.property_id,

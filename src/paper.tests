@@ -8,7 +8,7 @@ import ./cast {
   with_paper_offer, with_two_trustees, with_paper_round,
 }
 import ./main { play }
-import ./notices { from_now, inbox, letter_bodies }
+import ./mailings { from_now, inbox, letter_bodies }
 import ./offers
 
 with scenarios

@@ -4,7 +4,8 @@ import email { Email }
 import server/backend { ServerZone, Staff, Tx }
 import ../share/listing { address_key, Holder, Line, Listing }
 import ./access
-import ./notices
+import ./events
+import ./mailings
 import ./state { Property, State, Status }
 import ./waits
 
@@ -17,7 +18,7 @@ export mutation add(staff: Staff, edit db: State, edit tx: Tx, listing: Listing)
   id = tx.new_id()
   db.properties.insert(id, Property { details: listing.details, line: listing.line })
   db.record(edit tx, id, :listing(:listed(listing.line)))
-  notices.named(edit db, edit tx, id, Line {}, listing.line)
+  mailings.named(edit db, edit tx, id, Line {}, listing.line)
   id
 }
 
@@ -54,8 +55,8 @@ export mutation update(
     }
 
     db.record(edit tx, id, :listing(:line_changed(edited.line)))
-    notices.named(edit db, edit tx, id, saved.line, edited.line)
-    notices.lost_places(edit db, edit tx, id, saved.line, updated, zone)
+    mailings.named(edit db, edit tx, id, saved.line, edited.line)
+    mailings.lost_places(edit db, edit tx, id, saved.line, updated, zone)
   }
 
   if edited.details.wording() != saved.details.wording() {
@@ -73,7 +74,7 @@ export mutation update(
     buyer_ids = access.open_buyers(db, trustee)
 
     // The letters have the old name, which is the one that the buyers know.
-    notices.publish(edit db, edit tx, id, :reworded(saved.details, edited.details, buyer_ids))
+    events.publish(edit db, edit tx, id, :reworded(saved.details, edited.details, buyer_ids))
   }
 
   db.properties.put(id, updated)

@@ -9,7 +9,7 @@ import ./cast {
   with_paper_offer, with_round,
 }
 import ./main { play }
-import ./notices { from_now }
+import ./mailings { from_now }
 import ./offers
 import ./people { invited }
 

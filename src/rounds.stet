@@ -8,7 +8,7 @@ import ./access
 import ./access { Viewer }
 import ./closing
 import ./events { NamedHolder, RoundEvent }
-import ./notices
+import ./mailings
 import ./offers
 import ./offers { OfferRef }
 import ./references
@@ -69,7 +69,7 @@ export mutation choose(
   }
 
   closing.check_room(terms, trustee.property.line, tx.now, zone)
-  notices.publish(edit db, edit tx, trustee.property_id, :round(seen.value.buyer_id, :began(terms)))
+  events.publish(edit db, edit tx, trustee.property_id, :round(seen.value.buyer_id, :began(terms)))
   begin(edit db, edit tx, trustee, seen.value.buyer_id, terms)
 }
 
@@ -129,7 +129,7 @@ spec fn only_adds_answers(
 // Follows the beginning of a round, or the end of a turn.
 fn move_on(edit db: State, edit tx: Tx, property_id: Str, round: Round) {
   if round.is_on_paper() and round.turn() is some(turn) { references.issue(edit db, edit tx, turn) }
-  notices.prompt(edit db, edit tx, property_id, round)
+  mailings.prompt(edit db, edit tx, property_id, round)
 }
 
 // A pass that comes before the holder's turn is a pass ahead. So it counts whether or not their
@@ -188,7 +188,7 @@ export mutation answer(
     prove round.passed_ahead.size > earlier.passed_ahead.size
     event = RoundEvent.passed_ahead(NamedHolder(round.line, place))
     db.put_round(holder.property_id, round)
-    notices.publish(edit db, edit tx, holder.property_id, :round(round.buyer_id, event))
+    events.publish(edit db, edit tx, holder.property_id, :round(round.buyer_id, event))
   }
 }
 
@@ -246,7 +246,7 @@ pub fn save_answer(edit db: State, edit tx: Tx, property_id: Str, round: Round, 
 
 fn publish_answer(edit db: State, edit tx: Tx, property_id: Str, round: Round, place: Size) {
   event = RoundEvent.answered(NamedHolder(round.line, place), round.answers[place].outcome)
-  notices.publish(edit db, edit tx, property_id, :round(round.buyer_id, event))
+  events.publish(edit db, edit tx, property_id, :round(round.buyer_id, event))
 }
 
 table explanation(refusal: Refusal) -> Str {

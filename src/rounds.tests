@@ -9,7 +9,7 @@ import ./cast {
   to_the_minute, wait_until, with_long_round, with_offer, with_round, withdraw_offer,
 }
 import ./main { play }
-import ./notices { inbox }
+import ./mailings { inbox }
 import ./people
 import ./sales
 

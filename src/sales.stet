@@ -7,7 +7,7 @@ import ./access
 import ./access { Viewer }
 import ./closing
 import ./events { NamedHolder }
-import ./notices
+import ./mailings
 import ./roles { Role }
 import ./state { Property, Purchaser, State }
 import ./turns { Question, Round, Stage }
@@ -52,7 +52,7 @@ export mutation finalize(
   if purchaser is :outsider { closing.check_not_past(round.question.terms, tx.now, zone) }
   db.properties.put(trustee.property_id, Property { ..trustee.property, status: :sold(purchaser) })
   holder = if purchaser is :holder(place) { some(NamedHolder(round.line, place)) } else { none }
-  notices.publish(
+  events.publish(
     edit db,
     edit tx,
     trustee.property_id,
@@ -99,12 +99,7 @@ export mutation call_off(
   trustee = access.as_trustee(db, tx, seen.value.property_id)
   round = as_seen(db, trustee, seen)
   db.rounds.remove(trustee.property_id)
-  notices.publish(
-    edit db,
-    edit tx,
-    trustee.property_id,
-    :round(round.buyer_id, :called_off(reason)),
-  )
+  events.publish(edit db, edit tx, trustee.property_id, :round(round.buyer_id, :called_off(reason)))
 }
 
 fn as_seen(db: State, trustee: Viewer, seen: Seen<RoundRef>) -> Round {

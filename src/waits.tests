@@ -8,7 +8,7 @@ import ./cast {
   set_line, terms_of, wait_until, with_offer, with_round,
 }
 import ./main { play, play_in }
-import ./notices { from_now, inbox, letter_bodies }
+import ./mailings { from_now, inbox, letter_bodies }
 import ./offers
 import ./properties
 

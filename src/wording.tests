@@ -11,7 +11,7 @@ import ./cast {
   revise_offer, seen_wording, set_details, terms_of, withdraw_offer,
 }
 import ./main { play }
-import ./notices { from_now, inbox }
+import ./mailings { from_now, inbox }
 import ./offers
 import ./properties
 import ./sales

@@ -30,7 +30,7 @@ view NoticeScreen(id: Text) at "/properties/{id}/notice" in Layout {
           "The earlier notice no longer stands. Only serve this new one, whose reference is {notice.reference}."
         </p>
       }
-      <Letter notice={notice}/>
+      <Notice notice={notice}/>
       <Slip notice={notice}/>
     } else {
       <h1>"This notice no longer stands"</h1>
@@ -39,7 +39,7 @@ view NoticeScreen(id: Text) at "/properties/{id}/notice" in Layout {
   </main>
 }
 
-view Letter(notice: PrintedNotice) {
+view Notice(notice: PrintedNotice) {
   <hgroup><h1>"Notice of first refusal"</h1><p>"Reference {notice.reference}"</p></hgroup>
   <address class="who">
     <strong>{notice.holder}</strong>

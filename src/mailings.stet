@@ -10,7 +10,8 @@ import ./letters { Letter }
 import ./state { Property, State }
 import ./turns { Round, Turn }
 
-data Notice {
+// The same letter to each of several addresses.
+data Mailing {
   to: List<Text>,
   subject: Text,
   body: Text,
@@ -19,9 +20,8 @@ data Notice {
   reminded_turn: Turn? = none,
 }
 
-// Puts an event in the property's record, and tells those whom it concerns.
-pub fn publish(edit db: State, edit tx: Tx, property_id: Str, event: Event) {
-  db.record(edit tx, property_id, event)
+// Tells those whom an event concerns. Call `events.publish`, which also puts it in the record.
+pub fn announce(edit db: State, edit tx: Tx, property_id: Str, event: Event) {
   post(edit db, edit tx, property_id, of_event(db, tx, property_id, event))
 }
 
@@ -33,31 +33,31 @@ pub fn prompt(edit db: State, edit tx: Tx, property_id: Str, round: Round) {
 pub fn remind(edit db: State, edit tx: Tx, property_id: Str, round: Round) {
   turn = round.turn() else return
   reminder = if round.is_on_paper() {
-    Notice {
+    Mailing {
       to: access.trustee_addresses(db, tx, property_id),
       subject: "A turn on paper ends soon",
       body: "If you have the holder's signed slip, please enter it. Otherwise their turn will run out.",
     }
   } else {
-    Notice {
+    Mailing {
       to: holder_address(round.line, turn.place),
       subject: "Your turn ends soon",
       body: "You haven't matched or passed yet. If you do neither, your turn will run out.",
     }
   }
 
-  dated = Notice { ..reminder, deadline: round.deadline(), reminded_turn: turn }
+  dated = Mailing { ..reminder, deadline: round.deadline(), reminded_turn: turn }
   post(edit db, edit tx, property_id, [dated])
 }
 
 pub fn named(edit db: State, edit tx: Tx, property_id: Str, earlier: Line, line: Line) {
-  notice = Notice {
+  mailing = Mailing {
     to: addresses_only_in(line, earlier),
     subject: "You have first refusal",
     body: "The trustees have recorded their promise to you. Before they accept an outside offer, you'll get a turn to match it.",
   }
 
-  post(edit db, edit tx, property_id, [notice])
+  post(edit db, edit tx, property_id, [mailing])
 }
 
 // `property` is as the change leaves it, with its new holders and waits.
@@ -90,7 +90,7 @@ pub fn lost_places(
   }
 }
 
-fn of_stage(db: State, tx: Tx, property_id: Str, round: Round) -> List<Notice> {
+fn of_stage(db: State, tx: Tx, property_id: Str, round: Round) -> List<Mailing> {
   trustees = access.trustee_addresses(db, tx, property_id)
   deciders = trustees + address_of(db, round.buyer_id)
   match round.stage() {
@@ -100,7 +100,7 @@ fn of_stage(db: State, tx: Tx, property_id: Str, round: Round) -> List<Notice> {
       "It's the turn of a holder who has no email. Please print their notice, and hand it over or post it. Their days begin once one trustee has entered that, and another has confirmed it. Any earlier notice is void.",
     )
     :waiting(place) => [
-      Notice {
+      Mailing {
         to: holder_address(round.line, place),
         subject: "It's your turn",
         body: "The trustees have an outside offer, and you can buy on the same terms. Please read them, and match or pass.",
@@ -120,7 +120,7 @@ fn of_stage(db: State, tx: Tx, property_id: Str, round: Round) -> List<Notice> {
   }
 }
 
-fn of_event(db: State, tx: Tx, property_id: Str, event: Event) -> List<Notice> {
+fn of_event(db: State, tx: Tx, property_id: Str, event: Event) -> List<Mailing> {
   line = db.properties.get(property_id)?.line else panic("an event is about a property")
   holders = addresses_only_in(line, Line {})
   trustees = access.trustee_addresses(db, tx, property_id)
@@ -176,8 +176,8 @@ fn of_event(db: State, tx: Tx, property_id: Str, event: Event) -> List<Notice> {
   }
 }
 
-fn tell(take to: List<Text>, subject: Str, body: Str) -> List<Notice> {
-  [Notice { to, subject, body }]
+fn tell(take to: List<Text>, subject: Str, body: Str) -> List<Mailing> {
+  [Mailing { to, subject, body }]
 }
 
 // A paper holder has none, so they get no letters.
@@ -200,20 +200,20 @@ fn buyer_addresses(db: State, property_id: Str) -> List<Text> {
   db.offers.all().under(property_id).keys().flat_map(key => address_of(db, key.1))
 }
 
-fn post(edit db: State, edit tx: Tx, property_id: Str, notices: [Notice]) {
-  name = db.properties.get(property_id)?.details.name else panic("a notice is about a property")
-  for notice in notices {
+fn post(edit db: State, edit tx: Tx, property_id: Str, mailings: [Mailing]) {
+  name = db.properties.get(property_id)?.details.name else panic("a letter is about a property")
+  for mailing in mailings {
     // A subject can't have a line break, and a name might.
-    subject = "{name.replace("\r", " ").replace("\n", " ")}: {notice.subject}"
-    for to in Set.of(notice.to) {
+    subject = "{name.replace("\r", " ").replace("\n", " ")}: {mailing.subject}"
+    for to in Set.of(mailing.to) {
       letter = Letter {
         to,
         subject,
-        body: notice.body,
+        body: mailing.body,
         property_id,
-        deadline: notice.deadline,
-        turn: notice.turn,
-        reminded_turn: notice.reminded_turn,
+        deadline: mailing.deadline,
+        turn: mailing.turn,
+        reminded_turn: mailing.reminded_turn,
       }
 
       letters.add(edit db, edit tx, letter)
