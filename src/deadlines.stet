@@ -99,7 +99,7 @@ pub fn remind(edit db: State, edit tx: Tx, property_id: Str) {
   // After an outage, the turn may be over already. If it has no deadline, this was an earlier
   // one's, or an entry awaits confirmation.
   if round.deadline() is some(deadline) and tx.now < deadline {
-    mailings.remind(edit db, edit tx, property_id, round)
+    mailings.remind(edit db, edit tx, property_id, round, deadline)
   }
 }
 

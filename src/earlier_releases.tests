@@ -88,20 +88,24 @@ const old_database = saved_state.Database<OldState>.new()
 // ## Saving as they did
 
 // What happened under the earlier release, once Olga had offered on the manse.
-type Story = described | reworded | turn_untold | turn_told
+type Story = described | reworded | turn_untold | turn_told | many_letters
 
 // A letter had a job of its own at first, and later a row in its mailbox.
 type Queue = outbox | mailbox
 
 // Runs today's server, on what an earlier release saved.
-fn play_after(story: Story, queue: Queue = :mailbox, scene: fn(Cast, Checkpoint)) {
+fn play_after(story: Story, queue: Queue = :mailbox, scene: fn(Checkpoint)) {
   scenarios.run(either_release, autostart: false, settings: main.settings_in("UTC"), () => {
     expect run_command("{story.name} {queue.name}").exit_code == 0
     since = checkpoint()
     start([])
-    [trustee, ann, bo, olga] = ["tom", "ann", "bo", "olga"].map(it => signed_in(it)) else never
-    scene(Cast { id: "manse", trustee, ann, bo, olga }, since)
+    scene(since)
   })
+}
+
+fn signed_in_cast() -> Cast {
+  [trustee, ann, bo, olga] = ["tom", "ann", "bo", "olga"].map(it => signed_in(it)) else never
+  Cast { id: "manse", trustee, ann, bo, olga }
 }
 
 fn either_release() -> u8 {
@@ -160,6 +164,7 @@ fn OldState.save_story(edit self, edit tx: Tx, story: Story, tom: Str, olga: Str
       round = OldRound { question, buyer_id: olga, line: listing.line, began: tx.now, word }
       @rounds.insert("manse", Private("manse", round))
     }
+    :many_letters => property.line = Line {}
   }
 
   @properties.insert("manse", property)
@@ -170,6 +175,7 @@ fn letters_left(story: Story, began: Moment) -> List<OldLetter> {
   deadline = began + 24h * 7
   match story {
     :described | :reworded => []
+    :many_letters => List.filled_by(20, number => OldLetter { subject: "Letter {number}" })
     :turn_untold => [
       OldLetter { subject: "An earlier turn", turn: first },
       OldLetter { subject: "News" },
@@ -216,7 +222,8 @@ fn OldState.post(edit self, edit tx: Tx, queue: Queue, letter: OldLetter) {
 const change = "changed the description from “” to “It has no field.”."
 
 test "a change of wording from before buyers had to confirm isn't shown to them, and needs no confirming" {
-  play_after(:described, (sale, _) => {
+  play_after(:described, _ => {
+    sale = signed_in_cast()
     expect record_of(sale.trustee, sale.id).last() == "Tom (tom@example.com) {change}"
     expect record_of(sale.ann, sale.id).last() == "The trustees {change}"
     expect record_of(sale.olga, sale.id) == ["Olga offered $380,000, closing June 30, 2027."]
@@ -226,7 +233,8 @@ test "a change of wording from before buyers had to confirm isn't shown to them,
 }
 
 test "an offer with no wording saved still awaits its buyer after a later change" {
-  play_after(:reworded, (sale, _) => {
+  play_after(:reworded, _ => {
+    sale = signed_in_cast()
     expect record_of(sale.olga, sale.id).last() == "The trustees {change}"
     expect sale.choose() fails e and e.message.contains("until its buyer confirms it")
     confirm_offer(sale.olga, sale.id)
@@ -236,19 +244,27 @@ test "an offer with no wording saved still awaits its buyer after a later change
 
 // ## Letters
 
+test "letters that an earlier release left waiting go in order, and before any new one" {
+  play_after(:many_letters, queue: each(Queue.all), since => {
+    cast.name_holders(signed_in("tom"), "manse", ["Ann"])
+    expect inbox(since, "ann")
+      == List.filled_by(20, number => "Letter {number}") + ["You have first refusal"]
+  })
+}
+
 test "a turn's letter that was left waiting gives its deadline, and starts its days" {
-  play_after(:turn_untold, queue: each(Queue.all), (sale, since) => {
+  play_after(:turn_untold, queue: each(Queue.all), since => {
     expect inbox(since, "ann") == ["An earlier turn", "News", "This turn"]
     expect letter_bodies(since, "ann", "An earlier turn")[0].contains("That turn ended before")
     expect letter_bodies(since, "ann", "News")[0].trim().starts_with("https://")
     expect letter_bodies(since, "ann", "This turn")[0].contains("until Monday, March 8, 2027")
     wait(2h)
-    expect sale.standing() == "Ann until 2027-03-08"
+    expect signed_in_cast().standing() == "Ann until 2027-03-08"
   })
 }
 
 test "a reminder that was left waiting only goes if it's true, by its turn if it has one" {
-  play_after(:turn_told, queue: each(Queue.all), (_, since) => {
+  play_after(:turn_told, queue: each(Queue.all), since => {
     expect inbox(since, "ann") == ["This turn's reminder", "This deadline's reminder"]
     expect letter_bodies(since, "ann", "reminder").all(it => it.contains("until Monday, March 8"))
   })

@@ -6,27 +6,27 @@ import smtp
 import server/backend { Tx }
 import server/jobs
 import server/mail
+import server/store
 import ./closing
 import ./deadlines
-import ./earlier_letters
+import ./earlier_releases
 import ./mail_settings
 import ./state { database, State }
 import ./turns { Turn }
 
-// A letter never has a price or a buyer's name, since mail is often forwarded or left open. Only
-// "It's your turn" has a `turn`. Its deadline depends on when it goes, so that isn't saved in it.
-// Only a reminder has a `deadline`, which is that of its `reminded_turn`.
-pub data Letter {
-  to: Text,
-  subject: Text,
-  body: Text,
-  property_id: Text,
-  deadline: Moment? = none,
-  turn: Turn? = none,
-  reminded_turn: Turn? = none,
-}
+pub type LetterKind =
+  | news
+  | your_turn(Turn)  // Its deadline depends on when it goes, and its holder's days wait for that.
+  | reminder(turn: Turn?, deadline: Moment)  // Only an earlier release's has no `turn`.
 
-pub Letter is Json { is_saved = true }
+// A letter never has a price or a buyer's name, since mail is often forwarded or left open.
+pub data Letter { to: Text, subject: Text, body: Text, property_id: Text, kind: LetterKind }
+
+pub Letter is store.Row {
+  version = 2
+
+  fn upgrade(take old: earlier_releases.LetterV1) -> Letter { old.upgraded() }
+}
 
 pub data WaitingLetter { letter: Letter, written_at: Moment }
 
@@ -65,7 +65,7 @@ pub fn insert(edit db: State, edit tx: Tx, id: Str, take waiting: WaitingLetter)
 // `send` decides when to give up. The queue's `:after` would do so as soon as the relay refused a
 // letter, as it does for a mailbox that's only full.
 pub fn deliver() {
-  earlier_letters.wait_until_moved()
+  earlier_releases.wait_for_letters()
   Mailboxes {}.run(database, :one_peer, send_first, finish_first, jobs.Options {
     give_up: :not_ever,
   })
@@ -87,7 +87,7 @@ fn finish_first(edit db: State, edit tx: Tx, mailbox: Mailbox, finished: Finishe
   letter = db.letters.get(key)?.letter else panic("a letter waits until it's finished")
   db.letters.remove(key)
   if first_in(db, mailbox) is not none { Mailboxes {}.add(edit tx, mailbox.owner(), mailbox) }
-  if finished.is_sent and letter.turn is some(turn) {
+  if finished.is_sent and letter.kind is :your_turn(turn) {
     deadlines.start(edit db, edit tx, letter.property_id, turn)
   }
 }
@@ -106,53 +106,63 @@ fn is_worth_sending(written_at: Moment, deadline: Moment?, now: Moment) -> Bool 
 // Returns false if the letter is never to go, and fails if it's to be tried again.
 fn send(id: Str, waiting: WaitingLetter) -> Bool {
   claim before mail.try_send(_, _) {
-    waiting.letter.deadline is none or deadlines.still_stands returned true
+    waiting.letter.kind is not :reminder(_, _) or deadlines.still_stands returned true
   }
 
   (letter, now) = (waiting.letter, Clock.now())
-  if is_stale_reminder(letter, now) { return false }
-  deadline = deadline_in(letter, now)
-  if not is_worth_sending(waiting.written_at, deadline, now) { return give_up("it's too old") }
+  outgoing = as_of(now, id, letter) else return false
+  if not is_worth_sending(waiting.written_at, outgoing.deadline, now) {
+    return give_up("it's too old")
+  }
+
   mailer = mail_settings.mailer()
   address = smtp.Address.parse(letter.to) else return give_up("bad address")
   message = smtp.Mail {
     sender: smtp.Mailbox { name: "First Chance to Match", address: mailer.sender },
     to: [smtp.Mailbox { name: "", address }],
     subject: letter.subject,
-    text: text_of(letter, deadline),
+    text: text_of(outgoing, letter.property_id),
   }
 
-  // A mailbox hides a second letter with the same key, and a later try may give a later deadline.
-  var key: Text = id
-  if letter.turn is not none and deadline is some(end) { key.add("-{end.ms()}") }
-  with mail.Transport = mailer.relay { jobs.require_sent(mail.try_send(key, message)) }
+  with mail.Transport = mailer.relay { jobs.require_sent(mail.try_send(outgoing.key, message)) }
   true
 }
 
-fn is_stale_reminder(letter: Letter, now: Moment) -> Bool {
-  end = letter.deadline else return false
-  not deadlines.still_stands(database.state(), letter.property_id, letter.reminded_turn, end, now)
+// The parts of a letter that depend on when it goes. Its reader is only shown one for each `key`.
+data Outgoing { key: Text, body: Text, deadline: Moment? = none }
+
+// Returns none for a reminder that's no longer true.
+fn as_of(now: Moment, id: Str, letter: Letter) -> Outgoing? {
+  (db, body) = (database.state(), letter.body)
+  match letter.kind {
+    :news => Outgoing { key: id, body }
+    :your_turn(turn) => match deadlines.for_letter(db, letter.property_id, turn, now) {
+      // A later try may give a later deadline, which mustn't be hidden as a repeat.
+      some(deadline) => Outgoing { key: "{id}-{deadline.ms()}", body, deadline }
+      none => Outgoing {
+        key: id,
+        body: "{body}\n\nThat turn ended before this letter could be sent. See where things stand now.",
+      }
+    }
+    :reminder(turn, deadline) => {
+      if not deadlines.still_stands(db, letter.property_id, turn, deadline, now) { return none }
+      Outgoing { key: id, body, deadline }
+    }
+  }
+}
+
+fn text_of(outgoing: Outgoing, property_id: Str) -> Text {
+  var text = "{outgoing.body}\n\n"
+  if outgoing.deadline is some(end) {
+    text.add("You have until {closing.spelled_time(end, backend.server_zone())}.\n\n")
+  }
+
+  link: Href = "{mail_settings.site_url()}/properties/{property_id}"
+  "{text}{link}\n\nSign in with this address, or create an account with it if you have none.\n"
 }
 
 // `jobs.give_up` would strand the letters behind this one.
 fn give_up(reason: Literal) -> Bool {
   logging.error("gave up on a letter: {reason}")
   false
-}
-
-fn deadline_in(letter: Letter, now: Moment) -> Moment? {
-  turn = letter.turn else return letter.deadline
-  deadlines.for_letter(database.state(), letter.property_id, turn, now)
-}
-
-fn text_of(letter: Letter, deadline: Moment?) -> Text {
-  var text = "{letter.body}\n\n"
-  if deadline is some(end) {
-    text.add("You have until {closing.spelled_time(end, backend.server_zone())}.\n\n")
-  } else if letter.turn is not none {
-    text.add("That turn ended before this letter could be sent. See where things stand now.\n\n")
-  }
-
-  link: Href = "{mail_settings.site_url()}/properties/{letter.property_id}"
-  "{text}{link}\n\nSign in with this address, or create an account with it if you have none.\n"
 }

@@ -6,19 +6,12 @@ import ../share/listing { Line }
 import ./access
 import ./closing
 import ./events { Event }
-import ./letters { Letter }
+import ./letters { Letter, LetterKind }
 import ./state { Property, State }
-import ./turns { Round, Turn }
+import ./turns { Round }
 
 // The same letter to each of several addresses.
-data Mailing {
-  to: List<Text>,
-  subject: Text,
-  body: Text,
-  deadline: Moment? = none,
-  turn: Turn? = none,
-  reminded_turn: Turn? = none,
-}
+data Mailing { to: List<Text>, subject: Text, body: Text, kind: LetterKind = :news }
 
 // Tells those whom an event concerns. Call `events.publish`, which also puts it in the record.
 pub fn announce(edit db: State, edit tx: Tx, property_id: Str, event: Event) {
@@ -30,24 +23,26 @@ pub fn prompt(edit db: State, edit tx: Tx, property_id: Str, round: Round) {
   post(edit db, edit tx, property_id, of_stage(db, tx, property_id, round))
 }
 
-pub fn remind(edit db: State, edit tx: Tx, property_id: Str, round: Round) {
+pub fn remind(edit db: State, edit tx: Tx, property_id: Str, round: Round, deadline: Moment) {
   turn = round.turn() else return
-  reminder = if round.is_on_paper() {
+  kind = LetterKind.reminder(turn, deadline)
+  mailing = if round.is_on_paper() {
     Mailing {
       to: access.trustee_addresses(db, tx, property_id),
       subject: "A turn on paper ends soon",
       body: "If you have the holder's signed slip, please enter it. Otherwise their turn will run out.",
+      kind,
     }
   } else {
     Mailing {
       to: holder_address(round.line, turn.place),
       subject: "Your turn ends soon",
       body: "You haven't matched or passed yet. If you do neither, your turn will run out.",
+      kind,
     }
   }
 
-  dated = Mailing { ..reminder, deadline: round.deadline(), reminded_turn: turn }
-  post(edit db, edit tx, property_id, [dated])
+  post(edit db, edit tx, property_id, [mailing])
 }
 
 pub fn named(edit db: State, edit tx: Tx, property_id: Str, earlier: Line, line: Line) {
@@ -104,7 +99,7 @@ fn of_stage(db: State, tx: Tx, property_id: Str, round: Round) -> List<Mailing> 
         to: holder_address(round.line, place),
         subject: "It's your turn",
         body: "The trustees have an outside offer, and you can buy on the same terms. Please read them, and match or pass.",
-        turn: round.turn(),
+        kind: :your_turn(round.turn() else never),
       },
     ]
     :matched(place) => tell(
@@ -206,16 +201,7 @@ fn post(edit db: State, edit tx: Tx, property_id: Str, mailings: [Mailing]) {
     // A subject can't have a line break, and a name might.
     subject = "{name.replace("\r", " ").replace("\n", " ")}: {mailing.subject}"
     for to in Set.of(mailing.to) {
-      letter = Letter {
-        to,
-        subject,
-        body: mailing.body,
-        property_id,
-        deadline: mailing.deadline,
-        turn: mailing.turn,
-        reminded_turn: mailing.reminded_turn,
-      }
-
+      letter = Letter { to, subject, body: mailing.body, property_id, kind: mailing.kind }
       letters.add(edit db, edit tx, letter)
     }
   }

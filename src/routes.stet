@@ -5,7 +5,7 @@ import ./account
 import ./account_mail
 import ./book
 import ./deadlines
-import ./earlier_letters
+import ./earlier_releases
 import ./letters
 import ./offers
 import ./paper
@@ -39,7 +39,7 @@ pub fn add(edit router: backend.Router) {
   router.background(() => account_mail.send_links(database))
   router.background(() => deadlines.watch_turns())
   router.background(() => deadlines.watch_reminders())
-  router.background(() => earlier_letters.move_all())
+  router.background(() => earlier_releases.move_letters())
   router.background(() => letters.deliver())
 }
 
