@@ -5,9 +5,51 @@ import server/backend { Tx }
 import server/jobs
 import server/rules
 import server/store
+import ../share/listing { Details, Line }
+import ./events { Entry, Event, NamedHolder, OfferEvent, PaperEvent, RoundEvent }
 import ./letters { Letter, LetterKind, WaitingLetter }
 import ./state { database, State }
-import ./turns { Turn }
+import ./turns { PaperStep, Turn }
+
+// ## The record
+
+// Before buyers had to confirm, a change of wording was `described`, and no buyer could read it.
+type ListingEventV1 =
+  | listed(Line)
+  | line_changed(Line)
+  | described(was: Details, now: Details)
+  | taken_off_market
+  | put_on_market
+
+type EventV1 =
+  | listing(ListingEventV1)
+  | reworded(was: Details, now: Details, buyer_ids: List<Text>)
+  | offer(buyer_id: Text, event: OfferEvent)
+  | round(buyer_id: Text, event: RoundEvent)
+  | unconfirmed(holder: NamedHolder, step: PaperStep, event: PaperEvent)
+
+pub data EntryV1 { at: Moment, actor_id: Text, event: EventV1 }
+
+pub EntryV1 is store.Row
+
+pub fn EntryV1.upgraded(take self) -> Entry {
+  EntryV1 { at, actor_id, event } = take self
+  Entry { at, actor_id, event: upgraded_event(event) }
+}
+
+fn upgraded_event(take event: EventV1) -> Event {
+  match take event {
+    :listing(:described(was, now)) => :reworded(was, now, [])
+    :listing(:listed(line)) => :listing(:listed(line))
+    :listing(:line_changed(line)) => :listing(:line_changed(line))
+    :listing(:taken_off_market) => :listing(:taken_off_market)
+    :listing(:put_on_market) => :listing(:put_on_market)
+    :reworded(was, now, buyer_ids) => :reworded(was, now, buyer_ids)
+    :offer(buyer_id, step) => :offer(buyer_id, step)
+    :round(buyer_id, step) => :round(buyer_id, step)
+    :unconfirmed(holder, step, entry) => :unconfirmed(holder, step, entry)
+  }
+}
 
 // ## Letters
 

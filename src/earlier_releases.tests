@@ -217,6 +217,13 @@ fn OldState.post(edit self, edit tx: Tx, queue: Queue, letter: OldLetter) {
   })
 }
 
+// ## The record
+
+test "an upgrade changes no entry but a change of wording" (old: EntryV1) {
+  if old.event is :listing(:described(_, _)) { return }
+  expect "{old.upgraded()}".cut('{').1 == "{old}".cut('{').1
+}
+
 // ## Wording
 
 const change = "changed the description from “” to “It has no field.”."

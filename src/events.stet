@@ -1,18 +1,14 @@
 // What can happen to a property. Each is saved as an entry in its record.
 import server/backend { Tx }
+import server/store
 import ../share/listing { Details, Line, Reason }
 import ../share/terms { Terms }
+import ./earlier_releases
 import ./mailings
 import ./state { State }
 import ./turns { Outcome, PaperStep }
 
-pub type ListingEvent =
-  | listed(Line)
-  | line_changed(Line)
-  | described(was: Details, now: Details)  // Earlier releases saved this in place of `reworded`.
-  | taken_off_market
-  | put_on_market
-
+pub type ListingEvent = listed(Line) | line_changed(Line) | taken_off_market | put_on_market
 pub type OfferEvent = made(Terms) | revised(Terms) | withdrawn | declined | confirmed(Terms)
 
 // An entry keeps a holder's name as it was, since the line may change later.
@@ -42,6 +38,12 @@ pub type Event =
 // `actor_id` is "" for a turn that ran out, or a letter that went late. When a turn comes to a
 // holder who passed ahead, it's whoever ended the turn that was under way.
 pub data Entry { at: Moment, actor_id: Text, event: Event }
+
+pub Entry is store.Row {
+  version = 2
+
+  fn upgrade(take old: earlier_releases.EntryV1) -> Entry { old.upgraded() }
+}
 
 pub fn NamedHolder.new(line: Line, place: Size) -> NamedHolder {
   NamedHolder { place, name: line.holders[place].name }

@@ -32,7 +32,7 @@ fn told(db: State, viewer: Viewer, entry: Entry) -> Text {
   trustee = trustee_name(db, viewer, entry.actor_id)
   match entry.event {
     :listing(event) => of_listing(event, viewer, trustee)
-    :reworded(was, now, _) => of_listing(:described(was, now), viewer, trustee)
+    :reworded(was, now, _) => "{trustee} changed {changes_in_words(was, now)}."
     :offer(buyer_id, event) => of_offer(event, trustee, access.buyer_name(db, viewer, buyer_id))
     :round(buyer_id, event) =>
       of_round(event, viewer, trustee, access.buyer_name(db, viewer, buyer_id))
@@ -45,7 +45,6 @@ fn of_listing(event: ListingEvent, viewer: Viewer, trustee: Str) -> Text {
   match event {
     :listed(line) => "{trustee} listed the property. {line_in_words(viewer, line)}"
     :line_changed(line) => "{trustee} changed the promise. {line_in_words(viewer, line)}"
-    :described(was, now) => "{trustee} changed {changes_in_words(was, now)}."
     :taken_off_market => "{trustee} took the property off the market."
     :put_on_market => "{trustee} put the property back on the market."
   }

@@ -37,7 +37,6 @@ fn is_true_of_listing(event: ListingEvent, earlier: Property?, later: Property?)
   match event {
     :listed(line) => earlier is none and later?.line == line
     :line_changed(line) => earlier is some(was) and was.line != line and later?.line == line
-    :described(_, _) => false  // This would leave out the buyers.
     :taken_off_market => earlier?.status == :for_sale and later?.status == :off_market
     :put_on_market => earlier?.status == :off_market and later?.status == :for_sale
   }

@@ -887,7 +887,6 @@ test "a change to what's listed is recorded with both wordings, for those whose 
     :reworded(was, was, ["olga"]),
     :reworded(was, now, []),
     :reworded(was, now, ["bo", "olga"]),
-    :listing(:described(was, now)),
   ]
 
   expect_record(state, "tom", 0, [:reworded(was, now, ["olga"])], wrong, it => {
