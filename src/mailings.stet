@@ -2,7 +2,7 @@
 // written, so tell of an event before prompting for what follows it.
 import zone { Zone }
 import server/backend { Tx }
-import ../share/listing { Line }
+import ../share/listing { Line, Listing }
 import ./access
 import ./closing
 import ./events { Event }
@@ -15,12 +15,15 @@ data Mailing { to: List<Text>, subject: Text, body: Text, kind: LetterKind = :ne
 
 // Tells those whom an event concerns. Call `events.publish`, which also puts it in the record.
 pub fn announce(edit db: State, edit tx: Tx, property_id: Str, event: Event) {
-  post(edit db, edit tx, property_id, of_event(db, tx, property_id, event))
+  // A listing that's renamed goes by the name that its buyers know.
+  name: Text = if event is :reworded(was, _, _) { was.name } else { name_of(db, property_id) }
+  post(edit db, edit tx, property_id, name, of_event(db, tx, property_id, event))
 }
 
 // Tells whoever has to act next in a round.
 pub fn prompt(edit db: State, edit tx: Tx, property_id: Str, round: Round) {
-  post(edit db, edit tx, property_id, of_stage(db, tx, property_id, round))
+  mailings = of_stage(db, tx, property_id, round)
+  post(edit db, edit tx, property_id, name_of(db, property_id), mailings)
 }
 
 pub fn remind(edit db: State, edit tx: Tx, property_id: Str, round: Round, deadline: Moment) {
@@ -42,28 +45,36 @@ pub fn remind(edit db: State, edit tx: Tx, property_id: Str, round: Round, deadl
     }
   }
 
-  post(edit db, edit tx, property_id, [mailing])
+  post(edit db, edit tx, property_id, name_of(db, property_id), [mailing])
 }
 
-pub fn named(edit db: State, edit tx: Tx, property_id: Str, earlier: Line, line: Line) {
-  mailing = Mailing {
-    to: addresses_only_in(line, earlier),
-    subject: "You have first refusal",
-    body: "The trustees have recorded their promise to you. Before they accept an outside offer, you'll get a turn to match it.",
-  }
-
-  post(edit db, edit tx, property_id, [mailing])
+pub fn listed(edit db: State, edit tx: Tx, property_id: Str, listing: Listing) {
+  post(edit db, edit tx, property_id, listing.details.name, of_new_holders(Line {}, listing.line))
 }
 
-// `property` is as the change leaves it, with its new holders and waits.
-pub fn lost_places(
+// `property` has the new holders and waits. If the same edit renames it, these keep the old name.
+pub fn holders_changed(
   edit db: State,
   edit tx: Tx,
   property_id: Str,
-  earlier: Line,
+  was: Property,
   property: Property,
   local: Zone,
 ) {
+  mailings = of_new_holders(was.line, property.line) + of_lost_places(was.line, property, local)
+  post(edit db, edit tx, property_id, was.details.name, mailings)
+}
+
+fn of_new_holders(earlier: Line, line: Line) -> List<Mailing> {
+  tell(
+    addresses_only_in(line, earlier),
+    "You have first refusal",
+    "The trustees have recorded their promise to you. Before they accept an outside offer, you'll get a turn to match it.",
+  )
+}
+
+fn of_lost_places(earlier: Line, property: Property, local: Zone) -> List<Mailing> {
+  var mailings = List<Mailing>()
   for place, holder in earlier.holders {
     email = holder.email else continue
     wait = property.waits.last_where(it => it.who == holder.identity())
@@ -81,8 +92,10 @@ pub fn lost_places(
       )
     }
 
-    post(edit db, edit tx, property_id, tell(holder_address(earlier, place), subject, body))
+    mailings.push(Mailing { to: holder_address(earlier, place), subject, body })
   }
+
+  mailings
 }
 
 fn of_stage(db: State, tx: Tx, property_id: Str, round: Round) -> List<Mailing> {
@@ -195,8 +208,12 @@ fn buyer_addresses(db: State, property_id: Str) -> List<Text> {
   db.offers.all().under(property_id).keys().flat_map(key => address_of(db, key.1))
 }
 
-fn post(edit db: State, edit tx: Tx, property_id: Str, mailings: [Mailing]) {
-  name = db.properties.get(property_id)?.details.name else panic("a letter is about a property")
+fn name_of(db: State, property_id: Str) -> Text {
+  db.properties.get(property_id)?.details.name else panic("a letter is about a property")
+}
+
+// Each subject begins with `name`, which is the property's.
+fn post(edit db: State, edit tx: Tx, property_id: Str, name: Str, mailings: [Mailing]) {
   for mailing in mailings {
     // A subject can't have a line break, and a name might.
     subject = "{name.replace("\r", " ").replace("\n", " ")}: {mailing.subject}"

@@ -1,9 +1,10 @@
 // Listing and editing properties. The page calls these as Server.properties.add and so on.
 import calls { Edit }
 import email { Email }
+import zone { Zone }
 import server/backend { ServerZone, Staff, Tx }
-import ../share/listing { address_key, Holder, Line, Listing }
-import ./access
+import ../share/listing { address_key, Details, Holder, Line, Listing }
+import ./access { Viewer }
 import ./events
 import ./mailings
 import ./state { Property, State, Status }
@@ -18,7 +19,7 @@ export mutation add(staff: Staff, edit db: State, edit tx: Tx, listing: Listing)
   id = tx.new_id()
   db.properties.insert(id, Property { details: listing.details, line: listing.line })
   db.record(edit tx, id, :listing(:listed(listing.line)))
-  mailings.named(edit db, edit tx, id, Line {}, listing.line)
+  mailings.listed(edit db, edit tx, id, listing)
   id
 }
 
@@ -34,51 +35,61 @@ export mutation update(
   id: Text,
   change: Edit<Listing>,
 ) -> Listing {
-  claim if succeeds and db.properties.row(id) is some(property) {
-    can_all_sign_in(old tx, property.line)
-  }
+  claim if succeeds and db.properties.row(id) is some(saved) { can_all_sign_in(old tx, saved.line) }
 
   trustee = access.as_trustee(db, tx, id)
-  saved = trustee.property
-  edited = change.over(listing_of(saved))
+  edited = change.over(listing_of(trustee.property))
   check_holders(db, tx, edited.line)
-  var updated = Property {
-    ..saved,
-    details: edited.details,
-    line: edited.line,
-    waits: waits.after_change(db, saved, edited.line, tx.now),
-  }
-
-  if edited.line != saved.line {
-    if db.rounds.has(id) {
-      fail calls.invalid("The holders and their days can't change while an offer is chosen.")
-    }
-
-    db.record(edit tx, id, :listing(:line_changed(edited.line)))
-    mailings.named(edit db, edit tx, id, saved.line, edited.line)
-    mailings.lost_places(edit db, edit tx, id, saved.line, updated, zone)
-  }
-
-  if edited.details.wording() != saved.details.wording() {
-    if db.rounds.has(id) {
-      fail calls.invalid(
-        "The name, kind, address and description can't change while an offer is chosen."
-      )
-    }
-
-    if address_key(edited.details.address) != address_key(saved.details.address) {
-      check_address_is_free(db, edited.details.address)
-    }
-
-    updated.first_wording = saved.first_wording else saved.details.wording()
-    buyer_ids = access.open_buyers(db, trustee)
-
-    // The letters have the old name, which is the one that the buyers know.
-    events.publish(edit db, edit tx, id, :reworded(saved.details, edited.details, buyer_ids))
-  }
-
-  db.properties.put(id, updated)
+  var property = trustee.property
+  change_holders(edit db, edit tx, trustee, edit property, edited.line, zone)
+  change_details(edit db, edit tx, trustee, edit property, edited.details)
+  db.properties.put(id, property)
   edited
+}
+
+fn change_holders(
+  edit db: State,
+  edit tx: Tx,
+  trustee: Viewer,
+  edit property: Property,
+  line: Line,
+  local: Zone,
+) {
+  (id, was) = (trustee.property_id, trustee.property)
+  property.line = line
+  property.waits = waits.after_change(db, was, line, tx.now)
+  if line == was.line { return }
+  if db.rounds.has(id) {
+    fail calls.invalid("The holders and their days can't change while an offer is chosen.")
+  }
+
+  db.record(edit tx, id, :listing(:line_changed(line)))
+  mailings.holders_changed(edit db, edit tx, id, was, property, local)
+}
+
+// A new asking price is only saved. Any other change is one of wording.
+fn change_details(
+  edit db: State,
+  edit tx: Tx,
+  trustee: Viewer,
+  edit property: Property,
+  details: Details,
+) {
+  (id, was) = (trustee.property_id, trustee.property.details)
+  property.details = details
+  if details.wording() == was.wording() { return }
+  if db.rounds.has(id) {
+    fail calls.invalid(
+      "The name, kind, address and description can't change while an offer is chosen."
+    )
+  }
+
+  if address_key(details.address) != address_key(was.address) {
+    check_address_is_free(db, details.address)
+  }
+
+  property.first_wording = property.first_wording else was.wording()
+  events.publish(edit db, edit tx, id, :reworded(was, details, access.open_buyers(db, trustee)))
 }
 
 // Its offers are kept meanwhile, but none can be made, changed or chosen.
