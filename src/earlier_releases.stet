@@ -1,15 +1,42 @@
 // What's only here for data that earlier releases saved. None of it matters to a new sale.
+// Two cases elsewhere are also only for them: a turn that's `:untracked`, and a reminder with no
+// turn.
+import email { Email }
 import json { Json }
 import tasks
 import server/backend { Tx }
 import server/jobs
 import server/rules
 import server/store
-import ../share/listing { Details, Line }
+import ../share/listing { Details, Line, max_holders, Wording }
 import ./events { Entry, Event, NamedHolder, OfferEvent, PaperEvent, RoundEvent }
 import ./letters { Letter, LetterKind, WaitingLetter }
-import ./state { database, State }
+import ./state { database, Property, State }
 import ./turns { PaperStep, Turn }
+import ./waits { Wait }
+
+// ## Offers with no wording
+// Such an offer counts as made on the wording that its listing had at the upgrade. That's the
+// present one until it first changes, and `Property.old_offers_wording` from then on.
+
+pub fn keep_old_offers_wording(edit property: Property, take replaced: Wording) {
+  if property.old_offers_wording is none { property.old_offers_wording = replaced }
+}
+
+pub fn old_offers_await_buyers(property: Property) -> Bool {
+  property.old_offers_wording is some(agreed) and agreed != property.details.wording()
+}
+
+// ## Waits
+
+pub data WaitV1 { email: Email, until: Moment }
+
+pub WaitV1 is store.Row
+
+// Any place ended such a wait, as it does one for the last place that there can be.
+pub fn WaitV1.upgraded(self) -> Wait {
+  Wait { who: :by_email(@email), place: max_holders - 1, until: @until }
+}
 
 // ## The record
 

@@ -12,7 +12,7 @@ import server/store
 import ../share/listing { Details, Line, Name, Wording }
 import ../share/terms { Proposal, Terms }
 import ./account { signed_in }
-import ./cast { Cast, address_of, confirm_offer, line_of, manse, record_of, terms_of }
+import ./cast { Cast, address_of, confirm_offer, line_of, manse, march, record_of, terms_of }
 import ./mailings { inbox, letter_bodies }
 import ./main
 import ./roles { Role }
@@ -215,6 +215,18 @@ fn OldState.post(edit self, edit tx: Tx, queue: Queue, letter: OldLetter) {
     letter,
     written_at: tx.now,
   })
+}
+
+// ## Waits
+
+test "a wait that an earlier release saved ends when its holder is named in any place" {
+  running = Wait.upgrade(WaitV1 { email: cast.address_of("ann"), until: march(15, "10:00") })
+  property = Property { details: manse(Line {}).details, line: Line {}, waits: [running] }
+  names = List.filled_by(49, i => Name.of("other{i}") else never)
+  now = march(2, "10:00")
+  expect waits.after_change(State {}, property, line_of(names), now).map(it => it.until)
+    == [march(15, "10:00")]
+  expect waits.after_change(State {}, property, line_of(names + ["Ann"]), now).is_empty()
 }
 
 // ## The record

@@ -5,6 +5,7 @@ import zone { Zone }
 import server/backend { ServerZone, Staff, Tx }
 import ../share/listing { address_key, Details, Holder, Line, Listing }
 import ./access { Viewer }
+import ./earlier_releases
 import ./events
 import ./mailings
 import ./state { Property, State, Status }
@@ -88,7 +89,7 @@ fn change_details(
     check_address_is_free(db, details.address)
   }
 
-  property.first_wording = property.first_wording else was.wording()
+  earlier_releases.keep_old_offers_wording(edit property, was.wording())
   events.publish(edit db, edit tx, id, :reworded(was, details, access.open_buyers(db, trustee)))
 }
 

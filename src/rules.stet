@@ -75,8 +75,7 @@ fn reads_as(details: Details, wording: Wording) -> Bool {
 
 fn is_as_agreed(offer: Offer?, property: Property?) -> Bool {
   (some(made), some(listed)) = (offer, property) else return false
-  if made.wording is some(wording) { return reads_as(listed.details, wording) }
-  reads_as(listed.details, listed.first_wording else return true)
+  reads_as(listed.details, made.wording else return is_as_for_old_offers(listed))
 }
 
 fn offers_are_chosen_as_described(before: State, after: State) -> Bool {
@@ -99,14 +98,22 @@ fn wordings_are_the_buyers(before: State, after: State, user_id: Str) -> Bool {
         and is_as_agreed(offer, after.properties.get(key.0)))
   })
 
-  // Nor does an edit change it for the offers that have none saved.
-  are_kept = after.properties.all_changes(before.properties, (_, earlier, later) => {
-    (some(was), some(property)) = (earlier, later) else return true
-    if was.first_wording is not none { return property.first_wording == was.first_wording }
-    reads_as(was.details, property.first_wording else return is_described_alike(was, property))
-  })
+  are_own and old_offers_keep_their_wording(before, after)
+}
 
-  are_own and are_kept
+// ## Offers from a release that saved no wording
+
+fn is_as_for_old_offers(property: Property) -> Bool {
+  reads_as(property.details, property.old_offers_wording else return true)
+}
+
+fn old_offers_keep_their_wording(before: State, after: State) -> Bool {
+  after.properties.all_changes(before.properties, (_, earlier, later) => {
+    (some(was), some(property)) = (earlier, later) else return true
+    kept = property.old_offers_wording
+    if was.old_offers_wording is not none { return kept == was.old_offers_wording }
+    reads_as(was.details, kept else return is_described_alike(was, property))
+  })
 }
 
 // ## Rounds

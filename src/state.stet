@@ -11,6 +11,7 @@ import server/saved_state
 import server/store
 import ../share/listing { address_key, Details, Identity, Line, Name, Wording }
 import ../share/terms { Proposal, Terms }
+import ./earlier_releases
 import ./events { Entry, Event, ListingEvent, NamedHolder, OfferEvent, PaperEvent, RoundEvent }
 import ./letters { WaitingLetter }
 import ./roles { Role }
@@ -30,26 +31,27 @@ pub type Purchaser = outsider | holder(place: Size)
 pub type Status = for_sale | off_market | sold(Purchaser)
 
 // `served` has each paper holder who has ever been served here, and so counts as having an account.
-// `first_wording` is what an offer with no `wording` counts as made on. It's none until the wording
-// changes.
 pub data Property {
   details: Details,
   line: Line,
   status: Status = :for_sale,
   waits: List<Wait> = [],
   served: List<Identity> = [],
-  first_wording: Wording? = none,
+  old_offers_wording: Wording? = none,  // This is only for earlier_releases.stet.
 }
+
+pub Property is store.Row { old_offers_wording as "first_wording" }
 
 pub type OfferStatus = open | withdrawn | declined
 
 // `wording` is how the listing read when the buyer last made the offer, set new terms or confirmed
-// it. It's only none for one from a release that didn't save that.
+// it. Only an earlier release's has none.
 pub data Offer { proposal: Proposal, status: OfferStatus, wording: Wording? = none }
 
 // Whether the listing no longer reads as it did for this offer, which then can't be chosen.
 pub fn Offer.awaits_buyer(self, property: Property) -> Bool {
-  (@wording else property.first_wording) is some(agreed) and agreed != property.details.wording()
+  agreed = @wording else return earlier_releases.old_offers_await_buyers(property)
+  agreed != property.details.wording()
 }
 
 pub data RoundIndexes { deadline: store.Due }

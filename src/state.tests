@@ -174,7 +174,7 @@ test "the holders and their days don't change during a round" {
 
 fn set_details(edit state: State, details: Details, id: Str = "manse") {
   _ = state.properties.update(id, property => {
-    property.first_wording = property.first_wording else property.details.wording()
+    property.old_offers_wording = property.old_offers_wording else property.details.wording()
     property.details = details
   })
 }
@@ -233,12 +233,12 @@ test "only its buyer changes which wording an offer is for, and only to the pres
   expect broken_by(changed, "olga", it => agree(edit it, first, price: 1)) == rule
   expect broken_by(changed, "olga", it => put_offer(edit it, 1)) == rule
 
-  first_wording = each(none, some(other.wording()))
+  old_offers_wording = each(none, some(other.wording()))
   broken = broken_by(each(offered(), changed), "tom", it => {
     it.properties.put("manse", Property {
       details: other,
       line: line_of(["ann", "bo"]),
-      first_wording,
+      old_offers_wording,
     })
   })
 

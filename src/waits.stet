@@ -1,7 +1,7 @@
 // A holder who loses their place has time to object, before any offer can be chosen.
-import email { Email }
 import server/store
-import ../share/listing { Holder, Identity, Line, max_holders, wait_days }
+import ../share/listing { Holder, Identity, Line, wait_days }
+import ./earlier_releases
 import ./state { Property, State }
 
 // `place` is the one that they lost. A paper holder gets no letter, so `write_to` has their name
@@ -11,15 +11,8 @@ pub data Wait { who: Identity, place: Size, until: Moment, write_to: Text? = non
 pub Wait is store.Row {
   version = 2
 
-  // Any place ended such a wait, as it does one for the last place that there can be.
-  fn upgrade(take old: WaitV1) -> Wait {
-    Wait { who: :by_email(old.email), place: max_holders - 1, until: old.until }
-  }
+  fn upgrade(take old: earlier_releases.WaitV1) -> Wait { old.upgraded() }
 }
-
-data WaitV1 { email: Email, until: Moment }
-
-pub WaitV1 is store.Row
 
 // A holder without one gets no wait, since their address may only have been mistyped.
 pub fn has_account(db: State, property: Property, holder: Holder) -> Bool {

@@ -1,4 +1,5 @@
 import calls { Edit }
+import email { Email }
 import test_tabs { css }
 import server/scenarios { checkpoint, kill, start, wait }
 import ../share/listing { Name }
@@ -213,16 +214,6 @@ test "each move has its own wait, and its letter gives that one's end" {
     name_holders(sale.trustee, sale.id, ["Ann", "Cy"])
     sale.choose()
   })
-}
-
-test "a wait that an earlier release saved ends when its holder is named in any place" {
-  running = Wait.upgrade(WaitV1 { email: cast.address_of("ann"), until: march(15, "10:00") })
-  property = Property { details: manse(Line {}).details, line: Line {}, waits: [running] }
-  names = List.filled_by(49, i => Name.of("other{i}") else never)
-  now = march(2, "10:00")
-  expect after_change(State {}, property, line_of(names), now).map(it => it.until)
-    == [march(15, "10:00")]
-  expect after_change(State {}, property, line_of(names + ["Ann"]), now).is_empty()
 }
 
 test "the form warns of a move" with test_tabs {
