@@ -52,7 +52,7 @@ pub fn start(edit db: State, edit tx: Tx, property_id: Str, turn: Turn) {
   }
 
   var round = untold_round(db, property_id, turn) else return
-  round.word = :sent(tx.now)
+  round.turn_status = :mailed(tx.now)
   db.put_round(property_id, round)
   if round.is_late_to_send(tx.now) {
     holder = NamedHolder(round.line, turn.place)
@@ -63,7 +63,7 @@ pub fn start(edit db: State, edit tx: Tx, property_id: Str, turn: Turn) {
 }
 
 pub fn set_reminder(edit db: State, property_id: Str, round: Round) {
-  claim if round.deadline() is some(deadline) and round.word is not :on_paper(_) {
+  claim if round.deadline() is some(deadline) and round.turn_status is not :on_paper(_) {
     notice = if round.line.days < 4 { 12h * round.line.days } else { 48h }
     db.reminders.row(property_id) == deadline - notice
   }
@@ -105,7 +105,7 @@ pub fn remind(edit db: State, edit tx: Tx, property_id: Str) {
 
 fn untold_round(db: State, property_id: Str, turn: Turn) -> Round? {
   round = try unsold_round(db, property_id)
-  if round.turn() == turn and round.word is :unsent and not round.is_on_paper() {
+  if round.turn() == turn and round.turn_status is :untold and not round.is_on_paper() {
     round
   } else {
     none

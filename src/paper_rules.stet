@@ -1,15 +1,16 @@
-// What the rules about holders on paper mean. Whatever is entered is kept in the round's `word`,
-// which other rules empty as each round and each turn begins. So it's about that very turn.
+// What the rules about holders on paper mean. Whatever is entered is kept in the round's
+// `turn_status`, which other rules empty as each round and each turn begins. So it's about that
+// very turn.
 part of state
 
 // Whether all that has changed is what the trustees have entered for the turn that's under way.
 fn is_paperwork(earlier: Round?, later: Round?) -> Bool {
   (some(was), some(round)) = (earlier, later) else return false
-  round.word is :on_paper(_) and was == Round { ..round, word: was.word }
+  round.turn_status is :on_paper(_) and was == Round { ..round, turn_status: was.turn_status }
 }
 
 fn paperwork_in(round: Round?) -> Paperwork {
-  if round?.word is some(:on_paper(paperwork)) { paperwork } else { Paperwork {} }
+  if round?.turn_status is some(:on_paper(paperwork)) { paperwork } else { Paperwork {} }
 }
 
 // Whether the holder whose turn it is has no email.
@@ -21,10 +22,10 @@ fn each_is_told_their_own_way(before: State, after: State) -> Bool {
   after.rounds.all_changes(before.rounds, (_, old_row, new_row) => {
     round = opened(new_row) else return true
     if is_pass_ahead(opened(old_row), round) { return true }  // That leaves the turn as it was.
-    match round.word {
+    match round.turn_status {
       :on_paper(_) => is_paper_turn(round)
-      :sent(_) => not is_paper_turn(round)
-      :unsent | :untracked => true
+      :mailed(_) => not is_paper_turn(round)
+      :untold | :untracked => true
     }
   })
 }

@@ -80,7 +80,10 @@ pub fn hides_paper_entries(
   claim result
   proved require db.round_of(id) is some(saved) and identical(saved, round)
 
-  if is_its_trustee(user, db, id) or round.word is :sent(_) | :untracked { return proof_only(true) }
+  if is_its_trustee(user, db, id) or round.turn_status is :mailed(_) | :untracked {
+    return proof_only(true)
+  }
+
   is_open_for_answer = round.paperwork().days is not none and round.paperwork().entry is none
   if not round.is_on_paper() or is_open_for_answer { return proof_only(true) }
   before = reply(user, db, now, zone, id)

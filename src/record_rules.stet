@@ -98,8 +98,8 @@ fn is_true_of_round(
       and offered_terms(before, id, buyer_id) != terms
       and round.question.terms == terms
       and round.answers.is_empty()
-    :told_late(holder) => is_word_sent(earlier, later)
-      and late_word(round) is not none
+    :told_late(holder) => is_letter_sent(earlier, later)
+      and late_letter_time(round) is not none
       and round.answers.size == holder.place
       and is_in_line(holder, round.line)
     :answered(holder, outcome) => earlier is some(was)
@@ -174,7 +174,7 @@ fn steps_are_recorded(before: State, after: State) -> Bool {
   })
 
   has_rounds = after.rounds.all_changes(before.rounds, (id, old_row, new_row) => {
-    is_word_in_time(opened(old_row), opened(new_row)) or has_grown(before, after, id)
+    is_letter_in_time(opened(old_row), opened(new_row)) or has_grown(before, after, id)
   })
 
   has_properties and has_offers and has_rounds
@@ -192,8 +192,8 @@ fn is_same_offer(earlier: Offer?, later: Offer?) -> Bool {
 }
 
 // Nor is a letter that goes within the hour.
-fn is_word_in_time(earlier: Round?, later: Round?) -> Bool {
-  is_word_sent(earlier, later) and later is some(round) and late_word(round) is none
+fn is_letter_in_time(earlier: Round?, later: Round?) -> Bool {
+  is_letter_sent(earlier, later) and later is some(round) and late_letter_time(round) is none
 }
 
 // One change may take several steps, as when a new price restarts a round, or a turn comes to a
@@ -220,7 +220,7 @@ fn steps_have_their_own_entries(before: State, after: State) -> Bool {
   })
 
   has_rounds = after.rounds.all_changes(before.rounds, (id, old_row, new_row) => {
-    is_word_in_time(opened(old_row), opened(new_row)) or adds_entry(before, after, id, it => {
+    is_letter_in_time(opened(old_row), opened(new_row)) or adds_entry(before, after, id, it => {
       it is :unconfirmed(_, _, _) or (it is :round(_, event) and event is not :sold(_, _))
     })
   })

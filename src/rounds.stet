@@ -76,7 +76,14 @@ export mutation choose(
 // Gives the first holder their turn, in place of any round that the property was in.
 pub fn begin(edit db: State, edit tx: Tx, viewer: Viewer, buyer_id: Str, terms: Terms) {
   question = Question { round_id: tx.new_id(), terms }
-  round = Round { question, buyer_id, line: viewer.property.line, began: tx.now, word: :unsent }
+  round = Round {
+    question,
+    buyer_id,
+    line: viewer.property.line,
+    began: tx.now,
+    turn_status: :untold,
+  }
+
   db.put_round(viewer.property_id, round)
   move_on(edit db, edit tx, viewer.property_id, round)
 }

@@ -126,15 +126,15 @@ fn offered_terms(state: State, property_id: Str, buyer_id: Str) -> Terms? {
 }
 
 // Whether all that has changed is that a turn's letter has gone.
-fn is_word_sent(earlier: Round?, later: Round?) -> Bool {
+fn is_letter_sent(earlier: Round?, later: Round?) -> Bool {
   round = later else return false
-  round.word is :sent(_) and earlier == Round { ..round, word: :unsent }
+  round.turn_status is :mailed(_) and earlier == Round { ..round, turn_status: :untold }
 }
 
 // Whether this is a step within a round, as opposed to its beginning, its restart or its end.
 fn goes_on(earlier: Round?, later: Round?) -> Bool {
   (later is some(round) and not round.answers.is_empty())
-    or is_word_sent(earlier, later)
+    or is_letter_sent(earlier, later)
     or is_paperwork(earlier, later)
     or is_pass_ahead(earlier, later)
 }
@@ -145,7 +145,7 @@ fn rounds_begin_fairly(before: State, after: State, now: Moment) -> Bool {
     if goes_on(opened(old_row), round) { return true }
     offer = opened(after.offers.get((id, round.buyer_id))) else return false
     round.began == now
-      and round.word is :unsent
+      and round.turn_status is :untold
       and round.passed_ahead.is_empty()
       and after.properties.get(id)?.line == round.line
       and offer.status is :open
@@ -189,7 +189,7 @@ fn closed_offers_leave_their_round(before: State, after: State) -> Bool {
 fn turns_end_fairly(before: State, after: State, now: Moment, user_id: Str) -> Bool {
   after.rounds.all_changes(before.rounds, (_, old_row, new_row) => {
     round = opened(new_row) else return true
-    if is_word_sent(opened(old_row), round) { return round.word == :sent(now) }
+    if is_letter_sent(opened(old_row), round) { return round.turn_status == :mailed(now) }
     if round.answers.is_empty() or is_paperwork(opened(old_row), round) { return true }
     if is_pass_ahead(opened(old_row), round) { return true }
     opened(old_row) is some(earlier)
@@ -202,7 +202,7 @@ fn turns_end_fairly(before: State, after: State, now: Moment, user_id: Str) -> B
 fn is_next_turn(earlier: Round, round: Round, now: Moment, person: Person?) -> Bool {
   holder = earlier.line.holders.get(earlier.answers.size) else return false
   answer = round.answers.get(earlier.answers.size) else return false
-  is_added = round == Round { ..earlier, answers: round.answers, word: :unsent }
+  is_added = round == Round { ..earlier, answers: round.answers, turn_status: :untold }
     and round.answers[..earlier.answers.size] == earlier.answers
     and answer.at == now
   if has_match(earlier) or not is_added or not has_due_passes(earlier, round, answer) {
@@ -217,19 +217,19 @@ fn is_next_turn(earlier: Round, round: Round, now: Moment, person: Person?) -> B
 }
 
 fn are_days_up(round: Round, now: Moment) -> Bool {
-  if round.word is :on_paper(paperwork) {
+  if round.turn_status is :on_paper(paperwork) {
     return paperwork.entry is none and paperwork.days is some(days) and now >= days.until
   }
 
-  start = late_word(round) else turn_start(round)
-  round.word is not :unsent and now >= start + 24h * round.line.days
+  start = late_letter_time(round) else turn_start(round)
+  round.turn_status is not :untold and now >= start + 24h * round.line.days
 }
 
 fn turn_start(round: Round) -> Moment { round.answers.last()?.at else round.began }
 
 // When the turn's letter went, if that was over an hour into the turn.
-fn late_word(round: Round) -> Moment? {
-  if round.word is :sent(at) and at > turn_start(round) + 1h { at } else { none }
+fn late_letter_time(round: Round) -> Moment? {
+  if round.turn_status is :mailed(at) and at > turn_start(round) + 1h { at } else { none }
 }
 
 // This says what must never happen to a holder, whichever way their deadline is worked out.
@@ -237,9 +237,9 @@ fn nobody_lapses_untold(before: State, after: State, now: Moment) -> Bool {
   after.rounds.all_changes(before.rounds, (_, old_row, new_row) => {
     earlier = opened(old_row) else return true
     if opened(new_row)?.answers.get(earlier.answers.size)?.outcome != :lapsed { return true }
-    match earlier.word {
-      :unsent => false
-      :sent(at) => now + 1h >= at + 24h * earlier.line.days
+    match earlier.turn_status {
+      :untold => false
+      :mailed(at) => now + 1h >= at + 24h * earlier.line.days
       :untracked => true
       :on_paper(paperwork) =>
         paperwork.entry is none and paperwork.days is some(days) and now >= days.until
@@ -325,7 +325,7 @@ pub fn takes_nothing(earlier: Round, round: Round, now: Moment) -> Bool {
   (first, end) = (earlier.answers.size + 1, round.answers.size)
   if end <= first { return true }
   turn_start(round) == now
-    and round.word is :unsent
+    and round.turn_status is :untold
     and every place in first..end { earlier.passed_ahead.has(place) }
 }
 

@@ -3,7 +3,7 @@
 import server/change_time { ChangeTime }
 import ../share/listing { Address }
 import ./cast { address_of, each_other_property, line_of, manse, terms_of }
-import ./turns { PaperEntry, Question, Span, Word }
+import ./turns { PaperEntry, Question, Span, TurnStatus }
 
 // Tom is a trustee, and Ann and then Bo hold first refusal on the manse.
 fn listed() -> State {
@@ -89,7 +89,7 @@ fn round_with(outcomes: [Outcome], price: Int = 380_000) -> Round {
   question = Question { round_id: "first", terms: terms_of(price) }
   answers = List.filled_by(outcomes.size, i => Answer { outcome: outcomes[i], at: on_day(i + 1) })
   line = line_of(["ann", "bo"])
-  Round { question, buyer_id: "olga", line, began: on_day(0), answers, word: :unsent }
+  Round { question, buyer_id: "olga", line, began: on_day(0), answers, turn_status: :untold }
 }
 
 fn chosen(outcomes: [Outcome]) -> State {
@@ -111,8 +111,8 @@ test "a round begins now, with the promised holders and an open offer's terms" {
   expect broken_by_round(listed(), "tom", 0, round_with([])) == rule
   other_line = each(line_of(["bo", "ann"]), line_of(["ann"]), line_of(["ann", "bo"], days: 1))
   expect broken_by_round(offered(), "tom", 0, Round { ..round_with([]), line: other_line }) == rule
-  word: Word = each(:untracked, :sent(on_day(0)))
-  expect broken_by_round(offered(), "tom", 0, Round { ..round_with([]), word }) == rule
+  turn_status: TurnStatus = each(:untracked, :mailed(on_day(0)))
+  expect broken_by_round(offered(), "tom", 0, Round { ..round_with([]), turn_status }) == rule
 }
 
 test "a turn ends only by its holder's answer in time, or when all their days are up" {
@@ -130,40 +130,40 @@ test "a turn ends only by its holder's answer in time, or when all their days ar
     (7, Outcome.lapsed, true),
     (7, Outcome.matched, false),
   ] {
-    for word in [Word.untracked, :sent(on_day(0)), :sent(on_day(0) + 1h)] {
-      expect (broken_by_ending(word, day, outcome) is none) == is_fair
+    for turn_status in [TurnStatus.untracked, :mailed(on_day(0)), :mailed(on_day(0) + 1h)] {
+      expect (broken_by_ending(turn_status, day, outcome) is none) == is_fair
     }
   }
 }
 
 // Ends Ann's turn, which began on day 0.
-fn broken_by_ending(word: Word, day: Int, outcome: Outcome) -> Text? {
+fn broken_by_ending(turn_status: TurnStatus, day: Int, outcome: Outcome) -> Text? {
   round = Round { ..round_with([]), answers: [Answer { outcome, at: on_day(day) }] }
-  broken_by_round(anns_turn(word), "ann", day, round)
+  broken_by_round(anns_turn(turn_status), "ann", day, round)
 }
 
-fn anns_turn(word: Word) -> State {
+fn anns_turn(turn_status: TurnStatus) -> State {
   var state = offered()
-  state.put_round("manse", Round { ..round_with([]), word })
+  state.put_round("manse", Round { ..round_with([]), turn_status })
   state
 }
 
 test "nobody runs out of time without having had their days since they were told" {
   rule = "nobody runs out of time without having had their days since they were told"
-  (word, day): (Word, Int) =
-    each((:unsent, 400), (:sent(on_day(2)), 8), (:sent(on_day(0) + 61m), 7))
-  expect broken_by_ending(word, day, :lapsed) == rule
-  expect broken_by_ending(word, day, :matched) is none
-  expect broken_by_ending(:sent(on_day(2)), 9, :lapsed) is none
+  (turn_status, day): (TurnStatus, Int) =
+    each((:untold, 400), (:mailed(on_day(2)), 8), (:mailed(on_day(0) + 61m), 7))
+  expect broken_by_ending(turn_status, day, :lapsed) == rule
+  expect broken_by_ending(turn_status, day, :matched) is none
+  expect broken_by_ending(:mailed(on_day(2)), 9, :lapsed) is none
 }
 
 test "a letter counts once, from when it went, and only for its own turn" {
-  told = Round { ..round_with([:passed]), word: :sent(on_day(1)) }
+  told = Round { ..round_with([:passed]), turn_status: :mailed(on_day(1)) }
   expect broken_by_round(chosen([:passed]), "", 1, told) is none
   expect broken_by_round(chosen([:passed]), "", 2, told) is not none
-  expect broken_by_round(anns_turn(:sent(on_day(1))), "ann", 1, told) is not none
-  again = Round { ..round_with([]), word: :sent(on_day(2)) }
-  expect broken_by_round(anns_turn(each(:untracked, :sent(on_day(0)))), "", 2, again) is not none
+  expect broken_by_round(anns_turn(:mailed(on_day(1))), "ann", 1, told) is not none
+  again = Round { ..round_with([]), turn_status: :mailed(on_day(2)) }
+  expect broken_by_round(anns_turn(each(:untracked, :mailed(on_day(0)))), "", 2, again) is not none
 }
 
 test "the holders and their days don't change during a round" {
@@ -468,7 +468,7 @@ test "a round has its property's holders and its offer's terms" {
 
 // It's the turn of Edith, who has no email, and Bo is next.
 fn ediths_round(paperwork: Paperwork) -> Round {
-  Round { ..round_with([]), line: cast.edith_and(["bo"]), word: :on_paper(paperwork) }
+  Round { ..round_with([]), line: cast.edith_and(["bo"]), turn_status: :on_paper(paperwork) }
 }
 
 fn ediths_turn(paperwork: Paperwork) -> State {
@@ -535,7 +535,7 @@ test "a paper answer is entered in time, and striking it out leaves 3 days and t
 fn ended(outcome: Outcome) -> Round {
   Round {
     ..ediths_round(Paperwork {}),
-    word: :unsent,
+    turn_status: :untold,
     answers: [Answer { outcome, at: on_day(9) }],
   }
 }
@@ -562,12 +562,12 @@ test "a paper turn only ends by a second trustee's confirmation, or with no answ
 
 test "nothing is entered for a holder who was named by email, and no letter counts for another" {
   rule = "nothing is entered for a holder who was named by email, and no letter counts for another"
-  for_ann = Round { ..round_with([]), word: :on_paper(entered(:notice(:posted), "tom")) }
+  for_ann = Round { ..round_with([]), turn_status: :on_paper(entered(:notice(:posted), "tom")) }
   expect broken_by_round(chosen([]), "tom", 0, for_ann) == rule
 
   var untold = ediths_turn(Paperwork {})
-  untold.put_round("manse", Round { ..ediths_round(Paperwork {}), word: :unsent })
-  mailed = Round { ..ediths_round(Paperwork {}), word: :sent(on_day(0)) }
+  untold.put_round("manse", Round { ..ediths_round(Paperwork {}), turn_status: :untold })
+  mailed = Round { ..ediths_round(Paperwork {}), turn_status: :mailed(on_day(0)) }
   expect broken_by_round(untold, "", 0, mailed) == rule
 }
 
@@ -834,10 +834,10 @@ test "each entry, confirmation and striking out on paper is recorded as it happe
 test "a letter is recorded if it went late, and not otherwise" {
   (told, not_told) = (of_olga(:told_late(holder(0, "ann"))), of_olga(:told_late(holder(1, "bo"))))
   expect_record(chosen([]), "", 1, [told], [not_told], it => {
-    it.put_round("manse", Round { ..round_with([]), word: :sent(on_day(1)) })
+    it.put_round("manse", Round { ..round_with([]), turn_status: :mailed(on_day(1)) })
   })
 
-  prompt = Round { ..round_with([]), word: :sent(on_day(0)) }
+  prompt = Round { ..round_with([]), turn_status: :mailed(on_day(0)) }
   expect with_entries(chosen([]), "", 0, [], it => it.put_round("manse", prompt)) is none
   expect with_entries(chosen([]), "", 0, [told], it => it.put_round("manse", prompt)) == untrue
 }

@@ -1,5 +1,6 @@
 // Whose turn it is, and when the outsider may proceed. These are plain functions of a round and the
-// time, and know nothing of the store or the page.
+// time, and read nothing from the store or the page.
+import server/store
 import ../share/listing { amending_days, Line, post_days }
 import ../share/terms { Terms }
 
@@ -25,26 +26,32 @@ pub data Span { from: Moment, until: Moment } where @until - @from >= 24h
 // A paper turn has `days` once its notice is confirmed. `entry` is what awaits confirmation.
 pub data Paperwork { days: Span? = none, entry: PaperEntry? = none }
 
-// Whether the relay has taken the letter that tells a holder of their turn, or else what the
-// trustees have entered for a holder on paper.
-pub type Word =
-  | unsent
-  | sent(at: Moment)
-  | untracked  // The turn began under a release that didn't save this, and it keeps its deadline.
+// How far the turn that's under way has got, which decides its deadline.
+pub type TurnStatus =
+  | untold  // Each turn begins so. Its letter hasn't gone, or nothing has been entered on paper.
+  | mailed(at: Moment)  // The relay has taken its letter.
+  | untracked  // It began under a release that didn't save this, and it keeps its deadline.
   | on_paper(Paperwork)
 
-// One run of turns on one set of terms. `answers[i]` is that of `line.holders[i]`, and `word` is
-// about the turn that's under way. Its default is only for old rows. `passed_ahead` has the places
-// of those who passed before their turn, so new terms leave those passes behind with their round.
+pub TurnStatus is store.Row {
+  untold as "unsent"
+  mailed as "sent"
+}
+
+// One run of turns on one set of terms. `answers[i]` is that of `line.holders[i]`. `passed_ahead`
+// has the places of those who passed before their turn, so new terms leave those passes behind with
+// their round.
 pub data Round {
   question: Question,
   buyer_id: Text,
   line: Line,
   began: Moment,
   answers: List<Answer> = [],
-  word: Word = :untracked,
+  turn_status: TurnStatus = :untracked,  // The default is only for an earlier release's rows.
   passed_ahead: List<Size> = [],
 }
+
+pub Round is store.Row { turn_status as "word" }
 
 // This tells a turn from every other, even the same holder's in another round.
 pub data Turn { round_id: Text, place: Size }
@@ -86,9 +93,9 @@ pub fn Round.is_on_paper(self) -> Bool {
 // been served, or while an entry awaits confirmation.
 pub fn Round.deadline(self) -> Moment? {
   if @stage() is not :waiting(_) { return none }
-  match @word {
-    :unsent => none
-    :sent(at) => @deadline_if_sent(at)
+  match @turn_status {
+    :untold => none
+    :mailed(at) => @deadline_if_sent(at)
     :untracked => @deadline_if_sent(@turn_began())
     :on_paper(paperwork) => if paperwork.entry is none { paperwork.days?.until } else { none }
   }
@@ -109,7 +116,7 @@ fn Round.turn_began(self) -> Moment { @answers.last()?.at else @began }
 
 // The deadline to show, which takes it that the letter will go in time for as long as it still may.
 pub fn Round.expected_deadline(self, now: Moment) -> Moment? {
-  is_sending = @stage() is :waiting(_) and @word is :unsent and not @is_late_to_send(now)
+  is_sending = @stage() is :waiting(_) and @turn_status is :untold and not @is_late_to_send(now)
   if is_sending and not @is_on_paper() { @deadline_if_sent(now) } else { @deadline() }
 }
 
@@ -195,7 +202,7 @@ spec fn Round.has_moved_on_from(self, place: Size) -> Bool {
 // All that ending a turn does, so that the rules' proofs needn't follow its loop.
 pub spec fn Round.is_turn_after(self, was: Round, outcome: Outcome, now: Moment) -> Bool {
   (first, end) = (was.answers.size + 1, @answers.size)
-  identical(self, Round { ..was, answers: @answers, word: :unsent })
+  identical(self, Round { ..was, answers: @answers, turn_status: :untold })
     and first <= end
     and @answers[..first - 1] == was.answers
     and @answers[first - 1] == Answer { outcome, at: now }
@@ -239,24 +246,24 @@ fn Round.end_turn(edit self, outcome: Outcome, now: Moment) {
     @answers.push(Answer { outcome: :passed, at: now })
   }
 
-  @word = :unsent
+  @turn_status = :untold
 }
 
 // ## On paper
 
 pub fn Round.paperwork(self) -> Paperwork {
-  if @word is :on_paper(paperwork) { paperwork } else { Paperwork {} }
+  if @turn_status is :on_paper(paperwork) { paperwork } else { Paperwork {} }
 }
 
 pub fn Round.enter(edit self, take entry: PaperEntry) {
-  @word = :on_paper(Paperwork { ..@paperwork(), entry })
+  @turn_status = :on_paper(Paperwork { ..@paperwork(), entry })
 }
 
 pub fn Round.confirm(edit self, step: PaperStep, now: Moment) {
   match step {
     :notice(delivery) => {
       days = @line.days + if delivery is :posted { post_days } else { 0 }
-      @word = :on_paper(Paperwork { days: Span { from: now, until: now + 24h * days } })
+      @turn_status = :on_paper(Paperwork { days: Span { from: now, until: now + 24h * days } })
     }
     :answer(choice) => @end_turn(if choice is :pass { :passed } else { :matched }, now)
   }
@@ -269,5 +276,5 @@ pub fn Round.strike_out(edit self, now: Moment) {
   }
 
   paperwork.entry = none
-  @word = :on_paper(paperwork)
+  @turn_status = :on_paper(paperwork)
 }

@@ -11,7 +11,7 @@ fn new_round() -> Round {
     buyer_id: "olga",
     line: line_of(["ann", "bo", "cy"]),
     began: day(0),
-    word: :sent(day(0)),
+    turn_status: :mailed(day(0)),
   }
 }
 
@@ -37,14 +37,14 @@ test "a lapse that's noticed a year late costs the next holder nothing" {
 }
 
 test "a letter is in time for exactly an hour" {
-  (hour, unsent) = (day(0) + 1h, Round { ..new_round(), word: :unsent })
-  expect Round { ..unsent, word: :sent(hour) }.deadline() == day(7)
-  expect Round { ..unsent, word: :sent(hour + 1ms) }.deadline() == day(7) + 1h + 1ms
-  expect unsent.expected_deadline(hour) == day(7) and unsent.expected_deadline(hour + 1ms) is none
+  (hour, untold) = (day(0) + 1h, Round { ..new_round(), turn_status: :untold })
+  expect Round { ..untold, turn_status: :mailed(hour) }.deadline() == day(7)
+  expect Round { ..untold, turn_status: :mailed(hour + 1ms) }.deadline() == day(7) + 1h + 1ms
+  expect untold.expected_deadline(hour) == day(7) and untold.expected_deadline(hour + 1ms) is none
 }
 
 test "a turn from an earlier release keeps its deadline, and the next waits for its letter" {
-  var round = Round { ..new_round(), word: :untracked }
+  var round = Round { ..new_round(), turn_status: :untracked }
   expect round.expected_deadline(day(3)) == day(7) and round.lapse(day(7))
   expect not round.lapse(day(400))
 }
@@ -123,7 +123,7 @@ test "a round goes as a queue of holders would" (steps: List<Step>) {
         }
       }
       :deliver => if not is_told {
-        round.word = :sent(now)
+        round.turn_status = :mailed(now)
         is_told = true
         if hours_left < 167 { hours_left = 168 }
       }
