@@ -88,7 +88,7 @@ pub fn lapse(edit db: State, edit tx: Tx, property_id: Str) {
   var round = unsold_round(db, property_id) else return
   place = round.answers.size
   if round.lapse(tx.now) {
-    rounds.save_answer(edit db, edit tx, property_id, round, place)
+    rounds.save_ended_turn(edit db, edit tx, property_id, round, place)
   }
 }
 

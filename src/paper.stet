@@ -7,7 +7,7 @@ import ../share/terms { Terms }
 import ./access
 import ./access { Viewer }
 import ./deadlines
-import ./events { NamedHolder }
+import ./events { NamedHolder, RoundEvent }
 import ./mailings
 import ./references
 import ./roles { Role }
@@ -138,19 +138,17 @@ export mutation confirm(_: Staff, edit db: State, edit tx: Tx, seen: Seen<EntryR
   if access.objection(db, trustee, seen.value.entry) is some(why) { fail calls.forbidden(why) }
   (holder, step) = (holder_of(round), seen.value.entry.step)
   round.confirm(step, tx.now)
-  db.put_round(trustee.property_id, round)
-  events.publish(
-    edit db,
-    edit tx,
-    trustee.property_id,
-    :round(round.buyer_id, :confirmed(holder, step)),
-  )
+  event = RoundEvent.confirmed(holder, step)
+  events.publish(edit db, edit tx, trustee.property_id, :round(round.buyer_id, event))
   match step {
     :notice(_) => {
+      db.put_round(trustee.property_id, round)
       note_served(edit db, trustee, round.line.holders[holder.place].identity())
       deadlines.set_reminder(edit db, trustee.property_id, round)
     }
-    :answer(_) => rounds.after_turn(edit db, edit tx, trustee.property_id, round, holder.place)
+    // The confirmation is the record's entry for this holder's answer.
+    :answer(_) =>
+      rounds.save_ended_turn(edit db, edit tx, trustee.property_id, round, holder.place + 1)
   }
 }
 

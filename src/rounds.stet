@@ -19,6 +19,8 @@ import ./waits
 // What a holder was looking at when they answered.
 pub data QuestionRef { property_id: Text, question: Question }
 
+// ## Beginning a round
+
 export mutation choose(
   _: Staff,
   edit db: State,
@@ -85,59 +87,16 @@ pub fn begin(edit db: State, edit tx: Tx, viewer: Viewer, buyer_id: Str, terms: 
   }
 
   db.put_round(viewer.property_id, round)
-  move_on(edit db, edit tx, viewer.property_id, round)
+  prompt_next(edit db, edit tx, viewer.property_id, round)
 }
 
-// Follows the end of the turn in this place. Any later answers are those of holders who had passed
-// ahead, whose turns ended with it.
-pub fn after_turn(edit db: State, edit tx: Tx, property_id: Str, round: Round, place: Size) {
-  publish_answers(edit db, edit tx, property_id, round, place + 1)
-  move_on(edit db, edit tx, property_id, round)
-}
-
-fn publish_answers(edit db: State, edit tx: Tx, property_id: Str, round: Round, first: Size) {
-  claim db.record_size(property_id) >= (old db).record_size(property_id)
-  claim only_adds_answers(old db, db, old tx, property_id, round, first)
-
-  for place in first..round.answers.size {
-    invariant tx.now == old tx.now and tx.user_id == old tx.user_id
-    invariant db.record_size(property_id) >= (old db).record_size(property_id)
-    invariant only_adds_answers(old db, db, old tx, property_id, round, first)
-
-    publish_answer(edit db, edit tx, property_id, round, place)
-  }
-}
-
-// Whether each entry is as it was, or is a new one about an answer from place `first` on.
-spec fn only_adds_answers(
-  before: State,
-  after: State,
-  tx: Tx,
-  property_id: Str,
-  round: Round,
-  first: Size,
-) -> Bool {
-  every key: (Text, Text) {
-    identical(after.entries.row(key), before.entries.row(key))
-      or (before.entries.row(key) is none
-        and key.0 == property_id
-        and after.entries.row(key)?.owner == property_id
-        and after.entry_of(key) is some(entry)
-        and entry.at == tx.now
-        and entry.actor_id == tx.user_id
-        and entry.event is :round(buyer_id, :answered(holder, outcome))
-        and buyer_id == round.buyer_id
-        and first <= holder.place
-        and round.answers.get(holder.place)?.outcome == outcome
-        and round.line.holders.get(holder.place)?.name == holder.name)
-  }
-}
-
-// Follows the beginning of a round, or the end of a turn.
-fn move_on(edit db: State, edit tx: Tx, property_id: Str, round: Round) {
+// Tells whoever has to act now, once a round has begun or a turn has ended.
+fn prompt_next(edit db: State, edit tx: Tx, property_id: Str, round: Round) {
   if round.is_on_paper() and round.turn() is some(turn) { references.issue(edit db, edit tx, turn) }
   mailings.prompt(edit db, edit tx, property_id, round)
 }
+
+// ## Answering
 
 // A pass that comes before the holder's turn is a pass ahead. So it counts whether or not their
 // turn has begun by the time that it arrives.
@@ -173,31 +132,97 @@ export mutation answer(
   claim if choice is :pass and may_pass_ahead(old db, user.id, seen.value) { succeeds }
 
   holder = access.viewer(db, user, seen.value.property_id)
-  var round = access.round(db, holder)
+  asking = access.round(db, holder)
     else fail calls.forbidden("There's no offer for you to answer. It may have been withdrawn.")
 
-  place = access.place_in(db, user, round.line)
+  place = access.place_in(db, user, asking.line)
   if holder.property.status is :sold(_) { fail calls.invalid("This property has been sold.") }
-  spec earlier = round
-  prove db.round_of(holder.property_id) is some(saved) and identical(saved, earlier)
-  round.answer(place, seen.value.question, choice, tx.now) catch refusal {
-    fail calls.invalid(explanation(refusal))
-  }
-
-  // Without these steps, the rules' proofs run out of time here.
-  prove state.takes_nothing(earlier, round, tx.now)
-  if place < round.answers.size {
-    prove earlier.answers.size == place
-    prove round.is_turn_after(earlier, round.answers[place].outcome, tx.now)
-    save_answer(edit db, edit tx, holder.property_id, round, place)
+  is_their_turn = place == asking.answers.size
+  round = with_answer(asking, place, seen.value.question, choice, tx.now)
+  if is_their_turn {
+    save_ended_turn(edit db, edit tx, holder.property_id, round, place)
   } else {
-    prove identical(round, Round { ..earlier, passed_ahead: round.passed_ahead })
-    prove round.passed_ahead.size > earlier.passed_ahead.size
-    event = RoundEvent.passed_ahead(NamedHolder(round.line, place))
-    db.put_round(holder.property_id, round)
-    events.publish(edit db, edit tx, holder.property_id, :round(round.buyer_id, event))
+    save_pass_ahead(edit db, edit tx, holder.property_id, round, place)
   }
 }
+
+fn with_answer(take was: Round, place: Size, seen: Question, choice: Choice, now: Moment) -> Round {
+  // The rules' proofs run out of time if they have to work these out for themselves.
+  claim if succeeds { state.takes_nothing(was, result, now) }
+  claim if succeeds {
+    if place == was.answers.size {
+      place < result.answers.size and result.is_turn_after(was, result.answers[place].outcome, now)
+    } else {
+      result.is_pass_ahead_after(was, place)
+    }
+  }
+
+  var round = was
+  round.answer(place, seen, choice, now) catch refusal { fail calls.invalid(explanation(refusal)) }
+  round
+}
+
+table explanation(refusal: Refusal) -> Str {
+  :old_terms          => "The terms changed and the turns restarted, so your answer wasn't recorded."
+  :not_yet            => "It isn't your turn yet."
+  :already_answered   => "You've already answered, and an answer can't be changed."
+  :out_of_time        => "Your time to answer has run out."
+  :matched_by_another => "An earlier holder has matched this offer."
+}
+
+fn save_pass_ahead(edit db: State, edit tx: Tx, property_id: Str, round: Round, place: Size) {
+  db.put_round(property_id, round)
+  event = RoundEvent.passed_ahead(NamedHolder(round.line, place))
+  events.publish(edit db, edit tx, property_id, :round(round.buyer_id, event))
+}
+
+// ## Ending a turn
+
+// Every turn ends here, whether by an answer, a confirmation on paper or running out. `first` is
+// the place of the first answer that isn't in the record yet. Any later ones are those of holders
+// who had passed ahead.
+pub fn save_ended_turn(edit db: State, edit tx: Tx, property_id: Str, round: Round, first: Size) {
+  claim if succeeds {
+    db.round_of(property_id) is some(saved) and identical(saved, round)
+  }
+
+  // These tell the rules' proofs all that it changes, so that they needn't follow the letters.
+  claim tx.now == old tx.now and tx.user_id == old tx.user_id and tx.role == old tx.role
+  claim identical(db, State {
+    ..old db,
+    rounds: db.rounds,
+    entries: db.entries,
+    references: db.references,
+    letters: db.letters,
+  })
+
+  claim db.rounds.differs_only_at((old db).rounds, property_id)
+  claim only_adds_answers(old db, db, old tx, property_id, round, first)
+  claim adds_an_entry_each(old db, db, property_id, round, first)
+  claim every key: (Text, Int) {
+    (old db).references.row(key) is none or db.references.row(key) == (old db).references.row(key)
+  }
+
+  db.put_round(property_id, round)
+  publish_answers(edit db, edit tx, property_id, round, first)
+  prompt_next(edit db, edit tx, property_id, round)
+}
+
+fn publish_answers(edit db: State, edit tx: Tx, property_id: Str, round: Round, first: Size) {
+  claim only_adds_answers(old db, db, old tx, property_id, round, first)
+  claim adds_an_entry_each(old db, db, property_id, round, first)
+
+  for place in first..round.answers.size {
+    invariant tx.now == old tx.now and tx.user_id == old tx.user_id
+    invariant db.record_size(property_id) == (old db).record_size(property_id) + place - first
+    invariant only_adds_answers(old db, db, old tx, property_id, round, first)
+
+    event = RoundEvent.answered(NamedHolder(round.line, place), round.answers[place].outcome)
+    events.publish(edit db, edit tx, property_id, :round(round.buyer_id, event))
+  }
+}
+
+// ## What the claims mean
 
 // Whether it's this user's turn to answer that very question, and they still have time.
 spec fn is_being_asked(db: State, user_id: Str, ref: QuestionRef, now: Moment) -> Bool {
@@ -223,43 +248,39 @@ spec fn place_of(db: State, user_id: Str, round: Round) -> Size? {
   round.line.place_of((try db.people.row(user_id)).email)
 }
 
-// Saves a round in which the turn in this place has just ended.
-pub fn save_answer(edit db: State, edit tx: Tx, property_id: Str, round: Round, place: Size) {
-  claim if succeeds {
-    db.round_of(property_id) is some(saved) and identical(saved, round)
+// Whether each entry is as it was, or is a new one about an answer from place `first` on.
+spec fn only_adds_answers(
+  before: State,
+  after: State,
+  tx: Tx,
+  property_id: Str,
+  round: Round,
+  first: Size,
+) -> Bool {
+  every key: (Text, Text) {
+    identical(after.entries.row(key), before.entries.row(key))
+      or (before.entries.row(key) is none
+        and key.0 == property_id
+        and after.entries.row(key)?.owner == property_id
+        and after.entry_of(key) is some(entry)
+        and entry.at == tx.now
+        and entry.actor_id == tx.user_id
+        and entry.event is :round(buyer_id, :answered(holder, outcome))
+        and buyer_id == round.buyer_id
+        and first <= holder.place
+        and round.answers.get(holder.place)?.outcome == outcome
+        and round.line.holders.get(holder.place)?.name == holder.name)
   }
-
-  // These tell the rules' proofs all that it changes, so that they needn't follow the letters.
-  claim tx.now == old tx.now and tx.user_id == old tx.user_id and tx.role == old tx.role
-  claim identical(db, State {
-    ..old db,
-    rounds: db.rounds,
-    entries: db.entries,
-    references: db.references,
-    letters: db.letters,
-  })
-
-  claim db.rounds.differs_only_at((old db).rounds, property_id)
-  claim db.record_size(property_id) > (old db).record_size(property_id)
-  claim only_adds_answers(old db, db, old tx, property_id, round, place)
-  claim every key: (Text, Int) {
-    (old db).references.row(key) is none or db.references.row(key) == (old db).references.row(key)
-  }
-
-  db.put_round(property_id, round)
-  publish_answer(edit db, edit tx, property_id, round, place)
-  after_turn(edit db, edit tx, property_id, round, place)
 }
 
-fn publish_answer(edit db: State, edit tx: Tx, property_id: Str, round: Round, place: Size) {
-  event = RoundEvent.answered(NamedHolder(round.line, place), round.answers[place].outcome)
-  events.publish(edit db, edit tx, property_id, :round(round.buyer_id, event))
-}
-
-table explanation(refusal: Refusal) -> Str {
-  :old_terms          => "The terms changed and the turns restarted, so your answer wasn't recorded."
-  :not_yet            => "It isn't your turn yet."
-  :already_answered   => "You've already answered, and an answer can't be changed."
-  :out_of_time        => "Your time to answer has run out."
-  :matched_by_another => "An earlier holder has matched this offer."
+// Whether the record has grown by as many entries as there are answers from place `first` on.
+spec fn adds_an_entry_each(
+  before: State,
+  after: State,
+  property_id: Str,
+  round: Round,
+  first: Size,
+) -> Bool {
+  after.record_size(property_id)
+    == before.record_size(property_id) + max(0, round.answers.size - first)
 }

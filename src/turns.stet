@@ -160,24 +160,15 @@ pub fn Round.refusal(self, place: Size, seen: Question, now: Moment) -> Refusal?
 pub fn Round.answer(edit self, place: Size, seen: Question, choice: Choice, now: Moment) {
   spec is_ahead = choice is :pass and (old self).may_pass_ahead(place, seen)
   claim succeeds == ((old self).refusal(place, seen, now) is none or is_ahead)
-  claim if succeeds { seen.terms == @question.terms }
+  claim if is_ahead { @is_pass_ahead_after(old self, place) }
   claim if succeeds and not is_ahead {
-    @has_moved_on_from(place)
-      and @answers[place].outcome == (if choice is :pass { :passed } else { :matched })
+    place == old @answers.size
+      and @is_turn_after(old self, if choice is :pass { :passed } else { :matched }, now)
   }
 
-  claim if succeeds { (@stage() == :matched(place)) == (choice is :match_offer) }
-  claim if is_ahead { @passed_ahead.has(place) and @stage() == (old self).stage() }
-  claim if is_ahead {
-    @answers.size < place
-      and identical(self, Round { ..old self, passed_ahead: @passed_ahead })
-      and @passed_ahead.size == old @passed_ahead.size + 1
-      and @passed_ahead[..@passed_ahead.size - 1] == old @passed_ahead
-      and @passed_ahead.last() == place
-  }
-
-  claim if succeeds and not is_ahead {
-    @is_turn_after(old self, if choice is :pass { :passed } else { :matched }, now)
+  // Nobody is held to terms that they didn't see, or to a match that they didn't make.
+  claim if succeeds {
+    seen.terms == @question.terms and (@stage() == :matched(place)) == (choice is :match_offer)
   }
 
   match @refusal(place, seen, now) {
@@ -187,43 +178,16 @@ pub fn Round.answer(edit self, place: Size, seen: Question, choice: Choice, now:
   }
 }
 
-pub spec fn Round.may_pass_ahead(self, place: Size, seen: Question) -> Bool {
-  seen == @question
-    and @stage() is :waiting(current)
-    and current < place
-    and not @passed_ahead.has(place)
-}
-
-// Whether this turn has ended, and no later one has unless its holder passed ahead.
-spec fn Round.has_moved_on_from(self, place: Size) -> Bool {
-  place < @answers.size and every later in place + 1..@answers.size { @passed_ahead.has(later) }
-}
-
-// All that ending a turn does, so that the rules' proofs needn't follow its loop.
-pub spec fn Round.is_turn_after(self, was: Round, outcome: Outcome, now: Moment) -> Bool {
-  (first, end) = (was.answers.size + 1, @answers.size)
-  identical(self, Round { ..was, answers: @answers, turn_status: :untold })
-    and first <= end
-    and @answers[..first - 1] == was.answers
-    and @answers[first - 1] == Answer { outcome, at: now }
-    and (if outcome is :matched { end == first } else { not was.passed_ahead.has(end) })
-    and every place in first..end {
-      was.passed_ahead.has(place) and @answers[place] == Answer { outcome: :passed, at: now }
-    }
-}
-
 // Ends the turn that's under way if its days are up, and returns whether they were.
 pub fn Round.lapse(edit self, now: Moment) -> Bool {
   claim result == ((old self).deadline() is some(deadline) and now >= deadline)
 
   // However late this is called, it takes one turn, and the next holder who hasn't passed ahead has
   // all their days.
-  claim if result { @has_moved_on_from(old @answers.size) } else { @answers == old @answers }
+  claim if result { @is_turn_after(old self, :lapsed, now) } else { @answers == old @answers }
   claim if result {
     @deadline() is none and @deadline_if_sent(now) == now + 24h * @line.days
   }
-
-  claim if result { @is_turn_after(old self, :lapsed, now) }
 
   deadline = @deadline() else return false
   if now < deadline { return false }
@@ -277,4 +241,37 @@ pub fn Round.strike_out(edit self, now: Moment) {
 
   paperwork.entry = none
   @turn_status = :on_paper(paperwork)
+}
+
+// ## What the claims mean
+
+pub spec fn Round.may_pass_ahead(self, place: Size, seen: Question) -> Bool {
+  seen == @question
+    and @stage() is :waiting(current)
+    and current < place
+    and not @passed_ahead.has(place)
+}
+
+// Whether this is `was`, but for a pass ahead by the holder in this place.
+pub spec fn Round.is_pass_ahead_after(self, was: Round, place: Size) -> Bool {
+  was.answers.size < place
+    and identical(self, Round { ..was, passed_ahead: @passed_ahead })
+    and @passed_ahead.size == was.passed_ahead.size + 1
+    and @passed_ahead[..@passed_ahead.size - 1] == was.passed_ahead
+    and @passed_ahead.last() == place
+}
+
+// Whether this is `was` once its turn has ended, along with those of the next holders who had
+// passed ahead, and no others. It says all that changes, so that the rules' proofs needn't follow
+// the loop.
+pub spec fn Round.is_turn_after(self, was: Round, outcome: Outcome, now: Moment) -> Bool {
+  (first, end) = (was.answers.size + 1, @answers.size)
+  identical(self, Round { ..was, answers: @answers, turn_status: :untold })
+    and first <= end
+    and @answers[..first - 1] == was.answers
+    and @answers[first - 1] == Answer { outcome, at: now }
+    and (if outcome is :matched { end == first } else { not was.passed_ahead.has(end) })
+    and every place in first..end {
+      was.passed_ahead.has(place) and @answers[place] == Answer { outcome: :passed, at: now }
+    }
 }
