@@ -80,8 +80,19 @@ fn only_trustee(take trustee: Viewer) -> Viewer {
     fail calls.forbidden("You have a stake in this property, so another trustee has to do that.")
   }
 
-  if trustee.property.status is :sold(_) { fail calls.invalid("This property has been sold.") }
+  check_unsold(trustee)
   trustee
+}
+
+pub fn check_unsold(viewer: Viewer) {
+  if viewer.property.status is :sold(_) { fail calls.invalid("This property has been sold.") }
+}
+
+pub fn check_for_sale(viewer: Viewer) {
+  check_unsold(viewer)
+  if viewer.property.status is :off_market {
+    fail calls.invalid("This property has been taken off the market.")
+  }
 }
 
 // Begins a change that could shut someone out of a sale, or let them decide it. A trustee with a

@@ -44,17 +44,9 @@ export mutation make(
     fail calls.invalid("You already have an offer on this property. You can change that one.")
   }
 
-  check_for_sale(buyer)
+  access.check_for_sale(buyer)
   if round_on(db, buyer, buyer.user_id) is not none { fail already_matched() }
-  check_wording(buyer, wording)
-  check_pace(db, buyer, tx.now)
-  closing.check_room(proposal.terms, buyer.property.line, tx.now, zone)
-  db.put_offer(buyer.property_id, buyer.user_id, Offer {
-    proposal,
-    status: :open,
-    wording: wording.value,
-  })
-
+  set_terms(edit db, buyer, wording, proposal, tx.now, zone)
   events.publish(edit db, edit tx, property_id, :offer(user.id, :made(proposal.terms)))
 }
 
@@ -80,7 +72,7 @@ export mutation revise(
 
   buyer = access.viewer(db, user, property_id)
   offer = open_offer(db, buyer, buyer.user_id)
-  check_for_sale(buyer)
+  access.check_for_sale(buyer)
   proposal = change.over(offer.proposal)
   if proposal.terms == offer.proposal.terms {
     db.put_offer(buyer.property_id, buyer.user_id, Offer { ..offer, proposal })
@@ -90,15 +82,7 @@ export mutation revise(
   access.check_may_set_terms(buyer)
   round = round_on(db, buyer, buyer.user_id)
   if round?.stage() is some(:matched(_)) { fail already_matched() }
-  check_wording(buyer, wording)
-  check_pace(db, buyer, tx.now)
-  closing.check_room(proposal.terms, buyer.property.line, tx.now, zone)
-  db.put_offer(buyer.property_id, buyer.user_id, Offer {
-    proposal,
-    status: :open,
-    wording: wording.value,
-  })
-
+  set_terms(edit db, buyer, wording, proposal, tx.now, zone)
   events.publish(edit db, edit tx, property_id, :offer(user.id, :revised(proposal.terms)))
   if round is not none {
     events.publish(edit db, edit tx, property_id, :round(user.id, :restarted(proposal.terms)))
@@ -106,6 +90,29 @@ export mutation revise(
   }
 
   proposal
+}
+
+// Saves a new offer or new terms, for the wording that the buyer saw.
+fn set_terms(
+  edit db: State,
+  buyer: Viewer,
+  wording: Seen<Wording>,
+  proposal: Proposal,
+  now: Moment,
+  local: Zone,
+) {
+  check_wording(buyer, wording)
+  check_pace(db, buyer, now)
+  closing.check_room(proposal.terms, buyer.property.line, now, local)
+  offer = Offer { proposal, status: :open, wording: wording.value }
+  db.put_offer(buyer.property_id, buyer.user_id, offer)
+}
+
+// Whether the property is on the market, and these terms leave room for its turns.
+spec fn takes_terms(db: State, property_id: Str, terms: Terms, now: Moment, local: Zone) -> Bool {
+  db.properties.row(property_id) is some(property)
+    and property.status is :for_sale
+    and terms.closing >= closing.earliest(property.line, now, local)
 }
 
 // The buyer says that their offer stands, on the same terms, for the listing as it now reads.
@@ -126,15 +133,17 @@ export mutation confirm(
       and (old db).offer_of(id, user.id)?.proposal == confirmed.proposal
   }
 
-  property_id = seen.value.property_id
-  buyer = access.viewer(db, user, property_id)
-  offer = open_offer(db, buyer, buyer.user_id)
-  seen.check_unchanged(OfferRef(property_id, buyer.user_id, offer))
-  check_for_sale(buyer)
+  (buyer, offer) = own_as_seen(db, user, seen)
+  access.check_for_sale(buyer)
   check_wording(buyer, wording)
   if not offer.awaits_buyer(buyer.property) { return }
   db.put_offer(buyer.property_id, buyer.user_id, Offer { ..offer, wording: wording.value })
-  events.publish(edit db, edit tx, property_id, :offer(user.id, :confirmed(offer.proposal.terms)))
+  events.publish(
+    edit db,
+    edit tx,
+    buyer.property_id,
+    :offer(user.id, :confirmed(offer.proposal.terms)),
+  )
 }
 
 fn check_wording(buyer: Viewer, wording: Seen<Wording>) {
@@ -144,25 +153,15 @@ fn check_wording(buyer: Viewer, wording: Seen<Wording>) {
   )
 }
 
-// Whether the property is on the market, and these terms leave room for its turns.
-spec fn takes_terms(db: State, property_id: Str, terms: Terms, now: Moment, local: Zone) -> Bool {
-  db.properties.row(property_id) is some(property)
-    and property.status is :for_sale
-    and terms.closing >= closing.earliest(property.line, now, local)
-}
-
 // A match outlasts the offer that it matched.
 export mutation withdraw(user: User, edit db: State, edit tx: Tx, seen: Seen<OfferRef>) {
-  property_id = seen.value.property_id
-  buyer = access.viewer(db, user, property_id)
-  offer = open_offer(db, buyer, buyer.user_id)
-  seen.check_unchanged(OfferRef(property_id, buyer.user_id, offer))
-  if buyer.property.status is :sold(_) { fail calls.invalid("This property has been sold.") }
+  (buyer, offer) = own_as_seen(db, user, seen)
+  access.check_unsold(buyer)
   db.put_offer(buyer.property_id, buyer.user_id, Offer { ..offer, status: :withdrawn })
-  events.publish(edit db, edit tx, property_id, :offer(user.id, :withdrawn))
+  events.publish(edit db, edit tx, buyer.property_id, :offer(user.id, :withdrawn))
   if round_on(db, buyer, buyer.user_id) is some(round) and round.stage() is not :matched(_) {
-    db.rounds.remove(property_id)
-    events.publish(edit db, edit tx, property_id, :round(user.id, :offer_withdrawn))
+    db.rounds.remove(buyer.property_id)
+    events.publish(edit db, edit tx, buyer.property_id, :round(user.id, :offer_withdrawn))
   }
 }
 
@@ -175,6 +174,14 @@ export mutation decline(_: Staff, edit db: State, edit tx: Tx, seen: Seen<OfferR
 
   db.put_offer(trustee.property_id, seen.value.buyer_id, Offer { ..offer, status: :declined })
   events.publish(edit db, edit tx, trustee.property_id, :offer(seen.value.buyer_id, :declined))
+}
+
+// Returns the user's own offer, if it's still open and just as they saw it.
+fn own_as_seen(db: State, user: User, seen: Seen<OfferRef>) -> (Viewer, Offer) {
+  buyer = access.viewer(db, user, seen.value.property_id)
+  offer = open_offer(db, buyer, buyer.user_id)
+  seen.check_unchanged(OfferRef(buyer.property_id, buyer.user_id, offer))
+  (buyer, offer)
 }
 
 // Returns the offer that a trustee is deciding on, if it's still open and just as they saw it.
@@ -218,12 +225,4 @@ fn check_pace(db: State, buyer: Viewer, now: Moment) {
 
 fn already_matched() -> calls.CallError {
   calls.invalid("A holder has matched your offer, so its terms can't change.")
-}
-
-pub fn check_for_sale(viewer: Viewer) {
-  match viewer.property.status {
-    :for_sale => {}
-    :off_market => fail calls.invalid("This property has been taken off the market.")
-    :sold(_) => fail calls.invalid("This property has been sold.")
-  }
 }

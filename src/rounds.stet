@@ -39,7 +39,7 @@ export mutation choose(
   }
 
   trustee = access.as_trustee(db, tx, seen.value.property_id)
-  offers.check_for_sale(trustee)
+  access.check_for_sale(trustee)
   if db.rounds.has(trustee.property_id) {
     fail calls.invalid("An offer has already been chosen. Call off that round first.")
   }
@@ -136,7 +136,7 @@ export mutation answer(
     else fail calls.forbidden("There's no offer for you to answer. It may have been withdrawn.")
 
   place = access.place_in(db, user, asking.line)
-  if holder.property.status is :sold(_) { fail calls.invalid("This property has been sold.") }
+  access.check_unsold(holder)
   is_their_turn = place == asking.answers.size
   round = with_answer(asking, place, seen.value.question, choice, tx.now)
   if is_their_turn {
