@@ -1,8 +1,15 @@
 // What the server saves, and the rules that it follows. Rows are held in memory, and each change is
 // synced to a log on disk before the reply is sent.
-part rules
-part paper_rules
-part record_rules
+part rules/common
+part rules/actor_rules
+part rules/round_rules
+part rules/turn_rules
+part rules/paper_rules
+part rules/listing_rules
+part rules/wait_rules
+part rules/wording_rules
+part rules/sale_rules
+part rules/record_rules
 
 import email { Email }
 import server/members
@@ -165,187 +172,207 @@ pub State is saved_state.Stored {
   // This runs after every change, whichever mutation, job or sign-up made it. If a rule is broken,
   // nothing is saved.
   fn rules(before: State, after: State, edit tx: saved_state.Tx) {
+    // A new table won't compile until it's listed here, as a reminder to give it rules.
     State {
-      people,
-      properties,
+      people: _,
+      properties: _,
       offers: _,
       rounds: _,
-      entries,
+      entries: _,
       reminders: _,
-      references,
+      references: _,
       letters: _,
     } = after
 
     is_trustee = tx.role >= Role.trustee.rank()
 
-    only_own_name = people.all_changes(before.people, (id, _, _) => id == tx.user_id or is_trustee)
-    tx.guard_rule("only a trustee can set someone else's name", only_own_name)
+    // ## Who may act, in rules/actor_rules.stet
 
-    // A holder goes by their address, so whoever could change theirs could take another's turn.
-    same_address = people.all_changes(before.people, (_, old_person, new_person) => {
-      old_person is none or new_person is none or old_person?.email == new_person?.email
-    })
+    tx.guard_rule(
+      "only a trustee can set someone else's name",
+      names_are_their_own(before, after, tx.user_id, is_trustee),
+    )
 
-    tx.guard_rule("nobody's address changes", same_address)
+    tx.guard_rule("nobody's address changes", emails_hold_still(before, after))
 
-    only_trustees_list = properties.all_changes(before.properties, (_, _, _) => is_trustee)
-    kept_only_trustees_list =
-      tx.keeps_rule("only a trustee lists, edits or sells a property", only_trustees_list)
-    proved require kept_only_trustees_list
+    kept_properties_are_the_trustees = tx.keeps_rule(
+      "only a trustee lists, edits or sells a property",
+      properties_are_the_trustees(before, after, is_trustee),
+    )
+    proved require kept_properties_are_the_trustees
 
-    kept_own_offers = tx.keeps_rule(
+    kept_offers_are_their_buyers = tx.keeps_rule(
       "only its buyer makes or changes an offer, and only a trustee declines one",
       offers_are_their_buyers(before, after, tx.user_id, is_trustee),
     )
-    proved require kept_own_offers
+    proved require kept_offers_are_their_buyers
 
-    kept_fair_starts = tx.keeps_rule(
-      "a round begins now, with the promised holders and an open offer's terms",
-      rounds_begin_fairly(before, after, tx.now),
-    )
-    proved require kept_fair_starts
-
-    kept_choosers = tx.keeps_rule(
+    kept_rounds_are_the_trustees = tx.keeps_rule(
       "only a trustee chooses an offer, and its buyer can't undo a match",
       rounds_are_the_trustees(before, after, tx.user_id, is_trustee),
     )
-    proved require kept_choosers
+    proved require kept_rounds_are_the_trustees
 
-    kept_stakes_out = tx.keeps_rule(
+    kept_stakes_stay_out = tx.keeps_rule(
       "nobody acts as a trustee of a property that they have a stake in",
       stakes_stay_out(before, after, tx.user_id),
     )
-    proved require kept_stakes_out
+    proved require kept_stakes_stay_out
 
-    kept_outside = tx.keeps_rule(
+    kept_offers_come_from_outside = tx.keeps_rule(
       "neither a holder nor a trustee sets an outside offer's terms",
       offers_come_from_outside(before, after, is_trustee),
     )
-    proved require kept_outside
+    proved require kept_offers_come_from_outside
 
-    kept_restarts = tx.keeps_rule(
+    // ## Rounds, in rules/round_rules.stet
+
+    kept_rounds_begin_fairly = tx.keeps_rule(
+      "a round begins now, with the promised holders and an open offer's terms",
+      rounds_begin_fairly(before, after, tx.now),
+    )
+    proved require kept_rounds_begin_fairly
+
+    kept_new_terms_restart_the_turns = tx.keeps_rule(
       "a new price or closing date restarts the turns",
       new_terms_restart_the_turns(before, after),
     )
-    proved require kept_restarts
+    proved require kept_new_terms_restart_the_turns
 
-    kept_open_offers = tx.keeps_rule(
+    kept_closed_offers_leave_their_round = tx.keeps_rule(
       "only a match outlasts the offer that was chosen",
       closed_offers_leave_their_round(before, after),
     )
-    proved require kept_open_offers
+    proved require kept_closed_offers_leave_their_round
 
-    kept_word = tx.keeps_rule(
+    // ## Turns, in rules/turn_rules.stet
+
+    kept_nobody_lapses_untold = tx.keeps_rule(
       "nobody runs out of time without having had their days since they were told",
       nobody_lapses_untold(before, after, tx.now),
     )
-    proved require kept_word
+    proved require kept_nobody_lapses_untold
 
-    kept_own_passes = tx.keeps_rule(
+    kept_passes_ahead_are_their_own = tx.keeps_rule(
       "only the holder can pass ahead for themselves, and it can't be taken back",
       passes_ahead_are_their_own(before, after, tx.user_id),
     )
-    proved require kept_own_passes
+    proved require kept_passes_ahead_are_their_own
 
-    kept_others_turns = tx.keeps_rule(
+    kept_passing_ahead_takes_nothing = tx.keeps_rule(
       "passing ahead takes nothing from any other holder",
       passing_ahead_takes_nothing(before, after, tx.now),
     )
-    proved require kept_others_turns
+    proved require kept_passing_ahead_takes_nothing
 
-    kept_fair_turns = tx.keeps_rule(
+    kept_turns_end_fairly = tx.keeps_rule(
       "a turn ends only by its holder's answer in time, or when all their days are up",
       turns_end_fairly(before, after, tx.now, tx.user_id),
     )
-    proved require kept_fair_turns
+    proved require kept_turns_end_fairly
 
-    kept_paper = tx.keeps_rule(
+    // ## On paper, in rules/paper_rules.stet
+
+    kept_paper_takes_two = tx.keeps_rule(
       "nothing on paper counts until two trustees with no stake have vouched for it",
       paper_takes_two(before, after, tx.now, tx.user_id, is_trustee),
     )
-    proved require kept_paper
+    proved require kept_paper_takes_two
 
-    kept_own_answers = tx.keeps_rule(
+    kept_each_is_told_their_own_way = tx.keeps_rule(
       "nothing is entered for a holder who was named by email, and no letter counts for another",
       each_is_told_their_own_way(before, after),
     )
-    proved require kept_own_answers
+    proved require kept_each_is_told_their_own_way
 
-    kept_lines = tx.keeps_rule(
+    kept_references_hold_still =
+      tx.keeps_rule("a reference stays with its turn", references_hold_still(before, after))
+    proved require kept_references_hold_still
+
+    // ## Listings, in rules/listing_rules.stet
+
+    kept_lines_hold_still = tx.keeps_rule(
       "the holders and their days don't change during a round",
       lines_hold_still(before, after),
     )
-    proved require kept_lines
+    proved require kept_lines_hold_still
 
-    kept_waits = tx.keeps_rule(
-      "a holder with an account who loses their place has a wait of 14 days, unless they get it back",
-      lost_places_have_waits(before, after, tx.now),
-    )
-    proved require kept_waits
-
-    kept_served = tx.keeps_rule(
-      "a paper holder who has been served counts as having an account from then on",
-      servings_are_kept(before, after),
-    )
-    proved require kept_served
-
-    kept_patience =
-      tx.keeps_rule("no offer is chosen during a wait", choices_follow_waits(before, after, tx.now))
-    proved require kept_patience
-
-    kept_listings = tx.keeps_rule(
+    kept_listings_hold_still = tx.keeps_rule(
       "what's sold is the property that the holders were asked about",
       listings_hold_still(before, after),
     )
-    proved require kept_listings
+    proved require kept_listings_hold_still
 
-    kept_agreements = tx.keeps_rule(
-      "only its buyer changes which wording an offer is for, and only to the present one",
-      wordings_are_the_buyers(before, after, tx.user_id),
-    )
-    proved require kept_agreements
-
-    kept_descriptions = tx.keeps_rule(
-      "an offer is only chosen for the property as it was described to its buyer",
-      offers_are_chosen_as_described(before, after),
-    )
-    proved require kept_descriptions
-
-    kept_addresses = tx.keeps_rule(
+    kept_addresses_are_not_repeated = tx.keeps_rule(
       "no listing is given the address of another that's unsold",
       addresses_are_not_repeated(before, after),
     )
-    proved require kept_addresses
+    proved require kept_addresses_are_not_repeated
 
-    kept_promise = tx.keeps_rule(
+    // ## Waits, in rules/wait_rules.stet
+
+    kept_lost_places_have_waits = tx.keeps_rule(
+      "a holder with an account who loses their place has a wait of 14 days, unless they get it back",
+      lost_places_have_waits(before, after, tx.now),
+    )
+    proved require kept_lost_places_have_waits
+
+    kept_servings_are_kept = tx.keeps_rule(
+      "a paper holder who has been served counts as having an account from then on",
+      servings_are_kept(before, after),
+    )
+    proved require kept_servings_are_kept
+
+    kept_choices_follow_waits =
+      tx.keeps_rule("no offer is chosen during a wait", choices_follow_waits(before, after, tx.now))
+    proved require kept_choices_follow_waits
+
+    // ## Wording, in rules/wording_rules.stet
+
+    kept_wordings_are_the_buyers = tx.keeps_rule(
+      "only its buyer changes which wording an offer is for, and only to the present one",
+      wordings_are_the_buyers(before, after, tx.user_id),
+    )
+    proved require kept_wordings_are_the_buyers
+
+    kept_offers_are_chosen_as_described = tx.keeps_rule(
+      "an offer is only chosen for the property as it was described to its buyer",
+      offers_are_chosen_as_described(before, after),
+    )
+    proved require kept_offers_are_chosen_as_described
+
+    // ## Sales, in rules/sale_rules.stet
+
+    kept_sales_keep_the_promise = tx.keeps_rule(
       "an outsider buys only after every holder has passed or run out of time",
       sales_keep_the_promise(before, after),
     )
-    proved require kept_promise
+    proved require kept_sales_keep_the_promise
 
-    kept_final = tx.keeps_rule("nothing changes after a sale", sales_are_final(before, after))
-    proved require kept_final
+    kept_sales_are_final =
+      tx.keeps_rule("nothing changes after a sale", sales_are_final(before, after))
+    proved require kept_sales_are_final
 
-    are_never_reused = references.all_old_rows(before.references, _ => false)
-    kept_references = tx.keeps_rule("a reference stays with its turn", are_never_reused)
-    proved require kept_references
+    // ## The record, in rules/record_rules.stet
 
-    is_only_added_to = entries.all_old_rows(before.entries, _ => false)
-    kept_record = tx.keeps_rule("the record is only ever added to", is_only_added_to)
-    proved require kept_record
+    kept_record_is_only_added_to =
+      tx.keeps_rule("the record is only ever added to", record_is_only_added_to(before, after))
+    proved require kept_record_is_only_added_to
 
-    kept_truth = tx.keeps_rule(
+    kept_new_entries_are_true = tx.keeps_rule(
       "each new entry says what happened, when, and who did it",
       new_entries_are_true(before, after, tx.now, tx.user_id),
     )
-    proved require kept_truth
+    proved require kept_new_entries_are_true
 
-    kept_steps =
+    kept_steps_are_recorded =
       tx.keeps_rule("each step of a sale goes in the record", steps_are_recorded(before, after))
-    proved require kept_steps
+    proved require kept_steps_are_recorded
 
     // This is only checked, since a proof can't show that `all_changes` finds a row.
     tx.guard_rule("each step has an entry of its own", steps_have_their_own_entries(before, after))
+
+    // ## What's always true, in rules/round_rules.stet
 
     // A round keeps its property's holders and its offer's terms.
     if not tx.skips_proof {

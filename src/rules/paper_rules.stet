@@ -3,16 +3,6 @@
 // very turn.
 part of state
 
-// Whether all that has changed is what the trustees have entered for the turn that's under way.
-fn is_paperwork(earlier: Round?, later: Round?) -> Bool {
-  (some(was), some(round)) = (earlier, later) else return false
-  round.turn_status is :on_paper(_) and was == Round { ..round, turn_status: was.turn_status }
-}
-
-fn paperwork_in(round: Round?) -> Paperwork {
-  if round?.turn_status is some(:on_paper(paperwork)) { paperwork } else { Paperwork {} }
-}
-
 // Whether the holder whose turn it is has no email.
 fn is_paper_turn(round: Round) -> Bool {
   round.line.holders.get(round.answers.size) is some(holder) and holder.email is none
@@ -51,15 +41,6 @@ fn paper_takes_two(
   })
 }
 
-// The answer that awaits confirmation.
-fn entered_outcome(round: Round?) -> Outcome? {
-  match paperwork_in(round).entry?.step {
-    some(:answer(:match_offer)) => :matched
-    some(:answer(:pass)) => :passed
-    else => none
-  }
-}
-
 // An entry is in the name of whoever makes it, and moves no deadline. A notice is served once, and
 // an answer comes after that and in time.
 fn is_fair_entry(was: Paperwork, paperwork: Paperwork, now: Moment, user_id: Str) -> Bool {
@@ -92,4 +73,8 @@ fn is_served(step: PaperStep, round: Round, now: Moment) -> Bool {
   paperwork.entry is none
     and paperwork.days?.from == now
     and paperwork.days?.until == now + 24h * count
+}
+
+fn references_hold_still(before: State, after: State) -> Bool {
+  after.references.all_old_rows(before.references, _ => false)
 }

@@ -1,5 +1,10 @@
-// What the rules about the record mean: each new entry is true, and none is left out.
+// What the rules about the record mean: no entry changes, each new one is true, and none is left
+// out.
 part of state
+
+fn record_is_only_added_to(before: State, after: State) -> Bool {
+  after.entries.all_old_rows(before.entries, _ => false)
+}
 
 // ## Each entry is true
 
@@ -184,14 +189,7 @@ fn has_grown(before: State, after: State, property_id: Str) -> Bool {
   after.entries.count_under(property_id) > before.entries.count_under(property_id)
 }
 
-// A buyer's message isn't recorded.
-fn is_same_offer(earlier: Offer?, later: Offer?) -> Bool {
-  earlier?.status == later?.status
-    and earlier?.proposal.terms == later?.proposal.terms
-    and earlier?.wording == later?.wording
-}
-
-// Nor is a letter that goes within the hour.
+// A letter that goes within the hour isn't recorded.
 fn is_letter_in_time(earlier: Round?, later: Round?) -> Bool {
   is_letter_sent(earlier, later) and later is some(round) and late_letter_time(round) is none
 }
