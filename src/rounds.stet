@@ -92,6 +92,8 @@ pub fn begin(edit db: State, edit tx: Tx, viewer: Viewer, buyer_id: Str, terms: 
 
 // Tells whoever has to act now, once a round has begun or a turn has ended.
 fn prompt_next(edit db: State, edit tx: Tx, property_id: Str, round: Round) {
+  claim only_adds_references(old db, db)
+
   if round.is_on_paper() and round.turn() is some(turn) { references.issue(edit db, edit tx, turn) }
   mailings.prompt(edit db, edit tx, property_id, round)
 }
@@ -199,9 +201,7 @@ pub fn save_ended_turn(edit db: State, edit tx: Tx, property_id: Str, round: Rou
   claim db.rounds.differs_only_at((old db).rounds, property_id)
   claim only_adds_answers(old db, db, old tx, property_id, round, first)
   claim adds_an_entry_each(old db, db, property_id, round, first)
-  claim every key: (Text, Int) {
-    (old db).references.row(key) is none or db.references.row(key) == (old db).references.row(key)
-  }
+  claim only_adds_references(old db, db)
 
   db.put_round(property_id, round)
   publish_answers(edit db, edit tx, property_id, round, first)
@@ -283,4 +283,10 @@ spec fn adds_an_entry_each(
 ) -> Bool {
   after.record_size(property_id)
     == before.record_size(property_id) + max(0, round.answers.size - first)
+}
+
+spec fn only_adds_references(before: State, after: State) -> Bool {
+  every key: (Text, Int) {
+    before.references.row(key) is none or after.references.row(key) == before.references.row(key)
+  }
 }
