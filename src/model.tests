@@ -1,5 +1,5 @@
-// A plain model of one property, written from NOTES.md. It calls none of the server's code.
-// routes.tests runs it beside the real server.
+// A plain model of one property, written from README.md and NOTES.md. It calls none of the server's
+// code. routes.tests runs it beside the real server.
 
 pub type Who = admin | ann | bo | olga | pat | edith
 
